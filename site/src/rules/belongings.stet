@@ -1,0 +1,116 @@
+// Baba Yaga's belongings, and the ways in which one can get from place to place.
+import ./body { Body }
+
+pub type Kind = bean | button | spoon | ember | samovar | teacup | boot | clock
+
+pub const thing_count = 180
+
+pub table kind_of(thing: Int) -> Kind {
+  0       => :samovar
+  1       => :teacup
+  2       => :boot
+  3       => :clock
+  4..=25  => :spoon
+  26..=49 => :ember
+  50..=93 => :button
+  else    => :bean
+}
+
+// A thing counts as buried whether it's lying on the ground or under it. A niche is a spot in the
+// worms' household.
+pub type Place = indoors | airborne | buried | towed(worm: Int) | displayed(niche: Int)
+
+// Whatever leaves the hut is spilled into the air, and only a worm can put it on display.
+table can_move(from: Place, to: Place) -> Bool {
+  :indoors      | :airborne                        => true
+  :airborne     | :indoors or :buried              => true
+  :buried       | :indoors or :airborne            => true
+  :buried       | :towed(_)                        => true
+  :towed(_)     | :indoors or :airborne or :buried => true
+  :towed(_)     | :displayed(_)                    => true
+  :displayed(_) | :indoors or :airborne or :buried => true
+  _             | _                                => false
+}
+
+fn Place.holds_only_one(self) -> Bool { self is :towed(_) | :displayed(_) }
+
+pub data Thing { kind: Kind, place: Place, body: Body }
+
+pub type Belongings { pub readonly things: List<Thing> }
+  // Nothing is lost, added or turned into something else.
+  claim @things.size == 180
+  claim every id, thing in @things { thing.kind == kind_of(id) }
+  // No worm tows two things, and no niche holds two.
+  claim every first, a in @things {
+    every second, b in @things {
+      if first != second and a.place is :towed(_) | :displayed(_) { a.place != b.place }
+    }
+  }
+
+pub fn Belongings.new(bodies: [Body]) -> Belongings {
+  require bodies.size == thing_count
+  claim every thing in result.things { thing.place == :indoors }
+
+  things = List.filled_by(thing_count, id => Thing {
+    kind: kind_of(id),
+    place: :indoors,
+    body: bodies[id],
+  })
+
+  Belongings { things }
+}
+
+pub fn Belongings.is_taken(self, place: Place) -> Bool {
+  place.holds_only_one() and @things.any(thing => thing.place == place)
+}
+
+// Returns false if the thing can't get there from where it is, or if another is in the way.
+pub fn Belongings.send(edit self, id: Int, place: Place, body: Body) -> Bool {
+  require 0 <= id < thing_count
+  spec before = old @things[id].place
+  claim result == (can_move(before, place) and not old @is_taken(place))
+  claim if result { @things[id].place == place } else { identical(self, old self) }
+  claim every other in 0..thing_count {
+    other == id or identical(@things[other], old @things[other])
+  }
+
+  // The worms can't steal from indoors, and nothing that they have is out of the hut's reach for
+  // good.
+  claim if result and before == :indoors { place == :airborne }
+  claim if before != :indoors and place == :indoors { result }
+
+  if not can_move(@things[id].place, place) or @is_taken(place) { return false }
+  @things[id].place = place
+  @things[id].body = body
+  true
+}
+
+pub fn Belongings.move(edit self, id: Int, body: Body) {
+  claim every other in 0..thing_count { @things[other].place == old @things[other].place }
+
+  @things[id].body = body
+}
+
+// What the page reports. A thing that's being towed is already counted as the worms'.
+pub data Tally { indoors: Int = 0, airborne: Int = 0, buried: Int = 0, with_worms: Int = 0 }
+
+pub fn Belongings.tally(self) -> Tally {
+  claim result.indoors + result.airborne + result.buried + result.with_worms == 180
+  claim result.indoors == @things.count(thing => thing.place == :indoors)
+  claim result.airborne == @things.count(thing => thing.place == :airborne)
+  claim result.buried == @things.count(thing => thing.place == :buried)
+
+  var tally = Tally {}
+  for done, thing in @things {
+    invariant tally.indoors + tally.airborne + tally.buried + tally.with_worms == done
+
+    match thing.place {
+      :indoors => tally.indoors += 1
+      :airborne => tally.airborne += 1
+      :buried => tally.buried += 1
+      :towed(_) | :displayed(_) => tally.with_worms += 1
+    }
+  }
+
+  tally
+}

@@ -1,0 +1,32 @@
+import shading { vec2 }
+
+const somewhere = Body { at: vec2(0, 0) }
+
+fn all_indoors() -> Belongings { Belongings(List.filled(thing_count, somewhere)) }
+
+fn send_along(edit belongings: Belongings, id: Int, places: [Place]) {
+  for place in places { expect belongings.send(id, place, somewhere) }
+}
+
+test "things are spilled, buried, towed and displayed, and the tally follows them" {
+  var belongings = all_indoors()
+  send_along(edit belongings, 0, [:airborne])
+  send_along(edit belongings, 1, [:airborne, :buried])
+  send_along(edit belongings, 2, [:airborne, :buried, :towed(7), :displayed(3)])
+  send_along(edit belongings, 3, [:airborne, :buried, :towed(7)])
+  expect belongings.tally() == Tally { indoors: 176, airborne: 1, buried: 1, with_worms: 2 }
+}
+
+test "a worm that's towing one thing can't take another" {
+  var belongings = all_indoors()
+  send_along(edit belongings, 0, [:airborne, :buried, :towed(7)])
+  send_along(edit belongings, 1, [:airborne, :buried])
+  expect not belongings.send(1, :towed(7), somewhere)
+  expect belongings.send(1, :towed(8), somewhere)
+}
+
+test "nothing gets into a niche by itself" {
+  var belongings = all_indoors()
+  send_along(edit belongings, 0, [:airborne, :buried])
+  expect not belongings.send(each(0, 1), :displayed(0), somewhere)
+}

@@ -1,0 +1,43 @@
+import ./plots { flat_plot, settle }
+
+fn dig_out(edit ground: Ground, left: Int, top: Int, right: Int, bottom: Int) {
+  for y in top..bottom {
+    for x in left..right { ground.swallow(cell_of(x, y), Body { at: vec2(0, 0) }) }
+  }
+}
+
+test "wet earth holds a tunnel" {
+  var ground = flat_plot(100)
+  dig_out(edit ground, 200, 170, 260, 174)
+  settle(edit ground, 200)
+  expect not ground.is_solid(230, 170) and not ground.is_solid(230, 173)
+  expect ground.tops.all(top => top == 150)
+}
+
+test "dry earth fills a tunnel, and the surface sinks" {
+  var ground = flat_plot(0)
+  dig_out(edit ground, 200, 170, 260, 174)
+  settle(edit ground, 200)
+  expect ground.is_solid(230, 170) and ground.is_solid(230, 173)
+  expect ground.tops[230] == 154
+}
+
+test "a pit keeps its sheer walls only while it's wet" {
+  var ground = flat_plot(100)
+  dig_out(edit ground, 200, 150, 260, 165)
+  settle(edit ground, 100)
+  expect ground.tops[200] - ground.tops[198] > 10
+
+  for cell in 0..width * height { ground.set_wetness(cell, 0) }
+  settle(edit ground, 300)
+  for x in 2..width { expect (ground.tops[x] - ground.tops[x - 2]).abs() <= 1 }
+}
+
+test "a flung grain comes down on the surface, even if it hits the side of the world" {
+  var ground = flat_plot(100)
+  ground.fling(cell_of(20, 150), vec2(each(-300.0, 40.0), each(-60.0, -400.0)))
+  expect ground.tops[20] == 151
+  settle(edit ground, 400)
+  expect ground.earth.airborne.is_empty()
+  expect ground.tops.count(top => top == 149) == 1
+}

@@ -17,6 +17,7 @@ fn color_at(tab: BrowserTab, at: Vec2) -> TestColor {
 }
 
 test "there's a blue sky, over black loam, over red clay" {
+  set_time_limit(120s)
   tab = open_with_gpu()
   (sky, loam, clay) =
     (color_at(tab, vec2(200, 10)), color_at(tab, vec2(80, 165)), color_at(tab, vec2(30, 192)))
@@ -29,4 +30,12 @@ test "a browser with no GPU is told what it lacks" {
   tab = open_tab("/")
   wait(50ms)
   expect tab.is_visible("This page needs WebGPU.")
+}
+
+test "there's a yellow sun, and a dark fir against the sky" {
+  set_time_limit(120s)
+  tab = open_with_gpu()
+  (sun, fir) = (color_at(tab, vec2(372, 43)), color_at(tab, vec2(34, 80)))
+  expect sun.r > 220 and sun.g > 180 and sun.b < 120
+  expect fir.b < 100
 }

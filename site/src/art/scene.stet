@@ -1,8 +1,11 @@
 // Draws the world, from the back to the front.
 import browser
-import graphics { Frame }
+import gpu
+import graphics { Frame, RenderPass }
 import shading { Camera2d, black }
 import ../sim/world { World }
+import ./brush { Brush }
+import ./forest
 import ./sky
 import ./soil
 
@@ -14,7 +17,24 @@ pub fn draw(world: World, camera: Camera2d, canvas: HTMLCanvasElement) {
   frame.render_to_screen(black, (edit pass) => {
     pass.camera = camera
     pass.fill(pixel => sky.color_at(pixel.position_2d(), pixel_size, time, 0))
+    draw_shapes(edit pass, backdrop(world), pixel_size)
     pass.fill_with_alpha(:alpha, pixel => soil.hollow_at(map, pixel.position_2d()))
     pass.fill_with_alpha(:alpha, pixel => soil.color_at(map, pixel.position_2d(), pixel_size, time))
   })
+}
+
+fn draw_shapes(edit pass: RenderPass, brush: Brush, pixel_size: F32) {
+  pass.draw_quads(
+    gpu.Buffer.of(brush.shapes),
+    :alpha,
+    shape => shape.quad(),
+    (pixel, shape) => shape.color_at(pixel, pixel_size),
+  )
+}
+
+fn backdrop(world: World) -> Brush {
+  var brush = Brush()
+  forest.paint_sun(edit brush, world.time())
+  forest.paint_woods(edit brush, world.time())
+  brush
 }

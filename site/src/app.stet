@@ -4,6 +4,7 @@ import gpu
 import graphics
 import ./art/scene
 import ./camera
+import ./sim/dials { Dials }
 import ./sim/land
 import ./sim/world { World }
 
@@ -40,7 +41,7 @@ task play {
     // Ticks are all the same length. A hidden tab gets no frames, so the gap is limited.
     unspent = min(unspent + elapsed, 6.5 * tick_seconds)
     while unspent >= tick_seconds {
-      world.step()
+      world.step(Dials {})
       unspent -= tick_seconds
     }
 

@@ -1,0 +1,38 @@
+// What the hut's claws do to the ground.
+import math { pi }
+import shading { Vec2, direction, sin, vec2 }
+import ./dials { Percent, dialed }
+import ./dice { Dice }
+import ./ground { Ground }
+import ./hut { Hut, furrow_progress }
+import ./land { whole }
+
+// The claws can't bite below this row, so the hut never digs itself out of the picture.
+pub const deepest_bite = 194
+
+// Flings the earth that a claw has passed through in the last tick.
+pub fn rake(hut: Hut, kick: Percent, edit ground: Ground, edit dice: Dice) {
+  if hut.act != :rake { return }
+  (before, now) = (furrow_progress(hut.ticks - 1), furrow_progress(hut.ticks))
+  if now <= before { return }
+
+  (from, to) = (whole(hut.along_furrow(before)), whole(hut.along_furrow(now)))
+  bite = dialed(kick, 1.5, 8) * sin((before + now) / 2 * F32(pi))
+  var clod = toss(hut, kick, edit dice)
+  for x in max(min(from, to), 0)..min(max(from, to), land.width) {
+    top = ground.tops[x]
+    if dice.chance(0.6) { clod = toss(hut, kick, edit dice) }
+    for y in top..min(top + whole(bite + dice.roll()), deepest_bite) {
+      // Wet grains fly together in clods, and dry ones each go their own way.
+      grain = ground.earth.cells[land.cell_of(x, y)] else continue
+      velocity = if grain.is_wet() { clod + dice.jitter(3) } else { toss(hut, kick, edit dice) }
+      ground.fling(land.cell_of(x, y), velocity)
+    }
+  }
+}
+
+// A velocity somewhere in the fan behind the hut.
+pub fn toss(hut: Hut, kick: Percent, edit dice: Dice) -> Vec2 {
+  speed = dialed(kick, 85, 205) * dice.between(0.6, 1.1)
+  direction(dice.between(0.4, 1.15)) * vec2(-hut.facing, -1) * speed
+}

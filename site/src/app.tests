@@ -1,41 +1,100 @@
 import shading { Vec2, vec2 }
 import test_tabs { BrowserTab, TestColor, css, open_blank_tab, open_tab, wait }
+import ./rules/grain { Soil }
 
 with test_tabs
 
-fn open_with_gpu() -> BrowserTab {
+// The page, and a twin of its world that's stepped beside it, to say where things should be.
+type Show { tab: BrowserTab, world: World, dials: Dials = Dials {} }
+
+fn open_show() -> Show {
   tab = open_blank_tab()
   tab.add_gpu()
-  tab.resize(960, 480)
+  tab.resize(1200, 600)
+  tab.set_frame_rate(10)
+  tab.set_gpu_drawing(false)
   tab.visit("/")
-  wait(50ms)
-  tab
+  Show { tab, world: World(seed) }
 }
 
-fn color_at(tab: BrowserTab, at: Vec2) -> TestColor {
-  tab.color_at(css("canvas"), F64(at.x) * 2.0, F64(at.y) * 2.0)
+// Plays on, a frame at a time, and draws the first frame in which the world is ready.
+fn Show.play_until(edit self, is_ready: fn(World) -> Bool) {
+  for skipped in 0..1200 {
+    for _ in 0..6 { @world.step(@dials) }
+    if not is_ready(@world) { continue }
+
+    wait(100ms * skipped)
+    @tab.set_gpu_drawing(true)
+    wait(100ms)
+    @tab.set_gpu_drawing(false)
+    return
+  }
+
+  panic("it didn't happen in two minutes")
 }
 
-test "there's a blue sky, over black loam, over red clay" {
-  set_time_limit(120s)
-  tab = open_with_gpu()
-  (sky, loam, clay) =
-    (color_at(tab, vec2(200, 10)), color_at(tab, vec2(80, 165)), color_at(tab, vec2(30, 192)))
-  expect sky.b > 150 and sky.r < 120
-  expect max(loam.r, max(loam.g, loam.b)) < 60
-  expect clay.r > 150 and clay.g < 90
+type Hue = black | white | red | pink | yellow | green | blue | other
+
+fn hue_of(color: TestColor) -> Hue {
+  TestColor { r, g, b, .. } = color
+  if max(r, max(g, b)) < 70 { return :black }
+  if min(r, min(g, b)) > 185 { return :white }
+  if r > 200 and g > 140 and b < 130 { return :yellow }
+  if r > 200 and 90 < g < b { return :pink }
+  if r > 140 and g < 100 and b < 80 { return :red }
+  if g > r + 20 and g > b + 10 and b < 120 { return :green }
+  if b > r + 50 and b > 120 { :blue } else { :other }
+}
+
+// The hue that the canvas has at a place in the world.
+fn Show.hue_at(self, at: Vec2) -> Hue {
+  box = @tab.bounding_box(css("canvas"))
+  scale = box.width / 480.0
+  hue_of(@tab.color_at(css("canvas"), F64(at.x) * scale, box.height - F64(240 - at.y) * scale))
+}
+
+fn Show.hue_aboard(self, x: F32, y: F32) -> Hue { @hue_at(@world.hut.to_world(vec2(x, y))) }
+
+// Small things overlap, so this asks only that most of the last few have the hue.
+fn Show.shows_most(self, places: [Vec2], hue: Hue) -> Bool {
+  some_places = places[max(places.size - 7, 0)..]
+  2 * some_places.count(at => @hue_at(at) == hue) > some_places.size
+}
+
+test "the first screen has the sky, the forest, the ground and the hut" {
+  set_time_limit(180s)
+  var show = open_show()
+  show.play_until(_ => true)
+  expect show.hue_at(vec2(130, 60)) == :blue
+  expect show.hue_at(vec2(372, 43)) == :yellow  // The sun
+  expect show.hue_at(vec2(34, 80)) == :green    // A fir
+  expect show.hue_at(vec2(20, 161)) == :black   // Loam
+  expect show.hue_at(vec2(20, 186)) == :red     // Clay
+
+  expect show.hue_aboard(-13, -20) == :white    // The stove
+  expect show.hue_aboard(0, -63) == :red        // The comb
+  expect show.hue_aboard(42, -14.8) == :yellow  // The door
+  for foot in show.world.hut.feet { expect show.hue_at(foot.at + vec2(1.4, -1.6)) == :yellow }
+}
+
+test "raking throws up needles, loam and clay" {
+  set_time_limit(180s)
+  var show = open_show()
+  for (soil, hue) in [(Soil.needles, Hue.green), (:loam, :black), (:clay, :red)] {
+    show.play_until(world => fan_of(world, soil).size > 20)
+    expect show.shows_most(fan_of(show.world, soil), hue)
+  }
+}
+
+// The flying grains that are clear of the hut and the trees.
+fn fan_of(world: World, soil: Soil) -> List<Vec2> {
+  places =
+    world.ground.earth.airborne.filter(mote => mote.grain.soil == soil).map(mote => mote.body.at)
+  places.filter(at => at.y < 120 and 80 < at.x < 390 and (at.x - world.hut.at.x).abs() > 66)
 }
 
 test "a browser with no GPU is told what it lacks" {
   tab = open_tab("/")
   wait(50ms)
   expect tab.is_visible("This page needs WebGPU.")
-}
-
-test "there's a yellow sun, and a dark fir against the sky" {
-  set_time_limit(120s)
-  tab = open_with_gpu()
-  (sun, fir) = (color_at(tab, vec2(372, 43)), color_at(tab, vec2(34, 80)))
-  expect sun.r > 220 and sun.g > 180 and sun.b < 120
-  expect fir.b < 100
 }

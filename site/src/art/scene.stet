@@ -5,7 +5,10 @@ import graphics { Frame, RenderPass }
 import shading { Camera2d, black }
 import ../sim/world { World }
 import ./brush { Brush }
+import ./fans
 import ./forest
+import ./hut_art
+import ./room_art
 import ./sky
 import ./soil
 
@@ -20,6 +23,7 @@ pub fn draw(world: World, camera: Camera2d, canvas: HTMLCanvasElement) {
     draw_shapes(edit pass, backdrop(world), pixel_size)
     pass.fill_with_alpha(:alpha, pixel => soil.hollow_at(map, pixel.position_2d()))
     pass.fill_with_alpha(:alpha, pixel => soil.color_at(map, pixel.position_2d(), pixel_size, time))
+    draw_shapes(edit pass, cast(world), pixel_size)
   })
 }
 
@@ -37,4 +41,21 @@ fn backdrop(world: World) -> Brush {
   forest.paint_sun(edit brush, world.time())
   forest.paint_woods(edit brush, world.time())
   brush
+}
+
+// All that moves in front of the ground.
+fn cast(world: World) -> Brush {
+  var brush = Brush()
+  fans.paint_motes(edit brush, world.ground.earth.airborne)
+  paint_hut(edit brush, world)
+  brush
+}
+
+fn paint_hut(edit brush: Brush, world: World) {
+  hut_art.paint_legs(edit brush, world.hut)
+  hut_art.aboard(edit brush, world.hut, (edit inside) => {
+    hut_art.paint_tail(edit inside, world.hut, world.time())
+    room_art.paint_room(edit inside, world.hut, world.time())
+    hut_art.paint_shell(edit inside, world.hut, world.time())
+  })
 }

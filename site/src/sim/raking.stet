@@ -33,6 +33,6 @@ pub fn rake(hut: Hut, kick: Percent, edit ground: Ground, edit dice: Dice) {
 
 // A velocity somewhere in the fan behind the hut.
 pub fn toss(hut: Hut, kick: Percent, edit dice: Dice) -> Vec2 {
-  speed = dialed(kick, 85, 205) * dice.between(0.6, 1.1)
-  direction(dice.between(0.4, 1.15)) * vec2(-hut.facing, -1) * speed
+  speed = dialed(kick, 95, 225) * dice.between(0.65, 1.1)
+  direction(dice.between(0.6, 1.25)) * vec2(-hut.facing, -1) * speed
 }

@@ -60,6 +60,15 @@ pub fn Belongings.new(bodies: [Body]) -> Belongings {
   Belongings { things }
 }
 
+pub fn Belongings.ids_where(self, is_wanted: fn(Thing) -> Bool) -> List<Int> {
+  var ids = List<Int>()
+  for id, thing in @things {
+    if is_wanted(thing) { ids.push(id) }
+  }
+
+  ids
+}
+
 pub fn Belongings.is_taken(self, place: Place) -> Bool {
   place.holds_only_one() and @things.any(thing => thing.place == place)
 }

@@ -22,6 +22,10 @@ pub fn Dice.below(edit self, count: Int) -> Int {
   (@roll() * F32(count)).to_int_clamped(0, count - 1)
 }
 
+pub fn Dice.pick<T: Copy>(edit self, choices: [T]) -> T? {
+  if choices.is_empty() { none } else { choices[@below(choices.size)] }
+}
+
 // A nudge of up to `reach` along each axis.
 pub fn Dice.jitter(edit self, reach: F32) -> Vec2 {
   x = @between(-reach, reach)

@@ -1,6 +1,8 @@
 // What the hut's claws do to the ground.
 import math { pi }
 import shading { Vec2, direction, sin, vec2 }
+import ../rules/belongings { Belongings }
+import ../rules/body { Body }
 import ./dials { Percent, dialed }
 import ./dice { Dice }
 import ./ground { Ground }
@@ -28,6 +30,26 @@ pub fn rake(hut: Hut, kick: Percent, edit ground: Ground, edit dice: Dice) {
       velocity = if grain.is_wet() { clod + dice.jitter(3) } else { toss(hut, kick, edit dice) }
       ground.fling(land.cell_of(x, y), velocity)
     }
+  }
+}
+
+// Sends flying any belonging that the claw has uncovered.
+pub fn scatter(
+  hut: Hut,
+  kick: Percent,
+  edit belongings: Belongings,
+  ground: Ground,
+  edit dice: Dice,
+) {
+  progress = furrow_progress(hut.ticks)
+  if hut.act != :rake or not (0 < progress < 1) { return }
+
+  claw = ground.surface_at(hut.along_furrow(progress))
+  for id in belongings.ids_where(
+    thing => thing.place == :buried and (thing.body.at - claw).length() < 2.5
+  ) {
+    body = Body { ..belongings.things[id].body, velocity: toss(hut, kick, edit dice), spin: 12 }
+    _ = belongings.send(id, :airborne, body)
   }
 }
 

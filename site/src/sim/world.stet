@@ -1,21 +1,30 @@
 // The whole world, and the order in which its parts move. It knows nothing of the page or the GPU.
+import ../rules/belongings { Belongings }
 import ./dials { Dials }
 import ./dice { Dice }
 import ./ground { Ground }
 import ./hut { Hut }
+import ./indoors
 import ./land
+import ./outdoors
+import ./pecking
 import ./raking
+
+const lucky_odds: F32 = 0.45
 
 pub type World {
   pub readonly ground: Ground,
   pub readonly hut: Hut,
+  pub readonly belongings: Belongings,
   pub readonly ticks: Int = 0,
   dice: Dice,
 }
 
 pub fn World.new(seed: u32) -> World {
   ground = Ground.forest_floor()
-  World { hut: Hut(215, ground), ground, dice: Dice(seed) }
+  var dice = Dice(seed)
+  belongings = indoors.furnish(edit dice)
+  World { hut: Hut(215, ground), ground, belongings, dice }
 }
 
 // Seconds, for animation. They start over every few hours, before an F32 would become too coarse.
@@ -26,5 +35,14 @@ pub fn World.step(edit self, dials: Dials) {
   if @hut.act == :rest { @hut.go_for(@dice.between(200, 280), 3) }
   @hut.step(@ground, dials)
   raking.rake(@hut, dials.kick, edit @ground, edit @dice)
+  raking.scatter(@hut, dials.kick, edit @belongings, @ground, edit @dice)
+  @peck()
+  indoors.step(@hut, edit @belongings, edit @ground, edit @dice)
+  outdoors.step(edit @belongings, @ground)
   @ground.step(edit @dice)
+}
+
+fn World.peck(edit self) {
+  if @hut.is_striking() { pecking.bite_earth(@hut, edit @ground) }
+  if @hut.is_snapping() and @dice.chance(lucky_odds) { _ = pecking.scoop(@hut, edit @belongings) }
 }

@@ -1,0 +1,34 @@
+// What the front door takes in when it hits the ground.
+import ../rules/belongings { Belongings }
+import ../rules/body { Body }
+import ./ground { Ground }
+import ./hut { Hut }
+import ./land
+
+const mouthful_radius: F32 = 3
+const scoop_radius: F32 = 32
+
+// Every strike gets a mouthful of earth, which pours out again before the next peck.
+pub fn bite_earth(hut: Hut, edit ground: Ground) {
+  for cell in land.cells_within(hut.beak(), mouthful_radius) {
+    ground.swallow(cell, Body { at: hut.to_inside(land.center_of(cell)) })
+  }
+}
+
+// Takes back every belonging that's near the beak, whoever has it, and returns how many there were.
+pub fn scoop(hut: Hut, edit belongings: Belongings) -> Int {
+  beak = hut.beak()
+  found = belongings.ids_where(
+    thing => thing.place != :indoors and (thing.body.at - beak).length() < scoop_radius
+  )
+  for id in found {
+    body = belongings.things[id].body
+    _ = belongings.send(id, :indoors, Body {
+      at: hut.to_inside(body.at),
+      angle: body.angle,
+      spin: 8,
+    })
+  }
+
+  found.size
+}

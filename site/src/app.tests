@@ -1,5 +1,6 @@
 import shading { Vec2, vec2 }
 import test_tabs { BrowserTab, TestColor, css, open_blank_tab, open_tab, wait }
+import ./rules/belongings { Kind, Place }
 import ./rules/grain { Soil }
 
 with test_tabs
@@ -91,6 +92,24 @@ fn fan_of(world: World, soil: Soil) -> List<Vec2> {
   places =
     world.ground.earth.airborne.filter(mote => mote.grain.soil == soil).map(mote => mote.body.at)
   places.filter(at => at.y < 120 and 80 < at.x < 390 and (at.x - world.hut.at.x).abs() > 66)
+}
+
+fn places_of(world: World, kind: Kind, place: Place) -> List<Vec2> {
+  world.belongings.things
+    .filter(thing => thing.kind == kind and thing.place == place)
+    .map(thing => thing.body.at)
+}
+
+test "embers glow indoors, in the air and on the ground" {
+  set_time_limit(180s)
+  var show = open_show()
+  show.play_until(_ => true)
+  indoors = places_of(show.world, :ember, :indoors).map(at => show.world.hut.to_world(at))
+  expect show.shows_most(indoors, :yellow)
+  for place in [Place.airborne, :buried] {
+    show.play_until(world => places_of(world, :ember, place).size >= 3)
+    expect show.shows_most(places_of(show.world, :ember, place), :yellow)
+  }
 }
 
 test "a browser with no GPU is told what it lacks" {

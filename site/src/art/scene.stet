@@ -11,6 +11,7 @@ import ./hut_art
 import ./room_art
 import ./sky
 import ./soil
+import ./things
 
 pub fn draw(world: World, camera: Camera2d, canvas: HTMLCanvasElement) {
   var frame = Frame(canvas)
@@ -48,6 +49,7 @@ fn cast(world: World) -> Brush {
   var brush = Brush()
   fans.paint_motes(edit brush, world.ground.earth.airborne)
   paint_hut(edit brush, world)
+  things.paint_things(edit brush, world.belongings, world.time(), place => place != :indoors)
   brush
 }
 
@@ -56,6 +58,8 @@ fn paint_hut(edit brush: Brush, world: World) {
   hut_art.aboard(edit brush, world.hut, (edit inside) => {
     hut_art.paint_tail(edit inside, world.hut, world.time())
     room_art.paint_room(edit inside, world.hut, world.time())
+    fans.paint_motes(edit inside, world.ground.earth.indoors)
+    things.paint_things(edit inside, world.belongings, world.time(), place => place == :indoors)
     hut_art.paint_shell(edit inside, world.hut, world.time())
   })
 }

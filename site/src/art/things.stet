@@ -12,13 +12,19 @@ const bean_colors: [Color; _] = [cream, 0x9ad63c, 0xb0458f, cream]
 const button_colors: [Color; _] = [turquoise, 0x3f7bff, gold, turquoise, rose]
 const brass = Paint { fill: gold, ink: 0x8a4a0c, line: 0.25, gloss: 1.5 }
 
-// The beans go first, so that they don't hide the rarer things.
 pub fn paint_things(
   edit brush: Brush,
   belongings: Belongings,
   time: F32,
   is_here: fn(Place) -> Bool,
 ) {
+  for id, thing in belongings.things {
+    if thing.kind == :ember and is_here(thing.place) {
+      brush.glow(thing.body.at, 9 + sin(time * 5 + F32(id)), 0xff8a1e, 0.7)
+    }
+  }
+
+  // The beans go first, so that they don't hide the rarer things.
   for id, thing in reverse belongings.things {
     if not is_here(thing.place) { continue }
     brush.part(
@@ -69,7 +75,6 @@ fn paint_spoon(edit brush: Brush, color: Color) {
 }
 
 fn paint_ember(edit brush: Brush, flicker: F32) {
-  brush.glow(vec2(0, 0), 8 + flicker, 0xff8a1e, 0.65)
   brush.box(
     vec2(0, 0),
     vec2(1.5, 1.25),

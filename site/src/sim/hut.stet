@@ -97,13 +97,11 @@ fn Hut.begin(edit self, act: Act) { (@act, @ticks) = (act, 0) }
 
 pub fn Hut.step(edit self, ground: Ground, dials: Dials) {
   @ticks += 1
-  if @act is :walk | :tip {
-    stride = dialed(dials.hunger, 42, 80) * tick
-    @stand += clamp(@place_to_stand() - @stand, -stride, stride)
-  }
-
+  stride = dialed(dials.hunger, 42, 80) * tick
+  @stand += clamp(@place_to_stand() - @stand, -stride, stride)
   @move_on()
-  legs.follow(edit @feet, @stand, ground)
+  goal = @place_to_stand()
+  legs.follow(edit @feet, @stand, goal, ground)
   if @act == :rake {
     @feet[@ticks / stroke_ticks % 2] = Foot.planted(@claw(ground))
   }
@@ -113,7 +111,11 @@ pub fn Hut.step(edit self, ground: Ground, dials: Dials) {
 
 // Like any hen, it rakes under its feet and then steps back to peck.
 fn Hut.place_to_stand(self) -> F32 {
-  @spot - @facing * (if @act == :tip { pecking_distance } else { raking_distance })
+  match @act {
+    :walk => @spot - @facing * raking_distance
+    :tip => @spot - @facing * pecking_distance
+    else => @stand
+  }
 }
 
 fn Hut.move_on(edit self) {

@@ -14,7 +14,7 @@ const floor: F32 = -1.4
 const doorway = vec2(30, -9)
 
 // Things push each other apart when they're nearer than this.
-const elbow_room: F32 = 2
+const elbow_room: F32 = 2.6
 
 pub fn furnish(edit dice: Dice) -> Belongings {
   Belongings(List.filled_by(thing_count, _ => {
@@ -79,7 +79,7 @@ fn tumbled(take body: Body, pull: Vec2) -> Body {
   free = body.at + body.velocity * tick
   body.at = vec2(clamp(free.x, back_wall, front_wall), clamp(free.y, ceiling, floor))
   if body.at.x != free.x and body.at.x * body.velocity.x > 0 { body.velocity.x *= -0.3 }
-  if body.at.y != free.y { body.velocity *= vec2(0.95, -0.3) }
+  if body.at.y != free.y { body.velocity *= vec2(0.98, -0.3) }
   body.spin = body.velocity.x * 0.2
   body
 }

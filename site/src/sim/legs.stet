@@ -5,7 +5,7 @@ import ./ground { Ground }
 
 const ticks_per_step: F32 = 13
 const stance: F32 = 8
-const longest_lag: F32 = 9
+const longest_lead: F32 = 19
 
 // A foot is stepping from one x to another until its `progress` reaches 1.
 pub data Foot { at: Vec2, from: F32, to: F32, progress: F32 = 1 }
@@ -16,18 +16,14 @@ pub fn standing_at(x: F32, ground: Ground) -> [Foot; 2] {
   [Foot.planted(ground.surface_at(x - stance)), Foot.planted(ground.surface_at(x + stance))]
 }
 
-// Keeps the feet under x. They take turns, and each aims a little past its place.
-pub fn follow(edit feet: [Foot; 2], x: F32, ground: Ground) {
-  lags = [x - stance - feet[0].at.x, x + stance - feet[1].at.x]
-  laggard = if lags[0].abs() > lags[1].abs() { 0 } else { 1 }
-  if feet.all(foot => foot.progress >= 1) and lags[laggard].abs() > longest_lag {
-    at = copy feet[laggard].at
-    feet[laggard] = Foot {
-      at,
-      from: at.x,
-      to: at.x + lags[laggard] + lags[laggard].sign() * (longest_lag - 1),
-      progress: 0,
-    }
+// Keeps the feet under x, which is on its way to `goal`. They take turns to step.
+pub fn follow(edit feet: [Foot; 2], x: F32, goal: F32, ground: Ground) {
+  lead = (goal - x).clamp(-longest_lead, longest_lead)
+  places = [x + lead - stance, x + lead + stance]
+  laggard = if (places[0] - feet[0].to).abs() > (places[1] - feet[1].to).abs() { 0 } else { 1 }
+  at = copy feet[laggard].at
+  if feet.all(foot => foot.progress >= 1) and (places[laggard] - at.x).abs() > 3 {
+    feet[laggard] = Foot { at, from: at.x, to: places[laggard], progress: 0 }
   }
 
   for edit foot in feet { foot.step(ground) }

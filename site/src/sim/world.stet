@@ -10,7 +10,8 @@ import ./outdoors
 import ./pecking
 import ./raking
 
-const lucky_odds: F32 = 0.45
+// Each peck adds this to the odds of a lucky one, so the hut is never unlucky for long.
+const luck_per_peck: F32 = 0.25
 
 pub type World {
   pub readonly ground: Ground,
@@ -18,6 +19,7 @@ pub type World {
   pub readonly belongings: Belongings,
   pub readonly ticks: Int = 0,
   dice: Dice,
+  luck: F32 = 0,
 }
 
 pub fn World.new(seed: u32) -> World {
@@ -44,5 +46,8 @@ pub fn World.step(edit self, dials: Dials) {
 
 fn World.peck(edit self) {
   if @hut.is_striking() { pecking.bite_earth(@hut, edit @ground) }
-  if @hut.is_snapping() and @dice.chance(lucky_odds) { _ = pecking.scoop(@hut, edit @belongings) }
+  if not @hut.is_snapping() { return }
+
+  @luck += luck_per_peck
+  if @dice.chance(@luck) and pecking.scoop(@hut, edit @belongings) > 0 { @luck = 0 }
 }

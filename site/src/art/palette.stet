@@ -1,5 +1,5 @@
 // The few pots of paint that everything shares, as CSS would write them.
-import shading { Rgb, rgb }
+import shading { Rgb, Rgba, rgb }
 
 pub type Color = u32
 
@@ -24,3 +24,10 @@ pub fn light_of(color: Color) -> Rgb {
   level = rgb(F32((color >> 16) & 255), F32((color >> 8) & 255), F32(color & 255)) / 255
   level * (level * (level * 0.305306 + 0.682171) + 0.012523)
 }
+
+// Goes from one color to another as `share` goes from 0 to 1.
+pub fn blend(from: Color, to: Color, share: F32) -> Color {
+  Rgba.from_bytes(from).mix(Rgba.from_bytes(to), share).to_bytes()
+}
+
+expect blend(0x204060, 0x6040a0, 0.25) == 0x304070

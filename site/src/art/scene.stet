@@ -8,6 +8,7 @@ import ./brush { Brush }
 import ./fans
 import ./forest
 import ./hut_art
+import ./rain
 import ./room_art
 import ./sky
 import ./soil
@@ -16,11 +17,12 @@ import ./things
 pub fn draw(world: World, camera: Camera2d, canvas: HTMLCanvasElement) {
   var frame = Frame(canvas)
   (time, pixel_size) = (world.time(), camera.size.y / F32(frame.height))
+  gloom = world.weather.gloom.powi(2)
   map = soil.map_of(world.ground, edit frame)
 
   frame.render_to_screen(black, (edit pass) => {
     pass.camera = camera
-    pass.fill(pixel => sky.color_at(pixel.position_2d(), pixel_size, time, 0))
+    pass.fill(pixel => sky.color_at(pixel.position_2d(), pixel_size, time, gloom))
     draw_shapes(edit pass, backdrop(world), pixel_size)
     pass.fill_with_alpha(:alpha, pixel => soil.hollow_at(map, pixel.position_2d()))
     pass.fill_with_alpha(:alpha, pixel => soil.color_at(map, pixel.position_2d(), pixel_size, time))
@@ -41,6 +43,7 @@ fn backdrop(world: World) -> Brush {
   var brush = Brush()
   forest.paint_sun(edit brush, world.time())
   forest.paint_woods(edit brush, world.time())
+  rain.paint_weather(edit brush, world.weather, world.ground)
   brush
 }
 

@@ -29,7 +29,7 @@ pub fn Ground.new(grain_at: fn(Int, Int) -> Grain?) -> Ground {
 // A carpet of needles, over loam, over clay.
 pub fn Ground.forest_floor() -> Ground {
   levels = List.filled_by(width, x => land.floor_level + swell(x, 0.021, 4) + swell(x, 0.057, 1.5))
-  loam_depths = List.filled_by(width, x => 21 + swell(x - 90, 0.024, 5) + swell(x, 0.11, 2))
+  loam_depths = List.filled_by(width, x => 18 + swell(x - 90, 0.024, 5) + swell(x, 0.11, 2))
   Ground((x, y) => {
     depth = y - levels[x]
     if depth < 0 { return none }
@@ -51,6 +51,11 @@ pub fn Ground.is_solid(self, x: Int, y: Int) -> Bool {
 }
 
 pub fn Ground.is_solid_at(self, at: Vec2) -> Bool { @is_solid(whole(at.x), whole(at.y)) }
+
+// Whether both cells have grains, and the first is of a heavier soil.
+pub fn Ground.is_heavier(self, first: Int, second: Int) -> Bool {
+  @earth.cells[first] is some(a) and @earth.cells[second] is some(b) and Int(a.soil) > Int(b.soil)
+}
 
 pub fn Ground.top_at(self, x: F32) -> F32 { F32(@tops[column_at(x)]) }
 

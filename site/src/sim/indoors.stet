@@ -32,15 +32,13 @@ pub fn step(hut: Hut, edit belongings: Belongings, edit ground: Ground, edit dic
 
   if hut.act is :tip | :peck and hut.gape > 0.5 {
     spill_thing(hut, edit belongings, edit dice)
-    if hut.act == :tip and not ground.earth.indoors.is_empty() {
-      ground.spill(0, leaving(hut, edit dice))
-    }
+    if hut.act == :tip { spill_earth(hut, edit ground, edit dice) }
   }
 }
 
-// Gravity as it's felt indoors, with the hut's lurches added.
+// Gravity as it's felt indoors, with the hut's lurches added and its tilt exaggerated.
 pub fn pull_in(hut: Hut) -> Vec2 {
-  hut.to_inside_direction(vec2(0, land.gravity) - hut.acceleration * 0.45)
+  hut.to_inside_direction(vec2(0, land.gravity) - hut.acceleration * vec2(0.2, 0.45)) * vec2(2.6, 1)
 }
 
 type Loose { id: Int, body: Body }
@@ -100,15 +98,22 @@ fn spill_thing(hut: Hut, edit belongings: Belongings, edit dice: Dice) {
   interval = min(2 + 300 / (belongings.tally().indoors + 1), 25)
   if hut.ticks % interval != 0 { return }
 
-  at_door =
-    belongings.ids_where(thing => thing.place == :indoors and thing.body.at.x > doorway.x - 4)
+  at_door = belongings.ids_where(thing => thing.place == :indoors and is_at_door(thing.body))
   if dice.pick(at_door) is some(id) { _ = belongings.send(id, :airborne, leaving(hut, edit dice)) }
 }
+
+fn spill_earth(hut: Hut, edit ground: Ground, edit dice: Dice) {
+  for mote in reverse 0..ground.earth.indoors.size {
+    if is_at_door(ground.earth.indoors[mote].body) { ground.spill(mote, leaving(hut, edit dice)) }
+  }
+}
+
+fn is_at_door(body: Body) -> Bool { body.at.x > doorway.x - 4 }
 
 // A body that's shooting off the end of the open door, in the world's coordinates.
 fn leaving(hut: Hut, edit dice: Dice) -> Body {
   at = hut.to_world(vec2(47, -3) + dice.jitter(2))
   heading = direction(dice.between(-0.9, 0.5)) * vec2(hut.facing, 1)
-  speed = dice.between(25, 85)
+  speed = dice.between(8, 62)
   Body { at, velocity: heading * speed, spin: dice.between(-9, 9) }
 }

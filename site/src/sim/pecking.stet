@@ -4,14 +4,16 @@ import ../rules/body { Body }
 import ./ground { Ground }
 import ./hut { Hut }
 import ./land
+import ./raking { deepest_bite }
 
 const mouthful_radius: F32 = 3
-const scoop_radius: F32 = 32
+const scoop_radius: F32 = 38
 
 // Every strike gets a mouthful of earth, which pours out again before the next peck.
 pub fn bite_earth(hut: Hut, edit ground: Ground) {
   for cell in land.cells_within(hut.beak(), mouthful_radius) {
-    ground.swallow(cell, Body { at: hut.to_inside(land.center_of(cell)) })
+    at = land.center_of(cell)
+    if at.y < deepest_bite { ground.swallow(cell, Body { at: hut.to_inside(at) }) }
   }
 }
 

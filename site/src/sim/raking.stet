@@ -9,7 +9,7 @@ import ./ground { Ground }
 import ./hut { Hut, furrow_progress }
 import ./land { whole }
 
-// The claws can't bite below this row, so the hut never digs itself out of the picture.
+// Neither claws nor beak can bite below this row, so the hut never digs itself out of the picture.
 pub const deepest_bite = 194
 
 // Flings the earth that a claw has passed through in the last tick.

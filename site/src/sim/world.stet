@@ -9,6 +9,8 @@ import ./land
 import ./outdoors
 import ./pecking
 import ./raking
+import ./seepage { Seepage }
+import ./weather { Weather }
 
 // Each peck adds this to the odds of a lucky one, so the hut is never unlucky for long.
 const luck_per_peck: F32 = 0.25
@@ -17,7 +19,9 @@ pub type World {
   pub readonly ground: Ground,
   pub readonly hut: Hut,
   pub readonly belongings: Belongings,
+  pub readonly weather: Weather = Weather(Dials {}.rain),
   pub readonly ticks: Int = 0,
+  seepage: Seepage = Seepage(),
   dice: Dice,
   luck: F32 = 0,
 }
@@ -34,13 +38,15 @@ pub fn World.time(self) -> F32 { F32(@ticks % 1_000_000) * land.tick }
 
 pub fn World.step(edit self, dials: Dials) {
   @ticks += 1
-  if @hut.act == :rest { @hut.go_for(@dice.between(200, 280), 3) }
+  if @hut.act == :rest { @hut.go_for(@dice.between(200, 280), 4) }
   @hut.step(@ground, dials)
   raking.rake(@hut, dials.kick, edit @ground, edit @dice)
   raking.scatter(@hut, dials.kick, edit @belongings, @ground, edit @dice)
   @peck()
   indoors.step(@hut, edit @belongings, edit @ground, edit @dice)
   outdoors.step(edit @belongings, @ground)
+  for x in @weather.step(dials.rain, @ground, edit @dice) { @seepage.splash(x) }
+  @seepage.step(edit @ground, edit @dice)
   @ground.step(edit @dice)
 }
 

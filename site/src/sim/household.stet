@@ -1,0 +1,82 @@
+// How the worms' home is coming along: which rooms are begun, which are fit to live in, and what
+// happens to the furniture when one isn't.
+import shading { vec2 }
+import ../rules/belongings { Belongings }
+import ./floor_plan { Room, niches, room_size }
+import ./ground { Ground }
+import ./land
+
+// The worms begin another room each time that they've gathered this many more things.
+const things_per_room = 9
+const tolerable_rubble = 30
+
+pub type State = unbegun | unsafe | blocked | ready
+
+pub type Household {
+  states: List<State> = List.filled(Room.all.size, State.unbegun),
+  begun: Int = 1,
+}
+
+pub fn Household.new() -> Household { Household {} }
+
+pub fn Household.state_of(self, room: Room) -> State { @states[Int(room)] }
+
+pub fn Household.rooms_that_are(self, state: State) -> List<Room> {
+  Room.all.filter(room => @state_of(room) == state)
+}
+
+// Each room's cells, from the middle of its floor outward.
+const room_cells: List<List<Int>> = Room.all.map(room => {
+  square = land.cells_within(room.floor(), room_size.x)
+  dome = square.filter(cell => land.center_of(cell).y < room.y and remoteness(room, cell) <= 1000)
+  dome.sorted_by(cell => remoteness(room, cell))
+})
+
+// How far a cell is toward a room's wall, in thousandths.
+fn remoteness(room: Room, cell: Int) -> Int {
+  land.whole(((land.center_of(cell) - room.floor()) / room_size).length() * 1000)
+}
+
+pub fn next_rubble(room: Room, ground: Ground) -> Int? {
+  room_cells[Int(room)].first_where(cell => ground.earth.cells[cell] is not none)
+}
+
+pub fn Household.survey(edit self, ground: Ground, belongings: Belongings) {
+  for room in Room.all[..@begun] { @states[Int(room)] = inspect(room, ground) }
+
+  is_crowded = Room.all.sum(room => things_in(room, belongings)) >= @begun * things_per_room
+  is_homeless = @rooms_that_are(:unsafe).size == @begun
+  if is_crowded or is_homeless { @begun = min(@begun + 1, Room.all.size) }
+}
+
+fn inspect(room: Room, ground: Ground) -> State {
+  if not [F32(-16), 0, 16].all(offset => has_roof(room.x + offset, room.y - room_size.y, ground)) {
+    return :unsafe
+  }
+
+  rubble = room_cells[Int(room)].count(cell => ground.earth.cells[cell] is not none)
+  if rubble > tolerable_rubble { :blocked } else { :ready }
+}
+
+// Only wet earth will stay up as a ceiling.
+fn has_roof(x: F32, ceiling: F32, ground: Ground) -> Bool {
+  cells = land.cells_within(vec2(x, ceiling - 4), 4)
+  3 * cells.count(cell => ground.earth.cells[cell] is some(grain) and grain.is_wet()) > cells.size
+}
+
+pub fn things_in(room: Room, belongings: Belongings) -> Int {
+  belongings.things.count(thing => thing.place is :displayed(niche) and niches[niche].room == room)
+}
+
+// A thing on display falls if the hut lays it open to the sky, and is buried if the roof comes
+// down.
+pub fn dislodge(edit belongings: Belongings, ground: Ground) {
+  for id in belongings.ids_where(thing => thing.place is :displayed(_)) {
+    body = copy belongings.things[id].body
+    if ground.is_solid_at(body.at) {
+      _ = belongings.send(id, :buried, body)
+    } else if body.at.y < ground.surface_at(body.at.x).y {
+      _ = belongings.send(id, :airborne, body)
+    }
+  }
+}

@@ -10,8 +10,8 @@ pub table kind_of(thing: Int) -> Kind {
   1       => :teacup
   2       => :boot
   3       => :clock
-  4..=25  => :spoon
-  26..=49 => :ember
+  4..=27  => :ember
+  28..=49 => :spoon
   50..=93 => :button
   else    => :bean
 }

@@ -26,9 +26,10 @@ pub fn Ground.new(grain_at: fn(Int, Int) -> Grain?) -> Ground {
   ground
 }
 
-// A carpet of needles, over loam, over clay.
+// A carpet of needles, over loam, over clay. It starts low, since the worms' spoil will raise it.
 pub fn Ground.forest_floor() -> Ground {
-  levels = List.filled_by(width, x => land.floor_level + swell(x, 0.021, 4) + swell(x, 0.057, 1.5))
+  levels =
+    List.filled_by(width, x => land.floor_level + 9 + swell(x, 0.021, 4) + swell(x, 0.057, 1.5))
   loam_depths = List.filled_by(width, x => 18 + swell(x - 90, 0.024, 5) + swell(x, 0.11, 2))
   Ground((x, y) => {
     depth = y - levels[x]

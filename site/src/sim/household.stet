@@ -1,7 +1,8 @@
 // How the worms' home is coming along: which rooms are begun, which are fit to live in, and what
 // happens to the furniture when one isn't.
-import shading { vec2 }
+import shading { mix, vec2 }
 import ../rules/belongings { Belongings }
+import ../rules/body { Body }
 import ./floor_plan { Room, niches, room_size }
 import ./ground { Ground }
 import ./land
@@ -68,15 +69,21 @@ pub fn things_in(room: Room, belongings: Belongings) -> Int {
   belongings.things.count(thing => thing.place is :displayed(niche) and niches[niche].room == room)
 }
 
-// A thing on display falls if the hut lays it open to the sky, and is buried if the roof comes
-// down.
-pub fn dislodge(edit belongings: Belongings, ground: Ground) {
-  for id in belongings.ids_where(thing => thing.place is :displayed(_)) {
-    body = copy belongings.things[id].body
-    if ground.is_solid_at(body.at) {
+// Eases each displayed thing into its niche. It falls if the hut has laid the niche open to the
+// sky, and is buried if the roof has come down.
+pub fn keep_house(edit belongings: Belongings, ground: Ground) {
+  for id in 0..belongings.things.size {
+    :displayed(number) = belongings.things[id].place else continue
+    (body, niche) = (copy belongings.things[id].body, niches[number])
+    if ground.is_solid_at(niche.place()) {
       _ = belongings.send(id, :buried, body)
-    } else if body.at.y < ground.surface_at(body.at.x).y {
+    } else if niche.place().y < ground.surface_at(niche.place().x).y {
       _ = belongings.send(id, :airborne, body)
+    } else {
+      belongings.move(id, Body {
+        at: body.at.mix(niche.place(), 0.07),
+        angle: mix(body.angle, niche.angle, 0.07),
+      })
     }
   }
 }

@@ -1,5 +1,4 @@
 import ../rules/belongings { Place }
-import ../rules/body { Body }
 import ./dice { Dice }
 import ./indoors
 import ./plots { flat_plot }
@@ -37,16 +36,16 @@ test "a room is ready once it's dug, and if its roof is dry the worms try the ne
 test "the samovar stands until the roof is dug away" {
   var ground = flat_plot(100), all = with_samovar_displayed()
   dig_parlor(edit ground)
-  dislodge(edit all, ground)
+  keep_house(edit all, ground)
   expect things_in(:parlor, all) == 1 and things_in(:bedroom, all) == 0
 
   for cell in land.cells_within(vec2(290, 160), 20) { ground.swallow(cell, nowhere) }
-  dislodge(edit all, ground)
+  keep_house(edit all, ground)
   expect all.things[0].place == :airborne
 }
 
 test "the samovar is buried if its room fills up" {
   var all = with_samovar_displayed()
-  dislodge(edit all, flat_plot(100))
+  keep_house(edit all, flat_plot(100))
   expect all.things[0].place == :buried
 }

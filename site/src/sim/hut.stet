@@ -127,7 +127,7 @@ fn Hut.move_on(edit self) {
     :walk if (@place_to_stand() - @stand).abs() < 0.1 => @begin(:peer)
     :peer if @ticks >= 30 => @begin(:rake)
     :rake if @ticks >= @strokes * stroke_ticks => @begin(:tip)
-    :tip if @ticks >= 75 => @begin(:peck)
+    :tip if @ticks >= 85 => @begin(:peck)
     :peck if @ticks >= jabs * jab_ticks => @begin(:gulp)
     :gulp if @ticks >= 55 => @begin(:rest)
     else => {}
@@ -190,7 +190,7 @@ fn Hut.pose(self, ground: Ground) -> (Vec2, F32) {
     :walk => (upright + vec2(sin(age * 0.45) * 7, cos(age * 0.45) * 6), 0.07)
     :peer => (upright + vec2(0, 3), 0.26)
     :rake => (upright + vec2(@facing * cos(age / stroke_ticks * 2 * F32(pi)) * 5, 3), -0.08)
-    :tip => (upright - vec2(0, 14), 0.5 + sin(age * 0.5) * 0.12)
+    :tip => (upright - vec2(0, 14), 0.62 + sin(age * 0.5) * 0.12)
     :peck => (@pecking_hips(ground), pecking_tilt)
     :gulp => (upright + vec2(0, sin(age * 0.4) * 5 - 4), -0.36)
   }

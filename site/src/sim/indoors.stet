@@ -27,7 +27,9 @@ pub fn step(hut: Hut, edit belongings: Belongings, edit ground: Ground, edit dic
   pull = pull_in(hut)
   tumble_things(edit belongings, pull)
   for mote in 0..ground.earth.indoors.size {
-    ground.move_indoors(mote, tumbled(ground.earth.indoors[mote].body, pull))
+    // Grains don't jostle, so they're shaken a little to keep them from merging.
+    shaken = pull + dice.jitter(250)
+    ground.move_indoors(mote, tumbled(ground.earth.indoors[mote].body, shaken))
   }
 
   if hut.act is :tip | :peck and hut.gape > 0.5 {

@@ -4,7 +4,7 @@ import shading { Vec2, vec2 }
 pub const width = 480
 pub const height = 240
 
-// Where the forest floor lies before anyone has dug in it.
+// About where the forest floor lies before the hut has dug in it.
 pub const floor_level = 150
 
 pub const ticks_per_second = 60

@@ -1,5 +1,6 @@
 // The worms' main tunnels, which join their rooms and run up toward the surface.
 import shading { Vec2, sin, vec2 }
+import ./dice { Dice }
 
 // The junctions form a tree, in which each leads `inward` to an earlier one.
 data Junction { at: Vec2, inward: Int }
@@ -37,6 +38,8 @@ fn nearest(all: [Junction], to: Vec2) -> Int {
 
   best
 }
+
+pub fn any_junction(edit dice: Dice) -> Vec2 { junctions[dice.below(junctions.size)].at }
 
 // The stops on the way from one place to another, ending with the other.
 pub fn route(from: Vec2, to: Vec2) -> List<Vec2> {

@@ -56,5 +56,9 @@ pub fn scatter(
 // A velocity somewhere in the fan behind the hut.
 pub fn toss(hut: Hut, kick: Percent, edit dice: Dice) -> Vec2 {
   speed = dialed(kick, 95, 225) * dice.between(0.65, 1.1)
-  direction(dice.between(0.6, 1.25)) * vec2(-hut.facing, -1) * speed
+  throw = direction(dice.between(0.6, 1.25)) * speed
+
+  // It kicks higher from down in a pit, so that the fan still clears the rim.
+  depth = max(hut.feet[0].at.y - land.floor_level, 0)
+  vec2(-hut.facing * throw.x, -(throw.y * throw.y + 2 * land.gravity * depth).sqrt())
 }

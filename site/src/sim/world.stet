@@ -1,5 +1,6 @@
 // The whole world, and the order in which its parts move. It knows nothing of the page or the GPU.
 import ../rules/belongings { Belongings }
+import ./colony { Colony }
 import ./dials { Dials }
 import ./dice { Dice }
 import ./ground { Ground }
@@ -19,6 +20,7 @@ pub type World {
   pub readonly ground: Ground,
   pub readonly hut: Hut,
   pub readonly belongings: Belongings,
+  pub readonly colony: Colony,
   pub readonly weather: Weather = Weather(Dials {}.rain),
   pub readonly ticks: Int = 0,
   seepage: Seepage = Seepage(),
@@ -27,10 +29,10 @@ pub type World {
 }
 
 pub fn World.new(seed: u32) -> World {
-  ground = Ground.forest_floor()
-  var dice = Dice(seed)
+  var ground = Ground.forest_floor(), dice = Dice(seed)
+  colony = Colony(238, edit ground, edit dice)
   belongings = indoors.furnish(edit dice)
-  World { hut: Hut(215, ground), ground, belongings, dice }
+  World { hut: Hut(175, ground), ground, belongings, colony, dice }
 }
 
 // Seconds, for animation. They start over every few hours, before an F32 would become too coarse.
@@ -45,6 +47,7 @@ pub fn World.step(edit self, dials: Dials) {
   @peck()
   indoors.step(@hut, edit @belongings, edit @ground, edit @dice)
   outdoors.step(edit @belongings, @ground)
+  @colony.step(dials.rain, edit @ground, edit @belongings, edit @dice)
   for x in @weather.step(dials.rain, @ground, edit @dice) { @seepage.splash(x) }
   @seepage.step(edit @ground, edit @dice)
   @ground.step(edit @dice)

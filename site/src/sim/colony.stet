@@ -1,0 +1,164 @@
+// All of the worms, going about their errands.
+import shading { Vec2, vec2 }
+import ../rules/belly { worm_count }
+import ../rules/belongings { Belongings }
+import ../rules/body { Body }
+import ./burrow { Burrow }
+import ./dials { Percent }
+import ./dice { Dice }
+import ./errands
+import ./floor_plan { Room, niches }
+import ./ground { Ground }
+import ./household { Household, keep_house, next_rubble }
+import ./land { ticks_per_second }
+import ./passages
+import ./worm { Job, Worm }
+
+const grains_dug_per_tick = 2
+const tow_rope: F32 = 3.5
+
+pub type Colony {
+  pub readonly worms: List<Worm>,
+  pub readonly household: Household = Household(),
+  burrow: Burrow = Burrow(),
+  ticks: Int = 0,
+}
+
+// The worms begin with their passages and a bare parlor, and one of them is out at `basking_at`.
+pub fn Colony.new(basking_at: F32, edit ground: Ground, edit dice: Dice) -> Colony {
+  var colony = Colony {
+    worms: List.filled_by(worm_count, _ => Worm(passages.any_junction(edit dice))),
+  }
+
+  colony.burrow.dig_passages(edit ground, edit dice)
+  while next_rubble(:parlor, ground) is some(cell) {
+    colony.burrow.hollow_out(cell, edit ground, edit dice)
+  }
+
+  for edit worm in colony.worms {
+    worm.set_out(:roam, passages.any_junction(edit dice))
+    for _ in 0..45 {
+      if not worm.has_arrived() { worm.crawl(ground) }
+    }
+  }
+
+  colony.worms[0] = Worm {
+    ..Worm(ground.surface_at(basking_at)),
+    errand: :bask,
+    patience: 10 * ticks_per_second,
+  }
+
+  colony
+}
+
+pub fn Colony.step(
+  edit self,
+  rain: Percent,
+  edit ground: Ground,
+  edit belongings: Belongings,
+  edit dice: Dice,
+) {
+  if @ticks % 30 == 0 { @household.survey(ground, belongings) }
+  @ticks += 1
+  @burrow.step(ground)
+  keep_house(edit belongings, ground)
+
+  for id in 0..worm_count {
+    is_busy = @pursue_errand(id, edit ground, edit belongings, edit dice)
+    if not is_busy { @choose_errand(id, rain, ground, belongings, edit dice) }
+  }
+}
+
+fn Colony.choose_errand(
+  edit self,
+  id: Int,
+  rain: Percent,
+  ground: Ground,
+  belongings: Belongings,
+  edit dice: Dice,
+) {
+  undug = @household.rooms_that_are(:blocked)
+    .first_where(room => @worms.all(other => other.errand != :dig(room)))
+  taken = @worms.filter_map(other => other.job())
+  edit worm = @worms[id]
+  if errands.feels_like_basking(rain, edit dice) {
+    errands.go_basking(edit worm, worm.track.x + dice.between(-60, 60), ground, edit dice)
+  } else if undug is some(room) {
+    worm.set_out(:dig(room), room.floor() - vec2(0, 3), patience: 15 * ticks_per_second)
+  } else if errands.find_job(worm, taken, @household, belongings, ground, edit dice) is some(job) {
+    worm.set_out(:fetch(job), belongings.things[job.thing].body.at)
+  } else {
+    errands.pass_time(edit worm, @household, edit dice)
+  }
+}
+
+// Returns false once the errand is over, or has become hopeless.
+fn Colony.pursue_errand(
+  edit self,
+  id: Int,
+  edit ground: Ground,
+  edit belongings: Belongings,
+  edit dice: Dice,
+) -> Bool {
+  edit worm = @worms[id]
+  if worm.errand is :fetch(job) and belongings.things[job.thing].place == :indoors { return false }
+  if worm.errand is :tow(job) {
+    if belongings.things[job.thing].place != :towed(id) { return false }
+    belongings.move(job.thing, dragged(belongings.things[job.thing].body, worm.tail()))
+  }
+
+  if not worm.has_arrived() {
+    worm.crawl(ground)
+    is_underground = worm.head().y > ground.surface_at(worm.head().x).y
+    if is_underground and (@ticks + id) % 2 == 0 {
+      @burrow.tunnel(worm.head(), edit ground, edit dice)
+    }
+
+    return true
+  }
+
+  match copy worm.errand {
+    :fetch(job) => return hitch(edit worm, id, job, edit belongings)
+    :tow(job) => arrange(edit worm, job, edit belongings)
+    :dig(room) => for _ in 0..grains_dug_per_tick {
+      cell = next_rubble(room, ground) else return false
+      @burrow.hollow_out(cell, edit ground, edit dice)
+    }
+    else => {}
+  }
+
+  worm.dance(ground)
+  worm.patience -= 1
+  worm.patience > 0
+}
+
+// Returns false if the thing isn't where the worm last saw it.
+fn hitch(edit worm: Worm, id: Int, job: Job, edit belongings: Belongings) -> Bool {
+  body = copy belongings.things[job.thing].body
+  if (body.at - worm.head()).length() > 10 or not belongings.send(job.thing, :towed(id), body) {
+    return false
+  }
+
+  worm.set_out(:tow(job), niches[job.niche].room.floor() + vec2(niches[job.niche].at.x * 0.6, -3))
+  true
+}
+
+// A thing lies where it is until the worm has crawled far enough to take up the slack.
+fn dragged(body: Body, tail: Vec2) -> Body {
+  rope = body.at - tail
+  if rope.length() < tow_rope { return body }
+  Body {
+    at: body.at.mix(tail + rope.normalize_or_zero() * tow_rope, 0.3),
+    angle: rope.x.atan2(-rope.y),
+  }
+}
+
+// Puts the thing up, and stays a moment to admire it.
+fn arrange(edit worm: Worm, job: Job, edit belongings: Belongings) {
+  body = copy belongings.things[job.thing].body
+  if not belongings.send(job.thing, :displayed(job.niche), body) {
+    panic("two worms had the same niche")
+  }
+
+  (worm.errand, worm.patience) = (:lounge, 2 * ticks_per_second)
+}

@@ -1,0 +1,50 @@
+import ./indoors
+import ./plots { flat_plot }
+
+// Worms with no hut to bother them.
+type Wormery { colony: Colony, ground: Ground, belongings: Belongings, dice: Dice }
+
+fn Wormery.new() -> Wormery {
+  var ground = flat_plot(100), dice = Dice(1)
+  colony = Colony(200, edit ground, edit dice)
+  all = indoors.furnish(edit dice)
+  Wormery { colony, ground, belongings: all, dice }
+}
+
+fn Wormery.step(edit self, rain: Percent) {
+  @colony.step(rain, edit @ground, edit @belongings, edit @dice)
+  @ground.step(edit @dice)
+}
+
+test "a worm tows a stray samovar behind it, and stands it in the parlor" {
+  var wormery = Wormery(), ticks_towed = 0
+  expect wormery.belongings.send(0, :airborne, Body { at: vec2(170, 100) })
+  expect wormery.belongings.send(0, :buried, Body { at: wormery.ground.surface_at(170) })
+  for _ in 0..40 * 60 {
+    wormery.step(0)
+    samovar = wormery.belongings.things[0]
+    if samovar.place is :towed(worm) {
+      ticks_towed += 1
+      expect (samovar.body.at - wormery.colony.worms[worm].head()).length() < 26
+    }
+  }
+
+  expect ticks_towed > 5 * 60
+  expect wormery.belongings.things[0].place == :displayed(0)
+  expect (wormery.belongings.things[0].body.at - vec2(290, 193.5)).length() < 0.1
+}
+
+// How many worms are at the surface, summed over each tick of a minute.
+fn time_at_surface(rain: Percent) -> Int {
+  var wormery = Wormery(), total = 0
+  for _ in 0..60 * 60 {
+    wormery.step(rain)
+    total += wormery.colony.worms.count(
+      worm => worm.head().y < wormery.ground.surface_at(worm.head().x).y
+    )
+  }
+
+  total
+}
+
+test "rain brings the worms up" { expect time_at_surface(100) > 5 * time_at_surface(0) }

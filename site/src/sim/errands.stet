@@ -1,0 +1,57 @@
+// How an idle worm chooses what to do next.
+import shading { vec2 }
+import ../rules/belongings { Belongings }
+import ./dials { Percent, dialed }
+import ./dice { Dice }
+import ./floor_plan { niches }
+import ./ground { Ground }
+import ./household { Household }
+import ./land { ticks_per_second }
+import ./passages
+import ./worm { Job, Worm }
+
+// A free niche in a finished room, and the nearest stray thing that would suit it. No two worms go
+// after the same thing, or the same niche.
+pub fn find_job(
+  worm: Worm,
+  taken: [Job],
+  household: Household,
+  belongings: Belongings,
+  ground: Ground,
+  edit dice: Dice,
+) -> Job? {
+  first = dice.below(niches.size)
+  for offset in 0..niches.size {
+    number = (first + offset) % niches.size
+    niche = niches[number]
+    if household.state_of(niche.room) != :ready or ground.is_solid_at(niche.place()) { continue }
+    if taken.any(job => job.niche == number) or belongings.is_taken(:displayed(number)) { continue }
+
+    strays = belongings.ids_where(thing => thing.kind == niche.kind and thing.place == :buried)
+    unclaimed = strays.filter(id => not taken.any(job => job.thing == id))
+    nearest =
+      unclaimed.min_by(id => land.whole((belongings.things[id].body.at - worm.head()).length()))
+    if nearest is some(thing) { return Job { thing, niche: number } }
+  }
+
+  none
+}
+
+pub fn feels_like_basking(rain: Percent, edit dice: Dice) -> Bool {
+  dice.chance(dialed(rain, 0.02, 0.7))
+}
+
+pub fn go_basking(edit worm: Worm, near: F32, ground: Ground, edit dice: Dice) {
+  spot = ground.surface_at(near.clamp(25, land.width - 25)) - vec2(0, 1.5)
+  worm.set_out(:bask, spot, patience: (7 + dice.below(7)) * ticks_per_second)
+}
+
+// With no work to do, a worm goes to enjoy the furniture, or else for a stroll.
+pub fn pass_time(edit worm: Worm, household: Household, edit dice: Dice) {
+  if dice.pick(household.rooms_that_are(:ready)) is some(room) and dice.chance(0.7) {
+    seat = vec2(dice.between(7, 15) * (if dice.chance(0.5) { 1 } else { -1 }), -2.8)
+    worm.set_out(:lounge, room.floor() + seat, patience: (5 + dice.below(6)) * ticks_per_second)
+  } else {
+    worm.set_out(:roam, passages.any_junction(edit dice))
+  }
+}

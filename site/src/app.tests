@@ -2,6 +2,8 @@ import shading { Vec2, vec2 }
 import test_tabs { BrowserTab, TestColor, css, open_blank_tab, open_tab, wait }
 import ./rules/belongings { Kind, Place }
 import ./rules/grain { Soil }
+import ./sim/floor_plan { Room }
+import ./sim/household { things_in }
 
 with test_tabs
 
@@ -110,6 +112,16 @@ test "embers glow indoors, in the air and on the ground" {
     show.play_until(world => places_of(world, :ember, place).size >= 3)
     expect show.shows_most(places_of(show.world, :ember, place), :yellow)
   }
+}
+
+test "pink worms furnish a blue bedroom" {
+  set_time_limit(180s)
+  var show = open_show()
+  show.play_until(world => things_in(:bedroom, world.belongings) >= 7)
+  expect show.shows_most(show.world.colony.worms.map(worm => worm.joints[7]), :pink)
+
+  wall = List.filled_by(7, k => Room.bedroom.floor() + vec2(F32(k) * 6 - 18, -13))
+  expect show.shows_most(wall, :blue)
 }
 
 test "a browser with no GPU is told what it lacks" {

@@ -7,12 +7,14 @@ import ../sim/world { World }
 import ./brush { Brush }
 import ./fans
 import ./forest
+import ./household_art
 import ./hut_art
 import ./rain
 import ./room_art
 import ./sky
 import ./soil
 import ./things
+import ./worm_art
 
 pub fn draw(world: World, camera: Camera2d, canvas: HTMLCanvasElement) {
   var frame = Frame(canvas)
@@ -25,6 +27,7 @@ pub fn draw(world: World, camera: Camera2d, canvas: HTMLCanvasElement) {
     pass.fill(pixel => sky.color_at(pixel.position_2d(), pixel_size, time, gloom))
     draw_shapes(edit pass, backdrop(world), pixel_size)
     pass.fill_with_alpha(:alpha, pixel => soil.hollow_at(map, pixel.position_2d()))
+    draw_shapes(edit pass, rooms(world), pixel_size)
     pass.fill_with_alpha(:alpha, pixel => soil.color_at(map, pixel.position_2d(), pixel_size, time))
     draw_shapes(edit pass, cast(world), pixel_size)
   })
@@ -47,12 +50,19 @@ fn backdrop(world: World) -> Brush {
   brush
 }
 
+fn rooms(world: World) -> Brush {
+  var brush = Brush()
+  household_art.paint_rooms(edit brush, world.colony.household, world.belongings, world.time())
+  brush
+}
+
 // All that moves in front of the ground.
 fn cast(world: World) -> Brush {
   var brush = Brush()
   fans.paint_motes(edit brush, world.ground.earth.airborne)
   paint_hut(edit brush, world)
   things.paint_things(edit brush, world.belongings, world.time(), place => place != :indoors)
+  worm_art.paint_worms(edit brush, world.colony.worms, worm => worm.errand != :swallowed)
   brush
 }
 

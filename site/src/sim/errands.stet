@@ -1,5 +1,5 @@
 // How an idle worm chooses what to do next.
-import shading { vec2 }
+import shading { Vec2, vec2 }
 import ../rules/belongings { Belongings }
 import ./dials { Percent, dialed }
 import ./dice { Dice }
@@ -10,7 +10,7 @@ import ./land { ticks_per_second }
 import ./passages
 import ./worm { Job, Worm }
 
-// A free niche in a finished room, and the nearest stray thing that would suit it. No two worms go
+// A free niche in a finished room, and the handiest stray thing that would suit it. No two worms go
 // after the same thing, or the same niche.
 pub fn find_job(
   worm: Worm,
@@ -29,13 +29,16 @@ pub fn find_job(
 
     strays = belongings.ids_where(thing => thing.kind == niche.kind and thing.place == :buried)
     unclaimed = strays.filter(id => not taken.any(job => job.thing == id))
-    nearest =
-      unclaimed.min_by(id => land.whole((belongings.things[id].body.at - worm.head()).length()))
-    if nearest is some(thing) { return Job { thing, niche: number } }
+    handiest = unclaimed.min_by(id => bother(belongings.things[id].body.at, worm))
+    if handiest is some(thing) { return Job { thing, niche: number } }
   }
 
   none
 }
+
+// Deep things are safer to fetch. Taking them first also keeps them from piling up where the hut
+// could never get them back.
+fn bother(at: Vec2, worm: Worm) -> Int { land.whole((at - worm.head()).length() - at.y * 6) }
 
 pub fn feels_like_basking(rain: Percent, edit dice: Dice) -> Bool {
   dice.chance(dialed(rain, 0.02, 0.7))

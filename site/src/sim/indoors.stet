@@ -97,7 +97,7 @@ fn jostled(take a: Body, take b: Body) -> (Body, Body) {
 
 // The doorway is narrow, so things go out one at a time, and faster from a full room.
 fn spill_thing(hut: Hut, edit belongings: Belongings, edit dice: Dice) {
-  interval = min(2 + 300 / (belongings.tally().indoors + 1), 25)
+  interval = min(1 + 650 / (belongings.tally().indoors + 1), 25)
   if hut.ticks % interval != 0 { return }
 
   at_door = belongings.ids_where(thing => thing.place == :indoors and is_at_door(thing.body))

@@ -1,4 +1,5 @@
 // What the front door takes in when it hits the ground.
+import shading { Vec2 }
 import ../rules/belongings { Belongings }
 import ../rules/body { Body }
 import ./ground { Ground }
@@ -7,7 +8,8 @@ import ./land
 import ./raking { deepest_bite }
 
 const mouthful_radius: F32 = 3
-const scoop_radius: F32 = 38
+const scoop_radius: F32 = 44
+const scoop_depth: F32 = 28
 
 // Every strike gets a mouthful of earth, which pours out again before the next peck.
 pub fn bite_earth(hut: Hut, edit ground: Ground) {
@@ -17,11 +19,12 @@ pub fn bite_earth(hut: Hut, edit ground: Ground) {
   }
 }
 
-// Takes back every belonging that's near the beak, whoever has it, and returns how many there were.
+// Takes back the belongings near the beak, and returns how many there were. The worms' furniture
+// has to be knocked down first.
 pub fn scoop(hut: Hut, edit belongings: Belongings) -> Int {
   beak = hut.beak()
   found = belongings.ids_where(
-    thing => thing.place != :indoors and (thing.body.at - beak).length() < scoop_radius
+    thing => thing.place is not :indoors | :displayed(_) and is_in_reach(thing.body.at - beak)
   )
   for id in found {
     body = belongings.things[id].body
@@ -34,3 +37,5 @@ pub fn scoop(hut: Hut, edit belongings: Belongings) -> Int {
 
   found.size
 }
+
+fn is_in_reach(offset: Vec2) -> Bool { offset.length() < scoop_radius and offset.y < scoop_depth }

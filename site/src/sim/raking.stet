@@ -13,7 +13,7 @@ import ./land { whole }
 pub const deepest_bite = 194
 
 // Flings the earth that a claw has passed through in the last tick.
-pub fn rake(hut: Hut, kick: Percent, edit ground: Ground, edit dice: Dice) {
+pub fn rake(hut: Hut, kick: Percent, deepest_row: Int, edit ground: Ground, edit dice: Dice) {
   if hut.act != :rake { return }
   (before, now) = (furrow_progress(hut.ticks - 1), furrow_progress(hut.ticks))
   if now <= before { return }
@@ -24,7 +24,7 @@ pub fn rake(hut: Hut, kick: Percent, edit ground: Ground, edit dice: Dice) {
   for x in max(min(from, to), 0)..min(max(from, to), land.width) {
     top = ground.tops[x]
     if dice.chance(0.6) { clod = toss(hut, kick, edit dice) }
-    for y in top..min(top + whole(bite + dice.roll()), deepest_bite) {
+    for y in top..min(top + whole(bite + dice.roll()), deepest_row) {
       // Wet grains fly together in clods, and dry ones each go their own way.
       grain = ground.earth.cells[land.cell_of(x, y)] else continue
       velocity = if grain.is_wet() { clod + dice.jitter(3) } else { toss(hut, kick, edit dice) }

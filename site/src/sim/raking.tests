@@ -8,7 +8,7 @@ fn raked(kick: Percent, strokes: Int) -> Ground {
   hut.go_for(300, strokes)
   for _ in 0..strokes * 30 + 240 {
     hut.step(ground, Dials {})
-    rake(hut, kick, edit ground, edit dice)
+    rake(hut, kick, deepest_bite, edit ground, edit dice)
     ground.step(edit dice)
   }
 

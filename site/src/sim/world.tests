@@ -43,3 +43,46 @@ test "a lucky peck scoops things back inside" {
 
   expect gains.has(0) and gains.any(gain => gain > 3)
 }
+
+test "the hut begins by going for the worm that it has spotted" {
+  var world = World(2)
+  world.run_until(Dials {}, now => now.hut.is_snapping())
+  expect (world.hut.beak().x - 238).abs() < 5
+}
+
+test "a hut with no hunger sleeps, until it's offered a spot" {
+  var world = World(2)
+  sated = Dials { hunger: 0 }
+  for _ in 0..20 * 60 { world.step(sated) }
+  expect world.hut.is_dozing() and world.ids_indoors().size == 180
+
+  world.offer(70)
+  world.run_until(sated, now => now.hut.is_snapping())
+  expect (world.hut.beak().x - 70).abs() < 5
+}
+
+fn ticks_for_four_pecks(hunger: Int) -> Int {
+  var world = World(2)
+  for _ in 0..4 {
+    world.run_until(Dials { hunger }, now => now.hut.is_snapping())
+  }
+
+  world.ticks
+}
+
+test "a hungrier hut pecks more often" {
+  set_time_limit(120s)
+  expect 3 * ticks_for_four_pecks(100) < 2 * ticks_for_four_pecks(10)
+}
+
+test "the hut digs down to a furnished room, and takes things back" {
+  set_time_limit(240s)
+  var world = World(2)
+  world.run_until(Dials {}, now => now.manners.aim is :raid(_))
+  :raid(room) = copy world.manners.aim else panic("there's no raid")
+  loot = world.belongings.ids_where(thing => thing.place is :displayed(_))
+
+  world.run_until(Dials {}, now => now.manners.aim is not :raid(_))
+  expect world.ground.top_at(room.x) > room.y - 25
+  expect world.ids_indoors().count(id => loot.has(id)) >= 5
+}

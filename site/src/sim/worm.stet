@@ -51,7 +51,9 @@ pub fn Worm.set_out(edit self, errand: Errand, goal: Vec2, patience: Int = 0) {
 pub fn Worm.crawl(edit self, ground: Ground) {
   stop = grounded(@route[0], ground)
   stride = (if @errand is :tow(_) { 22 } else { 31 }) * tick
-  @track += (stop - @track).normalize_or_zero() * stride
+  is_on_top = grounded(@track - vec2(0, 1), ground).y > @track.y - 1
+  way = if is_on_top and stop.y < @track.y { vec2(stop.x - @track.x, 0) } else { stop - @track }
+  @track += way.normalize_or_zero() * stride
   @sink(ground)
   @lead(@head().mix(passages.wind(@track), 0.4))
   if (stop - @track).length() < 1.5 { _ = @route.remove(0) }

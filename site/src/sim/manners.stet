@@ -1,0 +1,108 @@
+// How the hut chooses where to dig next.
+import ../rules/belongings { Belongings }
+import ./colony { Colony }
+import ./dials { Percent, dialed }
+import ./dice { Dice }
+import ./floor_plan { Room }
+import ./ground { Ground }
+import ./household { things_in }
+import ./hut { Hut }
+import ./land { whole }
+import ./raking { deepest_bite }
+
+// Only these rooms are shallow enough for the hut to break into.
+const rooms_in_reach: [Room; _] = [:parlor, :bathroom]
+const things_worth_a_raid = 10
+const pecks_between_raids = 13
+const longest_raid = 5
+
+// With fewer things than this indoors, Baba Yaga insists that it go and look for the rest.
+const bare_cupboard = 80
+
+pub type Aim = worm | offering | strays | raid(Room) | heap
+pub data Plan { aim: Aim, x: F32, strokes: Int }
+
+// The row at which the claws stop biting. The hut only digs deep when it has good reason to.
+pub fn Aim.deepest_row(self) -> Int {
+  match self {
+    :worm | :strays | :heap => 164
+    :offering | :raid(_) => deepest_bite
+  }
+}
+
+// `pecks` counts from when the last raid began or ended.
+pub type Manners { pub readonly aim: Aim = :heap, offered: F32? = none, pecks: Int = 0 }
+
+pub fn Manners.new() -> Manners { Manners {} }
+
+pub fn Manners.offer(edit self, x: F32) { @offered = x }
+
+// It drops anything but a peck for a spot that it's offered. Otherwise it waits until it's hungry.
+pub fn Manners.is_ready(self, hut: Hut, hunger: Percent) -> Bool {
+  if @offered is not none { return hut.act is :rest | :walk | :peer | :rake }
+  hut.act == :rest and hunger > 0 and F32(hut.ticks) >= dialed(hunger, 9, 0).powi(3)
+}
+
+pub fn Manners.choose(
+  edit self,
+  hut: Hut,
+  colony: Colony,
+  belongings: Belongings,
+  ground: Ground,
+  edit dice: Dice,
+) -> Plan {
+  plan = if @offered.take() is some(x) {
+    Plan { aim: :offering, x, strokes: 3 }
+  } else {
+    @raid(belongings)
+      else @tidy_up(belongings)
+      else hunt(hut, colony)
+      else forage(ground, edit dice)
+  }
+
+  @pecks = if (plan.aim is :raid(_)) == (@aim is :raid(_)) { @pecks + 1 } else { 1 }
+  @aim = plan.aim
+  plan
+}
+
+// A raid goes on at one spot, deeper each time, until the room is emptied or the hut loses heart.
+fn Manners.raid(self, belongings: Belongings) -> Plan? {
+  if @aim is :raid(room) {
+    is_over = @pecks >= longest_raid or things_in(room, belongings) < 4
+    return if is_over { none } else { Plan { aim: @aim, x: room.x, strokes: 6 } }
+  }
+
+  richest = try rooms_in_reach.max_by(room => things_in(room, belongings))
+  if @pecks < pecks_between_raids or things_in(richest, belongings) < things_worth_a_raid {
+    return none
+  }
+
+  Plan { aim: :raid(richest), x: richest.x, strokes: 6 }
+}
+
+// Goes to where the most strays lie together, but never twice running, since it has to eat too.
+fn Manners.tidy_up(self, belongings: Belongings) -> Plan? {
+  if @aim == :strays or belongings.tally().indoors >= bare_cupboard { return none }
+  strays = belongings.things
+    .filter(thing => thing.place == :buried and thing.body.at.y < 185)
+    .map(thing => thing.body.at)
+  thickest = try strays.max_by(at => strays.count(other => (other - at).length() < 30))
+  Plan { aim: :strays, x: thickest.x, strokes: 2 }
+}
+
+fn hunt(hut: Hut, colony: Colony) -> Plan? {
+  baskers = colony.worms.filter(worm => worm.errand == :bask and worm.has_arrived())
+  prey = try baskers.min_by(worm => whole((worm.track.x - hut.beak().x).abs()))
+  Plan { aim: :worm, x: prey.track.x, strokes: 3 }
+}
+
+// With no worm in sight it tries high ground, which keeps the clearing roughly level.
+fn forage(ground: Ground, edit dice: Dice) -> Plan {
+  var highest = dice.between(0, land.width)
+  for _ in 0..4 {
+    other = dice.between(0, land.width)
+    if ground.top_at(other) < ground.top_at(highest) { highest = other }
+  }
+
+  Plan { aim: :heap, x: highest, strokes: 4 }
+}

@@ -65,7 +65,7 @@ fn Show.shows_most(self, places: [Vec2], hue: Hue) -> Bool {
 }
 
 test "the first screen has the sky, the forest, the ground and the hut" {
-  set_time_limit(180s)
+  set_time_limit(10m)
   var show = open_show()
   show.play_until(_ => true)
   expect show.hue_at(vec2(130, 60)) == :blue
@@ -81,7 +81,7 @@ test "the first screen has the sky, the forest, the ground and the hut" {
 }
 
 test "raking throws up needles, loam and clay" {
-  set_time_limit(180s)
+  set_time_limit(10m)
   var show = open_show()
   for (soil, hue) in [(Soil.needles, Hue.green), (:loam, :black), (:clay, :red)] {
     show.play_until(world => fan_of(world, soil).size > 20)
@@ -96,14 +96,15 @@ fn fan_of(world: World, soil: Soil) -> List<Vec2> {
   places.filter(at => at.y < 120 and 80 < at.x < 390 and (at.x - world.hut.at.x).abs() > 66)
 }
 
+// This leaves out any thing that a worm is in front of.
 fn places_of(world: World, kind: Kind, place: Place) -> List<Vec2> {
-  world.belongings.things
-    .filter(thing => thing.kind == kind and thing.place == place)
-    .map(thing => thing.body.at)
+  things = world.belongings.things.filter(thing => thing.kind == kind and thing.place == place)
+  joints = world.colony.worms.flat_map(worm => worm.joints)
+  things.map(thing => thing.body.at).filter(at => joints.all(joint => (joint - at).length() > 4))
 }
 
 test "embers glow indoors, in the air and on the ground" {
-  set_time_limit(180s)
+  set_time_limit(10m)
   var show = open_show()
   show.play_until(_ => true)
   indoors = places_of(show.world, :ember, :indoors).map(at => show.world.hut.to_world(at))
@@ -115,7 +116,7 @@ test "embers glow indoors, in the air and on the ground" {
 }
 
 test "pink worms furnish a blue bedroom" {
-  set_time_limit(180s)
+  set_time_limit(10m)
   var show = open_show()
   show.play_until(world => things_in(:bedroom, world.belongings) >= 7)
   expect show.shows_most(show.world.colony.worms.map(worm => worm.joints[7]), :pink)

@@ -13,6 +13,7 @@ import ./outdoors
 import ./pecking
 import ./raking
 import ./seepage { Seepage }
+import ./slumping
 import ./weather { Weather }
 
 pub type World {
@@ -57,6 +58,7 @@ pub fn World.step(edit self, dials: Dials) {
   @colony.step(dials.rain, edit @ground, edit @belongings, edit @dice)
   for x in @weather.step(dials.rain, @ground, edit @dice) { @seepage.splash(x) }
   @seepage.step(edit @ground, edit @dice)
+  slumping.step(edit @ground, edit @dice)
   @ground.step(edit @dice)
 }
 

@@ -125,6 +125,20 @@ test "pink worms furnish a blue bedroom" {
   expect show.shows_most(wall, :blue)
 }
 
+test "a swallowed worm shows indoors, and then in the sky under a red toadstool" {
+  set_time_limit(10m)
+  var show = open_show()
+  show.play_until(
+    world => world.colony.worms[0].errand == :swallowed and world.colony.worms[0].head().x < -15
+  )
+  expect show.hue_at(show.world.hut.to_world(show.world.colony.worms[0].joints[7])) == :pink
+
+  show.play_until(world => world.colony.worms[0].velocity.y > 18)
+  worm = show.world.colony.worms[0]
+  expect show.hue_at(worm.joints[7]) == :pink
+  expect show.shows_most(List.filled_by(5, k => worm.head() + vec2(F32(k) - 2, -12)), :red)
+}
+
 test "a browser with no GPU is told what it lacks" {
   tab = open_tab("/")
   wait(50ms)

@@ -67,12 +67,14 @@ fn cast(world: World) -> Brush {
 }
 
 fn paint_hut(edit brush: Brush, world: World) {
+  hut_art.paint_smoke(edit brush, world.puffs)
   hut_art.paint_legs(edit brush, world.hut)
   hut_art.aboard(edit brush, world.hut, (edit inside) => {
     hut_art.paint_tail(edit inside, world.hut, world.time())
     room_art.paint_room(edit inside, world.hut, world.time())
     fans.paint_motes(edit inside, world.ground.earth.indoors)
     things.paint_things(edit inside, world.belongings, world.time(), place => place == :indoors)
+    worm_art.paint_worms(edit inside, world.colony.worms, worm => worm.errand == :swallowed)
     hut_art.paint_shell(edit inside, world.hut, world.time())
   })
 }

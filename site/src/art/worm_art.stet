@@ -1,5 +1,5 @@
 // The worms, in their Sunday hats.
-import shading { sin, vec2 }
+import shading { sin, smoothstep, vec2 }
 import ../sim/worm { Worm }
 import ./brush { Brush }
 import ./palette { Color, cobalt, cream, emerald, gold, lacquer, rose, vermilion }
@@ -10,6 +10,7 @@ const outline: Color = 0x7a1640
 pub fn paint_worms(edit brush: Brush, worms: [Worm], is_here: fn(Worm) -> Bool) {
   for id, worm in worms {
     if is_here(worm) {
+      if worm.errand == :parachute { paint_parachute(edit brush, worm) }
       paint_body(edit brush, worm)
       paint_head(edit brush, worm, id)
     }
@@ -64,4 +65,22 @@ fn paint_hat(edit head: Brush, id: Int) {
     }
     else => {}
   }
+}
+
+fn paint_parachute(edit brush: Brush, worm: Worm) {
+  spread = smoothstep(-25, 10, worm.velocity.y) * 0.9 + 0.1
+  brush.part(
+    worm.head(),
+    sin(F32(worm.patience) * 0.07) * 0.3,
+    scale: vec2(spread, 1),
+    (edit part) => {
+      for cord in [F32(-9), -3, 3, 9] { part.line(vec2(0, 2), vec2(cord, -9), 0.18, outline) }
+      part.dome(vec2(0, -9), vec2(10, 7.5), Paint {
+        fill: vermilion,
+        ink: cream,
+        pattern: :dots,
+        pitch: 3.6,
+      })
+    },
+  )
 }

@@ -1,25 +1,30 @@
 // All of the worms, going about their errands.
 import shading { Vec2, vec2 }
-import ../rules/belly { worm_count }
+import ../rules/belly { Belly, worm_count }
 import ../rules/belongings { Belongings }
 import ../rules/body { Body }
 import ./burrow { Burrow }
 import ./dials { Percent }
 import ./dice { Dice }
 import ./errands
+import ./escape
 import ./floor_plan { Room, niches }
 import ./ground { Ground }
 import ./household { Household, keep_house, next_rubble }
+import ./hut { Hut }
 import ./land { ticks_per_second }
 import ./passages
+import ./pecking
 import ./worm { Job, Worm }
 
 const grains_dug_per_tick = 2
+const beak_reach: F32 = 8
 const tow_rope: F32 = 3.5
 
 pub type Colony {
   pub readonly worms: List<Worm>,
   pub readonly household: Household = Household(),
+  belly: Belly = Belly(),
   burrow: Burrow = Burrow(),
   ticks: Int = 0,
 }
@@ -50,6 +55,39 @@ pub fn Colony.new(basking_at: F32, edit ground: Ground, edit dice: Dice) -> Colo
 
   colony
 }
+
+// ## Being eaten
+
+// Swallows any worms that are at the beak, with whatever they're towing. Returns whether there were
+// some.
+pub fn Colony.feed(edit self, hut: Hut, edit belongings: Belongings) -> Bool {
+  var is_fed = false
+  for id in 0..worm_count {
+    if @belly.holds(id)
+        or @worms[id].joints.all(joint => (joint - hut.beak()).length() > beak_reach) {
+      continue
+    }
+
+    for load in belongings.ids_where(thing => thing.place == :towed(id)) {
+      pecking.take_in(hut, load, edit belongings)
+    }
+
+    @belly.swallow(id)
+    escape.enter(edit @worms[id], hut)
+    is_fed = true
+  }
+
+  is_fed
+}
+
+pub fn Colony.make_for_chimney(edit self, hut: Hut) {
+  for id in @belly.tick() { escape.leap(edit @worms[id], hut) }
+  for id in 0..worm_count {
+    if @belly.holds(id) { escape.climb(edit @worms[id], @belly.ticks_left[id]) }
+  }
+}
+
+// ## Errands
 
 pub fn Colony.step(
   edit self,
@@ -101,6 +139,12 @@ fn Colony.pursue_errand(
   edit dice: Dice,
 ) -> Bool {
   edit worm = @worms[id]
+  if worm.errand == :swallowed { return true }
+  if worm.errand == :parachute {
+    worm.drift_down()
+    return worm.track.y < ground.surface_at(worm.track.x).y - 8
+  }
+
   if worm.errand is :fetch(job) and belongings.things[job.thing].place == :indoors { return false }
   if worm.errand is :tow(job) {
     if belongings.things[job.thing].place != :towed(id) { return false }

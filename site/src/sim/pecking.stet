@@ -26,16 +26,13 @@ pub fn scoop(hut: Hut, edit belongings: Belongings) -> Int {
   found = belongings.ids_where(
     thing => thing.place is not :indoors | :displayed(_) and is_in_reach(thing.body.at - beak)
   )
-  for id in found {
-    body = belongings.things[id].body
-    _ = belongings.send(id, :indoors, Body {
-      at: hut.to_inside(body.at),
-      angle: body.angle,
-      spin: 8,
-    })
-  }
-
+  for id in found { take_in(hut, id, edit belongings) }
   found.size
 }
 
 fn is_in_reach(offset: Vec2) -> Bool { offset.length() < scoop_radius and offset.y < scoop_depth }
+
+pub fn take_in(hut: Hut, id: Int, edit belongings: Belongings) {
+  body = belongings.things[id].body
+  _ = belongings.send(id, :indoors, Body { at: hut.to_inside(body.at), angle: body.angle, spin: 8 })
+}

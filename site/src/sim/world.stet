@@ -14,6 +14,7 @@ import ./pecking
 import ./raking
 import ./seepage { Seepage }
 import ./slumping
+import ./smoke { Puff }
 import ./weather { Weather }
 
 pub type World {
@@ -23,6 +24,7 @@ pub type World {
   pub readonly colony: Colony,
   pub readonly manners: Manners = Manners(),
   pub readonly weather: Weather = Weather(Dials {}.rain),
+  pub readonly puffs: List<Puff> = [],
   pub readonly ticks: Int = 0,
   seepage: Seepage = Seepage(),
   dice: Dice,
@@ -53,6 +55,8 @@ pub fn World.step(edit self, dials: Dials) {
   raking.rake(@hut, dials.kick, @manners.aim.deepest_row(), edit @ground, edit @dice)
   raking.scatter(@hut, dials.kick, edit @belongings, @ground, edit @dice)
   @peck()
+  @colony.make_for_chimney(@hut)
+  smoke.step(edit @puffs, @hut)
   indoors.step(@hut, edit @belongings, edit @ground, edit @dice)
   outdoors.step(edit @belongings, @ground)
   @colony.step(dials.rain, edit @ground, edit @belongings, edit @dice)
@@ -66,6 +70,7 @@ fn World.peck(edit self) {
   if @hut.is_striking() { pecking.bite_earth(@hut, edit @ground) }
   if not @hut.is_snapping() { return }
 
+  _ = @colony.feed(@hut, edit @belongings)
   @luck += luck_per_peck(@manners.aim, @hut.beak().y)
   if @dice.chance(@luck) and pecking.scoop(@hut, edit @belongings) > 0 { @luck = 0 }
 }

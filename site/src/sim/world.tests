@@ -1,3 +1,5 @@
+import shading { vec2 }
+
 fn World.run_until(edit self, dials: Dials, is_done: fn(World) -> Bool) {
   for _ in 0..300 * 60 {
     @step(dials)
@@ -85,4 +87,16 @@ test "the hut digs down to a furnished room, and takes things back" {
   world.run_until(Dials {}, now => now.manners.aim is not :raid(_))
   expect world.ground.top_at(room.x) > room.y - 25
   expect world.ids_indoors().count(id => loot.has(id)) >= 5
+}
+
+test "a swallowed worm comes out of the chimney seven seconds later, and goes back to its life" {
+  var world = World(2)
+  world.run_until(Dials {}, now => now.colony.worms[0].errand == :swallowed)
+  swallowed_at = world.ticks
+  world.run_until(Dials {}, now => now.colony.worms[0].errand != :swallowed)
+  expect (world.ticks - swallowed_at).ceil_div(60) == 7
+  expect (world.colony.worms[0].head() - world.hut.to_world(vec2(-20, -72))).length() < 4
+
+  world.run_until(Dials {}, now => now.colony.worms[0].errand != :parachute)
+  expect world.colony.worms[0].head().y > 120
 }

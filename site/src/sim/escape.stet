@@ -1,0 +1,36 @@
+// A swallowed worm's way out: across the floor, through the stove, up the chimney, and down again
+// under a toadstool.
+import shading { Vec2, sin, vec2 }
+import ../rules/belly { ticks_to_escape }
+import ./hut { Hut, chimney_top }
+import ./worm { Worm }
+
+const way_out: [Vec2; _] = [
+  vec2(50, -8),
+  vec2(26, -12),
+  vec2(15, -9),
+  vec2(4, -5),
+  vec2(-7, -4),
+  vec2(-17, -7),
+  vec2(-20, -19),
+  vec2(-20, -32),
+  vec2(-20, -50),
+  chimney_top,
+  chimney_top - vec2(0, 8),
+]
+
+pub fn enter(edit worm: Worm, hut: Hut) {
+  (worm.errand, worm.route) = (:swallowed, [])
+  for edit joint in worm.joints { joint = hut.to_inside(joint) }
+}
+
+pub fn climb(edit worm: Worm, ticks_left: Int) {
+  along = F32((ticks_to_escape - ticks_left) * (way_out.size - 1)) / ticks_to_escape
+  leg = along.floor().to_int_clamped(0, way_out.size - 2)
+  worm.lead(way_out[leg].mix(way_out[leg + 1], along - F32(leg)) + sin(along * 7) * 1.2)
+}
+
+pub fn leap(edit worm: Worm, hut: Hut) {
+  for edit joint in worm.joints { joint = hut.to_world(joint) }
+  (worm.errand, worm.track, worm.velocity) = (:parachute, worm.head(), vec2(-hut.facing * 70, -60))
+}

@@ -74,7 +74,13 @@ test "the first screen has the sky, the forest, the ground and the hut" {
   expect show.hue_at(vec2(20, 161)) == :black   // Loam
   expect show.hue_at(vec2(20, 186)) == :red     // Clay
 
-  expect show.hue_aboard(-13, -20) == :white    // The stove
+  expect show.hue_aboard(-13, -20) == :white  // The stove
+
+  // Her skirt
+  expect show.shows_most(
+    List.filled_by(5, k => show.world.hut.to_world(vec2(F32(k) - 4, -10))),
+    :blue,
+  )
   expect show.hue_aboard(0, -63) == :red        // The comb
   expect show.hue_aboard(42, -14.8) == :yellow  // The door
   for foot in show.world.hut.feet { expect show.hue_at(foot.at + vec2(1.4, -1.6)) == :yellow }
@@ -119,7 +125,8 @@ test "pink worms furnish a blue bedroom" {
   set_time_limit(10m)
   var show = open_show()
   show.play_until(world => things_in(:bedroom, world.belongings) >= 7)
-  expect show.shows_most(show.world.colony.worms.map(worm => worm.joints[7]), :pink)
+  afoot = show.world.colony.worms.filter(worm => worm.errand is not :swallowed | :parachute)
+  expect show.shows_most(afoot.map(worm => worm.joints[7]), :pink)
 
   wall = List.filled_by(7, k => Room.bedroom.floor() + vec2(F32(k) * 6 - 18, -13))
   expect show.shows_most(wall, :blue)

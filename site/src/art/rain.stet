@@ -1,5 +1,5 @@
 // Curly clouds, raindrops and their splashes.
-import shading { random, vec2 }
+import shading { random, smoothstep, vec2 }
 import ../sim/ground { Ground }
 import ../sim/weather { Cloud, Weather, drop_velocity }
 import ./brush { Brush }
@@ -23,11 +23,12 @@ pub fn paint_weather(edit brush: Brush, weather: Weather, ground: Ground) {
 
 // The puffs are painted from the ends inward, and the middle ones are the biggest.
 fn paint_cloud(edit brush: Brush, cloud: Cloud, seed: Int, gloom: F32) {
+  storminess = smoothstep(0.35, 0.9, gloom)
   vapor = Paint {
-    fill: blend(0xffffff, 0x4a62c4, gloom * gloom),
-    ink: blend(0x4aa8d0, palette.gold, gloom),
+    fill: blend(0xfffaf0, 0x4a62c4, storminess),
+    ink: blend(0xf0a35c, palette.gold, storminess),
     line: 0.35,
-    gloss: 0.8,
+    gloss: 0.2 + storminess,
   }
 
   wisp = vec2(cloud.half_width * 1.3, 0)

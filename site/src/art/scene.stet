@@ -14,6 +14,7 @@ import ./room_art
 import ./sky
 import ./soil
 import ./things
+import ./witch_art
 import ./worm_art
 
 pub fn draw(world: World, camera: Camera2d, canvas: HTMLCanvasElement) {
@@ -74,6 +75,8 @@ fn paint_hut(edit brush: Brush, world: World) {
     room_art.paint_room(edit inside, world.hut, world.time())
     fans.paint_motes(edit inside, world.ground.earth.indoors)
     things.paint_things(edit inside, world.belongings, world.time(), place => place == :indoors)
+    witch_art.paint_cat(edit inside, world.witch, world.time())
+    witch_art.paint_witch(edit inside, world.witch, world.time())
     worm_art.paint_worms(edit inside, world.colony.worms, worm => worm.errand == :swallowed)
     hut_art.paint_shell(edit inside, world.hut, world.time())
   })

@@ -32,5 +32,5 @@ pub fn climb(edit worm: Worm, ticks_left: Int) {
 
 pub fn leap(edit worm: Worm, hut: Hut) {
   for edit joint in worm.joints { joint = hut.to_world(joint) }
-  (worm.errand, worm.track, worm.velocity) = (:parachute, worm.head(), vec2(-hut.facing * 70, -60))
+  (worm.errand, worm.track, worm.velocity) = (:parachute, worm.head(), vec2(-hut.facing * 70, -45))
 }

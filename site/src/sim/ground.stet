@@ -30,7 +30,7 @@ pub fn Ground.new(grain_at: fn(Int, Int) -> Grain?) -> Ground {
 pub fn Ground.forest_floor() -> Ground {
   levels =
     List.filled_by(width, x => land.floor_level + 9 + swell(x, 0.021, 4) + swell(x, 0.057, 1.5))
-  loam_depths = List.filled_by(width, x => 18 + swell(x - 90, 0.024, 5) + swell(x, 0.11, 2))
+  loam_depths = List.filled_by(width, x => 15 + swell(x - 90, 0.024, 4) + swell(x, 0.11, 2))
   Ground((x, y) => {
     depth = y - levels[x]
     if depth < 0 { return none }

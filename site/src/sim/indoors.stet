@@ -39,7 +39,7 @@ pub fn step(hut: Hut, edit belongings: Belongings, edit ground: Ground, edit dic
 }
 
 // Gravity as it's felt indoors, with the hut's lurches added and its tilt exaggerated.
-pub fn pull_in(hut: Hut) -> Vec2 {
+fn pull_in(hut: Hut) -> Vec2 {
   hut.to_inside_direction(vec2(0, land.gravity) - hut.acceleration * vec2(0.2, 0.45)) * vec2(2.6, 1)
 }
 
@@ -97,7 +97,7 @@ fn jostled(take a: Body, take b: Body) -> (Body, Body) {
 
 // The doorway is narrow, so things go out one at a time, and faster from a full room.
 fn spill_thing(hut: Hut, edit belongings: Belongings, edit dice: Dice) {
-  interval = min(1 + 650 / (belongings.tally().indoors + 1), 25)
+  interval = min(1 + 500 / (belongings.tally().indoors + 1), 25)
   if hut.ticks % interval != 0 { return }
 
   at_door = belongings.ids_where(thing => thing.place == :indoors and is_at_door(thing.body))

@@ -25,7 +25,7 @@ pub data Plan { aim: Aim, x: F32, strokes: Int }
 // The row at which the claws stop biting. The hut only digs deep when it has good reason to.
 pub fn Aim.deepest_row(self) -> Int {
   match self {
-    :worm | :strays | :heap => 164
+    :worm | :strays | :heap => 166
     :offering | :raid(_) => deepest_bite
   }
 }

@@ -33,11 +33,14 @@ fn branch(edit all: List<Junction>, stops: [Vec2]) {
 fn nearest(all: [Junction], to: Vec2) -> Int {
   var best = 0
   for number, junction in all {
-    if (junction.at - to).length() < (all[best].at - to).length() { best = number }
+    if effort(junction.at - to) < effort(all[best].at - to) { best = number }
   }
 
   best
 }
+
+// Climbing counts for more than crawling, so worms leave by their shafts and not through a ceiling.
+fn effort(way: Vec2) -> F32 { (way * vec2(1, 3)).length() }
 
 pub fn any_junction(edit dice: Dice) -> Vec2 { junctions[dice.below(junctions.size)].at }
 

@@ -19,7 +19,7 @@ pub fn rake(hut: Hut, kick: Percent, deepest_row: Int, edit ground: Ground, edit
   if now <= before { return }
 
   (from, to) = (whole(hut.along_furrow(before)), whole(hut.along_furrow(now)))
-  bite = dialed(kick, 1.5, 8) * sin((before + now) / 2 * F32(pi))
+  bite = dialed(kick, 1.5, 10) * sin((before + now) / 2 * F32(pi))
   var clod = toss(hut, kick, edit dice)
   for x in max(min(from, to), 0)..min(max(from, to), land.width) {
     top = ground.tops[x]

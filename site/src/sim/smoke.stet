@@ -13,5 +13,5 @@ pub fn step(edit puffs: List<Puff>, hut: Hut) {
   }
 
   puffs.retain(puff => puff.age < 1)
-  if puffs.all(puff => puff.age > 0.13) { puffs.push(Puff { at: hut.to_world(chimney_top) }) }
+  if puffs.all(puff => puff.age > 0.08) { puffs.push(Puff { at: hut.to_world(chimney_top) }) }
 }

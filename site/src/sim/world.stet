@@ -1,5 +1,5 @@
 // The whole world, and the order in which its parts move. It knows nothing of the page or the GPU.
-import ../rules/belongings { Belongings }
+import ../rules/belongings { Belongings, thing_count }
 import ./colony { Colony }
 import ./dials { Dials }
 import ./dice { Dice }
@@ -16,10 +16,12 @@ import ./seepage { Seepage }
 import ./slumping
 import ./smoke { Puff }
 import ./weather { Weather }
+import ./witch { Witch }
 
 pub type World {
   pub readonly ground: Ground,
   pub readonly hut: Hut,
+  pub readonly witch: Witch = Witch(),
   pub readonly belongings: Belongings,
   pub readonly colony: Colony,
   pub readonly manners: Manners = Manners(),
@@ -41,45 +43,71 @@ pub fn World.new(seed: u32) -> World {
 // Seconds, for animation. They start over every few hours, before an F32 would become too coarse.
 pub fn World.time(self) -> F32 { F32(@ticks % 1_000_000) * land.tick }
 
-pub fn World.offer(edit self, x: F32) { @manners.offer(x) }
+// Suggests that the hut dig at x.
+pub fn World.offer(edit self, x: F32) {
+  @manners.offer(x)
+  @witch.notice(:offering)
+}
 
 pub fn World.step(edit self, dials: Dials) {
   @ticks += 1
-  if @manners.is_ready(@hut, dials.hunger) {
-    plan = @manners.choose(@hut, @colony, @belongings, @ground, edit @dice)
-    @hut.go_for(plan.x, plan.strokes)
-    if plan.aim is :raid(_) { @luck = 0 }
-  }
+  @move_hut(dials)
+  @move_passengers()
+  outdoors.step(edit @belongings, @ground)
+  @colony.step(dials.rain, edit @ground, edit @belongings, edit @dice)
+  @move_earth(dials)
+}
 
+fn World.move_hut(edit self, dials: Dials) {
+  if @manners.is_ready(@hut, dials.hunger) { @choose_spot() }
   @hut.step(@ground, dials)
   raking.rake(@hut, dials.kick, @manners.aim.deepest_row(), edit @ground, edit @dice)
   raking.scatter(@hut, dials.kick, edit @belongings, @ground, edit @dice)
-  @peck()
-  @colony.make_for_chimney(@hut)
+  if @hut.is_striking() { pecking.bite_earth(@hut, edit @ground) }
+  if @hut.is_snapping() { @snap() }
   smoke.step(edit @puffs, @hut)
+}
+
+fn World.move_passengers(edit self) {
   indoors.step(@hut, edit @belongings, edit @ground, edit @dice)
-  outdoors.step(edit @belongings, @ground)
-  @colony.step(dials.rain, edit @ground, edit @belongings, edit @dice)
+  @colony.make_for_chimney(@hut)
+  if @hut.act == :tip { @witch.notice(:spill) }
+  if @hut.is_dozing() { @witch.notice(:nap) }
+  @witch.step(@hut, 1 - F32(@belongings.tally().indoors) / thing_count)
+}
+
+fn World.move_earth(edit self, dials: Dials) {
   for x in @weather.step(dials.rain, @ground, edit @dice) { @seepage.splash(x) }
   @seepage.step(edit @ground, edit @dice)
   slumping.step(edit @ground, edit @dice)
   @ground.step(edit @dice)
 }
 
-fn World.peck(edit self) {
-  if @hut.is_striking() { pecking.bite_earth(@hut, edit @ground) }
-  if not @hut.is_snapping() { return }
+fn World.choose_spot(edit self) {
+  was_raiding = @manners.aim is :raid(_)
+  plan = @manners.choose(@hut, @colony, @belongings, @ground, edit @dice)
+  @hut.go_for(plan.x, plan.strokes)
+  if plan.aim is :raid(_) and not was_raiding {
+    @luck = 0
+    @witch.notice(:raid)
+  }
+}
 
-  _ = @colony.feed(@hut, edit @belongings)
+// The door shuts on any worm that's there, and with luck on some belongings too.
+fn World.snap(edit self) {
+  if @colony.feed(@hut, edit @belongings) { @witch.notice(:worm) }
   @luck += luck_per_peck(@manners.aim, @hut.beak().y)
-  if @dice.chance(@luck) and pecking.scoop(@hut, edit @belongings) > 0 { @luck = 0 }
+  if @dice.chance(@luck) and pecking.scoop(@hut, edit @belongings) > 0 {
+    @luck = 0
+    @witch.notice(:scoop)
+  }
 }
 
 // Each peck adds to the odds of a lucky one, so the hut is never unlucky for long. A raid's luck is
 // all saved for when it has broken through the roof.
 fn luck_per_peck(aim: Aim, depth: F32) -> F32 {
   match aim {
-    :worm | :heap => 0.25
+    :worm | :heap => 0.3
     :offering | :strays => 0.6
     :raid(room) => if depth > room.y - room_size.y + 5 { 1 } else { 0 }
   }

@@ -1,0 +1,77 @@
+// Baba Yaga, who hangs on to the stove and has opinions.
+import shading { clamp, mix, saturate }
+import ./hut { Hut }
+import ./land { tick, ticks_per_second }
+
+const remark_ticks = 3 * ticks_per_second
+
+// She speaks up only if it's been at least `patience` seconds since she last began to.
+pub table Occasion | patience: Int {
+  spill            | 11
+  worm             | 7
+  scoop            | 5
+  raid             | 0
+  offering         | 3
+  nap              | 20
+}
+
+fn remarks_on(occasion: Occasion) -> List<Text> {
+  match occasion {
+    :spill => [
+      "Not the beans!",
+      "Shut that door!",
+      "Those were my good spoons!",
+      "Three hundred years of buttons!",
+      "I could have had a cottage. On the ground.",
+    ]
+    :worm => [
+      "Wipe your feet! Oh. You haven't any.",
+      "Chimney's on the left. Go.",
+      "You don't even have a stomach!",
+      "You again?",
+    ]
+    :scoop => ["Ha! Mine!", "Now who's going to wash all that?", "Good hut. Now keep it shut."]
+    :raid => [
+      "Is that wallpaper? Dig, you henhouse!",
+      "They live better than I do! Dig!",
+      "Thieves! After them!",
+    ]
+    :offering => ["Don't encourage it!", "I saw that, dearie.", "Tap once more and you're soup."]
+    :nap => ["Peace at last.", "Nobody say the word worm."]
+  }
+}
+
+// `swing` is the angle at which she hangs, from 0 when she's standing to about 1.4 when her feet
+// point at the door. `temper` goes from 0 to 1.
+pub type Witch {
+  pub readonly swing: F32 = 0,
+  pub readonly temper: F32 = 0,
+  swing_speed: F32 = 0,
+  words: Text = "",
+  ticks_since_speaking: Int = 60 * ticks_per_second,
+  times_spoken: List<Int> = List.filled(Occasion.all.size, 0),
+}
+
+pub fn Witch.new() -> Witch { Witch {} }
+
+pub fn Witch.remark(self) -> Text? {
+  if @ticks_since_speaking < remark_ticks { @words } else { none }
+}
+
+pub fn Witch.notice(edit self, occasion: Occasion) {
+  if @ticks_since_speaking < occasion.patience * ticks_per_second { return }
+  remarks = remarks_on(occasion)
+  @words = remarks[@times_spoken[Int(occasion)] % remarks.size]
+  @times_spoken[Int(occasion)] += 1
+  @ticks_since_speaking = 0
+}
+
+// `share_lost` is how much of what she owns is out of doors, from 0 to 1.
+pub fn Witch.step(edit self, hut: Hut, share_lost: F32) {
+  @ticks_since_speaking += 1
+  lurch = hut.to_inside_direction(hut.acceleration).x / 1500
+  hanging = clamp(hut.tilt * 2, -0.15, 1.35) - clamp(lurch, -0.3, 0.3)
+  @swing_speed += ((hanging - @swing) * 70 - @swing_speed * 8) * tick
+  @swing += @swing_speed * tick
+  @temper = mix(@temper, saturate(share_lost * 0.8 + @swing * 0.5), 0.04)
+}

@@ -2,8 +2,12 @@
 import browser
 import gpu
 import graphics
+import shading { Camera2d, Vec2, mix, vec2 }
+import widgets/shortcuts { Command, Listener }
 import ./art/scene
-import ./camera
+import ./camera { framing }
+import ./panel { Panel }
+import ./rules/belongings { Tally, thing_count }
 import ./sim/dials { Dials }
 import ./sim/land
 import ./sim/world { World }
@@ -11,8 +15,23 @@ import ./sim/world { World }
 const seed = 1
 const tick_seconds = 1.0 / F64(land.ticks_per_second)
 
+// A spot to offer the hut, either as a share of the way across the canvas or as a distance from it.
+type Offer = across(F32) | beside_hut(Int)
+
+const commands: List<Command<Int>> = [
+  Command { id: -90, label: "Offer a spot to the left", keys: "left" },
+  Command { id: 90, label: "Offer a spot to the right", keys: "right" },
+]
+
+// `at` runs from (0, 0) to (1, 1) across the canvas.
+data Bubble { words: Text, at: Vec2 }
+
 var screen: HTMLCanvasElement? = none
 var has_gpu: Bool? = none
+var dials = Dials {}
+var offer: Offer? = none
+var tally = Tally { indoors: thing_count }
+var bubble: Bubble? = none
 
 // A browser may take its GPU away, as after a long sleep, and then have none for a while.
 task find_gpu {
@@ -32,6 +51,7 @@ task play {
   run while @screen is some(canvas)
 
   var world = World(seed)
+  var focus = world.hut.beak().x
   var last_frame = await Window.next_frame(), unspent = tick_seconds / 4.0
   loop {
     now = await Window.next_frame()
@@ -41,23 +61,58 @@ task play {
     // Ticks are all the same length. A hidden tab gets no frames, so the gap is limited.
     unspent = min(unspent + elapsed, 6.5 * tick_seconds)
     while unspent >= tick_seconds {
-      world.step(Dials {})
+      world.step(@dials)
+      focus = mix(focus, world.hut.at.x + world.hut.facing * 14, 0.04)
       unspent -= tick_seconds
     }
 
     graphics.resize_to_display(canvas)
-    aspect = F32(max(canvas.width, 1)) / F32(max(canvas.height, 1))
-    scene.draw(world, camera.framing(aspect, land.width / 2), canvas)
+    camera = framing(F32(max(canvas.width, 1)) / F32(max(canvas.height, 1)), focus)
+    pass_on_offer(edit world, camera)
+    report(world, camera)
+    scene.draw(world, camera, canvas)
   }
 }
 
+fn pass_on_offer(edit world: World, camera: Camera2d) {
+  match @offer.take() {
+    some(:across(share)) => world.offer(camera.top_left.x + share * camera.size.x)
+    some(:beside_hut(distance)) => world.offer(world.hut.at.x + F32(distance))
+    none => {}
+  }
+}
+
+fn report(world: World, camera: Camera2d) {
+  @tally = world.belongings.tally()
+
+  // The bubble trails the hut, so that it can be read while the hut is jabbing.
+  over_roof = (world.hut.at - vec2(0, 68) - camera.top_left) / camera.size
+  at = (@bubble?.at else over_roof).mix(over_roof, 0.05)
+  @bubble = world.witch.remark().map(words => Bubble { words, at })
+}
+
 view Page() {
-  <main>
-    <canvas
-      role="img"
-      aria-label="Baba Yaga's hut rakes the forest floor for worms, and spills her belongings as it pecks. The worms furnish their burrow with them."
-      on.mount={@screen = element}
-    ></canvas>
-    if @has_gpu == false { <p>"This page needs WebGPU."</p> }
+  var listener = Listener()
+
+  <main class="dark">
+    <div class="lid">
+      <canvas
+        role="img"
+        aria-label="Baba Yaga's hut rakes the forest floor for worms, and spills her belongings as it pecks. The worms furnish their burrow with them. Tap the soil, or press the left or right arrow, to offer the hut a spot."
+        tabindex="0"
+        on.mount={@screen = element}
+        on.pointerdown={@offer = :across(F32(event.x / max(event.width, 1.0)))}
+        on.keydown={
+          if @listener.press(event, commands) is some(distance) { @offer = :beside_hut(distance) }
+        }
+      ></canvas>
+      if @bubble is some(bubble) {
+        <p class="bubble" style.--x="{bubble.at.x * 100}%" style.--y="{bubble.at.y * 100}%">
+          {bubble.words}
+        </p>
+      }
+      if @has_gpu == false { <p class="apology">"This page needs WebGPU."</p> }
+    </div>
+    <Panel dials={edit @dials} tally={@tally}/>
   </main>
 }

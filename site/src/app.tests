@@ -13,7 +13,7 @@ type Show { tab: BrowserTab, world: World, dials: Dials = Dials {} }
 fn open_show() -> Show {
   tab = open_blank_tab()
   tab.add_gpu()
-  tab.resize(1200, 600)
+  tab.resize(1224, 720)
   tab.set_frame_rate(10)
   tab.set_gpu_drawing(false)
   tab.visit("/")
@@ -144,6 +144,76 @@ test "a swallowed worm shows indoors, and then in the sky under a red toadstool"
   worm = show.world.colony.worms[0]
   expect show.hue_at(worm.joints[7]) == :pink
   expect show.shows_most(List.filled_by(5, k => worm.head() + vec2(F32(k) - 2, -12)), :red)
+}
+
+fn Show.turn_dials(edit self, dials: Dials) {
+  @tab.type("Hunger", "{dials.hunger}")
+  @tab.type("Kick", "{dials.kick}")
+  @tab.type("Rain", "{dials.rain}")
+  @dials = dials
+}
+
+fn Show.expect_tally(self) {
+  counts = @world.belongings.tally()
+  expect @tab.texts(css("dt")) == ["indoors", "airborne", "in the dirt", "with worms"]
+  expect @tab.texts(css("dd"))
+    == [counts.indoors, counts.airborne, counts.buried, counts.with_worms].map(count => "{count}")
+}
+
+test "the dials reach the world, the tally follows it, and Baba Yaga complains" {
+  set_time_limit(10m)
+  var show = open_show()
+  show.turn_dials(Dials { hunger: 100, kick: 10, rain: 90 })
+  show.play_until(_ => true)
+  expect show.tab.texts(css("dd")) == ["180", "0", "0", "0"]
+  expect show.tab.count(css(".bubble")) == 0
+
+  show.play_until(world => world.hut.act == :peck)
+  expect show.tab.texts(css(".bubble")) == ["Not the beans!"]
+  show.expect_tally()
+  drops = show.world.weather.drops.filter(drop => 50 < drop.y < 80 and 60 < drop.x < 130)
+  expect show.shows_most(drops.map(drop => drop - vec2(0.2, 2)), :white)
+
+  show.play_until(world => world.belongings.tally().with_worms > 0)
+  show.expect_tally()
+}
+
+test "a tap on the soil is marked with a star, and a sleepy hut comes to peck there" {
+  set_time_limit(10m)
+  var show = open_show()
+  show.turn_dials(Dials { hunger: 0 })
+  show.tab.point_at(css("canvas"), 1000.0, 420.0)
+  show.tab.pointer_down()
+  show.tab.pointer_up()
+  show.world.offer(400)
+
+  show.play_until(_ => true)
+  expect show.hue_at(show.world.ground.surface_at(400) - vec2(0, 22)) == :yellow
+  expect show.tab.is_visible("Don't encourage it!")
+
+  show.play_until(world => world.hut.act == :peck and world.hut.ticks > 12)
+  expect (show.world.hut.beak().x - 400).abs() < 8
+  expect show.hue_aboard(0, -63) == :red
+}
+
+test "an arrow key offers a spot too" {
+  set_time_limit(10m)
+  var show = open_show()
+  show.tab.press_in(css("canvas"), "left")
+  show.world.offer(show.world.hut.at.x - 90)
+  show.play_until(world => world.hut.act == :peer)
+  expect show.world.hut.at.x < 130 and show.hue_aboard(0, -63) == :red
+}
+
+test "the world carries on when a lost GPU comes back" {
+  set_time_limit(10m)
+  var show = open_show()
+  show.play_until(world => world.hut.act == :peck)
+  show.tab.lose_gpu(missing_for: 1s)
+  wait(2100ms)
+  show.play_until(_ => true)
+  expect show.hue_at(vec2(20, 186)) == :red
+  expect show.tab.texts(css("dd"))[0] != "180"
 }
 
 test "a browser with no GPU is told what it lacks" {

@@ -9,6 +9,7 @@ import ./fans
 import ./forest
 import ./household_art
 import ./hut_art
+import ./marker
 import ./rain
 import ./room_art
 import ./sky
@@ -62,6 +63,10 @@ fn cast(world: World) -> Brush {
   var brush = Brush()
   fans.paint_motes(edit brush, world.ground.earth.airborne)
   paint_hut(edit brush, world)
+  if world.manners.offering(world.hut) is some(x) {
+    marker.paint_marker(edit brush, world.ground.surface_at(x), world.time())
+  }
+
   things.paint_things(edit brush, world.belongings, world.time(), place => place != :indoors)
   worm_art.paint_worms(edit brush, world.colony.worms, worm => worm.errand != :swallowed)
   brush

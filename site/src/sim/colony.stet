@@ -107,6 +107,18 @@ pub fn Colony.step(
   }
 }
 
+// Tapping sounds like rain, so it brings up the nearest worm that has nothing in tow.
+pub fn Colony.lure(edit self, x: F32, ground: Ground, edit dice: Dice) {
+  free = List
+    .filled_by(worm_count, id => id)
+    .filter(id => @worms[id].errand is not :tow(_) | :swallowed | :parachute)
+  nearest =
+    free.min_by(id => land.whole((@worms[id].head() - ground.surface_at(x)).length())) else return
+  edit worm = @worms[nearest]
+  errands.go_basking(edit worm, x, ground, edit dice)
+  worm.route.remove_range(0, worm.route.size - 1)
+}
+
 fn Colony.choose_errand(
   edit self,
   id: Int,

@@ -37,6 +37,15 @@ pub fn Manners.new() -> Manners { Manners {} }
 
 pub fn Manners.offer(edit self, x: F32) { @offered = x }
 
+// The offered spot that the hut has yet to peck.
+pub fn Manners.offering(self, hut: Hut) -> F32? {
+  if @offered is none and @aim == :offering and hut.act is not :gulp | :rest {
+    hut.spot
+  } else {
+    @offered
+  }
+}
+
 // It drops anything but a peck for a spot that it's offered. Otherwise it waits until it's hungry.
 pub fn Manners.is_ready(self, hut: Hut, hunger: Percent) -> Bool {
   if @offered is not none { return hut.act is :rest | :walk | :peer | :rake }

@@ -100,3 +100,10 @@ test "a swallowed worm comes out of the chimney seven seconds later, and goes ba
   world.run_until(Dials {}, now => now.colony.worms[0].errand != :parachute)
   expect world.colony.worms[0].head().y > 120
 }
+
+test "a tapped spot really is promising, since a worm comes up there even with no rain" {
+  var world = World(2)
+  world.offer(400)
+  world.run_until(Dials { hunger: 0, rain: 0 }, now => now.hut.is_snapping())
+  expect world.colony.worms.count(worm => worm.errand == :swallowed) >= 1
+}

@@ -1,0 +1,31 @@
+// The front of the box, which has the title, the dials, and a count of the belongings.
+import ./rules/belongings { Tally }
+import ./sim/dials { Dials, Percent }
+
+pub view Panel(edit dials: Dials, tally: Tally) {
+  <footer class="panel">
+    <hgroup>
+      <h1>"The Hut Is Hungry"</h1>
+      <p>"Tap the soil to offer it a promising spot."</p>
+    </hgroup>
+    <div class="dials">
+      <Dial label="Hunger" percent={edit @dials.hunger}/>
+      <Dial label="Kick" percent={edit @dials.kick}/>
+      <Dial label="Rain" percent={edit @dials.rain}/>
+    </div>
+    <dl class="tally" aria-label="Baba Yaga's belongings">
+      <Count label="indoors" count={tally.indoors}/>
+      <Count label="airborne" count={tally.airborne}/>
+      <Count label="in the dirt" count={tally.buried}/>
+      <Count label="with worms" count={tally.with_worms}/>
+    </dl>
+  </footer>
+}
+
+view Dial(label: Str, edit percent: Percent) {
+  <label>{label} <input type="range" min="0" max="100" value={edit @percent}/></label>
+}
+
+view Count(label: Str, count: Int) {
+  <div><dt>{label}</dt><dd>{count}</dd></div>
+}

@@ -1,7 +1,7 @@
 // All of the worms, going about their errands.
 import shading { Vec2, vec2 }
 import ../rules/belly { Belly, worm_count }
-import ../rules/belongings { Belongings }
+import ../rules/belongings { Belongings, Place }
 import ../rules/body { Body }
 import ./burrow { Burrow }
 import ./dials { Percent }
@@ -174,7 +174,7 @@ fn Colony.pursue_errand(
   }
 
   match copy worm.errand {
-    :fetch(job) => return hitch(edit worm, id, job, edit belongings)
+    :fetch(job) => return hitch(edit worm, id, job, edit belongings, ground)
     :tow(job) => arrange(edit worm, job, edit belongings)
     :dig(room) => for _ in 0..grains_dug_per_tick {
       cell = next_rubble(room, ground) else return false
@@ -189,13 +189,18 @@ fn Colony.pursue_errand(
 }
 
 // Returns false if the thing isn't where the worm last saw it.
-fn hitch(edit worm: Worm, id: Int, job: Job, edit belongings: Belongings) -> Bool {
+fn hitch(edit worm: Worm, id: Int, job: Job, edit belongings: Belongings, ground: Ground) -> Bool {
   body = copy belongings.things[job.thing].body
   if (body.at - worm.head()).length() > 10 or not belongings.send(job.thing, :towed(id), body) {
     return false
   }
 
-  worm.set_out(:tow(job), niches[job.niche].room.floor() + vec2(niches[job.niche].at.x * 0.6, -3))
+  goal = match job.niche {
+    some(number) => niches[number].room.floor() + vec2(niches[number].at.x * 0.6, -3)
+    none => ground.surface_at(body.at.x)
+  }
+
+  worm.set_out(:tow(job), goal)
   true
 }
 
@@ -209,12 +214,11 @@ fn dragged(body: Body, tail: Vec2) -> Body {
   }
 }
 
-// Puts the thing up, and stays a moment to admire it.
+// Puts the thing in its place, and stays a moment to admire it.
 fn arrange(edit worm: Worm, job: Job, edit belongings: Belongings) {
   body = copy belongings.things[job.thing].body
-  if not belongings.send(job.thing, :displayed(job.niche), body) {
-    panic("two worms had the same niche")
-  }
+  place: Place = if job.niche is some(number) { :displayed(number) } else { :buried }
+  if not belongings.send(job.thing, place, body) { panic("two worms had the same niche") }
 
   (worm.errand, worm.patience) = (:lounge, 2 * ticks_per_second)
 }

@@ -34,6 +34,16 @@ test "a worm tows a stray samovar behind it, and stands it in the parlor" {
   expect (wormery.belongings.things[0].body.at - vec2(290, 193.5)).length() < 0.1
 }
 
+test "a deep thing that has no niche to go to is carried back up" {
+  var wormery = Wormery()
+  clock = 3  // It belongs in the ballroom, which hasn't been dug.
+  expect wormery.belongings.send(clock, :airborne, Body { at: vec2(260, 230) })
+  expect wormery.belongings.send(clock, :buried, Body { at: vec2(260, 230) })
+  for _ in 0..40 * 60 { wormery.step(0) }
+  expect wormery.belongings.things[clock].place == :buried
+  expect wormery.belongings.things[clock].body.at.y < 165
+}
+
 // How many worms are at the surface, summed over each tick of a minute.
 fn time_at_surface(rain: Percent) -> Int {
   var wormery = Wormery(), total = 0

@@ -10,6 +10,8 @@ import ./land { ticks_per_second }
 import ./passages
 import ./worm { Job, Worm }
 
+const clutter_level: F32 = 185
+
 // A free niche in a finished room, and the handiest stray thing that would suit it. No two worms go
 // after the same thing, or the same niche.
 pub fn find_job(
@@ -33,11 +35,18 @@ pub fn find_job(
     if handiest is some(thing) { return Job { thing, niche: number } }
   }
 
-  none
+  find_clutter(taken, belongings)
 }
 
-// Deep things are safer to fetch. Taking them first also keeps them from piling up where the hut
-// could never get them back.
+// Clutter that has fallen to the bottom of the burrow has to be carried out again. Otherwise
+// everything would end up there, out of the hut's reach.
+fn find_clutter(taken: [Job], belongings: Belongings) -> Job? {
+  clutter =
+    belongings.ids_where(thing => thing.place == :buried and thing.body.at.y > clutter_level)
+  Job { thing: try clutter.first_where(id => not taken.any(job => job.thing == id)), niche: none }
+}
+
+// Deep things are safer to fetch.
 fn bother(at: Vec2, worm: Worm) -> Int { land.whole((at - worm.head()).length() - at.y * 6) }
 
 pub fn feels_like_basking(rain: Percent, edit dice: Dice) -> Bool {
@@ -51,7 +60,7 @@ pub fn go_basking(edit worm: Worm, near: F32, ground: Ground, edit dice: Dice) {
 
 // With no work to do, a worm goes to enjoy the furniture, or else for a stroll.
 pub fn pass_time(edit worm: Worm, household: Household, edit dice: Dice) {
-  if dice.pick(household.rooms_that_are(:ready)) is some(room) and dice.chance(0.7) {
+  if dice.pick(household.rooms_that_are(:ready)) is some(room) and dice.chance(0.45) {
     seat = vec2(dice.between(7, 15) * (if dice.chance(0.5) { 1 } else { -1 }), -2.8)
     worm.set_out(:lounge, room.floor() + seat, patience: (5 + dice.below(6)) * ticks_per_second)
   } else {

@@ -1,4 +1,5 @@
 import shading { vec2 }
+import ../rules/grain { Soil }
 
 fn World.run_until(edit self, dials: Dials, is_done: fn(World) -> Bool) {
   for _ in 0..300 * 60 {
@@ -106,4 +107,56 @@ test "a tapped spot really is promising, since a worm comes up there even with n
   world.offer(400)
   world.run_until(Dials { hunger: 0, rain: 0 }, now => now.hut.is_snapping())
   expect world.colony.worms.count(worm => worm.errand == :swallowed) >= 1
+}
+
+// This counts for itself, and doesn't use Earth's own sums.
+fn World.census(self) -> List<Int> {
+  var counts = List.filled(Soil.all.size, 0)
+  for cell in @ground.earth.cells {
+    if cell is some(grain) { counts[Int(grain.soil)] += 1 }
+  }
+
+  for mote in @ground.earth.airborne + @ground.earth.indoors { counts[Int(mote.grain.soil)] += 1 }
+  counts
+}
+
+fn World.expect_all_in_place(self) {
+  expect 0 < @hut.at.x < 480 and 0 < @hut.at.y < 220
+  for id, thing in @belongings.things {
+    at = thing.body.at
+    if thing.place == :indoors {
+      expect at.length() < 105
+    } else {
+      expect 0 < at.x < 480 and at.y < 241
+    }
+
+    if thing.place is :towed(worm) {
+      expect @colony.worms[worm].errand is :tow(job) and job.thing == id
+    }
+  }
+
+  for x, top in @ground.tops {
+    expect @ground.is_solid(x, top) and not @ground.is_solid(x, top - 1)
+  }
+}
+
+test "minutes of frenzy and wild tapping lose nothing, and leave no worm stuck" {
+  set_time_limit(10m)
+  dials = Dials { hunger: 100, kick: 100, rain: each(0, 100) }
+  var world = World(3), taps = Dice(4)
+  census = world.census()
+  var routes = world.colony.worms.map(worm => worm.route), seconds_unchanged = List.filled(14, 0)
+  for _ in 0..240 {
+    if taps.chance(0.05) { world.offer(taps.between(-100, 580)) }
+    for _ in 0..60 { world.step(dials) }
+    expect world.census() == census
+    world.expect_all_in_place()
+
+    for id, worm in world.colony.worms {
+      is_stalled = not worm.has_arrived() and worm.route == routes[id]
+      seconds_unchanged[id] = if is_stalled { seconds_unchanged[id] + 1 } else { 0 }
+      routes[id] = worm.route
+      expect seconds_unchanged[id] < 15
+    }
+  }
 }

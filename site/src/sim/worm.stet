@@ -8,8 +8,8 @@ import ./passages
 const joint_count = 11
 const joint_length: F32 = 1.9
 
-// A job is to take a thing to a niche.
-pub data Job { thing: Int, niche: Int }
+// A job is to take a thing to a niche, or with no niche to put it out on the surface.
+pub data Job { thing: Int, niche: Int? }
 
 pub type Errand = roam | bask | lounge | dig(Room) | fetch(Job) | tow(Job) | swallowed | parachute
 

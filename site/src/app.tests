@@ -1,4 +1,4 @@
-import shading { Vec2, vec2 }
+import shading { Vec2, direction, vec2 }
 import test_tabs { BrowserTab, TestColor, css, open_blank_tab, open_tab, wait }
 import ./rules/belongings { Kind, Place }
 import ./rules/grain { Soil }
@@ -103,28 +103,60 @@ fn fan_of(world: World, soil: Soil) -> List<Vec2> {
 }
 
 // This leaves out any thing that a worm is in front of.
-fn places_of(world: World, kind: Kind, place: Place) -> List<Vec2> {
-  things = world.belongings.things.filter(thing => thing.kind == kind and thing.place == place)
+fn places_of(world: World, kind: Kind, is_here: fn(Place) -> Bool) -> List<Vec2> {
+  things = world.belongings.things.filter(thing => thing.kind == kind and is_here(thing.place))
   joints = world.colony.worms.flat_map(worm => worm.joints)
   things.map(thing => thing.body.at).filter(at => joints.all(joint => (joint - at).length() > 4))
+}
+
+fn places_on_display(world: World, kind: Kind) -> List<Vec2> {
+  places_of(world, kind, place => place is :displayed(_))
 }
 
 test "embers glow indoors, in the air and on the ground" {
   set_time_limit(10m)
   var show = open_show()
   show.play_until(_ => true)
-  indoors = places_of(show.world, :ember, :indoors).map(at => show.world.hut.to_world(at))
+  indoors =
+    places_of(show.world, :ember, place => place == :indoors).map(at => show.world.hut.to_world(at))
   expect show.shows_most(indoors, :yellow)
   for place in [Place.airborne, :buried] {
-    show.play_until(world => places_of(world, :ember, place).size >= 3)
-    expect show.shows_most(places_of(show.world, :ember, place), :yellow)
+    show.play_until(world => places_of(world, :ember, other => other == place).size >= 3)
+    expect show.shows_most(places_of(show.world, :ember, other => other == place), :yellow)
+  }
+}
+
+test "beans, buttons and spoons show where they've fallen" {
+  set_time_limit(10m)
+  var show = open_show()
+  show.play_until(
+    world => [Kind.bean, Kind.button, Kind.spoon].all(
+      kind => places_of(world, kind, place => place == :buried).size >= 4
+    )
+  )
+  for (kind, offset, hue) in [
+    (Kind.bean, vec2(0, 0.2), Hue.white),
+    (Kind.button, vec2(0, 0.9), Hue.blue),
+    (Kind.spoon, vec2(0, -2.8), Hue.red),
+  ] {
+    fallen =
+      show.world.belongings.things.filter(thing => thing.kind == kind and thing.place == :buried)
+
+    // They come in several colors, and lie on top of each other.
+    expect fallen.any(
+      thing => show.hue_at(thing.body.at + offset.rotate(direction(thing.body.angle))) == hue
+    )
   }
 }
 
 test "pink worms furnish a blue bedroom" {
   set_time_limit(10m)
   var show = open_show()
-  show.play_until(world => things_in(:bedroom, world.belongings) >= 7)
+  show.play_until(
+    world => things_in(:bedroom, world.belongings) >= 7
+      and places_on_display(world, :ember).size >= 2
+  )
+  expect show.shows_most(places_on_display(show.world, :ember), :yellow)
   afoot = show.world.colony.worms.filter(worm => worm.errand is not :swallowed | :parachute)
   expect show.shows_most(afoot.map(worm => worm.joints[7]), :pink)
 

@@ -27,7 +27,7 @@ pub fn paint_rooms(edit brush: Brush, household: Household, belongings: Belongin
 
 fn paint_room(edit brush: Brush, room: Room, splendor: F32, time: F32) {
   (color, pattern) = wallpaper(room)
-  fill = blend(bare_earth, color, saturate(0.55 + splendor))
+  fill = blend(bare_earth, color, saturate(0.8 + splendor))
   brush.dome(vec2(0, 1), room_size + vec2(1, 2), Paint {
     fill,
     ink: blend(fill, gold, 0.06 + splendor * 0.2),

@@ -9,7 +9,7 @@ import ./fans
 import ./forest
 import ./household_art
 import ./hut_art
-import ./marker
+import ./flourishes
 import ./rain
 import ./room_art
 import ./sky
@@ -47,6 +47,7 @@ fn draw_shapes(edit pass: RenderPass, brush: Brush, pixel_size: F32) {
 fn backdrop(world: World) -> Brush {
   var brush = Brush()
   forest.paint_sun(edit brush, world.time())
+  flourishes.paint_geese(edit brush, world.time())
   forest.paint_woods(edit brush, world.time())
   rain.paint_weather(edit brush, world.weather, world.ground)
   brush
@@ -63,12 +64,9 @@ fn cast(world: World) -> Brush {
   var brush = Brush()
   fans.paint_motes(edit brush, world.ground.earth.airborne)
   paint_hut(edit brush, world)
-  if world.manners.offering(world.hut) is some(x) {
-    marker.paint_marker(edit brush, world.ground.surface_at(x), world.time())
-  }
-
   things.paint_things(edit brush, world.belongings, world.time(), place => place != :indoors)
   worm_art.paint_worms(edit brush, world.colony.worms, worm => worm.errand != :swallowed)
+  paint_flourishes(edit brush, world)
   brush
 }
 
@@ -85,4 +83,15 @@ fn paint_hut(edit brush: Brush, world: World) {
     worm_art.paint_worms(edit inside, world.colony.worms, worm => worm.errand == :swallowed)
     hut_art.paint_shell(edit inside, world.hut, world.time())
   })
+}
+
+fn paint_flourishes(edit brush: Brush, world: World) {
+  flourishes.paint_songs(edit brush, world.colony.worms, world.time())
+  if world.seconds_since_luck < 1 {
+    flourishes.paint_luck(edit brush, world.hut.beak(), world.seconds_since_luck)
+  }
+
+  if world.manners.offering(world.hut) is some(x) {
+    flourishes.paint_marker(edit brush, world.ground.surface_at(x), world.time())
+  }
 }

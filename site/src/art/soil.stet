@@ -108,7 +108,7 @@ fn loam_at(at: Vec2, pixel: F32, time: F32, damp: F32) -> Rgb {
   plot = at.rotate(direction(0.6)) / 4.5
   size = noise(plot.map(floor) * 5.7) * 0.7 - 0.2
   seed = coverage((plot.map(fract) - 0.5).length() * 4.5 - size, pixel)
-  light_of(0x54362c).mix(light_of(palette.lacquer), damp).mix(gilt(at, time), seed * 0.7)
+  light_of(0x42262a).mix(light_of(palette.lacquer), damp).mix(gilt(at, time), seed * 0.7)
 }
 
 // Clay is red lacquer that darkens with depth, and has gold vines running through it.
@@ -117,5 +117,5 @@ fn clay_at(at: Vec2, pixel: F32, time: F32, damp: F32) -> Rgb {
   red = light_of(0xe23a18).mix(light_of(0x7c0c22), saturate((level - 160) / 80))
   row = (fract(level / 24) - 0.5) * 24
   vine = coverage(from_vine(vec2(at.x + floor(level / 24) * 9, row) / 17) * 17 - 0.22, pixel)
-  light_of(0xee7d4a).mix(red, damp).mix(gilt(at, time), vine * 0.3)
+  light_of(0xf46f38).mix(red, damp).mix(gilt(at, time), vine * 0.3)
 }

@@ -50,7 +50,7 @@ fn find_clutter(taken: [Job], belongings: Belongings) -> Job? {
 fn bother(at: Vec2, worm: Worm) -> Int { land.whole((at - worm.head()).length() - at.y * 6) }
 
 pub fn feels_like_basking(rain: Percent, edit dice: Dice) -> Bool {
-  dice.chance(dialed(rain, 0.02, 0.7))
+  dice.chance(dialed(rain, 0.02, 0.6))
 }
 
 pub fn go_basking(edit worm: Worm, near: F32, ground: Ground, edit dice: Dice) {

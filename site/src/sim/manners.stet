@@ -3,7 +3,7 @@ import ../rules/belongings { Belongings }
 import ./colony { Colony }
 import ./dials { Percent, dialed }
 import ./dice { Dice }
-import ./floor_plan { Room }
+import ./floor_plan { Room, room_size }
 import ./ground { Ground }
 import ./household { things_in }
 import ./hut { Hut }
@@ -77,7 +77,10 @@ pub fn Manners.choose(
 // A raid goes on at one spot, deeper each time, until the room is emptied or the hut loses heart.
 fn Manners.raid(self, belongings: Belongings) -> Plan? {
   if @aim is :raid(room) {
-    is_over = @pecks >= longest_raid or things_in(room, belongings) < 4
+    loot = belongings.things.count(
+      thing => thing.place != :indoors and (thing.body.at - room.floor()).length() < room_size.y
+    )
+    is_over = @pecks >= longest_raid or loot < 6
     return if is_over { none } else { Plan { aim: @aim, x: room.x, strokes: 6 } }
   }
 

@@ -1,5 +1,6 @@
 // The slow work underground: rain soaks in, the sun dries it out, and churned soil sorts itself
 // back into layers. Each column has its turn once a second.
+import shading { sin }
 import ../rules/grain { soaked }
 import ./dice { Dice }
 import ./ground { Ground }
@@ -13,7 +14,7 @@ const drying_per_turn = 40
 // No grain gains or loses more than this in a turn, so that wet fades into dry.
 const most_change = 14
 
-// The ground from this row down never dries.
+// The ground from this row down never dries, and damp creeps up a few rows from it.
 const water_table = 192
 
 // `puddles` has the water that's waiting to soak into each column.
@@ -41,9 +42,10 @@ pub fn Seepage.step(edit self, edit ground: Ground, edit dice: Dice) {
 // Shares out water from the top of a column down, or draws it out if the amount is negative.
 fn soak(edit ground: Ground, x: Int, amount: Int) {
   var left = amount
+  damp_level = water_table - land.whole(3 + sin(F32(x) * 0.07) * 2 + sin(F32(x) * 0.19))
   for y in ground.tops[x]..height {
     grain = ground.earth.cells[cell_of(x, y)] else continue
-    offered = if y >= water_table { most_change } else { left.clamp(-most_change, most_change) }
+    offered = if y >= damp_level { most_change } else { left.clamp(-most_change, most_change) }
     wetness = (grain.wetness + offered).clamp(0, soaked)
     left -= wetness - grain.wetness
     if wetness != grain.wetness { ground.set_wetness(cell_of(x, y), wetness) }

@@ -19,7 +19,7 @@ test "rain soaks dry ground from the top down" {
   var ground = flat_plot(0)
   leave_out(edit ground, 100, 15)
   expect row_of(ground, 153).all(grain => grain.is_wet())
-  expect not row_of(ground, 188).any(grain => grain.is_wet())
+  expect not row_of(ground, 185).any(grain => grain.is_wet())
 }
 
 test "a drought dries the ground from the top, down to the water table" {
@@ -29,7 +29,7 @@ test "a drought dries the ground from the top, down to the water table" {
   expect row_of(ground, 165).all(grain => grain.is_wet())
 
   leave_out(edit ground, 0, 120)
-  expect not row_of(ground, 191).any(grain => grain.is_wet())
+  expect not row_of(ground, 185).any(grain => grain.is_wet())
   expect row_of(ground, 192).all(grain => grain.is_wet())
 }
 

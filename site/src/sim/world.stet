@@ -28,6 +28,7 @@ pub type World {
   pub readonly weather: Weather = Weather(Dials {}.rain),
   pub readonly puffs: List<Puff> = [],
   pub readonly ticks: Int = 0,
+  pub readonly seconds_since_luck: F32 = 60,
   seepage: Seepage = Seepage(),
   dice: Dice,
   luck: F32 = 0,
@@ -52,6 +53,7 @@ pub fn World.offer(edit self, x: F32) {
 
 pub fn World.step(edit self, dials: Dials) {
   @ticks += 1
+  @seconds_since_luck += land.tick
   @move_hut(dials)
   @move_passengers()
   outdoors.step(edit @belongings, @ground)
@@ -99,7 +101,7 @@ fn World.snap(edit self) {
   if @colony.feed(@hut, edit @belongings) { @witch.notice(:worm) }
   @luck += luck_per_peck(@manners.aim, @hut.beak().y)
   if @dice.chance(@luck) and pecking.scoop(@hut, edit @belongings) > 0 {
-    @luck = 0
+    (@luck, @seconds_since_luck) = (0, 0)
     @witch.notice(:scoop)
   }
 }

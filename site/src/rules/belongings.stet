@@ -83,8 +83,7 @@ pub fn Belongings.send(edit self, id: Int, place: Place, body: Body) -> Bool {
     other == id or identical(@things[other], old @things[other])
   }
 
-  // The worms can't steal from indoors, and nothing that they have is out of the hut's reach for
-  // good.
+  // The worms can't steal from indoors, and can't hold on to what the hut scoops up.
   claim if result and before == :indoors { place == :airborne }
   claim if before != :indoors and place == :indoors { result }
 

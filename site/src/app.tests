@@ -73,6 +73,11 @@ test "the first screen has the sky, the forest, the ground and the hut" {
   expect show.hue_at(vec2(34, 80)) == :green    // A fir
   expect show.hue_at(vec2(20, 161)) == :black   // Loam
   expect show.hue_at(vec2(20, 186)) == :red     // Clay
+  expect show.hue_at(vec2(395, 226)) == :black  // A tunnel
+  expect show.shows_most(
+    List.filled_by(7, k => show.world.weather.clouds()[1].at + vec2(F32(k) * 5 - 15, -4)),
+    :white,
+  )
 
   expect show.hue_aboard(-13, -20) == :white  // The stove
 

@@ -81,9 +81,9 @@ pub fn Colony.feed(edit self, hut: Hut, edit belongings: Belongings) -> Bool {
 }
 
 pub fn Colony.make_for_chimney(edit self, hut: Hut) {
-  for id in @belly.tick() { escape.leap(edit @worms[id], hut) }
+  for id in @belly.tick() { escape.leap(edit @worms[id], id, hut) }
   for id in 0..worm_count {
-    if @belly.holds(id) { escape.climb(edit @worms[id], @belly.ticks_left[id]) }
+    if @belly.holds(id) { escape.climb(edit @worms[id], id, @belly.ticks_left[id]) }
   }
 }
 

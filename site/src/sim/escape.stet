@@ -24,13 +24,18 @@ pub fn enter(edit worm: Worm, hut: Hut) {
   for edit joint in worm.joints { joint = hut.to_inside(joint) }
 }
 
-pub fn climb(edit worm: Worm, ticks_left: Int) {
+// Here and in `leap`, each worm has a style of its own, so that two that are swallowed together
+// don't hide each other.
+pub fn climb(edit worm: Worm, id: Int, ticks_left: Int) {
   along = F32((ticks_to_escape - ticks_left) * (way_out.size - 1)) / ticks_to_escape
   leg = along.floor().to_int_clamped(0, way_out.size - 2)
-  worm.lead(way_out[leg].mix(way_out[leg + 1], along - F32(leg)) + sin(along * 7) * 1.2)
+  worm.lead(
+    way_out[leg].mix(way_out[leg + 1], along - F32(leg)) + sin(along * 7 + F32(id) * 2.4) * 1.8
+  )
 }
 
-pub fn leap(edit worm: Worm, hut: Hut) {
+pub fn leap(edit worm: Worm, id: Int, hut: Hut) {
   for edit joint in worm.joints { joint = hut.to_world(joint) }
-  (worm.errand, worm.track, worm.velocity) = (:parachute, worm.head(), vec2(-hut.facing * 70, -45))
+  (worm.errand, worm.track, worm.velocity) =
+    (:parachute, worm.head(), vec2(-hut.facing * F32(30 + (id * 5 + 5) % 14 * 8), -45))
 }

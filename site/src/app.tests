@@ -242,6 +242,48 @@ test "an arrow key offers a spot too" {
   expect show.world.hut.at.x < 130 and show.hue_aboard(0, -63) == :red
 }
 
+// Plays on without drawing, and returns how often the hut pecked.
+fn Show.skip_frames(edit self, frames: Int) -> Int {
+  var pecks = 0
+  for _ in 0..6 * frames {
+    @world.step(@dials)
+    pecks += Int(@world.hut.is_snapping())
+  }
+
+  wait(100ms * frames)
+  pecks
+}
+
+test "the hut pecks and spills while taps or presses of an arrow keep coming" {
+  set_time_limit(10m)
+  is_by_key = each(false, true)
+  var show = open_show(), pecks = 0
+  show.play_until(_ => true)
+  for _ in 0..20 {
+    if is_by_key {
+      show.tab.press_in(css("canvas"), "right")
+    } else {
+      show.tab.point_at(css("canvas"), 487.5, 420.0)
+      show.tab.pointer_down()
+      show.tab.pointer_up()
+    }
+
+    // The page passes an offer on at the end of the next frame.
+    pecks += show.skip_frames(1)
+    show.world.offer(if is_by_key { show.world.hut.at.x + 90 } else { 195 })
+    pecks += show.skip_frames(4)
+  }
+
+  expect pecks >= 1
+  expect show.tab.texts(css("dd"))[0] != "180"
+
+  spot: F32 = if is_by_key { 458 } else { 195 }
+  show.play_until(world => world.hut.act == :peck and world.hut.ticks > 12)
+  expect (show.world.hut.beak().x - spot).abs() < 8
+  expect show.hue_aboard(0, -63) == :red
+  show.expect_tally()
+}
+
 test "the world carries on when a lost GPU comes back" {
   set_time_limit(10m)
   var show = open_show()

@@ -67,3 +67,55 @@ test "a tap further away calls the hut off its raking, however much it was encou
   while not world.hut.is_snapping() { world.step(Dials {}) }
   expect (world.hut.beak().x - spot).abs() < 5
 }
+
+// An arrow key can offer a spot that's up to 90 grains beyond a side.
+type Spot = Int where -90 <= it <= 570
+type Ticks = Int where 1 <= it <= 300
+type Miss = Int where -10 <= it <= 10
+data Tap { after: Ticks, miss: Miss }
+type Rhythm = List<Tap> where 1 <= it.size <= 6
+
+test "no rhythm of taps near a spot keeps the hut from raking and pecking there" (
+  spot: Spot,
+  head_start: Ticks,
+  rhythm: Rhythm,
+  dials: Dials,
+) {
+  set_time_limit(10m)
+  var world = World(1)
+  for _ in 0..head_start { world.step(dials) }
+
+  // The hut can't dig nearer than 22 grains to a side.
+  goal = F32(spot.clamp(22, 458))
+  world.offer(F32(spot))
+
+  // It has this long to finish a peck and cross the whole clearing, and then ten seconds a peck.
+  var ticks_left = 16 * 60, has_arrived = false, has_raked = false, pecks = 0
+  var taps = 0, ticks_since_tap = 0
+  while pecks < 3 {
+    before = copy world.hut
+    world.step(dials)
+    ticks_left -= 1
+    expect ticks_left >= 0
+
+    hut = copy world.hut
+    if has_arrived {
+      expect hut.spot == goal
+      if before.act is :peer | :rake { expect Int(hut.act) >= Int(before.act) }
+      if hut.act == :rake { has_raked = true }
+      if hut.is_snapping() {
+        expect has_raked and (hut.beak().x - goal).abs() < 5
+        (ticks_left, has_raked, pecks) = (10 * 60, false, pecks + 1)
+      }
+    } else if hut.act == :peer and hut.spot == goal {
+      (ticks_left, has_arrived) = (10 * 60, true)
+    }
+
+    tap = rhythm[taps % rhythm.size]
+    ticks_since_tap += 1
+    if ticks_since_tap == tap.after {
+      world.offer(F32(spot + tap.miss))
+      (taps, ticks_since_tap) = (taps + 1, 0)
+    }
+  }
+}

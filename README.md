@@ -5,7 +5,8 @@ Baba Yaga's hut rakes the forest floor for worms, and spills her belongings out 
 - **Hunger** sets how often the hut digs. With none, it sits down for a nap.
 - **Kick** sets how deep it rakes, and how far the earth flies.
 - **Rain** brings the worms up. With none, the ground dries out and the upper tunnels cave in.
-- **Tap the soil** to offer it a spot. That brings up a worm and improves the hut's luck, and more taps there make it dig deep. The left and right arrow keys do the same while the picture has the focus.
+- **Tap the soil** to offer it a spot. That brings up a worm and improves the hut's luck. More taps within 10 grains make it dig deep, and never interrupt it: one earns the spot another round of raking and pecking, and the next few each add a stroke to that round. However fast they come, it pecks at least every 10 seconds. A tap further away calls it over.
+- **The left and right arrow keys** tap 90 grains to that side of the hut, while the picture has the focus. Keep pressing, and it walks to that side of the world and digs there.
 
 It's written in Stet, and needs a browser that has WebGPU.
 

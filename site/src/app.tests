@@ -257,7 +257,7 @@ fn Show.skip_frames(edit self, frames: Int) -> Int {
 test "the hut pecks and spills while taps or presses of an arrow keep coming" {
   set_time_limit(10m)
   is_by_key = each(false, true)
-  var show = open_show(), pecks = 0
+  var show = open_show(), pecks = 0, has_spilled = false
   show.play_until(_ => true)
   for _ in 0..20 {
     if is_by_key {
@@ -268,20 +268,20 @@ test "the hut pecks and spills while taps or presses of an arrow keep coming" {
       show.tab.pointer_up()
     }
 
-    // The page passes an offer on at the end of the next frame.
-    pecks += show.skip_frames(1)
     show.world.offer(if is_by_key { show.world.hut.at.x + 90 } else { 195 })
-    pecks += show.skip_frames(4)
+    pecks += show.skip_frames(5)
+
+    // This can't wait for the end, since a lucky peck may scoop everything back.
+    if show.tab.texts(css("dd"))[0] != "180" { has_spilled = true }
   }
 
-  expect pecks >= 1
-  expect show.tab.texts(css("dd"))[0] != "180"
+  expect pecks >= 1 and has_spilled
 
   spot: F32 = if is_by_key { 458 } else { 195 }
   show.play_until(world => world.hut.act == :peck and world.hut.ticks > 12)
   expect (show.world.hut.beak().x - spot).abs() < 8
-  expect show.hue_aboard(0, -63) == :red
   show.expect_tally()
+  expect show.hue_aboard(0, -63) == :red
 }
 
 test "the world carries on when a lost GPU comes back" {

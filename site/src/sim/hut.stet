@@ -84,9 +84,12 @@ pub fn Hut.is_striking(self) -> Bool { @act == :peck and @ticks % jab_ticks == j
 // Whether this is the last strike of a peck, when the door snaps shut on whatever is there.
 pub fn Hut.is_snapping(self) -> Bool { @is_striking() and @ticks / jab_ticks == jabs - 1 }
 
+// The nearest spot to x at which the hut has room to dig.
+pub fn within_reach(x: F32) -> F32 { clamp(x, 22, land.width - 22) }
+
 // Sends the hut to rake at x, and then peck there.
 pub fn Hut.go_for(edit self, x: F32, strokes: Int) {
-  (@spot, @strokes) = (clamp(x, 22, land.width - 22), strokes)
+  (@spot, @strokes) = (within_reach(x), strokes)
 
   // Near a side of the world, there's only room to stand if it faces outward.
   is_near_side = (@spot - land.width / 2).abs() > land.width / 2 - 80

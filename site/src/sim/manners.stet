@@ -6,7 +6,7 @@ import ./dice { Dice }
 import ./floor_plan { Room, room_size }
 import ./ground { Ground }
 import ./household { things_in }
-import ./hut { Hut }
+import ./hut { Hut, within_reach }
 import ./land { whole }
 import ./raking { deepest_bite }
 
@@ -19,6 +19,12 @@ const longest_raid = 5
 // With fewer things than this indoors, Baba Yaga insists that it go and look for the rest.
 const bare_cupboard = 80
 
+// A tap no further than this from an offered spot is meant for that spot.
+const fingertip: F32 = 10
+
+// With no more strokes than this, a round takes well under ten seconds.
+const most_strokes = 8
+
 pub type Aim = worm | offering | strays | raid(Room) | heap
 pub data Plan { aim: Aim, x: F32, strokes: Int }
 
@@ -30,25 +36,49 @@ pub fn Aim.deepest_row(self) -> Int {
   }
 }
 
-// `pecks` counts from when the last raid began or ended.
-pub type Manners { pub readonly aim: Aim = :heap, offered: F32? = none, pecks: Int = 0 }
+// `offered` is a round that taps have asked for, and that the hut hasn't begun. `pecks` counts from
+// when the last raid began or ended.
+pub type Manners { pub readonly aim: Aim = :heap, offered: Plan? = none, pecks: Int = 0 }
 
 pub fn Manners.new() -> Manners { Manners {} }
 
-pub fn Manners.offer(edit self, x: F32) { @offered = x }
+// Tapping a spot again earns it another round, or one more stroke in a round that's still to come.
+// The spot stays where it was first offered, so that it doesn't drift away from a shaky finger.
+pub fn Manners.offer(edit self, x: F32, hut: Hut) {
+  if edit @offered is some(plan) and is_same_spot(x, plan.x) {
+    plan.strokes = min(plan.strokes + 1, most_strokes)
+  } else {
+    spot = if @has_accepted(x, hut) { hut.spot } else { x }
+    @offered = Plan { aim: :offering, x: spot, strokes: 3 }
+  }
+}
+
+// Taps that are too near a side, or beyond it, all send the hut to one spot.
+fn is_same_spot(a: F32, b: F32) -> Bool {
+  (a - b).abs() <= fingertip or within_reach(a) == within_reach(b)
+}
+
+// Whether the hut is heading for x, or working there, because it was offered.
+fn Manners.has_accepted(self, x: F32, hut: Hut) -> Bool {
+  @aim == :offering and hut.act != :rest and is_same_spot(x, hut.spot)
+}
 
 // The offered spot that the hut has yet to peck.
 pub fn Manners.offering(self, hut: Hut) -> F32? {
   if @offered is none and @aim == :offering and hut.act is not :gulp | :rest {
     hut.spot
   } else {
-    @offered
+    @offered?.x
   }
 }
 
-// It drops anything but a peck for a spot that it's offered. Otherwise it waits until it's hungry.
+// It drops anything but a peck for a new spot that it's offered, but finishes its round before it
+// starts another at the same one. Otherwise it waits until it's hungry.
 pub fn Manners.is_ready(self, hut: Hut, hunger: Percent) -> Bool {
-  if @offered is not none { return hut.act is :rest | :walk | :peer | :rake }
+  if @offered is some(plan) {
+    return hut.act is :rest | :walk | :peer | :rake and not @has_accepted(plan.x, hut)
+  }
+
   hut.act == :rest and hunger > 0 and F32(hut.ticks) >= dialed(hunger, 9, 0).powi(3)
 }
 
@@ -60,14 +90,11 @@ pub fn Manners.choose(
   ground: Ground,
   edit dice: Dice,
 ) -> Plan {
-  plan = if @offered.take() is some(x) {
-    Plan { aim: :offering, x, strokes: 3 }
-  } else {
-    @raid(belongings)
-      else @tidy_up(belongings)
-      else hunt(hut, colony)
-      else forage(ground, edit dice)
-  }
+  plan = @offered.take()
+    else @raid(belongings)
+    else @tidy_up(belongings)
+    else hunt(hut, colony)
+    else forage(ground, edit dice)
 
   @pecks = if (plan.aim is :raid(_)) == (@aim is :raid(_)) { @pecks + 1 } else { 1 }
   @aim = plan.aim

@@ -30,12 +30,13 @@ test "an offer that keeps ahead of the hut, as an arrow key's does, has it dig a
   expect pecks.size >= 3 and pecks.all(x => (x - side).abs() < 5)
 }
 
-// Taps three times a second, and returns how low the ground there lies once the hut is asleep
-// again.
+// Taps three times a second, and returns how low the ground there lies as the hut dozes off. Any
+// later, and the worms would have filled the pit with their spoil.
 fn pit_after(taps: Int, spot: F32, take world: World) -> Int {
   for tick in 0..30 * 60 {
     if tick % 20 == 0 and tick / 20 < taps { world.offer(spot) }
     world.step(Dials { hunger: 0 })
+    if world.hut.is_dozing() { break }
   }
 
   expect world.hut.is_dozing()

@@ -46,7 +46,7 @@ pub fn World.time(self) -> F32 { F32(@ticks % 1_000_000) * land.tick }
 
 // Suggests that the hut dig at x.
 pub fn World.offer(edit self, x: F32) {
-  @manners.offer(x)
+  @manners.offer(x, @hut)
   @colony.lure(x, @ground, edit @dice)
   @witch.notice(:offering)
 }

@@ -1,5 +1,6 @@
 import shading { vec2 }
 import ../rules/grain { Soil }
+import ./thread_watch { ThreadWatch }
 
 fn World.run_until(edit self, dials: Dials, is_done: fn(World) -> Bool) {
   for _ in 0..300 * 60 {
@@ -159,4 +160,28 @@ test "minutes of frenzy and wild tapping lose nothing, and leave no worm stuck" 
       expect seconds_unchanged[id] < 15
     }
   }
+}
+
+// The page's own world, with nobody tapping.
+fn expect_no_thread(dials: Dials, minutes: Int) {
+  var world = World(1), watch = ThreadWatch()
+  for _ in 0..minutes * 60 * 60 {
+    world.step(dials)
+    watch.look_at(world.ground)
+  }
+}
+
+test "no thread stands in five minutes of full kick and no rain" {
+  set_time_limit(10m)
+  expect_no_thread(Dials { kick: 100, rain: 0 }, 5)
+}
+
+test "no thread stands in 16 minutes with the dials untouched" {
+  set_time_limit(10m)
+  expect_no_thread(Dials {}, 16)
+}
+
+test "no thread stands in 11 minutes with every dial at 100" {
+  set_time_limit(10m)
+  expect_no_thread(Dials { hunger: 100, kick: 100, rain: 100 }, 11)
 }

@@ -1,4 +1,6 @@
+import ../rules/grain { Wetness }
 import ./plots { flat_plot, settle }
+import ./thread_watch { ThreadWatch }
 
 fn dig_out(edit ground: Ground, left: Int, top: Int, right: Int, bottom: Int) {
   for y in top..bottom {
@@ -40,4 +42,30 @@ test "a flung grain comes down on the surface, even if it hits the side of the w
   settle(edit ground, 400)
   expect ground.earth.airborne.is_empty()
   expect ground.tops.count(top => top == 149) == 1
+}
+
+type Column = Int where 0 <= it < 480
+type Speed = Int where -250 <= it <= 250
+type GrainsPerTick = Int where 2 <= it <= 60
+
+// Nothing slumps here, so it's the landing itself that has to make a heap.
+test "a stream of earth lands in a heap, however thick it is and wherever it's aimed" (
+  from: Column,
+  speed: Speed,
+  grains_per_tick: GrainsPerTick,
+  wetness: Wetness,
+) {
+  set_time_limit(5m)
+  var ground = flat_plot(wetness), dice = Dice(1), watch = ThreadWatch()
+  dig_out(edit ground, 0, 150, 480, 151)
+  for _ in 0..8 * 60 {
+    for _ in 0..min(grains_per_tick, ground.earth.indoors.size) {
+      ground.spill(0, Body { at: vec2(F32(from), 100), velocity: vec2(F32(speed), 0) })
+    }
+
+    ground.step(edit dice)
+    watch.look_at(ground)
+  }
+
+  expect ground.earth.indoors.is_empty() and ground.earth.airborne.is_empty()
 }

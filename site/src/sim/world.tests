@@ -1,5 +1,5 @@
 import shading { vec2 }
-import ../rules/grain { Soil }
+import ../rules/grain { Grain, Soil, Wetness }
 import ./thread_watch { ThreadWatch }
 
 fn World.run_until(edit self, dials: Dials, is_done: fn(World) -> Bool) {
@@ -144,12 +144,16 @@ fn World.expect_all_in_place(self) {
 test "minutes of frenzy and wild tapping lose nothing, and leave no worm stuck" {
   set_time_limit(10m)
   dials = Dials { hunger: 100, kick: 100, rain: each(0, 100) }
-  var world = World(3), taps = Dice(4)
+  var world = World(3), taps = Dice(4), watch = ThreadWatch()
   census = world.census()
   var routes = world.colony.worms.map(worm => worm.route), seconds_unchanged = List.filled(14, 0)
   for _ in 0..240 {
     if taps.chance(0.05) { world.offer(taps.between(-100, 580)) }
-    for _ in 0..60 { world.step(dials) }
+    for _ in 0..60 {
+      world.step(dials)
+      watch.look_at(world.ground)
+    }
+
     expect world.census() == census
     world.expect_all_in_place()
 
@@ -184,4 +188,36 @@ test "no thread stands in 16 minutes with the dials untouched" {
 test "no thread stands in 11 minutes with every dial at 100" {
   set_time_limit(10m)
   expect_no_thread(Dials { hunger: 100, kick: 100, rain: 100 }, 11)
+}
+
+type Column = Int where 0 <= it < 480
+type Row = Int where 0 <= it < 240
+type Breadth = Int where 1 <= it <= 30
+
+// A block of earth that's added to level ground, or dug out of it.
+data Block { left: Column, breadth: Breadth, from: Row, to: Row, is_solid: Bool }
+
+fn Block.covers(self, x: Int, y: Int) -> Bool {
+  @left <= x < @left + @breadth and min(@from, @to) <= y <= max(@from, @to)
+}
+
+test "no thread stands, whatever shape the earth has been left in" (
+  blocks: List<Block>,
+  wetness: Wetness,
+  dials: Dials,
+) {
+  set_time_limit(10m)
+  ground = Ground((x, y) => {
+    is_solid = blocks.last_where(block => block.covers(x, y))?.is_solid else (y >= 150)
+    if is_solid { Grain { soil: :loam, wetness } } else { none }
+  })
+
+  var world = World { ..World(1), ground }, watch = ThreadWatch()
+  census = world.census()
+  for _ in 0..3 * 60 {
+    world.move_earth(dials)
+    watch.look_at(world.ground)
+  }
+
+  expect world.census() == census
 }

@@ -147,19 +147,31 @@ fn Ground.fly(edit self, mote: Int) {
   @earth.move_airborne(mote, body)
 
   // A rising grain passes in front of the ground, or none would ever get out of a deep pit.
-  if body.velocity.y > 0 and @is_solid_at(body.at) and @opening_above(body.at) is some(cell) {
+  if body.velocity.y > 0 and @is_solid_at(body.at) and @landing_place(body.at) is some(cell) {
     @earth.land(mote, cell)
     @disturb(cell)
   }
 }
 
-fn Ground.opening_above(self, at: Vec2) -> Int? {
+// A grain that hits a column, even from the side, comes out at the first opening above.
+fn Ground.landing_place(self, at: Vec2) -> Int? {
   x = column_at(at.x)
   for y in reverse 0..whole(at.y).clamp(0, height) {
-    if not @is_solid(x, y) { return cell_of(x, y) }
+    if not @is_solid(x, y) { return @tumble(x, y) }
   }
 
   none
+}
+
+// A landing grain runs to the foot of a steep slope at once, before it can cling. Otherwise a thick
+// fan would stack up faster than it could slide, and the stack would catch more the taller it grew.
+fn Ground.tumble(self, take x: Int, take y: Int) -> Int {
+  while [-1, 1].first_where(way => @slope(x, y, way) == :steep) is some(side) {
+    x += side
+    while not @is_solid(x, y + 1) { y += 1 }
+  }
+
+  cell_of(x, y)
 }
 
 fn Ground.slide(edit self, cell: Int, prefers_left: Bool) {

@@ -11,13 +11,52 @@ const columns_per_tick = 120
 const bank_width: F32 = 8
 const tallest_bank: F32 = 8
 
+// A thread stands more than `tallest_peak` above the ground `peak_reach` columns to each side.
+const peak_reach = 5
+const tallest_peak = 20
+
 pub fn step(edit ground: Ground, edit dice: Dice) {
   for _ in 0..columns_per_tick {
     x = dice.below(width)
     side: F32 = if dice.chance(0.5) { -1 } else { 1 }
-    top = ground.tops[x]
-    if ground.surface_at(F32(x) + side * bank_width).y - F32(top) > tallest_bank {
-      ground.fling(land.cell_of(x, top), vec2(side * dice.between(20, 50), -12))
+    if drop_from(x, side * bank_width, ground) > tallest_bank {
+      crumble(x, side, edit ground, edit dice)
     }
   }
+}
+
+// A thread can be left when the earth around it is dug away or caves in. It would take seconds to
+// crumble as a cliff does, so its top comes off all at once.
+pub fn topple_threads(edit ground: Ground, edit dice: Dice) {
+  for x in 0..width {
+    while peak_height(x, ground) > tallest_peak and not is_wall_between_shafts(x, ground) {
+      crumble(x, if dice.chance(0.5) { -1 } else { 1 }, edit ground, edit dice)
+    }
+  }
+}
+
+// At an edge of the world, the one side stands for both.
+fn peak_height(x: Int, ground: Ground) -> Int {
+  left = if x >= peak_reach { x - peak_reach } else { x + peak_reach }
+  right = if x < width - peak_reach { x + peak_reach } else { left }
+  min(ground.tops[left], ground.tops[right]) - ground.tops[x]
+}
+
+fn is_wall_between_shafts(x: Int, ground: Ground) -> Bool {
+  for depth in 0..tallest_peak {
+    if not ground.is_solid(x, ground.tops[x] + depth) { return false }
+  }
+
+  // The broad surface bridges a shaft, so it hardly drops on either side.
+  peak_reach <= x < width - peak_reach
+    and max(drop_from(x, -peak_reach, ground), drop_from(x, peak_reach, ground)) <= tallest_bank
+}
+
+// How far below the top of column x the broad surface lies, `away` columns to the right.
+fn drop_from(x: Int, away: F32, ground: Ground) -> F32 {
+  ground.surface_at(F32(x) + away).y - F32(ground.tops[x])
+}
+
+fn crumble(x: Int, side: F32, edit ground: Ground, edit dice: Dice) {
+  ground.fling(land.cell_of(x, ground.tops[x]), vec2(side * dice.between(20, 50), -12))
 }

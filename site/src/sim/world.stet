@@ -84,6 +84,7 @@ fn World.move_earth(edit self, dials: Dials) {
   @seepage.step(edit @ground, edit @dice)
   slumping.step(edit @ground, edit @dice)
   @ground.step(edit @dice)
+  slumping.topple_threads(edit @ground, edit @dice)
 }
 
 fn World.choose_spot(edit self) {

@@ -166,6 +166,23 @@ test "minutes of frenzy and wild tapping lose nothing, and leave no worm stuck" 
   }
 }
 
+test "two minutes of a tap on every tick keep the hut pecking, lose nothing and raise no thread" {
+  set_time_limit(10m)
+  (spot, kick, rain) = each((F32(290), 100, 100), (F32(95), 100, 0), (F32(479), 0, 100))
+  var world = World(1), watch = ThreadWatch(), pecks = 0
+  census = world.census()
+  for _ in 0..120 * 60 {
+    world.offer(spot)
+    world.step(Dials { kick, rain })
+    watch.look_at(world.ground)
+    pecks += Int(world.hut.is_snapping())
+  }
+
+  expect pecks >= 12
+  expect world.census() == census
+  world.expect_all_in_place()
+}
+
 // The page's own world, with nobody tapping.
 fn expect_no_thread(dials: Dials, minutes: Int) {
   var world = World(1), watch = ThreadWatch()

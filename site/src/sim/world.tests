@@ -1,14 +1,15 @@
 import shading { vec2 }
+import ../rules/body { Body }
 import ../rules/grain { Grain, Soil, Wetness }
 import ./thread_watch { ThreadWatch }
 
-fn World.run_until(edit self, dials: Dials, is_done: fn(World) -> Bool) {
-  for _ in 0..300 * 60 {
+fn World.run_until(edit self, dials: Dials, is_done: fn(World) -> Bool, minutes: Int = 5) {
+  for _ in 0..minutes * 60 * 60 {
     @step(dials)
     if is_done(self) { return }
   }
 
-  panic("it didn't happen in five minutes")
+  panic("it didn't happen in {minutes} minutes")
 }
 
 fn World.ids_indoors(self) -> List<Int> { @belongings.ids_where(thing => thing.place == :indoors) }
@@ -35,17 +36,49 @@ test "a peck takes earth indoors, and it's poured out before the next" {
   expect world.ground.earth.indoors.is_empty()
 }
 
+// One world's luck is down to its dice, so this pools several. About half of all pecks gain
+// nothing, and about two in five gain a handful.
 test "a lucky peck scoops things back inside" {
-  set_time_limit(120s)
-  var world = World(2), gains = List<Int>()
-  for _ in 0..6 {
-    world.run_until(Dials {}, now => now.hut.act == :peck)
-    before = world.ids_indoors()
-    world.run_until(Dials {}, now => now.hut.act == :rest)
-    gains.push(world.ids_indoors().count(id => not before.has(id)))
+  set_time_limit(5m)
+  var gains = List<Int>()
+  for seed in 1..=6 {
+    var world = World(u32(seed))
+    for _ in 0..6 {
+      world.run_until(Dials {}, now => now.hut.act == :peck)
+      before = world.ids_indoors()
+      world.run_until(Dials {}, now => now.hut.act == :rest)
+      gains.push(world.ids_indoors().count(id => not before.has(id)))
+    }
   }
 
-  expect gains.has(0) and gains.any(gain => gain > 3)
+  expect gains.count(gain => gain == 0) >= 6 and gains.count(gain => gain > 3) >= 6
+}
+
+// Lays the samovar at the beak 500 times, and counts the snaps that it takes to get it back.
+fn snaps_until_lucky(take world: World) -> List<Int> {
+  var waits = List<Int>()
+  for _ in 0..500 {
+    expect world.belongings.send(0, :airborne, Body { at: world.hut.beak() })
+    var snaps = 0
+    while world.belongings.things[0].place != :indoors and snaps < 99 {
+      world.snap()
+      snaps += 1
+    }
+
+    waits.push(snaps)
+  }
+
+  waits
+}
+
+test "luck comes within four pecks, or within two at an offered spot" (seed: u32) {
+  set_time_limit(2m)
+  (is_offered, longest_wait) = each((false, 4), (true, 2))
+  var world = World(seed)
+  if is_offered { world.offer(300) }
+  world.step(Dials {})
+  waits = snaps_until_lucky(world)
+  expect waits.min() == 1 and waits.max() == longest_wait
 }
 
 test "the hut begins by going for the worm that it has spotted" {
@@ -79,16 +112,30 @@ test "a hungrier hut pecks more often" {
   expect 3 * ticks_for_four_pecks(100) < 2 * ticks_for_four_pecks(10)
 }
 
-test "the hut digs down to a furnished room, and takes things back" {
-  set_time_limit(240s)
-  var world = World(2)
-  world.run_until(Dials {}, now => now.manners.aim is :raid(_))
+// Plays a world through its first raid, and returns how many displayed things that won back.
+fn haul_of_first_raid(seed: u32) -> Int {
+  var world = World(seed), has_broken_in = false
+  world.run_until(Dials {}, now => now.manners.aim is :raid(_), minutes: 10)
   :raid(room) = copy world.manners.aim else panic("there's no raid")
   loot = world.belongings.ids_where(thing => thing.place is :displayed(_))
 
-  world.run_until(Dials {}, now => now.manners.aim is not :raid(_))
-  expect world.ground.top_at(room.x) > room.y - 25
-  expect world.ids_indoors().count(id => loot.has(id)) >= 5
+  // This can't wait for the end, by when the worms may have begun to fill the hole.
+  while world.manners.aim is :raid(_) {
+    world.step(Dials {})
+    beak = world.hut.beak()
+    is_in_room = (beak.x - room.x).abs() < 5 and beak.y > room.y - 25
+    if is_in_room and world.ground.top_at(room.x) > room.y - 25 { has_broken_in = true }
+  }
+
+  expect has_broken_in
+  world.ids_indoors().count(id => loot.has(id))
+}
+
+// A raid wins back about eight things, but an unlucky one gets only two, so this pools several.
+test "the hut digs down to a furnished room, and takes things back" {
+  set_time_limit(10m)
+  hauls = List.filled_by(8, seed => haul_of_first_raid(u32(seed)))
+  expect hauls.sum() >= 5 * hauls.size
 }
 
 test "a swallowed worm comes out of the chimney seven seconds later, and goes back to its life" {

@@ -21,8 +21,8 @@ fn open_show() -> Show {
 }
 
 // Plays on, a frame at a time, and draws the first frame in which the world is ready.
-fn Show.play_until(edit self, is_ready: fn(World) -> Bool) {
-  for skipped in 0..1200 {
+fn Show.play_until(edit self, is_ready: fn(World) -> Bool, minutes: Int = 2) {
+  for skipped in 0..minutes * 600 {
     for _ in 0..6 { @world.step(@dials) }
     if not is_ready(@world) { continue }
 
@@ -33,7 +33,7 @@ fn Show.play_until(edit self, is_ready: fn(World) -> Bool) {
     return
   }
 
-  panic("it didn't happen in two minutes")
+  panic("it didn't happen in {minutes} minutes")
 }
 
 type Hue = black | white | red | pink | yellow | green | blue | other
@@ -58,11 +58,15 @@ fn Show.hue_at(self, at: Vec2) -> Hue {
 
 fn Show.hue_aboard(self, x: F32, y: F32) -> Hue { @hue_at(@world.hut.to_world(vec2(x, y))) }
 
-// Small things overlap, so this asks only that most of the last few have the hue.
-fn Show.shows_most(self, places: [Vec2], hue: Hue) -> Bool {
-  some_places = places[max(places.size - 7, 0)..]
-  2 * some_places.count(at => @hue_at(at) == hue) > some_places.size
+// Looking is slow, so this takes only the last few places.
+fn Show.hues_at(self, places: [Vec2]) -> List<Hue> {
+  places[max(places.size - 7, 0)..].map(at => @hue_at(at))
 }
+
+fn is_mostly(hues: [Hue], hue: Hue) -> Bool { 2 * hues.count(seen => seen == hue) > hues.size }
+
+// Small things overlap, so this asks only that most have the hue.
+fn Show.shows_most(self, places: [Vec2], hue: Hue) -> Bool { is_mostly(@hues_at(places), hue) }
 
 test "the first screen has the sky, the forest, the ground and the hut" {
   set_time_limit(10m)
@@ -154,19 +158,37 @@ test "beans, buttons and spoons show where they've fallen" {
   }
 }
 
+// The places along the bedroom's wall that no earth, worm or thing is in front of.
+fn bare_bedroom_wall(world: World) -> List<Vec2> {
+  clutter = world.colony.worms.flat_map(worm => worm.joints)
+    + world.belongings.things.map(thing => thing.body.at)
+  wall = List.filled_by(7, k => Room.bedroom.floor() + vec2(F32(k) * 6 - 18, -13))
+  wall.filter(
+    at => not world.ground.is_solid_at(at) and clutter.all(other => (other - at).length() > 3)
+  )
+}
+
+fn is_bedroom_furnished(world: World) -> Bool {
+  things_in(:bedroom, world.belongings) >= 7 and bare_bedroom_wall(world).size >= 4
+}
+
 test "pink worms furnish a blue bedroom" {
   set_time_limit(10m)
   var show = open_show()
-  show.play_until(
-    world => things_in(:bedroom, world.belongings) >= 7
-      and places_on_display(world, :ember).size >= 2
-  )
-  expect show.shows_most(places_on_display(show.world, :ember), :yellow)
+  show.play_until(is_bedroom_furnished, minutes: 5)
   afoot = show.world.colony.worms.filter(worm => worm.errand is not :swallowed | :parachute)
   expect show.shows_most(afoot.map(worm => worm.joints[7]), :pink)
+  expect show.shows_most(bare_bedroom_wall(show.world), :blue)
 
-  wall = List.filled_by(7, k => Room.bedroom.floor() + vec2(F32(k) * 6 - 18, -13))
-  expect show.shows_most(wall, :blue)
+  // A glint hides each thing on display for half a second in every three, so look three times.
+  var embers = List<Hue>()
+  for _ in 0..3 {
+    _ = show.skip_frames(6)
+    show.play_until(world => places_on_display(world, :ember).size >= 2, minutes: 5)
+    embers += show.hues_at(places_on_display(show.world, :ember))
+  }
+
+  expect is_mostly(embers, :yellow)
 }
 
 test "a swallowed worm shows indoors, and then in the sky under a red toadstool" {

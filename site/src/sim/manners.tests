@@ -30,19 +30,21 @@ test "an offer that keeps ahead of the hut, as an arrow key's does, has it dig a
   expect pecks.size >= 3 and pecks.all(x => (x - side).abs() < 5)
 }
 
-// Taps three times a second, and returns how low the ground there lies as the hut dozes off. Any
-// later, and the worms would have filled the pit with their spoil.
+// Taps three times a second, and returns the lowest that the ground there gets before the hut dozes
+// off. How much of the pit is left by then is down to where the worms happen to put their spoil.
 fn pit_after(taps: Int, spot: F32, take world: World) -> Int {
+  var lowest = 0
   for tick in 0..30 * 60 {
     if tick % 20 == 0 and tick / 20 < taps { world.offer(spot) }
     world.step(Dials { hunger: 0 })
+
+    // The median leaves out any worm's shaft.
+    lowest = max(lowest, world.ground.tops[whole(spot) - 10..whole(spot) + 11].sorted()[10])
     if world.hut.is_dozing() { break }
   }
 
   expect world.hut.is_dozing()
-
-  // The median leaves out any worm's shaft.
-  world.ground.tops[whole(spot) - 10..whole(spot) + 11].sorted()[10]
+  lowest
 }
 
 test "five taps dig deeper than one, and then a sated hut goes back to its nap" {

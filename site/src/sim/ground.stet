@@ -23,6 +23,7 @@ pub fn Ground.new(grain_at: fn(Int, Int) -> Grain?) -> Ground {
   }
 
   for x in 0..width { ground.lower_top(x) }
+  for cell in 0..width * height { ground.wake(cell) }
   ground
 }
 
@@ -98,12 +99,13 @@ pub fn Ground.move_indoors(edit self, mote: Int, body: Body) { @earth.move_indoo
 
 pub fn Ground.spill(edit self, mote: Int, body: Body) { @earth.spill(mote, body) }
 
-// This has to follow every change to a cell.
+// This has to follow every change to a cell. The grains above and beside it may have a new way
+// down, and those below it may have been clinging to it.
 fn Ground.disturb(edit self, cell: Int) {
   (x, y) = (cell % width, cell / width)
   @tops[x] = min(@tops[x], y)
   @lower_top(x)
-  for near_y in y - 1..=y {
+  for near_y in y - 1..=y + 1 {
     for near_x in x - 2..=x + 2 {
       if has_cell(near_x, near_y) { @wake(cell_of(near_x, near_y)) }
     }

@@ -18,7 +18,10 @@ test "a wet tower and a floating clod come down, but a low bank and a tunnel sta
   }
 
   expect ground.tops[105] > 120 and ground.tops[205] > 140
-  expect ground.tops[302] == 190 and ground.tops[400] == 144
+  expect ground.tops[302] == 190
+
+  // The bank loses just its corner, which has only three neighbors to cling to.
+  expect ground.tops[400..403] == [145, 144, 144]
 }
 
 test "threads and a hanging clod topple at once, but a lower peak and a wall between shafts stand" {

@@ -3,28 +3,37 @@ import shading { Vec2, sin, vec2 }
 import ../rules/body { Body }
 import ../rules/earth { Earth }
 import ../rules/grain { Footing, Grain, Slope, soaked }
+import ../rules/restless { Restless }
 import ./dice { Dice }
 import ./land { cell_of, column_at, has_cell, height, whole, width }
 
 // `tops` has the row of each column's highest grain. Most of the ground lies still, so only the
 // `restless` cells are asked whether they'd like to slide.
-pub type Ground {
-  pub readonly earth: Earth,
-  pub readonly tops: List<Int>,
-  restless: List<Int> = [],
-  is_restless: List<Bool>,
+pub type Ground { pub readonly earth: Earth, pub readonly tops: List<Int>, restless: Restless }
+  claim @earth.cells.size == width * height and @restless.is_waiting.size == width * height
+  claim @tops.size == width
+  claim every x, top in @tops { is_first_solid(@earth.cells, x, 0, top) }
+
+// Whether a fall down column x from row `from` would be stopped by `row`.
+spec fn is_first_solid(cells: [Grain?], x: Int, from: Int, row: Int) -> Bool {
+  from <= row <= height
+    and not is_open(cells, x, row)
+    and every y in from..row { is_open(cells, x, y) }
+}
+
+spec fn is_open(cells: [Grain?], x: Int, y: Int) -> Bool {
+  y < 0 or (0 <= x < width and y < height and cells.get(y * width + x) is some(none))
 }
 
 pub fn Ground.new(grain_at: fn(Int, Int) -> Grain?) -> Ground {
-  var ground = Ground {
-    earth: Earth(List.filled_by(width * height, cell => grain_at(cell % width, cell / width))),
-    tops: List.filled(width, 0),
-    is_restless: List.filled(width * height, false),
+  cells = List.filled_by(width * height, cell => grain_at(cell % width, cell / width))
+  tops = List.filled_by(width, x => top_from(cells, x, 0))
+  var restless = Restless(width * height)
+  for cell, grain in cells {
+    if grain is not none { restless.add(cell) }
   }
 
-  for x in 0..width { ground.lower_top(x) }
-  for cell in 0..width * height { ground.wake(cell) }
-  ground
+  Ground { earth: Earth(cells), tops, restless }
 }
 
 // A carpet of needles, over loam, over clay. It starts low, since the worms' spoil will raise it.
@@ -70,13 +79,13 @@ pub fn Ground.surface_at(self, x: F32) -> Vec2 {
 
 pub fn Ground.swap(edit self, first: Int, second: Int) {
   @earth.swap(first, second)
-  @disturb(first)
-  @disturb(second)
+  disturb(first, @earth.cells, edit @tops, edit @restless)
+  disturb(second, @earth.cells, edit @tops, edit @restless)
 }
 
 pub fn Ground.set_wetness(edit self, cell: Int, wetness: Int) {
   @earth.set_wetness(cell, wetness)
-  @wake(cell)
+  @restless.add(cell)
 }
 
 pub fn Ground.fling(edit self, cell: Int, velocity: Vec2) {
@@ -87,39 +96,53 @@ pub fn Ground.fling(edit self, cell: Int, velocity: Vec2) {
     spin: velocity.x / 9,
   })
 
-  @disturb(cell)
+  disturb(cell, @earth.cells, edit @tops, edit @restless)
 }
 
 pub fn Ground.swallow(edit self, cell: Int, body: Body) {
   @earth.swallow(cell, body)
-  @disturb(cell)
+  disturb(cell, @earth.cells, edit @tops, edit @restless)
 }
 
 pub fn Ground.move_indoors(edit self, mote: Int, body: Body) { @earth.move_indoors(mote, body) }
 
 pub fn Ground.spill(edit self, mote: Int, body: Body) { @earth.spill(mote, body) }
 
-// This has to follow every change to a cell. The grains above and beside it may have a new way
-// down, and those below it may have been clinging to it.
-fn Ground.disturb(edit self, cell: Int) {
+// This has to follow every change to a cell.
+fn disturb(cell: Int, cells: [Grain?], edit tops: List<Int>, edit restless: Restless) {
+  proved require 0 <= cell < cells.size and cells.size == width * height and tops.size == width
+  spec column = cell % width
+  spec from = min(old tops[column], cell / width)
+  proved require from >= 0
+  claim tops.size == width and every x in 0..width { x == column or tops[x] == old tops[x] }
+  claim is_first_solid(cells, column, from, tops[column])
+
   (x, y) = (cell % width, cell / width)
-  @tops[x] = min(@tops[x], y)
-  @lower_top(x)
-  for near_y in y - 1..=y + 1 {
-    for near_x in x - 2..=x + 2 {
-      if has_cell(near_x, near_y) { @wake(cell_of(near_x, near_y)) }
+  tops[x] = top_from(cells, x, min(tops[x], y))
+  wake_around(x, y, cells, edit restless)
+}
+
+// The grains above and beside a cell may have a new way down, and those below it may have been
+// clinging to it.
+fn wake_around(x: Int, y: Int, cells: [Grain?], edit restless: Restless) {
+  claim restless.is_waiting.size == old restless.is_waiting.size
+
+  for near_y in y - 1..y + 2 {
+    for near_x in x - 2..x + 3 {
+      if has_cell(near_x, near_y) and cells[cell_of(near_x, near_y)] is not none {
+        restless.add(cell_of(near_x, near_y))
+      }
     }
   }
 }
 
-fn Ground.lower_top(edit self, x: Int) {
-  while not @is_solid(x, @tops[x]) { @tops[x] += 1 }
-}
+// The first row that has a grain in column x, going down from y.
+fn top_from(cells: [Grain?], x: Int, take y: Int) -> Int {
+  proved require 0 <= x < width and 0 <= y <= height and cells.size == width * height
+  claim is_first_solid(cells, x, y, result)
 
-fn Ground.wake(edit self, cell: Int) {
-  if @is_restless[cell] or @earth.cells[cell] is none { return }
-  @is_restless[cell] = true
-  @restless.push(cell)
+  while y < height and cells[cell_of(x, y)] is none { y += 1 }
+  y
 }
 
 // ## Flying and sliding
@@ -127,12 +150,10 @@ fn Ground.wake(edit self, cell: Int) {
 pub fn Ground.step(edit self, edit dice: Dice) {
   for mote in reverse 0..@earth.airborne.size { @fly(mote) }
 
-  // The lowest grains go first, to make room for those above.
-  var cells = replace(edit @restless, [])
-  cells.sort()
-  for cell in reverse cells {
-    @is_restless[cell] = false
+  @restless.begin_round()
+  while @restless.due.last() is some(cell) {
     @slide(cell, dice.chance(0.5))
+    @restless.cross_off()
   }
 }
 
@@ -151,7 +172,7 @@ fn Ground.fly(edit self, mote: Int) {
   // A rising grain passes in front of the ground, or none would ever get out of a deep pit.
   if body.velocity.y > 0 and @is_solid_at(body.at) and @landing_place(body.at) is some(cell) {
     @earth.land(mote, cell)
-    @disturb(cell)
+    disturb(cell, @earth.cells, edit @tops, edit @restless)
   }
 }
 

@@ -5,6 +5,7 @@ import ../rules/earth { Earth }
 import ../rules/grain { Footing, Grain, Slope, soaked }
 import ../rules/restless { Restless }
 import ./dice { Dice }
+import ./ground_spec { has_moved, is_first_solid, is_loose, is_open, neighbors_of }
 import ./land { cell_of, column_at, has_cell, height, whole, width }
 
 // `tops` has the row of each column's highest grain. Most of the ground lies still, so only the
@@ -13,17 +14,12 @@ pub type Ground { pub readonly earth: Earth, pub readonly tops: List<Int>, restl
   claim @earth.cells.size == width * height and @restless.is_waiting.size == width * height
   claim @tops.size == width
   claim every x, top in @tops { is_first_solid(@earth.cells, x, 0, top) }
-
-// Whether a fall down column x from row `from` would be stopped by `row`.
-spec fn is_first_solid(cells: [Grain?], x: Int, from: Int, row: Int) -> Bool {
-  from <= row <= height
-    and not is_open(cells, x, row)
-    and every y in from..row { is_open(cells, x, y) }
-}
-
-spec fn is_open(cells: [Grain?], x: Int, y: Int) -> Bool {
-  y < 0 or (0 <= x < width and y < height and cells.get(y * width + x) is some(none))
-}
+  // No grain that could move is overlooked, whatever has been done to the ground.
+  claim every x in 0..width {
+    every y in 0..height {
+      if is_loose(@earth.cells, x, y) { @restless.is_waiting[y * width + x] }
+    }
+  }
 
 pub fn Ground.new(grain_at: fn(Int, Int) -> Grain?) -> Ground {
   cells = List.filled_by(width * height, cell => grain_at(cell % width, cell / width))
@@ -58,6 +54,8 @@ fn swell(x: Int, frequency: F32, size: F32) -> Int { whole(sin(F32(x) * frequenc
 
 // The world is a box with no lid, so its sides and bottom count as solid.
 pub fn Ground.is_solid(self, x: Int, y: Int) -> Bool {
+  claim result == not is_open(@earth.cells, x, y)
+
   if has_cell(x, y) { @earth.cells[cell_of(x, y)] is not none } else { y >= 0 }
 }
 
@@ -113,9 +111,10 @@ fn disturb(cell: Int, cells: [Grain?], edit tops: List<Int>, edit restless: Rest
   proved require 0 <= cell < cells.size and cells.size == width * height and tops.size == width
   spec column = cell % width
   spec from = min(old tops[column], cell / width)
-  proved require from >= 0
+  proved require from >= 0 and restless.is_waiting.size == cells.size
   claim tops.size == width and every x in 0..width { x == column or tops[x] == old tops[x] }
   claim is_first_solid(cells, column, from, tops[column])
+  claim has_woken(restless, old restless, cells, column, cell / width)
 
   (x, y) = (cell % width, cell / width)
   tops[x] = top_from(cells, x, min(tops[x], y))
@@ -125,7 +124,8 @@ fn disturb(cell: Int, cells: [Grain?], edit tops: List<Int>, edit restless: Rest
 // The grains above and beside a cell may have a new way down, and those below it may have been
 // clinging to it.
 fn wake_around(x: Int, y: Int, cells: [Grain?], edit restless: Restless) {
-  claim restless.is_waiting.size == old restless.is_waiting.size
+  proved require cells.size == width * height and restless.is_waiting.size == cells.size
+  claim has_woken(restless, old restless, cells, x, y)
 
   for near_y in y - 1..y + 2 {
     for near_x in x - 2..x + 3 {
@@ -134,6 +134,17 @@ fn wake_around(x: Int, y: Int, cells: [Grain?], edit restless: Restless) {
       }
     }
   }
+}
+
+// Every grain near (x, y) is now waiting, and none has lost its turn.
+spec fn has_woken(now: Restless, before: Restless, cells: [Grain?], x: Int, y: Int) -> Bool {
+  now.due == before.due
+    and now.is_waiting.size == cells.size
+    and before.is_waiting.size == cells.size
+    and every cell, grain in cells {
+      is_near = x - 2 <= cell % width <= x + 2 and y - 1 <= cell / width <= y + 1
+      if before.is_waiting[cell] or (is_near and grain is not none) { now.is_waiting[cell] }
+    }
 }
 
 // The first row that has a grain in column x, going down from y.
@@ -148,10 +159,25 @@ fn top_from(cells: [Grain?], x: Int, take y: Int) -> Int {
 // ## Flying and sliding
 
 pub fn Ground.step(edit self, edit dice: Dice) {
+  claim Ground.ask_restless called
+
   for mote in reverse 0..@earth.airborne.size { @fly(mote) }
+  @ask_restless(edit dice)
+}
+
+fn Ground.ask_restless(edit self, edit dice: Dice) {
+  // Every grain that could move gets its turn.
+  claim every x in 0..width {
+    every y in 0..height {
+      if is_loose(old @earth.cells, x, y) { Ground.slide(cell: y * width + x) called }
+    }
+  }
 
   @restless.begin_round()
+  spec round = @restless.due
   while @restless.due.last() is some(cell) {
+    invariant every other in round { @restless.due.has(other) or Ground.slide(cell: other) called }
+
     @slide(cell, dice.chance(0.5))
     @restless.cross_off()
   }
@@ -198,6 +224,16 @@ fn Ground.tumble(self, take x: Int, take y: Int) -> Int {
 }
 
 fn Ground.slide(edit self, cell: Int, prefers_left: Bool) {
+  spec before = old @earth.cells
+  claim @restless.due == old @restless.due
+
+  // A loose grain drops a row, into an empty cell nearby. Any other stays where it is.
+  claim if is_loose(before, cell % width, cell / width) {
+    any to in cell + width - 2..cell + width + 3 { has_moved(before, @earth.cells, cell, to) }
+  } else {
+    @earth.cells == before
+  }
+
   grain = @earth.cells[cell] else return
   (x, y) = (cell % width, cell / width)
   is_undercut = not @is_solid(x, y + 1)
@@ -227,6 +263,8 @@ fn Ground.slope(self, x: Int, y: Int, side: Int) -> Slope {
 }
 
 fn Ground.neighbors(self, x: Int, y: Int) -> Int {
+  claim if not is_open(@earth.cells, x, y) { result == neighbors_of(@earth.cells, x, y) }
+
   var count = -1  // The loop counts the grain itself too.
   for near_y in y - 1..=y + 1 {
     for near_x in x - 1..=x + 1 { count += Int(@is_solid(near_x, near_y)) }

@@ -52,6 +52,8 @@ pub fn World.offer(edit self, x: F32) {
 }
 
 pub fn World.step(edit self, dials: Dials) {
+  claim Ground.step called
+
   @ticks += 1
   @seconds_since_luck += land.tick
   @move_hut(dials)

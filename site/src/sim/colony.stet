@@ -24,10 +24,14 @@ const tow_rope: F32 = 3.5
 pub type Colony {
   pub readonly worms: List<Worm>,
   pub readonly household: Household = Household(),
-  belly: Belly = Belly(),
+  pub readonly belly: Belly = Belly(),
   burrow: Burrow = Burrow(),
   ticks: Int = 0,
 }
+  claim @worms.size == worm_count
+  // A worm is inside the hut for just as long as its countdown runs.
+  claim every id, worm in @worms { (worm.errand == :swallowed) == (@belly.ticks_left[id] > 0) }
+  claim every method except [feed, make_for_chimney] { @belly == old @belly }
 
 // The worms begin with their passages and a bare parlor, and one of them is out at `basking_at`.
 pub fn Colony.new(basking_at: F32, edit ground: Ground, edit dice: Dice) -> Colony {
@@ -61,6 +65,10 @@ pub fn Colony.new(basking_at: F32, edit ground: Ground, edit dice: Dice) -> Colo
 // Swallows any worms that are at the beak, with whatever they're towing. Returns whether there were
 // some.
 pub fn Colony.feed(edit self, hut: Hut, edit belongings: Belongings) -> Bool {
+  claim every id, ticks in old @belly.ticks_left {
+    if ticks > 0 { @belly.ticks_left[id] == ticks }
+  }
+
   var is_fed = false
   for id in 0..worm_count {
     if @belly.holds(id)
@@ -81,7 +89,20 @@ pub fn Colony.feed(edit self, hut: Hut, edit belongings: Belongings) -> Bool {
 }
 
 pub fn Colony.make_for_chimney(edit self, hut: Hut) {
-  for id in @belly.tick() { escape.leap(edit @worms[id], id, hut) }
+  claim every id, ticks in old @belly.ticks_left { @belly.ticks_left[id] == max(ticks - 1, 0) }
+  claim every id, ticks in old @belly.ticks_left {
+    @worms[id].errand == if ticks == 1 { :parachute } else { old @worms[id].errand }
+  }
+
+  escaped = @belly.tick()
+  for done, id in escaped {
+    invariant every other, worm in old @worms {
+      @worms[other].errand == if escaped[..done].has(other) { :parachute } else { worm.errand }
+    }
+
+    escape.leap(edit @worms[id], id, hut)
+  }
+
   for id in 0..worm_count {
     if @belly.holds(id) { escape.climb(edit @worms[id], id, @belly.ticks_left[id]) }
   }
@@ -127,6 +148,8 @@ fn Colony.choose_errand(
   belongings: Belongings,
   edit dice: Dice,
 ) {
+  proved require 0 <= id < worm_count and @worms[id].errand != :swallowed
+
   undug = @household.rooms_that_are(:blocked)
     .first_where(room => @worms.all(other => other.errand != :dig(room)))
   taken = @worms.filter_map(other => other.job())
@@ -150,6 +173,9 @@ fn Colony.pursue_errand(
   edit belongings: Belongings,
   edit dice: Dice,
 ) -> Bool {
+  proved require 0 <= id < worm_count
+  claim result or @worms[id].errand != :swallowed
+
   edit worm = @worms[id]
   if worm.errand == :swallowed { return true }
   if worm.errand == :parachute {

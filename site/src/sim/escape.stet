@@ -27,6 +27,8 @@ pub fn enter(edit worm: Worm, hut: Hut) {
 // Here and in `leap`, each worm has a style of its own, so that two that are swallowed together
 // don't hide each other.
 pub fn climb(edit worm: Worm, id: Int, ticks_left: Int) {
+  claim worm.errand == old worm.errand
+
   along = F32((ticks_to_escape - ticks_left) * (way_out.size - 1)) / ticks_to_escape
   leg = along.floor().to_int_clamped(0, way_out.size - 2)
   worm.lead(

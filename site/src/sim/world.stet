@@ -33,6 +33,8 @@ pub type World {
   dice: Dice,
   luck: F32 = 0,
 }
+  // No tap delays a swallowed worm.
+  claim every pub method except [step] { @colony.belly == old @colony.belly }
 
 pub fn World.new(seed: u32) -> World {
   var ground = Ground.forest_floor(), dice = Dice(seed)
@@ -53,6 +55,15 @@ pub fn World.offer(edit self, x: F32) {
 
 pub fn World.step(edit self, dials: Dials) {
   claim Ground.step called
+
+  // Each swallowed worm gets a tick nearer the chimney, and is out after its last.
+  claim every id, worm in old @colony.worms {
+    ticks = old @colony.belly.ticks_left[id]
+    if worm.errand == :swallowed {
+      @colony.belly.ticks_left[id] == ticks - 1
+        and (@colony.worms[id].errand == :swallowed) == (ticks > 1)
+    }
+  }
 
   @ticks += 1
   @seconds_since_luck += land.tick

@@ -1,8 +1,8 @@
 import shading { Vec2, direction, vec2 }
 import test_tabs { BrowserTab, TestColor, css, open_blank_tab, open_tab, wait }
 import ./rules/belongings { Kind, Place }
+import ./rules/floor_plan { Room }
 import ./rules/grain { Soil }
-import ./sim/floor_plan { Room }
 import ./sim/household { things_in }
 
 with test_tabs

@@ -2,7 +2,7 @@
 // behind the ground, so each is uncovered as it's dug.
 import shading { direction, saturate, sin, vec2 }
 import ../rules/belongings { Belongings }
-import ../sim/floor_plan { Room, room_size }
+import ../rules/floor_plan { Room, room_size }
 import ../sim/household { Household, things_in }
 import ./brush { Brush }
 import ./palette { Color, amber, blend, gold, lacquer }

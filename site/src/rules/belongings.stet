@@ -1,5 +1,6 @@
 // Baba Yaga's belongings, and the ways in which one can get from place to place.
 import ./body { Body }
+import ./floor_plan { niches }
 
 pub type Kind = bean | button | spoon | ember | samovar | teacup | boot | clock
 
@@ -34,6 +35,10 @@ table can_move(from: Place, to: Place) -> Bool {
 
 fn Place.holds_only_one(self) -> Bool { self is :towed(_) | :displayed(_) }
 
+pub spec fn suits(thing: Int, niche: Int) -> Bool {
+  0 <= thing < thing_count and 0 <= niche < niches.size and niches[niche].kind == kind_of(thing)
+}
+
 pub data Thing { kind: Kind, place: Place, body: Body }
 
 pub type Belongings { pub readonly things: List<Thing> }
@@ -45,6 +50,10 @@ pub type Belongings { pub readonly things: List<Thing> }
     every second, b in @things {
       if first != second and a.place is :towed(_) | :displayed(_) { a.place != b.place }
     }
+  }
+  // A thing on display is in a niche that exists, and that was meant for its kind.
+  claim every id, thing in @things {
+    if thing.place is :displayed(niche) { suits(id, niche) }
   }
 
 pub fn Belongings.new(bodies: [Body]) -> Belongings {
@@ -76,6 +85,7 @@ pub fn Belongings.is_taken(self, place: Place) -> Bool {
 // Returns false if the thing can't get there from where it is, or if another is in the way.
 pub fn Belongings.send(edit self, id: Int, place: Place, body: Body) -> Bool {
   require 0 <= id < thing_count
+  proved require if place is :displayed(niche) { suits(id, niche) }
   spec before = old @things[id].place
   claim result == (can_move(before, place) and not old @is_taken(place))
   claim if result { @things[id].place == place } else { identical(self, old self) }

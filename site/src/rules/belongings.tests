@@ -12,7 +12,7 @@ test "things are spilled, buried, towed and displayed, and the tally follows the
   var belongings = all_indoors()
   send_along(edit belongings, 0, [:airborne])
   send_along(edit belongings, 1, [:airborne, :buried])
-  send_along(edit belongings, 2, [:airborne, :buried, :towed(7), :displayed(3)])
+  send_along(edit belongings, 28, [:airborne, :buried, :towed(7), :displayed(3)])
   send_along(edit belongings, 3, [:airborne, :buried, :towed(7)])
   expect belongings.tally() == Tally { indoors: 176, airborne: 1, buried: 1, with_worms: 2 }
 }

@@ -3,12 +3,12 @@ import shading { Vec2, vec2 }
 import ../rules/belly { Belly, worm_count }
 import ../rules/belongings { Belongings, Place }
 import ../rules/body { Body }
+import ../rules/floor_plan { Room, niches }
 import ./burrow { Burrow }
 import ./dials { Percent }
 import ./dice { Dice }
 import ./errands
 import ./escape
-import ./floor_plan { Room, niches }
 import ./ground { Ground }
 import ./household { Household, keep_house, next_rubble }
 import ./hut { Hut }
@@ -32,6 +32,9 @@ pub type Colony {
   // A worm is inside the hut for just as long as its countdown runs.
   claim every id, worm in @worms { (worm.errand == :swallowed) == (@belly.ticks_left[id] > 0) }
   claim every method except [feed, make_for_chimney] { @belly == old @belly }
+  claim every worm in @worms {
+    if worm.job() is some(job) { job.is_sound() }
+  }
 
 // The worms begin with their passages and a bare parlor, and one of them is out at `basking_at`.
 pub fn Colony.new(basking_at: F32, edit ground: Ground, edit dice: Dice) -> Colony {
@@ -242,6 +245,8 @@ fn dragged(body: Body, tail: Vec2) -> Body {
 
 // Puts the thing in its place, and stays a moment to admire it.
 fn arrange(edit worm: Worm, job: Job, edit belongings: Belongings) {
+  proved require job.is_sound()
+
   body = copy belongings.things[job.thing].body
   place: Place = if job.niche is some(number) { :displayed(number) } else { :buried }
   if not belongings.send(job.thing, place, body) { panic("two worms had the same niche") }

@@ -1,9 +1,9 @@
 // How an idle worm chooses what to do next.
 import shading { Vec2, vec2 }
 import ../rules/belongings { Belongings }
+import ../rules/floor_plan { niches }
 import ./dials { Percent, dialed }
 import ./dice { Dice }
-import ./floor_plan { niches }
 import ./ground { Ground }
 import ./household { Household }
 import ./land { ticks_per_second }
@@ -22,6 +22,8 @@ pub fn find_job(
   ground: Ground,
   edit dice: Dice,
 ) -> Job? {
+  claim if result is some(job) { job.is_sound() }
+
   first = dice.below(niches.size)
   for offset in 0..niches.size {
     number = (first + offset) % niches.size

@@ -3,7 +3,7 @@
 import shading { mix, vec2 }
 import ../rules/belongings { Belongings }
 import ../rules/body { Body }
-import ./floor_plan { Room, niches, room_size }
+import ../rules/floor_plan { Room, niches, room_size }
 import ./ground { Ground }
 import ./land
 

@@ -1,9 +1,9 @@
 // How the hut chooses where to dig next.
 import ../rules/belongings { Belongings }
+import ../rules/floor_plan { Room, room_size }
 import ./colony { Colony }
 import ./dials { Percent, dialed }
 import ./dice { Dice }
-import ./floor_plan { Room, room_size }
 import ./ground { Ground }
 import ./household { things_in }
 import ./hut { Hut, within_reach }

@@ -1,9 +1,9 @@
 // The whole world, and the order in which its parts move. It knows nothing of the page or the GPU.
 import ../rules/belongings { Belongings, thing_count }
+import ../rules/floor_plan { room_size }
 import ./colony { Colony }
 import ./dials { Dials }
 import ./dice { Dice }
-import ./floor_plan { room_size }
 import ./ground { Ground }
 import ./hut { Hut }
 import ./indoors

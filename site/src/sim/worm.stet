@@ -1,6 +1,7 @@
 // One worm's body, and its ways of moving. colony.stet decides where it goes.
 import shading { Vec2, sin, vec2 }
-import ./floor_plan { Room }
+import ../rules/belongings { suits, thing_count }
+import ../rules/floor_plan { Room }
 import ./ground { Ground }
 import ./land { tick }
 import ./passages
@@ -10,6 +11,10 @@ const joint_length: F32 = 1.9
 
 // A job is to take a thing to a niche, or with no niche to put it out on the surface.
 pub data Job { thing: Int, niche: Int? }
+
+pub spec fn Job.is_sound(self) -> Bool {
+  0 <= @thing < thing_count and if @niche is some(niche) { suits(@thing, niche) }
+}
 
 pub type Errand = roam | bask | lounge | dig(Room) | fetch(Job) | tow(Job) | swallowed | parachute
 

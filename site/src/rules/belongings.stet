@@ -109,6 +109,13 @@ pub fn Belongings.move(edit self, id: Int, body: Body) {
   @things[id].body = body
 }
 
+// Nothing has been newly taken in tow or put on display.
+pub spec fn gives_worms_nothing(before: Belongings, after: Belongings) -> Bool {
+  every id, thing in after.things {
+    if thing.place is :towed(_) | :displayed(_) { thing.place == before.things[id].place }
+  }
+}
+
 // What the page reports. A thing that's being towed is already counted as the worms'.
 pub data Tally { indoors: Int = 0, airborne: Int = 0, buried: Int = 0, with_worms: Int = 0 }
 

@@ -12,6 +12,7 @@ import ./escape
 import ./ground { Ground }
 import ./household { Household, keep_house, next_rubble }
 import ./hut { Hut }
+import ./jobs_spec { jobs_agree }
 import ./land { ticks_per_second }
 import ./passages
 import ./pecking
@@ -34,6 +35,12 @@ pub type Colony {
   claim every method except [feed, make_for_chimney] { @belly == old @belly }
   claim every worm in @worms {
     if worm.job() is some(job) { job.is_sound() }
+  }
+  // No two worms are working to fill the same niche.
+  claim every first, a in @worms {
+    every second, b in @worms {
+      if first != second and a.wanted_niche() is some(niche) { b.wanted_niche() != niche }
+    }
   }
 
 // The worms begin with their passages and a bare parlor, and one of them is out at `basking_at`.
@@ -68,6 +75,8 @@ pub fn Colony.new(basking_at: F32, edit ground: Ground, edit dice: Dice) -> Colo
 // Swallows any worms that are at the beak, with whatever they're towing. Returns whether there were
 // some.
 pub fn Colony.feed(edit self, hut: Hut, edit belongings: Belongings) -> Bool {
+  proved require jobs_agree(@worms, belongings)
+  claim jobs_agree(@worms, belongings)
   claim every id, ticks in old @belly.ticks_left {
     if ticks > 0 { @belly.ticks_left[id] == ticks }
   }
@@ -79,10 +88,7 @@ pub fn Colony.feed(edit self, hut: Hut, edit belongings: Belongings) -> Bool {
       continue
     }
 
-    for load in belongings.ids_where(thing => thing.place == :towed(id)) {
-      pecking.take_in(hut, load, edit belongings)
-    }
-
+    pecking.take_load(hut, id, edit belongings)
     @belly.swallow(id)
     escape.enter(edit @worms[id], hut)
     is_fed = true
@@ -120,6 +126,9 @@ pub fn Colony.step(
   edit belongings: Belongings,
   edit dice: Dice,
 ) {
+  proved require jobs_agree(@worms, belongings)
+  claim jobs_agree(@worms, belongings)
+
   if @ticks % 30 == 0 { @household.survey(ground, belongings) }
   @ticks += 1
   @burrow.step(ground)
@@ -133,6 +142,11 @@ pub fn Colony.step(
 
 // Tapping sounds like rain, so it brings up the nearest worm that has nothing in tow.
 pub fn Colony.lure(edit self, x: F32, ground: Ground, edit dice: Dice) {
+  // It may call a worm off its job, but not if that would strand a load.
+  claim every id, worm in old @worms {
+    @worms[id].errand == worm.errand or (@worms[id].errand == :bask and worm.errand is not :tow(_))
+  }
+
   free = List
     .filled_by(worm_count, id => id)
     .filter(id => @worms[id].errand is not :tow(_) | :swallowed | :parachute)
@@ -152,6 +166,9 @@ fn Colony.choose_errand(
   edit dice: Dice,
 ) {
   proved require 0 <= id < worm_count and @worms[id].errand != :swallowed
+  proved require not belongings.is_taken(:towed(id))
+  proved require jobs_agree(@worms, belongings)
+  claim jobs_agree(@worms, belongings)
 
   undug = @household.rooms_that_are(:blocked)
     .first_where(room => @worms.all(other => other.errand != :dig(room)))
@@ -177,7 +194,11 @@ fn Colony.pursue_errand(
   edit dice: Dice,
 ) -> Bool {
   proved require 0 <= id < worm_count
-  claim result or @worms[id].errand != :swallowed
+  proved require jobs_agree(@worms, belongings)
+  claim jobs_agree(@worms, belongings)
+  claim if not result {
+    @worms[id].errand != :swallowed and not belongings.is_taken(:towed(id))
+  }
 
   edit worm = @worms[id]
   if worm.errand == :swallowed { return true }
@@ -245,7 +266,9 @@ fn dragged(body: Body, tail: Vec2) -> Body {
 
 // Puts the thing in its place, and stays a moment to admire it.
 fn arrange(edit worm: Worm, job: Job, edit belongings: Belongings) {
-  proved require job.is_sound()
+  proved require job.is_sound() and belongings.things[job.thing].place is :towed(_)
+  proved require if job.niche is some(niche) { not belongings.is_taken(:displayed(niche)) }
+  claim never panics
 
   body = copy belongings.things[job.thing].body
   place: Place = if job.niche is some(number) { :displayed(number) } else { :buried }

@@ -23,6 +23,9 @@ pub fn find_job(
   edit dice: Dice,
 ) -> Job? {
   claim if result is some(job) { job.is_sound() }
+  claim if result is some(job) and job.niche is some(niche) {
+    not belongings.is_taken(:displayed(niche)) and every other in taken { other.niche != niche }
+  }
 
   first = dice.below(niches.size)
   for offset in 0..niches.size {

@@ -1,7 +1,7 @@
 // How the worms' home is coming along: which rooms are begun, which are fit to live in, and what
 // happens to the furniture when one isn't.
 import shading { mix, vec2 }
-import ../rules/belongings { Belongings }
+import ../rules/belongings { Belongings, gives_worms_nothing }
 import ../rules/body { Body }
 import ../rules/floor_plan { Room, niches, room_size }
 import ./ground { Ground }
@@ -72,6 +72,8 @@ pub fn things_in(room: Room, belongings: Belongings) -> Int {
 // Eases each displayed thing into its niche. It falls if the hut has laid the niche open to the
 // sky, and is buried if the roof has come down.
 pub fn keep_house(edit belongings: Belongings, ground: Ground) {
+  claim gives_worms_nothing(old belongings, belongings)
+
   for id in 0..belongings.things.size {
     :displayed(number) = belongings.things[id].place else continue
     (body, niche) = (copy belongings.things[id].body, niches[number])

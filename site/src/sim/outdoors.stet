@@ -1,6 +1,6 @@
 // Belongings that have been spilled, and that no worm has claimed.
 import shading { vec2 }
-import ../rules/belongings { Belongings }
+import ../rules/belongings { Belongings, gives_worms_nothing }
 import ../rules/body { Body }
 import ./ground { Ground }
 import ./land { tick }
@@ -10,6 +10,8 @@ const margin: F32 = 10
 const slowest_bounce: F32 = 35
 
 pub fn step(edit belongings: Belongings, ground: Ground) {
+  claim gives_worms_nothing(old belongings, belongings)
+
   for id in 0..belongings.things.size {
     thing = belongings.things[id]
     if thing.place == :airborne {

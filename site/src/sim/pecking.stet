@@ -1,6 +1,6 @@
 // What the front door takes in when it hits the ground.
 import shading { Vec2 }
-import ../rules/belongings { Belongings }
+import ../rules/belongings { Belongings, gives_worms_nothing }
 import ../rules/body { Body }
 import ./ground { Ground }
 import ./hut { Hut }
@@ -22,6 +22,8 @@ pub fn bite_earth(hut: Hut, edit ground: Ground) {
 // Takes back the belongings near the beak, and returns how many there were. The worms' furniture
 // has to be knocked down first.
 pub fn scoop(hut: Hut, edit belongings: Belongings) -> Int {
+  claim gives_worms_nothing(old belongings, belongings)
+
   beak = hut.beak()
   found = belongings.ids_where(
     thing => thing.place is not :indoors | :displayed(_) and is_in_reach(thing.body.at - beak)
@@ -32,7 +34,15 @@ pub fn scoop(hut: Hut, edit belongings: Belongings) -> Int {
 
 fn is_in_reach(offset: Vec2) -> Bool { offset.length() < scoop_radius and offset.y < scoop_depth }
 
-pub fn take_in(hut: Hut, id: Int, edit belongings: Belongings) {
+// Takes in whatever a worm is towing.
+pub fn take_load(hut: Hut, worm: Int, edit belongings: Belongings) {
+  claim gives_worms_nothing(old belongings, belongings) and not belongings.is_taken(:towed(worm))
+
+  load = belongings.things.find_where(thing => thing.place == :towed(worm)) else return
+  take_in(hut, load, edit belongings)
+}
+
+fn take_in(hut: Hut, id: Int, edit belongings: Belongings) {
   body = belongings.things[id].body
   _ = belongings.send(id, :indoors, Body { at: hut.to_inside(body.at), angle: body.angle, spin: 8 })
 }

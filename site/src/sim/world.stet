@@ -7,6 +7,7 @@ import ./dice { Dice }
 import ./ground { Ground }
 import ./hut { Hut }
 import ./indoors
+import ./jobs_spec { jobs_agree }
 import ./land
 import ./manners { Aim, Manners }
 import ./outdoors
@@ -33,6 +34,7 @@ pub type World {
   dice: Dice,
   luck: F32 = 0,
 }
+  claim jobs_agree(@colony.worms, @belongings)
   // No tap delays a swallowed worm.
   claim every pub method except [step] { @colony.belly == old @colony.belly }
 

@@ -47,6 +47,10 @@ pub fn Worm.job(self) -> Job? {
   if @errand is :fetch(job) | :tow(job) { job } else { none }
 }
 
+pub spec fn Worm.wanted_niche(self) -> Int? {
+  if @errand is :fetch(job) | :tow(job) { job.niche } else { none }
+}
+
 pub fn Worm.set_out(edit self, errand: Errand, goal: Vec2, patience: Int = 0) {
   (@errand, @patience) = (errand, patience)
   @route = passages.route(@track, goal)

@@ -2,6 +2,7 @@ import shading { vec2 }
 import ../rules/body { Body }
 import ../rules/grain { Grain, Soil, Wetness }
 import ./thread_watch { ThreadWatch }
+import ./world_watch { WorldWatch, census }
 
 fn World.run_until(edit self, dials: Dials, is_done: fn(World) -> Bool, minutes: Int = 5) {
   for _ in 0..minutes * 60 * 60 {
@@ -157,101 +158,53 @@ test "a tapped spot really is promising, since a worm comes up there even with n
   expect world.colony.worms.count(worm => worm.errand == :swallowed) >= 1
 }
 
-// This counts for itself, and doesn't use Earth's own sums.
-fn World.census(self) -> List<Int> {
-  var counts = List.filled(Soil.all.size, 0)
-  for cell in @ground.earth.cells {
-    if cell is some(grain) { counts[Int(grain.soil)] += 1 }
-  }
-
-  for mote in @ground.earth.airborne + @ground.earth.indoors { counts[Int(mote.grain.soil)] += 1 }
-  counts
-}
-
-fn World.expect_all_in_place(self) {
-  expect 0 < @hut.at.x < 480 and 0 < @hut.at.y < 220
-  for id, thing in @belongings.things {
-    at = thing.body.at
-    if thing.place == :indoors {
-      expect at.length() < 105
-    } else {
-      expect 0 < at.x < 480 and at.y < 241
-    }
-
-    if thing.place is :towed(worm) {
-      expect @colony.worms[worm].errand is :tow(job) and job.thing == id
-    }
-  }
-
-  for x, top in @ground.tops {
-    expect @ground.is_solid(x, top) and not @ground.is_solid(x, top - 1)
-  }
-}
-
-test "minutes of frenzy and wild tapping lose nothing, and leave no worm stuck" {
+test "minutes of frenzy and wild tapping break no rule" {
   set_time_limit(10m)
   dials = Dials { hunger: 100, kick: 100, rain: each(0, 100) }
-  var world = World(3), taps = Dice(4), watch = ThreadWatch()
-  census = world.census()
-  var routes = world.colony.worms.map(worm => worm.route), seconds_unchanged = List.filled(14, 0)
+  var world = World(3), taps = Dice(4)
+  var watch = WorldWatch(world)
   for _ in 0..240 {
     if taps.chance(0.05) { world.offer(taps.between(-100, 580)) }
-    for _ in 0..60 {
-      world.step(dials)
-      watch.look_at(world.ground)
-    }
-
-    expect world.census() == census
-    world.expect_all_in_place()
-
-    for id, worm in world.colony.worms {
-      is_stalled = not worm.has_arrived() and worm.route == routes[id]
-      seconds_unchanged[id] = if is_stalled { seconds_unchanged[id] + 1 } else { 0 }
-      routes[id] = worm.route
-      expect seconds_unchanged[id] < 15
-    }
+    watch.play(edit world, dials, 60)
   }
 }
 
-test "two minutes of a tap on every tick keep the hut pecking, lose nothing and raise no thread" {
+test "two minutes of a tap on every tick keep the hut pecking, and break no rule" {
   set_time_limit(10m)
   (spot, kick, rain) = each((F32(290), 100, 100), (F32(95), 100, 0), (F32(479), 0, 100))
-  var world = World(1), watch = ThreadWatch(), pecks = 0
-  census = world.census()
+  var world = World(1)
+  var watch = WorldWatch(world)
   for _ in 0..120 * 60 {
     world.offer(spot)
-    world.step(Dials { kick, rain })
-    watch.look_at(world.ground)
-    pecks += Int(world.hut.is_snapping())
+    watch.play(edit world, Dials { kick, rain }, 1)
   }
 
-  expect pecks >= 12
-  expect world.census() == census
-  world.expect_all_in_place()
+  expect watch.pecks >= 12
 }
 
 // The page's own world, with nobody tapping.
-fn expect_no_thread(dials: Dials, minutes: Int) {
-  var world = World(1), watch = ThreadWatch()
-  for _ in 0..minutes * 60 * 60 {
-    world.step(dials)
-    watch.look_at(world.ground)
-  }
+fn expect_no_broken_rule(dials: Dials, minutes: Int) {
+  var world = World(1)
+  var watch = WorldWatch(world)
+  watch.play(edit world, dials, minutes * 60 * 60)
+
+  // A world in which nothing happened would keep the rules too.
+  expect watch.pecks >= 4 * minutes and watch.escapes >= 1
 }
 
-test "no thread stands in five minutes of full kick and no rain" {
+test "no rule breaks in five minutes of full kick and no rain" {
   set_time_limit(10m)
-  expect_no_thread(Dials { kick: 100, rain: 0 }, 5)
+  expect_no_broken_rule(Dials { kick: 100, rain: 0 }, 5)
 }
 
-test "no thread stands in 16 minutes with the dials untouched" {
+test "no rule breaks in 16 minutes with the dials untouched" {
   set_time_limit(10m)
-  expect_no_thread(Dials {}, 16)
+  expect_no_broken_rule(Dials {}, 16)
 }
 
-test "no thread stands in 11 minutes with every dial at 100" {
+test "no rule breaks in 11 minutes with every dial at 100" {
   set_time_limit(10m)
-  expect_no_thread(Dials { hunger: 100, kick: 100, rain: 100 }, 11)
+  expect_no_broken_rule(Dials { hunger: 100, kick: 100, rain: 100 }, 11)
 }
 
 type Column = Int where 0 <= it < 480
@@ -277,11 +230,11 @@ test "no thread stands, whatever shape the earth has been left in" (
   })
 
   var world = World { ..World(1), ground }, watch = ThreadWatch()
-  census = world.census()
+  grains = census(ground)
   for _ in 0..3 * 60 {
     world.move_earth(dials)
     watch.look_at(world.ground)
   }
 
-  expect world.census() == census
+  expect census(world.ground) == grains
 }

@@ -1,6 +1,9 @@
 import shading { vec2 }
 import ../rules/body { Body }
+import ../rules/floor_plan { Room }
 import ../rules/grain { Grain, Soil, Wetness }
+import ./dials { Percent }
+import ./household { things_in }
 import ./thread_watch { ThreadWatch }
 import ./world_watch { WorldWatch, census }
 
@@ -205,6 +208,62 @@ test "no rule breaks in 16 minutes with the dials untouched" {
 test "no rule breaks in 11 minutes with every dial at 100" {
   set_time_limit(10m)
   expect_no_broken_rule(Dials { hunger: 100, kick: 100, rain: 100 }, 11)
+}
+
+// Half the time it's at one end or the other, as when a dial is thrown.
+fn any_setting(edit hand: Dice) -> Percent { (hand.below(200) - 50).clamp(0, 100) }
+
+test "no rule breaks in eight minutes of turning the dials, whether wildly or now and then" {
+  set_time_limit(10m)
+  ticks_between_turns = each(6, 10 * 60, 60 * 60)
+  var world = World(u32(ticks_between_turns)), hand = Dice(7)
+  var watch = WorldWatch(world)
+  for _ in 0..8 * 60 * 60 / ticks_between_turns {
+    [hunger, kick, rain] = List.filled_by(3, _ => any_setting(edit hand)) else never
+    if hand.below(30 * 60) < ticks_between_turns { world.offer(hand.between(-90, 570)) }
+    watch.play(edit world, Dials { hunger, kick, rain }, ticks_between_turns)
+  }
+
+  expect watch.pecks >= 8 and watch.escapes >= 1
+}
+
+// The empty cells that have earth over them, down to a little above the water table.
+fn upper_tunnels(ground: Ground) -> Int {
+  var cells = 0
+  for x, top in ground.tops {
+    for y in top..185 { cells += Int(not ground.is_solid(x, y)) }
+  }
+
+  cells
+}
+
+test "a world that's been dug over sleeps through a drought, and revives with the rain" {
+  set_time_limit(10m)
+  var world = World(1)
+  var watch = WorldWatch(world)
+  watch.play(edit world, Dials { hunger: 100, rain: 100 }, 30 * 60)
+  tunnels = upper_tunnels(world.ground)
+
+  watch.play(edit world, Dials { hunger: 0, rain: 0 }, 20 * 60)
+  pecks = watch.pecks
+  watch.play(edit world, Dials { hunger: 0, rain: 0 }, 160 * 60)
+  expect world.hut.is_dozing() and watch.pecks == pecks
+  expect world.weather.drops.is_empty()
+  expect 2 * upper_tunnels(world.ground) < tunnels
+
+  watch.play(edit world, Dials { hunger: 100, kick: 0, rain: 100 }, 120 * 60)
+  expect watch.pecks >= pecks + 10
+  expect 2 * upper_tunnels(world.ground) > tunnels
+}
+
+test "left alone, the worms furnish all four rooms" {
+  set_time_limit(10m)
+  var world = World(each(1, 2, 3))
+  for room in Room.all {
+    world.run_until(Dials {}, now => things_in(room, now.belongings) >= 7)
+  }
+
+  expect world.ticks < 8 * 60 * 60
 }
 
 type Column = Int where 0 <= it < 480

@@ -2,10 +2,10 @@
 import browser
 import gpu
 import graphics
-import shading { Camera2d, Vec2, mix, vec2 }
+import shading { Camera2d, Vec2, vec2 }
 import widgets/shortcuts { Command, Listener }
 import ./art/scene
-import ./camera { framing }
+import ./camera { follow, framing }
 import ./panel { Panel }
 import ./rules/belongings { Tally, thing_count }
 import ./sim/dials { Dials }
@@ -62,7 +62,7 @@ task play {
     unspent = min(unspent + elapsed, 6.5 * tick_seconds)
     while unspent >= tick_seconds {
       world.step(@dials)
-      focus = mix(focus, world.hut.at.x + world.hut.facing * 14, 0.04)
+      focus = follow(focus, world.hut)
       unspent -= tick_seconds
     }
 

@@ -8,22 +8,34 @@ import ./sim/household { things_in }
 with test_tabs
 
 // The page, and a twin of its world that's stepped beside it, to say where things should be.
-type Show { tab: BrowserTab, world: World, dials: Dials = Dials {} }
+type Show { tab: BrowserTab, world: World, focus: F32, dials: Dials = Dials {} }
 
-fn open_show() -> Show {
+fn open_show(is_phone: Bool = false) -> Show {
   tab = open_blank_tab()
   tab.add_gpu()
-  tab.resize(1224, 720)
+  if is_phone {
+    tab.add_touch_screen()
+    tab.resize(404, 800)
+  } else {
+    tab.resize(1224, 720)
+  }
+
   tab.set_frame_rate(10)
   tab.set_gpu_drawing(false)
   tab.visit("/")
-  Show { tab, world: World(seed) }
+  world = World(seed)
+  Show { tab, focus: world.hut.beak().x, world }
+}
+
+fn Show.step_twin(edit self) {
+  @world.step(@dials)
+  @focus = follow(@focus, @world.hut)
 }
 
 // Plays on, a frame at a time, and draws the first frame in which the world is ready.
 fn Show.play_until(edit self, is_ready: fn(World) -> Bool, minutes: Int = 2) {
   for skipped in 0..minutes * 600 {
-    for _ in 0..6 { @world.step(@dials) }
+    for _ in 0..6 { @step_twin() }
     if not is_ready(@world) { continue }
 
     wait(100ms * skipped)
@@ -52,8 +64,13 @@ fn hue_of(color: TestColor) -> Hue {
 // The hue that the canvas has at a place in the world.
 fn Show.hue_at(self, at: Vec2) -> Hue {
   box = @tab.bounding_box(css("canvas"))
-  scale = box.width / 480.0
-  hue_of(@tab.color_at(css("canvas"), F64(at.x) * scale, box.height - F64(240 - at.y) * scale))
+
+  // A phone shows 190 grains around the focus, and the wide window shows all 480.
+  grains = if box.width < box.height { 190.0 } else { 480.0 }
+  left = (F64(@focus) - grains / 2.0).clamp(0.0, 480.0 - grains)
+  scale = box.width / grains
+  (x, y) = ((F64(at.x) - left) * scale, box.height - F64(240 - at.y) * scale)
+  hue_of(@tab.color_at(css("canvas"), x, y))
 }
 
 fn Show.hue_aboard(self, x: F32, y: F32) -> Hue { @hue_at(@world.hut.to_world(vec2(x, y))) }
@@ -255,6 +272,39 @@ test "a tap on the soil is marked with a star, and a sleepy hut comes to peck th
   expect show.hue_aboard(0, -63) == :red
 }
 
+test "on a phone, the picture follows the hut, and a tap offers the soil under the finger" {
+  set_time_limit(10m)
+  var show = open_show(is_phone: true)
+  show.turn_dials(Dials { hunger: 0 })
+  box = show.tab.bounding_box(css("canvas"))
+  expect box.width == 380.0 and not show.tab.overflows_horizontally(css("html"))
+
+  // A grain is two pixels. The hut naps 36 grains short of its last spot, or at first at 175, and
+  // the middle of the picture is 14 ahead of it. For the last tap, that's against the left side.
+  for (pixel, spot) in [
+    (341, F32(264.5)), (20, F32(157.5)), (2, F32(85.5)), (36, F32(30.5)), (301, F32(150.5)),
+  ] {
+    _ = show.skip_frames(60)
+    expect show.world.hut.is_dozing()
+    show.tab.finger_down(css("canvas"), F64(pixel), box.height - 150.0)
+    show.tab.finger_up()
+
+    // The twin needs the very same number as the page, or their worlds would drift apart.
+    camera = framing(F32(box.width / box.height), show.focus)
+    offered = camera.top_left.x + F32(F64(pixel) / box.width) * camera.size.x
+    expect (offered - spot).abs() < 0.5
+    show.world.offer(offered)
+
+    show.play_until(_ => true)
+    expect show.hue_at(show.world.ground.surface_at(spot) - vec2(0, 22)) == :yellow
+
+    show.play_until(world => world.hut.act == :peck and world.hut.ticks > 12)
+    expect (show.world.hut.beak().x - spot).abs() < 8
+    expect show.hue_aboard(0, -63) == :red
+    show.expect_tally()
+  }
+}
+
 test "an arrow key offers a spot too" {
   set_time_limit(10m)
   var show = open_show()
@@ -268,7 +318,7 @@ test "an arrow key offers a spot too" {
 fn Show.skip_frames(edit self, frames: Int) -> Int {
   var pecks = 0
   for _ in 0..6 * frames {
-    @world.step(@dials)
+    @step_twin()
     pecks += Int(@world.hut.is_snapping())
   }
 

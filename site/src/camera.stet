@@ -1,8 +1,12 @@
 // Which part of the world a window shows.
-import shading { Camera2d, clamp, vec2 }
+import shading { Camera2d, clamp, mix, vec2 }
+import ./sim/hut { Hut }
 import ./sim/land
 
 const narrowest_view: F32 = 190
+
+// Each tick, the focus eases toward the ground just in front of the hut.
+pub fn follow(focus: F32, hut: Hut) -> F32 { mix(focus, hut.at.x + hut.facing * 14, 0.04) }
 
 // A wide window shows the whole clearing. A narrower one follows `focus`, and a tall one has more
 // sky.

@@ -18,9 +18,14 @@ const raking_distance: F32 = 14
 const pecking_distance: F32 = 36
 
 const turn_ticks = 24
+const peer_ticks = 30
 const stroke_ticks = 30
+const tip_ticks = 85
 const jab_ticks = 22
 const jabs = 3
+
+// With no more strokes than this, a round takes well under ten seconds.
+pub const most_strokes = 8
 
 // A stroke's furrow runs from this far beyond the spot to this far behind it.
 const furrow_start: F32 = 24
@@ -42,6 +47,9 @@ pub type Hut {
   stand: F32,
   strokes: Int = 0,
 }
+  claim @ticks >= 0 and @strokes <= most_strokes
+  // However it has been encouraged, it pecks within six seconds of arriving.
+  claim @ticks_until_peck() <= 6 * 60
 
 pub fn Hut.new(x: F32, ground: Ground) -> Hut {
   Hut {
@@ -84,11 +92,30 @@ pub fn Hut.is_striking(self) -> Bool { @act == :peck and @ticks % jab_ticks == j
 // Whether this is the last strike of a peck, when the door snaps shut on whatever is there.
 pub fn Hut.is_snapping(self) -> Bool { @is_striking() and @ticks / jab_ticks == jabs - 1 }
 
+// This is 0 unless the hut has arrived at its spot, and has yet to peck there.
+pub spec fn Hut.ticks_until_peck(self) -> Int {
+  raking = max(@strokes * stroke_ticks, 1)
+  match @act {
+    :peer => max(peer_ticks - @ticks, 1) + raking + tip_ticks
+    :rake => max(raking - @ticks, 1) + tip_ticks
+    :tip => max(tip_ticks - @ticks, 1)
+    else => 0
+  }
+}
+
+pub spec fn Hut.is_a_tick_nearer_pecking(self, before: Hut) -> Bool {
+  @ticks_until_peck() == before.ticks_until_peck() - 1
+    and (@act == :peck) == (@ticks_until_peck() == 0)
+    and identical(@spot, before.spot)
+}
+
 // The nearest spot to x at which the hut has room to dig.
 pub fn within_reach(x: F32) -> F32 { clamp(x, 22, land.width - 22) }
 
 // Sends the hut to rake at x, and then peck there.
 pub fn Hut.go_for(edit self, x: F32, strokes: Int) {
+  proved require strokes <= most_strokes
+
   (@spot, @strokes) = (within_reach(x), strokes)
 
   // Near a side of the world, there's only room to stand if it faces outward.
@@ -100,6 +127,8 @@ pub fn Hut.go_for(edit self, x: F32, strokes: Int) {
 fn Hut.begin(edit self, act: Act) { (@act, @ticks) = (act, 0) }
 
 pub fn Hut.step(edit self, ground: Ground, dials: Dials) {
+  claim if old @act is :peer | :rake | :tip { @is_a_tick_nearer_pecking(old self) }
+
   @ticks += 1
   stride = dialed(dials.hunger, 42, 80) * tick
   @stand += clamp(@place_to_stand() - @stand, -stride, stride)
@@ -129,9 +158,9 @@ fn Hut.move_on(edit self) {
       @begin(:walk)
     }
     :walk if (@place_to_stand() - @stand).abs() < 0.1 => @begin(:peer)
-    :peer if @ticks >= 30 => @begin(:rake)
+    :peer if @ticks >= peer_ticks => @begin(:rake)
     :rake if @ticks >= @strokes * stroke_ticks => @begin(:tip)
-    :tip if @ticks >= 85 => @begin(:peck)
+    :tip if @ticks >= tip_ticks => @begin(:peck)
     :peck if @ticks >= jabs * jab_ticks => @begin(:gulp)
     :gulp if @ticks >= 55 => @begin(:rest)
     else => {}

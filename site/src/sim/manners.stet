@@ -6,7 +6,7 @@ import ./dials { Percent, dialed }
 import ./dice { Dice }
 import ./ground { Ground }
 import ./household { things_in }
-import ./hut { Hut, within_reach }
+import ./hut { Hut, most_strokes, within_reach }
 import ./land { whole }
 import ./raking { deepest_bite }
 
@@ -22,9 +22,6 @@ const bare_cupboard = 80
 // A tap no further than this from an offered spot is meant for that spot.
 const fingertip: F32 = 10
 
-// With no more strokes than this, a round takes well under ten seconds.
-const most_strokes = 8
-
 pub type Aim = worm | offering | strays | raid(Room) | heap
 pub data Plan { aim: Aim, x: F32, strokes: Int }
 
@@ -39,6 +36,18 @@ pub fn Aim.deepest_row(self) -> Int {
 // `offered` is a round that taps have asked for, and that the hut hasn't begun. `pecks` counts from
 // when the last raid began or ended.
 pub type Manners { pub readonly aim: Aim = :heap, offered: Plan? = none, pecks: Int = 0 }
+  claim if @offered is some(plan) { plan.aim == :offering and plan.strokes <= most_strokes }
+  // The two deep rooms are never raided.
+  claim @aim != :raid(:bedroom) and @aim != :raid(:ballroom)
+
+// Whether a tap at x is meant for the offered spot that the hut is heading for, or working at.
+pub spec fn Manners.encourages(self, x: F32, hut: Hut) -> Bool {
+  @aim == :offering and hut.act != :rest and (x - hut.spot).abs() <= 10
+}
+
+pub spec fn Manners.calls_away(self, hut: Hut) -> Bool {
+  @offered is some(plan) and not @encourages(plan.x, hut)
+}
 
 pub fn Manners.new() -> Manners { Manners {} }
 
@@ -75,6 +84,10 @@ pub fn Manners.offering(self, hut: Hut) -> F32? {
 // It drops anything but a peck for a new spot that it's offered, but finishes its round before it
 // starts another at the same one. Otherwise it waits until it's hungry.
 pub fn Manners.is_ready(self, hut: Hut, hunger: Percent) -> Bool {
+  claim if result {
+    hut.act == :rest or (@calls_away(hut) and hut.act is not :tip | :peck)
+  }
+
   if @offered is some(plan) {
     return hut.act is :rest | :walk | :peer | :rake and not @has_accepted(plan.x, hut)
   }

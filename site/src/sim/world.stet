@@ -50,6 +50,11 @@ pub fn World.time(self) -> F32 { F32(@ticks % 1_000_000) * land.tick }
 
 // Suggests that the hut dig at x.
 pub fn World.offer(edit self, x: F32) {
+  claim identical(@hut, old @hut)
+  claim if old (@manners.encourages(x, @hut) and not @manners.calls_away(@hut)) {
+    not @manners.calls_away(@hut)
+  }
+
   @manners.offer(x, @hut)
   @colony.lure(x, @ground, edit @dice)
   @witch.notice(:offering)
@@ -57,6 +62,11 @@ pub fn World.offer(edit self, x: F32) {
 
 pub fn World.step(edit self, dials: Dials) {
   claim Ground.step called
+
+  // Once the hut has arrived, only a tap somewhere else can keep it from pecking.
+  claim if old (@hut.act is :peer | :rake | :tip and not @manners.calls_away(@hut)) {
+    @hut.is_a_tick_nearer_pecking(old @hut) and not @manners.calls_away(@hut)
+  }
 
   // Each swallowed worm gets a tick nearer the chimney, and is out after its last.
   claim every id, worm in old @colony.worms {

@@ -5,7 +5,7 @@ import ../rules/earth { Earth }
 import ../rules/grain { Footing, Grain, Slope, soaked }
 import ../rules/restless { Restless }
 import ./dice { Dice }
-import ./ground_spec { has_moved, is_first_solid, is_loose, is_open, neighbors_of }
+import ./ground_spec { has_moved, is_at_foot, is_first_solid, is_loose, is_open, neighbors_of }
 import ./land { cell_of, column_at, has_cell, height, whole, width }
 
 // `tops` has the row of each column's highest grain. Most of the ground lies still, so only the
@@ -204,6 +204,8 @@ fn Ground.fly(edit self, mote: Int) {
 
 // A grain that hits a column, even from the side, comes out at the first opening above.
 fn Ground.landing_place(self, at: Vec2) -> Int? {
+  claim if result is some(cell) { is_at_foot(@earth.cells, cell % width, cell / width) }
+
   x = column_at(at.x)
   for y in reverse 0..whole(at.y).clamp(0, height) {
     if not @is_solid(x, y) { return @tumble(x, y) }
@@ -215,6 +217,9 @@ fn Ground.landing_place(self, at: Vec2) -> Int? {
 // A landing grain runs to the foot of a steep slope at once, before it can cling. Otherwise a thick
 // fan would stack up faster than it could slide, and the stack would catch more the taller it grew.
 fn Ground.tumble(self, take x: Int, take y: Int) -> Int {
+  proved require y >= 0 and is_open(@earth.cells, x, y)
+  claim is_at_foot(@earth.cells, result % width, result / width)
+
   while [-1, 1].first_where(way => @slope(x, y, way) == :steep) is some(side) {
     x += side
     while not @is_solid(x, y + 1) { y += 1 }

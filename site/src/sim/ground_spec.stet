@@ -32,6 +32,11 @@ pub spec fn is_loose(cells: [Grain?], x: Int, y: Int) -> Bool {
     or (is_open(cells, x + 1, y) and is_step_down(cells, x + 2, y))
 }
 
+// An empty cell that has no steep drop to either side.
+pub spec fn is_at_foot(cells: [Grain?], x: Int, y: Int) -> Bool {
+  is_open(cells, x, y) and not is_step_down(cells, x - 1, y) and not is_step_down(cells, x + 1, y)
+}
+
 spec fn is_step_down(cells: [Grain?], x: Int, y: Int) -> Bool {
   is_open(cells, x, y) and is_open(cells, x, y + 1)
 }

@@ -51,6 +51,9 @@ pub fn route(from: Vec2, to: Vec2) -> List<Vec2> {
   var outward = List<Vec2>(), homeward: List<Vec2> = [to]
   var start = nearest(junctions, from), end = nearest(junctions, to)
   while start != end {
+    invariant start >= 0 and end >= 0
+    decreases start + end
+
     if start > end {
       outward.push(junctions[start].at)
       start = junctions[start].inward

@@ -30,6 +30,8 @@ pub fn step(edit ground: Ground, edit dice: Dice) {
 pub fn topple_threads(edit ground: Ground, edit dice: Dice) {
   for x in 0..width {
     while peak_height(x, ground) > tallest_peak and not is_wall_between_shafts(x, ground) {
+      decreases land.height - ground.tops[x]
+
       crumble(x, if dice.chance(0.5) { -1 } else { 1 }, edit ground, edit dice)
     }
   }
@@ -58,5 +60,8 @@ fn drop_from(x: Int, away: F32, ground: Ground) -> F32 {
 }
 
 fn crumble(x: Int, side: F32, edit ground: Ground, edit dice: Dice) {
+  proved require 0 <= x < width
+  claim ground.tops[x] > old ground.tops[x]
+
   ground.fling(land.cell_of(x, ground.tops[x]), vec2(side * dice.between(20, 50), -12))
 }

@@ -50,6 +50,7 @@ pub fn World.time(self) -> F32 { F32(@ticks % 1_000_000) * land.tick }
 
 // Suggests that the hut dig at x.
 pub fn World.offer(edit self, x: F32) {
+  claim terminates
   claim identical(@hut, old @hut)
   claim if old (@manners.encourages(x, @hut) and not @manners.calls_away(@hut)) {
     not @manners.calls_away(@hut)
@@ -61,6 +62,7 @@ pub fn World.offer(edit self, x: F32) {
 }
 
 pub fn World.step(edit self, dials: Dials) {
+  claim terminates
   claim Ground.step called
 
   // Once the hut has arrived, only a tap somewhere else can keep it from pecking.

@@ -116,6 +116,43 @@ test "a hungrier hut pecks more often" {
   expect 3 * ticks_for_four_pecks(100) < 2 * ticks_for_four_pecks(10)
 }
 
+// How many grains are in the air as the hut finishes its first raking.
+fn first_fan(kick: Percent) -> Int {
+  var world = World(2)
+  world.run_until(Dials { kick }, now => now.hut.act == :tip)
+  world.ground.earth.airborne.size
+}
+
+test "the Kick dial reaches the claws" { expect first_fan(100) > 4 * first_fan(0) }
+
+// How many worms are out basking or on their way, summed over each tick of a minute.
+fn World.minute_of_basking(edit self, rain: Percent) -> Int {
+  var total = 0
+  for _ in 0..60 * 60 {
+    @step(Dials { hunger: 0, rain })
+    total += @colony.worms.count(worm => worm.errand == :bask)
+  }
+
+  total
+}
+
+test "turning up the Rain dial brings the worms up" {
+  set_time_limit(2m)
+  var world = World(2)
+  in_drought = world.minute_of_basking(0)
+  expect world.minute_of_basking(100) > 2 * in_drought
+}
+
+test "a tall cliff slumps as the world runs, though the rain keeps it wet" {
+  ground = Ground((x, y) => {
+    if y >= (if x < 400 { 150 } else { 100 }) { Grain { soil: :clay, wetness: 100 } } else { none }
+  })
+
+  var world = World { ..World(1), ground }
+  for _ in 0..20 * 60 { world.move_earth(Dials { rain: 100 }) }
+  expect world.ground.tops[395] - world.ground.tops[405] < 20
+}
+
 // Plays a world through its first raid, and returns how many displayed things that won back.
 fn haul_of_first_raid(seed: u32) -> Int {
   var world = World(seed), has_broken_in = false

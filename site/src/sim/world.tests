@@ -191,11 +191,23 @@ test "a swallowed worm comes out of the chimney seven seconds later, and goes ba
   expect world.colony.worms[0].head().y > 120
 }
 
+// About one worm in fifteen has gone home again by the time that the hut has walked over.
 test "a tapped spot really is promising, since a worm comes up there even with no rain" {
-  var world = World(2)
-  world.offer(400)
-  world.run_until(Dials { hunger: 0, rain: 0 }, now => now.hut.is_snapping())
-  expect world.colony.worms.count(worm => worm.errand == :swallowed) >= 1
+  set_time_limit(2m)
+  dry = Dials { hunger: 0, rain: 0 }
+  var meals = 0
+  for seed in 1..=10 {
+    var world = World(u32(seed))
+    world.offer(400)
+    for _ in 0..6 * 60 { world.step(dry) }
+    spot = world.ground.surface_at(400)
+    expect world.colony.worms.any(worm => worm.errand == :bask and (worm.track - spot).length() < 8)
+
+    world.run_until(dry, now => now.hut.is_snapping())
+    meals += Int(world.colony.worms.any(worm => worm.errand == :swallowed))
+  }
+
+  expect meals >= 6
 }
 
 test "minutes of frenzy and wild tapping break no rule" {

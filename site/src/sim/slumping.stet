@@ -28,13 +28,20 @@ pub fn step(edit ground: Ground, edit dice: Dice) {
 // A thread can be left when the earth around it is dug away or caves in. It would take seconds to
 // crumble as a cliff does, so its top comes off all at once.
 pub fn topple_threads(edit ground: Ground, edit dice: Dice) {
-  for x in 0..width {
-    while peak_height(x, ground) > tallest_peak and not is_wall_between_shafts(x, ground) {
-      decreases land.height - ground.tops[x]
+  // Lowering one column can leave an earlier one standing alone, so each search starts over.
+  while first_thread(ground) is some(x) {
+    decreases width * land.height - ground.tops.sum()
 
-      crumble(x, if dice.chance(0.5) { -1 } else { 1 }, edit ground, edit dice)
-    }
+    crumble(x, if dice.chance(0.5) { -1 } else { 1 }, edit ground, edit dice)
   }
+}
+
+fn first_thread(ground: Ground) -> Int? {
+  for x in 0..width {
+    if peak_height(x, ground) > tallest_peak and not is_wall_between_shafts(x, ground) { return x }
+  }
+
+  none
 }
 
 // At an edge of the world, the one side stands for both.
@@ -61,7 +68,7 @@ fn drop_from(x: Int, away: F32, ground: Ground) -> F32 {
 
 fn crumble(x: Int, side: F32, edit ground: Ground, edit dice: Dice) {
   proved require 0 <= x < width
-  claim ground.tops[x] > old ground.tops[x]
+  claim old ground.tops.sum() < ground.tops.sum() <= width * land.height
 
   ground.fling(land.cell_of(x, ground.tops[x]), vec2(side * dice.between(20, 50), -12))
 }

@@ -326,18 +326,13 @@ fn Block.covers(self, x: Int, y: Int) -> Bool {
   @left <= x < @left + @breadth and min(@from, @to) <= y <= max(@from, @to)
 }
 
-test "no thread stands, whatever shape the earth has been left in" (
-  blocks: List<Block>,
-  wetness: Wetness,
-  dials: Dials,
-) {
-  set_time_limit(10m)
+fn expect_no_thread_among(blocks: [Block], wetness: Wetness, dials: Dials, seed: u32) {
   ground = Ground((x, y) => {
     is_solid = blocks.last_where(block => block.covers(x, y))?.is_solid else (y >= 150)
     if is_solid { Grain { soil: :loam, wetness } } else { none }
   })
 
-  var world = World { ..World(1), ground }, watch = ThreadWatch()
+  var world = World { ..World(seed), ground }, watch = ThreadWatch()
   grains = census(ground)
   for _ in 0..3 * 60 {
     world.move_earth(dials)
@@ -345,4 +340,23 @@ test "no thread stands, whatever shape the earth has been left in" (
   }
 
   expect census(world.ground) == grains
+}
+
+test "no thread stands, whatever shape the earth has been left in" (
+  blocks: List<Block>,
+  wetness: Wetness,
+  dials: Dials,
+  seed: u32,
+) {
+  set_time_limit(10m)
+  expect_no_thread_among(blocks, wetness, dials, seed)
+}
+
+test "no thread hides behind the grains that keep sliding off a tower" {
+  blocks = [
+    Block { left: 4, breadth: 4, from: 149, to: 1, is_solid: true },
+    Block { left: 3, breadth: 1, from: 149, to: 0, is_solid: true },
+    Block { left: 0, breadth: 3, from: 0, to: 4, is_solid: true },
+  ]
+  expect_no_thread_among(blocks, 64, Dials { hunger: 0, kick: 0, rain: 4 }, 201)
 }

@@ -62,3 +62,17 @@ pub spec fn has_moved(before: [Grain?], after: [Grain?], from: Int, to: Int) -> 
       grain == if cell == from { none } else if cell == to { before[from] } else { before[cell] }
     }
 }
+
+// Whether column x stands over 20 grains above the ground five grains away on every side that it
+// has, without being a wall between two shafts.
+pub spec fn is_thread(cells: [Grain?], tops: [Int], x: Int) -> Bool {
+  require 0 <= x < width and tops.size == width
+
+  top = tops[x]
+  is_peak = (x < 5 or tops[x - 5] > top + 20) and (x + 5 >= width or tops[x + 5] > top + 20)
+  is_between_shafts = 5 <= x < width - 5
+    and tops[max(x - 10, 0)] <= top + 8
+    and tops[min(x + 10, width - 1)] <= top + 8
+  is_unbroken = every y in top..top + 20 { not is_open(cells, x, y) }
+  is_peak and not (is_between_shafts and is_unbroken)
+}

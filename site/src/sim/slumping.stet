@@ -3,13 +3,14 @@
 import shading { vec2 }
 import ./dice { Dice }
 import ./ground { Ground }
+import ./ground_spec { is_thread }
 import ./land { width }
 
 const columns_per_tick = 120
 
 // A cliff drops by more than `tallest_bank` within `bank_width` columns.
 const bank_width: F32 = 8
-const tallest_bank: F32 = 8
+const tallest_bank = 8
 
 // A thread stands more than `tallest_peak` above the ground `peak_reach` columns to each side.
 const peak_reach = 5
@@ -37,6 +38,11 @@ pub fn topple_threads(edit ground: Ground, edit dice: Dice) {
 }
 
 fn first_thread(ground: Ground) -> Int? {
+  claim match result {
+    some(x) => 0 <= x < width and is_thread(ground.earth.cells, ground.tops, x)
+    none => every x in 0..width { not is_thread(ground.earth.cells, ground.tops, x) }
+  }
+
   for x in 0..width {
     if peak_height(x, ground) > tallest_peak and not is_wall_between_shafts(x, ground) { return x }
   }
@@ -56,9 +62,10 @@ fn is_wall_between_shafts(x: Int, ground: Ground) -> Bool {
     if not ground.is_solid(x, ground.tops[x] + depth) { return false }
   }
 
-  // The broad surface bridges a shaft, so it hardly drops on either side.
+  // A shaft is narrow, so beyond it the ground is back up at about the wall's height.
+  (left, right) = (max(x - 2 * peak_reach, 0), min(x + 2 * peak_reach, width - 1))
   peak_reach <= x < width - peak_reach
-    and max(drop_from(x, -peak_reach, ground), drop_from(x, peak_reach, ground)) <= tallest_bank
+    and max(ground.tops[left], ground.tops[right]) - ground.tops[x] <= tallest_bank
 }
 
 // How far below the top of column x the broad surface lies, `away` columns to the right.

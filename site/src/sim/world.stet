@@ -5,6 +5,7 @@ import ./colony { Colony }
 import ./dials { Dials }
 import ./dice { Dice }
 import ./ground { Ground }
+import ./ground_spec { is_thread }
 import ./hut { Hut }
 import ./indoors
 import ./jobs_spec { jobs_agree }
@@ -35,8 +36,13 @@ pub type World {
   luck: F32 = 0,
 }
   claim jobs_agree(@colony.worms, @belongings)
-  // No tap delays a swallowed worm.
+  // No tap or peck delays a swallowed worm.
   claim every pub method except [step] { @colony.belly == old @colony.belly }
+  claim every method except [step, move_passengers] {
+    every id, ticks in old @colony.belly.ticks_left {
+      if ticks > 0 { @colony.belly.ticks_left[id] == ticks }
+    }
+  }
 
 pub fn World.new(seed: u32) -> World {
   var ground = Ground.forest_floor(), dice = Dice(seed)
@@ -64,6 +70,9 @@ pub fn World.offer(edit self, x: F32) {
 pub fn World.step(edit self, dials: Dials) {
   claim terminates
   claim Ground.step called
+
+  // No thread of earth outlasts the tick that made it.
+  claim every x in 0..land.width { not is_thread(@ground.earth.cells, @ground.tops, x) }
 
   // Once the hut has arrived, only a tap somewhere else can keep it from pecking.
   claim if old (@hut.act is :peer | :rake | :tip and not @manners.calls_away(@hut)) {
@@ -107,6 +116,9 @@ fn World.move_passengers(edit self) {
 }
 
 fn World.move_earth(edit self, dials: Dials) {
+  claim identical(@hut, old @hut) and identical(@manners, old @manners)
+  claim every x in 0..land.width { not is_thread(@ground.earth.cells, @ground.tops, x) }
+
   for x in @weather.step(dials.rain, @ground, edit @dice) { @seepage.splash(x) }
   @seepage.step(edit @ground, edit @dice)
   slumping.step(edit @ground, edit @dice)

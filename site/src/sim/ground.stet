@@ -121,12 +121,14 @@ fn disturb(cell: Int, cells: [Grain?], edit tops: List<Int>, edit restless: Rest
   wake_around(x, y, cells, edit restless)
 }
 
-// The grains above and beside a cell may have a new way down, and those below it may have been
-// clinging to it.
+// The grains above and beside a new gap may have a way down, and those below it may have lost their
+// hold. A grain that arrives can't set any other loose.
 fn wake_around(x: Int, y: Int, cells: [Grain?], edit restless: Restless) {
+  proved require has_cell(x, y)
   proved require cells.size == width * height and restless.is_waiting.size == cells.size
   claim has_woken(restless, old restless, cells, x, y)
 
+  if cells[cell_of(x, y)] is not none { return restless.add(cell_of(x, y)) }
   for near_y in y - 1..y + 2 {
     for near_x in x - 2..x + 3 {
       if has_cell(near_x, near_y) and cells[cell_of(near_x, near_y)] is not none {
@@ -136,14 +138,15 @@ fn wake_around(x: Int, y: Int, cells: [Grain?], edit restless: Restless) {
   }
 }
 
-// Every grain near (x, y) is now waiting, and none has lost its turn.
+// Every grain that a change at (x, y) could shake loose is now waiting, and none has lost its turn.
 spec fn has_woken(now: Restless, before: Restless, cells: [Grain?], x: Int, y: Int) -> Bool {
   now.due == before.due
     and now.is_waiting.size == cells.size
     and before.is_waiting.size == cells.size
     and every cell, grain in cells {
       is_near = x - 2 <= cell % width <= x + 2 and y - 1 <= cell / width <= y + 1
-      if before.is_waiting[cell] or (is_near and grain is not none) { now.is_waiting[cell] }
+      is_shaken = cell == y * width + x or (is_near and is_open(cells, x, y))
+      if before.is_waiting[cell] or (is_shaken and grain is not none) { now.is_waiting[cell] }
     }
 }
 

@@ -5,7 +5,7 @@ Baba Yaga's hut rakes the forest floor for worms, and spills her belongings out 
 - **Hunger** sets how often the hut digs. With none, it sits down for a nap.
 - **Kick** sets how deep it rakes, and how far the earth flies. On the tallest heaps, its roof may leave the top of the picture.
 - **Rain** brings the worms up. With none, the ground dries out and the upper tunnels cave in.
-- **Tap the soil** to offer it a spot. That brings up a worm and improves the hut's luck. More taps within 10 grains make it dig deep, and never interrupt it: one earns the spot another round of raking and pecking, and the next few each add a stroke to that round. A tap further away calls it over. A spot is a place in the soil, so in a narrow window it scrolls with the picture.
+- **Tap the soil** to offer it a spot. That brings up a worm and improves the hut's luck. More taps within 10 grains make it dig deep, and never interrupt it: one earns the spot another round of raking and pecking, and the next few each add a stroke to that round. A tap further away calls it over. A spot is a place in the soil, so in a narrow window it scrolls with the picture. There, a finger that keeps tapping to one side of the hut leads it along, and it digs once the picture has stopped.
 - **The left and right arrow keys** tap 90 grains to that side of the hut, while the picture has the focus. Keep pressing, and it walks to that side of the world and digs there.
 
 It's written in Stet, and needs a browser that has WebGPU.
@@ -19,20 +19,30 @@ It's written in Stet, and needs a browser that has WebGPU.
 | Rule | Proved | Only tested |
 |-|-|-|
 | Every grain is somewhere | The grains of needles, of loam and of clay that are buried, airborne or indoors always add up to what the earth began with | That a thrown grain comes down, and that swallowed earth pours out again |
-| Every belonging is somewhere | There are always 180, each in one place, and none changes its kind. One can leave the hut only through the air. No worm tows two, and no niche holds two. The tally's four counts are right | That every peck spills something and a lucky one scoops things back, that a thing's position stays in the world, and that the page shows the tally |
-| Dry earth slides, and wet earth holds | Given what's around it, a dry grain chooses to move just when it has a way down. A wet one stays if it has four neighbors, and never takes a gentle slope | Working out what's around a grain and moving it, and so that tunnels stand while they're wet. Rain and drying. Tall cliffs crumble even when they're wet, by a rule of their own |
-| Earth heaps up, and never stands in a thread | Nothing | Thrown earth lands in heaps. No earth, wet or dry, stands for more than a quarter of a second over 20 grains above the surface five grains away on both sides, or on the one side at an edge. A wall between two shafts may stay: that's unbroken earth, with the ground ten grains to each side no more than 8 below its top |
-| Tapping never stalls the hut | Nothing | With any rhythm of taps within 10 grains of an offered spot, it rakes and pecks there within 10 seconds of arriving, and every 10 seconds after. Five taps dig deeper than one |
-| Swallowed worms escape | A worm's stay is at most 420 ticks, which is seven seconds. Each tick takes one off, the worm is released at the last, and another peck can't add any | That the world keeps this clock running, and that the worm comes out of the chimney |
+| Every belonging is somewhere | There are always 180, each in one place, and none changes its kind. One can leave the hut only through the air. A towed thing has a worm whose job is to tow it, and no worm tows two. The tally's four counts are right | That every peck spills something, that luck comes within four pecks outside a raid and scoops things back, that a thing's position stays in the world, and that the page shows the tally |
+| The worms' furniture is in order | A thing on display is in a niche that exists and is meant for its kind. No niche holds two things. No two worms work on one niche, or any on a full one, so the panic "two worms had the same niche" can't happen | That the worms do fetch things and furnish all four rooms, and that a thing is drawn where its niche is |
+| Dry earth slides, and wet earth holds | On every tick, each grain that could move as the sliding begins gets a turn. At its turn, a dry grain drops a row just when it has a way down within two columns. A wet one does just when it has a way down within one, and fewer than four neighbors | Rain and drying, and so that tunnels stand in the wet and cave in during a drought. Other things move wet earth too, by rules of their own: tall cliffs crumble, soils sort into layers, and worms fill disused tunnels |
+| Earth heaps up, and never stands in a thread | At the end of every tick, no earth stands over 20 grains above the surface five grains away on both sides, or on the one side at an edge. A wall between two shafts may stay: that's earth unbroken for 20 grains down, with the ground ten grains to each side no more than 8 below its top. The cell that's chosen for a thrown grain to land in has no steep drop beside it | That a stream of grains makes a heap, and that wet earth flies in clods |
+| Tapping never stalls the hut | Once the hut has reached an offered spot, it starts to peck there within six seconds, however many taps fall within 10 grains of it, unless a tap further away calls it off | That it gets there, rakes, and pecks again every 10 seconds while the taps go on. Five taps dig deeper than one. That the page offers the soil under the finger, in a wide window and a narrow one |
+| Swallowed worms escape | A worm is swallowed just while its countdown runs, which is at most 420 ticks, or seven seconds. Every step of the world takes one off, and the worm is free after the last. No peck or tap adds any | That it comes out at the top of the chimney and lands, and that the page takes 60 steps a second |
+| Raids reach only the shallow rooms | The hut never sets out to raid the bedroom or the ballroom | That it raids the other two, breaks in and wins things back |
 
-The rest is only tested too: the dials, the hut's manners, the worms' errands and the raids. The page's tests step a twin of the world beside the real one, and look in the picture for the hut, the witch, the flying earth, the belongings, the worms and the rain where the twin has them. The heirlooms, the cat, the smoke and other ornaments were only checked by eye. It has only been run on a software GPU.
+Every step of the world and every tap is also proved to end, so neither can loop for ever.
+
+**Where the proofs stop.** They're about the simulation, and none covers the page's handlers or the drawing. They follow whole numbers and states, and not the positions and speeds of things in motion. They're about calls that don't panic: an index, a sum or a range that the compiler can't prove safe is checked at run time. No rule above rests on such a check.
+
+**The rest is only tested:** the dials, the hut's other manners and the worms' errands.
+
+- The long runs play over an hour of the world, with the dials both fixed and turning. sim/world_watch.tests checks them on every tick for a thread, anything out of the world, a peck that spills nothing, or a stuck hut or worm, and counts the grains once a second.
+- Lucky pecks, raids and catching a tapped worm are down to the dice, so their tests pool several worlds.
+- The page's tests step a twin of the world beside the real one, and look in the picture for the hut, the witch, the flying earth, the belongings, the worms and the rain where the twin has them. The heirlooms, the cat, the smoke and other ornaments were only checked by eye. It has only been run on a software GPU, and not on a real phone.
 
 ## The code
 
 It's all in site/src.
 
-- rules/ has the four proved modules. Other code can't write the earth, the belongings or the belly except through them.
-- sim/ moves the world, on the CPU. Start with world.stet.
+- rules/ has the proved types that the world is built from. Other code can't write the earth, the belongings or the belly except through them.
+- sim/ moves the world, on the CPU. Start with world.stet, which has the claims about a whole step. The two files named `_spec` define the words that claims use.
 - art/ draws it. Start with scene.stet. The sky and the ground are shaders of their own, and all else is painted from the few shapes in shape.stet. There are no images.
 - app.stet and panel.stet are the page.
 

@@ -1,11 +1,15 @@
+import ../rules/grain { Grain }
 import ./indoors
+import ./outdoors
 import ./plots { flat_plot }
 
 // Worms with no hut to bother them.
 type Wormery { colony: Colony, ground: Ground, belongings: Belongings, dice: Dice }
 
-fn Wormery.new() -> Wormery {
-  var ground = flat_plot(100), dice = Dice(1)
+fn Wormery.new() -> Wormery { Wormery.dug_in(flat_plot(100)) }
+
+fn Wormery.dug_in(take ground: Ground) -> Wormery {
+  var dice = Dice(1)
   colony = Colony(200, edit ground, edit dice)
   all = indoors.furnish(edit dice)
   Wormery { colony, ground, belongings: all, dice }
@@ -42,6 +46,23 @@ test "a deep thing that has no niche to go to is carried back up" {
   for _ in 0..40 * 60 { wormery.step(0) }
   expect wormery.belongings.things[clock].place == :buried
   expect wormery.belongings.things[clock].body.at.y < 165
+}
+
+test "a thing that lies at the bottom of a deep pit is carried out of it" {
+  ground = Ground((x, y) => {
+    if y >= max(200 - (x - 240).abs(), 150) { Grain { soil: :loam, wetness: 100 } } else { none }
+  })
+
+  var wormery = Wormery.dug_in(ground)
+  clock = 3
+  expect wormery.belongings.send(clock, :airborne, Body { at: vec2(240, 190) })
+  for _ in 0..40 * 60 {
+    outdoors.step(edit wormery.belongings, wormery.ground)
+    wormery.step(0)
+  }
+
+  expect wormery.belongings.things[clock].body.at.y < 185
+  expect wormery.belongings.things[clock].place == :buried
 }
 
 // How many worms are at the surface, summed over each tick of a minute.

@@ -48,21 +48,46 @@ test "a deep thing that has no niche to go to is carried back up" {
   expect wormery.belongings.things[clock].body.at.y < 165
 }
 
-test "a thing that lies at the bottom of a deep pit is carried out of it" {
-  ground = Ground((x, y) => {
-    if y >= max(200 - (x - 240).abs(), 150) { Grain { soil: :loam, wetness: 100 } } else { none }
-  })
+type Column = Int where 10 <= it <= 470
+type DeepRow = Int where 186 <= it <= 236
+type HalfWidth = Int where 0 <= it <= 30
+type Steepness = Int where 1 <= it <= 9
 
-  var wormery = Wormery.dug_in(ground)
-  clock = 3
-  expect wormery.belongings.send(clock, :airborne, Body { at: vec2(240, 190) })
-  for _ in 0..40 * 60 {
+// A pit in level ground. Its sides drop `steepness` rows in each column.
+data Pit { middle: Column, floor: DeepRow, half_width: HalfWidth, steepness: Steepness }
+
+fn Pit.top_at(self, x: Int) -> Int {
+  max(@floor - max((x - @middle).abs() - @half_width, 0) * @steepness, 150)
+}
+
+// The hut only goes after things that lie above row 185.
+fn expect_carried_up(pit: Pit, from: Vec2) {
+  var wormery = Wormery.dug_in(Ground((x, y) => {
+    if y >= pit.top_at(x) { Grain { soil: :loam, wetness: 100 } } else { none }
+  }))
+
+  teacup = 1  // It belongs in the bathroom, which is dug last.
+  expect wormery.belongings.send(teacup, :airborne, Body { at: from })
+  for _ in 0..60 * 60 {
     outdoors.step(edit wormery.belongings, wormery.ground)
     wormery.step(0)
   }
 
-  expect wormery.belongings.things[clock].body.at.y < 185
-  expect wormery.belongings.things[clock].place == :buried
+  expect wormery.belongings.things[teacup].body.at.y < 185
+  expect wormery.belongings.things[teacup].place == :buried
+}
+
+test "a thing that lies at the bottom of a deep pit is carried out of it" {
+  expect_carried_up(Pit { middle: 240, floor: 200, half_width: 0, steepness: 1 }, vec2(240, 190))
+}
+
+test "a deep thing ends up where the hut can get it, wherever the ground has been dug away" (
+  pit: Pit,
+  x: Column,
+  y: DeepRow,
+) {
+  set_time_limit(10m)
+  expect_carried_up(pit, vec2(F32(each(pit.middle, x)), F32(y)))
 }
 
 // How many worms are at the surface, summed over each tick of a minute.

@@ -249,9 +249,9 @@ test "no rule breaks in five minutes of full kick and no rain" {
   expect_no_broken_rule(Dials { kick: 100, rain: 0 }, 5)
 }
 
-test "no rule breaks in 16 minutes with the dials untouched" {
-  set_time_limit(10m)
-  expect_no_broken_rule(Dials {}, 16)
+test "no rule breaks in 45 minutes with the dials untouched" {
+  set_time_limit(20m)
+  expect_no_broken_rule(Dials {}, 45)
 }
 
 test "no rule breaks in 11 minutes with every dial at 100" {

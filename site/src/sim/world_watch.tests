@@ -59,6 +59,9 @@ fn WorldWatch.look_at_earth(self, world: World) {
   for x, top in ground.tops {
     expect ground.is_solid(x, top) and not ground.is_solid(x, top - 1)
   }
+
+  // Shafts and pits come and go, but the clearing never wears down to the deep rooms.
+  expect ground.tops.count(top => top > 210) < 60
 }
 
 fn WorldWatch.look_at_hut(edit self, world: World, dials: Dials) {

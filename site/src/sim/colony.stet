@@ -247,7 +247,7 @@ fn hitch(edit worm: Worm, id: Int, job: Job, edit belongings: Belongings, ground
 
   goal = match job.niche {
     some(number) => niches[number].room.floor() + vec2(niches[number].at.x * 0.6, -3)
-    none => ground.surface_at(body.at.x)
+    none => errands.dumping_place(body.at.x, ground)
   }
 
   worm.set_out(:tow(job), goal)

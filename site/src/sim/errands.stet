@@ -10,7 +10,11 @@ import ./land { ticks_per_second }
 import ./passages
 import ./worm { Job, Worm }
 
-const clutter_level: F32 = 185
+// The hut goes after the strays above this row, and the worms bring up those below it.
+pub const clutter_level: F32 = 185
+
+// A load trails nearly this far behind its worm's head.
+const trailing_distance: F32 = 25
 
 // A free niche in a finished room, and the handiest stray thing that would suit it. No two worms go
 // after the same thing, or the same niche.
@@ -49,6 +53,20 @@ fn find_clutter(taken: [Job], belongings: Belongings) -> Job? {
   clutter =
     belongings.ids_where(thing => thing.place == :buried and thing.body.at.y > clutter_level)
   Job { thing: try clutter.first_where(id => not taken.any(job => job.thing == id)), niche: none }
+}
+
+// The nearest place on the surface that's high enough to leave clutter, or else the highest. In a
+// pit it would still be clutter, and the worms' endless trips for it would wear the pit deeper.
+pub fn dumping_place(near: F32, ground: Ground) -> Vec2 {
+  places = List.filled_by(land.width / 10 - 4, k => ground.surface_at(F32(25 + k * 10)))
+  places.min_by(at => (shortfall(at, ground), land.whole((at.x - near).abs()))) else never
+}
+
+// How far below the clutter's level a load might be left, by a worm that stops here.
+fn shortfall(stop: Vec2, ground: Ground) -> Int {
+  left = ground.surface_at(stop.x - trailing_distance)
+  right = ground.surface_at(stop.x + trailing_distance)
+  max(land.whole(max(stop.y + trailing_distance, max(left.y, right.y)) - clutter_level), 0)
 }
 
 // Deep things are safer to fetch.

@@ -4,6 +4,7 @@ import ../rules/floor_plan { Room, room_size }
 import ./colony { Colony }
 import ./dials { Percent, dialed }
 import ./dice { Dice }
+import ./errands { clutter_level }
 import ./ground { Ground }
 import ./household { things_in }
 import ./hut { Hut, most_strokes, within_reach }
@@ -136,7 +137,7 @@ fn Manners.raid(self, belongings: Belongings) -> Plan? {
 fn Manners.tidy_up(self, belongings: Belongings) -> Plan? {
   if @aim == :strays or belongings.tally().indoors >= bare_cupboard { return none }
   strays = belongings.things
-    .filter(thing => thing.place == :buried and thing.body.at.y < 185)
+    .filter(thing => thing.place == :buried and thing.body.at.y < clutter_level)
     .map(thing => thing.body.at)
   thickest = try strays.max_by(at => strays.count(other => (other - at).length() < 30))
   Plan { aim: :strays, x: thickest.x, strokes: 2 }

@@ -81,6 +81,10 @@ test "a thing that lies at the bottom of a deep pit is carried out of it" {
   expect_carried_up(Pit { middle: 240, floor: 200, half_width: 0, steepness: 1 }, vec2(240, 190))
 }
 
+test "a worm doesn't leave a thing behind because its own tunnel has loosened it" {
+  expect_carried_up(Pit { middle: 11, floor: 186, half_width: 0, steepness: 1 }, vec2(458, 186))
+}
+
 test "a deep thing ends up where the hut can get it, wherever the ground has been dug away" (
   pit: Pit,
   x: Column,

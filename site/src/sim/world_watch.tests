@@ -118,6 +118,14 @@ fn WorldWatch.look_at_worms(edit self, world: World) {
       @escapes += 1
     }
 
+    // A worm that has come all the way to a stray thing doesn't leave without it, unless it's eaten
+    // or a tap calls it up.
+    if before.errand is :fetch(job) and before.has_arrived() {
+      thing = world.belongings.things[job.thing]
+      is_at_hand = thing.place != :indoors and (thing.body.at - before.head()).length() < 9
+      if is_at_hand { expect thing.place == :towed(id) or worm.errand is :swallowed | :bask }
+    }
+
     // A tap can renew a worm's basking on the spot.
     is_renewed = worm.errand == :bask and worm.patience > before.patience
     if worm.errand != before.errand or worm.route != before.route or is_renewed {

@@ -21,16 +21,17 @@ pub table kind_of(thing: Int) -> Kind {
 // worms' household.
 pub type Place = indoors | airborne | buried | towed(worm: Int) | displayed(niche: Int)
 
-// Whatever leaves the hut is spilled into the air, and only a worm can put it on display.
+// Whatever leaves the hut is spilled into the air, and only a worm can put it on display. A worm
+// can take a thing that's falling, since its own tunnel often loosens the one that it has come for.
 table can_move(from: Place, to: Place) -> Bool {
-  :indoors      | :airborne                        => true
-  :airborne     | :indoors or :buried              => true
-  :buried       | :indoors or :airborne            => true
-  :buried       | :towed(_)                        => true
-  :towed(_)     | :indoors or :airborne or :buried => true
-  :towed(_)     | :displayed(_)                    => true
-  :displayed(_) | :indoors or :airborne or :buried => true
-  _             | _                                => false
+  :indoors             | :airborne                        => true
+  :airborne            | :indoors or :buried              => true
+  :buried              | :indoors or :airborne            => true
+  :airborne or :buried | :towed(_)                        => true
+  :towed(_)            | :indoors or :airborne or :buried => true
+  :towed(_)            | :displayed(_)                    => true
+  :displayed(_)        | :indoors or :airborne or :buried => true
+  _                    | _                                => false
 }
 
 fn Place.holds_only_one(self) -> Bool { self is :towed(_) | :displayed(_) }

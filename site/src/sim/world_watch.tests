@@ -123,7 +123,9 @@ fn WorldWatch.look_at_worms(edit self, world: World) {
     if before.errand is :fetch(job) and before.has_arrived() {
       thing = world.belongings.things[job.thing]
       is_at_hand = thing.place != :indoors and (thing.body.at - before.head()).length() < 9
-      if is_at_hand { expect thing.place == :towed(id) or worm.errand is :swallowed | :bask }
+      if is_at_hand {
+        expect thing.place == :towed(id) or worm.errand is :swallowed | :bask
+      }
     }
 
     // A tap can renew a worm's basking on the spot.

@@ -85,6 +85,10 @@ test "a worm doesn't leave a thing behind because its own tunnel has loosened it
   expect_carried_up(Pit { middle: 11, floor: 186, half_width: 0, steepness: 1 }, vec2(458, 186))
 }
 
+test "clutter isn't left to fall back down the shaft that it came up" {
+  expect_carried_up(Pit { middle: 121, floor: 186, half_width: 0, steepness: 1 }, vec2(121, 186))
+}
+
 test "a deep thing ends up where the hut can get it, wherever the ground has been dug away" (
   pit: Pit,
   x: Column,

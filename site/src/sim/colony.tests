@@ -68,13 +68,16 @@ fn expect_carried_up(pit: Pit, from: Vec2) {
 
   teacup = 1  // It belongs in the bathroom, which is dug last.
   expect wormery.belongings.send(teacup, :airborne, Body { at: from })
+  var ticks_at_rest = 0
   for _ in 0..60 * 60 {
     outdoors.step(edit wormery.belongings, wormery.ground)
     wormery.step(0)
+    thing = wormery.belongings.things[teacup]
+    ticks_at_rest += Int(thing.place == :buried and thing.body.at.y < 185)
   }
 
-  expect wormery.belongings.things[teacup].body.at.y < 185
-  expect wormery.belongings.things[teacup].place == :buried
+  // A passing worm may knock it loose again, so the last tick alone would prove nothing.
+  expect ticks_at_rest > 5 * 60
 }
 
 test "a thing that lies at the bottom of a deep pit is carried out of it" {

@@ -56,10 +56,12 @@ fn find_clutter(taken: [Job], belongings: Belongings) -> Job? {
 }
 
 // The nearest place on the surface that's high enough to leave clutter, or else the highest. In a
-// pit it would still be clutter, and the worms' endless trips for it would wear the pit deeper.
-pub fn dumping_place(near: F32, ground: Ground) -> Vec2 {
+// pit it would still be clutter, and the worms' endless trips for it would wear the pit deeper. The
+// place is well to one side, or the load would drop back down the shaft that it came up.
+pub fn dumping_place(from: F32, ground: Ground) -> Vec2 {
   places = List.filled_by(land.width / 10 - 4, k => ground.surface_at(F32(25 + k * 10)))
-  places.min_by(at => (shortfall(at, ground), land.whole((at.x - near).abs()))) else never
+  aside = places.filter(at => (at.x - from).abs() > 40)
+  aside.min_by(at => (shortfall(at, ground), land.whole((at.x - from).abs()))) else never
 }
 
 // How far below the clutter's level a load might be left, by a worm that stops here.

@@ -305,6 +305,21 @@ test "on a phone, the picture follows the hut, and a tap offers the soil under t
   }
 }
 
+test "on a phone, a still finger that drums to one side of the hut has it peck and spill" {
+  set_time_limit(10m)
+  var show = open_show(is_phone: true), has_spilled = false
+  show.turn_dials(Dials { hunger: 0 })
+  wait(3s)
+  for _ in 0..20 {
+    show.tab.finger_down(css("canvas"), 220.0, 480.0)
+    show.tab.finger_up()
+    wait(300ms)
+    if show.tab.texts(css("dd"))[0] != "180" { has_spilled = true }
+  }
+
+  expect has_spilled
+}
+
 test "an arrow key offers a spot too" {
   set_time_limit(10m)
   var show = open_show()

@@ -1,22 +1,43 @@
-import ./sim/dials { Dials }
+import ./sim/dials { Dials, Percent }
 import ./sim/world { World }
 
-// The soil scrolls under a still finger, which can lead the hut along until the picture stops. It
-// goes slowest when the finger is just over 10 grains from the middle.
-test "a still finger on a phone never stalls the hut for good, or loses it from the picture" {
-  set_time_limit(10m)
-  share: F32 = each(0.0, 0.44, 0.5, 0.56, 1.0)
-  ticks_between_taps = each(6, 20, 120)
-  var world = World(1), pecks = 0
-  var focus = world.hut.beak().x
-  while pecks < 3 {
-    world.step(Dials { hunger: 0 })
-    focus = follow(focus, world.hut)
-    left = framing(0.6, focus).top_left.x
-    if world.ticks % ticks_between_taps == 0 { world.offer(left + share * 190) }
-    pecks += Int(world.hut.is_snapping())
+type AspectPercent = Int where 30 <= it <= 200
+type HeadStart = Int where 0 <= it <= 1200
+type Gap = Int where 1 <= it <= 300
 
-    expect world.ticks < (60 + 10 * pecks) * 60
-    expect left < world.hut.at.x < left + 190
+test "in any window, a still finger has the hut peck under it, and keeps the hut in the picture" (
+  shape: AspectPercent,
+  across: Percent,
+  head_start: HeadStart,
+  gap: Gap,
+  dials: Dials,
+) {
+  set_time_limit(10m)
+  (aspect, share) = (F32(shape) / 100, F32(across) / 100)
+  var world = World(1)
+  var focus = world.hut.beak().x
+  for _ in 0..head_start {
+    world.step(dials)
+    focus = follow(focus, world.hut)
+  }
+
+  // It has this long to finish a peck and cross the whole clearing, and then ten seconds a peck.
+  var ticks_left = 20 * 60, pecks = 0, first_spot: F32? = none
+  while pecks < 3 {
+    camera = framing(aspect, focus)
+    (left, right) = (camera.top_left.x, camera.top_left.x + camera.size.x)
+    if (world.ticks - head_start) % gap == 0 { world.offer(mix(left, right, share)) }
+    spot = first_spot else mix(left, right, share).clamp(22, 458)
+    first_spot = spot
+
+    world.step(dials)
+    focus = follow(focus, world.hut)
+    ticks_left -= 1
+    expect ticks_left >= 0 and left < world.hut.at.x < right
+    if world.hut.is_snapping() and world.manners.aim == :offering {
+      // A slower finger can let a whole round go by, and then it's offering a new spot.
+      if gap <= 4 * 60 { expect (world.hut.beak().x - spot).abs() < 5 }
+      (ticks_left, pecks) = (10 * 60, pecks + 1)
+    }
   }
 }

@@ -5,7 +5,7 @@ import graphics
 import shading { Camera2d, Vec2, vec2 }
 import widgets/shortcuts { Command, Listener }
 import ./art/scene
-import ./camera { follow, framing }
+import ./camera { Viewpoint }
 import ./panel { Panel }
 import ./rules/belongings { Tally, thing_count }
 import ./sim/dials { Dials }
@@ -51,7 +51,7 @@ task play {
   run while @screen is some(canvas)
 
   var world = World(seed)
-  var focus = world.hut.beak().x
+  var viewpoint = Viewpoint(world)
   var last_frame = await Window.next_frame(), unspent = tick_seconds / 4.0
   loop {
     now = await Window.next_frame()
@@ -62,21 +62,21 @@ task play {
     unspent = min(unspent + elapsed, 6.5 * tick_seconds)
     while unspent >= tick_seconds {
       world.step(@dials)
-      focus = follow(focus, world.hut)
+      viewpoint.follow(world)
       unspent -= tick_seconds
     }
 
     graphics.resize_to_display(canvas)
-    camera = framing(F32(max(canvas.width, 1)) / F32(max(canvas.height, 1)), focus)
-    pass_on_offer(edit world, camera)
-    report(world, camera)
-    scene.draw(world, camera, canvas)
+    viewpoint.aspect = F32(max(canvas.width, 1)) / F32(max(canvas.height, 1))
+    pass_on_offer(edit world, edit viewpoint)
+    report(world, viewpoint.camera())
+    scene.draw(world, viewpoint.camera(), canvas)
   }
 }
 
-fn pass_on_offer(edit world: World, camera: Camera2d) {
+fn pass_on_offer(edit world: World, edit viewpoint: Viewpoint) {
   match @offer.take() {
-    some(:across(share)) => world.offer(camera.top_left.x + share * camera.size.x)
+    some(:across(share)) => viewpoint.tap(share, edit world)
     some(:beside_hut(distance)) => world.offer(world.hut.at.x + F32(distance))
     none => {}
   }

@@ -8,7 +8,7 @@ import ./sim/household { things_in }
 with test_tabs
 
 // The page, and a twin of its world that's stepped beside it, to say where things should be.
-type Show { tab: BrowserTab, world: World, focus: F32, dials: Dials = Dials {} }
+type Show { tab: BrowserTab, world: World, viewpoint: Viewpoint, dials: Dials = Dials {} }
 
 fn open_show(is_phone: Bool = false) -> Show {
   tab = open_blank_tab()
@@ -24,12 +24,12 @@ fn open_show(is_phone: Bool = false) -> Show {
   tab.set_gpu_drawing(false)
   tab.visit("/")
   world = World(seed)
-  Show { tab, focus: world.hut.beak().x, world }
+  Show { tab, viewpoint: Viewpoint(world), world }
 }
 
 fn Show.step_twin(edit self) {
   @world.step(@dials)
-  @focus = follow(@focus, @world.hut)
+  @viewpoint.follow(@world)
 }
 
 // Plays on, a frame at a time, and draws the first frame in which the world is ready.
@@ -67,7 +67,7 @@ fn Show.hue_at(self, at: Vec2) -> Hue {
 
   // A phone shows 190 grains around the focus, and the wide window shows all 480.
   grains = if box.width < box.height { 190.0 } else { 480.0 }
-  left = (F64(@focus) - grains / 2.0).clamp(0.0, 480.0 - grains)
+  left = (F64(@viewpoint.focus) - grains / 2.0).clamp(0.0, 480.0 - grains)
   scale = box.width / grains
   (x, y) = ((F64(at.x) - left) * scale, box.height - F64(240 - at.y) * scale)
   hue_of(@tab.color_at(css("canvas"), x, y))
@@ -278,6 +278,7 @@ test "on a phone, the picture follows the hut, and a tap offers the soil under t
   show.turn_dials(Dials { hunger: 0 })
   box = show.tab.bounding_box(css("canvas"))
   expect box.width == 380.0 and not show.tab.overflows_horizontally(css("html"))
+  show.viewpoint.aspect = F32(box.width / box.height)
 
   // A grain is two pixels. The hut naps 36 grains short of its last spot, or at first at 175, and
   // the middle of the picture is 14 ahead of it. For the last tap, that's against the left side.
@@ -290,10 +291,8 @@ test "on a phone, the picture follows the hut, and a tap offers the soil under t
     show.tab.finger_up()
 
     // The twin needs the very same number as the page, or their worlds would drift apart.
-    camera = framing(F32(box.width / box.height), show.focus)
-    offered = camera.top_left.x + F32(F64(pixel) / box.width) * camera.size.x
-    expect (offered - spot).abs() < 0.5
-    show.world.offer(offered)
+    show.viewpoint.tap(F32(F64(pixel) / box.width), edit show.world)
+    expect show.world.manners.offering(show.world.hut) is some(x) and (x - spot).abs() < 0.5
 
     show.play_until(_ => true)
     expect show.hue_at(show.world.ground.surface_at(spot) - vec2(0, 22)) == :yellow

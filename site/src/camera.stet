@@ -1,16 +1,45 @@
 // Which part of the world a window shows.
 import shading { Camera2d, clamp, mix, vec2 }
-import ./sim/hut { Hut }
 import ./sim/land
+import ./sim/world { World }
 
 const narrowest_view: F32 = 190
 
+// `aspect` is the picture's width over its height, and `focus` is what a narrow one is centered on.
+pub type Viewpoint { pub readonly focus: F32, pub aspect: F32 = 2, is_held: Bool = false }
+
+pub fn Viewpoint.new(world: World) -> Viewpoint { Viewpoint { focus: world.hut.beak().x } }
+
+pub fn Viewpoint.camera(self) -> Camera2d { framing(@aspect, @focus) }
+
+// Offers the soil that's `share` of the way across the picture, and holds the picture still.
+// Otherwise the soil would slide under a drumming finger, and each tap would call the hut away.
+pub fn Viewpoint.tap(edit self, share: F32, edit world: World) {
+  camera = @camera()
+  world.offer(camera.top_left.x + share * camera.size.x)
+  @is_held = true
+}
+
 // Each tick, the focus eases toward the ground just in front of the hut.
-pub fn follow(focus: F32, hut: Hut) -> F32 { mix(focus, hut.at.x + hut.facing * 14, 0.04) }
+pub fn Viewpoint.follow(edit self, world: World) {
+  if not @is_worth_holding(world) { @is_held = false }
+  if not @is_held {
+    @focus = mix(@focus, world.hut.at.x + world.hut.facing * 14, 0.04)
+  }
+}
+
+// Once the hut tips for the last peck that it's been offered, no tap can stop it, and the spill
+// should be in view. An arrow key or a change of window can also put the spot out of sight.
+fn Viewpoint.is_worth_holding(self, world: World) -> Bool {
+  spot = world.manners.offering(world.hut) else return false
+  if world.hut.act == :tip and world.manners.offered is none { return false }
+  camera = @camera()
+  camera.top_left.x <= spot <= camera.top_left.x + camera.size.x
+}
 
 // A wide window shows the whole clearing. A narrower one follows `focus`, and a tall one has more
 // sky.
-pub fn framing(aspect: F32, focus: F32) -> Camera2d {
+fn framing(aspect: F32, focus: F32) -> Camera2d {
   width = clamp(land.height * aspect, narrowest_view, land.width)
   size = vec2(width, width / aspect)
   left = clamp(focus - width / 2, 0, land.width - width)

@@ -1,5 +1,5 @@
 import ./sim/dials { Dials, Percent }
-import ./sim/world { World }
+import ./sim/hut { Hut }
 
 type AspectPercent = Int where 30 <= it <= 200
 type HeadStart = Int where 0 <= it <= 1200
@@ -13,31 +13,56 @@ test "in any window, a still finger has the hut peck under it, and keeps the hut
   dials: Dials,
 ) {
   set_time_limit(10m)
-  (aspect, share) = (F32(shape) / 100, F32(across) / 100)
+  share = F32(across) / 100
   var world = World(1)
-  var focus = world.hut.beak().x
+  var viewpoint = Viewpoint { ..Viewpoint(world), aspect: F32(shape) / 100 }
   for _ in 0..head_start {
     world.step(dials)
-    focus = follow(focus, world.hut)
+    viewpoint.follow(world)
   }
 
   // It has this long to finish a peck and cross the whole clearing, and then ten seconds a peck.
   var ticks_left = 20 * 60, pecks = 0, first_spot: F32? = none
   while pecks < 3 {
-    camera = framing(aspect, focus)
+    camera = viewpoint.camera()
     (left, right) = (camera.top_left.x, camera.top_left.x + camera.size.x)
-    if (world.ticks - head_start) % gap == 0 { world.offer(mix(left, right, share)) }
+    if (world.ticks - head_start) % gap == 0 { viewpoint.tap(share, edit world) }
     spot = first_spot else mix(left, right, share).clamp(22, 458)
     first_spot = spot
 
     world.step(dials)
-    focus = follow(focus, world.hut)
+    viewpoint.follow(world)
     ticks_left -= 1
     expect ticks_left >= 0 and left < world.hut.at.x < right
     if world.hut.is_snapping() and world.manners.aim == :offering {
-      // A slower finger can let a whole round go by, and then it's offering a new spot.
-      if gap <= 4 * 60 { expect (world.hut.beak().x - spot).abs() < 5 }
+      // A slower finger can let a round's raking go by, and then it's offering a new spot.
+      if gap <= 2 * 60 { expect (world.hut.beak().x - spot).abs() < 5 }
       (ticks_left, pecks) = (10 * 60, pecks + 1)
     }
   }
+}
+
+fn Viewpoint.catches_up(edit self, edit world: World, is_done: fn(Hut) -> Bool) -> Bool {
+  while not is_done(world.hut) {
+    world.step(Dials { hunger: 0 })
+    @follow(world)
+  }
+
+  (@focus - world.hut.at.x).abs() < 25
+}
+
+test "after one tap, the picture waits while the hut rakes, and catches up before it pecks" {
+  var world = World(1)
+  var viewpoint = Viewpoint { ..Viewpoint(world), aspect: 0.6 }
+  viewpoint.tap(1, edit world)
+  expect not viewpoint.catches_up(edit world, hut => hut.act == :tip)
+  expect viewpoint.catches_up(edit world, hut => hut.act == :peck)
+}
+
+test "the picture doesn't wait for a spot that's out of sight, as when a phone is turned upright" {
+  var world = World(1)
+  var viewpoint = Viewpoint { ..Viewpoint(world), aspect: 2 }
+  viewpoint.tap(0.8, edit world)
+  viewpoint.aspect = 0.6
+  expect viewpoint.catches_up(edit world, hut => hut.act == :tip)
 }

@@ -319,6 +319,13 @@ test "on a phone, a still finger that drums to one side of the hut has it peck a
   expect has_spilled
 }
 
+test "a phone on its side shows the whole height of the world" {
+  tab = open_tab("/")
+  tab.resize(667, 331)
+  picture = tab.bounding_box(css("canvas"))
+  expect picture.width <= 2.0 * picture.height + 1.0
+}
+
 test "an arrow key offers a spot too" {
   set_time_limit(10m)
   var show = open_show()

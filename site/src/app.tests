@@ -326,6 +326,29 @@ test "a phone on its side shows the whole height of the world" {
   expect picture.width <= 2.0 * picture.height + 1.0
 }
 
+// The world is twice as wide as it's high, so a wider picture would lose the sky, and then the hut.
+test "every window shows the whole height of the world, at a fair size, with all of the panel" {
+  set_time_limit(10m)
+  tab = open_tab("/")
+  for width in [320, 400, 480, 568, 640, 768, 769, 844, 1024, 1366, 2560] {
+    for height in [280, 320, 390, 480, 481, 560, 640, 900, 1400] {
+      // No screen is both this narrow and this short.
+      if width < 480 and height < 480 { continue }
+      tab.resize(width, height)
+      picture = tab.bounding_box(css("canvas"))
+      expect picture.width <= 2.0 * picture.height + 1.0
+      expect min(picture.width, picture.height) >= 220.0
+      for part in [css("canvas"), css("h1"), css(".dials"), css(".tally")] {
+        box = tab.bounding_box(part)
+        expect box.x >= 0.0 and box.x + box.width <= F64(width)
+        expect box.y >= 0.0 and box.y + box.height <= F64(height)
+      }
+
+      expect not tab.overflows_horizontally(css("html"))
+    }
+  }
+}
+
 test "an arrow key offers a spot too" {
   set_time_limit(10m)
   var show = open_show()

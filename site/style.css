@@ -21,7 +21,7 @@ main {
   height: 100dvh;
   min-height: 20rem;
   /* The world is twice as wide as it's high, and a wider box would cut off the sky. */
-  max-width: max(200dvh - 150px, 50rem);
+  max-width: calc(200dvh - 150px);
   margin: 0 auto;
   padding: 12px 12px 8px;
   color: var(--cream);
@@ -88,4 +88,15 @@ canvas { position: absolute; inset: 0; width: 100%; height: 100%; cursor: pointe
 @media (max-width: 48rem) {
   .panel { flex-direction: column; align-items: stretch; text-align: center; }
   .dials { max-width: none; }
+}
+
+/* In a short window, such as a phone on its side, the panel goes beside the picture. */
+@media (min-width: 30rem) and (max-height: 30rem), (30rem <= width <= 48rem) and (min-aspect-ratio: 6/5) {
+  main { flex-direction: row; gap: 18px; min-height: 17rem; max-width: none; padding: 12px; }
+  .lid { max-width: calc(200dvh - 48px); max-height: none; }
+  .panel { flex-direction: column; align-items: stretch; justify-content: space-evenly; width: 13rem; padding: 0; text-align: center; }
+  .dials { flex: none; flex-direction: column; gap: 0.25rem; }
+  .dials label { display: flex; flex-direction: row; align-items: center; justify-content: space-between; }
+  .dials input { width: 9rem; }
+  .tally { gap: 0; }
 }

@@ -358,6 +358,25 @@ test "an arrow key offers a spot too" {
   expect show.world.hut.at.x < 130 and show.hue_aboard(0, -63) == :red
 }
 
+test "the down arrow taps the same spot again, so a keyboard can have the hut dig deep too" {
+  set_time_limit(10m)
+  var show = open_show()
+  show.turn_dials(Dials { hunger: 0 })
+  spot = show.world.hut.at.x - 90
+  for key in ["left", "down", "down", "down", "down"] {
+    show.tab.press_in(css("canvas"), key)
+    show.world.offer(spot)
+    _ = show.skip_frames(3)
+  }
+
+  // The first press alone would earn just one peck.
+  show.play_until(world => world.hut.act == :gulp)
+  show.play_until(world => world.hut.act == :peck and world.hut.ticks > 12)
+  expect (show.world.hut.beak().x - spot).abs() < 8 and show.world.ground.top_at(spot) > 175
+  show.expect_tally()
+  expect show.hue_aboard(0, -63) == :red
+}
+
 // Plays on without drawing, and returns how often the hut pecked.
 fn Show.skip_frames(edit self, frames: Int) -> Int {
   var pecks = 0

@@ -6,7 +6,7 @@ Baba Yaga's hut rakes the forest floor for worms, and spills her belongings out 
 - **Kick** sets how deep it rakes, and how far the earth flies. On the tallest heaps, its roof may leave the top of the picture.
 - **Rain** brings the worms up. With none, the ground dries out and the upper tunnels cave in.
 - **Tap the soil** to offer it a spot. That brings up a worm and improves the hut's luck. More taps within 10 grains make it dig deep, and never interrupt it: one earns the spot another round of raking and pecking, and the next few each add a stroke to that round. A tap further away calls it over. In a narrow window, where the picture follows the hut, a tap holds the picture still until the hut tips to peck. It stays still while the taps come no more than two seconds apart.
-- **The left and right arrow keys** tap 90 grains to that side of the hut, while the picture has the focus. Keep pressing, and it walks to that side of the world and digs there.
+- **The left and right arrow keys** tap 90 grains to that side of the hut, while the picture has the focus. Keep pressing, and it walks to that side of the world and digs there. **The down arrow** taps the hut's latest spot again.
 
 It's written in Stet, and needs a browser that has WebGPU.
 

@@ -15,12 +15,14 @@ import ./sim/world { World }
 const seed = 1
 const tick_seconds = 1.0 / F64(land.ticks_per_second)
 
-// A spot to offer the hut, either as a share of the way across the canvas or as a distance from it.
-type Offer = across(F32) | beside_hut(Int)
+// A spot to offer the hut: a share of the way across the canvas, a distance from the hut, or the
+// one that it was last given.
+type Offer = across(F32) | beside_hut(Int) | same_spot
 
-const commands: List<Command<Int>> = [
-  Command { id: -90, label: "Offer a spot to the left", keys: "left" },
-  Command { id: 90, label: "Offer a spot to the right", keys: "right" },
+const commands: List<Command<Offer>> = [
+  Command { id: :beside_hut(-90), label: "Offer a spot to the left", keys: "left" },
+  Command { id: :beside_hut(90), label: "Offer a spot to the right", keys: "right" },
+  Command { id: :same_spot, label: "Offer the same spot again", keys: "down" },
 ]
 
 // `at` runs from (0, 0) to (1, 1) across the canvas.
@@ -78,6 +80,7 @@ fn pass_on_offer(edit world: World, edit viewpoint: Viewpoint) {
   match @offer.take() {
     some(:across(share)) => viewpoint.tap(share, edit world)
     some(:beside_hut(distance)) => world.offer(world.hut.at.x + F32(distance))
+    some(:same_spot) => world.offer(world.manners.offering(world.hut) else world.hut.spot)
     none => {}
   }
 }
@@ -98,13 +101,11 @@ view Page() {
     <div class="lid">
       <canvas
         role="img"
-        aria-label="Baba Yaga's hut rakes the forest floor for worms, and spills her belongings as it pecks. The worms furnish their burrow with them. Tap the soil, or press the left or right arrow, to offer the hut a spot."
+        aria-label="Baba Yaga's hut rakes the forest floor for worms, and spills her belongings as it pecks. The worms furnish their burrow with them. Tap the soil, or press the left or right arrow, to offer the hut a spot. The down arrow offers the same spot again."
         tabindex="0"
         on.mount={@screen = element}
         on.pointerdown={@offer = :across(F32(event.x / max(event.width, 1.0)))}
-        on.keydown={
-          if @listener.press(event, commands) is some(distance) { @offer = :beside_hut(distance) }
-        }
+        on.keydown={if @listener.press(event, commands) is some(chosen) { @offer = chosen }}
       ></canvas>
       if @bubble is some(bubble) {
         <p class="bubble" style.--x="{bubble.at.x * 100}%" style.--y="{bubble.at.y * 100}%">

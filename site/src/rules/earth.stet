@@ -11,15 +11,16 @@ pub type Earth {
   pub readonly cells: List<Grain?>,
   pub readonly airborne: List<Mote> = [],
   pub readonly indoors: List<Mote> = [],
-  supply: Supply,
+  pub readonly supply: Supply,
 }
+  claim every method { @supply == old @supply }
   // Each soil's grains are all buried, airborne or indoors.
   claim every soil: Soil {
     count_buried(@cells, soil) + count_loose(@airborne, soil) + count_loose(@indoors, soil)
       == @supply.of_soil(soil)
   }
 
-type Supply { needles: Int, loam: Int, clay: Int }
+pub type Supply { needles: Int, loam: Int, clay: Int }
 
 spec fn Supply.of_soil(self, soil: Soil) -> Int {
   match soil {
@@ -47,15 +48,9 @@ pub fn Earth.new(take cells: List<Grain?>) -> Earth {
 
 // ## In the ground
 
-pub fn Earth.swap(edit self, first: Int, second: Int) {
-  claim @supply == old @supply
-
-  @cells.swap(first, second)
-}
+pub fn Earth.swap(edit self, first: Int, second: Int) { @cells.swap(first, second) }
 
 pub fn Earth.set_wetness(edit self, cell: Int, wetness: Wetness) {
-  claim @supply == old @supply
-
   if edit @cells[cell] is some(grain) { grain.wetness = wetness }
 }
 
@@ -63,23 +58,15 @@ pub fn Earth.set_wetness(edit self, cell: Int, wetness: Wetness) {
 
 // Throws a cell's grain, if it has one.
 pub fn Earth.fling(edit self, cell: Int, body: Body) {
-  claim @supply == old @supply
-
   grain = @cells[cell] else return
   @airborne.push(Mote { grain, body })
   @cells[cell] = none
 }
 
-pub fn Earth.move_airborne(edit self, mote: Int, body: Body) {
-  claim @supply == old @supply
-
-  @airborne[mote].body = body
-}
+pub fn Earth.move_airborne(edit self, mote: Int, body: Body) { @airborne[mote].body = body }
 
 // A mote can't land in a cell that's taken. If it does land, the last mote takes its number.
 pub fn Earth.land(edit self, mote: Int, cell: Int) {
-  claim @supply == old @supply
-
   if @cells[cell] is none { @cells[cell] = @airborne.swap_remove(mote).grain }
 }
 
@@ -87,22 +74,14 @@ pub fn Earth.land(edit self, mote: Int, cell: Int) {
 
 // Takes a cell's grain indoors, if it has one.
 pub fn Earth.swallow(edit self, cell: Int, body: Body) {
-  claim @supply == old @supply
-
   grain = @cells[cell] else return
   @indoors.push(Mote { grain, body })
   @cells[cell] = none
 }
 
-pub fn Earth.move_indoors(edit self, mote: Int, body: Body) {
-  claim @supply == old @supply
-
-  @indoors[mote].body = body
-}
+pub fn Earth.move_indoors(edit self, mote: Int, body: Body) { @indoors[mote].body = body }
 
 // Throws a mote out of the door. The last one indoors takes its number.
 pub fn Earth.spill(edit self, mote: Int, body: Body) {
-  claim @supply == old @supply
-
   @airborne.push(Mote { grain: @indoors.swap_remove(mote).grain, body })
 }

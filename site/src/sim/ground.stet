@@ -12,6 +12,7 @@ import ./land { cell_of, column_at, has_cell, height, whole, width }
 // `restless` cells are asked whether they'd like to slide.
 pub type Ground { pub readonly earth: Earth, pub readonly tops: List<Int>, restless: Restless }
   claim @earth.cells.size == width * height and @restless.is_waiting.size == width * height
+  claim every method { @earth.supply == old @earth.supply }
   claim @tops.size == width
   claim every x, top in @tops { is_first_solid(@earth.cells, x, 0, top) }
   // No grain that could move is overlooked, whatever has been done to the ground.

@@ -36,7 +36,11 @@ pub fn Aim.deepest_row(self) -> Int {
 
 // `offered` is a round that taps have asked for, and that the hut hasn't begun. `pecks` counts from
 // when the last raid began or ended.
-pub type Manners { pub readonly aim: Aim = :heap, pub readonly offered: Plan? = none, pecks: Int = 0 }
+pub type Manners {
+  pub readonly aim: Aim = :heap,
+  pub readonly offered: Plan? = none,
+  pecks: Int = 0,
+}
   claim if @offered is some(plan) { plan.aim == :offering and plan.strokes <= most_strokes }
   // The two deep rooms are never raided.
   claim @aim != :raid(:bedroom) and @aim != :raid(:ballroom)

@@ -36,6 +36,9 @@ pub type World {
   luck: F32 = 0,
 }
   claim jobs_agree(@colony.worms, @belongings)
+  // Earth's own claim counts the grains against its supply, so that has to be the one it began
+  // with.
+  claim every method { @ground.earth.supply == old @ground.earth.supply }
   // No tap or peck delays a swallowed worm.
   claim every pub method except [step] { @colony.belly == old @colony.belly }
   claim every method except [step, move_passengers] {

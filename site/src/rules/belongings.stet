@@ -46,6 +46,12 @@ pub type Belongings { pub readonly things: List<Thing> }
   // Nothing is lost, added or turned into something else.
   claim @things.size == 180
   claim every id, thing in @things { thing.kind == kind_of(id) }
+  // A thing can leave the hut only through the air.
+  claim every method {
+    every id, thing in old @things {
+      if thing.place == :indoors { @things[id].place is :indoors | :airborne }
+    }
+  }
   // No worm tows two things, and no niche holds two.
   claim every first, a in @things {
     every second, b in @things {

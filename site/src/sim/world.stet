@@ -6,7 +6,7 @@ import ./dials { Dials }
 import ./dice { Dice }
 import ./ground { Ground }
 import ./ground_spec { is_thread }
-import ./hut { Hut }
+import ./hut { Hut, within_reach }
 import ./indoors
 import ./jobs_spec { jobs_agree }
 import ./land
@@ -60,7 +60,8 @@ pub fn World.time(self) -> F32 { F32(@ticks % 1_000_000) * land.tick }
 // Suggests that the hut dig at x.
 pub fn World.offer(edit self, x: F32) {
   claim terminates
-  claim identical(@hut, old @hut)
+  claim identical(@hut, old @hut) and @manners.aim == old @manners.aim
+  claim @manners.offered is not none
   claim if old (@manners.encourages(x, @hut) and not @manners.calls_away(@hut)) {
     not @manners.calls_away(@hut)
   }
@@ -81,6 +82,14 @@ pub fn World.step(edit self, dials: Dials) {
   claim if old (@hut.act is :peer | :rake | :tip and not @manners.calls_away(@hut)) {
     @hut.is_a_tick_nearer_pecking(old @hut) and not @manners.calls_away(@hut)
   }
+
+  // An offer is never dropped. The hut sets out for it, and knows that its spot was offered until
+  // it has pecked there, so that more taps count as encouragement.
+  claim if old @manners.offered is some(plan) and @manners.offered is none {
+    @manners.aim == :offering and identical(@hut.spot, within_reach(plan.x))
+  }
+
+  claim if old (@manners.aim == :offering and @hut.act != :rest) { @manners.aim == :offering }
 
   // Each swallowed worm gets a tick nearer the chimney, and is out after its last.
   claim every id, worm in old @colony.worms {

@@ -14,26 +14,31 @@ It's written in Stet, and needs a browser that has WebGPU.
     stet prove    # proves the claims
     stet test     # runs the tests. Those that look at the picture need Chromium, and a few minutes
 
+## Open questions
+
+- **Should two fingers count as one spot?** A tap more than 10 grains away calls the hut over, so quick taps that alternate between two such spots keep it from pecking at either. On a phone, 10 grains is about 20 pixels. It could finish its round first, but would then be slower to answer a second tap.
+- **Should a pit last?** Five taps dig deeper than one, but loose earth soon runs back in. Over the parlor, where one tap already breaks the roof, the two pits end up alike.
+
 ## The rules
 
 | Rule | Proved | Only tested |
 |-|-|-|
-| Every grain is somewhere | The grains of needles, of loam and of clay that are buried, airborne or indoors always add up to what the earth began with | That a thrown grain comes down, and that swallowed earth pours out again |
-| Every belonging is somewhere | There are always 180, each in one place, and none changes its kind. One can leave the hut only through the air. A towed thing has a worm whose job is to tow it, and no worm tows two. The tally's four counts are right | That every peck spills something, that luck comes within four pecks outside a raid and scoops things back, that a thing's position stays in the world, and that the page shows the tally |
-| The worms' furniture is in order | A thing on display is in a niche that exists and is meant for its kind. No niche holds two things. No two worms work on one niche, or any on a full one, so the panic "two worms had the same niche" can't happen | That the worms do fetch things and furnish all four rooms, and that a thing is drawn where its niche is |
+| Every grain is somewhere | The grains of needles, of loam and of clay that are buried, airborne or indoors always add up to what the world began with | That a thrown grain comes down, and that swallowed earth pours out again |
+| Every belonging is somewhere | There are always 180, each in one place, and none changes its kind. One can leave the hut only through the air. A towed thing has a worm whose job is to tow it, and no worm tows two. The tally's four counts are right | That every peck spills something unless the hut is empty, that luck comes within four pecks outside a raid and scoops things back, that a thing's position stays in the world, and that the page shows the tally |
+| The worms' furniture is in order | A thing on display is in a niche that exists and is meant for its kind. No niche holds two things. No two worms work on one niche, or any on a full one, so the panic "two worms had the same niche" can't happen | That the worms do fetch things and furnish all four rooms, that they bring deep clutter up to where the hut can get it, and that a thing is drawn where its niche is |
 | Dry earth slides, and wet earth holds | On every tick, each grain that could move as the sliding begins gets a turn. At its turn, a dry grain drops a row just when it has a way down within two columns. A wet one does just when it has a way down within one, and fewer than four neighbors | Rain and drying, and so that tunnels stand in the wet and cave in during a drought. Other things move wet earth too, by rules of their own: tall cliffs crumble, soils sort into layers, and worms fill disused tunnels |
 | Earth heaps up, and never stands in a thread | At the end of every tick, no earth stands over 20 grains above the surface five grains away on both sides, or on the one side at an edge. A wall between two shafts may stay: that's earth unbroken for 20 grains down, with the ground ten grains to each side no more than 8 below its top. The cell that's chosen for a thrown grain to land in has no steep drop beside it | That a stream of grains makes a heap, and that wet earth flies in clods |
-| Tapping never stalls the hut | Once the hut has reached an offered spot, it starts to peck there within six seconds, however many taps fall within 10 grains of it, unless a tap further away calls it off | That it gets there, rakes, and pecks again every 10 seconds while the taps go on. Five taps dig deeper than one. That the page offers the soil under the finger, in a wide window and a narrow one |
+| Tapping never stalls the hut | Every tap is recorded as an offer, and the hut takes up an offer only by setting out for it. Once it has reached an offered spot, it starts to peck there within six seconds, however many taps fall within 10 grains of it, unless a tap further away calls it off | That it gets there, rakes, and pecks again every 10 seconds while the taps go on. Five taps dig deeper than one. That the page offers the soil under the finger, and that a still finger gets its pecks in a window of any shape |
 | Swallowed worms escape | A worm is swallowed just while its countdown runs, which is at most 420 ticks, or seven seconds. Every step of the world takes one off, and the worm is free after the last. No peck or tap adds any | That it comes out at the top of the chimney and lands, and that the page takes 60 steps a second |
-| Raids reach only the shallow rooms | The hut never sets out to raid the bedroom or the ballroom | That it raids the other two, breaks in and wins things back |
+| Raids reach only the shallow rooms | The hut never sets out to raid the bedroom or the ballroom | That it raids the other two, breaks in and wins things back, and that the clearing doesn't wear down to the deep rooms |
 
 Every step of the world and every tap is also proved to end, so neither can loop for ever.
 
 **Where the proofs stop.** They're about the simulation, and none covers the page's handlers or the drawing. They follow whole numbers and states, and not the positions and speeds of things in motion. They're about calls that don't panic: an index, a sum or a range that the compiler can't prove safe is checked at run time. No rule above rests on such a check.
 
-**The rest is only tested:** the dials, the hut's other manners and the worms' errands.
+**The rest is only tested:** the dials, the hut's other manners, the worms' errands, and the page's layout in windows from 320 to 2,560 pixels wide.
 
-- The long runs play over an hour of the world, with the dials both fixed and turning. sim/world_watch.tests checks them on every tick for a thread, anything out of the world, a peck that spills nothing, or a stuck hut or worm, and counts the grains once a second.
+- The long runs play over an hour and a half of the world, with the dials both fixed and turning. The longest is 45 minutes. sim/world_watch.tests checks them on every tick for a thread, anything out of the world, a peck that spills nothing, a stuck hut or worm, or a worm that leaves behind the thing that it came for. Once a second, it counts the grains and checks that the clearing hasn't worn down.
 - Lucky pecks, raids and catching a tapped worm are down to the dice, so their tests pool several worlds.
 - The page's tests step a twin of the world beside the real one, and look in the picture for the hut, the witch, the flying earth, the belongings, the worms and the rain where the twin has them. The heirlooms, the cat, the smoke and other ornaments were only checked by eye. It has only been run on a software GPU, and not on a real phone.
 
@@ -44,6 +49,6 @@ It's all in site/src.
 - rules/ has the proved types that the world is built from. Other code can't write the earth, the belongings or the belly except through them.
 - sim/ moves the world, on the CPU. Start with world.stet, which has the claims about a whole step. The two files named `_spec` define the words that claims use.
 - art/ draws it. Start with scene.stet. The sky and the ground are shaders of their own, and all else is painted from the few shapes in shape.stet. There are no images.
-- app.stet and panel.stet are the page.
+- app.stet and panel.stet are the page, and camera.stet chooses what a narrow window shows.
 
 The page uses Stet's look and its shortcuts. Baba Yaga's speech bubble is plain markup, since a toast stays in a corner and a tooltip waits for the pointer, while this has to follow the hut.

@@ -319,6 +319,32 @@ test "on a phone, a still finger that drums to one side of the hut has it peck a
   expect has_spilled
 }
 
+test "on a phone, two still fingers that drum in turn have the hut peck under one or the other" {
+  set_time_limit(10m)
+  var show = open_show(is_phone: true), pecks = List<F64>()
+  show.tab.resize(390, 844)
+  box = show.tab.bounding_box(css("canvas"))
+  show.viewpoint.aspect = F32(box.width / box.height)
+  _ = show.skip_frames(1)
+
+  // Frames are 100 ms apart, so gaps of two and three make four taps a second.
+  pixels = [(box.width * 0.3).round(), (box.width * 0.7).round()]
+  for tap in 0..240 {
+    finger = tap % 2
+    show.tab.finger_down(css("canvas"), pixels[finger], 480.0, finger: finger + 1)
+    show.tab.finger_up(finger: finger + 1)
+    show.viewpoint.tap(F32(pixels[finger] / box.width), edit show.world)
+    if show.skip_frames(2 + finger) > 0 {
+      camera = show.viewpoint.camera()
+      pecks.push(F64((show.world.hut.spot - camera.top_left.x) / camera.size.x) * box.width)
+    }
+  }
+
+  expect pecks.size >= 4
+  expect pecks.all(peck => pixels.any(pixel => (peck - pixel).abs() < 1.0))
+  show.expect_tally()
+}
+
 test "a phone on its side shows the whole height of the world" {
   tab = open_tab("/")
   tab.resize(667, 331)

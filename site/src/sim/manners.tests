@@ -3,6 +3,7 @@ import ../rules/belongings { Place }
 import ../rules/body { Body }
 import ../rules/floor_plan { niches }
 import ./dials { Dials }
+import ./hut { Act }
 import ./world { World }
 
 // Taps every `gap` ticks, and returns where the beak snapped shut after each bout of raking.
@@ -73,6 +74,80 @@ test "a tap further away calls the hut off its raking, however much it was encou
   expect world.hut.act is :turn | :walk
   while not world.hut.is_snapping() { world.step(Dials {}) }
   expect (world.hut.beak().x - spot).abs() < 5
+}
+
+// Taps the two spots in turn, and returns where the beak snapped shut, and in which second.
+fn drum_in_turn(spots: [F32; 2], seconds: Int, gap: Int, dials: Dials) -> List<(F32, Int)> {
+  var world = World(1), pecks = List<(F32, Int)>()
+  for tick in 0..seconds * 60 {
+    if tick % gap == 0 { world.offer(spots[tick / gap % 2]) }
+    world.step(dials)
+    if world.hut.is_snapping() { pecks.push((world.hut.beak().x, tick / 60)) }
+  }
+
+  pecks
+}
+
+test "two fingers that drum in turn get their pecks, whether they're quick or slow" {
+  set_time_limit(2m)
+  (gap, fewest) = each((15, 5), (120, 4))
+  pecks = drum_in_turn([200, 212], 60, gap, Dials {})
+  expect pecks.size >= fewest
+  expect pecks.all(((x, _)) => (x - 200).abs() < 5 or (x - 212).abs() < 5)
+}
+
+test "taps at each side in turn never keep the slowest hut from pecking for 40 seconds" {
+  set_time_limit(2m)
+  pecks = drum_in_turn([30, 450], 120, 60, Dials { hunger: 0 })
+  seconds = [0] + pecks.map(((_, second)) => second) + [120]
+  for i in 1..seconds.size { expect seconds[i] - seconds[i - 1] < 40 }
+}
+
+const sated = Dials { hunger: 0 }
+
+// Plays on until the hut is doing `act` for this spot, and returns the spots that it pecked
+// meanwhile.
+fn pecks_until(edit world: World, act: Act, spot: F32) -> List<F32> {
+  var pecks = List<F32>()
+  while not (world.hut.act == act and world.hut.spot == spot) {
+    world.step(sated)
+    expect not world.hut.is_dozing()
+    if world.hut.is_snapping() { pecks.push(world.hut.spot) }
+  }
+
+  pecks
+}
+
+fn expect_to_leave_at_once(edit world: World, spot: F32) {
+  world.offer(spot)
+  world.step(sated)
+  expect world.hut.act is :turn | :walk and world.hut.spot == spot
+}
+
+test "the hut is called off once between pecks, and then the spot that was tapped last waits" {
+  var world = World(1)
+  world.offer(200)
+  expect pecks_until(edit world, :rake, 200) == []
+  expect_to_leave_at_once(edit world, 300)
+  expect pecks_until(edit world, :rake, 300) == []
+
+  for spot in [F32(100), F32(400)] {
+    world.offer(spot)
+    world.step(sated)
+    expect world.hut.act == :rake and world.manners.offering(world.hut) == spot
+    expect world.colony.worms.any(
+      worm => worm.errand == :bask and worm.route.any(at => (at.x - spot).abs() < 8)
+    )
+  }
+
+  expect pecks_until(edit world, :rake, 400) == [300]
+
+  // That peck has started the count again.
+  last: F32 = each(400.0, 250.0)
+  if last != 400 { expect_to_leave_at_once(edit world, last) }
+  expect pecks_until(edit world, :rest, last) == [last]
+  for _ in 0..4 * 60 { world.step(sated) }
+  expect world.hut.is_dozing()
 }
 
 // An arrow key can offer a spot that's up to 90 grains beyond a side.

@@ -16,6 +16,9 @@ fn World.run_until(edit self, dials: Dials, is_done: fn(World) -> Bool, minutes:
   panic("it didn't happen in {minutes} minutes")
 }
 
+// Where and when the hut pecks for a tap doesn't depend on the rest, which is far slower to move.
+pub fn step_hut_alone(edit world: World, dials: Dials) { world.move_hut(dials) }
+
 fn World.ids_indoors(self) -> List<Int> { @belongings.ids_where(thing => thing.place == :indoors) }
 
 test "nothing leaves the hut until it tips, and then every peck spills something" {

@@ -5,7 +5,8 @@ Baba Yaga's hut rakes the forest floor for worms, and spills her belongings out 
 - **Hunger** sets how often the hut digs. With none, it sits down for a nap.
 - **Kick** sets how deep it rakes, and how far the earth flies. On the tallest heaps, its roof may leave the top of the picture.
 - **Rain** brings the worms up. With none, the ground dries out and the upper tunnels cave in.
-- **Tap the soil** to offer it a spot. That brings up a worm and improves the hut's luck. More taps within 10 grains make it dig deep, and never interrupt it: one earns the spot another round of raking and pecking, and the next few each add a stroke to that round. A tap further away calls it over. In a narrow window, where the picture follows the hut, a tap holds the picture still until the hut tips to peck. It stays still while the taps come no more than two seconds apart.
+- **Tap the soil** to offer it a spot. That brings up a worm and improves the hut's luck. More taps within 10 grains make it dig deep, and never interrupt it: one earns the spot another round of raking and pecking, and the next few each add a stroke to that round. In a narrow window, where the picture follows the hut, a tap holds the picture still until the hut tips to peck at the spot that was tapped last. It stays still while the taps come no more than two seconds apart.
+- **A tap further away** calls it over, but can call it off an offered spot only once between one peck and the next. After that it finishes its round. Taps still bring up worms, and the spot that was tapped last waits under the star until the peck is over. More taps there add strokes. It doesn't count as being called off when the hut leaves its own business, or when a tap beyond the spot that it's still walking to only lengthens the walk.
 - **The left and right arrow keys** tap 90 grains to that side of the hut, while the picture has the focus. Keep pressing, and it walks to that side of the world and digs there. **The down arrow** taps the hut's latest spot again.
 
 It's written in Stet, and needs a browser that has WebGPU.
@@ -13,11 +14,6 @@ It's written in Stet, and needs a browser that has WebGPU.
     stet run      # serves it at http://127.0.0.1:8080
     stet prove    # proves the claims
     stet test     # runs the tests. Those that look at the picture need Chromium, and a few minutes
-
-## Open questions
-
-- **Should two fingers count as one spot?** A tap more than 10 grains away calls the hut over, so quick taps that alternate between two such spots keep it from pecking at either. On a phone, 10 grains is about 20 pixels. It could finish its round first, but would then be slower to answer a second tap.
-- **Should a pit last?** Five taps dig deeper than one, but loose earth soon runs back in. Over the parlor, where one tap already breaks the roof, the two pits end up alike.
 
 ## The rules
 

@@ -112,6 +112,11 @@ pub spec fn Hut.is_a_tick_nearer_pecking(self, before: Hut) -> Bool {
 // The nearest spot to x at which the hut has room to dig.
 pub fn within_reach(x: F32) -> F32 { clamp(x, 22, land.width - 22) }
 
+// Whether the hut is on its way to its spot, and x is beyond that, on the far side.
+pub fn Hut.is_on_way_to(self, x: F32) -> Bool {
+  @act is :turn | :walk and (@stand < @spot < x or x < @spot < @stand)
+}
+
 // Sends the hut to rake at x, and then peck there.
 pub fn Hut.go_for(edit self, x: F32, strokes: Int) {
   proved require strokes <= most_strokes

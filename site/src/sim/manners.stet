@@ -34,11 +34,15 @@ pub fn Aim.deepest_row(self) -> Int {
   }
 }
 
-// `offered` is a round that taps have asked for, and that the hut hasn't begun. `pecks` counts from
-// when the last raid began or ended.
+// `offered` is a round that taps have asked for, and that the hut hasn't begun. It `lengthens_walk`
+// if it was beyond the hut's spot when it was tapped. `was_called_off` is whether the hut has left
+// one offered spot for another since its last peck. `pecks` counts from when the last raid began or
+// ended.
 pub type Manners {
   pub readonly aim: Aim = :heap,
   pub readonly offered: Plan? = none,
+  pub readonly lengthens_walk: Bool = false,
+  pub readonly was_called_off: Bool = false,
   pecks: Int = 0,
 }
   claim if @offered is some(plan) { plan.aim == :offering and plan.strokes <= most_strokes }
@@ -64,6 +68,7 @@ pub fn Manners.offer(edit self, x: F32, hut: Hut) {
   } else {
     spot = if @has_accepted(x, hut) { hut.spot } else { x }
     @offered = Plan { aim: :offering, x: spot, strokes: 3 }
+    @lengthens_walk = hut.is_on_way_to(spot)
   }
 }
 
@@ -86,15 +91,22 @@ pub fn Manners.offering(self, hut: Hut) -> F32? {
   }
 }
 
-// It drops anything but a peck for a new spot that it's offered, but finishes its round before it
-// starts another at the same one. Otherwise it waits until it's hungry.
+// It drops anything but a peck for a new spot that it's offered. But it finishes its round before
+// it starts another at the same one, and once it has been called off, it will only walk further.
+// With no offer, it waits until it's hungry.
 pub fn Manners.is_ready(self, hut: Hut, hunger: Percent) -> Bool {
   claim if result {
     hut.act == :rest or (@calls_away(hut) and hut.act is not :tip | :peck)
   }
 
   if @offered is some(plan) {
-    return hut.act is :rest | :walk | :peer | :rake and not @has_accepted(plan.x, hut)
+    is_new = not @has_accepted(plan.x, hut)
+    return match hut.act {
+      :rest => true
+      :walk => is_new and (not @was_called_off or @lengthens_walk)
+      :peer | :rake => is_new and not @was_called_off
+      :turn | :tip | :peck | :gulp => false
+    }
   }
 
   hut.act == :rest and hunger > 0 and F32(hut.ticks) >= dialed(hunger, 9, 0).powi(3)
@@ -108,6 +120,13 @@ pub fn Manners.choose(
   ground: Ground,
   edit dice: Dice,
 ) -> Plan {
+  // It only comes to rest by pecking, which starts the count again.
+  if hut.act == :rest {
+    @was_called_off = false
+  } else if @aim == :offering and not @lengthens_walk {
+    @was_called_off = true
+  }
+
   plan = @offered.take()
     else @raid(belongings)
     else @tidy_up(belongings)

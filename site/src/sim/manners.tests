@@ -150,6 +150,86 @@ test "the hut is called off once between pecks, and then the spot that was tappe
   expect world.hut.is_dozing()
 }
 
+// A sated hut that has just been called off 200, and has set out for 300.
+fn called_off_hut() -> World {
+  var world = World(1)
+  world.offer(200)
+  _ = pecks_until(edit world, :rake, 200)
+  expect_to_leave_at_once(edit world, 300)
+  world
+}
+
+test "more taps at the waiting spot add strokes" {
+  (taps, strokes) = each((1, 3), (3, 5))
+  var world = called_off_hut()
+  for _ in 0..taps {
+    world.offer(100)
+    world.step(sated)
+  }
+
+  expect pecks_until(edit world, :rake, 100) == [300]
+  began = world.ticks
+  _ = pecks_until(edit world, :tip, 100)
+  expect world.ticks - began == strokes * 30
+}
+
+test "leaving its own business for a tap doesn't count as being called off" {
+  act: Act = each(:walk, :peer, :rake)
+  var world = World(1)
+  while world.hut.act != act { world.step(Dials {}) }
+  expect world.manners.aim == :worm
+
+  expect_to_leave_at_once(edit world, 100)
+  expect pecks_until(edit world, :rake, 100) == []
+  expect_to_leave_at_once(edit world, 300)
+}
+
+test "a tap beyond its spot, as it turns or walks, doesn't count as being called off" {
+  act: Act = each(:turn, :walk)
+  var world = World(1)
+  world.offer(120)
+  expect pecks_until(edit world, act, 120) == []
+  world.offer(90)
+  expect pecks_until(edit world, :rake, 90) == []
+  expect_to_leave_at_once(edit world, 300)
+}
+
+test "once it's been called off, a tap beyond its spot lengthens its walk, and any other waits" {
+  (act, tap, pecks) = each(
+    (Act.walk, F32(400), 0),
+    (Act.walk, F32(250), 1),
+    (Act.walk, F32(100), 1),
+    (Act.peer, F32(400), 1),
+  )
+  var world = called_off_hut()
+  _ = pecks_until(edit world, act, 300)
+  world.offer(tap)
+  expect pecks_until(edit world, :rake, tap) == List.filled(pecks, F32(300))
+}
+
+// Near a side it faces outward, so it may have to back past its spot.
+test "a waiting spot goes on waiting, though the hut's walk puts it on the far side" {
+  var world = World(1)
+  world.offer(22)
+  _ = pecks_until(edit world, :rake, 22)
+  expect_to_leave_at_once(edit world, 70)
+  world.offer(30)
+  expect pecks_until(edit world, :rake, 30) == [70]
+}
+
+test "an arrow key walks the hut to the side without a stop, even once it's been called off" {
+  var world = if each(false, true) { called_off_hut() } else { World(1) }
+  var acts = List<Act>()
+  for tick in 0..20 * 60 {
+    if tick % 12 == 0 { world.offer(world.hut.at.x + 90) }
+    world.step(sated)
+    if acts.last() != world.hut.act { acts.push(world.hut.act) }
+    if world.hut.is_snapping() { break }
+  }
+
+  expect acts == [:walk, :peer, :rake, :tip, :peck] and (world.hut.beak().x - 458).abs() < 5
+}
+
 // An arrow key can offer a spot that's up to 90 grains beyond a side.
 type Spot = Int where -90 <= it <= 570
 type Ticks = Int where 1 <= it <= 300

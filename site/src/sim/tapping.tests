@@ -90,6 +90,26 @@ test "no tapping keeps the hut from pecking for 40 seconds, whatever the dials" 
   drummer.drum(rhythm, 90 * 60)
 }
 
+fn Drummer.wait_for(edit self, act: Act) {
+  while @world.hut.act != act { @wait(1) }
+}
+
+// Drawn rhythms seldom get every part of this right.
+test "the longest wait is two slow crossings with eight strokes each, and is under 40 seconds" {
+  var drummer = Drummer { world: World(1), dials: Dials { hunger: 0 } }
+  drummer.tap(0)
+  drummer.wait_for(:gulp)
+  for _ in 0..6 { drummer.tap(480) }
+  drummer.wait_for(:rake)
+  drummer.wait(8 * 30 - 1)
+  for _ in 0..6 { drummer.tap(0) }
+  drummer.wait_for(:peck)
+  expect drummer.world.hut.spot == 22 and 30 * 60 < drummer.ticks_since_peck
+
+  // The door snaps shut within a second.
+  expect drummer.ticks_since_peck < 39 * 60
+}
+
 test "once any tapping stops, the hut pecks at the last tap, in this round or the next" (
   rhythm: Rhythm,
   length: Ticks,

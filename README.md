@@ -24,7 +24,8 @@ It's written in Stet, and needs a browser that has WebGPU.
 | The worms' furniture is in order | A thing on display is in a niche that exists and is meant for its kind. No niche holds two things. No two worms work on one niche, or any on a full one, so the panic "two worms had the same niche" can't happen | That the worms do fetch things and furnish all four rooms, that they bring deep clutter up to where the hut can get it, and that a thing is drawn where its niche is |
 | Dry earth slides, and wet earth holds | On every tick, each grain that could move as the sliding begins gets a turn. At its turn, a dry grain drops a row just when it has a way down within two columns. A wet one does just when it has a way down within one, and fewer than four neighbors | Rain and drying, and so that tunnels stand in the wet and cave in during a drought. Other things move wet earth too, by rules of their own: tall cliffs crumble, soils sort into layers, and worms fill disused tunnels |
 | Earth heaps up, and never stands in a thread | At the end of every tick, no earth stands over 20 grains above the surface five grains away on both sides, or on the one side at an edge. A wall between two shafts may stay: that's earth unbroken for 20 grains down, with the ground ten grains to each side no more than 8 below its top. The cell that's chosen for a thrown grain to land in has no steep drop beside it | That a stream of grains makes a heap, and that wet earth flies in clods |
-| Tapping never stalls the hut | Every tap is recorded as an offer, and the hut takes up an offer only by setting out for it. Once it has reached an offered spot, it starts to peck there within six seconds, however many taps fall within 10 grains of it, unless a tap further away calls it off | That it gets there, rakes, and pecks again every 10 seconds while the taps go on. Five taps dig deeper than one. That the page offers the soil under the finger, and that a still finger gets its pecks in a window of any shape |
+| Tapping never stalls the hut | Between one peck and the next, the hut leaves an offered spot at most once, apart from walking on for a tap that was beyond it. Once it has reached an offered spot, it starts to peck there within six seconds, however many taps fall within 10 grains of it, unless a tap further away calls it off. If it has been called off already, no tap can delay that | That it gets there and rakes, and which taps are beyond its spot. So also that it pecks within 40 seconds of any tap, and every 40 seconds while taps at any spots come up to 10 seconds apart, or every 10 seconds while they keep to one spot. Five taps dig deeper than one. That the page offers the soil under the finger, and that still fingers get their pecks in a window of any shape |
+| The last tap is never lost | Every tap leaves an offer within 10 grains of it, or at the same side of the world. The offer stays as it is until there's another tap, or the hut sets out for it. The hut does that as soon as it's at rest after a peck. If the tap can call it away, it does so as soon as it isn't turning or in a peck | That it then gets there and pecks, within two rounds of the last tap, and that the star marks the spot |
 | Swallowed worms escape | A worm is swallowed just while its countdown runs, which is at most 420 ticks, or seven seconds. Every step of the world takes one off, and the worm is free after the last. No peck or tap adds any | That it comes out at the top of the chimney and lands, and that the page takes 60 steps a second |
 | Raids reach only the shallow rooms | The hut never sets out to raid the bedroom or the ballroom | That it raids the other two, breaks in and wins things back, and that the clearing doesn't wear down to the deep rooms |
 
@@ -43,7 +44,7 @@ Every step of the world and every tap is also proved to end, so neither can loop
 It's all in site/src.
 
 - rules/ has the proved types that the world is built from. Other code can't write the earth, the belongings or the belly except through them.
-- sim/ moves the world, on the CPU. Start with world.stet, which has the claims about a whole step. The two files named `_spec` define the words that claims use.
+- sim/ moves the world, on the CPU. Start with world.stet, which has the claims about a whole step. The files named `_spec` define the words that claims use.
 - art/ draws it. Start with scene.stet. The sky and the ground are shaders of their own, and all else is painted from the few shapes in shape.stet. There are no images.
 - app.stet and panel.stet are the page, and camera.stet chooses what a narrow window shows.
 

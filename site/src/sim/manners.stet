@@ -123,7 +123,7 @@ pub fn Manners.choose(
   // It only comes to rest by pecking, which starts the count again.
   if hut.act == :rest {
     @was_called_off = false
-  } else if @aim == :offering and not @lengthens_walk {
+  } else if @aim == :offering and not (hut.act == :walk and @lengthens_walk) {
     @was_called_off = true
   }
 

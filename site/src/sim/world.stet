@@ -11,6 +11,7 @@ import ./indoors
 import ./jobs_spec { jobs_agree }
 import ./land
 import ./manners { Aim, Manners }
+import ./offers_spec { is_called_off_once, is_meant_for, keeps_offer_waiting }
 import ./outdoors
 import ./pecking
 import ./raking
@@ -61,7 +62,16 @@ pub fn World.time(self) -> F32 { F32(@ticks % 1_000_000) * land.tick }
 pub fn World.offer(edit self, x: F32) {
   claim terminates
   claim identical(@hut, old @hut) and @manners.aim == old @manners.aim
-  claim @manners.offered is not none
+  claim @manners.was_called_off == old @manners.was_called_off
+  claim @manners.offered is some(plan) and (identical(plan.x, x) or is_meant_for(x, plan.x))
+
+  // A tap at a new spot lengthens the walk just when it's beyond the spot that the hut is going to.
+  spec is_repeat = old (@manners.offered is some(plan) and is_meant_for(x, plan.x))
+  claim if not is_repeat and @manners.offered is some(plan) {
+    @manners.lengthens_walk == @hut.is_on_way_to(plan.x)
+  }
+
+  claim if is_repeat { @manners.lengthens_walk == old @manners.lengthens_walk }
   claim if old (@manners.encourages(x, @hut) and not @manners.calls_away(@hut)) {
     not @manners.calls_away(@hut)
   }
@@ -82,6 +92,14 @@ pub fn World.step(edit self, dials: Dials) {
   claim if old (@hut.act is :peer | :rake | :tip and not @manners.calls_away(@hut)) {
     @hut.is_a_tick_nearer_pecking(old @hut) and not @manners.calls_away(@hut)
   }
+
+  // Once it has been called off, no tap can.
+  claim if old (@hut.act is :peer | :rake | :tip and @manners.was_called_off) {
+    @hut.is_a_tick_nearer_pecking(old @hut)
+  }
+
+  claim is_called_off_once(old @manners, old @hut, @manners, @hut)
+  claim keeps_offer_waiting(old @manners, old @hut, @manners)
 
   // An offer is never dropped. The hut sets out for it, and knows that its spot was offered until
   // it has pecked there, so that more taps count as encouragement.
@@ -110,6 +128,12 @@ pub fn World.step(edit self, dials: Dials) {
 }
 
 fn World.move_hut(edit self, dials: Dials) {
+  claim is_called_off_once(old @manners, old @hut, @manners, @hut)
+  claim keeps_offer_waiting(old @manners, old @hut, @manners)
+  claim if old @manners.offered is some(plan) and @manners.offered is none {
+    @manners.aim == :offering and identical(@hut.spot, within_reach(plan.x))
+  }
+
   if @manners.is_ready(@hut, dials.hunger) { @choose_spot() }
   @hut.step(@ground, dials)
   raking.rake(@hut, dials.kick, @manners.aim.deepest_row(), edit @ground, edit @dice)
@@ -120,6 +144,8 @@ fn World.move_hut(edit self, dials: Dials) {
 }
 
 fn World.move_passengers(edit self) {
+  claim identical(@hut, old @hut) and identical(@manners, old @manners)
+
   indoors.step(@hut, edit @belongings, edit @ground, edit @dice)
   @colony.make_for_chimney(@hut)
   if @hut.act == :tip { @witch.notice(:spill) }
@@ -139,6 +165,16 @@ fn World.move_earth(edit self, dials: Dials) {
 }
 
 fn World.choose_spot(edit self) {
+  claim @manners.offered is none and @hut.act is :turn | :walk
+  claim if old @manners.offered is some(plan) {
+    @manners.aim == :offering and identical(@hut.spot, within_reach(plan.x))
+  }
+
+  spec walks_on = old (@hut.act == :walk and @manners.lengthens_walk)
+  spec leaves_offer = old @manners.aim == :offering and not walks_on
+  claim @manners.was_called_off
+    == (old @hut.act != :rest and (old @manners.was_called_off or leaves_offer))
+
   was_raiding = @manners.aim is :raid(_)
   plan = @manners.choose(@hut, @colony, @belongings, @ground, edit @dice)
   @hut.go_for(plan.x, plan.strokes)
@@ -150,6 +186,8 @@ fn World.choose_spot(edit self) {
 
 // The door shuts on any worm that's there, and with luck on some belongings too.
 fn World.snap(edit self) {
+  claim identical(@hut, old @hut) and identical(@manners, old @manners)
+
   if @colony.feed(@hut, edit @belongings) { @witch.notice(:worm) }
   @luck += luck_per_peck(@manners.aim, @hut.beak().y)
   if @dice.chance(@luck) and pecking.scoop(@hut, edit @belongings) > 0 {

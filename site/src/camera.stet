@@ -29,12 +29,17 @@ pub fn Viewpoint.follow(edit self, world: World) {
 }
 
 // Once the hut tips for the last peck that it's been offered, no tap can stop it, and the spill
-// should be in view. An arrow key or a change of window can also put the spot out of sight.
+// should be in view. An arrow key or a change of window can also put the spot out of sight, or the
+// one at which the hut has to finish its round first.
 fn Viewpoint.is_worth_holding(self, world: World) -> Bool {
   spot = world.manners.offering(world.hut) else return false
   if world.hut.act == :tip and world.manners.offered is none { return false }
+  @shows(spot) and (not world.manners.was_called_off or @shows(world.hut.spot))
+}
+
+fn Viewpoint.shows(self, x: F32) -> Bool {
   camera = @camera()
-  camera.top_left.x <= spot <= camera.top_left.x + camera.size.x
+  camera.top_left.x <= x <= camera.top_left.x + camera.size.x
 }
 
 // A wide window shows the whole clearing. A narrower one follows `focus`, and a tall one has more

@@ -1,9 +1,11 @@
 import ./sim/dials { Dials, Percent }
 import ./sim/hut { Hut }
+import ./sim/world { step_hut_alone }
 
 type AspectPercent = Int where 30 <= it <= 200
 type HeadStart = Int where 0 <= it <= 1200
 type Gap = Int where 1 <= it <= 300
+type QuickGap = Gap where it <= 120
 
 test "in any window, a still finger has the hut peck under it, and keeps the hut in the picture" (
   shape: AspectPercent,
@@ -65,4 +67,57 @@ test "the picture doesn't wait for a spot that's out of sight, as when a phone i
   viewpoint.tap(0.8, edit world)
   viewpoint.aspect = 0.6
   expect viewpoint.catches_up(edit world, hut => hut.act == :tip)
+}
+
+test "nor does it wait for a tap while the hut finishes its round out of sight" {
+  var world = World(1)
+  var viewpoint = Viewpoint { ..Viewpoint(world), aspect: 2 }
+  viewpoint.tap(0.2, edit world)
+  _ = viewpoint.catches_up(edit world, hut => hut.act == :rake)
+  viewpoint.tap(0.9, edit world)
+  _ = viewpoint.catches_up(edit world, hut => hut.act == :walk)
+
+  viewpoint.aspect = 0.6
+  viewpoint.tap(0.2, edit world)
+  expect viewpoint.catches_up(edit world, hut => hut.act == :tip)
+  expect world.hut.spot == 432
+}
+
+test "in any window, two still fingers have the hut peck under one or the other" (
+  shape: AspectPercent,
+  fingers: [Percent; 2],
+  head_start: HeadStart,
+  gap: QuickGap,
+  dials: Dials,
+) {
+  set_time_limit(10m)
+  var world = World(1)
+  var viewpoint = Viewpoint { ..Viewpoint(world), aspect: F32(shape) / 100 }
+  for _ in 0..head_start {
+    step_hut_alone(edit world, dials)
+    viewpoint.follow(world)
+  }
+
+  var pecks = 0
+  for tick in 0..60 * 60 {
+    if tick % gap == 0 {
+      viewpoint.tap(F32(fingers[tick / gap % 2]) / 100, edit world)
+    }
+
+    step_hut_alone(edit world, dials)
+    viewpoint.follow(world)
+
+    camera = viewpoint.camera()
+    (left, right) = (camera.top_left.x, camera.top_left.x + camera.size.x)
+
+    // It stands 36 grains back to peck, which may be outside if both fingers are near one edge.
+    expect left - 40 < world.hut.at.x < right + 40
+    if world.hut.is_snapping() and world.manners.aim == :offering {
+      spots = fingers.map(across => mix(left, right, F32(across) / 100).clamp(22, 458))
+      expect spots.any(spot => (world.hut.spot - spot).abs() < 0.01)
+      pecks += 1
+    }
+  }
+
+  expect pecks >= 2
 }

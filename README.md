@@ -7,6 +7,7 @@ Baba Yaga's hut rakes the forest floor for worms, and spills her belongings out 
 - **Rain** brings the worms up. With none, the ground dries out and the upper tunnels cave in.
 - **Tap the soil** to offer it a spot. That brings up a worm and improves the hut's luck. More taps within 10 grains make it dig deep, and never interrupt it: one earns the spot another round of raking and pecking, and the next few each add a stroke to that round. In a narrow window, where the picture follows the hut, a tap holds the picture still until the hut tips to peck at the spot that was tapped last. It stays still while the taps come no more than two seconds apart, so fingers near its edge can have the hut stand partly out of view.
 - **A tap further away** calls it over, but can call it off an offered spot only once between one peck and the next. After that it finishes its round. Taps still bring up worms, and the spot that was tapped last waits under the star until the peck is over. More taps there add strokes. It doesn't count as being called off when the hut leaves its own business, or when a tap beyond the spot that it's still walking to only lengthens the walk.
+- **Quick taps** on the picture never zoom the page or select anything. A pinch still zooms.
 - **The left and right arrow keys** tap 90 grains to that side of the hut, while the picture has the focus. Keep pressing, and it walks to that side of the world and digs there. **The down arrow** taps the hut's latest spot again.
 
 It's written in Stet, and needs a browser that has WebGPU.
@@ -38,6 +39,7 @@ Every step of the world and every tap is also proved to end, so neither can loop
 - The long runs play over an hour and a half of the world, with the dials both fixed and turning. The longest is 45 minutes. sim/world_watch.tests checks them on every tick for a thread, anything out of the world, a peck that spills nothing, a stuck hut or worm, or a worm that leaves behind the thing that it came for. Once a second, it counts the grains and checks that the clearing hasn't worn down.
 - Lucky pecks, raids and catching a tapped worm are down to the dice, so their tests pool several worlds.
 - The page's tests step a twin of the world beside the real one, and look in the picture for the hut, the witch, the flying earth, the belongings, the worms and the rain where the twin has them. The heirlooms, the cat, the smoke and other ornaments were only checked by eye. It has only been run on a software GPU, and not on a real phone.
+- test/quick_taps.py checks in Chromium that quick clicks select nothing, that a pinch zooms, and that the picture's style forbids zooming for a double tap. `stet test --scripts` runs it, and it needs Python.
 
 ## The code
 

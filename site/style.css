@@ -41,6 +41,14 @@ main {
   .lid { max-height: calc(50vw - 12px); }
 }
 
+/* Quick taps neither zoom nor select, but a pinch still zooms. */
+.lid, .lid * {
+  touch-action: manipulation;
+  -webkit-user-select: none;
+  user-select: none;
+  -webkit-tap-highlight-color: transparent;
+}
+
 .lid:has(:focus-visible) { outline: 2px solid var(--cream); outline-offset: 8px; }
 canvas { position: absolute; inset: 0; width: 100%; height: 100%; cursor: pointer; outline: none; }
 .apology { position: absolute; inset: 45% 0 auto; text-align: center; }

@@ -403,6 +403,30 @@ test "the down arrow taps the same spot again, so a keyboard can have the hut di
   expect show.hue_aboard(0, -63) == :red
 }
 
+const tap_hint = "Tap the soil to offer it a promising spot."
+const keys_hint = "Left and right arrows offer a spot. The down arrow offers it again."
+
+fn hint_in(tab: BrowserTab) -> Text {
+  shown = [tap_hint, keys_hint].filter(hint => tab.is_visible(hint))
+  expect shown.size == 1
+  shown[0]
+}
+
+test "the hint names the arrows while the picture has the keyboard's focus" {
+  tab = open_tab("/")
+  picture = tab.bounding_box(css("canvas"))
+  expect hint_in(tab) == tap_hint
+
+  tab.press("tab")
+  expect tab.is_focused(css("canvas")) and hint_in(tab) == keys_hint
+  expect tab.bounding_box(css("canvas")) == picture
+
+  tab.press("tab")
+  expect hint_in(tab) == tap_hint
+  tab.press("shift+tab")
+  expect hint_in(tab) == keys_hint
+}
+
 // Plays on without drawing, and returns how often the hut pecked.
 fn Show.skip_frames(edit self, frames: Int) -> Int {
   var pecks = 0

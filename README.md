@@ -8,7 +8,7 @@ Baba Yaga's hut rakes the forest floor for worms, and spills her belongings out 
 - **Tap the soil** to offer it a spot. That brings up a worm and improves the hut's luck. More taps within 10 grains make it dig deep, and never interrupt it: one earns the spot another round of raking and pecking, and the next few each add a stroke to that round. In a narrow window, where the picture follows the hut, a tap holds the picture still until the hut tips to peck at the spot that was tapped last. It stays still while the taps come no more than two seconds apart, so fingers near its edge can have the hut stand partly out of view.
 - **A tap further away** calls it over, but can call it off an offered spot only once between one peck and the next. After that it finishes its round. Taps still bring up worms, and the spot that was tapped last waits under the star until the peck is over. More taps there add strokes. It doesn't count as being called off when the hut leaves its own business, or when a tap beyond the spot that it's still walking to only lengthens the walk.
 - **Quick taps** on the picture never zoom the page or select anything. A pinch still zooms.
-- **The left and right arrow keys** tap 90 grains to that side of the hut, while the picture has the focus. Keep pressing, and it walks to that side of the world and digs there. **The down arrow** taps the hut's latest spot again.
+- **The left and right arrow keys** tap 90 grains to that side of the hut, while the picture has the focus. Keep pressing, and it walks to that side of the world and digs there. **The down arrow** taps the latest spot again. The hint names all three while the picture has the keyboard's focus. After a click or a touch, it's about tapping until an arrow is pressed.
 
 It's written in Stet, and needs a browser that has WebGPU.
 
@@ -34,7 +34,7 @@ Every step of the world and every tap is also proved to end, so neither can loop
 
 **Where the proofs stop.** They're about the simulation, and none covers the page's handlers or the drawing. They follow whole numbers and states, and not the positions and speeds of things in motion. They're about calls that don't panic: an index, a sum or a range that the compiler can't prove safe is checked at run time. No rule above rests on such a check.
 
-**The rest is only tested:** the dials, the hut's other manners, the worms' errands, and the page's layout in windows from 320 to 2,560 pixels wide.
+**The rest is only tested:** the dials, the hut's other manners, the worms' errands, the hint, and the page's layout in windows from 320 to 2,560 pixels wide.
 
 - The long runs play over an hour and a half of the world, with the dials both fixed and turning. The longest is 45 minutes. sim/world_watch.tests checks them on every tick for a thread, anything out of the world, a peck that spills nothing, a stuck hut or worm, or a worm that leaves behind the thing that it came for. Once a second, it counts the grains and checks that the clearing hasn't worn down.
 - Lucky pecks, raids and catching a tapped worm are down to the dice, so their tests pool several worlds.

@@ -84,6 +84,12 @@ canvas { position: absolute; inset: 0; width: 100%; height: 100%; cursor: pointe
 .panel h1 { margin: 0; color: var(--gold); font-size: 1.4rem; line-height: 1.2; white-space: nowrap; }
 .panel p { margin: 0; color: inherit; font-size: 0.85rem; font-style: italic; }
 
+/* The hint about the arrows lies over the usual one, which keeps its room, so that nothing moves.
+   It's contained, so that even in a tall font it can't bring out a scroll bar. */
+.hint { position: relative; contain: layout; }
+.hint .covered { visibility: hidden; }
+.hint .arrows { position: absolute; inset: 0 0 auto; font-size: 0.8rem; line-height: 1; text-wrap: balance; }
+
 .dials { display: flex; flex: 1; gap: 1.25rem; max-width: 36rem; }
 .dials label { flex: 1; gap: 0; min-width: 0; color: var(--gold); }
 .dials input { width: 100%; min-width: 0; accent-color: #e8341c; }

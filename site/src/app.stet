@@ -97,7 +97,10 @@ fn report(world: World, camera: Camera2d) {
 view Page() {
   var listener = Listener()
 
-  <main class="dark">
+  // A click or a touch can give the picture the focus too, but then the hint is about tapping.
+  var has_keyboard_focus = false
+
+  <main class="dark" on.pointerdown={@has_keyboard_focus = false}>
     <div class="lid">
       <canvas
         role="img"
@@ -105,7 +108,13 @@ view Page() {
         tabindex="0"
         on.mount={@screen = element}
         on.pointerdown={@offer = :across(F32(event.x / max(event.width, 1.0)))}
-        on.keydown={if @listener.press(event, commands) is some(chosen) { @offer = chosen }}
+        on.focus={@has_keyboard_focus = @screen?.matches(":focus-visible") == true}
+        on.blur={@has_keyboard_focus = false}
+        on.keydown={
+          if @listener.press(event, commands) is some(chosen) {
+            (@offer, @has_keyboard_focus) = (chosen, true)
+          }
+        }
       ></canvas>
       if @bubble is some(bubble) {
         <p class="bubble" style.--x="{bubble.at.x * 100}%" style.--y="{bubble.at.y * 100}%">
@@ -114,6 +123,6 @@ view Page() {
       }
       if @has_gpu == false { <p class="apology">"This page needs WebGPU."</p> }
     </div>
-    <Panel dials={edit @dials} tally={@tally}/>
+    <Panel dials={edit @dials} tally={@tally} names_arrows={@has_keyboard_focus}/>
   </main>
 }

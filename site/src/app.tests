@@ -352,26 +352,34 @@ test "a phone on its side shows the whole height of the world" {
   expect picture.width <= 2.0 * picture.height + 1.0
 }
 
+fn windows() -> List<(Int, Int)> {
+  var sizes = List<(Int, Int)>()
+  for width in [320, 400, 480, 568, 640, 768, 769, 844, 1024, 1366, 2560] {
+    for height in [280, 320, 390, 480, 481, 560, 640, 900, 1400] {
+      // No screen is both narrow and short.
+      if width >= 480 or height >= 480 { sizes.push((width, height)) }
+    }
+  }
+
+  sizes
+}
+
 // The world is twice as wide as it's high, so a wider picture would lose the sky, and then the hut.
 test "every window shows the whole height of the world, at a fair size, with all of the panel" {
   set_time_limit(10m)
   tab = open_tab("/")
-  for width in [320, 400, 480, 568, 640, 768, 769, 844, 1024, 1366, 2560] {
-    for height in [280, 320, 390, 480, 481, 560, 640, 900, 1400] {
-      // No screen is both this narrow and this short.
-      if width < 480 and height < 480 { continue }
-      tab.resize(width, height)
-      picture = tab.bounding_box(css("canvas"))
-      expect picture.width <= 2.0 * picture.height + 1.0
-      expect min(picture.width, picture.height) >= 220.0
-      for part in [css("canvas"), css("h1"), css(".dials"), css(".tally")] {
-        box = tab.bounding_box(part)
-        expect box.x >= 0.0 and box.x + box.width <= F64(width)
-        expect box.y >= 0.0 and box.y + box.height <= F64(height)
-      }
-
-      expect not tab.overflows_horizontally(css("html"))
+  for (width, height) in windows() {
+    tab.resize(width, height)
+    picture = tab.bounding_box(css("canvas"))
+    expect picture.width <= 2.0 * picture.height + 1.0
+    expect min(picture.width, picture.height) >= 220.0
+    for part in [css("canvas"), css("h1"), css(".dials"), css(".tally")] {
+      box = tab.bounding_box(part)
+      expect box.x >= 0.0 and box.x + box.width <= F64(width)
+      expect box.y >= 0.0 and box.y + box.height <= F64(height)
     }
+
+    expect not tab.overflows_horizontally(css("html"))
   }
 }
 
@@ -425,6 +433,39 @@ test "the hint names the arrows while the picture has the keyboard's focus" {
   expect hint_in(tab) == tap_hint
   tab.press("shift+tab")
   expect hint_in(tab) == keys_hint
+}
+
+test "after a click or a touch the hint is about tapping, until an arrow is pressed" {
+  (is_touch, had_focus) = (each(false, true), each(false, true))
+  tab = open_blank_tab()
+  if is_touch { tab.add_touch_screen() }
+  tab.visit("/")
+  picture = tab.bounding_box(css("canvas"))
+  if had_focus { tab.press("tab") }
+
+  if is_touch { tab.tap(css("canvas")) } else { tab.click(css("canvas")) }
+  expect tab.is_focused(css("canvas")) and hint_in(tab) == tap_hint
+  tab.press("down")
+  expect hint_in(tab) == keys_hint and tab.bounding_box(css("canvas")) == picture
+}
+
+test "in every window, the hint about the arrows moves nothing, and covers nothing" {
+  set_time_limit(10m)
+  tab = open_tab("/")
+  parts = css("canvas, h1, .dials, .tally")
+  for (width, height) in windows() {
+    tab.resize(width, height)
+    boxes = tab.bounding_boxes(parts)
+    tab.press_in(css("canvas"), "down")
+    expect tab.bounding_boxes(parts) == boxes
+
+    hint = tab.bounding_box(css(".arrows"))
+    expect boxes.all(box => not box.overlaps(hint))
+    expect hint.x >= 0.0 and hint.x + hint.width <= F64(width)
+    expect hint.y >= 0.0 and hint.y + hint.height <= F64(height)
+    tab.press("tab")
+    expect hint_in(tab) == tap_hint
+  }
 }
 
 // Plays on without drawing, and returns how often the hut pecked.

@@ -2,11 +2,18 @@
 import ./rules/belongings { Tally }
 import ./sim/dials { Dials, Percent }
 
-pub view Panel(edit dials: Dials, tally: Tally) {
+pub view Panel(edit dials: Dials, tally: Tally, names_arrows: Bool) {
   <footer class="panel">
     <hgroup>
       <h1>"The Hut Is Hungry"</h1>
-      <p>"Tap the soil to offer it a promising spot."</p>
+      <p class="hint">
+        <span class.covered={names_arrows}>"Tap the soil to offer it a promising spot."</span>
+        if names_arrows {
+          <span class="arrows">
+            "Left and right arrows offer a spot. The down arrow offers it again."
+          </span>
+        }
+      </p>
     </hgroup>
     <div class="dials">
       <Dial label="Hunger" percent={edit @dials.hunger}/>

@@ -134,7 +134,8 @@ fn Hut.begin(edit self, act: Act) { (@act, @ticks) = (act, 0) }
 pub fn Hut.step(edit self, ground: Ground, dials: Dials) {
   claim if old @act is :peer | :rake | :tip { @is_a_tick_nearer_pecking(old self) }
   claim identical(@spot, old @spot)
-  claim if old @act != :gulp { (@act == :rest) == (old @act == :rest) }
+  claim if old @act == :rest { @act == :rest }
+  claim if @act is :gulp | :rest { old @act is :peck | :gulp | :rest }
 
   @ticks += 1
   stride = dialed(dials.hunger, 42, 80) * tick

@@ -11,7 +11,7 @@ pub spec fn is_meant_for(x: F32, spot: F32) -> Bool {
 pub spec fn is_called_off_once(manners: Manners, hut: Hut, next: Manners, next_hut: Hut) -> Bool {
   // It only comes to rest by pecking, and the count starts again as it sets out.
   if hut.act == :rest { return next_hut.act == :rest or not next.was_called_off }
-  if next_hut.act == :rest and hut.act != :gulp { return false }
+  if next_hut.act is :gulp | :rest and hut.act is not :peck | :gulp { return false }
 
   // Leaving its own business doesn't count, and nor does lengthening its walk.
   sets_out = manners.offered is not none and next.offered is none

@@ -237,6 +237,22 @@ test "two minutes of a tap on every tick keep the hut pecking, and break no rule
   expect watch.pecks >= 12
 }
 
+test "two minutes of taps all over, by the second or the tick, keep it pecking and break no rule" {
+  set_time_limit(10m)
+  gap = each(60, 1)
+  var world = World(1), finger = Dice(6)
+  var watch = WorldWatch(world)
+  for _ in 0..3 {
+    pecks = copy watch.pecks
+    for _ in 0..40 * 60 / gap {
+      world.offer(finger.between(0, 480))
+      watch.play(edit world, Dials {}, gap)
+    }
+
+    expect watch.pecks > pecks
+  }
+}
+
 // The page's own world, with nobody tapping.
 fn expect_no_broken_rule(dials: Dials, minutes: Int) {
   var world = World(1)

@@ -1,6 +1,6 @@
 # The Hut Is Hungry
 
-Baba Yaga's hut rakes the forest floor for worms, and spills her belongings out of the front door with every peck. The worms tow them underground, and over a few minutes furnish a parlor, a bedroom, a ballroom and a bathroom. The hut digs down after the two shallow rooms, and Baba Yaga hangs on to the stove.
+Baba Yaga's hut rakes the forest floor for worms, and spills her belongings out of the front door with every peck. The worms tow them underground, and over a few minutes furnish a parlor, a bedroom, a ballroom and a bathroom. The hut digs down after the two shallow rooms, and Baba Yaga hangs on to the stove, until she has had enough and takes to her mortar.
 
 - **Hunger** sets how often the hut digs. With none, it sits down for a nap.
 - **Kick** sets how deep it rakes, and how far the earth flies. On the tallest heaps, its roof may leave the top of the picture.
@@ -9,12 +9,24 @@ Baba Yaga's hut rakes the forest floor for worms, and spills her belongings out 
 - **A tap further away** calls it over, but can call it off an offered spot only once between one peck and the next. After that it finishes its round. Taps still bring up worms, and the spot that was tapped last waits under the star until the peck is over. More taps there add strokes. It doesn't count as being called off when the hut leaves its own business, or when a tap beyond the spot that it's still walking to only lengthens the walk.
 - **Quick taps** on the picture never zoom the page or select anything. A pinch still zooms.
 - **The left and right arrow keys** tap 90 grains to that side of the hut, while the picture has the focus. Keep pressing, and it walks to that side of the world and digs there. **The down arrow** taps the latest spot again. The hint names all three while the picture has the keyboard's focus. After a click or a touch, it's about tapping until an arrow is pressed.
+- **Send Baba Yaga** sends her out to fetch her things. While she's away, the button reads "She's out", does nothing, and keeps the focus. With all 180 things indoors she stays home, and says why.
 
 It's written in Stet, and needs a browser that has WebGPU.
 
     stet run      # serves it at http://127.0.0.1:8080
     stet prove    # proves the claims
     stet test     # runs the tests. Those that look at the picture need Chromium, and a few minutes
+
+## Baba Yaga's trips
+
+- **She also goes by herself** when fewer than 90 things are indoors, some room has at least ten on display, and she's been home for two minutes. Opening the page starts that count.
+- **She chooses a room as she leaves,** from all four. Of those with at least ten things on display, it's the one that she has left alone longest, then the fullest, then the leftmost. If none has ten, it's the fullest, then the leftmost. If nothing is on display, she goes straight for strays.
+- **She shoots out of the chimney,** and pounds her way down with the pestle. She never passes through solid earth, and digs herself out if it falls in. The worms are alarmed, but unharmed.
+- **The mortar holds 20 things.** She takes the room's heirloom first, then its other furniture, and then strays at any depth, until the mortar is full, none are left, or it's time to go home. She takes only what's within 15 grains, and never what a worm is towing.
+- **She sweeps earth back into her shaft,** and is home by the chimney within 60 seconds of leaving. Her load tumbles out indoors, and if that makes all 180, she celebrates.
+- **The hut carries on without her.** In a narrow window the picture follows her, unless taps are holding it. A tap on the soil or an arrow key gives the picture back to the hut for the rest of that trip.
+
+No wallpaper shows above the surface of the ground, even in a room that's laid open.
 
 ## The rules
 

@@ -61,8 +61,8 @@ fn hue_of(color: TestColor) -> Hue {
   if b > r + 50 and b > 120 { :blue } else { :other }
 }
 
-// The hue that the canvas has at a place in the world.
-fn Show.hue_at(self, at: Vec2) -> Hue {
+// The color that the canvas has at a place in the world.
+fn Show.color_at(self, at: Vec2) -> TestColor {
   box = @tab.bounding_box(css("canvas"))
 
   // A phone shows 190 grains around the focus, and the wide window shows all 480.
@@ -70,8 +70,10 @@ fn Show.hue_at(self, at: Vec2) -> Hue {
   left = (F64(@viewpoint.focus) - grains / 2.0).clamp(0.0, 480.0 - grains)
   scale = box.width / grains
   (x, y) = ((F64(at.x) - left) * scale, box.height - F64(240 - at.y) * scale)
-  hue_of(@tab.color_at(css("canvas"), x, y))
+  @tab.color_at(css("canvas"), x, y)
 }
+
+fn Show.hue_at(self, at: Vec2) -> Hue { hue_of(@color_at(at)) }
 
 fn Show.hue_aboard(self, x: F32, y: F32) -> Hue { @hue_at(@world.hut.to_world(vec2(x, y))) }
 
@@ -206,6 +208,32 @@ test "pink worms furnish a blue bedroom" {
   }
 
   expect is_mostly(embers, :yellow)
+}
+
+// The places on the parlor's wall that are well above the ground, and that nothing is in front of.
+fn parlor_in_open_air(world: World) -> List<Vec2> {
+  clutter = world.colony.worms.flat_map(worm => worm.joints)
+    + world.belongings.things.map(thing => thing.body.at)
+    + world.ground.earth.airborne.map(mote => mote.body.at)
+    + world.hut.feet.map(foot => foot.at)
+  wall = List.filled_by(13, k => Room.parlor.floor() + vec2(F32(k) * 3 - 18, -18))
+  wall.filter(
+    at => at.y < world.ground.surface_at(at.x).y - 4
+      and (at - world.hut.at).length() > 60
+      and clutter.all(other => (other - at).length() > 5)
+  )
+}
+
+test "a room that's laid open has no wallpaper above the ground" {
+  set_time_limit(10m)
+  var show = open_show()
+  show.play_until(world => parlor_in_open_air(world).size >= 4, minutes: 5)
+
+  // The paper is green, and the far bank of a pit is brown.
+  for at in parlor_in_open_air(show.world) {
+    color = show.color_at(at)
+    expect color.r > color.g + 30
+  }
 }
 
 test "a swallowed worm shows indoors, and then in the sky under a red toadstool" {

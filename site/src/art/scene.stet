@@ -1,7 +1,7 @@
 // Draws the world, from the back to the front.
 import browser
 import gpu
-import graphics { Frame, RenderPass }
+import graphics { Frame, RenderPass, Texture }
 import shading { Camera2d, black }
 import ../sim/world { World }
 import ./brush { Brush }
@@ -29,7 +29,7 @@ pub fn draw(world: World, camera: Camera2d, canvas: HTMLCanvasElement) {
     pass.fill(pixel => sky.color_at(pixel.position_2d(), pixel_size, time, gloom))
     draw_shapes(edit pass, backdrop(world), pixel_size)
     pass.fill_with_alpha(:alpha, pixel => soil.hollow_at(map, pixel.position_2d()))
-    draw_shapes(edit pass, rooms(world), pixel_size)
+    draw_underground(edit pass, rooms(world), map, pixel_size)
     pass.fill_with_alpha(:alpha, pixel => soil.color_at(map, pixel.position_2d(), pixel_size, time))
     draw_shapes(edit pass, cast(world), pixel_size)
   })
@@ -42,6 +42,14 @@ fn draw_shapes(edit pass: RenderPass, brush: Brush, pixel_size: F32) {
     shape => shape.quad(),
     (pixel, shape) => shape.color_at(pixel, pixel_size),
   )
+}
+
+// Leaves out whatever is above the surface, such as the top of a room that's been laid open.
+fn draw_underground(edit pass: RenderPass, brush: Brush, map: Texture, pixel_size: F32) {
+  pass.draw_quads(gpu.Buffer.of(brush.shapes), :alpha, shape => shape.quad(), (pixel, shape) => {
+    color = shape.color_at(pixel, pixel_size)
+    color.rgb().with_alpha(color.a * soil.underground_at(map, pixel.position_2d()))
+  })
 }
 
 fn backdrop(world: World) -> Brush {

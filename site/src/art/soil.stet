@@ -66,14 +66,17 @@ fn blurred(map: Texture, at: Vec2, reach: F32) -> Rgba {
 
 fn solidity(texel: Rgba) -> F32 { texel.r + texel.g + texel.b }
 
+// This is 1 in earth or a tunnel, and fades to 0 at the surface.
+pub fn underground_at(map: Texture, at: Vec2) -> F32 {
+  texel = look_up(map, at)
+  smoothstep(0.8, 1, solidity(texel) + texel.a * (1 - solidity(texel) * 0.5))
+}
+
 // The back wall of the tunnels, which goes behind the worms' wallpaper.
 pub fn hollow_at(map: Texture, at: Vec2) -> Rgba {
-  texel = look_up(map, at)
   wall = light_of(0x8a4a22).mix(light_of(0x3a1020), smoothstep(152, 180, at.y))
   shade = 1 - solidity(blurred(map, at - vec2(0, 0.8), 1)) * 0.8
-  (wall * shade).with_alpha(
-    smoothstep(0.8, 1, solidity(texel) + texel.a * (1 - solidity(texel) * 0.5))
-  )
+  (wall * shade).with_alpha(underground_at(map, at))
 }
 
 pub fn color_at(map: Texture, at: Vec2, pixel: F32, time: F32) -> Rgba {

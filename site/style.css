@@ -95,13 +95,22 @@ canvas { position: absolute; inset: 0; width: 100%; height: 100%; cursor: pointe
 .dials input { width: 100%; min-width: 0; accent-color: #e8341c; }
 
 .tally { display: flex; justify-content: space-between; gap: 1rem; margin: 0; }
-.tally div { display: flex; flex-direction: column-reverse; align-items: center; }
+.tally div { display: flex; flex-direction: column-reverse; align-items: center; justify-content: flex-end; }
 .tally dt { color: inherit; font-size: 0.75rem; white-space: nowrap; }
 .tally dd { margin: 0; color: var(--gold); font-size: 1.2rem; font-variant-numeric: lining-nums tabular-nums; }
+
+/* Where one row would crush the dials, they get a row of their own. */
+@media (48rem < width < 64rem) and (height > 30rem) {
+  main { max-width: calc(200dvh - 250px); }
+  .panel { flex-wrap: wrap; }
+  .dials { order: 1; flex-basis: 100%; max-width: none; }
+}
 
 @media (max-width: 48rem) {
   .panel { flex-direction: column; align-items: stretch; text-align: center; }
   .dials { max-width: none; }
+  .tally { gap: 0.25rem; }
+  .tally dt { white-space: normal; }
 }
 
 /* In a short window, such as a phone on its side, the panel goes beside the picture. */
@@ -113,4 +122,5 @@ canvas { position: absolute; inset: 0; width: 100%; height: 100%; cursor: pointe
   .dials label { display: flex; flex-direction: row; align-items: center; justify-content: space-between; }
   .dials input { width: 9rem; }
   .tally { gap: 0; }
+  .tally dt { width: min-content; min-width: 2.3rem; line-height: 1; white-space: normal; }
 }

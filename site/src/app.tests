@@ -259,9 +259,9 @@ fn Show.turn_dials(edit self, dials: Dials) {
 
 fn Show.expect_tally(self) {
   counts = @world.belongings.tally()
-  expect @tab.texts(css("dt")) == ["indoors", "airborne", "in the dirt", "with worms"]
+  expect @tab.texts(css("dt")) == ["indoors", "airborne", "in the dirt", "with worms", "in the mortar"]
   expect @tab.texts(css("dd"))
-    == [counts.indoors, counts.airborne, counts.buried, counts.with_worms].map(count => "{count}")
+    == [counts.indoors, counts.airborne, counts.buried, counts.with_worms, counts.in_mortar].map(count => "{count}")
 }
 
 test "the dials reach the world, the tally follows it, and Baba Yaga complains" {
@@ -269,7 +269,7 @@ test "the dials reach the world, the tally follows it, and Baba Yaga complains" 
   var show = open_show()
   show.turn_dials(Dials { hunger: 100, kick: 10, rain: 90 })
   show.play_until(_ => true)
-  expect show.tab.texts(css("dd")) == ["180", "0", "0", "0"]
+  expect show.tab.texts(css("dd")) == ["180", "0", "0", "0", "0"]
   expect show.tab.count(css(".bubble")) == 0
 
   show.play_until(world => world.hut.act == :peck)

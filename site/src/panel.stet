@@ -25,6 +25,7 @@ pub view Panel(edit dials: Dials, tally: Tally, names_arrows: Bool) {
       <Count label="airborne" count={tally.airborne}/>
       <Count label="in the dirt" count={tally.buried}/>
       <Count label="with worms" count={tally.with_worms}/>
+      <Count label="in the mortar" count={tally.in_mortar}/>
     </dl>
   </footer>
 }

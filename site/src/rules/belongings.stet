@@ -5,6 +5,7 @@ import ./floor_plan { niches }
 pub type Kind = bean | button | spoon | ember | samovar | teacup | boot | clock
 
 pub const thing_count = 180
+pub const mortar_capacity = 20
 
 pub table kind_of(thing: Int) -> Kind {
   0       => :samovar
@@ -19,10 +20,11 @@ pub table kind_of(thing: Int) -> Kind {
 
 // A thing counts as buried whether it's lying on the ground or under it. A niche is a spot in the
 // worms' household.
-pub type Place = indoors | airborne | buried | towed(worm: Int) | displayed(niche: Int)
+pub type Place = indoors | airborne | buried | towed(worm: Int) | displayed(niche: Int) | in_mortar
 
 // Whatever leaves the hut is spilled into the air, and only a worm can put it on display. A worm
 // can take a thing that's falling, since its own tunnel often loosens the one that it has come for.
+// The mortar has methods of its own.
 table can_move(from: Place, to: Place) -> Bool {
   :indoors             | :airborne                        => true
   :airborne            | :indoors or :buried              => true
@@ -50,6 +52,13 @@ pub type Belongings { pub readonly things: List<Thing> }
   claim every method {
     every id, thing in old @things {
       if thing.place == :indoors { @things[id].place is :indoors | :airborne }
+    }
+  }
+  // The mortar holds 20 things at most, and nothing leaves it until it's unloaded.
+  claim @things.count(thing => thing.place == :in_mortar) <= 20
+  claim every method except [unload_mortar] {
+    every id, thing in old @things {
+      if thing.place == :in_mortar { @things[id].place == :in_mortar }
     }
   }
   // No worm tows two things, and no niche holds two.
@@ -102,7 +111,7 @@ pub fn Belongings.send(edit self, id: Int, place: Place, body: Body) -> Bool {
 
   // The worms can't steal from indoors, and can't hold on to what the hut scoops up.
   claim if result and before == :indoors { place == :airborne }
-  claim if before != :indoors and place == :indoors { result }
+  claim if before is not :indoors | :in_mortar and place == :indoors { result }
 
   if not can_move(@things[id].place, place) or @is_taken(place) { return false }
   @things[id].place = place
@@ -116,6 +125,39 @@ pub fn Belongings.move(edit self, id: Int, body: Body) {
   @things[id].body = body
 }
 
+// Whether Baba Yaga may take a thing from here. She leaves a worm whatever it's towing.
+pub fn Place.is_fair_game(self) -> Bool { self is :airborne | :buried | :displayed(_) }
+
+pub fn Belongings.is_mortar_full(self) -> Bool {
+  @things.count(thing => thing.place == :in_mortar) >= mortar_capacity
+}
+
+// Returns false if the mortar is full, or the thing isn't hers to take.
+pub fn Belongings.load_mortar(edit self, id: Int, body: Body) -> Bool {
+  require 0 <= id < thing_count
+  spec has_room = old @things.count(thing => thing.place == :in_mortar) < 20
+  claim result == (has_room and old @things[id].place is not :indoors | :towed(_) | :in_mortar)
+  claim if result { @things[id].place == :in_mortar } else { identical(self, old self) }
+  claim every other in 0..thing_count {
+    other == id or identical(@things[other], old @things[other])
+  }
+
+  if @is_mortar_full() or not @things[id].place.is_fair_game() { return false }
+  @things[id].place = :in_mortar
+  @things[id].body = body
+  true
+}
+
+pub fn Belongings.unload_mortar(edit self) {
+  claim every id, thing in old @things {
+    @things[id].place == if thing.place == :in_mortar { :indoors } else { thing.place }
+  }
+
+  for edit thing in @things {
+    if thing.place == :in_mortar { thing.place = :indoors }
+  }
+}
+
 // Nothing has been newly taken in tow or put on display.
 pub spec fn gives_worms_nothing(before: Belongings, after: Belongings) -> Bool {
   every id, thing in after.things {
@@ -124,23 +166,33 @@ pub spec fn gives_worms_nothing(before: Belongings, after: Belongings) -> Bool {
 }
 
 // What the page reports. A thing that's being towed is already counted as the worms'.
-pub data Tally { indoors: Int = 0, airborne: Int = 0, buried: Int = 0, with_worms: Int = 0 }
+pub data Tally {
+  indoors: Int = 0,
+  airborne: Int = 0,
+  buried: Int = 0,
+  with_worms: Int = 0,
+  in_mortar: Int = 0,
+}
 
 pub fn Belongings.tally(self) -> Tally {
-  claim result.indoors + result.airborne + result.buried + result.with_worms == 180
+  claim result.indoors + result.airborne + result.buried + result.with_worms + result.in_mortar
+    == 180
   claim result.indoors == @things.count(thing => thing.place == :indoors)
   claim result.airborne == @things.count(thing => thing.place == :airborne)
   claim result.buried == @things.count(thing => thing.place == :buried)
+  claim result.in_mortar == @things.count(thing => thing.place == :in_mortar)
 
   var tally = Tally {}
   for done, thing in @things {
-    invariant tally.indoors + tally.airborne + tally.buried + tally.with_worms == done
+    invariant tally.indoors + tally.airborne + tally.buried + tally.with_worms + tally.in_mortar
+      == done
 
     match thing.place {
       :indoors => tally.indoors += 1
       :airborne => tally.airborne += 1
       :buried => tally.buried += 1
       :towed(_) | :displayed(_) => tally.with_worms += 1
+      :in_mortar => tally.in_mortar += 1
     }
   }
 

@@ -207,7 +207,10 @@ fn Colony.pursue_errand(
     return worm.track.y < ground.surface_at(worm.track.x).y - 8
   }
 
-  if worm.errand is :fetch(job) and belongings.things[job.thing].place == :indoors { return false }
+  if worm.errand is :fetch(job) and belongings.things[job.thing].place is :indoors | :in_mortar {
+    return false
+  }
+
   if worm.errand is :tow(job) {
     if belongings.things[job.thing].place != :towed(id) { return false }
     belongings.move(job.thing, dragged(belongings.things[job.thing].body, worm.tail()))

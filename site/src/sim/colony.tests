@@ -38,6 +38,17 @@ test "a worm tows a stray samovar behind it, and stands it in the parlor" {
   expect (wormery.belongings.things[0].body.at - vec2(290, 193.5)).length() < 0.1
 }
 
+test "a worm gives up at once on a thing that has gone into the mortar" {
+  var wormery = Wormery()
+  body = Body { at: wormery.ground.surface_at(170) }
+  expect wormery.belongings.send(0, :airborne, body) and wormery.belongings.send(0, :buried, body)
+  while not wormery.colony.worms.any(worm => worm.errand is :fetch(_)) { wormery.step(0) }
+
+  expect wormery.belongings.load_mortar(0, body)
+  wormery.step(0)
+  expect wormery.colony.worms.all(worm => worm.job() is none)
+}
+
 test "a deep thing that has no niche to go to is carried back up" {
   var wormery = Wormery()
   clock = 3  // It belongs in the ballroom, which hasn't been dug.

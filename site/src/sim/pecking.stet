@@ -26,7 +26,7 @@ pub fn scoop(hut: Hut, edit belongings: Belongings) -> Int {
 
   beak = hut.beak()
   found = belongings.ids_where(
-    thing => thing.place is not :indoors | :displayed(_) and is_in_reach(thing.body.at - beak)
+    thing => thing.place is :airborne | :buried | :towed(_) and is_in_reach(thing.body.at - beak)
   )
   for id in found { take_in(hut, id, edit belongings) }
   found.size

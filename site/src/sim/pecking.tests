@@ -20,7 +20,9 @@ test "a scoop takes just what's loose and in reach, even from a worm" {
     for place in way_out[..stops] { expect all.send(id, place, Body { at: hut.beak() + offset }) }
   }
 
+  expect all.send(6, :airborne, Body { at: hut.beak() })
+    and all.load_mortar(6, Body { at: hut.beak() })
   expect scoop(hut, edit all) == 3
-  expect all.things[..6].map(thing => thing.place)
-    == [:displayed(0), :indoors, :indoors, :indoors, :buried, :buried]
+  expect all.things[..7].map(thing => thing.place)
+    == [:displayed(0), :indoors, :indoors, :indoors, :buried, :buried, :in_mortar]
 }

@@ -6,6 +6,7 @@ import ./dice { Dice }
 import ./ground { Ground }
 import ./hut { Hut }
 import ./land { tick }
+import ./mortar { hearth }
 
 const back_wall: F32 = -29
 const front_wall: F32 = 33
@@ -38,6 +39,16 @@ pub fn step(hut: Hut, edit belongings: Belongings, edit ground: Ground, edit dic
     spill_thing(hut, edit belongings, edit dice)
     if hut.act == :tip { spill_earth(hut, edit ground, edit dice) }
   }
+}
+
+// The mortar's load tumbles out across the room.
+pub fn unload_mortar(edit belongings: Belongings, edit dice: Dice) {
+  for id in belongings.ids_where(thing => thing.place == :in_mortar) {
+    velocity = direction(dice.between(-2.4, -0.5)) * dice.between(40, 95)
+    belongings.move(id, Body { at: hearth + belongings.things[id].body.at, velocity, spin: 9 })
+  }
+
+  belongings.unload_mortar()
 }
 
 // Gravity as it's felt indoors, with the hut's lurches added and its tilt exaggerated.

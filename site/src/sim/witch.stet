@@ -13,6 +13,11 @@ pub table Occasion | patience: Int {
   raid             | 0
   offering         | 3
   nap              | 20
+  nothing_to_fetch | 0
+  setting_out      | 0
+  search           | 7
+  homeward         | 2
+  homecoming       | 0
 }
 
 fn remarks_on(occasion: Occasion) -> List<Text> {
@@ -38,6 +43,15 @@ fn remarks_on(occasion: Occasion) -> List<Text> {
     ]
     :offering => ["Don't encourage it!", "I saw that, dearie.", "Tap once more and you're soup."]
     :nap => ["Peace at last.", "Nobody say the word worm."]
+    :nothing_to_fetch => ["There's nothing to fetch. I've counted twice."]
+    :setting_out => [
+      "That does it! Where's my pestle?",
+      "Mind the stove, cat. I'm going out.",
+      "If you want a thing done, take the mortar.",
+    ]
+    :search => ["I smell my spoons!", "Here, little beans. Come to granny.", "Mine. Mine. Also mine."]
+    :homeward => ["Hut! Stand still, you fowl!", "Now where did I leave the house?"]
+    :homecoming => ["I'm back. Did anyone sweep?", "Soot in my kerchief, again."]
   }
 }
 

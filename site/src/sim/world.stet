@@ -18,13 +18,15 @@ import ./raking
 import ./seepage { Seepage }
 import ./slumping
 import ./smoke { Puff }
+import ./trip { Trip }
 import ./weather { Weather }
-import ./witch { Witch }
+import ./witch { Occasion, Witch }
 
 pub type World {
   pub readonly ground: Ground,
   pub readonly hut: Hut,
   pub readonly witch: Witch = Witch(),
+  pub readonly trip: Trip? = none,
   pub readonly belongings: Belongings,
   pub readonly colony: Colony,
   pub readonly manners: Manners = Manners(),
@@ -78,7 +80,21 @@ pub fn World.offer(edit self, x: F32) {
 
   @manners.offer(x, @hut)
   @colony.lure(x, @ground, edit @dice)
-  @witch.notice(:offering)
+  @notice_from_stove(:offering)
+}
+
+// Sends Baba Yaga out, unless she's out already or has nothing to fetch.
+pub fn World.send_witch(edit self) {
+  if @trip is not none { return }
+  if @belongings.tally().indoors == thing_count { return @witch.notice(:nothing_to_fetch) }
+
+  @trip = Trip(@hut)
+  @witch.notice(:setting_out)
+}
+
+// While she's out, she has other things to talk about.
+fn World.notice_from_stove(edit self, occasion: Occasion) {
+  if @trip is none { @witch.notice(occasion) }
 }
 
 pub fn World.step(edit self, dials: Dials) {
@@ -125,6 +141,7 @@ pub fn World.step(edit self, dials: Dials) {
   outdoors.step(edit @belongings, @ground)
   @colony.step(dials.rain, edit @ground, edit @belongings, edit @dice)
   @move_earth(dials)
+  @move_witch()
 }
 
 fn World.move_hut(edit self, dials: Dials) {
@@ -148,8 +165,8 @@ fn World.move_passengers(edit self) {
 
   indoors.step(@hut, edit @belongings, edit @ground, edit @dice)
   @colony.make_for_chimney(@hut)
-  if @hut.act == :tip { @witch.notice(:spill) }
-  if @hut.is_dozing() { @witch.notice(:nap) }
+  if @hut.act == :tip { @notice_from_stove(:spill) }
+  if @hut.is_dozing() { @notice_from_stove(:nap) }
   @witch.step(@hut, 1 - F32(@belongings.tally().indoors) / thing_count)
 }
 
@@ -162,6 +179,20 @@ fn World.move_earth(edit self, dials: Dials) {
   slumping.step(edit @ground, edit @dice)
   @ground.step(edit @dice)
   slumping.topple_threads(edit @ground, edit @dice)
+}
+
+fn World.move_witch(edit self) {
+  some(trip) = edit @trip else return
+  trip.step(@hut, @ground, edit @belongings)
+  if trip.stage == :search { @witch.notice(:search) }
+  if trip.stage == :homeward { @witch.notice(:homeward) }
+  if trip.is_over() { @come_home() }
+}
+
+fn World.come_home(edit self) {
+  @trip = none
+  indoors.unload_mortar(edit @belongings, edit @dice)
+  @witch.notice(:homecoming)
 }
 
 fn World.choose_spot(edit self) {
@@ -180,7 +211,7 @@ fn World.choose_spot(edit self) {
   @hut.go_for(plan.x, plan.strokes)
   if plan.aim is :raid(_) and not was_raiding {
     @luck = 0
-    @witch.notice(:raid)
+    @notice_from_stove(:raid)
   }
 }
 
@@ -188,11 +219,11 @@ fn World.choose_spot(edit self) {
 fn World.snap(edit self) {
   claim identical(@hut, old @hut) and identical(@manners, old @manners)
 
-  if @colony.feed(@hut, edit @belongings) { @witch.notice(:worm) }
+  if @colony.feed(@hut, edit @belongings) { @notice_from_stove(:worm) }
   @luck += luck_per_peck(@manners.aim, @hut.beak().y)
   if @dice.chance(@luck) and pecking.scoop(@hut, edit @belongings) > 0 {
     (@luck, @seconds_since_luck) = (0, 0)
-    @witch.notice(:scoop)
+    @notice_from_stove(:scoop)
   }
 }
 

@@ -4,6 +4,9 @@ import ./floor_plan { niches }
 
 pub type Kind = bean | button | spoon | ember | samovar | teacup | boot | clock
 
+// Each of the worms' rooms is built around one of these.
+pub fn Kind.is_heirloom(self) -> Bool { self is :samovar | :teacup | :boot | :clock }
+
 pub const thing_count = 180
 pub const mortar_capacity = 20
 

@@ -3,6 +3,12 @@ import ./indoors
 import ./outdoors
 import ./plots { flat_plot }
 
+pub fn dig_room(edit colony: Colony, room: Room, edit ground: Ground, edit dice: Dice) {
+  while next_rubble(room, ground) is some(cell) {
+    colony.burrow.hollow_out(cell, edit ground, edit dice)
+  }
+}
+
 // Worms with no hut to bother them.
 type Wormery { colony: Colony, ground: Ground, belongings: Belongings, dice: Dice }
 

@@ -12,6 +12,7 @@ pub const reach: F32 = 15
 
 const top_speed = vec2(105, 85)
 const steepest_rise: F32 = 3
+const ticks_per_stroke = 22
 
 // Her way out, in the hut's coordinates: from her place by the stove, into it, and up the flue.
 pub const hearth = vec2(0, -13)
@@ -19,12 +20,16 @@ const stove_mouth = vec2(-20, -15)
 const chimney_mouth = chimney_top - vec2(0, 4)
 
 // `facing` swings between 1 for right and -1 for left. `size` is under 1 while she's squeezed into
-// the flue.
+// the flue. `aim` is the way that she's digging. `stroke` counts the ticks of the pestle's stroke,
+// and is none while there's no earth in her way.
 pub type Mortar {
   pub readonly at: Vec2,
   pub readonly velocity: Vec2 = Vec2.zero(),
   pub readonly facing: F32,
   pub readonly size: F32 = 1,
+  pub readonly aim: Vec2 = vec2(0, 1),
+  stroke: Int? = none,
+  has_met_earth: Bool = false,
 }
 
 pub fn Mortar.new(hut: Hut) -> Mortar { Mortar { at: hut.to_world(hearth), facing: hut.facing } }
@@ -85,6 +90,35 @@ pub fn Mortar.fly_toward(edit self, goal: Vec2, ground: Ground) {
 // The nearest place where she fits between the world's sides, and above its bottom.
 pub fn within_world(at: Vec2) -> Vec2 {
   vec2(clamp(at.x, radius, land.width - radius), min(at.y, land.height - radius))
+}
+
+// Keeps just off the ground at x, but no lower than `lowest`.
+pub fn Mortar.skim(edit self, x: F32, lowest: F32, ground: Ground) {
+  rise = (min(hover_level(x, ground), lowest) - @at.y) * 0.3
+  @move_to(vec2(x, @at.y + clamp(rise, -steepest_rise, 1)))
+}
+
+// ## Through the earth
+
+// How far the pestle is through its stroke, from 0 as it strikes to 1 as it's about to again.
+pub fn Mortar.pounding(self) -> F32? { @stroke.map(ticks => F32(ticks) / ticks_per_stroke) }
+
+// Where there's earth, she lurches on with each stroke of the pestle, at about half her speed.
+pub fn Mortar.dig_toward(edit self, goal: Vec2, speed: F32) {
+  way = within_world(goal) - @at
+  @aim = @aim.mix(way.normalize_or_zero(), 0.2)
+  pace = if @pounding() is some(phase) { 1.5 * (1 - phase) * (1 - phase) } else { 1 }
+  @move_to(@at + way.normalize_or_zero() * min(speed * pace * tick, way.length()))
+}
+
+// She goes on pounding until a whole stroke has met no earth.
+pub fn Mortar.wield_pestle(edit self, is_in_earth: Bool) {
+  if is_in_earth { @has_met_earth = true }
+  if @stroke is some(ticks) and ticks + 1 < ticks_per_stroke {
+    @stroke = ticks + 1
+  } else {
+    @stroke = if replace(edit @has_met_earth, false) { 0 } else { none }
+  }
 }
 
 // ## Its load, whose bodies are measured from the mortar

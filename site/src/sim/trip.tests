@@ -1,6 +1,9 @@
+import shading { vec2 }
 import ../rules/belongings { Tally }
+import ../rules/floor_plan { Room }
 import ./dials { Dials }
-import ./world { World }
+import ./household { things_in }
+import ./world { World, bury, furnish, step_witch_alone }
 
 const sated = Dials { hunger: 0 }
 
@@ -35,4 +38,67 @@ test "she fetches a spill, however often she's sent, and it all arrives indoors"
 
   tally = world.belongings.tally()
   expect load >= 1 and tally.in_mortar == 0 and tally.indoors == indoors + load
+}
+
+type Column = Int where 5 <= it <= 475
+type Row = Int where 150 <= it <= 239
+
+test "she digs for a stray at any depth, and leaves no hole" (column: Column, row: Row) {
+  set_time_limit(5m)
+  var world = World(1)
+  bury(edit world, 3, vec2(F32(column), F32(row)))
+  world.send_witch()
+  while world.trip is not none { step_witch_alone(edit world) }
+  expect world.belongings.things[3].place == :indoors
+  expect world.ground.surface_at(F32(column)).y < 170
+}
+
+// Plays a trip through, and returns the things that she took, in order.
+fn haul_of_trip(edit world: World, is_alone: Bool = false) -> List<Int> {
+  var haul = List<Int>()
+  world.send_witch()
+  while world.trip is not none {
+    if is_alone { step_witch_alone(edit world) } else { world.step(sated) }
+    haul += world.belongings
+      .ids_where(thing => thing.place == :in_mortar)
+      .filter(id => not haul.has(id))
+  }
+
+  haul
+}
+
+test "she takes the clock and 19 more from the fullest room, and goes next to the bathroom" {
+  set_time_limit(2m)
+  var world = World(each(1, 2, 3))
+  for (room, count) in [(Room.parlor, 9), (:bedroom, 16), (:ballroom, 21), (:bathroom, 16)] {
+    furnish(edit world, room, count)
+  }
+
+  before = copy world.belongings
+  haul = haul_of_trip(edit world)
+  expect haul.size == 20 and before.things[haul[0]].kind == :clock
+  expect haul.all(id => (before.things[id].body.at - Room.ballroom.floor()).length() < 31)
+  expect world.belongings.tally().indoors == before.tally().indoors + 20
+
+  furnish(edit world, :ballroom, 21)
+  expect Room.all.map(room => things_in(room, world.belongings)) == [9, 16, 21, 16]
+  expect before.things[haul_of_trip(edit world)[0]].kind == :teacup
+}
+
+test "she takes a room's heirloom, then its furniture, then strays, and nothing from another room" {
+  set_time_limit(2m)
+  (room, heirloom) = each((Room.parlor, 0), (:bathroom, 1), (:bedroom, 2), (:ballroom, 3))
+  var world = World(1)
+  furnish(edit world, room, 12)
+  furnish(edit world, if room == :ballroom { :bedroom } else { :ballroom }, 5)
+  furniture = world.belongings.ids_where(
+    thing => thing.place is :displayed(_) and (thing.body.at - room.floor()).length() < 31
+  )
+
+  // She has to pass right by the first.
+  bury(edit world, 178, world.ground.surface_at(room.x))
+  bury(edit world, 179, world.ground.surface_at(20))
+
+  haul = haul_of_trip(edit world, is_alone: true)
+  expect haul[0] == heirloom and haul[..12].sorted() == furniture and haul[12..] == [178, 179]
 }

@@ -16,7 +16,9 @@ pub table Occasion | patience: Int {
   nothing_to_fetch | 0
   setting_out      | 0
   search           | 7
-  homeward         | 2
+  dig              | 4
+  sweep            | 5
+  homeward         | 4
   homecoming       | 0
 }
 
@@ -50,6 +52,8 @@ fn remarks_on(occasion: Occasion) -> List<Text> {
       "If you want a thing done, take the mortar.",
     ]
     :search => ["I smell my spoons!", "Here, little beans. Come to granny.", "Mine. Mine. Also mine."]
+    :dig => ["Knock, knock!", "Ready or not, worms!", "This is how I do the peppercorns."]
+    :sweep => ["Nobody saw a thing.", "A lady leaves no tracks.", "Even out here, it's housework."]
     :homeward => ["Hut! Stand still, you fowl!", "Now where did I leave the house?"]
     :homecoming => ["I'm back. Did anyone sweep?", "Soot in my kerchief, again."]
   }

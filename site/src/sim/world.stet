@@ -1,11 +1,13 @@
 // The whole world, and the order in which its parts move. It knows nothing of the page or the GPU.
 import ../rules/belongings { Belongings, thing_count }
-import ../rules/floor_plan { room_size }
+import ../rules/floor_plan { Room, room_size }
+import ../rules/grudges { Grudges }
 import ./colony { Colony }
 import ./dials { Dials }
 import ./dice { Dice }
 import ./ground { Ground }
 import ./ground_spec { is_thread }
+import ./household { things_in }
 import ./hut { Hut, within_reach }
 import ./indoors
 import ./jobs_spec { jobs_agree }
@@ -18,7 +20,7 @@ import ./raking
 import ./seepage { Seepage }
 import ./slumping
 import ./smoke { Puff }
-import ./trip { Trip }
+import ./trip { Stage, Trip }
 import ./weather { Weather }
 import ./witch { Occasion, Witch }
 
@@ -34,6 +36,7 @@ pub type World {
   pub readonly puffs: List<Puff> = [],
   pub readonly ticks: Int = 0,
   pub readonly seconds_since_luck: F32 = 60,
+  grudges: Grudges = Grudges(),
   seepage: Seepage = Seepage(),
   dice: Dice,
   luck: F32 = 0,
@@ -88,8 +91,12 @@ pub fn World.send_witch(edit self) {
   if @trip is not none { return }
   if @belongings.tally().indoors == thing_count { return @witch.notice(:nothing_to_fetch) }
 
-  @trip = Trip(@hut)
+  @trip = Trip(@grudges.choose(@things_on_display()), @hut)
   @witch.notice(:setting_out)
+}
+
+fn World.things_on_display(self) -> List<Int> {
+  Room.all.map(room => things_in(room, @belongings))
 }
 
 // While she's out, she has other things to talk about.
@@ -181,12 +188,21 @@ fn World.move_earth(edit self, dials: Dials) {
   slumping.topple_threads(edit @ground, edit @dice)
 }
 
+// She moves after the earth does, so that she digs herself out of whatever has just fallen on her.
 fn World.move_witch(edit self) {
   some(trip) = edit @trip else return
-  trip.step(@hut, @ground, edit @belongings)
-  if trip.stage == :search { @witch.notice(:search) }
-  if trip.stage == :homeward { @witch.notice(:homeward) }
+  trip.step(@hut, edit @ground, edit @belongings, edit @dice)
+  slumping.topple_threads(edit @ground, edit @dice)
+  if occasion_of(trip.stage) is some(occasion) { @witch.notice(occasion) }
   if trip.is_over() { @come_home() }
+}
+
+table occasion_of(stage: Stage) -> Occasion? {
+  :search   => :search
+  :dig      => :dig
+  :sweep    => :sweep
+  :homeward => :homeward
+  else      => none
 }
 
 fn World.come_home(edit self) {

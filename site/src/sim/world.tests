@@ -1,9 +1,10 @@
-import shading { vec2 }
+import shading { Vec2, vec2 }
+import ../rules/belongings { Place }
 import ../rules/body { Body }
-import ../rules/floor_plan { Room }
+import ../rules/floor_plan { niches }
 import ../rules/grain { Grain, Soil, Wetness }
+import ./colony { dig_room }
 import ./dials { Percent }
-import ./household { things_in }
 import ./thread_watch { ThreadWatch }
 import ./world_watch { WorldWatch, census }
 
@@ -18,6 +19,32 @@ fn World.run_until(edit self, dials: Dials, is_done: fn(World) -> Bool, minutes:
 
 // Where and when the hut pecks for a tap doesn't depend on the rest, which is far slower to move.
 pub fn step_hut_alone(edit world: World, dials: Dials) { world.move_hut(dials) }
+
+// With the worms and the hut at a standstill, nobody else can get to a thing first.
+pub fn step_witch_alone(edit world: World) {
+  outdoors.step(edit world.belongings, world.ground)
+  world.move_earth(Dials {})
+  world.move_witch()
+}
+
+pub fn bury(edit world: World, id: Int, at: Vec2) {
+  for place in [Place.airborne, :buried] { expect world.belongings.send(id, place, Body { at }) }
+}
+
+// Digs a room out, and fills its first empty niches from the hut, until it has `count` on display.
+pub fn furnish(edit world: World, room: Room, count: Int) {
+  dig_room(edit world.colony, room, edit world.ground, edit world.dice)
+  worm = world.colony.worms.find_where(other => other.errand is not :tow(_)) else panic("all are towing")
+  for number, niche in niches {
+    if niche.room != room or world.belongings.is_taken(:displayed(number)) { continue }
+    if things_in(room, world.belongings) == count { return }
+
+    id = world.belongings.ids_where(thing => thing.place == :indoors and thing.kind == niche.kind)[0]
+    for place in [Place.airborne, :towed(worm), :displayed(number)] {
+      expect world.belongings.send(id, place, Body { at: niche.place() })
+    }
+  }
+}
 
 fn World.ids_indoors(self) -> List<Int> { @belongings.ids_where(thing => thing.place == :indoors) }
 

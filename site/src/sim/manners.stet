@@ -142,7 +142,8 @@ pub fn Manners.choose(
 fn Manners.raid(self, belongings: Belongings) -> Plan? {
   if @aim is :raid(room) {
     loot = belongings.things.count(
-      thing => thing.place is not :indoors | :in_mortar and (thing.body.at - room.floor()).length() < room_size.y
+      thing => thing.place is not :indoors | :in_mortar
+        and (thing.body.at - room.floor()).length() < room_size.y
     )
     is_over = @pecks >= longest_raid or loot < 6
     return if is_over { none } else { Plan { aim: @aim, x: room.x, strokes: 6 } }

@@ -58,7 +58,7 @@ pub fn Mortar.ride_flue(edit self, hut: Hut, progress: F32) {
 // Closes a share of the gap on each tick, and all of it on the last, so the hut can't get away.
 pub fn Mortar.fly_home(edit self, hut: Hut, ticks_left: Int) {
   goal = hut.to_world(chimney_mouth) - vec2(0, min(F32(ticks_left) * 0.7, 18))
-  share = 1.4 / (F32(ticks_left) + 1.4)
+  share = 2 / F32(ticks_left + 2)
 
   // She gains height early, to clear the heaps.
   @move_to(vec2(mix(@at.x, goal.x, share), mix(@at.y, goal.y, max(share, 0.035))))
@@ -82,10 +82,14 @@ pub fn Mortar.fly_toward(edit self, goal: Vec2, ground: Ground) {
   way = within_world(goal).x - @at.x
   floor = min(hover_level(@at.x, ground), hover_level(@at.x + clamp(way, -20, 20), ground))
   level = max(min(goal.y, floor - min(way.abs() * 0.3, 35)), 2 * radius)
-  wanted = vec2(way * 4, (level - @at.y) * 5).min(top_speed).max(top_speed * -1)
-  next = @at + @velocity.mix(wanted, 0.14) * tick
+  wanted = limited(vec2(way * 4, (level - @at.y) * 5), top_speed)
+
+  // The chimney of a pecking hut could shoot her clean out of the picture.
+  next = @at + limited(@velocity, top_speed * 2).mix(wanted, 0.14) * tick
   @move_to(vec2(next.x, min(next.y, max(hover_level(next.x, ground), @at.y - steepest_rise))))
 }
+
+fn limited(velocity: Vec2, most: Vec2) -> Vec2 { velocity.min(most).max(most * -1) }
 
 // The nearest place where she fits between the world's sides, and above its bottom.
 pub fn within_world(at: Vec2) -> Vec2 {

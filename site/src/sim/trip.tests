@@ -67,21 +67,24 @@ fn haul_of_trip(edit world: World, is_alone: Bool = false) -> List<Int> {
   haul
 }
 
+fn set_scene(edit world: World) {
+  for (room, count) in [(Room.parlor, 9), (:bedroom, 16), (:ballroom, 21), (:bathroom, 16)] {
+    furnish(edit world, room, count)
+    expect things_in(room, world.belongings) == count
+  }
+}
+
 test "she takes the clock and 19 more from the fullest room, and goes next to the bathroom" {
   set_time_limit(2m)
   var world = World(each(1, 2, 3))
-  for (room, count) in [(Room.parlor, 9), (:bedroom, 16), (:ballroom, 21), (:bathroom, 16)] {
-    furnish(edit world, room, count)
-  }
-
+  set_scene(edit world)
   before = copy world.belongings
   haul = haul_of_trip(edit world)
   expect haul.size == 20 and before.things[haul[0]].kind == :clock
   expect haul.all(id => (before.things[id].body.at - Room.ballroom.floor()).length() < 31)
   expect world.belongings.tally().indoors == before.tally().indoors + 20
 
-  furnish(edit world, :ballroom, 21)
-  expect Room.all.map(room => things_in(room, world.belongings)) == [9, 16, 21, 16]
+  set_scene(edit world)
   expect before.things[haul_of_trip(edit world)[0]].kind == :teacup
 }
 

@@ -51,7 +51,11 @@ fn remarks_on(occasion: Occasion) -> List<Text> {
       "Mind the stove, cat. I'm going out.",
       "If you want a thing done, take the mortar.",
     ]
-    :search => ["I smell my spoons!", "Here, little beans. Come to granny.", "Mine. Mine. Also mine."]
+    :search => [
+      "I smell my spoons!",
+      "Here, little beans. Come to granny.",
+      "Mine. Mine. Also mine.",
+    ]
     :dig => ["Knock, knock!", "Ready or not, worms!", "This is how I do the peppercorns."]
     :sweep => ["Nobody saw a thing.", "A lady leaves no tracks.", "Even out here, it's housework."]
     :homeward => ["Hut! Stand still, you fowl!", "Now where did I leave the house?"]

@@ -1,7 +1,7 @@
 // The whole world, and the order in which its parts move. It knows nothing of the page or the GPU.
 import ../rules/belongings { Belongings, thing_count }
 import ../rules/floor_plan { Room, room_size }
-import ../rules/grudges { Grudges }
+import ../rules/grudges { Grudges, well_furnished }
 import ./colony { Colony }
 import ./dials { Dials }
 import ./dice { Dice }
@@ -24,6 +24,10 @@ import ./trip { Stage, Trip }
 import ./weather { Weather }
 import ./witch { Occasion, Witch }
 
+// Baba Yaga goes out by herself if she has been home this long, with fewer than this indoors.
+const ticks_between_trips = 120 * land.ticks_per_second
+const too_few_things = 90
+
 pub type World {
   pub readonly ground: Ground,
   pub readonly hut: Hut,
@@ -36,6 +40,7 @@ pub type World {
   pub readonly puffs: List<Puff> = [],
   pub readonly ticks: Int = 0,
   pub readonly seconds_since_luck: F32 = 60,
+  ticks_at_home: Int = 0,
   grudges: Grudges = Grudges(),
   seepage: Seepage = Seepage(),
   dice: Dice,
@@ -95,9 +100,7 @@ pub fn World.send_witch(edit self) {
   @witch.notice(:setting_out)
 }
 
-fn World.things_on_display(self) -> List<Int> {
-  Room.all.map(room => things_in(room, @belongings))
-}
+fn World.things_on_display(self) -> List<Int> { Room.all.map(room => things_in(room, @belongings)) }
 
 // While she's out, she has other things to talk about.
 fn World.notice_from_stove(edit self, occasion: Occasion) {
@@ -190,11 +193,20 @@ fn World.move_earth(edit self, dials: Dials) {
 
 // She moves after the earth does, so that she digs herself out of whatever has just fallen on her.
 fn World.move_witch(edit self) {
-  some(trip) = edit @trip else return
+  some(trip) = edit @trip else return @brood()
   trip.step(@hut, edit @ground, edit @belongings, edit @dice)
   slumping.topple_threads(edit @ground, edit @dice)
   if occasion_of(trip.stage) is some(occasion) { @witch.notice(occasion) }
   if trip.is_over() { @come_home() }
+}
+
+fn World.brood(edit self) {
+  @ticks_at_home += 1
+  if @ticks_at_home >= ticks_between_trips
+      and @belongings.tally().indoors < too_few_things
+      and @things_on_display().any(count => count >= well_furnished) {
+    @send_witch()
+  }
 }
 
 table occasion_of(stage: Stage) -> Occasion? {
@@ -206,7 +218,7 @@ table occasion_of(stage: Stage) -> Occasion? {
 }
 
 fn World.come_home(edit self) {
-  @trip = none
+  (@trip, @ticks_at_home) = (none, 0)
   indoors.unload_mortar(edit @belongings, edit @dice)
   @witch.notice(:homecoming)
 }

@@ -34,12 +34,15 @@ pub fn bury(edit world: World, id: Int, at: Vec2) {
 // Digs a room out, and fills its first empty niches from the hut, until it has `count` on display.
 pub fn furnish(edit world: World, room: Room, count: Int) {
   dig_room(edit world.colony, room, edit world.ground, edit world.dice)
-  worm = world.colony.worms.find_where(other => other.errand is not :tow(_)) else panic("all are towing")
+  worm =
+    world.colony.worms.find_where(other => other.errand is not :tow(_)) else panic("all are towing")
   for number, niche in niches {
     if niche.room != room or world.belongings.is_taken(:displayed(number)) { continue }
     if things_in(room, world.belongings) == count { return }
 
-    id = world.belongings.ids_where(thing => thing.place == :indoors and thing.kind == niche.kind)[0]
+    id = world.belongings.ids_where(
+      thing => thing.place == :indoors and thing.kind == niche.kind
+    )[0]
     for place in [Place.airborne, :towed(worm), :displayed(number)] {
       expect world.belongings.send(id, place, Body { at: niche.place() })
     }

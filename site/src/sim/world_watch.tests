@@ -4,6 +4,7 @@ import ../rules/grain { Soil }
 import ./dials { Dials }
 import ./ground { Ground }
 import ./thread_watch { ThreadWatch }
+import ./trip_watch { TripWatch }
 import ./world { World }
 import ./worm { Worm }
 
@@ -11,18 +12,20 @@ import ./worm { Worm }
 // got anywhere, and on which each thing was last out of the air.
 pub type WorldWatch {
   threads: ThreadWatch = ThreadWatch(),
+  pub readonly witch: TripWatch,
   grains: List<Int>,
   worms: List<Worm>,
   progressed_at: List<Int> = List.filled(14, 0),
   rested_at: List<Int> = List.filled(180, 0),
   indoors_before_tipping: Int = 0,
+  delivered_before_tipping: Int = 0,
   has_kept_earth: Bool = false,
   pub readonly pecks: Int = 0,
   pub readonly escapes: Int = 0,
 }
 
 pub fn WorldWatch.new(world: World) -> WorldWatch {
-  WorldWatch { grains: census(world.ground), worms: world.colony.worms }
+  WorldWatch { witch: TripWatch(world), grains: census(world.ground), worms: world.colony.worms }
 }
 
 // This counts for itself, and doesn't use Earth's own sums.
@@ -40,6 +43,7 @@ pub fn WorldWatch.play(edit self, edit world: World, dials: Dials, ticks: Int) {
   for _ in 0..ticks {
     world.step(dials)
     @threads.look_at(world.ground)
+    @witch.look_at(world)
     @look_at_earth(world)
     @look_at_hut(world, dials)
     @look_at_things(world)
@@ -72,9 +76,13 @@ fn WorldWatch.look_at_hut(edit self, world: World, dials: Dials) {
   if hut.ticks != 0 { return }
 
   indoors = world.belongings.things.count(thing => thing.place == :indoors)
-  if hut.act == :tip { @indoors_before_tipping = indoors }
+  if hut.act == :tip {
+    (@indoors_before_tipping, @delivered_before_tipping) = (indoors, @witch.delivered)
+  }
+
   if hut.act == :peck {
-    expect indoors < @indoors_before_tipping or indoors == 0
+    arrivals = @witch.delivered - @delivered_before_tipping
+    expect indoors < @indoors_before_tipping + arrivals or @indoors_before_tipping == 0
 
     // Once in thousands of pecks, a bouncing grain misses the door and has to wait for the next.
     has_kept_earth = not world.ground.earth.indoors.is_empty()
@@ -88,6 +96,8 @@ fn WorldWatch.look_at_things(edit self, world: World) {
     at = thing.body.at
     if thing.place == :indoors {
       expect at.length() < 105
+    } else if thing.place == :in_mortar {
+      expect at.length() <= 15
     } else {
       expect 0 < at.x < 480 and -200 < at.y < 241
     }
@@ -122,7 +132,8 @@ fn WorldWatch.look_at_worms(edit self, world: World) {
     // or a tap calls it up.
     if before.errand is :fetch(job) and before.has_arrived() {
       thing = world.belongings.things[job.thing]
-      is_at_hand = thing.place != :indoors and (thing.body.at - before.head()).length() < 9
+      is_at_hand =
+        thing.place is not :indoors | :in_mortar and (thing.body.at - before.head()).length() < 9
       if is_at_hand {
         expect thing.place == :towed(id) or worm.errand is :swallowed | :bask
       }

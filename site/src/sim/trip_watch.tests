@@ -1,0 +1,70 @@
+// Fails a long run as soon as one of Baba Yaga's trips breaks a rule.
+import shading { vec2 }
+import ../rules/belongings { Thing }
+import ./land
+import ./trip { Trip }
+import ./world { World }
+
+// `trip` and `things` are how they were on the last tick. `delivered` counts all that she has
+// brought home.
+pub type TripWatch {
+  trip: Trip? = none,
+  things: List<Thing>,
+  ticks_out: Int = 0,
+  pub readonly trips: Int = 0,
+  pub readonly delivered: Int = 0,
+}
+
+pub fn TripWatch.new(world: World) -> TripWatch { TripWatch { things: world.belongings.things } }
+
+// Call this after every tick.
+pub fn TripWatch.look_at(edit self, world: World) {
+  tally = world.belongings.tally()
+  expect tally.indoors + tally.airborne + tally.buried + tally.with_worms + tally.in_mortar == 180
+  expect tally.in_mortar <= if world.trip is none { 0 } else { 20 }
+
+  if @trip is some(before) {
+    look_at_flight(before, world)
+    @delivered += load_delivered(before, @things, world)
+    @trips += Int(world.trip is none)
+  }
+
+  @ticks_out = if world.trip is none { 0 } else { @ticks_out + 1 }
+  expect @ticks_out < 60 * 60
+  (@trip, @things) = (world.trip, world.belongings.things)
+}
+
+fn look_at_flight(before: Trip, world: World) {
+  trip = world.trip else {
+    expect world.hut.to_inside(before.mortar.at).length() < 30
+    return
+  }
+
+  // She never jumps. A pecking hut's chimney moves fast, and she has to keep up with it.
+  at = trip.mortar.at
+  expect (at - before.mortar.at).length()
+    < if before.stage is :launch | :homeward | :landing { 16 } else { 6 }
+  expect -20 < at.x < 500 and -50 < at.y < 230
+
+  if trip.is_in_hut() != before.is_in_hut() {
+    expect (at - world.hut.to_world(vec2(-20, -65))).length() < 5
+  }
+
+  if not trip.is_in_hut() {
+    expect land.cells_within(at, 11).all(cell => world.ground.earth.cells[cell] is none)
+  }
+}
+
+fn load_delivered(before: Trip, things: [Thing], world: World) -> Int {
+  for id, thing in things {
+    place = world.belongings.things[id].place
+    if thing.place == :in_mortar {
+      expect place == if world.trip is none { :indoors } else { :in_mortar }
+    } else if place == :in_mortar and thing.place != :indoors {
+      // A falling thing may have come a few grains nearer since the last tick.
+      expect (thing.body.at - before.mortar.at).length() < 15 + 6
+    }
+  }
+
+  if world.trip is none { things.count(thing => thing.place == :in_mortar) } else { 0 }
+}

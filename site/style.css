@@ -80,27 +80,54 @@ canvas { position: absolute; inset: 0; width: 100%; height: 100%; cursor: pointe
   border-top: 11px solid var(--lacquer);
 }
 
-.panel { display: flex; align-items: center; justify-content: space-between; gap: 0.5rem 3vw; padding: 0 0.75rem; }
+.panel { display: flex; align-items: center; justify-content: space-between; gap: 0.5rem min(3vw, 2.5rem); padding: 0 0.75rem; }
 .panel h1 { margin: 0; color: var(--gold); font-size: 1.4rem; line-height: 1.2; white-space: nowrap; }
 .panel p { margin: 0; color: inherit; font-size: 0.85rem; font-style: italic; }
 
 /* The hint about the arrows lies over the usual one, which keeps its room, so that nothing moves.
    It's contained, so that even in a tall font it can't bring out a scroll bar. */
 .hint { position: relative; contain: layout; }
-.hint .covered { visibility: hidden; }
+.covered { visibility: hidden; }
 .hint .arrows { position: absolute; inset: 0 0 auto; font-size: 0.8rem; line-height: 1; text-wrap: balance; }
 
-.dials { display: flex; flex: 1; gap: 1.25rem; max-width: 36rem; }
+.dials { display: flex; flex: 1; align-items: center; gap: 1.25rem; max-width: 45rem; }
 .dials label { flex: 1; gap: 0; min-width: 0; color: var(--gold); }
 .dials input { width: 100%; min-width: 0; accent-color: #e8341c; }
+
+/* The button's two labels lie one over the other, so it's always as wide as the longer. */
+.send {
+  display: grid;
+  flex: none;
+  justify-items: center;
+  height: auto;
+  min-height: 2.25rem;
+  padding: 0 0.8rem;
+  border: 1px solid var(--gold);
+  border-radius: 1.2rem;
+  color: var(--cream);
+  background: #a3122a;
+  font-size: 0.9rem;
+  touch-action: manipulation;
+}
+
+.send span { grid-area: 1 / 1; white-space: nowrap; }
+.send:hover { background: #c81e2c; }
+.send:focus-visible { outline: 2px solid var(--cream); outline-offset: 2px; }
+.send[aria-disabled="true"] { color: var(--gold); background: none; opacity: 1; cursor: default; }
 
 .tally { display: flex; justify-content: space-between; gap: 1rem; margin: 0; }
 .tally div { display: flex; flex-direction: column-reverse; align-items: center; justify-content: flex-end; }
 .tally dt { color: inherit; font-size: 0.75rem; white-space: nowrap; }
 .tally dd { margin: 0; color: var(--gold); font-size: 1.2rem; font-variant-numeric: lining-nums tabular-nums; }
 
+/* A low window makes the picture narrow, but the panel still needs room for its one row. */
+@media (width >= 68rem) and (height > 30rem) {
+  main { max-width: max(200dvh - 150px, 68rem); }
+  .lid { align-self: center; width: 100%; max-width: calc(200dvh - 174px); }
+}
+
 /* Where one row would crush the dials, they get a row of their own. */
-@media (48rem < width < 64rem) and (height > 30rem) {
+@media (48rem < width < 68rem) and (height > 30rem) {
   main { max-width: calc(200dvh - 250px); }
   .panel { flex-wrap: wrap; }
   .dials { order: 1; flex-basis: 100%; max-width: none; }
@@ -113,12 +140,18 @@ canvas { position: absolute; inset: 0; width: 100%; height: 100%; cursor: pointe
   .tally dt { white-space: normal; }
 }
 
+@media (width < 30rem) {
+  .dials { flex-wrap: wrap; row-gap: 0.25rem; }
+  .send { flex-basis: 100%; }
+}
+
 /* In a short window, such as a phone on its side, the panel goes beside the picture. */
 @media (min-width: 30rem) and (max-height: 30rem), (30rem <= width <= 48rem) and (min-aspect-ratio: 6/5) {
   main { flex-direction: row; gap: 18px; min-height: 17rem; max-width: none; padding: 12px; }
   .lid { max-width: calc(200dvh - 48px); max-height: none; }
-  .panel { flex-direction: column; align-items: stretch; justify-content: space-evenly; width: 13rem; padding: 0; text-align: center; }
-  .dials { flex: none; flex-direction: column; gap: 0.25rem; }
+  .panel { flex-direction: column; align-items: stretch; justify-content: space-evenly; width: 13rem; gap: 0.25rem; padding: 0; text-align: center; }
+  .dials { flex: none; flex-direction: column; align-items: stretch; gap: 0.25rem; }
+  .send { min-height: 1.9rem; }
   .dials label { display: flex; flex-direction: row; align-items: center; justify-content: space-between; }
   .dials input { width: 9rem; }
   .tally { gap: 0; }

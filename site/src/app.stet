@@ -32,6 +32,8 @@ var screen: HTMLCanvasElement? = none
 var has_gpu: Bool? = none
 var dials = Dials {}
 var offer: Offer? = none
+var is_witch_sent = false
+var is_witch_out = false
 var tally = Tally { indoors: thing_count }
 var bubble: Bubble? = none
 
@@ -70,6 +72,7 @@ task play {
 
     graphics.resize_to_display(canvas)
     viewpoint.aspect = F32(max(canvas.width, 1)) / F32(max(canvas.height, 1))
+    if replace(edit @is_witch_sent, false) { world.send_witch() }
     pass_on_offer(edit world, edit viewpoint)
     report(world, viewpoint.camera())
     scene.draw(world, viewpoint.camera(), canvas)
@@ -87,6 +90,7 @@ fn pass_on_offer(edit world: World, edit viewpoint: Viewpoint) {
 
 fn report(world: World, camera: Camera2d) {
   @tally = world.belongings.tally()
+  @is_witch_out = world.trip is not none
 
   // The bubble trails the hut, so that it can be read while the hut is jabbing.
   over_roof = (world.hut.at - vec2(0, 68) - camera.top_left) / camera.size
@@ -123,6 +127,12 @@ view Page() {
       }
       if @has_gpu == false { <p class="apology">"This page needs WebGPU."</p> }
     </div>
-    <Panel dials={edit @dials} tally={@tally} names_arrows={@has_keyboard_focus}/>
+    <Panel
+      dials={edit @dials}
+      tally={@tally}
+      names_arrows={@has_keyboard_focus}
+      is_out={@is_witch_out}
+      on.send={@is_witch_sent = true}
+    />
   </main>
 }

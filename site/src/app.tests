@@ -10,15 +10,11 @@ with test_tabs
 // The page, and a twin of its world that's stepped beside it, to say where things should be.
 type Show { tab: BrowserTab, world: World, viewpoint: Viewpoint, dials: Dials = Dials {} }
 
-fn open_show(is_phone: Bool = false) -> Show {
+fn open_show(is_phone: Bool = false, has_touch_screen: Bool = false) -> Show {
   tab = open_blank_tab()
   tab.add_gpu()
-  if is_phone {
-    tab.add_touch_screen()
-    tab.resize(404, 800)
-  } else {
-    tab.resize(1224, 720)
-  }
+  if is_phone or has_touch_screen { tab.add_touch_screen() }
+  if is_phone { tab.resize(404, 800) } else { tab.resize(1224, 720) }
 
   tab.set_frame_rate(10)
   tab.set_gpu_drawing(false)
@@ -259,9 +255,12 @@ fn Show.turn_dials(edit self, dials: Dials) {
 
 fn Show.expect_tally(self) {
   counts = @world.belongings.tally()
-  expect @tab.texts(css("dt")) == ["indoors", "airborne", "in the dirt", "with worms", "in the mortar"]
+  expect @tab.texts(css("dt"))
+    == ["indoors", "airborne", "in the dirt", "with worms", "in the mortar"]
   expect @tab.texts(css("dd"))
-    == [counts.indoors, counts.airborne, counts.buried, counts.with_worms, counts.in_mortar].map(count => "{count}")
+    == [counts.indoors, counts.airborne, counts.buried, counts.with_worms, counts.in_mortar].map(
+      count => "{count}"
+    )
 }
 
 test "the dials reach the world, the tally follows it, and Baba Yaga complains" {
@@ -401,7 +400,7 @@ test "every window shows the whole height of the world, at a fair size, with all
     picture = tab.bounding_box(css("canvas"))
     expect picture.width <= 2.0 * picture.height + 1.0
     expect min(picture.width, picture.height) >= 220.0
-    for part in [css("canvas"), css("h1"), css(".dials"), css(".tally")] {
+    for part in [css("canvas"), css("h1"), css(".dials"), css(".send"), css(".tally")] {
       box = tab.bounding_box(part)
       expect box.x >= 0.0 and box.x + box.width <= F64(width)
       expect box.y >= 0.0 and box.y + box.height <= F64(height)
@@ -480,7 +479,7 @@ test "after a click or a touch the hint is about tapping, until an arrow is pres
 test "in every window, the hint about the arrows moves nothing, and covers nothing" {
   set_time_limit(10m)
   tab = open_tab("/")
-  parts = css("canvas, h1, .dials, .tally")
+  parts = css("canvas, h1, .dials, .send, .tally")
   for (width, height) in windows() {
     tab.resize(width, height)
     boxes = tab.bounding_boxes(parts)
@@ -553,4 +552,109 @@ test "a browser with no GPU is told what it lacks" {
   tab = open_tab("/")
   wait(50ms)
   expect tab.is_visible("This page needs WebGPU.")
+}
+
+// ## Baba Yaga's trips
+
+const send_label = "Send Baba Yaga"
+const out_label = "She's out"
+
+fn Show.button_label(self) -> Text {
+  shown = [send_label, out_label].filter(label => @tab.is_visible(label))
+  expect shown.size == 1
+  shown[0]
+}
+
+fn Show.send_witch(edit self) {
+  @tab.click(css(".send"))
+  @world.send_witch()
+  _ = @skip_frames(1)
+}
+
+test "sent before the first peck, she stays by the stove and says that there's nothing to fetch" {
+  set_time_limit(10m)
+  var show = open_show()
+  _ = show.skip_frames(2)
+  show.send_witch()
+  _ = show.skip_frames(2)
+  expect show.tab.texts(css(".bubble")) == ["There's nothing to fetch. I've counted twice."]
+  expect show.button_label() == send_label
+  expect show.tab.texts(css("dd")) == ["180", "0", "0", "0", "0"]
+}
+
+// Has a sated hut peck once at 200, and waits until the spill has landed.
+fn Show.spill_once(edit self) {
+  @turn_dials(Dials { hunger: 0 })
+  @tab.point_at(css("canvas"), 500.0, 420.0)
+  @tab.pointer_down()
+  @tab.pointer_up()
+  @world.offer(200)
+  @play_until(world => world.hut.act == :rest and world.belongings.tally().airborne == 0)
+}
+
+test "the button sends her by touch, mouse or keyboard, and then does nothing but keep the focus" {
+  set_time_limit(10m)
+  way = each("touch", "mouse", "enter", "space")
+  var show = open_show(has_touch_screen: way == "touch")
+  show.spill_once()
+  indoors = show.world.belongings.tally().indoors
+  if way is "enter" | "space" { show.tab.focus(css(".send")) }
+  for _ in 0..11 {
+    show.press_button(way)
+    expect show.button_label() == out_label and show.tab.is_focused(css(".send"))
+  }
+
+  var load = 0
+  while show.world.trip is not none {
+    load = show.world.belongings.tally().in_mortar
+    show.expect_tally()
+    _ = show.skip_frames(1)
+  }
+
+  _ = show.skip_frames(5)
+  expect show.button_label() == send_label and show.tab.is_focused(css(".send"))
+  counts = show.tab.texts(css("dd"))
+  expect load >= 1 and counts[0] == "{indoors + load}" and counts[4] == "0"
+}
+
+fn Show.press_button(edit self, way: Str) {
+  match way {
+    "touch" => {
+      @tab.finger_down(css(".send"), 20.0, 15.0)
+      @tab.finger_up()
+    }
+    "mouse" => {
+      @tab.point_at(css(".send"), 20.0, 15.0)
+      @tab.pointer_down()
+      @tab.pointer_up()
+    }
+    else => @tab.press(way)
+  }
+
+  @world.send_witch()
+  _ = @skip_frames(1)
+}
+
+test "in every window, the panel's parts are apart, and none moves when the button's words change" {
+  set_time_limit(10m)
+  var show = open_show()
+  show.spill_once()
+  parts = css("canvas, hgroup, .dials label, .send, .tally dt, .tally dd")
+  layouts = windows().map(((width, height)) => {
+    show.tab.resize(width, height)
+    show.tab.bounding_boxes(parts)
+  })
+
+  show.send_witch()
+  for number, (width, height) in windows() {
+    show.tab.resize(width, height)
+    boxes = show.tab.bounding_boxes(parts)
+    expect show.button_label() == out_label and boxes == layouts[number]
+    for box in boxes {
+      expect boxes.all(other => other == box or not other.overlaps(box))
+      expect box.x + box.width <= F64(width) and box.y + box.height <= F64(height)
+    }
+
+    expect show.tab.bounding_boxes(css("input")).all(dial => dial.width >= 70.0)
+  }
 }

@@ -83,6 +83,10 @@ fn is_mostly(hues: [Hue], hue: Hue) -> Bool { 2 * hues.count(seen => seen == hue
 // Small things overlap, so this asks only that most have the hue.
 fn Show.shows_most(self, places: [Vec2], hue: Hue) -> Bool { is_mostly(@hues_at(places), hue) }
 
+fn Show.shows_her_skirt(self) -> Bool {
+  @shows_most(List.filled_by(5, k => @world.hut.to_world(vec2(F32(k) - 4, -10))), :blue)
+}
+
 test "the first screen has the sky, the forest, the ground and the hut" {
   set_time_limit(10m)
   var show = open_show()
@@ -99,12 +103,7 @@ test "the first screen has the sky, the forest, the ground and the hut" {
   )
 
   expect show.hue_aboard(-13, -20) == :white  // The stove
-
-  // Her skirt
-  expect show.shows_most(
-    List.filled_by(5, k => show.world.hut.to_world(vec2(F32(k) - 4, -10))),
-    :blue,
-  )
+  expect show.shows_her_skirt()
   expect show.hue_aboard(0, -63) == :red        // The comb
   expect show.hue_aboard(42, -14.8) == :yellow  // The door
   for foot in show.world.hut.feet { expect show.hue_at(foot.at + vec2(1.4, -1.6)) == :yellow }
@@ -657,4 +656,29 @@ test "in every window, the panel's parts are apart, and none moves when the butt
 
     expect show.tab.bounding_boxes(css("input")).all(dial => dial.width >= 70.0)
   }
+}
+
+// Points across the bottom of the mortar's bowl, where the first five things lie.
+fn Show.hues_in_bowl(self) -> List<Hue> {
+  at = @world.trip?.mortar.at else panic("she isn't out")
+  @hues_at(List.filled_by(5, k => at + vec2(F32(k) * 1.25 - 2.5, 5)))
+}
+
+test "she leaves the stove, and is seen in her mortar, which is black inside until it's loaded" {
+  set_time_limit(10m)
+  var show = open_show()
+  show.play_until(world => world.belongings.tally().buried >= 20 and world.hut.act == :rest)
+  show.turn_dials(Dials { hunger: 0 })
+  show.send_witch()
+  show.play_until(world => world.trip is some(trip) and trip.ticks > 75)
+  expect is_mostly(show.hues_in_bowl(), :black)
+  expect not show.shows_her_skirt()
+
+  show.play_until(world => world.belongings.tally().in_mortar >= 15)
+  expect not is_mostly(show.hues_in_bowl(), :black)
+
+  show.play_until(world => world.trip is none)
+  _ = show.skip_frames(20)
+  show.play_until(_ => true)
+  expect show.shows_her_skirt()
 }

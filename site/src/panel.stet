@@ -1,4 +1,5 @@
-// The front of the box, which has the title, the dials, Baba Yaga's button, and a count of the belongings.
+// The front of the box, which has the title, the dials, Baba Yaga's button, and a count of the
+// belongings.
 import ./rules/belongings { Tally }
 import ./sim/dials { Dials, Percent }
 
@@ -20,7 +21,12 @@ pub view Panel(edit dials: Dials, tally: Tally, names_arrows: Bool, is_out: Bool
       <Dial label="Kick" percent={edit @dials.kick}/>
       <Dial label="Rain" percent={edit @dials.rain}/>
       // A button that's really disabled would lose the focus.
-      <button type="button" class="send" aria-disabled={is_out} on.click={if not is_out { on.send() }}>
+      <button
+        type="button"
+        class="send"
+        aria-disabled={is_out}
+        on.click={if not is_out { on.send() }}
+      >
         <span class.covered={is_out}>"Send Baba Yaga"</span>
         <span class.covered={not is_out}>"She's out"</span>
       </button>

@@ -6,6 +6,7 @@ import shading { Camera2d, black }
 import ../sim/world { World }
 import ./brush { Brush }
 import ./fans
+import ./flight_art
 import ./forest
 import ./household_art
 import ./hut_art
@@ -46,10 +47,15 @@ fn draw_shapes(edit pass: RenderPass, brush: Brush, pixel_size: F32) {
 
 // Leaves out whatever is above the surface, such as the top of a room that's been laid open.
 fn draw_underground(edit pass: RenderPass, brush: Brush, map: Texture, pixel_size: F32) {
-  pass.draw_quads(gpu.Buffer.of(brush.shapes), :alpha, shape => shape.quad(), (pixel, shape) => {
-    color = shape.color_at(pixel, pixel_size)
-    color.rgb().with_alpha(color.a * soil.underground_at(map, pixel.position_2d()))
-  })
+  pass.draw_quads(
+    gpu.Buffer.of(brush.shapes),
+    :alpha,
+    shape => shape.quad(),
+    (pixel, shape) => {
+      color = shape.color_at(pixel, pixel_size)
+      color.rgb().with_alpha(color.a * soil.underground_at(map, pixel.position_2d()))
+    },
+  )
 }
 
 fn backdrop(world: World) -> Brush {
@@ -72,8 +78,17 @@ fn cast(world: World) -> Brush {
   var brush = Brush()
   fans.paint_motes(edit brush, world.ground.earth.airborne)
   paint_hut(edit brush, world)
-  things.paint_things(edit brush, world.belongings, world.time(), place => place != :indoors)
+  things.paint_things(
+    edit brush,
+    world.belongings,
+    world.time(),
+    place => place is not :indoors | :in_mortar,
+  )
   worm_art.paint_worms(edit brush, world.colony.worms, worm => worm.errand != :swallowed)
+  if world.trip is some(trip) {
+    flight_art.paint_trip(edit brush, trip, world.witch, world.belongings, world.time())
+  }
+
   paint_flourishes(edit brush, world)
   brush
 }
@@ -87,7 +102,10 @@ fn paint_hut(edit brush: Brush, world: World) {
     fans.paint_motes(edit inside, world.ground.earth.indoors)
     things.paint_things(edit inside, world.belongings, world.time(), place => place == :indoors)
     witch_art.paint_cat(edit inside, world.witch, world.time())
-    witch_art.paint_witch(edit inside, world.witch, world.time())
+    if world.trip is none {
+      witch_art.paint_witch(edit inside, world.witch, world.time())
+    }
+
     worm_art.paint_worms(edit inside, world.colony.worms, worm => worm.errand == :swallowed)
     hut_art.paint_shell(edit inside, world.hut, world.time())
   })

@@ -30,12 +30,18 @@ pub fn paint_things(
     brush.part(
       thing.body.at,
       thing.body.angle,
+      scale: vec2(1, 1) * size_in(thing.place),
       (edit part) => paint_thing(edit part, thing.kind, id, time),
     )
-    if thing.place is :airborne | :towed(_) | :displayed(_) {
+    if thing.place is :airborne | :towed(_) | :displayed(_) | :in_mortar {
       paint_glint(edit brush, thing.body.at, time * 0.35 + F32(id) * 0.618)
     }
   }
+}
+
+// The mortar is a tight fit for twenty.
+fn size_in(place: Place) -> F32 {
+  if place == :in_mortar { 0.8 } else { 1 }
 }
 
 fn paint_thing(edit brush: Brush, kind: Kind, id: Int, time: F32) {

@@ -1,5 +1,5 @@
 // Baba Yaga and her cat, in the hut's own coordinates.
-import shading { direction, saturate, sin, vec2 }
+import shading { Vec2, direction, saturate, sin, vec2 }
 import ../sim/witch { Witch }
 import ./brush { Brush }
 import ./palette {
@@ -8,7 +8,7 @@ import ./palette {
 import ./shape { Paint, flat }
 
 const skin: Color = 0xf2cf9e
-const linen = Paint { fill: cream, ink: crimson, line: 0.25 }
+pub const linen = Paint { fill: cream, ink: crimson, line: 0.25 }
 const rail = vec2(-9.6, -19)
 
 pub fn paint_witch(edit brush: Brush, witch: Witch, time: F32) {
@@ -18,7 +18,7 @@ pub fn paint_witch(edit brush: Brush, witch: Witch, time: F32) {
 
   // One hand never lets go of the stove. The other shakes the broom, as hard as she feels.
   brush.limb(shoulders, rail, 1.7, 0.9, linen)
-  brush.disc(rail, 1.3, Paint { fill: skin, ink: walnut, line: 0.2 })
+  paint_hand(edit brush, rail)
   brush.part(
     shoulders + vec2(1, 1),
     sin(time * 13) * witch.temper * 0.3 - flight * 0.3,
@@ -63,10 +63,14 @@ fn paint_broom_arm(edit arm: Brush) {
     })
   }
 
-  arm.disc(hand, 1.3, Paint { fill: skin, ink: walnut, line: 0.2 })
+  paint_hand(edit arm, hand)
 }
 
-fn paint_head(edit head: Brush, witch: Witch, time: F32) {
+pub fn paint_hand(edit brush: Brush, at: Vec2) {
+  brush.disc(at, 1.3, Paint { fill: skin, ink: walnut, line: 0.2 })
+}
+
+pub fn paint_head(edit head: Brush, witch: Witch, time: F32) {
   kerchief = Paint { fill: vermilion, ink: cream, line: 0.2, pattern: :dots, pitch: 1.9 }
   for end in [F32(-2.5), -1.6] {
     knot = vec2(-1.5, -4.6)

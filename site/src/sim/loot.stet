@@ -31,7 +31,9 @@ fn lies_in(room: Room, thing: Thing) -> Bool {
 // The heirloom comes first, then the other furniture, and then any stray.
 pub fn Loot.wanted(self, belongings: Belongings) -> List<Int> {
   if belongings.is_mortar_full() { return [] }
-  if @room is none { return belongings.ids_where(thing => thing.place is :airborne | :buried) }
+  if @room is none {
+    return belongings.ids_where(thing => thing.place is :airborne | :buried)
+  }
 
   heirloom = @furniture.first_where(id => belongings.things[id].kind.is_heirloom())
   if heirloom is some(id) { [id] } else { @furniture }

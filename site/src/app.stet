@@ -82,8 +82,9 @@ task play {
 fn pass_on_offer(edit world: World, edit viewpoint: Viewpoint) {
   match @offer.take() {
     some(:across(share)) => viewpoint.tap(share, edit world)
-    some(:beside_hut(distance)) => world.offer(world.hut.at.x + F32(distance))
-    some(:same_spot) => world.offer(world.manners.offering(world.hut) else world.hut.spot)
+    some(:beside_hut(distance)) => viewpoint.offer(world.hut.at.x + F32(distance), edit world)
+    some(:same_spot) =>
+      viewpoint.offer(world.manners.offering(world.hut) else world.hut.spot, edit world)
     none => {}
   }
 }
@@ -91,11 +92,21 @@ fn pass_on_offer(edit world: World, edit viewpoint: Viewpoint) {
 fn report(world: World, camera: Camera2d) {
   @tally = world.belongings.tally()
   @is_witch_out = world.trip is not none
+  @bubble = next_bubble(@bubble, world, camera)
+}
 
-  // The bubble trails the hut, so that it can be read while the hut is jabbing.
-  over_roof = (world.hut.at - vec2(0, 68) - camera.top_left) / camera.size
-  at = (@bubble?.at else over_roof).mix(over_roof, 0.05)
-  @bubble = world.witch.remark().map(words => Bubble { words, at })
+// The bubble trails the hut, so that it can be read while the hut is jabbing. It keeps closer to
+// the mortar, and leaves the picture with it.
+fn next_bubble(last: Bubble?, world: World, camera: Camera2d) -> Bubble? {
+  words = try world.witch.remark()
+  (overhead, pace): (Vec2, F32) = match world.trip {
+    some(trip) => (trip.mortar.at - vec2(0, 24), 0.3)
+    none => (world.hut.at - vec2(0, 68), 0.05)
+  }
+
+  goal = (overhead - camera.top_left) / camera.size
+  if world.trip is not none and not (-0.05 < goal.x < 1.05) { return none }
+  Bubble { words, at: (last?.at else goal).mix(goal, pace) }
 }
 
 view Page() {

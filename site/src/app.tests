@@ -682,3 +682,41 @@ test "she leaves the stove, and is seen in her mortar, which is black inside unt
   show.play_until(_ => true)
   expect show.shows_her_skirt()
 }
+
+test "on a phone, the picture and the bubble go with her, until a tap or an arrow calls it back" {
+  set_time_limit(10m)
+  is_by_key = each(false, true)
+  var show = open_show(is_phone: true)
+  show.tab.resize(390, 844)
+  box = show.tab.bounding_box(css("canvas"))
+  show.viewpoint.aspect = F32(box.width / box.height)
+  _ = show.skip_frames(600)
+  show.send_witch()
+
+  // The hues are looked for where the twin's picture, which follows her, has them.
+  show.play_until(world => world.trip?.stage == :dig)
+  at = show.world.trip?.mortar.at else panic("she isn't out")
+  expect (show.viewpoint.focus - at.x).abs() < 20 and is_mostly(show.hues_in_bowl(), :black)
+
+  show.play_until(world => world.witch.remark() == "Knock, knock!")
+  _ = show.skip_frames(10)
+  words = show.tab.bounding_box(css(".bubble"))
+  depth = show.world.trip?.mortar.at.y else panic("she isn't out")
+  her_height = box.y + box.height - F64(240 - depth) * box.width / 190.0
+  expect depth > 160 and 20.0 < her_height - (words.y + words.height) < 80.0
+
+  if is_by_key {
+    show.tab.press_in(css("canvas"), "left")
+    show.viewpoint.offer(show.world.hut.at.x - 90, edit show.world)
+  } else {
+    show.tab.finger_down(css("canvas"), 40.0, 500.0)
+    show.tab.finger_up()
+    show.viewpoint.tap(F32(40.0 / box.width), edit show.world)
+  }
+
+  show.play_until(
+    world => world.manners.aim == :offering and world.hut.act == :peck and world.hut.ticks > 12
+  )
+  expect show.world.trip is not none and show.hue_aboard(0, -63) == :red
+  show.expect_tally()
+}

@@ -6,7 +6,13 @@ import ./sim/world { World }
 const narrowest_view: F32 = 190
 
 // `aspect` is the picture's width over its height, and `focus` is what a narrow one is centered on.
-pub type Viewpoint { pub readonly focus: F32, pub aspect: F32 = 2, is_held: Bool = false }
+// It follows Baba Yaga while she's out, unless it `stays_with_hut` for the rest of that trip.
+pub type Viewpoint {
+  pub readonly focus: F32,
+  pub aspect: F32 = 2,
+  is_held: Bool = false,
+  stays_with_hut: Bool = false,
+}
 
 pub fn Viewpoint.new(world: World) -> Viewpoint { Viewpoint { focus: world.hut.beak().x } }
 
@@ -16,15 +22,26 @@ pub fn Viewpoint.camera(self) -> Camera2d { framing(@aspect, @focus) }
 // Otherwise the soil would slide under a drumming finger, and each tap would call the hut away.
 pub fn Viewpoint.tap(edit self, share: F32, edit world: World) {
   camera = @camera()
-  world.offer(camera.top_left.x + share * camera.size.x)
+  @offer(camera.top_left.x + share * camera.size.x, edit world)
   @is_held = true
 }
 
-// Each tick, the focus eases toward the ground just in front of the hut.
+// Whoever offers the hut a spot wants to see what it does.
+pub fn Viewpoint.offer(edit self, x: F32, edit world: World) {
+  world.offer(x)
+  @stays_with_hut = world.trip is not none
+}
+
+// Each tick, the focus eases toward the mortar, or the ground just in front of the hut.
 pub fn Viewpoint.follow(edit self, world: World) {
   if not @is_worth_holding(world) { @is_held = false }
-  if not @is_held {
-    @focus = mix(@focus, world.hut.at.x + world.hut.facing * 14, 0.04)
+  if world.trip is none { @stays_with_hut = false }
+  if @is_held { return }
+
+  @focus = if world.trip is some(trip) and not @stays_with_hut {
+    mix(@focus, trip.mortar.at.x, 0.07)
+  } else {
+    mix(@focus, world.hut.at.x + world.hut.facing * 14, 0.04)
   }
 }
 

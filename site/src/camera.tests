@@ -121,3 +121,91 @@ test "in any window, two still fingers have the hut peck under one or the other"
 
   expect pecks >= 2
 }
+
+// A world that has been playing for a minute and a little more, in a phone's window.
+type Phone { world: World, viewpoint: Viewpoint, dials: Dials }
+
+fn Phone.new(head_start: Int, dials: Dials = Dials {}) -> Phone {
+  world = World(1)
+  var phone = Phone {
+    viewpoint: Viewpoint { ..Viewpoint(world), aspect: 0.59 },
+    world,
+    dials: Dials {},
+  }
+
+  for _ in 0..60 * 60 + head_start { phone.step() }
+  Phone { ..phone, dials }
+}
+
+fn Phone.step(edit self) {
+  @world.step(@dials)
+  @viewpoint.follow(@world)
+}
+
+fn Phone.send_until_underground(edit self) {
+  @world.send_witch()
+  while @world.trip?.stage != :dig { @step() }
+  for _ in 0..60 { @step() }
+}
+
+// All of her has to show, unless the chimney has taken her beyond a side of the world.
+fn Phone.expect_whole_trip_in_view(edit self) {
+  @world.send_witch()
+  while @world.trip is some(trip) {
+    for side in [F32(-15), 15] {
+      expect @viewpoint.shows((trip.mortar.at.x + side).clamp(0.1, 479.9))
+    }
+
+    @step()
+  }
+}
+
+test "a narrow picture keeps Baba Yaga in view for the whole of her trip" (
+  head_start: HeadStart,
+  dials: Dials,
+) {
+  set_time_limit(10m)
+  var phone = Phone(head_start, dials: dials)
+  phone.expect_whole_trip_in_view()
+}
+
+test "a tap or an arrow gives the picture back to the hut, for the rest of that trip alone" (
+  head_start: HeadStart,
+  across: Percent?,
+) {
+  set_time_limit(10m)
+  var phone = Phone(head_start)
+  phone.send_until_underground()
+  match across {
+    some(share) => phone.viewpoint.tap(F32(share) / 100, edit phone.world)
+    none => phone.viewpoint.offer(phone.world.hut.at.x + 90, edit phone.world)
+  }
+
+  spot = (phone.world.manners.offering(phone.world.hut) else panic("no offer")).clamp(22, 458)
+  while not (phone.world.hut.is_snapping() and phone.world.manners.aim == :offering) {
+    phone.step()
+  }
+
+  expect (phone.world.hut.beak().x - spot).abs() < 5 and phone.viewpoint.shows(spot)
+
+  while phone.world.trip is not none {
+    expect (phone.viewpoint.focus - phone.world.hut.at.x).abs() < 50
+    phone.step()
+  }
+
+  phone.expect_whole_trip_in_view()
+}
+
+test "a tap from before she left holds the picture until the hut tips, and then it finds her" {
+  var phone = Phone(0)
+  phone.viewpoint.tap(0.9, edit phone.world)
+  phone.world.send_witch()
+  focus = copy phone.viewpoint.focus
+  while not (phone.world.hut.act == :tip and phone.world.manners.offered is none) {
+    expect phone.viewpoint.focus == focus
+    phone.step()
+  }
+
+  for _ in 0..60 { phone.step() }
+  expect phone.world.trip is some(trip) and (phone.viewpoint.focus - trip.mortar.at.x).abs() < 30
+}

@@ -720,3 +720,26 @@ test "on a phone, the picture and the bubble go with her, until a tap or an arro
   expect show.world.trip is not none and show.hue_aboard(0, -63) == :red
   show.expect_tally()
 }
+
+// Where each worm that's near her, or each that's far from her, would have an exclamation mark.
+fn alarm_marks(world: World, is_near: Bool) -> List<Vec2> {
+  at = world.trip?.mortar.at else return []
+  heads = world.colony.worms.filter(worm => worm.errand != :swallowed).map(worm => worm.head())
+  heads
+    .filter(head => if is_near {
+      25 < (head - at).length() < 65
+    } else {
+      (head - at).length() > 75
+    })
+    .map(head => head + vec2(5, -10.6))
+}
+
+test "the worms that are near her are seen to be alarmed" {
+  set_time_limit(10m)
+  var show = open_show()
+  _ = show.skip_frames(300)
+  show.send_witch()
+  show.play_until(world => world.trip?.stage == :dig and alarm_marks(world, true).size >= 3)
+  expect show.shows_most(alarm_marks(show.world, true), :yellow)
+  expect not show.shows_most(alarm_marks(show.world, false), :yellow)
+}

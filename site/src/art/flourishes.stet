@@ -1,6 +1,6 @@
 // Small signs of what's going on.
 import shading { Vec2, direction, fract, modulo, random, sin, vec2 }
-import ../sim/worm { Worm }
+import ../sim/world { World }
 import ./brush { Brush }
 import ./palette { cobalt, crimson, gold, vermilion }
 import ./shape { Paint, flat }
@@ -35,11 +35,11 @@ pub fn paint_luck(edit brush: Brush, door: Vec2, age: F32) {
   }
 }
 
-// Worms sing when they're at home.
-pub fn paint_songs(edit brush: Brush, worms: [Worm], time: F32) {
-  for id, worm in worms {
-    if worm.errand != :lounge or not worm.has_arrived() { continue }
-    age = fract(time * 0.5 + F32(id) * 0.37)
+// Worms sing when they're at home, and at ease.
+pub fn paint_songs(edit brush: Brush, world: World) {
+  for id, worm in world.colony.worms {
+    if worm.errand != :lounge or not worm.has_arrived() or world.is_alarmed(worm) { continue }
+    age = fract(world.time() * 0.5 + F32(id) * 0.37)
     ink = flat(0xffffff, opacity: 1 - age * age)
     note = worm.track + vec2(4 + sin(age * 6), -10 - age * 7)
     brush.oval(note, vec2(0.9, 0.7), ink)

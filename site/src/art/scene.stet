@@ -84,7 +84,7 @@ fn cast(world: World) -> Brush {
     world.time(),
     place => place is not :indoors | :in_mortar,
   )
-  worm_art.paint_worms(edit brush, world.colony.worms, worm => worm.errand != :swallowed)
+  worm_art.paint_worms(edit brush, world, worm => worm.errand != :swallowed)
   if world.trip is some(trip) {
     flight_art.paint_trip(edit brush, trip, world.witch, world.belongings, world.time())
   }
@@ -106,13 +106,13 @@ fn paint_hut(edit brush: Brush, world: World) {
       witch_art.paint_witch(edit inside, world.witch, world.time())
     }
 
-    worm_art.paint_worms(edit inside, world.colony.worms, worm => worm.errand == :swallowed)
+    worm_art.paint_worms(edit inside, world, worm => worm.errand == :swallowed)
     hut_art.paint_shell(edit inside, world.hut, world.time())
   })
 }
 
 fn paint_flourishes(edit brush: Brush, world: World) {
-  flourishes.paint_songs(edit brush, world.colony.worms, world.time())
+  flourishes.paint_songs(edit brush, world)
   if world.seconds_since_luck < 1 {
     flourishes.paint_luck(edit brush, world.hut.beak(), world.seconds_since_luck)
   }

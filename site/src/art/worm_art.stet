@@ -1,5 +1,6 @@
 // The worms, in their Sunday hats.
 import shading { sin, smoothstep, vec2 }
+import ../sim/world { World }
 import ../sim/worm { Worm }
 import ./brush { Brush }
 import ./palette { Color, cobalt, cream, emerald, gold, lacquer, rose, vermilion }
@@ -7,12 +8,16 @@ import ./shape { Paint, flat }
 
 const outline: Color = 0x7a1640
 
-pub fn paint_worms(edit brush: Brush, worms: [Worm], is_here: fn(Worm) -> Bool) {
-  for id, worm in worms {
+pub fn paint_worms(edit brush: Brush, world: World, is_here: fn(Worm) -> Bool) {
+  for id, worm in world.colony.worms {
     if is_here(worm) {
       if worm.errand == :parachute { paint_parachute(edit brush, worm) }
       paint_body(edit brush, worm)
-      paint_head(edit brush, worm, id)
+      if world.is_alarmed(worm) {
+        paint_alarmed_head(edit brush, worm, id, world.time())
+      } else {
+        paint_head(edit brush, worm, id)
+      }
     }
   }
 }
@@ -44,6 +49,25 @@ fn paint_head(edit brush: Brush, worm: Worm, id: Int) {
     head.arc(vec2(heading.x * 0.5, 0.8), vec2(1, 0.8), 0.3, outline)
     paint_hat(edit head, id)
   })
+}
+
+// It trembles and gapes, its eyes pop, and its hat jumps off.
+fn paint_alarmed_head(edit brush: Brush, worm: Worm, id: Int, time: F32) {
+  brush.part(worm.head(), sin(time * 40 + F32(id)) * 0.14, (edit head) => {
+    head.disc(vec2(0, 0), 2.8, Paint { fill: rose, ink: outline, line: 0.3 })
+    head.oval(vec2(0, 1.5), vec2(0.8, 1), flat(outline))
+    for side in [F32(-1), 1] {
+      head.disc(vec2(side * 1.5, -1.2), 1.6, Paint { fill: 0xffffff, ink: outline, line: 0.2, gloss: 0 })
+      head.disc(vec2(side * 1.4, -1.2), 0.4, flat(lacquer))
+    }
+
+    hop = sin(time * 9 + F32(id)).abs() * 2.5
+    head.part(vec2(-0.8, -2.2 - hop), -0.4, (edit hat) => paint_hat(edit hat, id))
+  })
+
+  mark = Paint { fill: 0xffe45c, ink: lacquer, line: 0.3, gloss: 0 }
+  brush.limb(worm.head() + vec2(5, -11), worm.head() + vec2(4.6, -6.6), 1.5, 0.8, mark)
+  brush.disc(worm.head() + vec2(4.4, -4.2), 1.1, mark)
 }
 
 fn paint_hat(edit head: Brush, id: Int) {

@@ -28,6 +28,7 @@ const longest_sweep = 270
 const longest_flight = 270
 const ticks_between_takings = 9
 
+const alarming_distance: F32 = 70
 const digging_speed: F32 = 52
 const climbing_speed: F32 = 80
 
@@ -52,6 +53,11 @@ pub fn Trip.new(room: Room?, hut: Hut) -> Trip {
 pub fn Trip.is_over(self) -> Bool { @stage == :landing and @ticks == @ends }
 
 pub fn Trip.is_in_hut(self) -> Bool { @stage is :launch | :landing }
+
+// Whether she's near enough to frighten a worm that's at this place.
+pub fn Trip.alarms(self, place: Vec2) -> Bool {
+  not @is_in_hut() and (place - @mortar.at).length() < alarming_distance
+}
 
 // How far through its stage she is, from 0 to 1.
 fn Trip.progress(self) -> F32 { F32(@ticks - @began) / F32(@ends - @began) }

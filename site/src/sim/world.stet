@@ -23,6 +23,7 @@ import ./smoke { Puff }
 import ./trip { Stage, Trip }
 import ./weather { Weather }
 import ./witch { Occasion, Witch }
+import ./worm { Worm }
 
 // Baba Yaga goes out by herself if she has been home this long, with fewer than this indoors.
 const ticks_between_trips = 120 * land.ticks_per_second
@@ -67,6 +68,10 @@ pub fn World.new(seed: u32) -> World {
 
 // Seconds, for animation. They start over every few hours, before an F32 would become too coarse.
 pub fn World.time(self) -> F32 { F32(@ticks % 1_000_000) * land.tick }
+
+pub fn World.is_alarmed(self, worm: Worm) -> Bool {
+  worm.errand != :swallowed and @trip is some(trip) and trip.alarms(worm.head())
+}
 
 // Suggests that the hut dig at x.
 pub fn World.offer(edit self, x: F32) {

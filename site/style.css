@@ -80,6 +80,23 @@ canvas { position: absolute; inset: 0; width: 100%; height: 100%; cursor: pointe
   border-top: 11px solid var(--lacquer);
 }
 
+.banner {
+  position: absolute;
+  inset: auto 0.5rem 9%;
+  width: fit-content;
+  margin: 0 auto;
+  padding: 0.3em 0.9em;
+  border-radius: 1em;
+  box-shadow: 0 0 0 2px var(--gold), 0 0 0 6px #a3122a, 0 0 0 7px #c98a24;
+  color: var(--gold);
+  background: var(--lacquer);
+  font-size: clamp(1.3rem, 4vw, 3rem);
+  font-weight: bold;
+  line-height: 1.2;
+  text-align: center;
+  pointer-events: none;
+}
+
 .panel { display: flex; align-items: center; justify-content: space-between; gap: 0.5rem min(3vw, 2.5rem); padding: 0 0.75rem; }
 .panel h1 { margin: 0; color: var(--gold); font-size: 1.4rem; line-height: 1.2; white-space: nowrap; }
 .panel p { margin: 0; color: inherit; font-size: 0.85rem; font-style: italic; }

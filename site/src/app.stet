@@ -34,6 +34,7 @@ var dials = Dials {}
 var offer: Offer? = none
 var is_witch_sent = false
 var is_witch_out = false
+var is_celebrating = false
 var tally = Tally { indoors: thing_count }
 var bubble: Bubble? = none
 
@@ -92,6 +93,7 @@ fn pass_on_offer(edit world: World, edit viewpoint: Viewpoint) {
 fn report(world: World, camera: Camera2d) {
   @tally = world.belongings.tally()
   @is_witch_out = world.trip is not none
+  @is_celebrating = world.witch.celebration() is not none
   @bubble = next_bubble(@bubble, world, camera)
 }
 
@@ -136,6 +138,9 @@ view Page() {
           {bubble.words}
         </p>
       }
+      <div role="status">
+        if @is_celebrating { <p class="banner">"Hurrah! All {thing_count} came home!"</p> }
+      </div>
       if @has_gpu == false { <p class="apology">"This page needs WebGPU."</p> }
     </div>
     <Panel

@@ -743,3 +743,23 @@ test "the worms that are near her are seen to be alarmed" {
   expect show.shows_most(alarm_marks(show.world, true), :yellow)
   expect not show.shows_most(alarm_marks(show.world, false), :yellow)
 }
+
+test "when her load makes all 180, there's a banner, and night falls for fireworks" {
+  set_time_limit(10m)
+  var show = open_show()
+  show.spill_once()
+  while show.world.belongings.tally().indoors < 180 {
+    expect show.tab.count(css(".banner")) == 0
+    show.send_witch()
+    show.play_until(world => world.trip is none)
+  }
+
+  expect show.tab.texts(css(".banner")) == ["Hurrah! All 180 came home!"]
+  expect show.tab.texts(css(".bubble")) == ["Every last bean! Dance, cat, dance!"]
+  show.play_until(world => (world.witch.celebration() else 0) > 2)
+  sky = List.filled_by(24, k => show.color_at(vec2(F32(k) * 20 + 10, 60)))
+  expect sky.count(color => color.g < 90) >= 6 and sky.count(color => color.r > 200) >= 2
+
+  show.play_until(world => world.witch.celebration() is none)
+  expect show.tab.count(css(".banner")) == 0 and show.hue_at(vec2(34, 80)) == :green
+}

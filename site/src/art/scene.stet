@@ -6,6 +6,7 @@ import shading { Camera2d, black }
 import ../sim/world { World }
 import ./brush { Brush }
 import ./fans
+import ./fireworks
 import ./flight_art
 import ./forest
 import ./household_art
@@ -28,7 +29,7 @@ pub fn draw(world: World, camera: Camera2d, canvas: HTMLCanvasElement) {
   frame.render_to_screen(black, (edit pass) => {
     pass.camera = camera
     pass.fill(pixel => sky.color_at(pixel.position_2d(), pixel_size, time, gloom))
-    draw_shapes(edit pass, backdrop(world), pixel_size)
+    draw_shapes(edit pass, backdrop(world, camera), pixel_size)
     pass.fill_with_alpha(:alpha, pixel => soil.hollow_at(map, pixel.position_2d()))
     draw_underground(edit pass, rooms(world), map, pixel_size)
     pass.fill_with_alpha(:alpha, pixel => soil.color_at(map, pixel.position_2d(), pixel_size, time))
@@ -58,12 +59,16 @@ fn draw_underground(edit pass: RenderPass, brush: Brush, map: Texture, pixel_siz
   )
 }
 
-fn backdrop(world: World) -> Brush {
+fn backdrop(world: World, camera: Camera2d) -> Brush {
   var brush = Brush()
   forest.paint_sun(edit brush, world.time())
   flourishes.paint_geese(edit brush, world.time())
   forest.paint_woods(edit brush, world.time())
   rain.paint_weather(edit brush, world.weather, world.ground)
+  if world.witch.celebration() is some(seconds) {
+    fireworks.paint_fireworks(edit brush, camera, seconds)
+  }
+
   brush
 }
 

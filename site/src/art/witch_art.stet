@@ -12,16 +12,22 @@ pub const linen = Paint { fill: cream, ink: crimson, line: 0.25 }
 const rail = vec2(-9.6, -19)
 
 pub fn paint_witch(edit brush: Brush, witch: Witch, time: F32) {
+  // When she dances, she hops, swings her skirt and kicks.
+  (jig, beat): (F32, F32) = (if witch.celebration() is none { 0 } else { 1 }, sin(time * 7))
   flight = saturate(witch.swing)
-  shoulders = vec2(-2 + flight * 2, -20 + flight * 2)
-  brush.part(shoulders, -witch.swing, (edit body) => paint_body(edit body, flight, time))
+  shoulders = vec2(-2 + flight * 2, -20 + flight * 2) + vec2(3, -6 * beat.abs()) * jig
+  brush.part(
+    shoulders,
+    jig * beat * 0.5 - witch.swing,
+    (edit body) => paint_body(edit body, max(flight, jig), time),
+  )
 
   // One hand never lets go of the stove. The other shakes the broom, as hard as she feels.
   brush.limb(shoulders, rail, 1.7, 0.9, linen)
   paint_hand(edit brush, rail)
   brush.part(
     shoulders + vec2(1, 1),
-    sin(time * 13) * witch.temper * 0.3 - flight * 0.3,
+    sin(time * 13) * (witch.temper + jig * 2) * 0.3 - flight * 0.3,
     (edit arm) => paint_broom_arm(edit arm),
   )
   brush.part(

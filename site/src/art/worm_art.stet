@@ -57,7 +57,13 @@ fn paint_alarmed_head(edit brush: Brush, worm: Worm, id: Int, time: F32) {
     head.disc(vec2(0, 0), 2.8, Paint { fill: rose, ink: outline, line: 0.3 })
     head.oval(vec2(0, 1.5), vec2(0.8, 1), flat(outline))
     for side in [F32(-1), 1] {
-      head.disc(vec2(side * 1.5, -1.2), 1.6, Paint { fill: 0xffffff, ink: outline, line: 0.2, gloss: 0 })
+      head.disc(vec2(side * 1.5, -1.2), 1.6, Paint {
+        fill: 0xffffff,
+        ink: outline,
+        line: 0.2,
+        gloss: 0,
+      })
+
       head.disc(vec2(side * 1.4, -1.2), 0.4, flat(lacquer))
     }
 

@@ -50,13 +50,15 @@ test "left alone for 20 minutes, she robs both deep rooms, and the worms furnish
   expect refurnished.has(:bedroom) and refurnished.has(:ballroom)
 }
 
-test "sent again and again while the hut sleeps, she gets all 180 things home" {
+test "sent again and again while the hut sleeps, she gets all 180 things home, and celebrates" {
   set_time_limit(10m)
   var run = Run(each(1, 2, 3), 5)
   while run.world.belongings.tally().indoors < 180 {
     run.world.send_witch()
     run.play(Dials { hunger: 0 }, 6)
     expect run.world.ticks < 25 * minute
+    expect (run.world.witch.celebration() is not none)
+      == (run.world.belongings.tally().indoors == 180)
   }
 }
 

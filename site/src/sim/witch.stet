@@ -4,6 +4,7 @@ import ./hut { Hut }
 import ./land { tick, ticks_per_second }
 
 const remark_ticks = 3 * ticks_per_second
+pub const celebration_seconds = 9
 
 // She speaks up only if it's been at least `patience` seconds since she last began to.
 pub table Occasion | patience: Int {
@@ -20,6 +21,7 @@ pub table Occasion | patience: Int {
   sweep            | 5
   homeward         | 4
   homecoming       | 0
+  triumph          | 0
 }
 
 fn remarks_on(occasion: Occasion) -> List<Text> {
@@ -60,6 +62,7 @@ fn remarks_on(occasion: Occasion) -> List<Text> {
     :sweep => ["Nobody saw a thing.", "A lady leaves no tracks.", "Even out here, it's housework."]
     :homeward => ["Hut! Stand still, you fowl!", "Now where did I leave the house?"]
     :homecoming => ["I'm back. Did anyone sweep?", "Soot in my kerchief, again."]
+    :triumph => ["Every last bean! Dance, cat, dance!", "All of it! Mine! Nobody move!"]
   }
 }
 
@@ -71,6 +74,7 @@ pub type Witch {
   swing_speed: F32 = 0,
   words: Text = "",
   ticks_since_speaking: Int = 60 * ticks_per_second,
+  ticks_since_triumph: Int = celebration_seconds * ticks_per_second,
   times_spoken: List<Int> = List.filled(Occasion.all.size, 0),
 }
 
@@ -78,6 +82,20 @@ pub fn Witch.new() -> Witch { Witch {} }
 
 pub fn Witch.remark(self) -> Text? {
   if @ticks_since_speaking < remark_ticks { @words } else { none }
+}
+
+// The seconds since she began to celebrate, for as long as that lasts.
+pub fn Witch.celebration(self) -> F32? {
+  if @ticks_since_triumph < celebration_seconds * ticks_per_second {
+    F32(@ticks_since_triumph) * tick
+  } else {
+    none
+  }
+}
+
+pub fn Witch.celebrate(edit self) {
+  @ticks_since_triumph = 0
+  @notice(:triumph)
 }
 
 pub fn Witch.notice(edit self, occasion: Occasion) {
@@ -91,6 +109,7 @@ pub fn Witch.notice(edit self, occasion: Occasion) {
 // `share_lost` is how much of what she owns is out of doors, from 0 to 1.
 pub fn Witch.step(edit self, hut: Hut, share_lost: F32) {
   @ticks_since_speaking += 1
+  @ticks_since_triumph += 1
   lurch = hut.to_inside_direction(hut.acceleration).x / 1500
   hanging = clamp(hut.tilt * 2, -0.15, 1.35) - clamp(lurch, -0.3, 0.3)
   @swing_speed += ((hanging - @swing) * 70 - @swing_speed * 8) * tick

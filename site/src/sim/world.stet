@@ -225,7 +225,11 @@ table occasion_of(stage: Stage) -> Occasion? {
 fn World.come_home(edit self) {
   (@trip, @ticks_at_home) = (none, 0)
   indoors.unload_mortar(edit @belongings, edit @dice)
-  @witch.notice(:homecoming)
+  if @belongings.tally().indoors == thing_count {
+    @witch.celebrate()
+  } else {
+    @witch.notice(:homecoming)
+  }
 }
 
 fn World.choose_spot(edit self) {

@@ -168,6 +168,13 @@ pub spec fn gives_worms_nothing(before: Belongings, after: Belongings) -> Bool {
   }
 }
 
+// Nothing has gone into the mortar, or come out of it.
+pub spec fn leaves_mortar_alone(before: Belongings, after: Belongings) -> Bool {
+  every id, thing in after.things {
+    (thing.place == :in_mortar) == (before.things[id].place == :in_mortar)
+  }
+}
+
 // What the page reports. A thing that's being towed is already counted as the worms'.
 pub data Tally {
   indoors: Int = 0,

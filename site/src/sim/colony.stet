@@ -1,7 +1,7 @@
 // All of the worms, going about their errands.
 import shading { Vec2, vec2 }
 import ../rules/belly { Belly, worm_count }
-import ../rules/belongings { Belongings, Place }
+import ../rules/belongings { Belongings, Place, leaves_mortar_alone }
 import ../rules/body { Body }
 import ../rules/floor_plan { Room, niches }
 import ./burrow { Burrow }
@@ -76,7 +76,7 @@ pub fn Colony.new(basking_at: F32, edit ground: Ground, edit dice: Dice) -> Colo
 // some.
 pub fn Colony.feed(edit self, hut: Hut, edit belongings: Belongings) -> Bool {
   proved require jobs_agree(@worms, belongings)
-  claim jobs_agree(@worms, belongings)
+  claim jobs_agree(@worms, belongings) and leaves_mortar_alone(old belongings, belongings)
   claim every id, ticks in old @belly.ticks_left {
     if ticks > 0 { @belly.ticks_left[id] == ticks }
   }
@@ -127,7 +127,7 @@ pub fn Colony.step(
   edit dice: Dice,
 ) {
   proved require jobs_agree(@worms, belongings)
-  claim jobs_agree(@worms, belongings)
+  claim jobs_agree(@worms, belongings) and leaves_mortar_alone(old belongings, belongings)
 
   if @ticks % 30 == 0 { @household.survey(ground, belongings) }
   @ticks += 1
@@ -195,7 +195,7 @@ fn Colony.pursue_errand(
 ) -> Bool {
   proved require 0 <= id < worm_count
   proved require jobs_agree(@worms, belongings)
-  claim jobs_agree(@worms, belongings)
+  claim jobs_agree(@worms, belongings) and leaves_mortar_alone(old belongings, belongings)
   claim if not result {
     @worms[id].errand != :swallowed and not belongings.is_taken(:towed(id))
   }

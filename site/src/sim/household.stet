@@ -1,7 +1,7 @@
 // How the worms' home is coming along: which rooms are begun, which are fit to live in, and what
 // happens to the furniture when one isn't.
 import shading { mix, vec2 }
-import ../rules/belongings { Belongings, gives_worms_nothing }
+import ../rules/belongings { Belongings, gives_worms_nothing, leaves_mortar_alone }
 import ../rules/body { Body }
 import ../rules/floor_plan { Room, niches, room_size }
 import ./ground { Ground }
@@ -73,6 +73,7 @@ pub fn things_in(room: Room, belongings: Belongings) -> Int {
 // sky, and is buried if the roof has come down.
 pub fn keep_house(edit belongings: Belongings, ground: Ground) {
   claim gives_worms_nothing(old belongings, belongings)
+  claim leaves_mortar_alone(old belongings, belongings)
 
   for id in 0..belongings.things.size {
     :displayed(number) = belongings.things[id].place else continue

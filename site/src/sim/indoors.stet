@@ -1,6 +1,6 @@
 // Loose things in the hut's one room. Their bodies are in the hut's own coordinates.
 import shading { Vec2, clamp, direction, vec2 }
-import ../rules/belongings { Belongings, gives_worms_nothing, thing_count }
+import ../rules/belongings { Belongings, gives_worms_nothing, leaves_mortar_alone, thing_count }
 import ../rules/body { Body }
 import ./dice { Dice }
 import ./ground { Ground }
@@ -26,6 +26,7 @@ pub fn furnish(edit dice: Dice) -> Belongings {
 
 pub fn step(hut: Hut, edit belongings: Belongings, edit ground: Ground, edit dice: Dice) {
   claim gives_worms_nothing(old belongings, belongings)
+  claim leaves_mortar_alone(old belongings, belongings)
 
   pull = pull_in(hut)
   tumble_things(edit belongings, pull)

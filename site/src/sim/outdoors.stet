@@ -1,6 +1,6 @@
 // Belongings that have been spilled, and that no worm has claimed.
 import shading { vec2 }
-import ../rules/belongings { Belongings, gives_worms_nothing }
+import ../rules/belongings { Belongings, gives_worms_nothing, leaves_mortar_alone }
 import ../rules/body { Body }
 import ./ground { Ground }
 import ./land { tick }
@@ -11,6 +11,7 @@ const slowest_bounce: F32 = 35
 
 pub fn step(edit belongings: Belongings, ground: Ground) {
   claim gives_worms_nothing(old belongings, belongings)
+  claim leaves_mortar_alone(old belongings, belongings)
 
   for id in 0..belongings.things.size {
     thing = belongings.things[id]

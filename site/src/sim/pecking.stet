@@ -1,6 +1,6 @@
 // What the front door takes in when it hits the ground.
 import shading { Vec2 }
-import ../rules/belongings { Belongings, gives_worms_nothing }
+import ../rules/belongings { Belongings, gives_worms_nothing, leaves_mortar_alone }
 import ../rules/body { Body }
 import ./ground { Ground }
 import ./hut { Hut }
@@ -23,6 +23,7 @@ pub fn bite_earth(hut: Hut, edit ground: Ground) {
 // has to be knocked down first.
 pub fn scoop(hut: Hut, edit belongings: Belongings) -> Int {
   claim gives_worms_nothing(old belongings, belongings)
+  claim leaves_mortar_alone(old belongings, belongings)
 
   beak = hut.beak()
   found = belongings.ids_where(
@@ -37,6 +38,7 @@ fn is_in_reach(offset: Vec2) -> Bool { offset.length() < scoop_radius and offset
 // Takes in whatever a worm is towing.
 pub fn take_load(hut: Hut, worm: Int, edit belongings: Belongings) {
   claim gives_worms_nothing(old belongings, belongings) and not belongings.is_taken(:towed(worm))
+  claim leaves_mortar_alone(old belongings, belongings)
 
   load = belongings.things.find_where(thing => thing.place == :towed(worm)) else return
   take_in(hut, load, edit belongings)

@@ -1,7 +1,7 @@
 // What the hut's claws do to the ground.
 import math { pi }
 import shading { Vec2, direction, sin, vec2 }
-import ../rules/belongings { Belongings, gives_worms_nothing }
+import ../rules/belongings { Belongings, gives_worms_nothing, leaves_mortar_alone }
 import ../rules/body { Body }
 import ./dials { Percent, dialed }
 import ./dice { Dice }
@@ -42,6 +42,7 @@ pub fn scatter(
   edit dice: Dice,
 ) {
   claim gives_worms_nothing(old belongings, belongings)
+  claim leaves_mortar_alone(old belongings, belongings)
 
   progress = furrow_progress(hut.ticks)
   if hut.act != :rake or not (0 < progress < 1) { return }

@@ -1,6 +1,6 @@
 // One of Baba Yaga's trips, from the stove and back to it.
 import shading { Vec2, vec2 }
-import ../rules/belongings { Belongings }
+import ../rules/belongings { Belongings, gives_worms_nothing }
 import ../rules/floor_plan { Room }
 import ./dice { Dice }
 import ./ground { Ground }
@@ -50,6 +50,8 @@ pub fn Trip.new(room: Room?, hut: Hut) -> Trip {
   Trip { mortar: Mortar(hut), loot: Loot(room), shaft: Shaft(hut.at) }
 }
 
+pub spec fn Trip.has_time_left(self) -> Bool { @ticks < @ends }
+
 pub fn Trip.is_over(self) -> Bool { @stage == :landing and @ticks == @ends }
 
 pub fn Trip.is_in_hut(self) -> Bool { @stage is :launch | :landing }
@@ -69,8 +71,17 @@ pub fn Trip.step(
   edit belongings: Belongings,
   edit dice: Dice,
 ) {
-  proved require @ticks < @ends
-  claim @ticks == old @ticks + 1 and (@ticks < @ends or @is_over())
+  proved require @has_time_left()
+  claim @ticks == old @ticks + 1
+
+  // Each stage hands over to the next in time, so only the landing ever runs out.
+  claim @has_time_left() != @is_over()
+  claim gives_worms_nothing(old belongings, belongings)
+  claim every id, thing in old belongings.things {
+    if thing.place is :indoors | :towed(_) | :in_mortar {
+      belongings.things[id].place == thing.place
+    }
+  }
 
   @ticks += 1
   @loot.review(belongings)
@@ -151,6 +162,8 @@ fn Trip.has_to_dig_for(self, goal: Vec2, ground: Ground) -> Bool {
 }
 
 fn Trip.make_for_home(edit self, hut: Hut) {
+  proved require @stage is :search | :sweep
+
   distance = (hut.at - @mortar.at).length()
   @begin(:homeward, (45 + distance / 2).to_int_clamped(45, longest_flight))
 }

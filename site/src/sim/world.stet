@@ -1,5 +1,5 @@
 // The whole world, and the order in which its parts move. It knows nothing of the page or the GPU.
-import ../rules/belongings { Belongings, thing_count }
+import ../rules/belongings { Belongings, leaves_mortar_alone, thing_count }
 import ../rules/floor_plan { Room, room_size }
 import ../rules/grudges { Grudges, well_furnished }
 import ./colony { Colony }
@@ -21,6 +21,7 @@ import ./seepage { Seepage }
 import ./slumping
 import ./smoke { Puff }
 import ./trip { Stage, Trip }
+import ./trip_spec { ages_trip, has_had_enough, keeps_count_at_home, keeps_load }
 import ./weather { Weather }
 import ./witch { Occasion, Witch }
 import ./worm { Worm }
@@ -51,6 +52,17 @@ pub type World {
   // Earth's own claim counts the grains against its supply, so that has to be the one it began
   // with.
   claim every method { @ground.earth.supply == old @ground.earth.supply }
+  // No trip lasts 60 seconds, and nothing stays in the mortar once she's home.
+  claim match @trip {
+    some(trip) => trip.has_time_left() and trip.ticks < 60 * 60
+    none => every thing in @belongings.things { thing.place != :in_mortar }
+  }
+  // Only she puts anything into the mortar, or takes anything out.
+  claim every method except [step, move_witch] { leaves_mortar_alone(old @belongings, @belongings) }
+  // No tap, peck or cave-in changes her trip.
+  claim every method except [step, move_witch, brood, send_witch] {
+    identical(@trip, old @trip) and @ticks_at_home == old @ticks_at_home
+  }
   // No tap or peck delays a swallowed worm.
   claim every pub method except [step] { @colony.belly == old @colony.belly }
   claim every method except [step, move_passengers] {
@@ -98,6 +110,14 @@ pub fn World.offer(edit self, x: F32) {
 
 // Sends Baba Yaga out, unless she's out already or has nothing to fetch.
 pub fn World.send_witch(edit self) {
+  claim identical(@hut, old @hut) and identical(@manners, old @manners)
+  claim identical(@belongings, old @belongings)
+  claim if old @trip is none {
+    (@trip is none) == every thing in @belongings.things { thing.place == :indoors }
+  } else {
+    identical(self, old self)
+  }
+
   if @trip is not none { return }
   if @belongings.tally().indoors == thing_count { return @witch.notice(:nothing_to_fetch) }
 
@@ -149,6 +169,14 @@ pub fn World.step(edit self, dials: Dials) {
     }
   }
 
+  claim ages_trip(old @trip, @trip) and keeps_load(old @belongings, @belongings, @trip)
+  claim keeps_count_at_home(old @trip, old @ticks_at_home, @trip, @ticks_at_home)
+
+  // She goes out by herself just when she has been home for two minutes, and has good reason to.
+  claim if old @trip is none {
+    (@trip is not none) == has_had_enough(@ticks_at_home, @belongings)
+  }
+
   @ticks += 1
   @seconds_since_luck += land.tick
   @move_hut(dials)
@@ -166,6 +194,12 @@ fn World.move_hut(edit self, dials: Dials) {
     @manners.aim == :offering and identical(@hut.spot, within_reach(plan.x))
   }
 
+  claim if old (@manners.aim == :offering and @hut.act != :rest) { @manners.aim == :offering }
+  claim if old (@hut.act is :peer | :rake | :tip
+      and (@manners.was_called_off or not @manners.calls_away(@hut))) {
+    @hut.is_a_tick_nearer_pecking(old @hut) and identical(@manners, old @manners)
+  }
+
   if @manners.is_ready(@hut, dials.hunger) { @choose_spot() }
   @hut.step(@ground, dials)
   raking.rake(@hut, dials.kick, @manners.aim.deepest_row(), edit @ground, edit @dice)
@@ -177,6 +211,9 @@ fn World.move_hut(edit self, dials: Dials) {
 
 fn World.move_passengers(edit self) {
   claim identical(@hut, old @hut) and identical(@manners, old @manners)
+  claim every id, ticks in old @colony.belly.ticks_left {
+    @colony.belly.ticks_left[id] == max(ticks - 1, 0)
+  }
 
   indoors.step(@hut, edit @belongings, edit @ground, edit @dice)
   @colony.make_for_chimney(@hut)
@@ -198,11 +235,29 @@ fn World.move_earth(edit self, dials: Dials) {
 
 // She moves after the earth does, so that she digs herself out of whatever has just fallen on her.
 fn World.move_witch(edit self) {
+  proved require every x in 0..land.width { not is_thread(@ground.earth.cells, @ground.tops, x) }
+  claim identical(@hut, old @hut) and identical(@manners, old @manners)
+  claim identical(@colony, old @colony)
+  claim every x in 0..land.width { not is_thread(@ground.earth.cells, @ground.tops, x) }
+  claim ages_trip(old @trip, @trip) and keeps_load(old @belongings, @belongings, @trip)
+  claim keeps_count_at_home(old @trip, old @ticks_at_home, @trip, @ticks_at_home)
+  claim if old @trip is none {
+    (@trip is not none) == has_had_enough(@ticks_at_home, @belongings)
+  }
+
   some(trip) = edit @trip else return @brood()
   trip.step(@hut, edit @ground, edit @belongings, edit @dice)
   slumping.topple_threads(edit @ground, edit @dice)
   if occasion_of(trip.stage) is some(occasion) { @witch.notice(occasion) }
-  if trip.is_over() { @come_home() }
+  if not trip.is_over() { return }
+
+  (@trip, @ticks_at_home) = (none, 0)
+  indoors.unload_mortar(edit @belongings, edit @dice)
+  if @belongings.tally().indoors == thing_count {
+    @witch.celebrate()
+  } else {
+    @witch.notice(:homecoming)
+  }
 }
 
 fn World.brood(edit self) {
@@ -220,16 +275,6 @@ table occasion_of(stage: Stage) -> Occasion? {
   :sweep    => :sweep
   :homeward => :homeward
   else      => none
-}
-
-fn World.come_home(edit self) {
-  (@trip, @ticks_at_home) = (none, 0)
-  indoors.unload_mortar(edit @belongings, edit @dice)
-  if @belongings.tally().indoors == thing_count {
-    @witch.celebrate()
-  } else {
-    @witch.notice(:homecoming)
-  }
 }
 
 fn World.choose_spot(edit self) {

@@ -5,7 +5,9 @@ import ../rules/earth { Earth }
 import ../rules/grain { Footing, Grain, Slope, soaked }
 import ../rules/restless { Restless }
 import ./dice { Dice }
-import ./ground_spec { has_moved, is_at_foot, is_first_solid, is_loose, is_open, neighbors_of }
+import ./ground_spec {
+  are_empty, fills_nothing, has_moved, is_at_foot, is_first_solid, is_loose, is_open, neighbors_of,
+}
 import ./land { cell_of, column_at, has_cell, height, whole, width }
 
 // `tops` has the row of each column's highest grain. Most of the ground lies still, so only the
@@ -88,6 +90,8 @@ pub fn Ground.set_wetness(edit self, cell: Int, wetness: Int) {
 }
 
 pub fn Ground.fling(edit self, cell: Int, velocity: Vec2) {
+  claim fills_nothing(old @earth.cells, @earth.cells) and are_empty(@earth.cells, [cell])
+
   @earth.fling(cell, Body {
     at: land.center_of(cell),
     velocity,

@@ -63,6 +63,20 @@ pub spec fn has_moved(before: [Grain?], after: [Grain?], from: Int, to: Int) -> 
     }
 }
 
+// Whether none of these places has a grain.
+pub spec fn are_empty(cells: [Grain?], places: [Int]) -> Bool {
+  every cell in places {
+    if 0 <= cell < cells.size { cells[cell] is none }
+  }
+}
+
+// Grains may have left the ground, but none has arrived in it.
+pub spec fn fills_nothing(before: [Grain?], after: [Grain?]) -> Bool {
+  after.size == before.size and every cell, grain in before {
+    if grain is none { after[cell] is none }
+  }
+}
+
 // Whether column x stands over 20 grains above the ground five grains away on every side that it
 // has, without being a wall between two shafts.
 pub spec fn is_thread(cells: [Grain?], tops: [Int], x: Int) -> Bool {

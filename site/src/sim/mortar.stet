@@ -137,6 +137,8 @@ pub fn Mortar.pick_up(self, id: Int, edit belongings: Belongings) -> Bool {
 
 // Eases the things into rows of five, with the rarest on top.
 pub fn settle_load(edit belongings: Belongings) {
+  claim every id, thing in old belongings.things { belongings.things[id].place == thing.place }
+
   for rank, id in belongings.ids_where(thing => thing.place == :in_mortar).reversed() {
     (row, column) = (F32(rank / 5), F32(rank % 5 - 2))
     place = vec2(column * (2.5 + row * 0.45), 5.6 - row * 2.4)

@@ -3,6 +3,7 @@ import math { tau }
 import shading { Vec2, sin, vec2 }
 import ./dice { Dice }
 import ./ground { Ground }
+import ./ground_spec { are_empty }
 import ./land { column_at, gravity }
 import ./mortar { radius, within_world }
 
@@ -27,10 +28,20 @@ pub fn Shaft.span(self) -> F32 { min(22 + @depth * 0.7, 75) }
 
 // ## Pounding
 
+// No grain is within the mortar's 11 grains of this place.
+pub spec fn is_cleared(at: Vec2, ground: Ground) -> Bool {
+  are_empty(ground.earth.cells, land.cells_within(at, 11))
+}
+
 // Throws out all the earth that's where she is, and returns whether there was any.
 pub fn pound(at: Vec2, span: F32, edit ground: Ground, edit dice: Dice) -> Bool {
+  claim is_cleared(at, ground)
+
   var clod: Vec2? = none
-  for cell in land.cells_within(at, radius) {
+  cells = land.cells_within(at, radius)
+  for done, cell in cells {
+    invariant are_empty(ground.earth.cells, cells[..done])
+
     grain = ground.earth.cells[cell] else continue
 
     // Wet grains fly together in clods, and dry ones each go their own way.

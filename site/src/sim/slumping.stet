@@ -3,7 +3,7 @@
 import shading { vec2 }
 import ./dice { Dice }
 import ./ground { Ground }
-import ./ground_spec { is_thread }
+import ./ground_spec { fills_nothing, is_thread }
 import ./land { width }
 
 const columns_per_tick = 120
@@ -29,6 +29,8 @@ pub fn step(edit ground: Ground, edit dice: Dice) {
 // A thread can be left when the earth around it is dug away or caves in. It would take seconds to
 // crumble as a cliff does, so its top comes off all at once.
 pub fn topple_threads(edit ground: Ground, edit dice: Dice) {
+  claim fills_nothing(old ground.earth.cells, ground.earth.cells)
+
   // Lowering one column can leave an earlier one standing alone, so each search starts over.
   while first_thread(ground) is some(x) {
     decreases width * land.height - ground.tops.sum()

@@ -7,7 +7,7 @@ import ./ground { Ground }
 import ./hut { Hut }
 import ./loot { Loot }
 import ./mortar { Mortar, hover_level, reach, settle_load, within_world }
-import ./shaft { Shaft, pound }
+import ./shaft { Shaft, is_cleared, pound }
 
 // Each stage is over by this many ticks after she left, whatever happens in it. She may go from
 // searching to sweeping several times, for one shaft after another.
@@ -76,6 +76,7 @@ pub fn Trip.step(
 
   // Each stage hands over to the next in time, so only the landing ever runs out.
   claim @has_time_left() != @is_over()
+  claim @is_in_hut() or is_cleared(@mortar.at, ground)
   claim gives_worms_nothing(old belongings, belongings)
   claim every id, thing in old belongings.things {
     if thing.place is :indoors | :towed(_) | :in_mortar {
@@ -102,6 +103,11 @@ pub fn Trip.step(
 }
 
 fn Trip.gather(edit self, edit belongings: Belongings) {
+  claim every id, thing in old belongings.things {
+    place = belongings.things[id].place
+    place == thing.place or (place == :in_mortar and thing.place is not :indoors | :towed(_))
+  }
+
   if @ticks < @took_at + ticks_between_takings { return }
   for id in @loot.wanted(belongings) {
     if @mortar.pick_up(id, edit belongings) {

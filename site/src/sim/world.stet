@@ -18,6 +18,7 @@ import ./outdoors
 import ./pecking
 import ./raking
 import ./seepage { Seepage }
+import ./shaft { is_cleared }
 import ./slumping
 import ./smoke { Puff }
 import ./trip { Stage, Trip }
@@ -112,6 +113,7 @@ pub fn World.offer(edit self, x: F32) {
 pub fn World.send_witch(edit self) {
   claim identical(@hut, old @hut) and identical(@manners, old @manners)
   claim identical(@belongings, old @belongings)
+  claim if old @trip is none and @trip is some(trip) { trip.stage == :launch and trip.ticks == 0 }
   claim if old @trip is none {
     (@trip is none) == every thing in @belongings.things { thing.place == :indoors }
   } else {
@@ -171,6 +173,9 @@ pub fn World.step(edit self, dials: Dials) {
 
   claim ages_trip(old @trip, @trip) and keeps_load(old @belongings, @belongings, @trip)
   claim keeps_count_at_home(old @trip, old @ticks_at_home, @trip, @ticks_at_home)
+
+  // No tick ends with her in solid earth.
+  claim if @trip is some(trip) { trip.is_in_hut() or is_cleared(trip.mortar.at, @ground) }
 
   // She goes out by herself just when she has been home for two minutes, and has good reason to.
   claim if old @trip is none {
@@ -238,6 +243,7 @@ fn World.move_witch(edit self) {
   proved require every x in 0..land.width { not is_thread(@ground.earth.cells, @ground.tops, x) }
   claim identical(@hut, old @hut) and identical(@manners, old @manners)
   claim identical(@colony, old @colony)
+  claim if @trip is some(trip) { trip.is_in_hut() or is_cleared(trip.mortar.at, @ground) }
   claim every x in 0..land.width { not is_thread(@ground.earth.cells, @ground.tops, x) }
   claim ages_trip(old @trip, @trip) and keeps_load(old @belongings, @belongings, @trip)
   claim keeps_count_at_home(old @trip, old @ticks_at_home, @trip, @ticks_at_home)

@@ -1,6 +1,7 @@
 // Baba Yaga's trips in a whole world, over many minutes.
 import ../rules/floor_plan { Room, niches }
 import ./dials { Dials }
+import ./dice { Dice }
 import ./household { things_in }
 import ./world { World }
 import ./world_watch { WorldWatch }
@@ -97,4 +98,19 @@ test "the hut gets nothing out of the mortar, however it rakes and pecks at her 
   }
 
   expect run.watch.pecks > pecks and run.watch.witch.delivered >= delivered + 10
+}
+
+test "no rule breaks while she's sent again and again, whatever the dials and the taps" (
+  seed: u32,
+  dials: Dials,
+) {
+  set_time_limit(10m)
+  var run = Run(seed, 1), finger = Dice(seed)
+  for _ in 0..90 {
+    run.world.send_witch()
+    if finger.chance(0.2) { run.world.offer(finger.between(0, 480)) }
+    run.play(dials, 60)
+  }
+
+  expect run.watch.witch.trips >= 1 and run.watch.witch.delivered >= 10
 }

@@ -161,10 +161,9 @@ fn Trip.move_on(edit self, goal: Vec2?, hut: Hut, ground: Ground) {
 // Whether she has come down right over her room, or over a stray that she still can't reach.
 fn Trip.has_to_dig_for(self, goal: Vec2, ground: Ground) -> Bool {
   at = @mortar.at
-  (within_world(goal).x - at.x).abs() < 2
-    and at.y > hover_level(at.x, ground) - 2
-    and ((goal - at).length() > reach or @loot.room is not none)
-    and goal.y > at.y
+  has_come_down =
+    (within_world(goal).x - at.x).abs() < 2 and at.y > min(hover_level(at.x, ground), goal.y) - 2
+  has_come_down and (@loot.room is not none or (goal.y > at.y and (goal - at).length() > reach))
 }
 
 fn Trip.make_for_home(edit self, hut: Hut) {

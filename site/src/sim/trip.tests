@@ -2,8 +2,10 @@ import shading { vec2 }
 import ../rules/belongings { Tally }
 import ../rules/floor_plan { Room }
 import ./dials { Dials }
+import ./dice { Dice }
 import ./household { things_in }
-import ./world { World, bury, furnish, step_witch_alone }
+import ./trip_watch { TripWatch }
+import ./world { World, bury, dig_pit, move_witch_alone, furnish, step_witch_alone }
 
 const sated = Dials { hunger: 0 }
 
@@ -104,4 +106,32 @@ test "she takes a room's heirloom, then its furniture, then strays, and nothing 
 
   haul = haul_of_trip(edit world, is_alone: true)
   expect haul[0] == heirloom and haul[..12].sorted() == furniture and haul[12..] == [178, 179]
+}
+
+// Far apart and deep down, there are more of these than she has time to dig for.
+test "when it's time to go home she leaves the rest, wherever she has got to" (seed: u32) {
+  set_time_limit(10m)
+  var world = World(seed), dice = Dice(seed), ticks = 0
+  for id in 0..12 {
+    bury(edit world, id, vec2(F32(20 + id * 40), dice.between(190, 239)))
+  }
+
+  var watch = TripWatch(world)
+  world.send_witch()
+  while world.trip is not none {
+    step_witch_alone(edit world)
+    watch.look_at(world)
+    ticks += 1
+  }
+
+  expect 44 * 60 < ticks < 60 * 60 and 3 <= watch.delivered < 12
+}
+
+test "she gets the furniture from the sides of a room whose middle is a deep pit" {
+  var world = World(1)
+  furnish(edit world, :parlor, 5)
+  dig_pit(edit world, 290 - 16, 290 + 16, 225)
+  world.send_witch()
+  for _ in 0..5 * 60 { move_witch_alone(edit world) }
+  expect world.belongings.tally().in_mortar == 5
 }

@@ -27,6 +27,15 @@ pub fn step_witch_alone(edit world: World) {
   world.move_witch()
 }
 
+// The earth stands still too.
+pub fn move_witch_alone(edit world: World) { world.move_witch() }
+
+pub fn dig_pit(edit world: World, left: Int, right: Int, bottom: Int) {
+  for x in left..=right {
+    for y in 0..bottom { world.ground.swallow(land.cell_of(x, y), Body { at: vec2(0, 0) }) }
+  }
+}
+
 pub fn bury(edit world: World, id: Int, at: Vec2) {
   for place in [Place.airborne, :buried] { expect world.belongings.send(id, place, Body { at }) }
 }

@@ -157,9 +157,16 @@ canvas { position: absolute; inset: 0; width: 100%; height: 100%; cursor: pointe
   .tally dt { white-space: normal; }
 }
 
-@media (width < 30rem) {
+/* On a phone the button gets a row of its own, unless the picture can't spare the height. */
+@media (width < 30rem) and (height >= 30rem) {
   .dials { flex-wrap: wrap; row-gap: 0.25rem; }
   .send { flex-basis: 100%; }
+}
+
+@media (width < 30rem) and (height < 30rem) {
+  .dials { gap: 0.5rem; }
+  .send { width: 5rem; padding: 0; line-height: 1.1; }
+  .send span { white-space: normal; }
 }
 
 /* In a short window, such as a phone on its side, the panel goes beside the picture. */

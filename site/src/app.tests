@@ -371,6 +371,13 @@ test "on a phone, two still fingers that drum in turn have the hut peck under on
   show.expect_tally()
 }
 
+test "a window that's both narrow and short gives up none of its picture to the button" {
+  tab = open_tab("/")
+  tab.resize(each(320, 440), 410)
+  expect tab.bounding_box(css("canvas")).height >= 220.0
+  expect not tab.overflows_horizontally(css("html"))
+}
+
 test "a phone on its side shows the whole height of the world" {
   tab = open_tab("/")
   tab.resize(667, 331)

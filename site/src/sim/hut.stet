@@ -17,6 +17,10 @@ const pecking_tilt: F32 = 1.0
 const raking_distance: F32 = 14
 const pecking_distance: F32 = 36
 
+// Baba Yaga's shafts go deeper than this. The door would swing below the world's bottom there, and
+// spill things out of it.
+const deepest_peck: F32 = 214
+
 const turn_ticks = 24
 const peer_ticks = 30
 const stroke_ticks = 30
@@ -240,5 +244,5 @@ fn Hut.pose(self, ground: Ground) -> (Vec2, F32) {
 fn Hut.pecking_hips(self, ground: Ground) -> Vec2 {
   beak = beak_tip.rotate(direction(pecking_tilt)) * vec2(@facing, 1)
   lunge: F32 = if 4 <= @ticks % jab_ticks < jab_ticks - 8 { 4 } else { -13 }
-  ground.surface_at(@spot) - beak + vec2(0, lunge)
+  vec2(@spot, min(ground.surface_at(@spot).y, deepest_peck)) - beak + vec2(0, lunge)
 }

@@ -32,7 +32,9 @@ pub fn move_witch_alone(edit world: World) { world.move_witch() }
 
 pub fn dig_pit(edit world: World, left: Int, right: Int, bottom: Int) {
   for x in left..=right {
-    for y in 0..bottom { world.ground.swallow(land.cell_of(x, y), Body { at: vec2(0, 0) }) }
+    for y in 0..bottom {
+      world.ground.swallow(land.cell_of(x, y), Body { at: vec2(0, 0) })
+    }
   }
 }
 
@@ -125,6 +127,16 @@ test "luck comes within four pecks, or within two at an offered spot" (seed: u32
   world.step(Dials {})
   waits = snaps_until_lucky(world)
   expect waits.min() == 1 and waits.max() == longest_wait
+}
+
+test "the hut pecks no deeper than the world goes, even down a shaft that reaches the bottom" {
+  var world = World(2)
+  dig_pit(edit world, 389, 411, 240)
+  world.offer(400)
+  while world.hut.act != :gulp {
+    step_hut_alone(edit world, Dials {})
+    expect world.hut.beak().y < 236
+  }
 }
 
 test "the hut begins by going for the worm that it has spotted" {

@@ -30,6 +30,7 @@ pub fn step(edit ground: Ground, edit dice: Dice) {
 // crumble as a cliff does, so its top comes off all at once.
 pub fn topple_threads(edit ground: Ground, edit dice: Dice) {
   claim fills_nothing(old ground.earth.cells, ground.earth.cells)
+  claim every x in 0..width { not is_thread(ground.earth.cells, ground.tops, x) }
 
   // Lowering one column can leave an earlier one standing alone, so each search starts over.
   while first_thread(ground) is some(x) {

@@ -38,7 +38,7 @@ pub type Trip {
   pub readonly stage: Stage = :launch,
   pub readonly ticks: Int = 0,
   pub readonly mortar: Mortar,
-  pub readonly loot: Loot,
+  loot: Loot,
   shaft: Shaft,
   began: Int = 0,
   ends: Int = flue_ticks,

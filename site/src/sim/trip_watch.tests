@@ -1,7 +1,7 @@
 // Fails a long run as soon as one of Baba Yaga's trips breaks a rule.
-import shading { vec2 }
+import shading { Vec2, vec2 }
 import ../rules/belongings { Thing }
-import ./land
+import ./land { whole }
 import ./trip { Trip }
 import ./world { World }
 
@@ -50,8 +50,16 @@ fn look_at_flight(before: Trip, world: World) {
     expect (at - world.hut.to_world(vec2(-20, -65))).length() < 5
   }
 
-  if not trip.is_in_hut() {
-    expect land.cells_within(at, 11).all(cell => world.ground.earth.cells[cell] is none)
+  if not trip.is_in_hut() { expect_no_earth_around(at, world) }
+}
+
+// This finds the cells for itself, since the claim about them shares that job with the pestle.
+fn expect_no_earth_around(at: Vec2, world: World) {
+  for y in max(whole(at.y) - 11, 0)..min(whole(at.y) + 12, 240) {
+    for x in max(whole(at.x) - 11, 0)..min(whole(at.x) + 12, 480) {
+      is_inside = (vec2(F32(x), F32(y)) + 0.5 - at).length() < 11
+      expect not (is_inside and world.ground.is_solid(x, y))
+    }
   }
 }
 

@@ -22,9 +22,9 @@ It's written in Stet, and needs a browser that has WebGPU.
 - **She also goes by herself** when fewer than 90 things are indoors, some room has at least ten on display, and she's been home for two minutes. Opening the page starts that count.
 - **She chooses a room as she leaves,** from all four. Of those with at least ten things on display, it's the one that she has left alone longest, then the fullest, then the leftmost. If none has ten, it's the fullest, then the leftmost. If nothing is on display, she goes straight for strays.
 - **She shoots out of the chimney,** and pounds her way down with the pestle. She never passes through solid earth, and digs herself out if it falls in. The worms are alarmed, but unharmed.
-- **The mortar holds 20 things.** She takes the room's heirloom first, then its other furniture, and then strays at any depth, until the mortar is full, none are left, or it's time to go home. She takes only what's within 15 grains, and never what a worm is towing.
-- **She sweeps earth back into her shaft,** and is home by the chimney within 60 seconds of leaving. Her load tumbles out indoors, and if that makes all 180, she celebrates.
-- **The hut carries on without her.** In a narrow window the picture follows her, unless taps are holding it. A tap on the soil or an arrow key gives the picture back to the hut for the rest of that trip.
+- **The mortar holds 20 things.** She takes the room's heirloom first, then its other furniture, and then strays at any depth, until the mortar is full, none are left, or it's time to go home, 44 seconds after she left. Furniture that falls as she breaks in still counts as the room's, and a thing in the air counts as a stray. She takes only what's within 15 grains of the middle of the mortar's rim, and never what a worm is towing.
+- **She sweeps earth back into her shaft,** and is home by the chimney within 60 seconds of leaving. The earth may fill the room too, which the worms then dig out again. Her load tumbles out indoors, and if all 180 are then at home, she dances under fireworks and a banner.
+- **The hut carries on without her.** In a narrow window the picture follows her, unless taps are holding it. A tap on the soil or an arrow key gives the picture back to the hut for the rest of that trip, and her speech bubble shows only while she's in view. The hut pecks no lower than row 214 of the world's 240, even over her shaft.
 
 No wallpaper shows above the surface of the ground, even in a room that's laid open.
 
@@ -33,7 +33,7 @@ No wallpaper shows above the surface of the ground, even in a room that's laid o
 | Rule | Proved | Only tested |
 |-|-|-|
 | Every grain is somewhere | The grains of needles, of loam and of clay that are buried, airborne or indoors always add up to what the world began with | That a thrown grain comes down, and that swallowed earth pours out again |
-| Every belonging is somewhere | There are always 180, each in one place, and none changes its kind. One can leave the hut only through the air. A towed thing has a worm whose job is to tow it, and no worm tows two. The tally's four counts are right | That every peck spills something unless the hut is empty, that luck comes within four pecks outside a raid and scoops things back, that a thing's position stays in the world, and that the page shows the tally |
+| Every belonging is somewhere | There are always 180, each in one place, and none changes its kind. One can leave the hut only through the air. A towed thing has a worm whose job is to tow it, and no worm tows two. The tally's five counts are right | That every peck spills something unless the hut is empty, that luck comes within four pecks outside a raid and scoops things back, that a thing's position stays in the world, and that the page shows the tally |
 | The worms' furniture is in order | A thing on display is in a niche that exists and is meant for its kind. No niche holds two things. No two worms work on one niche, or any on a full one, so the panic "two worms had the same niche" can't happen | That the worms do fetch things and furnish all four rooms, that they bring deep clutter up to where the hut can get it, and that a thing is drawn where its niche is |
 | Dry earth slides, and wet earth holds | On every tick, each grain that could move as the sliding begins gets a turn. At its turn, a dry grain drops a row just when it has a way down within two columns. A wet one does just when it has a way down within one, and fewer than four neighbors | Rain and drying, and so that tunnels stand in the wet and cave in during a drought. Other things move wet earth too, by rules of their own: tall cliffs crumble, soils sort into layers, and worms fill disused tunnels |
 | Earth heaps up, and never stands in a thread | At the end of every tick, no earth stands over 20 grains above the surface five grains away on both sides, or on the one side at an edge. A wall between two shafts may stay: that's earth unbroken for 20 grains down, with the ground ten grains to each side no more than 8 below its top. The cell that's chosen for a thrown grain to land in has no steep drop beside it | That a stream of grains makes a heap, and that wet earth flies in clods |
@@ -41,16 +41,20 @@ No wallpaper shows above the surface of the ground, even in a room that's laid o
 | The last tap is never lost | Every tap leaves an offer within 10 grains of it, or at the same side of the world. The offer stays as it is until there's another tap, or the hut sets out for it. The hut does that as soon as it's at rest after a peck. If the tap can call it away, it does so as soon as it isn't turning or in a peck | That it then gets there and pecks, within two rounds of the last tap, and that the star marks the spot |
 | Swallowed worms escape | A worm is swallowed just while its countdown runs, which is at most 420 ticks, or seven seconds. Every step of the world takes one off, and the worm is free after the last. No peck or tap adds any | That it comes out at the top of the chimney and lands, and that the page takes 60 steps a second |
 | Raids reach only the shallow rooms | The hut never sets out to raid the bedroom or the ballroom | That it raids the other two, breaks in and wins things back, and that the clearing doesn't wear down to the deep rooms |
+| She always comes home | A trip lasts fewer than 3,600 steps, or 60 seconds, and ends only with her landing. Every step adds one, and no tap, peck, cave-in or press of the button changes the count. Her launch is over after 60 steps | That she really is at the chimney as she leaves and lands, and gets there without a jump |
+| The mortar keeps its load | It never holds more than 20 things. What's in it stays there until she's home, and then is indoors. It's empty while she's home. It takes nothing from indoors or from a worm's tow, and picking a thing up fails beyond 15 grains | That she does fill it, with the heirloom first, then the furniture, then strays at any depth, and that she can get all 180 home and celebrates |
+| She goes when and where she should | Sent from home, she goes unless all 180 are indoors. Sending her again changes nothing. She goes by herself just when she's been home for two minutes, with fewer than 90 indoors and a room that has ten. Given each room's count, she chooses by the order above | Counting what a room has on display, that she flies to the room that she chose, and that the button sends her |
+| Her trips harm nothing | Her part of a step leaves the hut, its plans and the worms as they were, and every rule above holds while she's out. Outside the hut, no tick ends with a grain in the cells that were found around her | Finding those cells, that her shaft is filled and the rooms are furnished again, and that a worm gives up on a thing that she has taken |
 
 Every step of the world and every tap is also proved to end, so neither can loop for ever.
 
 **Where the proofs stop.** They're about the simulation, and none covers the page's handlers or the drawing. They follow whole numbers and states, and not the positions and speeds of things in motion. They're about calls that don't panic: an index, a sum or a range that the compiler can't prove safe is checked at run time. No rule above rests on such a check.
 
-**The rest is only tested:** the dials, the hut's other manners, the worms' errands, the hint, and the page's layout in windows from 320 to 2,560 pixels wide.
+**The rest is only tested:** the dials, the hut's other manners, the worms' errands and their alarm, the hint, what a narrow picture follows, the wallpaper, and the page's layout in windows from 320 to 2,560 pixels wide.
 
-- The long runs play over an hour and a half of the world, with the dials both fixed and turning. The longest is 45 minutes. sim/world_watch.tests checks them on every tick for a thread, anything out of the world, a peck that spills nothing, a stuck hut or worm, or a worm that leaves behind the thing that it came for. Once a second, it counts the grains and checks that the clearing hasn't worn down.
+- The long runs play over an hour and a half of the world, with the dials both fixed and turning. The longest is 45 minutes. sim/world_watch.tests checks them on every tick for a thread, anything out of the world, a peck that spills nothing, a stuck hut or worm, or a worm that leaves behind the thing that it came for. sim/trip_watch.tests checks her flight and her load as often. Once a second, the watch counts the grains and checks that the clearing hasn't worn down.
 - Lucky pecks, raids and catching a tapped worm are down to the dice, so their tests pool several worlds.
-- The page's tests step a twin of the world beside the real one, and look in the picture for the hut, the witch, the flying earth, the belongings, the worms and the rain where the twin has them. The heirlooms, the cat, the smoke and other ornaments were only checked by eye. It has only been run on a software GPU, and not on a real phone.
+- The page's tests step a twin of the world beside the real one, and look in the picture for the hut, the witch, her mortar and its load, the fireworks, the flying earth, the belongings, the worms and the rain where the twin has them. The heirlooms, the cat, the smoke, her pestle and broom, her dance and other ornaments were only checked by eye. It has only been run on a software GPU, and not on a real phone.
 - test/quick_taps.py checks in Chromium that quick clicks select nothing, that a pinch zooms, and that the picture's style forbids zooming for a double tap. `stet test --scripts` runs it, and it needs Python.
 
 ## The code
@@ -58,8 +62,8 @@ Every step of the world and every tap is also proved to end, so neither can loop
 It's all in site/src.
 
 - rules/ has the proved types that the world is built from. Other code can't write the earth, the belongings or the belly except through them.
-- sim/ moves the world, on the CPU. Start with world.stet, which has the claims about a whole step. The files named `_spec` define the words that claims use.
+- sim/ moves the world, on the CPU. Start with world.stet, which has the claims about a whole step, and go on to trip.stet for Baba Yaga's trips. The files named `_spec` define the words that claims use.
 - art/ draws it. Start with scene.stet. The sky and the ground are shaders of their own, and all else is painted from the few shapes in shape.stet. There are no images.
 - app.stet and panel.stet are the page, and camera.stet chooses what a narrow window shows.
 
-The page uses Stet's look and its shortcuts. Baba Yaga's speech bubble is plain markup, since a toast stays in a corner and a tooltip waits for the pointer, while this has to follow the hut.
+The page uses Stet's look and its shortcuts. Baba Yaga's speech bubble is plain markup, since a toast stays in a corner and a tooltip waits for the pointer, while this has to follow her. The banner is too, since it belongs in the picture, with the fireworks.

@@ -50,7 +50,8 @@ def faults_of(tab, address):
         time.sleep(0.1)
 
     # "manipulation" allows scrolling and pinching, but no zoom for a double tap.
-    for x, y in [(x, y) for x in (30, 195, 360) for y in (30, 320, 650)]:
+    bottom = tab.value("document.querySelector('canvas').getBoundingClientRect().bottom")
+    for x, y in [(x, y) for x in (30, 195, 360) for y in (30, 320, round(bottom) - 20)]:
         style = f"getComputedStyle(document.elementFromPoint({x}, {y}))"
         for name, wanted in [("touchAction", "manipulation"), ("userSelect", "none")]:
             if (found := tab.value(f"{style}.{name}")) != wanted:

@@ -4,7 +4,7 @@ Baba Yaga's hut rakes the forest floor for worms, and spills her belongings out 
 
 - **Hunger** sets how often the hut digs. With none, it sits down for a nap.
 - **Kick** sets how deep it rakes, and how far the earth flies. On the tallest heaps, its roof may leave the top of the picture.
-- **Rain** brings the worms up. With none, the ground dries out and the upper tunnels cave in.
+- **Rain** brings the worms up. With none, the ground dries out and the upper tunnels cave in. At 70 it's a downpour, which shuts the chimney's lid and fills the hut with smoke, until Rain comes down to 50.
 - **Tap the soil** to offer it a spot. That brings up a worm and improves the hut's luck. More taps within 10 grains make it dig deep, and never interrupt it: one earns the spot another round of raking and pecking, and the next few each add a stroke to that round. In a narrow window, where the picture follows the hut, a tap holds the picture still until the hut tips to peck at the spot that was tapped last. It stays still while the taps come no more than two seconds apart, so fingers near its edge can have the hut stand partly out of view.
 - **A tap further away** calls it over, but can call it off an offered spot only once between one peck and the next. After that it finishes its round. Taps still bring up worms, and the spot that was tapped last waits under the star until the peck is over. More taps there add strokes. It doesn't count as being called off when the hut leaves its own business, or when a tap beyond the spot that it's still walking to only lengthens the walk.
 - **Quick taps** on the picture never zoom the page or select anything. A pinch still zooms.
@@ -27,6 +27,15 @@ It's written in Stet, and needs a browser that has WebGPU.
 - **The hut carries on without her.** In a narrow window the picture follows her, unless taps are holding it. A tap on the soil or an arrow key gives the picture back to the hut for the rest of that trip, and her speech bubble shows only while she's in view. The hut pecks no lower than row 214 of the world's 240, even over her shaft.
 
 No wallpaper shows above the surface of the ground, even in a room that's laid open.
+
+## The chimney's lid
+
+- **A downpour** begins when Rain reaches 70, and ends when it comes down to 50. In between, the weather stays what it was. The page opens in fair weather.
+- **The lid** is propped open in fair weather. In a downpour the prop is taken away, and it falls shut. Either swing takes under a second, and it never jumps.
+- **Nothing passes through it while it's shut.** It has no latch, so an escaping worm pushes it wide open, and so does Baba Yaga as she leaves and as she lands. It never delays them. It stays up for them even if a downpour has just begun, and falls back within a second of their passing. Rain, flying earth and spilled things go behind the hut or in front of it, and never down the chimney.
+- **While it's shut, no smoke leaves.** A haze gathers under the ceiling instead, from none to its thickest in 20 seconds, and everything can still be seen through it. Whenever the lid is open, however little and for whatever reason, the chimney smokes and the haze thins, from its thickest to none in five seconds.
+- **Once the haze is half thick,** Baba Yaga coughs now and then, if she's at home. She complains of it too, but starts no remark about it while the lid is open.
+- **The lid and the haze move no grain and no belonging.**
 
 ## The rules
 

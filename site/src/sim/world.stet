@@ -2,6 +2,7 @@
 import ../rules/belongings { Belongings, leaves_mortar_alone, thing_count }
 import ../rules/floor_plan { Room, room_size }
 import ../rules/grudges { Grudges, well_furnished }
+import ../rules/lid { Lid }
 import ./colony { Colony }
 import ./dials { Dials }
 import ./dice { Dice }
@@ -40,6 +41,7 @@ pub type World {
   pub readonly colony: Colony,
   pub readonly manners: Manners = Manners(),
   pub readonly weather: Weather = Weather(Dials {}.rain),
+  pub readonly lid: Lid = Lid(),
   pub readonly puffs: List<Puff> = [],
   pub readonly ticks: Int = 0,
   pub readonly seconds_since_luck: F32 = 60,
@@ -184,6 +186,7 @@ pub fn World.step(edit self, dials: Dials) {
 
   @ticks += 1
   @seconds_since_luck += land.tick
+  @lid.step(dials.rain)
   @move_hut(dials)
   @move_passengers()
   outdoors.step(edit @belongings, @ground)
@@ -211,7 +214,7 @@ fn World.move_hut(edit self, dials: Dials) {
   raking.scatter(@hut, dials.kick, edit @belongings, @ground, edit @dice)
   if @hut.is_striking() { pecking.bite_earth(@hut, edit @ground) }
   if @hut.is_snapping() { @snap() }
-  smoke.step(edit @puffs, @hut)
+  smoke.step(edit @puffs, @hut, @lid)
 }
 
 fn World.move_passengers(edit self) {

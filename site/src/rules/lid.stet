@@ -1,0 +1,35 @@
+// The chimney's lid, which is propped open in fair weather and falls shut in a downpour.
+
+const downpour_begins = 70
+const downpour_ends = 50
+
+// The lid's `lift` is how many ticks it would take to fall shut.
+pub const propped_lift = 24
+
+pub type Lid { pub readonly is_downpour: Bool = false, pub readonly lift: Int = propped_lift }
+  claim 0 <= @lift < 60
+
+pub fn Lid.new() -> Lid {
+  claim not result.is_downpour and result.lift == propped_lift
+
+  Lid {}
+}
+
+pub fn Lid.is_shut(self) -> Bool { @lift == 0 }
+
+pub fn Lid.step(edit self, rain: Int) {
+  claim @is_downpour == if old @is_downpour { rain > 50 } else { rain >= 70 }
+  claim (@lift - old @lift).abs() <= 1
+
+  // It gets a tick nearer to its rest, which is under 60 away.
+  claim if @is_downpour {
+    @lift == max(old @lift - 1, 0)
+  } else {
+    (@lift - propped_lift).abs() == max((old @lift - propped_lift).abs() - 1, 0)
+  }
+
+  if rain >= downpour_begins { @is_downpour = true }
+  if rain <= downpour_ends { @is_downpour = false }
+  goal = if @is_downpour { 0 } else { propped_lift }
+  @lift += (goal - @lift).clamp(-1, 1)
+}

@@ -1,13 +1,17 @@
-// The chimney's lid, which is propped open in fair weather and falls shut in a downpour.
+// The chimney's lid, which is propped open in fair weather and falls shut in a downpour. It has no
+// latch, so whoever uses the chimney pushes it open.
+import shading { sin }
 
 const downpour_begins = 70
 const downpour_ends = 50
 
 // The lid's `lift` is how many ticks it would take to fall shut.
 pub const propped_lift = 24
+pub const widest_lift = 48
+const lift_per_push = 3
 
 pub type Lid { pub readonly is_downpour: Bool = false, pub readonly lift: Int = propped_lift }
-  claim 0 <= @lift < 60
+  claim 0 <= @lift <= widest_lift < 60
 
 pub fn Lid.new() -> Lid {
   claim not result.is_downpour and result.lift == propped_lift
@@ -17,12 +21,17 @@ pub fn Lid.new() -> Lid {
 
 pub fn Lid.is_shut(self) -> Bool { @lift == 0 }
 
-pub fn Lid.step(edit self, rain: Int) {
-  claim @is_downpour == if old @is_downpour { rain > 50 } else { rain >= 70 }
-  claim (@lift - old @lift).abs() <= 1
+// The angle at which it stands on its hinge. It gathers speed as it falls.
+pub fn angle_at(lift: Int) -> F32 { 1.66 * sin(F32(lift) / widest_lift * 1.57) }
 
-  // It gets a tick nearer to its rest, which is under 60 away.
-  claim if @is_downpour {
+pub fn Lid.step(edit self, rain: Int, is_pushed: Bool) {
+  claim @is_downpour == if old @is_downpour { rain > 50 } else { rain >= 70 }
+  claim (@lift - old @lift).abs() <= 3
+
+  // Left alone, it gets a tick nearer to its rest, which is under 60 away.
+  claim if is_pushed {
+    @lift == min(old @lift + 3, widest_lift)
+  } else if @is_downpour {
     @lift == max(old @lift - 1, 0)
   } else {
     (@lift - propped_lift).abs() == max((old @lift - propped_lift).abs() - 1, 0)
@@ -30,6 +39,10 @@ pub fn Lid.step(edit self, rain: Int) {
 
   if rain >= downpour_begins { @is_downpour = true }
   if rain <= downpour_ends { @is_downpour = false }
-  goal = if @is_downpour { 0 } else { propped_lift }
-  @lift += (goal - @lift).clamp(-1, 1)
+  if is_pushed {
+    @lift = min(@lift + lift_per_push, widest_lift)
+  } else {
+    rest = if @is_downpour { 0 } else { propped_lift }
+    @lift += (rest - @lift).clamp(-1, 1)
+  }
 }

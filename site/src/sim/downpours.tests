@@ -1,7 +1,9 @@
 // The chimney's lid and its smoke, in a whole world.
 import ../rules/lid { Lid }
 import ./dials { Dials, Percent }
+import ./dice { Dice }
 import ./world { World }
+import ./world_watch { WorldWatch }
 
 const second = 60
 
@@ -79,4 +81,60 @@ test "with Rain thrown five times a second, the lid swings to and fro without a 
 
   _ = play(edit world, 0, second - second / 5)
   expect is_propped_open(world)
+}
+
+// ## Going through the chimney
+
+const wet = Dials { hunger: 0, rain: 100 }
+
+// Plays until a tap has had the hut swallow a worm and spill some things.
+fn play_to_first_meal(edit watch: WorldWatch, edit world: World) {
+  world.offer(238)
+  while world.colony.worms[0].errand != :swallowed {
+    watch.play(edit world, wet, 1)
+    expect world.ticks < 20 * second
+  }
+}
+
+test "in a downpour, a worm pushes the lid up and is out on time, and the lid falls shut again" {
+  var world = World(1)
+  var watch = WorldWatch(world)
+  play_to_first_meal(edit watch, edit world)
+  watch.play(edit world, wet, 5 * second)
+  expect world.lid.is_shut() and world.puffs.is_empty()
+
+  watch.play(edit world, wet, 2 * second)
+  expect watch.escapes >= 1 and world.colony.worms[0].errand == :parachute
+  expect world.lid.lift > Lid().lift and not world.puffs.is_empty()
+
+  // Its tail takes a moment to follow.
+  watch.play(edit world, wet, second / 2)
+  shut_lid(edit world, 100)
+}
+
+test "in a downpour, the lid opens as she leaves and as she lands, and is shut in between" {
+  var world = World(1), lifts = 0
+  var watch = WorldWatch(world)
+  play_to_first_meal(edit watch, edit world)
+  watch.play(edit world, wet, 9 * second)
+  world.send_witch()
+  while world.trip is not none {
+    was_shut = world.lid.is_shut()
+    watch.play(edit world, wet, 1)
+    lifts += Int(was_shut and not world.lid.is_shut())
+  }
+
+  expect lifts == 2 and watch.witch.delivered >= 1 and world.lid.is_shut()
+}
+
+test "the lid is never in anyone's way, whenever a downpour begins or ends" (seed: u32) {
+  set_time_limit(10m)
+  var world = World(seed), hand = Dice(seed)
+  var watch = WorldWatch(world)
+  while watch.escapes < 3 or watch.witch.trips < 2 {
+    if hand.chance(0.2) { world.send_witch() }
+    rain = if hand.chance(0.7) { 100 } else { 0 }
+    watch.play(edit world, Dials { hunger: 100, rain }, 1 + hand.below(90))
+    expect world.ticks < 5 * 60 * second
+  }
 }

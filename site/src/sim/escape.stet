@@ -19,6 +19,16 @@ const way_out: [Vec2; _] = [
   chimney_top - vec2(0, 8),
 ]
 
+// A worm pushes the lid from just before its hat gets there, until it leaps.
+pub fn pushes_lid(ticks_left: Int) -> Bool { 0 < ticks_left <= 68 }
+
+// Its tail follows it out, which takes longer if the hut lurches the same way.
+pub fn trails_in_chimney(worm: Worm, hut: Hut) -> Bool {
+  if worm.errand != :parachute { return false }
+  mouth = hut.to_world(chimney_top)
+  worm.joints.any(joint => (joint - mouth).length() < 6.5)
+}
+
 pub fn enter(edit worm: Worm, hut: Hut) {
   (worm.errand, worm.route) = (:swallowed, [])
   for edit joint in worm.joints { joint = hut.to_inside(joint) }

@@ -100,11 +100,7 @@ test "the hut gets nothing out of the mortar, however it rakes and pecks at her 
   expect run.watch.pecks > pecks and run.watch.witch.delivered >= delivered + 10
 }
 
-test "no rule breaks while she's sent again and again, whatever the dials and the taps" (
-  seed: u32,
-  dials: Dials,
-) {
-  set_time_limit(10m)
+fn expect_no_broken_rule(seed: u32, dials: Dials) {
   var run = Run(seed, 1), finger = Dice(seed)
   for _ in 0..90 {
     run.world.send_witch()
@@ -113,4 +109,17 @@ test "no rule breaks while she's sent again and again, whatever the dials and th
   }
 
   expect run.watch.witch.trips >= 1 and run.watch.witch.delivered >= 10
+}
+
+test "no rule breaks while she's sent again and again, whatever the dials and the taps" (
+  seed: u32,
+  dials: Dials,
+) {
+  set_time_limit(10m)
+  expect_no_broken_rule(seed, dials)
+}
+
+test "the lid doesn't shut on the tail of a worm that the raking hut keeps up with" {
+  set_time_limit(2m)
+  expect_no_broken_rule(13, Dials { hunger: 0, kick: 1, rain: 97 })
 }

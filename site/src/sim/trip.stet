@@ -56,6 +56,16 @@ pub fn Trip.is_over(self) -> Bool { @stage == :landing and @ticks == @ends }
 
 pub fn Trip.is_in_hut(self) -> Bool { @stage is :launch | :landing }
 
+// The lid flies up ahead of her, so that it's wide open by the time that she gets there.
+pub fn Trip.pushes_lid(self) -> Bool {
+  match @stage {
+    :launch => @ends - @ticks <= 20
+    :homeward => @ends - @ticks <= 36
+    :landing => @ticks - @began < 10
+    else => false
+  }
+}
+
 // Whether she's near enough to frighten a worm that's at this place.
 pub fn Trip.alarms(self, place: Vec2) -> Bool {
   not @is_in_hut() and (place - @mortar.at).length() < alarming_distance
@@ -76,6 +86,7 @@ pub fn Trip.step(
 
   // Each stage hands over to the next in time, so only the landing ever runs out.
   claim @has_time_left() != @is_over()
+  claim if @is_in_hut() != old @is_in_hut() { old @pushes_lid() }
   claim @is_in_hut() or is_cleared(@mortar.at, ground)
   claim gives_worms_nothing(old belongings, belongings)
   claim every id, thing in old belongings.things {

@@ -9,6 +9,11 @@ import ./world { World, bury, dig_pit, move_witch_alone, furnish, step_witch_alo
 
 const sated = Dials { hunger: 0 }
 
+// She's in the flue, or on the last swoop down to it.
+pub fn is_using_chimney(trip: Trip) -> Bool {
+  trip.is_in_hut() or (trip.stage == :homeward and trip.ends - trip.ticks < 25)
+}
+
 test "with everything indoors, she stays by the stove and says why" {
   var world = World(1)
   world.send_witch()

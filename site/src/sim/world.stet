@@ -6,6 +6,7 @@ import ../rules/lid { Lid }
 import ./colony { Colony }
 import ./dials { Dials }
 import ./dice { Dice }
+import ./escape
 import ./ground { Ground }
 import ./ground_spec { is_thread }
 import ./household { things_in }
@@ -186,13 +187,21 @@ pub fn World.step(edit self, dials: Dials) {
 
   @ticks += 1
   @seconds_since_luck += land.tick
-  @lid.step(dials.rain)
+  @lid.step(dials.rain, @is_lid_pushed())
   @move_hut(dials)
   @move_passengers()
   outdoors.step(edit @belongings, @ground)
   @colony.step(dials.rain, edit @ground, edit @belongings, edit @dice)
   @move_earth(dials)
   @move_witch()
+}
+
+fn World.is_lid_pushed(self) -> Bool {
+  if @colony.belly.ticks_left.any(escape.pushes_lid) { return true }
+  if @trip is some(trip) and trip.pushes_lid() { return true }
+
+  // A worm that only drifts past a shut lid leaves it shut.
+  not @lid.is_shut() and @colony.worms.any(worm => escape.trails_in_chimney(worm, @hut))
 }
 
 fn World.move_hut(edit self, dials: Dials) {

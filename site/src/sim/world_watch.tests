@@ -3,6 +3,7 @@ import shading { Vec2, vec2 }
 import ../rules/grain { Soil }
 import ./dials { Dials }
 import ./ground { Ground }
+import ./lid_watch { LidWatch }
 import ./thread_watch { ThreadWatch }
 import ./trip_watch { TripWatch }
 import ./world { World }
@@ -13,6 +14,7 @@ import ./worm { Worm }
 pub type WorldWatch {
   threads: ThreadWatch = ThreadWatch(),
   pub readonly witch: TripWatch,
+  lid: LidWatch,
   grains: List<Int>,
   worms: List<Worm>,
   progressed_at: List<Int> = List.filled(14, 0),
@@ -25,7 +27,7 @@ pub type WorldWatch {
 }
 
 pub fn WorldWatch.new(world: World) -> WorldWatch {
-  WorldWatch { witch: TripWatch(world), grains: census(world.ground), worms: world.colony.worms }
+  WorldWatch { witch: TripWatch(world), lid: LidWatch(world), grains: census(world.ground), worms: world.colony.worms }
 }
 
 // This counts for itself, and doesn't use Earth's own sums.
@@ -44,6 +46,7 @@ pub fn WorldWatch.play(edit self, edit world: World, dials: Dials, ticks: Int) {
     world.step(dials)
     @threads.look_at(world.ground)
     @witch.look_at(world)
+    @lid.look_at(world)
     @look_at_earth(world)
     @look_at_hut(world, dials)
     @look_at_things(world)

@@ -1,8 +1,10 @@
 // The chimney's lid and its smoke, in a whole world.
+import ../rules/belongings { Tally }
 import ../rules/lid { Lid }
 import ./dials { Dials, Percent }
 import ./dice { Dice }
-import ./world { World }
+import ./smoke { thickest_haze }
+import ./world { World, prop_lid_open }
 import ./world_watch { WorldWatch }
 
 const second = 60
@@ -33,7 +35,7 @@ test "in a minute of light rain, the lid stands open and the chimney smokes" {
   set_time_limit(2m)
   var world = World(1)
   for _ in 0..60 {
-    expect play(edit world, 35, second) >= 4 and is_propped_open(world)
+    expect play(edit world, 35, second) >= 4 and is_propped_open(world) and world.haze == 0
   }
 }
 
@@ -49,12 +51,29 @@ test "the lid stays open at 69 and shuts at 70, and the last puffs drift away" {
   expect play(edit world, 70, 3 * second - 1) == 0 and world.puffs.is_empty()
 }
 
-test "a downpour goes on at 51, and ends at 50" {
+test "the haze thickens steadily for 20 seconds after the lid shuts, and then no more" {
+  set_time_limit(2m)
+  var world = World(1)
+  shut_lid(edit world, 100)
+
+  // The tick on which it shut is the first of the 20 seconds.
+  for seconds in 1..=60 {
+    _ = play(edit world, 100, if seconds == 1 { second - 1 } else { second })
+    expect 20 * world.haze == min(seconds, 20) * thickest_haze
+  }
+
+  expect world.belongings.tally() == Tally { indoors: 180 }
+}
+
+test "a downpour goes on at 51, and ends at 50, when the haze thins steadily for five seconds" {
   set_time_limit(2m)
   var world = World(1)
   _ = play(edit world, 100, 30 * second)
   expect play(edit world, 51, 30 * second) == 0 and world.lid.is_shut()
-  expect play(edit world, 50, second) >= 4 and is_propped_open(world)
+  for seconds in 1..=6 {
+    expect play(edit world, 50, second) >= 4 and is_propped_open(world)
+    expect 5 * world.haze == max(5 - seconds, 0) * thickest_haze
+  }
 }
 
 test "once a downpour has ended, 60 is fair weather" {
@@ -64,7 +83,7 @@ test "once a downpour has ended, 60 is fair weather" {
   _ = play(edit world, 0, 5 * second)
   for _ in 0..60 * second {
     _ = play(edit world, 60, 1)
-    expect is_propped_open(world)
+    expect is_propped_open(world) and world.haze == 0
   }
 }
 
@@ -81,6 +100,8 @@ test "with Rain thrown five times a second, the lid swings to and fro without a 
 
   _ = play(edit world, 0, second - second / 5)
   expect is_propped_open(world)
+  _ = play(edit world, 0, 5 * second)
+  expect world.haze == 0
 }
 
 // ## Going through the chimney
@@ -102,10 +123,11 @@ test "in a downpour, a worm pushes the lid up and is out on time, and the lid fa
   play_to_first_meal(edit watch, edit world)
   watch.play(edit world, wet, 5 * second)
   expect world.lid.is_shut() and world.puffs.is_empty()
+  haze = copy world.haze
 
   watch.play(edit world, wet, 2 * second)
   expect watch.escapes >= 1 and world.colony.worms[0].errand == :parachute
-  expect world.lid.lift > Lid().lift and not world.puffs.is_empty()
+  expect world.lid.lift > Lid().lift and not world.puffs.is_empty() and world.haze < haze
 
   // Its tail takes a moment to follow.
   watch.play(edit world, wet, second / 2)
@@ -137,4 +159,28 @@ test "the lid is never in anyone's way, whenever a downpour begins or ends" (see
     watch.play(edit world, Dials { hunger: 100, rain }, 1 + hand.below(90))
     expect world.ticks < 5 * 60 * second
   }
+}
+
+test "all but the smoke goes just as it would with the lid kept open" {
+  set_time_limit(5m)
+  var world = World(1), twin = World(1), thickest = 0
+  for seconds in 0..120 {
+    if seconds == 60 {
+      world.send_witch()
+      twin.send_witch()
+    }
+
+    for _ in 0..second {
+      prop_lid_open(edit twin)
+      world.step(Dials { rain: 100 })
+      twin.step(Dials { rain: 100 })
+    }
+
+    expect world.ground == twin.ground and world.belongings == twin.belongings
+    expect world.colony == twin.colony and world.trip == twin.trip
+    expect world.hut == twin.hut and twin.haze == 0
+    thickest = max(thickest, world.haze)
+  }
+
+  expect 2 * thickest > thickest_haze
 }

@@ -22,7 +22,7 @@ import ./raking
 import ./seepage { Seepage }
 import ./shaft { is_cleared }
 import ./slumping
-import ./smoke { Puff }
+import ./smoke { Haze, Puff }
 import ./trip { Stage, Trip }
 import ./trip_spec { ages_trip, has_had_enough, keeps_count_at_home, keeps_load }
 import ./weather { Weather }
@@ -44,6 +44,7 @@ pub type World {
   pub readonly weather: Weather = Weather(Dials {}.rain),
   pub readonly lid: Lid = Lid(),
   pub readonly puffs: List<Puff> = [],
+  pub readonly haze: Haze = 0,
   pub readonly ticks: Int = 0,
   pub readonly seconds_since_luck: F32 = 60,
   ticks_at_home: Int = 0,
@@ -187,13 +188,21 @@ pub fn World.step(edit self, dials: Dials) {
 
   @ticks += 1
   @seconds_since_luck += land.tick
-  @lid.step(dials.rain, @is_lid_pushed())
+  @move_lid(dials)
   @move_hut(dials)
   @move_passengers()
   outdoors.step(edit @belongings, @ground)
   @colony.step(dials.rain, edit @ground, edit @belongings, edit @dice)
   @move_earth(dials)
   @move_witch()
+}
+
+// The lid moves first, so that it's out of the way of whatever goes through on this tick.
+fn World.move_lid(edit self, dials: Dials) {
+  claim identical(self, World { ..old self, lid: @lid, haze: @haze })
+
+  @lid.step(dials.rain, @is_lid_pushed())
+  @haze = smoke.next_haze(@haze, @lid)
 }
 
 fn World.is_lid_pushed(self) -> Bool {

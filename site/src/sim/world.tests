@@ -30,6 +30,8 @@ pub fn step_witch_alone(edit world: World) {
 // The earth stands still too.
 pub fn move_witch_alone(edit world: World) { world.move_witch() }
 
+pub fn prop_lid_open(edit world: World) { world.lid = Lid() }
+
 pub fn dig_pit(edit world: World, left: Int, right: Int, bottom: Int) {
   for x in left..=right {
     for y in 0..bottom {

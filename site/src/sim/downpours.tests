@@ -4,10 +4,12 @@ import ../rules/lid { Lid }
 import ./dials { Dials, Percent }
 import ./dice { Dice }
 import ./smoke { thickest_haze }
+import ./witch { is_about_smoke }
 import ./world { World, prop_lid_open }
 import ./world_watch { WorldWatch }
 
 const second = 60
+const wet = Dials { hunger: 0, rain: 100 }
 
 // Plays the page's world with no hunger, and returns how many puffs left the chimney.
 fn play(edit world: World, rain: Percent, ticks: Int) -> Int {
@@ -104,9 +106,60 @@ test "with Rain thrown five times a second, the lid swings to and fro without a 
   expect world.haze == 0
 }
 
-// ## Going through the chimney
+// ## Coughing
 
-const wet = Dials { hunger: 0, rain: 100 }
+// The fits of coughing that she began, and the remarks about the smoke.
+data Complaints { coughs: Int = 0, remarks: List<Text> = [] }
+
+fn listen(edit world: World, dials: Dials, ticks: Int) -> Complaints {
+  var heard = Complaints {}
+  for _ in 0..ticks {
+    before = copy world.witch
+    world.step(dials)
+    heard.coughs += Int(before.cough() is none and world.witch.cough() is not none)
+    if world.witch.remark() is some(words) and before.remark() != words and is_about_smoke(words) {
+      heard.remarks.push(words)
+    }
+  }
+
+  heard
+}
+
+test "once the haze is half thick, she coughs now and then, and has three things to say or more" {
+  set_time_limit(2m)
+  var world = World(1)
+  shut_lid(edit world, 100)
+  expect listen(edit world, wet, 10 * second - 2) == Complaints {}
+  expect listen(edit world, wet, 1).coughs == 1
+
+  heard = listen(edit world, wet, 50 * second)
+  expect heard.coughs == 10 and Set.of(heard.remarks).size >= 3
+}
+
+test "she starts no remark about the smoke after a downpour, whenever that ends" {
+  set_time_limit(5m)
+  var world = World(1)
+  _ = play(edit world, 100, 30 * second)
+  _ = play(edit world, 51, each(21..=30) * second)
+  expect listen(edit world, Dials { hunger: 0, rain: 50 }, 3 * second).remarks.is_empty()
+  expect listen(edit world, Dials { hunger: 0, rain: 50 }, 20 * second) == Complaints {}
+}
+
+test "she neither coughs nor complains of the smoke while she's out" {
+  set_time_limit(2m)
+  var world = World(1), thickest = 0
+  _ = listen(edit world, Dials {}, 60 * second)
+  _ = play(edit world, 100, 40 * second)
+  world.send_witch()
+  while world.trip is not none {
+    expect listen(edit world, wet, 1) == Complaints {}
+    thickest = max(thickest, if world.trip?.stage == :dig { world.haze } else { 0 })
+  }
+
+  expect 2 * thickest > thickest_haze
+}
+
+// ## Going through the chimney
 
 // Plays until a tap has had the hut swallow a worm and spill some things.
 fn play_to_first_meal(edit watch: WorldWatch, edit world: World) {

@@ -5,6 +5,8 @@ import ./land { tick, ticks_per_second }
 
 const remark_ticks = 3 * ticks_per_second
 pub const celebration_seconds = 9
+const cough_ticks = 54
+const ticks_between_coughs = 5 * ticks_per_second
 
 // She speaks up only if it's been at least `patience` seconds since she last began to.
 pub table Occasion | patience: Int {
@@ -14,6 +16,7 @@ pub table Occasion | patience: Int {
   raid             | 0
   offering         | 3
   nap              | 20
+  smoke            | 9
   nothing_to_fetch | 0
   setting_out      | 0
   search           | 7
@@ -47,6 +50,12 @@ fn remarks_on(occasion: Occasion) -> List<Text> {
     ]
     :offering => ["Don't encourage it!", "I saw that, dearie.", "Tap once more and you're soup."]
     :nap => ["Peace at last.", "Nobody say the word worm."]
+    :smoke => [
+      "Khe, khe! Who shut that lid?",
+      "I'm a witch, not a kipper!",
+      "Cat? Khe! Is that you, or the smoke?",
+      "A wet stove or a smoked granny. Some choice!",
+    ]
     :nothing_to_fetch => ["There's nothing to fetch. I've counted twice."]
     :setting_out => [
       "That does it! Where's my pestle?",
@@ -75,6 +84,7 @@ pub type Witch {
   words: Text = "",
   ticks_since_speaking: Int = 60 * ticks_per_second,
   ticks_since_triumph: Int = celebration_seconds * ticks_per_second,
+  ticks_since_cough: Int = ticks_between_coughs,
   times_spoken: List<Int> = List.filled(Occasion.all.size, 0),
 }
 
@@ -98,6 +108,15 @@ pub fn Witch.celebrate(edit self) {
   @notice(:triumph)
 }
 
+// How far through a fit of coughing she is, from 0 to 1, for as long as that lasts.
+pub fn Witch.cough(self) -> F32? {
+  if @ticks_since_cough < cough_ticks { F32(@ticks_since_cough) / cough_ticks } else { none }
+}
+
+pub fn Witch.breathe_smoke(edit self) {
+  if @ticks_since_cough >= ticks_between_coughs { @ticks_since_cough = 0 }
+}
+
 pub fn Witch.notice(edit self, occasion: Occasion) {
   if @ticks_since_speaking < occasion.patience * ticks_per_second { return }
   remarks = remarks_on(occasion)
@@ -110,6 +129,7 @@ pub fn Witch.notice(edit self, occasion: Occasion) {
 pub fn Witch.step(edit self, hut: Hut, share_lost: F32) {
   @ticks_since_speaking += 1
   @ticks_since_triumph += 1
+  @ticks_since_cough += 1
   lurch = hut.to_inside_direction(hut.acceleration).x / 1500
   hanging = clamp(hut.tilt * 2, -0.15, 1.35) - clamp(lurch, -0.3, 0.3)
   @swing_speed += ((hanging - @swing) * 70 - @swing_speed * 8) * tick

@@ -1,6 +1,8 @@
 import ./dials { Dials }
 import ./plots { flat_plot }
 
+pub fn is_about_smoke(words: Str) -> Bool { remarks_on(:smoke).any(remark => remark == words) }
+
 test "she doesn't interrupt herself, falls silent, and has something new to say next time" {
   hut = Hut(240, flat_plot(100))
   var witch = Witch()

@@ -22,7 +22,7 @@ import ./raking
 import ./seepage { Seepage }
 import ./shaft { is_cleared }
 import ./slumping
-import ./smoke { Haze, Puff }
+import ./smoke { Haze, Puff, thickest_haze }
 import ./trip { Stage, Trip }
 import ./trip_spec { ages_trip, has_had_enough, keeps_count_at_home, keeps_load }
 import ./weather { Weather }
@@ -244,6 +244,13 @@ fn World.move_passengers(edit self) {
   indoors.step(@hut, edit @belongings, edit @ground, edit @dice)
   @colony.make_for_chimney(@hut)
   if @hut.act == :tip { @notice_from_stove(:spill) }
+  if @trip is none and 2 * @haze >= thickest_haze {
+    @witch.breathe_smoke()
+
+    // There's no call to complain of smoke that's already clearing.
+    if @lid.is_shut() { @witch.notice(:smoke) }
+  }
+
   if @hut.is_dozing() { @notice_from_stove(:nap) }
   @witch.step(@hut, 1 - F32(@belongings.tally().indoors) / thing_count)
 }

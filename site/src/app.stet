@@ -97,13 +97,13 @@ fn report(world: World, camera: Camera2d) {
   @bubble = next_bubble(@bubble, world, camera)
 }
 
-// The bubble trails the hut, so that it can be read while the hut is jabbing. It keeps closer to
-// the mortar, and leaves the picture with it.
+// The bubble clears the chimney's lid, and trails the hut so that it can be read while the hut is
+// jabbing. It keeps closer to the mortar, and leaves the picture with it.
 fn next_bubble(last: Bubble?, world: World, camera: Camera2d) -> Bubble? {
   words = try world.witch.remark()
   (overhead, pace): (Vec2, F32) = match world.trip {
     some(trip) => (trip.mortar.at - vec2(0, 24), 0.3)
-    none => (world.hut.at - vec2(0, 68), 0.05)
+    none => (world.hut.at - vec2(0, 77), 0.05)
   }
 
   goal = (overhead - camera.top_left) / camera.size

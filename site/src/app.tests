@@ -3,6 +3,7 @@ import test_tabs { BrowserTab, TestColor, css, open_blank_tab, open_tab, wait }
 import ./rules/belongings { Kind, Place }
 import ./rules/floor_plan { Room }
 import ./rules/grain { Soil }
+import ./rules/lid { angle_at }
 import ./sim/household { things_in }
 
 with test_tabs
@@ -769,4 +770,58 @@ test "when her load makes all 180, there's a banner, and night falls for firewor
 
   show.play_until(world => world.witch.celebration() is none)
   expect show.tab.count(css(".banner")) == 0 and show.hue_at(vec2(34, 80)) == :green
+}
+
+// ## The chimney's lid
+
+// Whether the green of the cap is where it would be, if the lid stood at this angle.
+fn Show.shows_lid_at(self, angle: F32) -> Bool {
+  cap = List.filled_by(7, k => vec2(F32(k) + 2.6, -3.2).rotate(direction(-angle)))
+  @shows_most(cap.map(at => @world.hut.to_world(vec2(-25.6, -65.5) + at)), :green)
+}
+
+// The puffs that are neither in the chimney's mouth nor fading.
+fn fresh_puffs(world: World) -> List<Vec2> {
+  world.puffs.filter(puff => 0.3 < puff.age < 0.55).map(puff => puff.at + vec2(1, 0))
+}
+
+test "the lid is seen open with the chimney smoking, shut in a downpour, and open again after it" {
+  set_time_limit(10m)
+  var show = open_show()
+  open = angle_at(show.world.lid.lift)
+  show.turn_dials(Dials { hunger: 0 })
+  show.play_until(world => world.ticks >= 60 * 60)
+  plume = fresh_puffs(show.world)
+  expect show.shows_lid_at(open) and not show.shows_lid_at(0) and show.shows_most(plume, :white)
+
+  show.turn_dials(Dials { hunger: 0, rain: 70 })
+  _ = show.skip_frames(39)
+  show.play_until(_ => true)
+  expect show.shows_lid_at(0) and not show.shows_lid_at(open) and not show.shows_most(plume, :white)
+
+  show.turn_dials(Dials { hunger: 0, rain: 50 })
+  _ = show.skip_frames(9)
+  show.play_until(_ => true)
+  expect show.shows_lid_at(open) and not show.shows_lid_at(0)
+}
+
+test "the lid goes with the chimney as the hut turns and tips, and is seen to open for a worm" {
+  set_time_limit(10m)
+  var show = open_show()
+  show.turn_dials(Dials { rain: 100 })
+  show.play_until(world => world.lid.is_shut() and world.hut.facing < 0 and world.hut.tilt > 0.9)
+  expect show.shows_lid_at(0)
+
+  show.play_until(world => world.colony.belly.ticks_left.any(ticks => 0 < ticks < 30))
+  expect show.shows_lid_at(1.66) and not show.shows_lid_at(0)
+}
+
+test "her speech bubble doesn't hide the open lid" {
+  set_time_limit(10m)
+  var show = open_show()
+  show.turn_dials(Dials { hunger: 0 })
+  _ = show.skip_frames(250)
+  (words, box) = (show.tab.bounding_box(css(".bubble")), show.tab.bounding_box(css("canvas")))
+  top_of_lid = show.world.hut.to_world(vec2(-22, -77)).y
+  expect words.y + words.height < box.y + box.height - F64(240 - top_of_lid) * box.width / 480.0
 }

@@ -1,5 +1,6 @@
 // The outside of the hut, which is part log cabin and part hen.
 import shading { Vec2, direction, fract, sin, smoothstep, vec2 }
+import ../rules/lid { Lid, angle_at, propped_lift }
 import ../sim/hut { Hut }
 import ../sim/smoke { Puff }
 import ./brush { Brush }
@@ -150,6 +151,23 @@ fn paint_roof(edit brush: Brush, time: F32) {
   }
 
   brush.disc(vec2(0, -47), 1.9, Paint { fill: vermilion })
+}
+
+// The lid is hinged at the back, so that its weight still shuts it when the hut tips.
+pub fn paint_lid(edit brush: Brush, lid: Lid) {
+  hinge = vec2(-25.6, -65.5)
+  if not lid.is_downpour {
+    top = hinge + direction(-angle_at(min(lid.lift, propped_lift))) * 9.5
+    brush.limb(vec2(-15.6, -65), top, 0.7, 0.6, Paint { ..log, line: 0.2 })
+  }
+
+  brush.part(hinge, -angle_at(lid.lift), (edit cap) => {
+    cap.disc(vec2(5.6, -6.2), 1.4, Paint { fill: vermilion })
+    cap.dome(vec2(5.6, -1), vec2(5.8, 4.4), Paint { fill: emerald, pattern: :scales, pitch: 2.6 })
+    cap.limb(vec2(0, -0.9), vec2(11.6, -0.9), 1, 1, Paint { fill: crimson, line: 0.3 })
+  })
+
+  brush.disc(hinge, 1.3, Paint { fill: cobalt })
 }
 
 // The two halves of the front door are the beak, complete with hinges and a knob.

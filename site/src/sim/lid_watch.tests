@@ -7,7 +7,7 @@ import ./world { World }
 
 // In the hut's coordinates. The lid reaches from the hinge to as far on the other side of the mouth.
 const mouth = vec2(-20, -65.5)
-const hinge = vec2(-14.4, -65.5)
+const hinge = vec2(-25.6, -65.5)
 
 // A worm is `leaving` from when it's swallowed until the last of it is clear of the chimney's mouth.
 pub type LidWatch { angle: F32, leaving: List<Bool> = List.filled(14, false) }
@@ -41,6 +41,6 @@ pub fn LidWatch.look_at(edit self, world: World) {
 }
 
 fn distance_from_lid(at: Vec2, angle: F32) -> F32 {
-  along = direction(angle) * -1
+  along = direction(-angle)
   (at - hinge - along * (at - hinge).dot(along).clamp(0, 11.2)).length()
 }

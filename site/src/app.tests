@@ -5,6 +5,7 @@ import ./rules/floor_plan { Room }
 import ./rules/grain { Soil }
 import ./rules/lid { angle_at }
 import ./sim/household { things_in }
+import ./sim/witch { is_about_smoke }
 
 with test_tabs
 
@@ -824,4 +825,41 @@ test "her speech bubble doesn't hide the open lid" {
   (words, box) = (show.tab.bounding_box(css(".bubble")), show.tab.bounding_box(css("canvas")))
   top_of_lid = show.world.hut.to_world(vec2(-22, -77)).y
   expect words.y + words.height < box.y + box.height - F64(240 - top_of_lid) * box.width / 480.0
+}
+
+// How blue the dark logs are under the ceiling, between the flue and her kerchief.
+fn Show.haziness(self) -> Int {
+  logs = List.filled_by(5, k => @world.hut.to_world(vec2(F32(k) - 14, -33)))
+  logs.sum(at => Int(@color_at(at).b)) / logs.size
+}
+
+test "the haze is seen to gather and to clear, and hides neither her, the cat nor the belongings" {
+  set_time_limit(10m)
+  var show = open_show(), readings = List<Int>()
+  show.turn_dials(Dials { hunger: 0, rain: 100 })
+  for seconds in [0, 10, 20, 60] {
+    show.play_until(world => world.ticks >= 24 + seconds * 60)
+    readings.push(show.haziness())
+  }
+
+  [clear, half, thickest, later] = readings else never
+  expect clear < 50 and clear + 30 < half < thickest - 15 and (later - thickest).abs() < 20
+  expect show.tab.texts(css("dd")) == ["180", "0", "0", "0", "0"]
+
+  show.play_until(world => world.witch.remark() is not none and world.witch.cough() is none)
+  expect is_about_smoke(show.tab.texts(css(".bubble"))[0]) and show.shows_her_skirt()
+  kerchief = List.filled_by(5, k => vec2(-6, F32(k) - 28))
+  cat = List.filled_by(5, k => vec2(F32(k) - 28, -28))
+  for part in [kerchief, cat] {
+    colors = part.map(at => show.color_at(show.world.hut.to_world(at)))
+    expect colors.count(color => color.r > 190 and Int(color.r) > Int(color.b) + 60) >= 3
+  }
+
+  // The samovar is in front of the rest of the pile.
+  expect show.hue_at(show.world.hut.to_world(show.world.belongings.things[0].body.at)) == :yellow
+
+  show.turn_dials(Dials { hunger: 0, rain: 50 })
+  _ = show.skip_frames(50)
+  show.play_until(_ => true)
+  expect show.haziness() < 50
 }

@@ -112,6 +112,7 @@ fn paint_hut(edit brush: Brush, world: World) {
     }
 
     worm_art.paint_worms(edit inside, world, worm => worm.errand == :swallowed)
+    room_art.paint_haze(edit inside, world.haze, world.time())
     hut_art.paint_shell(edit inside, world.hut, world.time())
     hut_art.paint_lid(edit inside, world.lid)
   })

@@ -1,5 +1,6 @@
 // Baba Yaga and her cat, in the hut's own coordinates.
-import shading { Vec2, direction, saturate, sin, vec2 }
+import math { pi }
+import shading { Vec2, direction, fract, saturate, sin, vec2 }
 import ../sim/witch { Witch }
 import ./brush { Brush }
 import ./palette {
@@ -10,6 +11,7 @@ import ./shape { Paint, flat }
 const skin: Color = 0xf2cf9e
 pub const linen = Paint { fill: cream, ink: crimson, line: 0.25 }
 const rail = vec2(-9.6, -19)
+const coughs_per_fit = 3
 
 pub fn paint_witch(edit brush: Brush, witch: Witch, time: F32) {
   // When she dances, she hops, swings her skirt and kicks.
@@ -30,11 +32,28 @@ pub fn paint_witch(edit brush: Brush, witch: Witch, time: F32) {
     sin(time * 13) * (witch.temper + jig * 2) * 0.3 - flight * 0.3,
     (edit arm) => paint_broom_arm(edit arm),
   )
-  brush.part(
-    shoulders - vec2(flight, 5.5),
-    flight * -0.25,
-    (edit head) => paint_head(edit head, witch, time),
-  )
+  heave = heave_of(witch)
+  brush.part(shoulders - vec2(flight, 5.5) + heave * 1.4, flight * -0.25 + heave * 0.4, (edit head) => {
+    paint_head(edit head, witch, time)
+    if witch.cough() is some(fit) { paint_cough(edit head, fract(fit * coughs_per_fit)) }
+  })
+}
+
+// How far a cough has thrown her head forward, from 0 to 1.
+fn heave_of(witch: Witch) -> F32 {
+  if witch.cough() is some(fit) { sin(fit * coughs_per_fit * F32(pi)).abs() } else { 0 }
+}
+
+// Each cough blows out a few small puffs, which are gone when `age` reaches 1.
+fn paint_cough(edit head: Brush, age: F32) {
+  for way in [F32(-0.5), -0.1, 0.3] {
+    head.disc(vec2(6, 3) + direction(way) * (2 + age * 9), 0.8 + age * 1.6, Paint {
+      fill: cream,
+      ink: 0xb07ac8,
+      line: 0.2,
+      opacity: 1 - age * age,
+    })
+  }
 }
 
 fn paint_body(edit body: Brush, flight: F32, time: F32) {
@@ -96,7 +115,8 @@ pub fn paint_head(edit head: Brush, witch: Witch, time: F32) {
     gloss: 0.5,
   }
 
-  jaw = if witch.remark() is none { 0 } else { 0.7 + sin(time * 19) * 0.5 }
+  chatter: F32 = if witch.remark() is none { 0 } else { 0.7 + sin(time * 19) * 0.5 }
+  jaw = max(chatter, heave_of(witch) * 1.4)
   head.limb(vec2(2, 3 + jaw), vec2(5.6, 3.6 + jaw), 1.5, 0.7, face)
   head.oval(vec2(1.2, 0.4), vec2(3.6, 3.9), face)
   head.leaf(vec2(2, -3.8), vec2(-3.4, 2), 0.9, Paint { fill: silver, line: 0 })

@@ -33,10 +33,14 @@ pub fn paint_witch(edit brush: Brush, witch: Witch, time: F32) {
     (edit arm) => paint_broom_arm(edit arm),
   )
   heave = heave_of(witch)
-  brush.part(shoulders - vec2(flight, 5.5) + heave * 1.4, flight * -0.25 + heave * 0.4, (edit head) => {
-    paint_head(edit head, witch, time)
-    if witch.cough() is some(fit) { paint_cough(edit head, fract(fit * coughs_per_fit)) }
-  })
+  brush.part(
+    shoulders - vec2(flight, 5.5) + heave * 1.4,
+    flight * -0.25 + heave * 0.4,
+    (edit head) => {
+      paint_head(edit head, witch, time)
+      if witch.cough() is some(fit) { paint_cough(edit head, fract(fit * coughs_per_fit)) }
+    },
+  )
 }
 
 // How far a cough has thrown her head forward, from 0 to 1.

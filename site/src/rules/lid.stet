@@ -24,18 +24,26 @@ pub fn Lid.is_shut(self) -> Bool { @lift == 0 }
 // The angle at which it stands on its hinge. It gathers speed as it falls.
 pub fn angle_at(lift: Int) -> F32 { 1.66 * sin(F32(lift) / widest_lift * 1.57) }
 
-pub fn Lid.step(edit self, rain: Int, is_pushed: Bool) {
-  claim @is_downpour == if old @is_downpour { rain > 50 } else { rain >= 70 }
-  claim (@lift - old @lift).abs() <= 3
-
-  // Left alone, it gets a tick nearer to its rest, which is under 60 away.
-  claim if is_pushed {
-    @lift == min(old @lift + 3, widest_lift)
+// Left alone, the lid gets a tick nearer to its rest, which is under 60 away.
+pub spec fn Lid.follows(self, before: Lid, rain: Int, is_pushed: Bool) -> Bool {
+  swings = if is_pushed {
+    @lift == min(before.lift + 3, widest_lift)
   } else if @is_downpour {
-    @lift == max(old @lift - 1, 0)
+    @lift == max(before.lift - 1, 0)
   } else {
-    (@lift - propped_lift).abs() == max((old @lift - propped_lift).abs() - 1, 0)
+    (@lift - propped_lift).abs() == max((before.lift - propped_lift).abs() - 1, 0)
   }
+
+  swings
+    and (@lift - before.lift).abs() <= 3
+    and @is_downpour == if before.is_downpour { rain > 50 } else { rain >= 70 }
+}
+
+pub fn Lid.step(edit self, rain: Int, is_pushed: Bool) {
+  claim @follows(old self, rain, is_pushed)
+
+  // In fair weather, the stove is never stifled.
+  claim if not @is_downpour { not @is_shut() }
 
   if rain >= downpour_begins { @is_downpour = true }
   if rain <= downpour_ends { @is_downpour = false }

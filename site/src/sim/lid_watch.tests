@@ -5,11 +5,13 @@ import ../rules/lid { angle_at }
 import ./trip { is_using_chimney }
 import ./world { World }
 
-// In the hut's coordinates. The lid reaches from the hinge to as far on the other side of the mouth.
+// In the hut's coordinates. The lid reaches from the hinge to as far on the other side of the
+// mouth.
 const mouth = vec2(-20, -65.5)
 const hinge = vec2(-25.6, -65.5)
 
-// A worm is `leaving` from when it's swallowed until the last of it is clear of the chimney's mouth.
+// A worm is `leaving` from when it's swallowed until the last of it is clear of the chimney's
+// mouth.
 pub type LidWatch { angle: F32, leaving: List<Bool> = List.filled(14, false) }
 
 pub fn LidWatch.new(world: World) -> LidWatch { LidWatch { angle: angle_at(world.lid.lift) } }

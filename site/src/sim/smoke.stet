@@ -26,7 +26,9 @@ pub fn next_haze(haze: Haze, lid: Lid) -> Haze {
   if lid.is_shut() { min(haze + 1, thickest_haze) } else { max(haze - thinning_per_tick, 0) }
 }
 
-fn drifted(puffs: [Puff]) -> List<Puff> {
+pub fn drifted(puffs: [Puff]) -> List<Puff> {
+  claim result.size <= puffs.size
+
   older = puffs.map(puff => Puff {
     at: puff.at + vec2(3 + puff.age * 14, -11) * tick,
     age: puff.age + tick / 2.5,

@@ -9,6 +9,11 @@ pub spec fn ages_trip(trip: Trip?, next: Trip?) -> Bool {
   if trip is some(before) and next is some(after) { after.ticks == before.ticks + 1 }
 }
 
+// She goes from inside the hut to outside it, or back.
+pub spec fn uses_chimney(trip: Trip?, next: Trip?) -> Bool {
+  trip is some(before) and next is some(after) and before.is_in_hut() != after.is_in_hut()
+}
+
 // What's in the mortar stays there until she's home, and then it's indoors.
 pub spec fn keeps_load(before: Belongings, after: Belongings, next: Trip?) -> Bool {
   every id, thing in before.things {

@@ -24,7 +24,7 @@ import ./shaft { is_cleared }
 import ./slumping
 import ./smoke { Haze, Puff, thickest_haze }
 import ./trip { Stage, Trip }
-import ./trip_spec { ages_trip, has_had_enough, keeps_count_at_home, keeps_load }
+import ./trip_spec { ages_trip, has_had_enough, keeps_count_at_home, keeps_load, uses_chimney }
 import ./weather { Weather }
 import ./witch { Occasion, Witch }
 import ./worm { Worm }
@@ -68,6 +68,9 @@ pub type World {
   claim every method except [step, move_witch, brood, send_witch] {
     identical(@trip, old @trip) and @ticks_at_home == old @ticks_at_home
   }
+  // No tap or peck moves the lid, or lets smoke out.
+  claim every method except [step, move_lid] { identical(@lid, old @lid) and @haze == old @haze }
+  claim every method except [step, move_hut] { identical(@puffs, old @puffs) }
   // No tap or peck delays a swallowed worm.
   claim every pub method except [step] { @colony.belly == old @colony.belly }
   claim every method except [step, move_passengers] {
@@ -186,6 +189,19 @@ pub fn World.step(edit self, dials: Dials) {
     (@trip is not none) == has_had_enough(@ticks_at_home, @belongings)
   }
 
+  claim @lid.follows(old @lid, dials.rain, old @is_lid_pushed())
+
+  // No smoke passes the shut lid, no worm in its last second in the chimney, and no witch.
+  claim if @lid.is_shut() {
+    identical(@puffs, smoke.drifted(old @puffs))
+      and (every ticks in old @colony.belly.ticks_left { ticks == 0 or ticks > 60 })
+      and not uses_chimney(old @trip, @trip)
+  }
+
+  // The haze takes 20 seconds to gather, and five to clear.
+  claim @haze
+    == if @lid.is_shut() { min(old @haze + 1, 20 * 60) } else { max(old @haze - 20 / 5, 0) }
+
   @ticks += 1
   @seconds_since_luck += land.tick
   @move_lid(dials)
@@ -225,6 +241,8 @@ fn World.move_hut(edit self, dials: Dials) {
       and (@manners.was_called_off or not @manners.calls_away(@hut))) {
     @hut.is_a_tick_nearer_pecking(old @hut) and identical(@manners, old @manners)
   }
+
+  claim if @lid.is_shut() { identical(@puffs, smoke.drifted(old @puffs)) }
 
   if @manners.is_ready(@hut, dials.hunger) { @choose_spot() }
   @hut.step(@ground, dials)
@@ -275,6 +293,7 @@ fn World.move_witch(edit self) {
   claim every x in 0..land.width { not is_thread(@ground.earth.cells, @ground.tops, x) }
   claim ages_trip(old @trip, @trip) and keeps_load(old @belongings, @belongings, @trip)
   claim keeps_count_at_home(old @trip, old @ticks_at_home, @trip, @ticks_at_home)
+  claim if uses_chimney(old @trip, @trip) { old @trip is some(trip) and trip.pushes_lid() }
   claim if old @trip is none {
     (@trip is not none) == has_had_enough(@ticks_at_home, @belongings)
   }

@@ -27,7 +27,12 @@ pub type WorldWatch {
 }
 
 pub fn WorldWatch.new(world: World) -> WorldWatch {
-  WorldWatch { witch: TripWatch(world), lid: LidWatch(world), grains: census(world.ground), worms: world.colony.worms }
+  WorldWatch {
+    witch: TripWatch(world),
+    lid: LidWatch(world),
+    grains: census(world.ground),
+    worms: world.colony.worms,
+  }
 }
 
 // This counts for itself, and doesn't use Earth's own sums.

@@ -17,6 +17,10 @@ It's written in Stet, and needs a browser that has WebGPU.
     stet prove    # proves the claims
     stet test     # runs the tests. Those that look at the picture need Chromium, and a few minutes
 
+## An open question
+
+Should a downpour keep the lid shut even on a worm or on Baba Yaga? Then they'd need another way out, or would miss their seven and 60 seconds. For now they push it open, which lets some smoke out too, so a hut that's eating many worms has a thinner haze.
+
 ## Baba Yaga's trips
 
 - **She also goes by herself** when fewer than 90 things are indoors, some room has at least ten on display, and she's been home for two minutes. Opening the page starts that count.
@@ -54,6 +58,9 @@ No wallpaper shows above the surface of the ground, even in a room that's laid o
 | The mortar keeps its load | It never holds more than 20 things. What's in it stays there until she's home, and then is indoors. It's empty while she's home. It takes nothing from indoors or from a worm's tow, and picking a thing up fails beyond 15 grains | That she does fill it, with the heirloom first, then the furniture, then strays at any depth, and that she can get all 180 home and celebrates |
 | She goes when and where she should | Sent from home, she goes unless all 180 are indoors. Sending her again changes nothing. She goes by herself just when she's been home for two minutes, with fewer than 90 indoors and a room that has ten. Given each room's count, she chooses by the order above | Counting what a room has on display, that she flies to the room that she chose, and that the button sends her |
 | Her trips harm nothing | Her part of a step leaves the hut, its plans and the worms as they were, and every rule above holds while she's out. Outside the hut, no tick ends with a grain in the cells that were found around her | Finding those cells, that her shaft is filled and the rooms are furnished again, and that a worm gives up on a thing that she has taken |
+| The lid follows the weather | A downpour begins at 70 and ends at 50, and the world starts without one. Unless it's pushed, the lid comes a step nearer to shut in a downpour, and to its prop in fair weather, and is never more than 48 steps from either. No tick moves it more than three | That it's pushed only for a worm or Baba Yaga, that those steps make a smooth swing, and that it's drawn on the chimney |
+| Nothing passes the shut lid | On a tick when it's shut, no puff is added, no worm is in the last second of its countdown, and Baba Yaga doesn't go from inside the hut to outside, or back | That it's open wide enough by the time that they get there, that it waits for a worm's tail, that old puffs drift away, and that the open chimney smokes |
+| The haze follows the lid | It thickens evenly over 1,200 steps, or 20 seconds, while the lid is shut, and thins evenly over 300 while it isn't. The part of a step that moves the lid and the haze changes nothing else | That the earth, the belongings, the worms and the hut go just as they would with the lid open, her coughs and remarks, and that things show through the haze |
 
 Every step of the world and every tap is also proved to end, so neither can loop for ever.
 
@@ -61,16 +68,16 @@ Every step of the world and every tap is also proved to end, so neither can loop
 
 **The rest is only tested:** the dials, the hut's other manners, the worms' errands and their alarm, the hint, what a narrow picture follows, the wallpaper, and the page's layout in windows from 320 to 2,560 pixels wide.
 
-- The long runs play over an hour and a half of the world, with the dials both fixed and turning. The longest is 45 minutes. sim/world_watch.tests checks them on every tick for a thread, anything out of the world, a peck that spills nothing, a stuck hut or worm, or a worm that leaves behind the thing that it came for. sim/trip_watch.tests checks her flight and her load as often. Once a second, the watch counts the grains and checks that the clearing hasn't worn down.
+- The long runs play over an hour and a half of the world, with the dials both fixed and turning. The longest is 45 minutes. sim/world_watch.tests checks them on every tick for a thread, anything out of the world, a peck that spills nothing, a stuck hut or worm, or a worm that leaves behind the thing that it came for. sim/trip_watch.tests checks her flight and her load as often, and sim/lid_watch.tests that nothing goes through the lid. Once a second, the watch counts the grains and checks that the clearing hasn't worn down.
 - Lucky pecks, raids and catching a tapped worm are down to the dice, so their tests pool several worlds.
-- The page's tests step a twin of the world beside the real one, and look in the picture for the hut, the witch, her mortar and its load, the fireworks, the flying earth, the belongings, the worms and the rain where the twin has them. The heirlooms, the cat, the smoke, her pestle and broom, her dance and other ornaments were only checked by eye. It has only been run on a software GPU, and not on a real phone.
+- The page's tests step a twin of the world beside the real one, and look in the picture for the hut, the witch, her mortar and its load, the fireworks, the flying earth, the belongings, the worms, the rain, the lid, the smoke, the haze and the cat where the twin has them. The heirlooms, the lid's prop, her pestle and broom, her dance, her coughing and other ornaments were only checked by eye. It has only been run on a software GPU, and not on a real phone.
 - test/quick_taps.py checks in Chromium that quick clicks select nothing, that a pinch zooms, and that the picture's style forbids zooming for a double tap. `stet test --scripts` runs it, and it needs Python.
 
 ## The code
 
 It's all in site/src.
 
-- rules/ has the proved types that the world is built from. Other code can't write the earth, the belongings or the belly except through them.
+- rules/ has the proved types that the world is built from. Other code can't write the earth, the belongings, the belly or the lid except through them.
 - sim/ moves the world, on the CPU. Start with world.stet, which has the claims about a whole step, and go on to trip.stet for Baba Yaga's trips. The files named `_spec` define the words that claims use.
 - art/ draws it. Start with scene.stet. The sky and the ground are shaders of their own, and all else is painted from the few shapes in shape.stet. There are no images.
 - app.stet and panel.stet are the page, and camera.stet chooses what a narrow window shows.

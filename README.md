@@ -43,32 +43,34 @@ No wallpaper shows above the surface of the ground, even in a room that's laid o
 
 ## The rules
 
+The world moves in steps, and the seconds below assume 60 steps a second. That the page keeps this pace is only tested.
+
 | Rule | Proved | Only tested |
 |-|-|-|
 | Every grain is somewhere | The grains of needles, of loam and of clay that are buried, airborne or indoors always add up to what the world began with | That a thrown grain comes down, and that swallowed earth pours out again |
 | Every belonging is somewhere | There are always 180, each in one place, and none changes its kind. One can leave the hut only through the air. A towed thing has a worm whose job is to tow it, and no worm tows two. The tally's five counts are right | That every peck spills something unless the hut is empty, that luck comes within four pecks outside a raid and scoops things back, that a thing's position stays in the world, and that the page shows the tally |
-| The worms' furniture is in order | A thing on display is in a niche that exists and is meant for its kind. No niche holds two things. No two worms work on one niche, or any on a full one, so the panic "two worms had the same niche" can't happen | That the worms do fetch things and furnish all four rooms, that they bring deep clutter up to where the hut can get it, and that a thing is drawn where its niche is |
-| Dry earth slides, and wet earth holds | On every tick, each grain that could move as the sliding begins gets a turn. At its turn, a dry grain drops a row just when it has a way down within two columns. A wet one does just when it has a way down within one, and fewer than four neighbors | Rain and drying, and so that tunnels stand in the wet and cave in during a drought. Other things move wet earth too, by rules of their own: tall cliffs crumble, soils sort into layers, and worms fill disused tunnels |
-| Earth heaps up, and never stands in a thread | At the end of every tick, no earth stands over 20 grains above the surface five grains away on both sides, or on the one side at an edge. A wall between two shafts may stay: that's earth unbroken for 20 grains down, with the ground ten grains to each side no more than 8 below its top. The cell that's chosen for a thrown grain to land in has no steep drop beside it | That a stream of grains makes a heap, and that wet earth flies in clods |
+| The worms' furniture is in order | A thing on display is in a niche that exists and is meant for its kind. No niche holds two things. No two worms work on one niche, or any on a full one | That the worms do fetch things and furnish all four rooms, that they bring deep clutter up to where the hut can get it, and that a thing is drawn where its niche is |
+| Dry earth slides, and wet earth holds | In every step, each grain that could move as the sliding begins gets a turn. At its turn, a dry grain drops a row just when it has a way down within two columns. A wet one does just when it has a way down within one, and fewer than four neighbors | Rain and drying, and so that tunnels stand in the wet and cave in during a drought. Other things move wet earth too, by rules of their own: tall cliffs crumble, soils sort into layers, and worms fill disused tunnels |
+| Earth heaps up, and never stands in a thread | At the end of every step, no earth stands over 20 grains above the surface five grains away on both sides, or on the one side at an edge. A wall between two shafts may stay: that's earth unbroken for 20 grains down, with the ground ten grains to each side no more than 8 below its top. The cell that's chosen for a thrown grain to land in has no steep drop beside it | That a stream of grains makes a heap, and that wet earth flies in clods |
 | Tapping never stalls the hut | Between one peck and the next, the hut leaves an offered spot at most once, apart from walking on for a tap that was beyond it. Once it has reached an offered spot, it starts to peck there within six seconds, however many taps fall within 10 grains of it, unless a tap further away calls it off. If it has been called off already, no tap can delay that | That it gets there and rakes, and which taps are beyond its spot. So also that it pecks within 40 seconds of any tap, and every 40 seconds while taps at any spots come up to 10 seconds apart, or every 10 seconds while they keep to one spot. Five taps dig deeper than one. That the page offers the soil under the finger, and that still fingers get their pecks in a window of any shape |
 | The last tap is never lost | Every tap leaves an offer within 10 grains of it, or at the same side of the world. The offer stays as it is until there's another tap, or the hut sets out for it. The hut does that as soon as it's at rest after a peck. If the tap can call it away, it does so as soon as it isn't turning or in a peck | That it then gets there and pecks, within two rounds of the last tap, and that the star marks the spot |
-| Swallowed worms escape | A worm is swallowed just while its countdown runs, which is at most 420 ticks, or seven seconds. Every step of the world takes one off, and the worm is free after the last. No peck or tap adds any | That it comes out at the top of the chimney and lands, and that the page takes 60 steps a second |
-| Raids reach only the shallow rooms | The hut never sets out to raid the bedroom or the ballroom | That it raids the other two, breaks in and wins things back, and that the clearing doesn't wear down to the deep rooms |
-| She always comes home | A trip lasts fewer than 3,600 steps, or 60 seconds, and ends only with her landing. Every step adds one, and no tap, peck, cave-in or press of the button changes the count. Her launch is over after 60 steps | That she really is at the chimney as she leaves and lands, and gets there without a jump |
-| The mortar keeps its load | It never holds more than 20 things. What's in it stays there until she's home, and then is indoors. It's empty while she's home. It takes nothing from indoors or from a worm's tow, and picking a thing up fails beyond 15 grains | That she does fill it, with the heirloom first, then the furniture, then strays at any depth, and that she can get all 180 home and celebrates |
-| She goes when and where she should | Sent from home, she goes unless all 180 are indoors. Sending her again changes nothing. She goes by herself just when she's been home for two minutes, with fewer than 90 indoors and a room that has ten. Given each room's count, she chooses by the order above | Counting what a room has on display, that she flies to the room that she chose, and that the button sends her |
-| Her trips harm nothing | Her part of a step leaves the hut, its plans and the worms as they were, and every rule above holds while she's out. Outside the hut, no tick ends with a grain in the cells that were found around her | Finding those cells, that her shaft is filled and the rooms are furnished again, and that a worm gives up on a thing that she has taken |
-| The lid follows the weather | A downpour begins at 70 and ends at 50, and the world starts without one. Unless it's pushed, the lid comes a step nearer to shut in a downpour, and to its prop in fair weather, and is never more than 48 steps from either. No tick moves it more than three | That it's pushed only for a worm or Baba Yaga, that those steps make a smooth swing, and that it's drawn on the chimney |
-| Nothing passes the shut lid | On a tick when it's shut, no puff is added, no worm is in the last second of its countdown, and Baba Yaga doesn't go from inside the hut to outside, or back | That it's open wide enough by the time that they get there, that it waits for a worm's tail, that old puffs drift away, and that the open chimney smokes |
-| The haze follows the lid | It thickens evenly over 1,200 steps, or 20 seconds, while the lid is shut, and thins evenly over 300 while it isn't. The part of a step that moves the lid and the haze changes nothing else | That the earth, the belongings, the worms and the hut go just as they would with the lid open, her coughs and remarks, and that things show through the haze |
+| Swallowed worms escape | A swallowed worm is free again within seven seconds. No peck or tap delays it | That it comes out at the top of the chimney and lands |
+| Raids reach only the shallow rooms | The hut never picks the bedroom or the ballroom for a raid | That it digs over the room that it picked, breaks in and wins things back, and that the clearing doesn't wear down to the deep rooms |
+| She always comes home | Every trip is over in under 60 seconds. No tap, peck, cave-in or press of the button stops or restarts that clock | That she's out of the hut within three seconds, that a trip ends only once she has flown home and landed, that she leaves and lands by the chimney, and that she never jumps on the way |
+| The mortar keeps its load | It never holds more than 20 things. What's in it stays there until the trip is over, and then is indoors. It's empty between trips. It takes nothing from indoors or from a worm's tow | That she takes only what's within 15 grains. That she does fill it, with the heirloom first, then the furniture, then strays at any depth, and that she can get all 180 home and celebrates |
+| She goes when and where she should | Sent from home, she goes unless all 180 are indoors. Sending her again changes nothing. She goes by herself just when she's been home for two minutes, with fewer than 90 indoors and a room that has ten. Given what each room has on display and when she last went there, she chooses by the order above | Counting what's on display, remembering her visits from trip to trip, that she flies to the room that she chose, and that the button sends her |
+| Her trips harm nothing | She never moves the hut or a worm herself, or changes their plans, and every rule above holds while she's out. While she's outside the hut, each step ends with no earth in the space around the mortar | Measuring that space, that her shaft is filled and the rooms are furnished again, and that a worm gives up on a thing that she has taken |
+| The lid follows the weather | A downpour begins at 70 and ends at 50, and the world starts without one. If nothing pushes the lid, within a second it's down in a downpour, and on its prop in fair weather. Even a push moves it only a little in each step | That only a worm or Baba Yaga pushes it, that its swing looks smooth, and that it's drawn on the chimney |
+| Nothing passes the shut lid | While it's shut, no puff leaves, no swallowed worm is within a second of escaping, and Baba Yaga doesn't pass in or out of the hut during a trip | That her trips begin and end inside the hut, so that she always has to pass the lid. That it's open wide enough by the time that she or a worm gets there, that it waits for a worm's tail, that old puffs drift away, and that the open chimney smokes |
+| The haze follows the lid | It thickens evenly over 20 seconds while the lid is shut, and thins evenly over five while it isn't. Moving the lid and the haze changes nothing else in that moment | That the earth, the belongings, the worms and the hut then go on just as they would with the lid open, her coughs and remarks, and that things show through the haze |
 
 Every step of the world and every tap is also proved to end, so neither can loop for ever.
 
-**Where the proofs stop.** They're about the simulation, and none covers the page's handlers or the drawing. They follow whole numbers and states, and not the positions and speeds of things in motion. They're about calls that don't panic: an index, a sum or a range that the compiler can't prove safe is checked at run time. No rule above rests on such a check.
+**Where the proofs stop.** They're about the simulation, and none covers the page's handlers or the drawing. They follow counts and states, and not the positions and speeds of things in motion. They take the program's own word for when the lid is shut, when Baba Yaga is inside the hut, and how near an edge counts as the side of the world, so those three are only tested. An index, a sum or a range that the compiler can't prove safe is checked as the page runs, and the proofs say nothing of a step that such a check stops. No rule above is kept true by such a check.
 
 **The rest is only tested:** the dials, the hut's other manners, the worms' errands and their alarm, the hint, what a narrow picture follows, the wallpaper, and the page's layout in windows from 320 to 2,560 pixels wide.
 
-- The long runs play over an hour and a half of the world, with the dials both fixed and turning. The longest is 45 minutes. sim/world_watch.tests checks them on every tick for a thread, anything out of the world, a peck that spills nothing, a stuck hut or worm, or a worm that leaves behind the thing that it came for. sim/trip_watch.tests checks her flight and her load as often, and sim/lid_watch.tests that nothing goes through the lid. Once a second, the watch counts the grains and checks that the clearing hasn't worn down.
+- The long runs play over an hour and a half of the world, with the dials both fixed and turning. The longest is 45 minutes. sim/world_watch.tests checks them at every step for a thread, anything out of the world, a peck that spills nothing, a stuck hut or worm, or a worm that leaves behind the thing that it came for. sim/trip_watch.tests checks her flight and her load as often, and sim/lid_watch.tests that nothing goes through the lid. Once a second, the watch counts the grains and checks that the clearing hasn't worn down.
 - Lucky pecks, raids and catching a tapped worm are down to the dice, so their tests pool several worlds.
 - The page's tests step a twin of the world beside the real one, and look in the picture for the hut, the witch, her mortar and its load, the fireworks, the flying earth, the belongings, the worms, the rain, the lid, the smoke, the haze and the cat where the twin has them. The heirlooms, the lid's prop, her pestle and broom, her dance, her coughing and other ornaments were only checked by eye. It has only been run on a software GPU, and not on a real phone.
 - test/quick_taps.py checks in Chromium that quick clicks select nothing, that a pinch zooms, and that the picture's style forbids zooming for a double tap. `stet test --scripts` runs it, and it needs Python.

@@ -373,6 +373,128 @@ test "on a phone, two still fingers that drum in turn have the hut peck under on
   show.expect_tally()
 }
 
+// A phone on which the hut has had no hunger for five seconds.
+fn open_sleeping_phone() -> Show {
+  var show = open_show(is_phone: true)
+  show.tab.resize(390, 844)
+  box = show.tab.bounding_box(css("canvas"))
+  show.viewpoint.aspect = F32(box.width / box.height)
+  show.turn_dials(Dials { hunger: 0 })
+  _ = show.skip_frames(50)
+  show
+}
+
+// The soil that's this many pixels across a phone's picture.
+fn Show.soil_at(self, pixel: F64) -> F32 {
+  camera = @viewpoint.camera()
+  camera.top_left.x + F32(pixel / @tab.bounding_box(css("canvas")).width) * camera.size.x
+}
+
+fn Show.tap_twin(edit self, pixel: F64) {
+  @viewpoint.tap(F32(pixel / @tab.bounding_box(css("canvas")).width), edit @world)
+}
+
+// The star has a gold middle, and a long red point below that.
+fn Show.shows_star_at(self, x: F32) -> Bool {
+  middle = @world.ground.surface_at(x) + vec2(0, (@world.time() * 5).sin() - 22)
+  @hue_at(middle) == :yellow and @hue_at(middle + vec2(0, 5)) == :red
+}
+
+fn Show.expect_peck_at(edit self, spot: F32) {
+  @play_until(
+    world => world.hut.act == :peck and world.hut.ticks > 12 and (world.hut.spot - spot).abs() < 0.5
+  )
+  expect @hue_aboard(0, -63) == :red
+  @expect_tally()
+}
+
+test "a pinch, a drag, an interrupted touch and a right click all leave the hut asleep" {
+  set_time_limit(10m)
+  var show = open_sleeping_phone()
+  (tab, picture) = (show.tab, css("canvas"))
+  match each("pinch", "pinch with a still finger", "drag", "interruption", "right click") {
+    "drag" => {
+      tab.finger_down(picture, 220.0, 480.0)
+      tab.finger_move(picture, 320.0, 480.0)
+      tab.finger_up()
+    }
+    "interruption" => {
+      tab.finger_down(picture, 320.0, 480.0)
+      tab.cancel_touch()
+    }
+    "right click" => {
+      tab.point_at(picture, 320.0, 480.0)
+      tab.right_click(picture)
+    }
+    pinch => {
+      tab.finger_down(picture, 260.0, 480.0, finger: 1)
+      tab.finger_down(picture, 320.0, 480.0, finger: 2)
+      tab.finger_move(picture, 100.0, 480.0, finger: 1)
+      if pinch == "pinch" { tab.finger_move(picture, 360.0, 480.0, finger: 2) }
+      tab.finger_up(finger: 1)
+      tab.finger_up(finger: 2)
+    }
+  }
+
+  show.play_until(_ => true)
+  expect not show.shows_star_at(show.soil_at(320.0))
+
+  _ = show.skip_frames(150)
+  show.play_until(_ => true)
+  expect tab.texts(css("dd")) == ["180", "0", "0", "0", "0"]
+  expect show.world.hut.is_dozing() and show.hue_aboard(0, -63) == :red
+}
+
+test "a finger that slips five pixels offers the soil under it, as it lifts" {
+  set_time_limit(10m)
+  var show = open_sleeping_phone()
+  spot = show.soil_at(325.0)
+  show.tab.finger_down(css("canvas"), 320.0, 480.0)
+  show.tab.finger_move(css("canvas"), 325.0, 480.0)
+  show.play_until(_ => true)
+  expect not show.shows_star_at(show.soil_at(320.0)) and not show.shows_star_at(spot)
+
+  show.tab.finger_up()
+  show.tap_twin(325.0)
+  show.play_until(_ => true)
+  expect show.shows_star_at(spot)
+  show.expect_peck_at(spot)
+}
+
+test "two fingers that are down together both count, each as it lifts" {
+  set_time_limit(10m)
+  var show = open_sleeping_phone()
+  spots = [show.soil_at(40.0), show.soil_at(320.0)]
+  show.tab.finger_down(css("canvas"), 40.0, 480.0, finger: 1)
+  show.tab.finger_down(css("canvas"), 320.0, 480.0, finger: 2)
+  show.tab.finger_up(finger: 1)
+  show.tap_twin(40.0)
+  show.play_until(_ => true)
+  expect show.shows_star_at(spots[0]) and not show.shows_star_at(spots[1])
+
+  show.tab.finger_up(finger: 2)
+  show.tap_twin(320.0)
+  show.play_until(_ => true)
+  expect show.shows_star_at(spots[1]) and not show.shows_star_at(spots[0])
+  show.expect_peck_at(spots[1])
+}
+
+test "a mouse's main button counts as it's pressed, and not again as it's let go" {
+  set_time_limit(10m)
+  var show = open_show()
+  show.turn_dials(Dials { hunger: 0 })
+  show.tab.point_at(css("canvas"), 1000.0, 420.0)
+  show.tab.pointer_down()
+  show.world.offer(400)
+  show.play_until(_ => true)
+  expect show.shows_star_at(400)
+
+  show.tab.pointer_up()
+  show.play_until(world => world.hut.is_dozing())
+  expect not show.shows_star_at(400) and show.hue_aboard(0, -63) == :red
+  show.expect_tally()
+}
+
 test "a window that's both narrow and short gives up none of its picture to the button" {
   tab = open_tab("/")
   tab.resize(each(320, 440), 410)

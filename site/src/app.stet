@@ -6,6 +6,7 @@ import shading { Camera2d, Vec2, vec2 }
 import widgets/shortcuts { Command, Listener }
 import ./art/scene
 import ./camera { Viewpoint }
+import ./input { Input, Offer }
 import ./panel { Panel }
 import ./rules/belongings { Tally, thing_count }
 import ./sim/dials { Dials }
@@ -14,10 +15,6 @@ import ./sim/world { World }
 
 const seed = 1
 const tick_seconds = 1.0 / F64(land.ticks_per_second)
-
-// A spot to offer the hut: a share of the way across the canvas, a distance from the hut, or the
-// one that it was last given.
-type Offer = across(F32) | beside_hut(Int) | same_spot
 
 const commands: List<Command<Offer>> = [
   Command { id: :beside_hut(-90), label: "Offer a spot to the left", keys: "left" },
@@ -31,7 +28,7 @@ data Bubble { words: Text, at: Vec2 }
 var screen: HTMLCanvasElement? = none
 var has_gpu: Bool? = none
 var dials = Dials {}
-var offer: Offer? = none
+var input = Input()
 var is_witch_sent = false
 var is_witch_out = false
 var is_celebrating = false
@@ -74,19 +71,9 @@ task play {
     graphics.resize_to_display(canvas)
     viewpoint.aspect = F32(max(canvas.width, 1)) / F32(max(canvas.height, 1))
     if replace(edit @is_witch_sent, false) { world.send_witch() }
-    pass_on_offer(edit world, edit viewpoint)
+    @input.pass_on(edit world, edit viewpoint)
     report(world, viewpoint.camera())
     scene.draw(world, viewpoint.camera(), canvas)
-  }
-}
-
-fn pass_on_offer(edit world: World, edit viewpoint: Viewpoint) {
-  match @offer.take() {
-    some(:across(share)) => viewpoint.tap(share, edit world)
-    some(:beside_hut(distance)) => viewpoint.offer(world.hut.at.x + F32(distance), edit world)
-    some(:same_spot) =>
-      viewpoint.offer(world.manners.offering(world.hut) else world.hut.spot, edit world)
-    none => {}
   }
 }
 
@@ -124,12 +111,13 @@ view Page() {
         aria-label="Baba Yaga's hut rakes the forest floor for worms, and spills her belongings as it pecks. The worms furnish their burrow with them. Tap the soil, or press the left or right arrow, to offer the hut a spot. The down arrow offers the same spot again."
         tabindex="0"
         on.mount={@screen = element}
-        on.pointerdown={@offer = :across(F32(event.x / max(event.width, 1.0)))}
+        on.pointerdown={@input.press(event)}
         on.focus={@has_keyboard_focus = @screen?.matches(":focus-visible") == true}
         on.blur={@has_keyboard_focus = false}
         on.keydown={
           if @listener.press(event, commands) is some(chosen) {
-            (@offer, @has_keyboard_focus) = (chosen, true)
+            @input.add(chosen)
+            @has_keyboard_focus = true
           }
         }
       ></canvas>

@@ -112,6 +112,9 @@ view Page() {
         tabindex="0"
         on.mount={@screen = element}
         on.pointerdown={@input.press(event)}
+        on.pointermove={@input.move(event)}
+        on.pointerup={@input.lift(event)}
+        on.pointercancel={@input.cancel(event)}
         on.focus={@has_keyboard_focus = @screen?.matches(":focus-visible") == true}
         on.blur={@has_keyboard_focus = false}
         on.keydown={

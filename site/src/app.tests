@@ -568,6 +568,43 @@ test "the down arrow taps the same spot again, so a keyboard can have the hut di
   expect show.hue_aboard(0, -63) == :red
 }
 
+// Presses an arrow, which should offer this spot.
+fn Show.press_arrow(edit self, key: Str, spot: F32) {
+  @tab.press(key)
+  @viewpoint.offer(spot, edit @world)
+  @play_until(_ => true)
+}
+
+test "the down arrow offers my spot again, though the hut has since chosen one for itself" {
+  set_time_limit(10m)
+  var show = open_show()
+  show.tab.press("tab")
+  show.press_arrow("left", 85)
+  _ = show.skip_frames(99)
+  expect show.world.manners.aim != :offering and show.world.hut.spot < 30
+
+  show.press_arrow("down", 85)
+  expect show.shows_star_at(85)
+  show.expect_peck_at(85)
+}
+
+test "the down arrow still offers the spot that I clicked, after three minutes and a trip" {
+  set_time_limit(10m)
+  var show = open_show()
+  show.tab.point_at(css("canvas"), 1000.0, 420.0)
+  show.tab.click(css("canvas"))
+  show.world.offer(400)
+  _ = show.skip_frames(600)
+  show.send_witch()
+  expect show.button_label() == out_label
+  _ = show.skip_frames(1199)
+
+  show.tab.focus(css("canvas"))
+  show.press_arrow("down", 400)
+  expect show.shows_star_at(400)
+  show.expect_peck_at(400)
+}
+
 const tap_hint = "Tap the soil to offer it a promising spot."
 const keys_hint = "Left and right arrows offer a spot. The down arrow offers it again."
 

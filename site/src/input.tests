@@ -1,3 +1,6 @@
+import ./sim/dials { Dials, Percent }
+import ./sim/world { step_hut_alone }
+
 // ## Which presses are taps
 
 type Device = finger | pen | mouse
@@ -97,4 +100,39 @@ test "a finger or a pen may slip 15 pixels, but no further, even if it comes bac
   }
 
   expect input.waiting.size == 2 * taps
+}
+
+// ## The down arrow
+
+type Move = tap(Percent) | left | right | down
+type Pause = Int where 0 <= it <= 1200
+
+// The twin is offered each spot by its number.
+test "the down arrow offers the last spot that I gave, or before any, the hut's own" (
+  moves: List<(Pause, Move)>,
+  dials: Dials,
+) {
+  set_time_limit(5m)
+  var world = World(1), twin = World(1), input = Input(), mine: F32? = none
+  var viewpoint = Viewpoint(world)
+  for (pause, move) in moves + [(1200, :down)] {
+    for _ in 0..pause {
+      step_hut_alone(edit world, dials)
+      step_hut_alone(edit twin, dials)
+    }
+
+    (offer, spot): (Offer, F32) = match move {
+      :tap(percent) => (:across(F32(percent) / 100), F32(percent) / 100 * 480)
+      :left => (:beside_hut(-90), twin.hut.at.x - 90)
+      :right => (:beside_hut(90), twin.hut.at.x + 90)
+      :down => (:same_spot, mine else twin.hut.spot)
+    }
+
+    input.add(offer)
+    input.pass_on(edit world, edit viewpoint)
+    twin.offer(spot)
+    mine = spot
+    expect world.manners.offered == twin.manners.offered
+    expect world == twin
+  }
 }

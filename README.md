@@ -9,7 +9,7 @@ Baba Yaga's hut rakes the forest floor for worms, and spills her belongings out 
 - **A tap further away** calls it over, but can call it off an offered spot only once between one peck and the next. After that it finishes its round. Taps still bring up worms, and the spot that was tapped last waits under the star until the peck is over. More taps there add strokes. It doesn't count as being called off when the hut leaves its own business, or when a tap beyond the spot that it's still walking to only lengthens the walk.
 - **What counts as a tap.** A finger or a pen offers the soil under it as it lifts, unless it has been over 15 pixels from where it landed, or the browser has taken it over, as for a pinch. Each finger counts for itself, even if another is down. One that slips off a side of the picture offers the soil at that side. A mouse's main button counts as it's pressed. Its other buttons don't count at all, and nor do a pen's buttons or its eraser.
 - **Quick taps** on the picture never zoom the page or select anything. A pinch still zooms.
-- **The left and right arrow keys** tap 90 grains to that side of the hut, while the picture has the focus. Keep pressing, and it walks to that side of the world and digs there. **The down arrow** taps the latest spot again. The hint names all three while the picture has the keyboard's focus. After a click or a touch, it's about tapping until an arrow is pressed.
+- **The left and right arrow keys** tap 90 grains to that side of the hut, while the picture has the focus. Keep pressing, and it walks to that side of the world and digs there. **The down arrow** taps again just where the last tap or arrow did, however long ago that was. Before there's been one, it taps the hut's own spot. The hint names all three while the picture has the keyboard's focus. After a click or a touch, it's about tapping until an arrow is pressed.
 - **Send Baba Yaga** sends her out to fetch her things. While she's away, the button reads "She's out", does nothing, and keeps the focus. With all 180 things indoors she stays home, and says why.
 
 It's written in Stet, and needs a browser that has WebGPU.

@@ -592,7 +592,8 @@ test "the down arrow still offers the spot that I clicked, after three minutes a
   set_time_limit(10m)
   var show = open_show()
   show.tab.point_at(css("canvas"), 1000.0, 420.0)
-  show.tab.click(css("canvas"))
+  show.tab.pointer_down()
+  show.tab.pointer_up()
   show.world.offer(400)
   _ = show.skip_frames(600)
   show.send_witch()

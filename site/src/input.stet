@@ -8,7 +8,7 @@ const main_button = 0
 const longest_slip = 15.0
 
 // A spot to offer the hut: a share of the way across the canvas, a distance from the hut, or the
-// one that it was last given.
+// one that was offered last. Before any has been, that's the hut's own.
 pub type Offer = across(F32) | beside_hut(Int) | same_spot
 
 // `landings` has where in the window each finger or pen came down, for as long as it may still turn
@@ -51,8 +51,7 @@ pub fn Input.pass_on(edit self, edit world: World, edit viewpoint: Viewpoint) {
     match offer {
       :across(share) => viewpoint.tap(share, edit world)
       :beside_hut(distance) => viewpoint.offer(world.hut.at.x + F32(distance), edit world)
-      :same_spot =>
-        viewpoint.offer(world.manners.offering(world.hut) else world.hut.spot, edit world)
+      :same_spot => viewpoint.offer(world.last_offer else world.hut.spot, edit world)
     }
   }
 }

@@ -41,6 +41,7 @@ pub type World {
   pub readonly belongings: Belongings,
   pub readonly colony: Colony,
   pub readonly manners: Manners = Manners(),
+  pub readonly last_offer: F32? = none,
   pub readonly weather: Weather = Weather(Dials {}.rain),
   pub readonly lid: Lid = Lid(),
   pub readonly puffs: List<Puff> = [],
@@ -67,6 +68,11 @@ pub type World {
   // No tap, peck or cave-in changes her trip.
   claim every method except [step, move_witch, brood, send_witch] {
     identical(@trip, old @trip) and @ticks_at_home == old @ticks_at_home
+  }
+  // Nothing that the hut or Baba Yaga does makes an offer, or changes which was the last.
+  claim every method except [offer] {
+    identical(@last_offer, old @last_offer)
+      and if old @manners.offered is none { @manners.offered is none }
   }
   // No tap or peck moves the lid, or lets smoke out.
   claim every method except [step, move_lid] { identical(@lid, old @lid) and @haze == old @haze }
@@ -99,6 +105,7 @@ pub fn World.offer(edit self, x: F32) {
   claim identical(@hut, old @hut) and @manners.aim == old @manners.aim
   claim @manners.was_called_off == old @manners.was_called_off
   claim @manners.offered is some(plan) and (identical(plan.x, x) or is_meant_for(x, plan.x))
+  claim identical(@last_offer, some(x))
 
   // A tap at a new spot lengthens the walk just when it's beyond the spot that the hut is going to.
   spec is_repeat = old (@manners.offered is some(plan) and is_meant_for(x, plan.x))
@@ -111,6 +118,7 @@ pub fn World.offer(edit self, x: F32) {
     not @manners.calls_away(@hut)
   }
 
+  @last_offer = x
   @manners.offer(x, @hut)
   @colony.lure(x, @ground, edit @dice)
   @notice_from_stove(:offering)

@@ -1,5 +1,5 @@
 import shading { Vec2, direction, vec2 }
-import test_tabs { BrowserTab, TestColor, css, open_blank_tab, open_tab, wait }
+import test_tabs { BoundingBox, BrowserTab, TestColor, css, open_blank_tab, open_tab, wait }
 import ./rules/belongings { Kind, Place }
 import ./rules/floor_plan { Room }
 import ./rules/grain { Soil }
@@ -59,15 +59,20 @@ fn hue_of(color: TestColor) -> Hue {
   if b > r + 50 and b > 120 { :blue } else { :other }
 }
 
-// The color that the canvas has at a place in the world.
-fn Show.color_at(self, at: Vec2) -> TestColor {
+// Where a place in the world is, in pixels from the canvas's top left corner.
+fn Show.pixel_of(self, at: Vec2) -> (F64, F64) {
   box = @tab.bounding_box(css("canvas"))
 
   // A phone shows 190 grains around the focus, and the wide window shows all 480.
-  grains = if box.width < box.height { 190.0 } else { 480.0 }
+  grains = (240.0 * box.width / box.height).clamp(190.0, 480.0)
   left = (F64(@viewpoint.focus) - grains / 2.0).clamp(0.0, 480.0 - grains)
   scale = box.width / grains
-  (x, y) = ((F64(at.x) - left) * scale, box.height - F64(240 - at.y) * scale)
+  ((F64(at.x) - left) * scale, box.height - F64(240 - at.y) * scale)
+}
+
+// The color that the canvas has at a place in the world.
+fn Show.color_at(self, at: Vec2) -> TestColor {
+  (x, y) = @pixel_of(at)
   @tab.color_at(css("canvas"), x, y)
 }
 
@@ -507,6 +512,41 @@ test "a phone on its side shows the whole height of the world" {
   tab.resize(667, 331)
   picture = tab.bounding_box(css("canvas"))
   expect picture.width <= 2.0 * picture.height + 1.0
+}
+
+fn is_inside(box: BoundingBox, outer: BoundingBox) -> Bool {
+  outer.x <= box.x
+    and box.x + box.width <= outer.x + outer.width
+    and outer.y <= box.y
+    and box.y + box.height <= outer.y + outer.height
+}
+
+test "a split screen shows the whole hut, with her remark above its room and its door" {
+  set_time_limit(10m)
+  width = each(412, 320, 479)
+  var show = open_show()
+  show.tab.resize(width, 320)
+  picture = show.tab.bounding_box(css("canvas"))
+
+  show.play_until(world => world.ticks >= 5 * 60)
+  words = show.tab.bounding_box(css(".bubble"))
+  expect show.tab.texts(css(".bubble")) == ["Not the beans!"] and is_inside(words, picture)
+  for corner in [vec2(-34, -39), vec2(36, -39), vec2(54, -19)] {
+    expect words.y + words.height < picture.y + show.pixel_of(show.world.hut.to_world(corner)).1
+  }
+
+  // These are the top of the open lid, the comb, the tail and the door.
+  show.play_until(world => world.ticks >= 13 * 60)
+  for tip in [vec2(-26, -78), vec2(0, -68), vec2(-65, -12), vec2(54, -8)] {
+    (x, y) = show.pixel_of(show.world.hut.to_world(tip))
+    expect 0.0 < x < picture.width and 0.0 < y < picture.height
+  }
+
+  expect show.hue_aboard(0, -63) == :red
+  window = BoundingBox { x: 0.0, y: 0.0, width: F64(width), height: 320.0 }
+  for part in show.tab.bounding_boxes(css("canvas, .dials label, .send, .tally div")) {
+    expect is_inside(part, window)
+  }
 }
 
 fn windows() -> List<(Int, Int)> {

@@ -553,8 +553,7 @@ fn windows() -> List<(Int, Int)> {
   var sizes = List<(Int, Int)>()
   for width in [320, 400, 480, 568, 640, 768, 769, 844, 1024, 1366, 2560] {
     for height in [280, 320, 390, 480, 481, 560, 640, 900, 1400] {
-      // No screen is both narrow and short.
-      if width >= 480 or height >= 480 { sizes.push((width, height)) }
+      if width >= 480 or height >= 320 { sizes.push((width, height)) }
     }
   }
 
@@ -569,7 +568,8 @@ test "every window shows the whole height of the world, at a fair size, with all
     tab.resize(width, height)
     picture = tab.bounding_box(css("canvas"))
     expect picture.width <= 2.0 * picture.height + 1.0
-    expect min(picture.width, picture.height) >= 220.0
+    is_split_screen = width < 480 and height < 400
+    expect min(picture.width, picture.height) >= if is_split_screen { 180.0 } else { 220.0 }
     for part in [css("canvas"), css("h1"), css(".dials"), css(".send"), css(".tally")] {
       box = tab.bounding_box(part)
       expect box.x >= 0.0 and box.x + box.width <= F64(width)

@@ -12,6 +12,8 @@ Baba Yaga's hut rakes the forest floor for worms, and spills her belongings out 
 - **The left and right arrow keys** tap 90 grains to that side of the hut, while the picture has the focus. Keep pressing, and it walks to that side of the world and digs there. **The down arrow** taps again just where the last tap or arrow did, however long ago that was. Before there's been one, it taps the hut's own spot. The hint names all three while the picture has the keyboard's focus. After a click or a touch, it's about tapping until an arrow is pressed.
 - **Send Baba Yaga** sends her out to fetch her things. While she's away, the button reads "She's out", does nothing, and keeps the focus. With all 180 things indoors she stays home, and says why.
 
+Every window of 320 by 320 or more shows the world's whole height, and one that's both narrow and short gives up the title for that. With the browser's font at 20 pixels the whole height still shows, but the page may scroll down. A remark from the stove stays above the hut's room, in a bubble that's smaller if the picture is low. A tall heap can still lift the room into it.
+
 It's written in Stet, and needs a browser that has WebGPU.
 
     stet run      # serves it at http://127.0.0.1:8080
@@ -74,7 +76,7 @@ Every step of the world and every tap is also proved to end, so neither can loop
 - The long runs play over an hour and a half of the world, with the dials both fixed and turning. The longest is 45 minutes. sim/world_watch.tests checks them at every step for a thread, anything out of the world, a peck that spills nothing, a stuck hut or worm, or a worm that leaves behind the thing that it came for. sim/trip_watch.tests checks her flight and her load as often, and sim/lid_watch.tests that nothing goes through the lid. Once a second, the watch counts the grains and checks that the clearing hasn't worn down.
 - Lucky pecks, raids and catching a tapped worm are down to the dice, so their tests pool several worlds.
 - The page's tests step a twin of the world beside the real one, and look in the picture for the hut, the witch, her mortar and its load, the fireworks, the flying earth, the belongings, the worms, the rain, the lid, the smoke, the haze and the cat where the twin has them. The heirlooms, the lid's prop, her pestle and broom, her dance, her coughing and other ornaments were only checked by eye. It has only been run on a software GPU, and not on a real phone.
-- test/quick_taps.py checks in Chromium that quick clicks select nothing, that a pinch zooms, and that the picture's style forbids zooming for a double tap. `stet test --scripts` runs it, and it needs Python.
+- test/quick_taps.py checks in Chromium that quick clicks select nothing, that a pinch zooms, and that the picture's style forbids zooming for a double tap. test/window_sizes.py measures the picture, and how high each of her remarks can rise, in 306 windows with the browser's font at 16 and at 20 pixels. `stet test --scripts` runs both, and they need Python.
 
 ## The code
 

@@ -20,7 +20,7 @@ main {
   gap: 14px;
   height: 100dvh;
   min-height: 20rem;
-  /* The world is twice as wide as it's high, and a wider box would cut off the sky. */
+  /* This keeps the panel about as wide as the picture. */
   max-width: calc(200dvh - 150px);
   margin: 0 auto;
   padding: 12px 12px 8px;
@@ -28,9 +28,16 @@ main {
   background: var(--lacquer);
 }
 
+/* The stage is the room that the panel leaves. The world is twice as wide as it's high, so a
+   picture that's any wider would cut off the sky. */
+.stage { container-type: size; flex: 1; }
+
 .lid {
+  container-type: size;
   position: relative;
-  flex: 1;
+  height: 100cqh;
+  max-width: 200cqh;
+  margin: 0 auto;
   overflow: hidden;
   border-radius: 18px;
   box-shadow: 0 0 0 2px var(--gold), 0 0 0 6px #a3122a, 0 0 0 7px #c98a24;
@@ -38,7 +45,7 @@ main {
 
 /* A wide window shows the whole clearing, even if that leaves some of it bare. */
 @media (min-aspect-ratio: 3/2) {
-  .lid { max-height: calc(50vw - 12px); }
+  .stage { max-height: calc(50vw - 12px); }
 }
 
 /* Quick taps neither zoom nor select, but a pinch still zooms. */
@@ -78,6 +85,23 @@ canvas { position: absolute; inset: 0; width: 100%; height: 100%; cursor: pointe
   left: calc(50% - 6px);
   border: 6px solid transparent;
   border-top: 11px solid var(--lacquer);
+}
+
+/* A low picture has little sky over the hut. So the bubble is smaller, takes as few lines as it can,
+   and may rise to the very top. */
+@container (height < 32rem) {
+  .bubble {
+    inset: 0 auto auto 0;
+    translate: clamp(0px, var(--x) - 50%, 100cqw - 100%) max(0px, var(--y) - 100%);
+    max-width: 100cqw;
+    padding: 0.05em 0.5em;
+    border-width: 1px;
+    border-radius: 1em;
+    font-size: clamp(11.5px, 4.2cqh, 1em);
+    line-height: 1.15;
+  }
+
+  .bubble::after { left: calc(50% - 4px); border-width: 0.4em 4px 0; }
 }
 
 .banner {
@@ -140,7 +164,7 @@ canvas { position: absolute; inset: 0; width: 100%; height: 100%; cursor: pointe
 /* A low window makes the picture narrow, but the panel still needs room for its one row. */
 @media (width >= 68rem) and (height > 30rem) {
   main { max-width: max(200dvh - 150px, 68rem); }
-  .lid { align-self: center; width: 100%; max-width: calc(200dvh - 174px); }
+  .stage { align-self: center; width: 100%; max-width: calc(200dvh - 174px); }
 }
 
 /* Where one row would crush the dials, they get a row of their own. */
@@ -164,15 +188,25 @@ canvas { position: absolute; inset: 0; width: 100%; height: 100%; cursor: pointe
 }
 
 @media (width < 30rem) and (height < 30rem) {
-  .dials { gap: 0.5rem; }
-  .send { width: 5rem; padding: 0; line-height: 1.1; }
+  .panel { padding: 0; }
+  .dials { gap: 0.25rem; }
+  .send { width: 4.5rem; padding: 0; line-height: 1.1; }
   .send span { white-space: normal; }
+}
+
+/* In a split screen, the title is left to screen readers. */
+@media (width < 30rem) and (height < 26rem) {
+  .panel { gap: 0; }
+  .panel h1 { position: absolute; top: 0; width: 1px; height: 1px; overflow: hidden; clip-path: inset(50%); }
+  .hint { padding-top: 2px; }
+  .hint .arrows { inset: auto 0 0; }
+  .tally dd { line-height: 1.1; }
 }
 
 /* In a short window, such as a phone on its side, the panel goes beside the picture. */
 @media (min-width: 30rem) and (max-height: 30rem), (30rem <= width <= 48rem) and (min-aspect-ratio: 6/5) {
   main { flex-direction: row; gap: 18px; min-height: 17rem; max-width: none; padding: 12px; }
-  .lid { max-width: calc(200dvh - 48px); max-height: none; }
+  .stage { max-width: calc(200dvh - 48px); max-height: calc(100dvh - 24px); }
   .panel { flex-direction: column; align-items: stretch; justify-content: space-evenly; width: 13rem; gap: 0.25rem; padding: 0; text-align: center; }
   .dials { flex: none; flex-direction: column; align-items: stretch; gap: 0.25rem; }
   .send { min-height: 1.9rem; }

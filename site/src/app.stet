@@ -105,34 +105,36 @@ view Page() {
   var has_keyboard_focus = false
 
   <main class="dark" on.pointerdown={@has_keyboard_focus = false}>
-    <div class="lid">
-      <canvas
-        role="img"
-        aria-label="Baba Yaga's hut rakes the forest floor for worms, and spills her belongings as it pecks. The worms furnish their burrow with them. Tap the soil, or press the left or right arrow, to offer the hut a spot. The down arrow offers the same spot again."
-        tabindex="0"
-        on.mount={@screen = element}
-        on.pointerdown={@input.press(event)}
-        on.pointermove={@input.move(event)}
-        on.pointerup={@input.lift(event)}
-        on.pointercancel={@input.cancel(event)}
-        on.focus={@has_keyboard_focus = @screen?.matches(":focus-visible") == true}
-        on.blur={@has_keyboard_focus = false}
-        on.keydown={
-          if @listener.press(event, commands) is some(chosen) {
-            @input.add(chosen)
-            @has_keyboard_focus = true
+    <div class="stage">
+      <div class="lid">
+        <canvas
+          role="img"
+          aria-label="Baba Yaga's hut rakes the forest floor for worms, and spills her belongings as it pecks. The worms furnish their burrow with them. Tap the soil, or press the left or right arrow, to offer the hut a spot. The down arrow offers the same spot again."
+          tabindex="0"
+          on.mount={@screen = element}
+          on.pointerdown={@input.press(event)}
+          on.pointermove={@input.move(event)}
+          on.pointerup={@input.lift(event)}
+          on.pointercancel={@input.cancel(event)}
+          on.focus={@has_keyboard_focus = @screen?.matches(":focus-visible") == true}
+          on.blur={@has_keyboard_focus = false}
+          on.keydown={
+            if @listener.press(event, commands) is some(chosen) {
+              @input.add(chosen)
+              @has_keyboard_focus = true
+            }
           }
+        ></canvas>
+        if @bubble is some(bubble) {
+          <p class="bubble" style.--x="{bubble.at.x * 100}cqw" style.--y="{bubble.at.y * 100}cqh">
+            {bubble.words}
+          </p>
         }
-      ></canvas>
-      if @bubble is some(bubble) {
-        <p class="bubble" style.--x="{bubble.at.x * 100}%" style.--y="{bubble.at.y * 100}%">
-          {bubble.words}
-        </p>
-      }
-      <div role="status">
-        if @is_celebrating { <p class="banner">"Hurrah! All {thing_count} came home!"</p> }
+        <div role="status">
+          if @is_celebrating { <p class="banner">"Hurrah! All {thing_count} came home!"</p> }
+        </div>
+        if @has_gpu == false { <p class="apology">"This page needs WebGPU."</p> }
       </div>
-      if @has_gpu == false { <p class="apology">"This page needs WebGPU."</p> }
     </div>
     <Panel
       dials={edit @dials}

@@ -1,8 +1,9 @@
 // The chimney's lid and its smoke, in a whole world.
 import ../rules/belongings { Tally }
-import ../rules/lid { Lid }
+import ../rules/lid { Lid, propped_lift, widest_lift }
 import ./dials { Dials, Percent }
 import ./dice { Dice }
+import ./hut { chimney_top }
 import ./smoke { thickest_haze }
 import ./witch { is_about_smoke }
 import ./world { World, prop_lid_open }
@@ -200,6 +201,45 @@ test "in a downpour, the lid opens as she leaves and as she lands, and is shut i
   }
 
   expect lifts == 2 and watch.witch.delivered >= 1 and world.lid.is_shut()
+}
+
+test "on an untouched page, the lid opens for two worms, and stays on its prop as they drift past" {
+  var world = World(1)
+  while world.ticks < 13 * second { world.step(Dials {}) }
+  expect world.lid.lift == widest_lift
+
+  var passing = 0
+  while world.ticks < 16 * second {
+    world.step(Dials {})
+    if 2 * world.ticks >= 29 * second { expect is_propped_open(world) }
+    if world.ticks >= 15 * second { passing = max(passing, worms_at_chimney(world)) }
+  }
+
+  expect passing == 2
+}
+
+fn worms_at_chimney(world: World) -> Int {
+  mouth = world.hut.to_world(chimney_top)
+  world.colony.worms.count(
+    worm => worm.errand == :parachute and worm.joints.any(joint => (joint - mouth).length() < 6.5)
+  )
+}
+
+test "in a downpour, the lid falls without going back up once the worm is clear at 2:42.9" {
+  set_time_limit(5m)
+  dials = Dials { hunger: 100, rain: 100 }
+  var world = World(1), has_drifted_past = false
+  while world.ticks < 162 * second + 54 { world.step(dials) }
+  expect world.lid.lift > propped_lift
+
+  for _ in 0..second {
+    lift = copy world.lid.lift
+    world.step(dials)
+    expect world.lid.lift == max(lift - 1, 0)
+    if worms_at_chimney(world) > 0 { has_drifted_past = true }
+  }
+
+  expect world.lid.is_shut() and has_drifted_past
 }
 
 test "the lid is never in anyone's way, whenever a downpour begins or ends" (seed: u32) {

@@ -1,7 +1,7 @@
-// Fails a long run as soon as the lid jumps, or anything goes through it. This goes by where things
-// are, and not by the countdowns that tell the lid to open.
+// Fails a long run as soon as the lid jumps, rises for nobody, or has anything go through it. This
+// goes by where things are, and not by the countdowns that tell the lid to open.
 import shading { Vec2, direction, vec2 }
-import ../rules/lid { angle_at }
+import ../rules/lid { angle_at, propped_lift }
 import ./trip { is_using_chimney }
 import ./world { World }
 
@@ -11,8 +11,13 @@ const mouth = vec2(-20, -65.5)
 const hinge = vec2(-25.6, -65.5)
 
 // A worm is `leaving` from when it's swallowed until the last of it is clear of the chimney's
-// mouth.
-pub type LidWatch { angle: F32, leaving: List<Bool> = List.filled(14, false) }
+// mouth. It's `lingering` until it's well clear. The chimney `was_in_use` as this tick began.
+pub type LidWatch {
+  angle: F32,
+  leaving: List<Bool> = List.filled(14, false),
+  lingering: List<Bool> = List.filled(14, true),
+  was_in_use: Bool = true,
+}
 
 pub fn LidWatch.new(world: World) -> LidWatch { LidWatch { angle: angle_at(world.lid.lift) } }
 
@@ -20,7 +25,13 @@ pub fn LidWatch.new(world: World) -> LidWatch { LidWatch { angle: angle_at(world
 pub fn LidWatch.look_at(edit self, world: World) {
   angle = angle_at(world.lid.lift)
   expect (angle - @angle).abs() < 0.17
+  if not @was_in_use {
+    rest = if world.lid.is_downpour { 0 } else { angle_at(propped_lift) }
+    expect angle < @angle or angle <= rest
+  }
+
   @angle = angle
+  @was_in_use = @is_chimney_in_use(world)
   if world.lid.is_shut() { expect world.puffs.all(puff => puff.age > 0) }
 
   outlet = world.hut.to_world(mouth)
@@ -40,6 +51,22 @@ pub fn LidWatch.look_at(edit self, world: World) {
     distance = (trip.mortar.at - outlet).length()
     if distance < 11 * trip.mortar.size { expect angle > 1.4 }
   }
+}
+
+fn LidWatch.is_chimney_in_use(edit self, world: World) -> Bool {
+  outlet = world.hut.to_world(mouth)
+  for id, worm in world.colony.worms {
+    @lingering[id] = if worm.errand == :swallowed {
+      worm.head().y < -50
+    } else {
+      @lingering[id] and worm.joints.any(joint => (joint - outlet).length() < 7.1)
+    }
+  }
+
+  @lingering.has(true)
+    or (world.trip is some(trip)
+      and trip.stage is :launch | :homeward | :landing
+      and (trip.mortar.at - outlet).length() < 70)
 }
 
 fn distance_from_lid(at: Vec2, angle: F32) -> F32 {

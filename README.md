@@ -39,7 +39,7 @@ No wallpaper shows above the surface of the ground, even in a room that's laid o
 
 - **A downpour** begins when Rain reaches 70, and ends when it comes down to 50. In between, the weather stays what it was. The page opens in fair weather.
 - **The lid** is propped open in fair weather. In a downpour the prop is taken away, and it falls shut. Either swing takes under a second, and it never jumps.
-- **Nothing passes through it while it's shut.** It has no latch, so an escaping worm pushes it wide open, and so does Baba Yaga as she leaves and as she lands. It never delays them. It stays up for them even if a downpour has just begun, and falls back within a second of their passing. Rain, flying earth and spilled things go behind the hut or in front of it, and never down the chimney.
+- **Nothing passes through it while it's shut.** It has no latch, so an escaping worm pushes it wide open, and so does Baba Yaga as she leaves and as she lands. It never delays them. It stays up for them even if a downpour has just begun, and falls back within a second of their passing. It rises above its prop for nobody else: once a worm's tail has cleared the chimney, that worm never moves it until it's swallowed again. Rain, flying earth and spilled things go behind the hut or in front of it, and never down the chimney.
 - **While it's shut, no smoke leaves.** A haze gathers under the ceiling instead, from none to its thickest in 20 seconds, and everything can still be seen through it. Whenever the lid is open, however little and for whatever reason, the chimney smokes and the haze thins, from its thickest to none in five seconds.
 - **Once the haze is half thick,** Baba Yaga coughs now and then, if she's at home. She complains of it too, but starts no remark about it while the lid is open.
 - **The lid and the haze move no grain and no belonging.**

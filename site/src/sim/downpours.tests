@@ -208,21 +208,22 @@ test "on an untouched page, the lid opens for two worms, and stays on its prop a
   while world.ticks < 13 * second { world.step(Dials {}) }
   expect world.lid.lift == widest_lift
 
-  var passing = 0
+  var passing = List<Int>()
   while world.ticks < 16 * second {
     world.step(Dials {})
     if 2 * world.ticks >= 29 * second { expect is_propped_open(world) }
-    if world.ticks >= 15 * second { passing = max(passing, worms_at_chimney(world)) }
+    if world.ticks >= 15 * second { passing += worms_at_chimney(world) }
   }
 
-  expect passing == 2
+  expect Set.of(passing).size == 2
 }
 
-fn worms_at_chimney(world: World) -> Int {
+fn worms_at_chimney(world: World) -> List<Int> {
   mouth = world.hut.to_world(chimney_top)
-  world.colony.worms.count(
-    worm => worm.errand == :parachute and worm.joints.any(joint => (joint - mouth).length() < 6.5)
-  )
+  List.filled_by(14, id => id).filter(id => {
+    worm = world.colony.worms[id]
+    worm.errand == :parachute and worm.joints.any(joint => (joint - mouth).length() < 6.5)
+  })
 }
 
 test "in a downpour, the lid falls without going back up once the worm is clear at 2:42.9" {
@@ -236,7 +237,7 @@ test "in a downpour, the lid falls without going back up once the worm is clear 
     lift = copy world.lid.lift
     world.step(dials)
     expect world.lid.lift == max(lift - 1, 0)
-    if worms_at_chimney(world) > 0 { has_drifted_past = true }
+    if not worms_at_chimney(world).is_empty() { has_drifted_past = true }
   }
 
   expect world.lid.is_shut() and has_drifted_past

@@ -22,9 +22,11 @@ const way_out: [Vec2; _] = [
 // A worm pushes the lid from just before its hat gets there, until it leaps.
 pub fn pushes_lid(ticks_left: Int) -> Bool { 0 < ticks_left <= 68 }
 
-// Its tail follows it out, which takes longer if the hut lurches the same way.
-pub fn trails_in_chimney(worm: Worm, hut: Hut) -> Bool {
-  if worm.errand != :parachute { return false }
+// A worm is leaving from when it's swallowed until its tail has followed it out, which takes longer
+// if the hut lurches the same way. It may drift past the chimney later, but by then it has left.
+pub fn is_leaving(worm: Worm, was_leaving: Bool, hut: Hut) -> Bool {
+  if worm.errand == :swallowed { return true }
+  if worm.errand != :parachute or not was_leaving { return false }
   mouth = hut.to_world(chimney_top)
   worm.joints.any(joint => (joint - mouth).length() < 6.5)
 }

@@ -1,8 +1,9 @@
 // The whole world, and the order in which its parts move. It knows nothing of the page or the GPU.
+import ../rules/belly { worm_count }
 import ../rules/belongings { Belongings, leaves_mortar_alone, thing_count }
 import ../rules/floor_plan { Room, room_size }
 import ../rules/grudges { Grudges, well_furnished }
-import ../rules/lid { Lid }
+import ../rules/lid { Lid, propped_lift }
 import ./colony { Colony }
 import ./dials { Dials }
 import ./dice { Dice }
@@ -49,6 +50,7 @@ pub type World {
   pub readonly ticks: Int = 0,
   pub readonly seconds_since_luck: F32 = 60,
   ticks_at_home: Int = 0,
+  is_worm_leaving: List<Bool> = List.filled(worm_count, false),
   grudges: Grudges = Grudges(),
   seepage: Seepage = Seepage(),
   dice: Dice,
@@ -77,6 +79,13 @@ pub type World {
   // No tap or peck moves the lid, or lets smoke out.
   claim every method except [step, move_lid] { identical(@lid, old @lid) and @haze == old @haze }
   claim every method except [step, move_hut] { identical(@puffs, old @puffs) }
+  // A worm that has cleared the chimney stays clear of it until it's swallowed again.
+  claim @is_worm_leaving.size == worm_count
+  claim every method {
+    every id, is_leaving in @is_worm_leaving {
+      if is_leaving { old @is_worm_leaving[id] or @colony.belly.holds(id) }
+    }
+  }
   // No tap or peck delays a swallowed worm.
   claim every pub method except [step] { @colony.belly == old @colony.belly }
   claim every method except [step, move_passengers] {
@@ -199,6 +208,13 @@ pub fn World.step(edit self, dials: Dials) {
 
   claim @lid.follows(old @lid, dials.rain, old @is_lid_pushed())
 
+  // With nobody on the way through the chimney, the lid is falling, or no higher than its prop.
+  claim if old (not @is_worm_leaving.has(true)
+      and @colony.belly.ticks_left.all(ticks => ticks == 0)
+      and @trip?.stage is not some(:launch | :homeward | :landing)) {
+    @lid.lift < old @lid.lift or @lid.lift <= if @lid.is_downpour { 0 } else { propped_lift }
+  }
+
   // No smoke passes the shut lid, no worm in its last second in the chimney, and no witch.
   claim if @lid.is_shut() {
     identical(@puffs, smoke.drifted(old @puffs))
@@ -217,6 +233,7 @@ pub fn World.step(edit self, dials: Dials) {
   @move_passengers()
   outdoors.step(edit @belongings, @ground)
   @colony.step(dials.rain, edit @ground, edit @belongings, edit @dice)
+  @note_leaving_worms()
   @move_earth(dials)
   @move_witch()
 }
@@ -233,8 +250,19 @@ fn World.is_lid_pushed(self) -> Bool {
   if @colony.belly.ticks_left.any(escape.pushes_lid) { return true }
   if @trip is some(trip) and trip.pushes_lid() { return true }
 
-  // A worm that only drifts past a shut lid leaves it shut.
-  not @lid.is_shut() and @colony.worms.any(worm => escape.trails_in_chimney(worm, @hut))
+  // A worm that has leapt holds it up until its tail is out.
+  for id, is_leaving in @is_worm_leaving {
+    if is_leaving and not @colony.belly.holds(id) { return true }
+  }
+
+  false
+}
+
+fn World.note_leaving_worms(edit self) {
+  @is_worm_leaving = List.filled_by(
+    worm_count,
+    id => escape.is_leaving(@colony.worms[id], @is_worm_leaving[id], @hut),
+  )
 }
 
 fn World.move_hut(edit self, dials: Dials) {

@@ -5,6 +5,7 @@ import ./rules/floor_plan { Room }
 import ./rules/grain { Soil }
 import ./rules/lid { angle_at }
 import ./sim/household { things_in }
+import ./sim/hut { Act }
 import ./sim/witch { is_about_smoke }
 
 with test_tabs
@@ -644,6 +645,33 @@ test "the down arrow still offers the spot that I clicked, after three minutes a
   show.press_arrow("down", 400)
   expect show.shows_star_at(400)
   show.expect_peck_at(400)
+}
+
+test "an arrow beyond a side puts the star where the hut will dig, from the press to the peck" {
+  set_time_limit(10m)
+  (key, lead, side) = each(("left", F32(-90), F32(22)), ("right", F32(90), F32(458)))
+  var show = open_show()
+  show.tab.press("tab")
+  if key == "left" {
+    show.press_arrow(key, 85)
+    _ = show.skip_frames(114)
+  } else {
+    while show.world.hut.act != :tip {
+      show.press_arrow(key, show.world.hut.at.x + lead)
+      _ = show.skip_frames(9)
+    }
+  }
+
+  beyond = show.world.hut.at.x + lead
+  expect show.world.hut.act == :tip and not (0 <= beyond <= 480)
+  show.press_arrow(key, beyond)
+  expect show.shows_star_at(side)
+  for act in [Act.peck, :gulp, :rake, :tip] {
+    show.play_until(world => world.hut.act == act)
+    expect show.shows_star_at(side)
+  }
+
+  show.expect_peck_at(side)
 }
 
 const tap_hint = "Tap the soil to offer it a promising spot."

@@ -64,13 +64,23 @@ fn Drummer.drum(edit self, rhythm: [Tap], ticks: Int) {
 
 fn Drummer.tap(edit self, x: F32) {
   @world.offer(x)
-  expect @world.manners.offering(@world.hut) is some(star) and is_under_finger(star, x)
+  expect @world.manners.offering(@world.hut) is some(star)
+    and 22 <= star <= 458
+    and is_under_finger(star, x)
   (@last_tap, @pecks) = (x, [])
 }
 
 fn Drummer.wait(edit self, ticks: Int) {
   for _ in 0..ticks {
+    star = @world.manners.offering(@world.hut)
     step_hut_alone(edit @world, @dials)
+
+    // The star stays put, and goes only when the hut has pecked under it.
+    if star is some(x) and @world.manners.offering(@world.hut) != x {
+      expect @world.manners.offering(@world.hut) is none
+      expect @world.hut.act == :gulp and @world.hut.spot == x
+    }
+
     @ticks_since_peck += 1
     if @world.hut.is_snapping() {
       @ticks_since_peck = 0

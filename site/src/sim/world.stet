@@ -186,6 +186,11 @@ pub fn World.step(edit self, dials: Dials) {
 
   claim if old (@manners.aim == :offering and @hut.act != :rest) { @manners.aim == :offering }
 
+  // It sets out for the very place that had the star.
+  claim if old @manners.offered is not none and @manners.offered is none {
+    identical(some(@hut.spot), old @manners.offering(@hut))
+  }
+
   // Each swallowed worm gets a tick nearer the chimney, and is out after its last.
   claim every id, worm in old @colony.worms {
     ticks = old @colony.belly.ticks_left[id]

@@ -5,7 +5,7 @@ Baba Yaga's hut rakes the forest floor for worms, and spills her belongings out 
 - **Hunger** sets how often the hut digs. With none, it sits down for a nap.
 - **Kick** sets how deep it rakes, and how far the earth flies. On the tallest heaps, its roof may leave the top of the picture.
 - **Rain** brings the worms up. With none, the ground dries out and the upper tunnels cave in. At 70 it's a downpour, which shuts the chimney's lid and fills the hut with smoke, until Rain comes down to 50.
-- **Tap the soil** to offer it a spot. That brings up a worm and improves the hut's luck. More taps within 10 grains make it dig deep, and never interrupt it: one earns the spot another round of raking and pecking, and the next few each add a stroke to that round. In a narrow window, where the picture follows the hut, a tap holds the picture still until the hut tips to peck at the spot that was tapped last. It stays still while the taps come no more than two seconds apart, so fingers near its edge can have the hut stand partly out of view.
+- **Tap the soil** to offer it a spot. That brings up a worm and improves the hut's luck. A star shows at once where the hut will dig, which is 22 grains from a side for any offer that's nearer to it, or beyond it. More taps within 10 grains make it dig deep, and never interrupt it: one earns the spot another round of raking and pecking, and the next few each add a stroke to that round. In a narrow window, where the picture follows the hut, a tap holds the picture still until the hut tips to peck at the spot that was tapped last. It stays still while the taps come no more than two seconds apart, so fingers near its edge can have the hut stand partly out of view.
 - **A tap further away** calls it over, but can call it off an offered spot only once between one peck and the next. After that it finishes its round. Taps still bring up worms, and the spot that was tapped last waits under the star until the peck is over. More taps there add strokes. It doesn't count as being called off when the hut leaves its own business, or when a tap beyond the spot that it's still walking to only lengthens the walk.
 - **What counts as a tap.** A finger or a pen offers the soil under it as it lifts, unless it has been over 15 pixels from where it landed, or the browser has taken it over, as for a pinch. Each finger counts for itself, even if another is down. One that slips off a side of the picture offers the soil at that side. A mouse's main button counts as it's pressed. Its other buttons don't count at all, and nor do a pen's buttons or its eraser.
 - **Quick taps** on the picture never zoom the page or select anything. A pinch still zooms.

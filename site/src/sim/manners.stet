@@ -82,13 +82,10 @@ fn Manners.has_accepted(self, x: F32, hut: Hut) -> Bool {
   @aim == :offering and hut.act != :rest and is_same_spot(x, hut.spot)
 }
 
-// The offered spot that the hut has yet to peck.
+// Where the hut will dig for the offer that it has yet to peck, which is where the star goes.
 pub fn Manners.offering(self, hut: Hut) -> F32? {
-  if @offered is none and @aim == :offering and hut.act is not :gulp | :rest {
-    hut.spot
-  } else {
-    @offered?.x
-  }
+  if @offered is some(plan) { return within_reach(plan.x) }
+  if @aim == :offering and hut.act is not :gulp | :rest { hut.spot } else { none }
 }
 
 // It drops anything but a peck for a new spot that it's offered. But it finishes its round before

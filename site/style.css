@@ -190,7 +190,7 @@ canvas { position: absolute; inset: 0; width: 100%; height: 100%; cursor: pointe
 @media (width < 30rem) and (height < 30rem) {
   .panel { padding: 0; }
   .dials { gap: 0.25rem; }
-  .send { width: 4.5rem; padding: 0; line-height: 1.1; }
+  .send { width: 4.5rem; padding: 0; border-radius: 0.75rem; font-size: 0.85rem; line-height: 1.1; }
   .send span { white-space: normal; }
 }
 

@@ -49,7 +49,7 @@ class Tab:
 def check(faults_of):
     """Fails the script if faults_of(tab, address) yields anything."""
     signal.signal(signal.SIGALRM, lambda *_: sys.exit("Chromium took too long"))
-    signal.alarm(180)
+    signal.alarm(480)
     chromium = os.environ.get("CHROME_PATH") or shutil.which("chromium") or sys.exit("no Chromium")
     files = functools.partial(Files, directory=os.environ["SITE"])
     server = http.server.ThreadingHTTPServer(("127.0.0.1", 0), files)

@@ -1091,3 +1091,105 @@ test "the haze is seen to gather and to clear, and hides neither her, the cat no
   show.play_until(_ => true)
   expect show.haziness() < 50
 }
+
+// ## Whole visits, with answers that were read off the page
+
+fn Show.counts(self) -> List<Text> { @tab.texts(css("dd")) }
+
+test "left untouched, the page has the same tally as ever at one minute and at five" {
+  set_time_limit(10m)
+  var show = open_show()
+  _ = show.skip_frames(600)
+  expect show.counts() == ["117", "0", "38", "25", "0"]
+  _ = show.skip_frames(2400)
+  expect show.counts() == ["71", "0", "57", "52", "0"]
+}
+
+test "a click, every dial at 100 and a trip give the same tallies as ever" {
+  set_time_limit(10m)
+  var show = open_show()
+  _ = show.skip_frames(100)
+  show.tab.point_at(css("canvas"), 1000.0, 420.0)
+  show.tab.pointer_down()
+  show.tab.pointer_up()
+  show.world.offer(400)
+  _ = show.skip_frames(500)
+  show.turn_dials(Dials { hunger: 100, kick: 100, rain: 100 })
+  _ = show.skip_frames(600)
+  expect show.counts() == ["75", "4", "88", "13", "0"]
+
+  show.send_witch()
+  _ = show.skip_frames(599)
+  expect show.counts() == ["95", "2", "63", "20", "0"]
+}
+
+test "a click that joins the star is still the place that the down arrow offers" {
+  set_time_limit(10m)
+  var show = open_show()
+  show.turn_dials(Dials { hunger: 0 })
+  for x in [F32(200), 208] {
+    show.tab.point_at(css("canvas"), F64(x) * 2.5, 420.0)
+    show.tab.pointer_down()
+    show.tab.pointer_up()
+    show.world.offer(x)
+  }
+
+  show.play_until(_ => true)
+  expect show.shows_star_at(200) and not show.shows_star_at(208)
+
+  _ = show.skip_frames(300)
+  show.press_arrow("down", 208)
+  expect show.shows_star_at(208) and not show.shows_star_at(200)
+}
+
+test "arrows on a dial only turn it, and the up arrow on the picture does nothing" {
+  set_time_limit(10m)
+  var show = open_show()
+  show.turn_dials(Dials { hunger: 0 })
+  for key in ["left", "down", "right"] { show.tab.press_in("Kick", key) }
+  expect show.tab.value("Kick") == "54"
+
+  show.tab.press_in(css("canvas"), "up")
+  _ = show.skip_frames(200)
+  expect show.counts() == ["180", "0", "0", "0", "0"]
+}
+
+test "the world waits while its tab is hidden" {
+  set_time_limit(10m)
+  tab = open_show().tab
+  wait(3s)
+  tab.hide()
+  wait(1m)
+  tab.show()
+  wait(100ms)
+  expect tab.texts(css("dd")) == ["180", "0", "0", "0", "0"]
+  wait(2s)
+  expect tab.texts(css("dd"))[0] != "180"
+}
+
+test "only a window that's both narrow and short leaves the title to screen readers" {
+  (width, height, is_seen) = each((412, 320, false), (412, 416, true), (480, 320, true))
+  tab = open_tab("/")
+  tab.resize(width, height)
+  title = tab.bounding_box(test_tabs.role(:heading, "The Hut Is Hungry"))
+  expect if is_seen { title.width > 100.0 and title.height > 20.0 } else { title.width <= 1.0 }
+}
+
+// The prop is the only thing over the chimney that's the brown of timber.
+fn Show.shows_prop(self) -> Bool {
+  wood = List.filled_by(5, k => vec2(-15.6, -65).mix(vec2(-21.9, -73.8), 0.25 + F32(k) * 0.1))
+  colors = wood.map(at => @color_at(@world.hut.to_world(at)))
+  colors.count(color => color.r > color.g + 30 and color.g > color.b + 20) >= 3
+}
+
+test "a wooden prop holds the lid open, and is gone in a downpour" {
+  set_time_limit(10m)
+  var show = open_show()
+  show.turn_dials(Dials { hunger: 0 })
+  show.play_until(world => world.ticks >= 10 * 60)
+  expect show.shows_prop() and show.shows_lid_at(1.17)
+
+  show.turn_dials(Dials { hunger: 0, rain: 70 })
+  show.play_until(world => world.ticks >= 12 * 60)
+  expect show.shows_lid_at(0) and not show.shows_prop()
+}

@@ -198,7 +198,7 @@ test "pink worms furnish a blue bedroom" {
   set_time_limit(10m)
   var show = open_show()
   show.play_until(is_bedroom_furnished, minutes: 5)
-  afoot = show.world.colony.worms.filter(worm => worm.errand is not :swallowed | :parachute)
+  afoot = show.world.colony.worms.filter(worm => worm.errand is not :swallowed | :leap | :parachute)
   expect show.shows_most(afoot.map(worm => worm.joints[7]), :pink)
   expect show.shows_most(bare_bedroom_wall(show.world), :blue)
 

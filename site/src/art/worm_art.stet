@@ -11,7 +11,7 @@ const outline: Color = 0x7a1640
 pub fn paint_worms(edit brush: Brush, world: World, is_here: fn(Worm) -> Bool) {
   for id, worm in world.colony.worms {
     if is_here(worm) {
-      if worm.errand == :parachute { paint_parachute(edit brush, worm) }
+      if worm.is_floating() { paint_parachute(edit brush, worm) }
       paint_body(edit brush, worm)
       if world.is_alarmed(worm) {
         paint_alarmed_head(edit brush, worm, id, world.time())

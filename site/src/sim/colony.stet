@@ -32,7 +32,7 @@ pub type Colony {
   claim @worms.size == worm_count
   // A worm is inside the hut for just as long as its countdown runs.
   claim every id, worm in @worms { (worm.errand == :swallowed) == (@belly.ticks_left[id] > 0) }
-  claim every method except [feed, make_for_chimney] { @belly == old @belly }
+  claim every method except [feed, move_escapers] { @belly == old @belly }
   claim every worm in @worms {
     if worm.job() is some(job) { job.is_sound() }
   }
@@ -97,24 +97,41 @@ pub fn Colony.feed(edit self, hut: Hut, edit belongings: Belongings) -> Bool {
   is_fed
 }
 
-pub fn Colony.make_for_chimney(edit self, hut: Hut) {
+// Moves each worm that's on its way up the chimney, or down from it.
+pub fn Colony.move_escapers(edit self, hut: Hut) {
   claim every id, ticks in old @belly.ticks_left { @belly.ticks_left[id] == max(ticks - 1, 0) }
   claim every id, ticks in old @belly.ticks_left {
-    @worms[id].errand == if ticks == 1 { :parachute } else { old @worms[id].errand }
+    if ticks == 1 or old @worms[id].errand == :leap {
+      @worms[id].is_floating()
+    } else {
+      @worms[id].errand == old @worms[id].errand
+    }
   }
 
   escaped = @belly.tick()
   for done, id in escaped {
     invariant every other, worm in old @worms {
-      @worms[other].errand == if escaped[..done].has(other) { :parachute } else { worm.errand }
+      @worms[other].errand == if escaped[..done].has(other) { :leap } else { worm.errand }
     }
 
     escape.leap(edit @worms[id], id, hut)
   }
 
   for id in 0..worm_count {
-    if @belly.holds(id) { escape.climb(edit @worms[id], id, @belly.ticks_left[id]) }
+    if @belly.holds(id) {
+      escape.climb(edit @worms[id], id, @belly.ticks_left[id])
+    } else if @worms[id].is_floating() {
+      escape.float(edit @worms[id], hut)
+    }
   }
+}
+
+pub fn Colony.pushes_lid(self) -> Bool {
+  for id, worm in @worms {
+    if escape.pushes_lid(worm, @belly.ticks_left[id]) { return true }
+  }
+
+  false
 }
 
 // ## Errands
@@ -149,7 +166,7 @@ pub fn Colony.lure(edit self, x: F32, ground: Ground, edit dice: Dice) {
 
   free = List
     .filled_by(worm_count, id => id)
-    .filter(id => @worms[id].errand is not :tow(_) | :swallowed | :parachute)
+    .filter(id => @worms[id].errand is not :tow(_) | :swallowed | :leap | :parachute)
   nearest =
     free.min_by(id => land.whole((@worms[id].head() - ground.surface_at(x)).length())) else return
   edit worm = @worms[nearest]
@@ -202,10 +219,7 @@ fn Colony.pursue_errand(
 
   edit worm = @worms[id]
   if worm.errand == :swallowed { return true }
-  if worm.errand == :parachute {
-    worm.drift_down()
-    return worm.track.y < ground.surface_at(worm.track.x).y - 8
-  }
+  if worm.is_floating() { return worm.track.y < ground.surface_at(worm.track.x).y - 8 }
 
   if worm.errand is :fetch(job) and belongings.things[job.thing].place is :indoors | :in_mortar {
     return false

@@ -180,7 +180,7 @@ test "in a downpour, a worm pushes the lid up and is out on time, and the lid fa
   haze = copy world.haze
 
   watch.play(edit world, wet, 2 * second)
-  expect watch.escapes >= 1 and world.colony.worms[0].errand == :parachute
+  expect watch.escapes >= 1 and world.colony.worms[0].is_floating()
   expect world.lid.lift > Lid().lift and not world.puffs.is_empty() and world.haze < haze
 
   // Its tail takes a moment to follow.
@@ -222,7 +222,7 @@ fn worms_at_chimney(world: World) -> List<Int> {
   mouth = world.hut.to_world(chimney_top)
   List.filled_by(14, id => id).filter(id => {
     worm = world.colony.worms[id]
-    worm.errand == :parachute and worm.joints.any(joint => (joint - mouth).length() < 6.5)
+    worm.is_floating() and worm.joints.any(joint => (joint - mouth).length() < 6.5)
   })
 }
 

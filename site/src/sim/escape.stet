@@ -19,16 +19,9 @@ const way_out: [Vec2; _] = [
   chimney_top - vec2(0, 8),
 ]
 
-// A worm pushes the lid from just before its hat gets there, until it leaps.
-pub fn pushes_lid(ticks_left: Int) -> Bool { 0 < ticks_left <= 68 }
-
-// A worm is leaving from when it's swallowed until its tail has followed it out, which takes longer
-// if the hut lurches the same way. It may drift past the chimney later, but by then it has left.
-pub fn is_leaving(worm: Worm, was_leaving: Bool, hut: Hut) -> Bool {
-  if worm.errand == :swallowed { return true }
-  if worm.errand != :parachute or not was_leaving { return false }
-  mouth = hut.to_world(chimney_top)
-  worm.joints.any(joint => (joint - mouth).length() < 6.5)
+// A worm pushes the lid from just before its hat gets there, and holds it up until its tail is out.
+pub fn pushes_lid(worm: Worm, ticks_left: Int) -> Bool {
+  0 < ticks_left <= 68 or worm.errand == :leap
 }
 
 pub fn enter(edit worm: Worm, hut: Hut) {
@@ -51,5 +44,16 @@ pub fn climb(edit worm: Worm, id: Int, ticks_left: Int) {
 pub fn leap(edit worm: Worm, id: Int, hut: Hut) {
   for edit joint in worm.joints { joint = hut.to_world(joint) }
   (worm.errand, worm.track, worm.velocity) =
-    (:parachute, worm.head(), vec2(-hut.facing * F32(30 + (id * 5 + 5) % 14 * 8), -45))
+    (:leap, worm.head(), vec2(-hut.facing * F32(30 + (id * 5 + 5) % 14 * 8), -45))
+}
+
+// The leap is over once the tail has followed the head out, which takes longer if the hut lurches
+// the same way. The worm may drift past the chimney later, but by then it has left.
+pub fn float(edit worm: Worm, hut: Hut) {
+  claim worm.errand == old worm.errand or (old worm.errand == :leap and worm.errand == :parachute)
+
+  worm.drift_down()
+  if worm.errand != :leap { return }
+  mouth = hut.to_world(chimney_top)
+  if not worm.joints.any(joint => (joint - mouth).length() < 6.5) { worm.errand = :parachute }
 }

@@ -1,5 +1,4 @@
 // The whole world, and the order in which its parts move. It knows nothing of the page or the GPU.
-import ../rules/belly { worm_count }
 import ../rules/belongings { Belongings, leaves_mortar_alone, thing_count }
 import ../rules/floor_plan { Room, room_size }
 import ../rules/grudges { Grudges, well_furnished }
@@ -7,7 +6,6 @@ import ../rules/lid { Lid, propped_lift }
 import ./colony { Colony }
 import ./dials { Dials }
 import ./dice { Dice }
-import ./escape
 import ./ground { Ground }
 import ./ground_spec { is_thread }
 import ./household { things_in }
@@ -50,7 +48,6 @@ pub type World {
   pub readonly ticks: Int = 0,
   pub readonly seconds_since_luck: F32 = 60,
   ticks_at_home: Int = 0,
-  is_worm_leaving: List<Bool> = List.filled(worm_count, false),
   grudges: Grudges = Grudges(),
   seepage: Seepage = Seepage(),
   dice: Dice,
@@ -80,10 +77,9 @@ pub type World {
   claim every method except [step, move_lid] { identical(@lid, old @lid) and @haze == old @haze }
   claim every method except [step, move_hut] { identical(@puffs, old @puffs) }
   // A worm that has cleared the chimney stays clear of it until it's swallowed again.
-  claim @is_worm_leaving.size == worm_count
   claim every method {
-    every id, is_leaving in @is_worm_leaving {
-      if is_leaving { old @is_worm_leaving[id] or @colony.belly.holds(id) }
+    every id, worm in @colony.worms {
+      if worm.errand == :leap { old @colony.worms[id].errand is :swallowed | :leap }
     }
   }
   // No tap or peck delays a swallowed worm.
@@ -214,8 +210,7 @@ pub fn World.step(edit self, dials: Dials) {
   claim @lid.follows(old @lid, dials.rain, old @is_lid_pushed())
 
   // With nobody on the way through the chimney, the lid is falling, or no higher than its prop.
-  claim if old (not @is_worm_leaving.has(true)
-      and @colony.belly.ticks_left.all(ticks => ticks == 0)
+  claim if old (@colony.worms.all(worm => worm.errand is not :swallowed | :leap)
       and @trip?.stage is not some(:launch | :homeward | :landing)) {
     @lid.lift < old @lid.lift or @lid.lift <= if @lid.is_downpour { 0 } else { propped_lift }
   }
@@ -238,7 +233,6 @@ pub fn World.step(edit self, dials: Dials) {
   @move_passengers()
   outdoors.step(edit @belongings, @ground)
   @colony.step(dials.rain, edit @ground, edit @belongings, edit @dice)
-  @note_leaving_worms()
   @move_earth(dials)
   @move_witch()
 }
@@ -252,22 +246,7 @@ fn World.move_lid(edit self, dials: Dials) {
 }
 
 fn World.is_lid_pushed(self) -> Bool {
-  if @colony.belly.ticks_left.any(escape.pushes_lid) { return true }
-  if @trip is some(trip) and trip.pushes_lid() { return true }
-
-  // A worm that has leapt holds it up until its tail is out.
-  for id, is_leaving in @is_worm_leaving {
-    if is_leaving and not @colony.belly.holds(id) { return true }
-  }
-
-  false
-}
-
-fn World.note_leaving_worms(edit self) {
-  @is_worm_leaving = List.filled_by(
-    worm_count,
-    id => escape.is_leaving(@colony.worms[id], @is_worm_leaving[id], @hut),
-  )
+  @colony.pushes_lid() or (@trip is some(trip) and trip.pushes_lid())
 }
 
 fn World.move_hut(edit self, dials: Dials) {
@@ -301,7 +280,7 @@ fn World.move_passengers(edit self) {
   }
 
   indoors.step(@hut, edit @belongings, edit @ground, edit @dice)
-  @colony.make_for_chimney(@hut)
+  @colony.move_escapers(@hut)
   if @hut.act == :tip { @notice_from_stove(:spill) }
   if @trip is none and 2 * @haze >= thickest_haze {
     @witch.breathe_smoke()

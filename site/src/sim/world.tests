@@ -243,7 +243,7 @@ test "a swallowed worm comes out of the chimney seven seconds later, and goes ba
   expect (world.ticks - swallowed_at).ceil_div(60) == 7
   expect (world.colony.worms[0].head() - world.hut.to_world(vec2(-20, -72))).length() < 4
 
-  world.run_until(Dials {}, now => now.colony.worms[0].errand != :parachute)
+  world.run_until(Dials {}, now => not now.colony.worms[0].is_floating())
   expect world.colony.worms[0].head().y > 120
 }
 

@@ -149,7 +149,11 @@ fn WorldWatch.look_at_worms(edit self, world: World) {
 
     // A tap can renew a worm's basking on the spot.
     is_renewed = worm.errand == :bask and worm.patience > before.patience
-    if worm.errand != before.errand or worm.route != before.route or is_renewed {
+
+    // A leap and the float down after it are timed as one.
+    is_new_errand =
+      worm.errand != before.errand and (before.errand, worm.errand) != (:leap, :parachute)
+    if is_new_errand or worm.route != before.route or is_renewed {
       @progressed_at[id] = world.ticks
     }
   }

@@ -16,7 +16,18 @@ pub spec fn Job.is_sound(self) -> Bool {
   0 <= @thing < thing_count and if @niche is some(niche) { suits(@thing, niche) }
 }
 
-pub type Errand = roam | bask | lounge | dig(Room) | fetch(Job) | tow(Job) | swallowed | parachute
+// A worm that's `swallowed` leaves the chimney with a `leap`, which lasts until its tail is out,
+// and then comes down by `parachute`.
+pub type Errand =
+  | roam
+  | bask
+  | lounge
+  | dig(Room)
+  | fetch(Job)
+  | tow(Job)
+  | swallowed
+  | leap
+  | parachute
 
 // `track` goes straight from one stop of the route to the next, and the head winds about it.
 // `patience` is how many ticks the worm will stay once it has arrived. While it's swallowed, its
@@ -42,6 +53,8 @@ pub fn Worm.head(self) -> Vec2 { @joints[0] }
 pub fn Worm.tail(self) -> Vec2 { @joints[joint_count - 1] }
 
 pub fn Worm.has_arrived(self) -> Bool { @route.is_empty() }
+
+pub fn Worm.is_floating(self) -> Bool { @errand is :leap | :parachute }
 
 pub fn Worm.job(self) -> Job? {
   if @errand is :fetch(job) | :tow(job) { job } else { none }

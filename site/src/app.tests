@@ -1011,13 +1011,13 @@ fn Show.shows_lid_at(self, angle: F32) -> Bool {
 
 // The puffs that are neither in the chimney's mouth nor fading.
 fn fresh_puffs(world: World) -> List<Vec2> {
-  world.puffs.filter(puff => 0.3 < puff.age < 0.55).map(puff => puff.at + vec2(1, 0))
+  world.chimney.puffs.filter(puff => 0.3 < puff.age < 0.55).map(puff => puff.at + vec2(1, 0))
 }
 
 test "the lid is seen open with the chimney smoking, shut in a downpour, and open again after it" {
   set_time_limit(10m)
   var show = open_show()
-  open = angle_at(show.world.lid.lift)
+  open = angle_at(show.world.chimney.lid.lift)
   show.turn_dials(Dials { hunger: 0 })
   show.play_until(world => world.ticks >= 60 * 60)
   plume = fresh_puffs(show.world)
@@ -1038,7 +1038,9 @@ test "the lid goes with the chimney as the hut turns and tips, and is seen to op
   set_time_limit(10m)
   var show = open_show()
   show.turn_dials(Dials { rain: 100 })
-  show.play_until(world => world.lid.is_shut() and world.hut.facing < 0 and world.hut.tilt > 0.9)
+  show.play_until(
+    world => world.chimney.lid.is_shut() and world.hut.facing < 0 and world.hut.tilt > 0.9
+  )
   expect show.shows_lid_at(0)
 
   show.play_until(world => world.colony.belly.ticks_left.any(ticks => 0 < ticks < 30))

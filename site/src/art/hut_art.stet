@@ -2,7 +2,7 @@
 import shading { Vec2, direction, fract, sin, smoothstep, vec2 }
 import ../rules/lid { Lid, angle_at, propped_lift }
 import ../sim/hut { Hut }
-import ../sim/smoke { Puff }
+import ../sim/chimney { Puff }
 import ./brush { Brush }
 import ./palette {
   amber, cobalt, cream, crimson, emerald, gold, lacquer, timber, turquoise, vermilion, walnut,

@@ -1,7 +1,7 @@
 // The inside of the hut, in the hut's own coordinates.
 import shading { Vec2, direction, sin, vec2 }
 import ../sim/hut { Hut }
-import ../sim/smoke { Haze, thickest_haze }
+import ../sim/chimney { Haze, thickest_haze }
 import ./brush { Brush }
 import ./palette { amber, cobalt, cream, emerald, gold, lacquer, old_gold, vermilion }
 import ./shape { Paint, flat }

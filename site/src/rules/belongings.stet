@@ -175,6 +175,9 @@ pub spec fn leaves_mortar_alone(before: Belongings, after: Belongings) -> Bool {
   }
 }
 
+// How much of it all is out of doors, from 0 to 1.
+pub fn Belongings.share_lost(self) -> F32 { 1 - F32(@tally().indoors) / thing_count }
+
 // What the page reports. A thing that's being towed is already counted as the worms'.
 pub data Tally {
   indoors: Int = 0,

@@ -4,7 +4,7 @@ import ../rules/lid { Lid, propped_lift, widest_lift }
 import ./dials { Dials, Percent }
 import ./dice { Dice }
 import ./hut { chimney_top }
-import ./smoke { thickest_haze }
+import ./chimney { thickest_haze }
 import ./witch { is_about_smoke }
 import ./world { World, prop_lid_open }
 import ./world_watch { WorldWatch }
@@ -17,18 +17,20 @@ fn play(edit world: World, rain: Percent, ticks: Int) -> Int {
   var puffs = 0
   for _ in 0..ticks {
     world.step(Dials { hunger: 0, rain })
-    puffs += world.puffs.count(puff => puff.age == 0)
+    puffs += world.chimney.puffs.count(puff => puff.age == 0)
   }
 
   puffs
 }
 
-fn is_propped_open(world: World) -> Bool { world.lid == Lid() and not world.lid.is_shut() }
+fn is_propped_open(world: World) -> Bool {
+  world.chimney.lid == Lid() and not world.chimney.lid.is_shut()
+}
 
 fn shut_lid(edit world: World, rain: Percent) {
   for _ in 0..second {
     _ = play(edit world, rain, 1)
-    if world.lid.is_shut() { return }
+    if world.chimney.lid.is_shut() { return }
   }
 
   panic("the lid didn't shut within a second")
@@ -38,7 +40,7 @@ test "in a minute of light rain, the lid stands open and the chimney smokes" {
   set_time_limit(2m)
   var world = World(1)
   for _ in 0..60 {
-    expect play(edit world, 35, second) >= 4 and is_propped_open(world) and world.haze == 0
+    expect play(edit world, 35, second) >= 4 and is_propped_open(world) and world.chimney.haze == 0
   }
 }
 
@@ -48,10 +50,10 @@ test "the lid stays open at 69 and shuts at 70, and the last puffs drift away" {
   expect is_propped_open(world)
 
   shut_lid(edit world, 70)
-  puffs = copy world.puffs
+  puffs = copy world.chimney.puffs
   expect play(edit world, 70, 1) == 0 and puffs.size > 10
-  expect world.puffs.last()?.at.y is some(y) and y < puffs[puffs.size - 1].at.y
-  expect play(edit world, 70, 3 * second - 1) == 0 and world.puffs.is_empty()
+  expect world.chimney.puffs.last()?.at.y is some(y) and y < puffs[puffs.size - 1].at.y
+  expect play(edit world, 70, 3 * second - 1) == 0 and world.chimney.puffs.is_empty()
 }
 
 test "the haze thickens steadily for 20 seconds after the lid shuts, and then no more" {
@@ -62,7 +64,7 @@ test "the haze thickens steadily for 20 seconds after the lid shuts, and then no
   // The tick on which it shut is the first of the 20 seconds.
   for seconds in 1..=60 {
     _ = play(edit world, 100, if seconds == 1 { second - 1 } else { second })
-    expect 20 * world.haze == min(seconds, 20) * thickest_haze
+    expect 20 * world.chimney.haze == min(seconds, 20) * thickest_haze
   }
 
   expect world.belongings.tally() == Tally { indoors: 180 }
@@ -72,10 +74,10 @@ test "a downpour goes on at 51, and ends at 50, when the haze thins steadily for
   set_time_limit(2m)
   var world = World(1)
   _ = play(edit world, 100, 30 * second)
-  expect play(edit world, 51, 30 * second) == 0 and world.lid.is_shut()
+  expect play(edit world, 51, 30 * second) == 0 and world.chimney.lid.is_shut()
   for seconds in 1..=6 {
     expect play(edit world, 50, second) >= 4 and is_propped_open(world)
-    expect 5 * world.haze == max(5 - seconds, 0) * thickest_haze
+    expect 5 * world.chimney.haze == max(5 - seconds, 0) * thickest_haze
   }
 }
 
@@ -86,7 +88,7 @@ test "once a downpour has ended, 60 is fair weather" {
   _ = play(edit world, 0, 5 * second)
   for _ in 0..60 * second {
     _ = play(edit world, 60, 1)
-    expect is_propped_open(world) and world.haze == 0
+    expect is_propped_open(world) and world.chimney.haze == 0
   }
 }
 
@@ -95,16 +97,16 @@ test "with Rain thrown five times a second, the lid swings to and fro without a 
   for turn in 0..50 {
     (rain, way) = if turn % 2 == 0 { (100, -1) } else { (0, 1) }
     for _ in 0..second / 5 {
-      lift = copy world.lid.lift
+      lift = copy world.chimney.lid.lift
       _ = play(edit world, rain, 1)
-      expect world.lid.lift == lift + way
+      expect world.chimney.lid.lift == lift + way
     }
   }
 
   _ = play(edit world, 0, second - second / 5)
   expect is_propped_open(world)
   _ = play(edit world, 0, 5 * second)
-  expect world.haze == 0
+  expect world.chimney.haze == 0
 }
 
 // ## Coughing
@@ -154,7 +156,7 @@ test "she neither coughs nor complains of the smoke while she's out" {
   world.send_witch()
   while world.trip is not none {
     expect listen(edit world, wet, 1) == Complaints {}
-    thickest = max(thickest, if world.trip?.stage == :dig { world.haze } else { 0 })
+    thickest = max(thickest, if world.trip?.stage == :dig { world.chimney.haze } else { 0 })
   }
 
   expect 2 * thickest > thickest_haze
@@ -176,12 +178,14 @@ test "in a downpour, a worm pushes the lid up and is out on time, and the lid fa
   var watch = WorldWatch(world)
   play_to_first_meal(edit watch, edit world)
   watch.play(edit world, wet, 5 * second)
-  expect world.lid.is_shut() and world.puffs.is_empty()
-  haze = copy world.haze
+  expect world.chimney.lid.is_shut() and world.chimney.puffs.is_empty()
+  haze = copy world.chimney.haze
 
   watch.play(edit world, wet, 2 * second)
   expect watch.escapes >= 1 and world.colony.worms[0].is_floating()
-  expect world.lid.lift > Lid().lift and not world.puffs.is_empty() and world.haze < haze
+  expect world.chimney.lid.lift > Lid().lift
+    and not world.chimney.puffs.is_empty()
+    and world.chimney.haze < haze
 
   // Its tail takes a moment to follow.
   watch.play(edit world, wet, second / 2)
@@ -195,18 +199,18 @@ test "in a downpour, the lid opens as she leaves and as she lands, and is shut i
   watch.play(edit world, wet, 9 * second)
   world.send_witch()
   while world.trip is not none {
-    was_shut = world.lid.is_shut()
+    was_shut = world.chimney.lid.is_shut()
     watch.play(edit world, wet, 1)
-    lifts += Int(was_shut and not world.lid.is_shut())
+    lifts += Int(was_shut and not world.chimney.lid.is_shut())
   }
 
-  expect lifts == 2 and watch.witch.delivered >= 1 and world.lid.is_shut()
+  expect lifts == 2 and watch.witch.delivered >= 1 and world.chimney.lid.is_shut()
 }
 
 test "on an untouched page, the lid opens for two worms, and stays on its prop as they drift past" {
   var world = World(1)
   while world.ticks < 13 * second { world.step(Dials {}) }
-  expect world.lid.lift == widest_lift
+  expect world.chimney.lid.lift == widest_lift
 
   var passing = List<Int>()
   while world.ticks < 16 * second {
@@ -231,16 +235,16 @@ test "in a downpour, the lid falls without going back up once the worm is clear 
   dials = Dials { hunger: 100, rain: 100 }
   var world = World(1), has_drifted_past = false
   while world.ticks < 162 * second + 54 { world.step(dials) }
-  expect world.lid.lift > propped_lift
+  expect world.chimney.lid.lift > propped_lift
 
   for _ in 0..second {
-    lift = copy world.lid.lift
+    lift = copy world.chimney.lid.lift
     world.step(dials)
-    expect world.lid.lift == max(lift - 1, 0)
+    expect world.chimney.lid.lift == max(lift - 1, 0)
     if not worms_at_chimney(world).is_empty() { has_drifted_past = true }
   }
 
-  expect world.lid.is_shut() and has_drifted_past
+  expect world.chimney.lid.is_shut() and has_drifted_past
 }
 
 test "the lid is never in anyone's way, whenever a downpour begins or ends" (seed: u32) {
@@ -272,8 +276,8 @@ test "all but the smoke goes just as it would with the lid kept open" {
 
     expect world.ground == twin.ground and world.belongings == twin.belongings
     expect world.colony == twin.colony and world.trip == twin.trip
-    expect world.hut == twin.hut and twin.haze == 0
-    thickest = max(thickest, world.haze)
+    expect world.hut == twin.hut and twin.chimney.haze == 0
+    thickest = max(thickest, world.chimney.haze)
   }
 
   expect 2 * thickest > thickest_haze

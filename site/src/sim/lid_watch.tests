@@ -19,20 +19,22 @@ pub type LidWatch {
   was_in_use: Bool = true,
 }
 
-pub fn LidWatch.new(world: World) -> LidWatch { LidWatch { angle: angle_at(world.lid.lift) } }
+pub fn LidWatch.new(world: World) -> LidWatch {
+  LidWatch { angle: angle_at(world.chimney.lid.lift) }
+}
 
 // Call this after every tick.
 pub fn LidWatch.look_at(edit self, world: World) {
-  angle = angle_at(world.lid.lift)
+  angle = angle_at(world.chimney.lid.lift)
   expect (angle - @angle).abs() < 0.17
   if not @was_in_use {
-    rest = if world.lid.is_downpour { 0 } else { angle_at(propped_lift) }
+    rest = if world.chimney.lid.is_downpour { 0 } else { angle_at(propped_lift) }
     expect angle < @angle or angle <= rest
   }
 
   @angle = angle
   @was_in_use = @is_chimney_in_use(world)
-  if world.lid.is_shut() { expect world.puffs.all(puff => puff.age > 0) }
+  if world.chimney.lid.is_shut() { expect world.chimney.puffs.all(puff => puff.age > 0) }
 
   outlet = world.hut.to_world(mouth)
   for id, worm in world.colony.worms {
@@ -42,7 +44,7 @@ pub fn LidWatch.look_at(edit self, world: World) {
       expect distance_from_lid(worm.head(), angle) > 2.5
     } else if @leaving[id] {
       @leaving[id] = worm.joints.any(joint => (joint - outlet).length() < 5.6)
-      expect not (@leaving[id] and world.lid.is_shut())
+      expect not (@leaving[id] and world.chimney.lid.is_shut())
     }
   }
 

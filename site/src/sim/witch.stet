@@ -1,5 +1,6 @@
 // Baba Yaga, who hangs on to the stove and has opinions.
 import shading { clamp, mix, saturate }
+import ./chimney { Chimney }
 import ./hut { Hut }
 import ./land { tick, ticks_per_second }
 
@@ -113,8 +114,17 @@ pub fn Witch.cough(self) -> F32? {
   if @ticks_since_cough < cough_ticks { F32(@ticks_since_cough) / cough_ticks } else { none }
 }
 
-pub fn Witch.breathe_smoke(edit self) {
-  if @ticks_since_cough >= ticks_between_coughs { @ticks_since_cough = 0 }
+// While she's at home, she remarks on what the hut is doing, and coughs in its smoke.
+pub fn Witch.look_around(edit self, hut: Hut, chimney: Chimney) {
+  if hut.act == :tip { @notice(:spill) }
+  if chimney.is_haze_half_thick() {
+    if @ticks_since_cough >= ticks_between_coughs { @ticks_since_cough = 0 }
+
+    // There's no call to complain of smoke that's already clearing.
+    if chimney.lid.is_shut() { @notice(:smoke) }
+  }
+
+  if hut.is_dozing() { @notice(:nap) }
 }
 
 pub fn Witch.notice(edit self, occasion: Occasion) {

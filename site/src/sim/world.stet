@@ -2,7 +2,8 @@
 import ../rules/belongings { Belongings, leaves_mortar_alone, thing_count }
 import ../rules/floor_plan { Room, room_size }
 import ../rules/grudges { Grudges, well_furnished }
-import ../rules/lid { Lid, propped_lift }
+import ./chimney { Chimney, is_lid_pushed }
+import ./chimney_spec { keeps_chimney_rules }
 import ./colony { Colony }
 import ./dials { Dials }
 import ./dice { Dice }
@@ -21,7 +22,6 @@ import ./raking
 import ./seepage { Seepage }
 import ./shaft { is_cleared }
 import ./slumping
-import ./smoke { Haze, Puff, thickest_haze }
 import ./trip { Stage, Trip }
 import ./trip_spec { ages_trip, has_had_enough, keeps_count_at_home, keeps_load, uses_chimney }
 import ./weather { Weather }
@@ -42,9 +42,7 @@ pub type World {
   pub readonly manners: Manners = Manners(),
   pub readonly last_offer: F32? = none,
   pub readonly weather: Weather = Weather(Dials {}.rain),
-  pub readonly lid: Lid = Lid(),
-  pub readonly puffs: List<Puff> = [],
-  pub readonly haze: Haze = 0,
+  pub readonly chimney: Chimney = Chimney(),
   pub readonly ticks: Int = 0,
   pub readonly seconds_since_luck: F32 = 60,
   ticks_at_home: Int = 0,
@@ -74,8 +72,7 @@ pub type World {
       and if old @manners.offered is none { @manners.offered is none }
   }
   // No tap or peck moves the lid, or lets smoke out.
-  claim every method except [step, move_lid] { identical(@lid, old @lid) and @haze == old @haze }
-  claim every method except [step, move_hut] { identical(@puffs, old @puffs) }
+  claim every method except [step] { identical(@chimney, old @chimney) }
   // A worm that has cleared the chimney stays clear of it until it's swallowed again.
   claim every method {
     every id, worm in @colony.worms {
@@ -187,15 +184,6 @@ pub fn World.step(edit self, dials: Dials) {
     identical(some(@hut.spot), old @manners.offering(@hut))
   }
 
-  // Each swallowed worm gets a tick nearer the chimney, and is out after its last.
-  claim every id, worm in old @colony.worms {
-    ticks = old @colony.belly.ticks_left[id]
-    if worm.errand == :swallowed {
-      @colony.belly.ticks_left[id] == ticks - 1
-        and (@colony.worms[id].errand == :swallowed) == (ticks > 1)
-    }
-  }
-
   claim ages_trip(old @trip, @trip) and keeps_load(old @belongings, @belongings, @trip)
   claim keeps_count_at_home(old @trip, old @ticks_at_home, @trip, @ticks_at_home)
 
@@ -207,46 +195,22 @@ pub fn World.step(edit self, dials: Dials) {
     (@trip is not none) == has_had_enough(@ticks_at_home, @belongings)
   }
 
-  claim @lid.follows(old @lid, dials.rain, old @is_lid_pushed())
-
-  // With nobody on the way through the chimney, the lid is falling, or no higher than its prop.
-  claim if old (@colony.worms.all(worm => worm.errand is not :swallowed | :leap)
-      and @trip?.stage is not some(:launch | :homeward | :landing)) {
-    @lid.lift < old @lid.lift or @lid.lift <= if @lid.is_downpour { 0 } else { propped_lift }
-  }
-
-  // No smoke passes the shut lid, no worm in its last second in the chimney, and no witch.
-  claim if @lid.is_shut() {
-    identical(@puffs, smoke.drifted(old @puffs))
-      and (every ticks in old @colony.belly.ticks_left { ticks == 0 or ticks > 60 })
-      and not uses_chimney(old @trip, @trip)
-  }
-
-  // The haze takes 20 seconds to gather, and five to clear.
-  claim @haze
-    == if @lid.is_shut() { min(old @haze + 1, 20 * 60) } else { max(old @haze - 20 / 5, 0) }
+  claim keeps_chimney_rules(old self, self, dials.rain)
 
   @ticks += 1
   @seconds_since_luck += land.tick
-  @move_lid(dials)
+
+  // The lid moves first, so that it's out of the way of whatever goes through on this tick.
+  @chimney.move_lid(dials.rain, is_lid_pushed(@colony, @trip))
   @move_hut(dials)
+  @chimney.move_smoke(@hut)
   @move_passengers()
+  if @trip is none { @witch.look_around(@hut, @chimney) }
+  @witch.step(@hut, @belongings.share_lost())
   outdoors.step(edit @belongings, @ground)
   @colony.step(dials.rain, edit @ground, edit @belongings, edit @dice)
   @move_earth(dials)
   @move_witch()
-}
-
-// The lid moves first, so that it's out of the way of whatever goes through on this tick.
-fn World.move_lid(edit self, dials: Dials) {
-  claim identical(self, World { ..old self, lid: @lid, haze: @haze })
-
-  @lid.step(dials.rain, @is_lid_pushed())
-  @haze = smoke.next_haze(@haze, @lid)
-}
-
-fn World.is_lid_pushed(self) -> Bool {
-  @colony.pushes_lid() or (@trip is some(trip) and trip.pushes_lid())
 }
 
 fn World.move_hut(edit self, dials: Dials) {
@@ -262,15 +226,12 @@ fn World.move_hut(edit self, dials: Dials) {
     @hut.is_a_tick_nearer_pecking(old @hut) and identical(@manners, old @manners)
   }
 
-  claim if @lid.is_shut() { identical(@puffs, smoke.drifted(old @puffs)) }
-
   if @manners.is_ready(@hut, dials.hunger) { @choose_spot() }
   @hut.step(@ground, dials)
   raking.rake(@hut, dials.kick, @manners.aim.deepest_row(), edit @ground, edit @dice)
   raking.scatter(@hut, dials.kick, edit @belongings, @ground, edit @dice)
   if @hut.is_striking() { pecking.bite_earth(@hut, edit @ground) }
   if @hut.is_snapping() { @snap() }
-  smoke.step(edit @puffs, @hut, @lid)
 }
 
 fn World.move_passengers(edit self) {
@@ -281,16 +242,6 @@ fn World.move_passengers(edit self) {
 
   indoors.step(@hut, edit @belongings, edit @ground, edit @dice)
   @colony.move_escapers(@hut)
-  if @hut.act == :tip { @notice_from_stove(:spill) }
-  if @trip is none and 2 * @haze >= thickest_haze {
-    @witch.breathe_smoke()
-
-    // There's no call to complain of smoke that's already clearing.
-    if @lid.is_shut() { @witch.notice(:smoke) }
-  }
-
-  if @hut.is_dozing() { @notice_from_stove(:nap) }
-  @witch.step(@hut, 1 - F32(@belongings.tally().indoors) / thing_count)
 }
 
 fn World.move_earth(edit self, dials: Dials) {

@@ -3,6 +3,7 @@ import ../rules/belongings { Place }
 import ../rules/body { Body }
 import ../rules/floor_plan { niches }
 import ../rules/grain { Grain, Soil, Wetness }
+import ./chimney { with_lid_propped }
 import ./colony { dig_room }
 import ./dials { Percent }
 import ./thread_watch { ThreadWatch }
@@ -30,7 +31,7 @@ pub fn step_witch_alone(edit world: World) {
 // The earth stands still too.
 pub fn move_witch_alone(edit world: World) { world.move_witch() }
 
-pub fn prop_lid_open(edit world: World) { world.lid = Lid() }
+pub fn prop_lid_open(edit world: World) { world.chimney = with_lid_propped(world.chimney) }
 
 pub fn dig_pit(edit world: World, left: Int, right: Int, bottom: Int) {
   for x in left..=right {

@@ -1,38 +1,0 @@
-// The stove's smoke, which leaves the chimney in puffs, or gathers indoors while the lid is shut.
-import shading { Vec2, vec2 }
-import ../rules/lid { Lid }
-import ./hut { Hut, chimney_top }
-import ./land { tick, ticks_per_second }
-
-pub const thickest_haze = 20 * ticks_per_second
-const thinning_per_tick = 4
-
-// How many ticks' worth of smoke is under the ceiling.
-pub type Haze = Int where 0 <= it <= thickest_haze
-
-// A puff's `age` goes from 0 to 1.
-pub data Puff { at: Vec2, age: F32 = 0 }
-
-pub fn step(edit puffs: List<Puff>, hut: Hut, lid: Lid) {
-  claim if lid.is_shut() { identical(puffs, drifted(old puffs)) }
-
-  puffs = drifted(puffs)
-  if not lid.is_shut() and puffs.all(puff => puff.age > 0.08) {
-    puffs.push(Puff { at: hut.to_world(chimney_top) })
-  }
-}
-
-pub fn next_haze(haze: Haze, lid: Lid) -> Haze {
-  if lid.is_shut() { min(haze + 1, thickest_haze) } else { max(haze - thinning_per_tick, 0) }
-}
-
-pub fn drifted(puffs: [Puff]) -> List<Puff> {
-  claim result.size <= puffs.size
-
-  older = puffs.map(puff => Puff {
-    at: puff.at + vec2(3 + puff.age * 14, -11) * tick,
-    age: puff.age + tick / 2.5,
-  })
-
-  older.filter(puff => puff.age < 1)
-}

@@ -120,8 +120,8 @@ fn paint_hut(edit brush: Brush, world: World) {
 
 fn paint_flourishes(edit brush: Brush, world: World) {
   flourishes.paint_songs(edit brush, world)
-  if world.seconds_since_luck < 1 {
-    flourishes.paint_luck(edit brush, world.hut.beak(), world.seconds_since_luck)
+  if world.luck.seconds_since_scoop < 1 {
+    flourishes.paint_luck(edit brush, world.hut.beak(), world.luck.seconds_since_scoop)
   }
 
   if world.manners.offering(world.hut) is some(x) {

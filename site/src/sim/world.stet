@@ -1,6 +1,6 @@
 // The whole world, and the order in which its parts move. It knows nothing of the page or the GPU.
 import ../rules/belongings { Belongings, leaves_mortar_alone, thing_count }
-import ../rules/floor_plan { Room, room_size }
+import ../rules/floor_plan { Room }
 import ../rules/grudges { Grudges, well_furnished }
 import ./chimney { Chimney, is_lid_pushed }
 import ./chimney_spec { keeps_chimney_rules }
@@ -14,7 +14,8 @@ import ./hut { Hut, within_reach }
 import ./indoors
 import ./jobs_spec { jobs_agree }
 import ./land
-import ./manners { Aim, Manners }
+import ./luck { Luck }
+import ./manners { Manners }
 import ./offers_spec { is_called_off_once, is_meant_for, keeps_offer_waiting }
 import ./outdoors
 import ./pecking
@@ -43,13 +44,12 @@ pub type World {
   pub readonly last_offer: F32? = none,
   pub readonly weather: Weather = Weather(Dials {}.rain),
   pub readonly chimney: Chimney = Chimney(),
+  pub readonly luck: Luck = Luck(),
   pub readonly ticks: Int = 0,
-  pub readonly seconds_since_luck: F32 = 60,
   ticks_at_home: Int = 0,
   grudges: Grudges = Grudges(),
   seepage: Seepage = Seepage(),
   dice: Dice,
-  luck: F32 = 0,
 }
   claim jobs_agree(@colony.worms, @belongings)
   // Earth's own claim counts the grains against its supply, so that has to be the one it began
@@ -198,7 +198,7 @@ pub fn World.step(edit self, dials: Dials) {
   claim keeps_chimney_rules(old self, self, dials.rain)
 
   @ticks += 1
-  @seconds_since_luck += land.tick
+  @luck.step()
 
   // The lid moves first, so that it's out of the way of whatever goes through on this tick.
   @chimney.move_lid(dials.rain, is_lid_pushed(@colony, @trip))
@@ -316,7 +316,7 @@ fn World.choose_spot(edit self) {
   plan = @manners.choose(@hut, @colony, @belongings, @ground, edit @dice)
   @hut.go_for(plan.x, plan.strokes)
   if plan.aim is :raid(_) and not was_raiding {
-    @luck = 0
+    @luck.begin_raid()
     @notice_from_stove(:raid)
   }
 }
@@ -326,19 +326,7 @@ fn World.snap(edit self) {
   claim identical(@hut, old @hut) and identical(@manners, old @manners)
 
   if @colony.feed(@hut, edit @belongings) { @notice_from_stove(:worm) }
-  @luck += luck_per_peck(@manners.aim, @hut.beak().y)
-  if @dice.chance(@luck) and pecking.scoop(@hut, edit @belongings) > 0 {
-    (@luck, @seconds_since_luck) = (0, 0)
+  if @luck.try_scoop(@manners.aim, @hut, edit @belongings, edit @dice) {
     @notice_from_stove(:scoop)
-  }
-}
-
-// Each peck adds to the odds of a lucky one, so the hut is never unlucky for long. A raid's luck is
-// all saved for when it has broken through the roof.
-fn luck_per_peck(aim: Aim, depth: F32) -> F32 {
-  match aim {
-    :worm | :heap => 0.3
-    :offering | :strays => 0.6
-    :raid(room) => if depth > room.y - room_size.y + 5 { 1 } else { 0 }
   }
 }

@@ -79,7 +79,7 @@ task play {
 
 fn report(world: World, camera: Camera2d) {
   @tally = world.belongings.tally()
-  @is_witch_out = world.trip is not none
+  @is_witch_out = world.outings.trip is not none
   @is_celebrating = world.witch.celebration() is not none
   @bubble = next_bubble(@bubble, world, camera)
 }
@@ -88,13 +88,13 @@ fn report(world: World, camera: Camera2d) {
 // jabbing. It keeps closer to the mortar, and leaves the picture with it.
 fn next_bubble(last: Bubble?, world: World, camera: Camera2d) -> Bubble? {
   words = try world.witch.remark()
-  (overhead, pace): (Vec2, F32) = match world.trip {
+  (overhead, pace): (Vec2, F32) = match world.outings.trip {
     some(trip) => (trip.mortar.at - vec2(0, 24), 0.3)
     none => (world.hut.at - vec2(0, 77), 0.05)
   }
 
   goal = (overhead - camera.top_left) / camera.size
-  if world.trip is not none and not (-0.05 < goal.x < 1.05) { return none }
+  if world.outings.trip is not none and not (-0.05 < goal.x < 1.05) { return none }
   Bubble { words, at: (last?.at else goal).mix(goal, pace) }
 }
 

@@ -841,7 +841,7 @@ test "the button sends her by touch, mouse or keyboard, and then does nothing bu
   }
 
   var load = 0
-  while show.world.trip is not none {
+  while show.world.outings.trip is not none {
     load = show.world.belongings.tally().in_mortar
     show.expect_tally()
     _ = show.skip_frames(1)
@@ -897,7 +897,7 @@ test "in every window, the panel's parts are apart, and none moves when the butt
 
 // Points across the bottom of the mortar's bowl, where the first five things lie.
 fn Show.hues_in_bowl(self) -> List<Hue> {
-  at = @world.trip?.mortar.at else panic("she isn't out")
+  at = @world.outings.trip?.mortar.at else panic("she isn't out")
   @hues_at(List.filled_by(5, k => at + vec2(F32(k) * 1.25 - 2.5, 5)))
 }
 
@@ -907,14 +907,14 @@ test "she leaves the stove, and is seen in her mortar, which is black inside unt
   show.play_until(world => world.belongings.tally().buried >= 20 and world.hut.act == :rest)
   show.turn_dials(Dials { hunger: 0 })
   show.send_witch()
-  show.play_until(world => world.trip is some(trip) and trip.ticks > 75)
+  show.play_until(world => world.outings.trip is some(trip) and trip.ticks > 75)
   expect is_mostly(show.hues_in_bowl(), :black)
   expect not show.shows_her_skirt()
 
   show.play_until(world => world.belongings.tally().in_mortar >= 15)
   expect not is_mostly(show.hues_in_bowl(), :black)
 
-  show.play_until(world => world.trip is none)
+  show.play_until(world => world.outings.trip is none)
   _ = show.skip_frames(20)
   show.play_until(_ => true)
   expect show.shows_her_skirt()
@@ -931,14 +931,14 @@ test "on a phone, the picture and the bubble go with her, until a tap or an arro
   show.send_witch()
 
   // The hues are looked for where the twin's picture, which follows her, has them.
-  show.play_until(world => world.trip?.stage == :dig)
-  at = show.world.trip?.mortar.at else panic("she isn't out")
+  show.play_until(world => world.outings.trip?.stage == :dig)
+  at = show.world.outings.trip?.mortar.at else panic("she isn't out")
   expect (show.viewpoint.focus - at.x).abs() < 20 and is_mostly(show.hues_in_bowl(), :black)
 
   show.play_until(world => world.witch.remark() == "Knock, knock!")
   _ = show.skip_frames(10)
   words = show.tab.bounding_box(css(".bubble"))
-  depth = show.world.trip?.mortar.at.y else panic("she isn't out")
+  depth = show.world.outings.trip?.mortar.at.y else panic("she isn't out")
   her_height = box.y + box.height - F64(240 - depth) * box.width / 190.0
   expect depth > 160 and 20.0 < her_height - (words.y + words.height) < 80.0
 
@@ -954,13 +954,13 @@ test "on a phone, the picture and the bubble go with her, until a tap or an arro
   show.play_until(
     world => world.manners.aim == :offering and world.hut.act == :peck and world.hut.ticks > 12
   )
-  expect show.world.trip is not none and show.hue_aboard(0, -63) == :red
+  expect show.world.outings.trip is not none and show.hue_aboard(0, -63) == :red
   show.expect_tally()
 }
 
 // Where each worm that's near her, or each that's far from her, would have an exclamation mark.
 fn alarm_marks(world: World, is_near: Bool) -> List<Vec2> {
-  at = world.trip?.mortar.at else return []
+  at = world.outings.trip?.mortar.at else return []
   heads = world.colony.worms.filter(worm => worm.errand != :swallowed).map(worm => worm.head())
   heads
     .filter(head => if is_near {
@@ -976,7 +976,7 @@ test "the worms that are near her are seen to be alarmed" {
   var show = open_show()
   _ = show.skip_frames(300)
   show.send_witch()
-  show.play_until(world => world.trip?.stage == :dig and alarm_marks(world, true).size >= 3)
+  show.play_until(world => world.outings.trip?.stage == :dig and alarm_marks(world, true).size >= 3)
   expect show.shows_most(alarm_marks(show.world, true), :yellow)
   expect not show.shows_most(alarm_marks(show.world, false), :yellow)
 }
@@ -988,7 +988,7 @@ test "when her load makes all 180, there's a banner, and night falls for firewor
   while show.world.belongings.tally().indoors < 180 {
     expect show.tab.count(css(".banner")) == 0
     show.send_witch()
-    show.play_until(world => world.trip is none)
+    show.play_until(world => world.outings.trip is none)
   }
 
   expect show.tab.texts(css(".banner")) == ["Hurrah! All 180 came home!"]

@@ -29,16 +29,16 @@ pub fn Viewpoint.tap(edit self, share: F32, edit world: World) {
 // Whoever offers the hut a spot wants to see what it does.
 pub fn Viewpoint.offer(edit self, x: F32, edit world: World) {
   world.offer(x)
-  @stays_with_hut = world.trip is not none
+  @stays_with_hut = world.outings.trip is not none
 }
 
 // Each tick, the focus eases toward the mortar, or the ground just in front of the hut.
 pub fn Viewpoint.follow(edit self, world: World) {
   if not @is_worth_holding(world) { @is_held = false }
-  if world.trip is none { @stays_with_hut = false }
+  if world.outings.trip is none { @stays_with_hut = false }
   if @is_held { return }
 
-  @focus = if world.trip is some(trip) and not @stays_with_hut {
+  @focus = if world.outings.trip is some(trip) and not @stays_with_hut {
     mix(@focus, trip.mortar.at.x, 0.07)
   } else {
     mix(@focus, world.hut.at.x + world.hut.facing * 14, 0.04)

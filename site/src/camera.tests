@@ -144,14 +144,14 @@ fn Phone.step(edit self) {
 
 fn Phone.send_until_underground(edit self) {
   @world.send_witch()
-  while @world.trip?.stage != :dig { @step() }
+  while @world.outings.trip?.stage != :dig { @step() }
   for _ in 0..60 { @step() }
 }
 
 // All of her has to show, unless the chimney has taken her beyond a side of the world.
 fn Phone.expect_whole_trip_in_view(edit self) {
   @world.send_witch()
-  while @world.trip is some(trip) {
+  while @world.outings.trip is some(trip) {
     for side in [F32(-15), 15] {
       expect @viewpoint.shows((trip.mortar.at.x + side).clamp(0.1, 479.9))
     }
@@ -188,7 +188,7 @@ test "a tap or an arrow gives the picture back to the hut, for the rest of that 
 
   expect (phone.world.hut.beak().x - spot).abs() < 5 and phone.viewpoint.shows(spot)
 
-  while phone.world.trip is not none {
+  while phone.world.outings.trip is not none {
     expect (phone.viewpoint.focus - phone.world.hut.at.x).abs() < 50
     phone.step()
   }
@@ -207,5 +207,6 @@ test "a tap from before she left holds the picture until the hut tips, and then 
   }
 
   for _ in 0..60 { phone.step() }
-  expect phone.world.trip is some(trip) and (phone.viewpoint.focus - trip.mortar.at.x).abs() < 30
+  expect phone.world.outings.trip is some(trip)
+    and (phone.viewpoint.focus - trip.mortar.at.x).abs() < 30
 }

@@ -90,7 +90,7 @@ fn cast(world: World) -> Brush {
     place => place is not :indoors | :in_mortar,
   )
   worm_art.paint_worms(edit brush, world, worm => worm.errand != :swallowed)
-  if world.trip is some(trip) {
+  if world.outings.trip is some(trip) {
     flight_art.paint_trip(edit brush, trip, world.witch, world.belongings, world.time())
   }
 
@@ -107,7 +107,7 @@ fn paint_hut(edit brush: Brush, world: World) {
     fans.paint_motes(edit inside, world.ground.earth.indoors)
     things.paint_things(edit inside, world.belongings, world.time(), place => place == :indoors)
     witch_art.paint_cat(edit inside, world.witch, world.time())
-    if world.trip is none {
+    if world.outings.trip is none {
       witch_art.paint_witch(edit inside, world.witch, world.time())
     }
 

@@ -6,7 +6,7 @@ import ./trip_spec { uses_chimney }
 import ./world { World }
 
 pub spec fn keeps_chimney_rules(world: World, next: World, rain: Percent) -> Bool {
-  next.chimney.lid.follows(world.chimney.lid, rain, is_lid_pushed(world.colony, world.trip))
+  next.chimney.lid.follows(world.chimney.lid, rain, is_lid_pushed(world.colony, world.outings.trip))
     and lid_rises_for_nobody_else(world, next)
     and nothing_passes_shut_lid(world, next)
     and haze_follows_lid(world, next)
@@ -17,7 +17,7 @@ pub spec fn keeps_chimney_rules(world: World, next: World, rain: Percent) -> Boo
 spec fn lid_rises_for_nobody_else(world: World, next: World) -> Bool {
   lid = next.chimney.lid
   if world.colony.worms.all(worm => worm.errand is not :swallowed | :leap)
-      and world.trip?.stage is not some(:launch | :homeward | :landing) {
+      and world.outings.trip?.stage is not some(:launch | :homeward | :landing) {
     lid.lift < world.chimney.lid.lift or lid.lift <= if lid.is_downpour { 0 } else { propped_lift }
   }
 }
@@ -27,7 +27,7 @@ spec fn nothing_passes_shut_lid(world: World, next: World) -> Bool {
   if next.chimney.lid.is_shut() {
     identical(next.chimney.puffs, drifted(world.chimney.puffs))
       and (every ticks in world.colony.belly.ticks_left { ticks == 0 or ticks > 60 })
-      and not uses_chimney(world.trip, next.trip)
+      and not uses_chimney(world.outings.trip, next.outings.trip)
   }
 }
 

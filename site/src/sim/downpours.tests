@@ -154,9 +154,9 @@ test "she neither coughs nor complains of the smoke while she's out" {
   _ = listen(edit world, Dials {}, 60 * second)
   _ = play(edit world, 100, 40 * second)
   world.send_witch()
-  while world.trip is not none {
+  while world.outings.trip is not none {
     expect listen(edit world, wet, 1) == Complaints {}
-    thickest = max(thickest, if world.trip?.stage == :dig { world.chimney.haze } else { 0 })
+    thickest = max(thickest, if world.outings.trip?.stage == :dig { world.chimney.haze } else { 0 })
   }
 
   expect 2 * thickest > thickest_haze
@@ -198,7 +198,7 @@ test "in a downpour, the lid opens as she leaves and as she lands, and is shut i
   play_to_first_meal(edit watch, edit world)
   watch.play(edit world, wet, 9 * second)
   world.send_witch()
-  while world.trip is not none {
+  while world.outings.trip is not none {
     was_shut = world.chimney.lid.is_shut()
     watch.play(edit world, wet, 1)
     lifts += Int(was_shut and not world.chimney.lid.is_shut())
@@ -275,7 +275,7 @@ test "all but the smoke goes just as it would with the lid kept open" {
     }
 
     expect world.ground == twin.ground and world.belongings == twin.belongings
-    expect world.colony == twin.colony and world.trip == twin.trip
+    expect world.colony == twin.colony and world.outings.trip == twin.outings.trip
     expect world.hut == twin.hut and twin.chimney.haze == 0
     thickest = max(thickest, world.chimney.haze)
   }

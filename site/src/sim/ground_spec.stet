@@ -90,3 +90,9 @@ pub spec fn is_thread(cells: [Grain?], tops: [Int], x: Int) -> Bool {
   is_unbroken = every y in top..top + 20 { not is_open(cells, x, y) }
   is_peak and not (is_between_shafts and is_unbroken)
 }
+
+pub spec fn has_no_thread(cells: [Grain?], tops: [Int]) -> Bool {
+  require tops.size == width
+
+  every x in 0..width { not is_thread(cells, tops, x) }
+}

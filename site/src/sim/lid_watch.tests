@@ -49,7 +49,7 @@ pub fn LidWatch.look_at(edit self, world: World) {
   }
 
   // At other times, she may fly in front of the chimney, as she does the rest of the hut.
-  if world.trip is some(trip) and is_using_chimney(trip) {
+  if world.outings.trip is some(trip) and is_using_chimney(trip) {
     distance = (trip.mortar.at - outlet).length()
     if distance < 11 * trip.mortar.size { expect angle > 1.4 }
   }
@@ -66,7 +66,7 @@ fn LidWatch.is_chimney_in_use(edit self, world: World) -> Bool {
   }
 
   @lingering.has(true)
-    or (world.trip is some(trip)
+    or (world.outings.trip is some(trip)
       and trip.stage is :launch | :homeward | :landing
       and (trip.mortar.at - outlet).length() < 70)
 }

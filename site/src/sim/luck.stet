@@ -16,9 +16,15 @@ pub fn Luck.step(edit self) { @seconds_since_scoop += tick }
 // A raid's luck is all saved for when it has broken through the roof.
 pub fn Luck.begin_raid(edit self) { @odds = 0 }
 
-// Returns whether this peck has scooped anything up. Each adds to the odds of a lucky one, so the hut
-// is never unlucky for long.
-pub fn Luck.try_scoop(edit self, aim: Aim, hut: Hut, edit belongings: Belongings, edit dice: Dice) -> Bool {
+// Returns whether this peck has scooped anything up. Each adds to the odds of a lucky one, so the
+// hut is never unlucky for long.
+pub fn Luck.try_scoop(
+  edit self,
+  aim: Aim,
+  hut: Hut,
+  edit belongings: Belongings,
+  edit dice: Dice,
+) -> Bool {
   @odds += odds_per_peck(aim, hut.beak().y)
   is_lucky = dice.chance(@odds) and pecking.scoop(hut, edit belongings) > 0
   if is_lucky { (@odds, @seconds_since_scoop) = (0, 0) }

@@ -29,12 +29,13 @@ test "left alone for 20 minutes, she robs both deep rooms, and the worms furnish
   var run = Run(each(1, 2), 0), ticks_at_home = 0
   var robbed = List<Room>(), refurnished = List<Room>()
   for _ in 0..20 * minute {
-    (was_home, before) = (run.world.trip is none, copy run.world.belongings)
+    (was_home, before) = (run.world.outings.trip is none, copy run.world.belongings)
     run.play(Dials {}, 1)
     world = run.world
     ticks_at_home = if was_home { ticks_at_home + 1 } else { 0 }
     if was_home {
-      expect (world.trip is not none) == (ticks_at_home >= 2 * minute and has_had_enough(world))
+      expect (world.outings.trip is not none)
+        == (ticks_at_home >= 2 * minute and has_had_enough(world))
       refurnished += robbed.filter(
         room => things_in(room, world.belongings) >= 10 and not refurnished.has(room)
       )
@@ -85,14 +86,14 @@ test "the hut gets nothing out of the mortar, however it rakes and pecks at her 
   set_time_limit(10m)
   var run = Run(each(1, 2, 3), 4)
   hungry = Dials { hunger: 100 }
-  while run.world.trip is not none { run.play(hungry, 1) }
+  while run.world.outings.trip is not none { run.play(hungry, 1) }
   run.world.send_witch()
-  while run.world.trip?.stage != :dig { run.play(hungry, 1) }
+  while run.world.outings.trip?.stage != :dig { run.play(hungry, 1) }
 
   // The watch checks on every tick that nothing leaves the mortar.
-  spot = run.world.trip?.mortar.at.x else panic("she isn't out")
+  spot = run.world.outings.trip?.mortar.at.x else panic("she isn't out")
   (pecks, delivered) = (copy run.watch.pecks, copy run.watch.witch.delivered)
-  while run.world.trip is not none {
+  while run.world.outings.trip is not none {
     run.world.offer(spot)
     run.play(hungry, 15)
   }

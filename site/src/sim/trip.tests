@@ -17,7 +17,7 @@ pub fn is_using_chimney(trip: Trip) -> Bool {
 test "with everything indoors, she stays by the stove and says why" {
   var world = World(1)
   world.send_witch()
-  expect world.trip is none
+  expect world.outings.trip is none
   expect world.witch.remark() == "There's nothing to fetch. I've counted twice."
   expect world.belongings.tally() == Tally { indoors: 180 }
 }
@@ -34,7 +34,7 @@ test "she fetches a spill, however often she's sent, and it all arrives indoors"
   var world = after_one_spill(), load = 0, ticks = 0
   indoors = world.belongings.tally().indoors
   world.send_witch()
-  while world.trip is some(trip) {
+  while world.outings.trip is some(trip) {
     expect trip.ticks == ticks and ticks < 60 * 60
     if ticks == 3 * 60 { expect trip.stage != :launch }
     load = world.belongings.tally().in_mortar
@@ -55,7 +55,7 @@ test "she digs for a stray at any depth, and leaves no hole" (column: Column, ro
   var world = World(1)
   bury(edit world, 3, vec2(F32(column), F32(row)))
   world.send_witch()
-  while world.trip is not none { step_witch_alone(edit world) }
+  while world.outings.trip is not none { step_witch_alone(edit world) }
   expect world.belongings.things[3].place == :indoors
   expect world.ground.surface_at(F32(column)).y < 170
 }
@@ -64,7 +64,7 @@ test "she digs for a stray at any depth, and leaves no hole" (column: Column, ro
 fn haul_of_trip(edit world: World, is_alone: Bool = false) -> List<Int> {
   var haul = List<Int>()
   world.send_witch()
-  while world.trip is not none {
+  while world.outings.trip is not none {
     if is_alone { step_witch_alone(edit world) } else { world.step(sated) }
     haul += world.belongings
       .ids_where(thing => thing.place == :in_mortar)
@@ -123,7 +123,7 @@ test "when it's time to go home she leaves the rest, wherever she has got to" (s
 
   var watch = TripWatch(world)
   world.send_witch()
-  while world.trip is not none {
+  while world.outings.trip is not none {
     step_witch_alone(edit world)
     watch.look_at(world)
     ticks += 1

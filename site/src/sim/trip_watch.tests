@@ -21,21 +21,21 @@ pub fn TripWatch.new(world: World) -> TripWatch { TripWatch { things: world.belo
 pub fn TripWatch.look_at(edit self, world: World) {
   tally = world.belongings.tally()
   expect tally.indoors + tally.airborne + tally.buried + tally.with_worms + tally.in_mortar == 180
-  expect tally.in_mortar <= if world.trip is none { 0 } else { 20 }
+  expect tally.in_mortar <= if world.outings.trip is none { 0 } else { 20 }
 
   if @trip is some(before) {
     look_at_flight(before, world)
     @delivered += load_delivered(before, @things, world)
-    @trips += Int(world.trip is none)
+    @trips += Int(world.outings.trip is none)
   }
 
-  @ticks_out = if world.trip is none { 0 } else { @ticks_out + 1 }
+  @ticks_out = if world.outings.trip is none { 0 } else { @ticks_out + 1 }
   expect @ticks_out < 60 * 60
-  (@trip, @things) = (world.trip, world.belongings.things)
+  (@trip, @things) = (world.outings.trip, world.belongings.things)
 }
 
 fn look_at_flight(before: Trip, world: World) {
-  trip = world.trip else {
+  trip = world.outings.trip else {
     expect world.hut.to_inside(before.mortar.at).length() < 30
     return
   }
@@ -67,12 +67,12 @@ fn load_delivered(before: Trip, things: [Thing], world: World) -> Int {
   for id, thing in things {
     place = world.belongings.things[id].place
     if thing.place == :in_mortar {
-      expect place == if world.trip is none { :indoors } else { :in_mortar }
+      expect place == if world.outings.trip is none { :indoors } else { :in_mortar }
     } else if place == :in_mortar and thing.place != :indoors {
       // A falling thing may have come a few grains nearer since the last tick.
       expect (thing.body.at - before.mortar.at).length() < 15 + 6
     }
   }
 
-  if world.trip is none { things.count(thing => thing.place == :in_mortar) } else { 0 }
+  if world.outings.trip is none { things.count(thing => thing.place == :in_mortar) } else { 0 }
 }

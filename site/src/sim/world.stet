@@ -1,15 +1,12 @@
 // The whole world, and the order in which its parts move. It knows nothing of the page or the GPU.
-import ../rules/belongings { Belongings, leaves_mortar_alone, thing_count }
-import ../rules/floor_plan { Room }
-import ../rules/grudges { Grudges, well_furnished }
+import ../rules/belongings { Belongings, leaves_mortar_alone }
 import ./chimney { Chimney, is_lid_pushed }
 import ./chimney_spec { keeps_chimney_rules }
 import ./colony { Colony }
 import ./dials { Dials }
 import ./dice { Dice }
 import ./ground { Ground }
-import ./ground_spec { is_thread }
-import ./household { things_in }
+import ./ground_spec { has_no_thread }
 import ./hut { Hut, within_reach }
 import ./indoors
 import ./jobs_spec { jobs_agree }
@@ -18,26 +15,21 @@ import ./luck { Luck }
 import ./manners { Manners }
 import ./offers_spec { is_called_off_once, is_meant_for, keeps_offer_waiting }
 import ./outdoors
+import ./outings { Outings }
 import ./pecking
 import ./raking
 import ./seepage { Seepage }
-import ./shaft { is_cleared }
 import ./slumping
-import ./trip { Stage, Trip }
-import ./trip_spec { ages_trip, has_had_enough, keeps_count_at_home, keeps_load, uses_chimney }
+import ./trip_spec { keeps_trip_rules, uses_chimney }
 import ./weather { Weather }
 import ./witch { Occasion, Witch }
 import ./worm { Worm }
-
-// Baba Yaga goes out by herself if she has been home this long, with fewer than this indoors.
-const ticks_between_trips = 120 * land.ticks_per_second
-const too_few_things = 90
 
 pub type World {
   pub readonly ground: Ground,
   pub readonly hut: Hut,
   pub readonly witch: Witch = Witch(),
-  pub readonly trip: Trip? = none,
+  pub readonly outings: Outings = Outings(),
   pub readonly belongings: Belongings,
   pub readonly colony: Colony,
   pub readonly manners: Manners = Manners(),
@@ -46,8 +38,6 @@ pub type World {
   pub readonly chimney: Chimney = Chimney(),
   pub readonly luck: Luck = Luck(),
   pub readonly ticks: Int = 0,
-  ticks_at_home: Int = 0,
-  grudges: Grudges = Grudges(),
   seepage: Seepage = Seepage(),
   dice: Dice,
 }
@@ -55,17 +45,14 @@ pub type World {
   // Earth's own claim counts the grains against its supply, so that has to be the one it began
   // with.
   claim every method { @ground.earth.supply == old @ground.earth.supply }
-  // No trip lasts 60 seconds, and nothing stays in the mortar once she's home.
-  claim match @trip {
-    some(trip) => trip.has_time_left() and trip.ticks < 60 * 60
-    none => every thing in @belongings.things { thing.place != :in_mortar }
+  // Nothing stays in the mortar once she's home.
+  claim if @outings.trip is none {
+    every thing in @belongings.things { thing.place != :in_mortar }
   }
   // Only she puts anything into the mortar, or takes anything out.
   claim every method except [step, move_witch] { leaves_mortar_alone(old @belongings, @belongings) }
   // No tap, peck or cave-in changes her trip.
-  claim every method except [step, move_witch, brood, send_witch] {
-    identical(@trip, old @trip) and @ticks_at_home == old @ticks_at_home
-  }
+  claim every method except [step, move_witch, send_witch] { identical(@outings, old @outings) }
   // Nothing that the hut or Baba Yaga does makes an offer, or changes which was the last.
   claim every method except [offer] {
     identical(@last_offer, old @last_offer)
@@ -98,7 +85,7 @@ pub fn World.new(seed: u32) -> World {
 pub fn World.time(self) -> F32 { F32(@ticks % 1_000_000) * land.tick }
 
 pub fn World.is_alarmed(self, worm: Worm) -> Bool {
-  worm.errand != :swallowed and @trip is some(trip) and trip.alarms(worm.head())
+  worm.errand != :swallowed and @outings.trip is some(trip) and trip.alarms(worm.head())
 }
 
 // Suggests that the hut dig at x.
@@ -130,25 +117,22 @@ pub fn World.offer(edit self, x: F32) {
 pub fn World.send_witch(edit self) {
   claim identical(@hut, old @hut) and identical(@manners, old @manners)
   claim identical(@belongings, old @belongings)
-  claim if old @trip is none and @trip is some(trip) { trip.stage == :launch and trip.ticks == 0 }
-  claim if old @trip is none {
-    (@trip is none) == every thing in @belongings.things { thing.place == :indoors }
+  claim if old @outings.trip is none and @outings.trip is some(trip) {
+    trip.stage == :launch and trip.ticks == 0
+  }
+
+  claim if old @outings.trip is none {
+    (@outings.trip is none) == every thing in @belongings.things { thing.place == :indoors }
   } else {
     identical(self, old self)
   }
 
-  if @trip is not none { return }
-  if @belongings.tally().indoors == thing_count { return @witch.notice(:nothing_to_fetch) }
-
-  @trip = Trip(@grudges.choose(@things_on_display()), @hut)
-  @witch.notice(:setting_out)
+  @outings.send(@hut, @belongings, edit @witch)
 }
-
-fn World.things_on_display(self) -> List<Int> { Room.all.map(room => things_in(room, @belongings)) }
 
 // While she's out, she has other things to talk about.
 fn World.notice_from_stove(edit self, occasion: Occasion) {
-  if @trip is none { @witch.notice(occasion) }
+  if @outings.trip is none { @witch.notice(occasion) }
 }
 
 pub fn World.step(edit self, dials: Dials) {
@@ -156,7 +140,7 @@ pub fn World.step(edit self, dials: Dials) {
   claim Ground.step called
 
   // No thread of earth outlasts the tick that made it.
-  claim every x in 0..land.width { not is_thread(@ground.earth.cells, @ground.tops, x) }
+  claim has_no_thread(@ground.earth.cells, @ground.tops)
 
   // Once the hut has arrived, only a tap somewhere else can keep it from pecking.
   claim if old (@hut.act is :peer | :rake | :tip and not @manners.calls_away(@hut)) {
@@ -184,28 +168,18 @@ pub fn World.step(edit self, dials: Dials) {
     identical(some(@hut.spot), old @manners.offering(@hut))
   }
 
-  claim ages_trip(old @trip, @trip) and keeps_load(old @belongings, @belongings, @trip)
-  claim keeps_count_at_home(old @trip, old @ticks_at_home, @trip, @ticks_at_home)
-
-  // No tick ends with her in solid earth.
-  claim if @trip is some(trip) { trip.is_in_hut() or is_cleared(trip.mortar.at, @ground) }
-
-  // She goes out by herself just when she has been home for two minutes, and has good reason to.
-  claim if old @trip is none {
-    (@trip is not none) == has_had_enough(@ticks_at_home, @belongings)
-  }
-
+  claim keeps_trip_rules(old self, self)
   claim keeps_chimney_rules(old self, self, dials.rain)
 
   @ticks += 1
   @luck.step()
 
   // The lid moves first, so that it's out of the way of whatever goes through on this tick.
-  @chimney.move_lid(dials.rain, is_lid_pushed(@colony, @trip))
+  @chimney.move_lid(dials.rain, is_lid_pushed(@colony, @outings.trip))
   @move_hut(dials)
   @chimney.move_smoke(@hut)
   @move_passengers()
-  if @trip is none { @witch.look_around(@hut, @chimney) }
+  if @outings.trip is none { @witch.look_around(@hut, @chimney) }
   @witch.step(@hut, @belongings.share_lost())
   outdoors.step(edit @belongings, @ground)
   @colony.step(dials.rain, edit @ground, edit @belongings, edit @dice)
@@ -246,7 +220,7 @@ fn World.move_passengers(edit self) {
 
 fn World.move_earth(edit self, dials: Dials) {
   claim identical(@hut, old @hut) and identical(@manners, old @manners)
-  claim every x in 0..land.width { not is_thread(@ground.earth.cells, @ground.tops, x) }
+  claim has_no_thread(@ground.earth.cells, @ground.tops)
 
   for x in @weather.step(dials.rain, @ground, edit @dice) { @seepage.splash(x) }
   @seepage.step(edit @ground, edit @dice)
@@ -257,48 +231,15 @@ fn World.move_earth(edit self, dials: Dials) {
 
 // She moves after the earth does, so that she digs herself out of whatever has just fallen on her.
 fn World.move_witch(edit self) {
-  proved require every x in 0..land.width { not is_thread(@ground.earth.cells, @ground.tops, x) }
+  proved require has_no_thread(@ground.earth.cells, @ground.tops)
+  claim has_no_thread(@ground.earth.cells, @ground.tops) and keeps_trip_rules(old self, self)
   claim identical(@hut, old @hut) and identical(@manners, old @manners)
   claim identical(@colony, old @colony)
-  claim if @trip is some(trip) { trip.is_in_hut() or is_cleared(trip.mortar.at, @ground) }
-  claim every x in 0..land.width { not is_thread(@ground.earth.cells, @ground.tops, x) }
-  claim ages_trip(old @trip, @trip) and keeps_load(old @belongings, @belongings, @trip)
-  claim keeps_count_at_home(old @trip, old @ticks_at_home, @trip, @ticks_at_home)
-  claim if uses_chimney(old @trip, @trip) { old @trip is some(trip) and trip.pushes_lid() }
-  claim if old @trip is none {
-    (@trip is not none) == has_had_enough(@ticks_at_home, @belongings)
+  claim if uses_chimney(old @outings.trip, @outings.trip) {
+    old @outings.trip is some(trip) and trip.pushes_lid()
   }
 
-  some(trip) = edit @trip else return @brood()
-  trip.step(@hut, edit @ground, edit @belongings, edit @dice)
-  slumping.topple_threads(edit @ground, edit @dice)
-  if occasion_of(trip.stage) is some(occasion) { @witch.notice(occasion) }
-  if not trip.is_over() { return }
-
-  (@trip, @ticks_at_home) = (none, 0)
-  indoors.unload_mortar(edit @belongings, edit @dice)
-  if @belongings.tally().indoors == thing_count {
-    @witch.celebrate()
-  } else {
-    @witch.notice(:homecoming)
-  }
-}
-
-fn World.brood(edit self) {
-  @ticks_at_home += 1
-  if @ticks_at_home >= ticks_between_trips
-      and @belongings.tally().indoors < too_few_things
-      and @things_on_display().any(count => count >= well_furnished) {
-    @send_witch()
-  }
-}
-
-table occasion_of(stage: Stage) -> Occasion? {
-  :search   => :search
-  :dig      => :dig
-  :sweep    => :sweep
-  :homeward => :homeward
-  else      => none
+  @outings.step(@hut, edit @witch, edit @ground, edit @belongings, edit @dice)
 }
 
 fn World.choose_spot(edit self) {

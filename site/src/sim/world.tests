@@ -1,11 +1,12 @@
 import shading { Vec2, vec2 }
 import ../rules/belongings { Place }
 import ../rules/body { Body }
-import ../rules/floor_plan { niches }
+import ../rules/floor_plan { Room, niches }
 import ../rules/grain { Grain, Soil, Wetness }
 import ./chimney { with_lid_propped }
 import ./colony { dig_room }
 import ./dials { Percent }
+import ./household { things_in }
 import ./thread_watch { ThreadWatch }
 import ./world_watch { WorldWatch, census }
 

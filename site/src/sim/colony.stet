@@ -33,6 +33,12 @@ pub type Colony {
   // A worm is inside the hut for just as long as its countdown runs.
   claim every id, worm in @worms { (worm.errand == :swallowed) == (@belly.ticks_left[id] > 0) }
   claim every method except [feed, move_escapers] { @belly == old @belly }
+  // Only a swallowed worm starts a leap, so one that has cleared the chimney stays clear of it.
+  claim every method except [move_escapers] {
+    every id, worm in @worms {
+      if worm.errand == :leap { old @worms[id].errand == :leap }
+    }
+  }
   claim every worm in @worms {
     if worm.job() is some(job) { job.is_sound() }
   }
@@ -72,6 +78,13 @@ pub fn Colony.new(basking_at: F32, edit ground: Ground, edit dice: Dice) -> Colo
 
 // ## Being eaten
 
+// No worm has a new errand, unless it has just been caught, and has the climb ahead of it.
+pub spec fn only_catches(colony: Colony, next: Colony) -> Bool {
+  every id, worm in next.worms {
+    worm.errand == colony.worms[id].errand or next.belly.ticks_left[id] > 1
+  }
+}
+
 // Swallows any worms that are at the beak, with whatever they're towing. Returns whether there were
 // some.
 pub fn Colony.feed(edit self, hut: Hut, edit belongings: Belongings) -> Bool {
@@ -80,6 +93,8 @@ pub fn Colony.feed(edit self, hut: Hut, edit belongings: Belongings) -> Bool {
   claim every id, ticks in old @belly.ticks_left {
     if ticks > 0 { @belly.ticks_left[id] == ticks }
   }
+
+  claim only_catches(old self, self)
 
   var is_fed = false
   for id in 0..worm_count {
@@ -126,12 +141,9 @@ pub fn Colony.move_escapers(edit self, hut: Hut) {
   }
 }
 
+// A worm that has leapt holds the lid up until its tail is out.
 pub fn Colony.pushes_lid(self) -> Bool {
-  for id, worm in @worms {
-    if escape.pushes_lid(worm, @belly.ticks_left[id]) { return true }
-  }
-
-  false
+  @belly.ticks_left.any(escape.pushes_lid) or @worms.any(worm => worm.errand == :leap)
 }
 
 // ## Errands

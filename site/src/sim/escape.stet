@@ -19,10 +19,8 @@ const way_out: [Vec2; _] = [
   chimney_top - vec2(0, 8),
 ]
 
-// A worm pushes the lid from just before its hat gets there, and holds it up until its tail is out.
-pub fn pushes_lid(worm: Worm, ticks_left: Int) -> Bool {
-  0 < ticks_left <= 68 or worm.errand == :leap
-}
+// A worm pushes the lid from just before its hat gets there, until it leaps.
+pub fn pushes_lid(ticks_left: Int) -> Bool { 0 < ticks_left <= 68 }
 
 pub fn enter(edit worm: Worm, hut: Hut) {
   (worm.errand, worm.route) = (:swallowed, [])

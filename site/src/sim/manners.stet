@@ -41,6 +41,7 @@ pub fn Aim.deepest_row(self) -> Int {
 pub type Manners {
   pub readonly aim: Aim = :heap,
   pub readonly offered: Plan? = none,
+  pub readonly last_offer: F32? = none,
   pub readonly lengthens_walk: Bool = false,
   pub readonly was_called_off: Bool = false,
   pecks: Int = 0,
@@ -63,6 +64,7 @@ pub fn Manners.new() -> Manners { Manners {} }
 // Tapping a spot again earns it another round, or one more stroke in a round that's still to come.
 // The spot stays where it was first offered, so that it doesn't drift away from a shaky finger.
 pub fn Manners.offer(edit self, x: F32, hut: Hut) {
+  @last_offer = x
   if edit @offered is some(plan) and is_same_spot(x, plan.x) {
     plan.strokes = min(plan.strokes + 1, most_strokes)
   } else {
@@ -84,6 +86,8 @@ fn Manners.has_accepted(self, x: F32, hut: Hut) -> Bool {
 
 // Where the hut will dig for the offer that it has yet to peck, which is where the star goes.
 pub fn Manners.offering(self, hut: Hut) -> F32? {
+  claim if @offered is some(plan) { identical(result, some(within_reach(plan.x))) }
+
   if @offered is some(plan) { return within_reach(plan.x) }
   if @aim == :offering and hut.act is not :gulp | :rest { hut.spot } else { none }
 }

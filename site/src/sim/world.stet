@@ -2,7 +2,7 @@
 import ../rules/belongings { Belongings, leaves_mortar_alone }
 import ./chimney { Chimney, is_lid_pushed }
 import ./chimney_spec { keeps_chimney_rules }
-import ./colony { Colony }
+import ./colony { Colony, only_catches }
 import ./dials { Dials }
 import ./dice { Dice }
 import ./ground { Ground }
@@ -13,7 +13,7 @@ import ./jobs_spec { jobs_agree }
 import ./land
 import ./luck { Luck }
 import ./manners { Manners }
-import ./offers_spec { is_called_off_once, is_meant_for, keeps_offer_waiting }
+import ./offers_spec { keeps_offer_rules, takes_offer }
 import ./outdoors
 import ./outings { Outings }
 import ./pecking
@@ -33,7 +33,6 @@ pub type World {
   pub readonly belongings: Belongings,
   pub readonly colony: Colony,
   pub readonly manners: Manners = Manners(),
-  pub readonly last_offer: F32? = none,
   pub readonly weather: Weather = Weather(Dials {}.rain),
   pub readonly chimney: Chimney = Chimney(),
   pub readonly luck: Luck = Luck(),
@@ -55,7 +54,7 @@ pub type World {
   claim every method except [step, move_witch, send_witch] { identical(@outings, old @outings) }
   // Nothing that the hut or Baba Yaga does makes an offer, or changes which was the last.
   claim every method except [offer] {
-    identical(@last_offer, old @last_offer)
+    identical(@manners.last_offer, old @manners.last_offer)
       and if old @manners.offered is none { @manners.offered is none }
   }
   // No tap or peck moves the lid, or lets smoke out.
@@ -88,86 +87,15 @@ pub fn World.is_alarmed(self, worm: Worm) -> Bool {
   worm.errand != :swallowed and @outings.trip is some(trip) and trip.alarms(worm.head())
 }
 
-// Suggests that the hut dig at x.
-pub fn World.offer(edit self, x: F32) {
-  claim terminates
-  claim identical(@hut, old @hut) and @manners.aim == old @manners.aim
-  claim @manners.was_called_off == old @manners.was_called_off
-  claim @manners.offered is some(plan) and (identical(plan.x, x) or is_meant_for(x, plan.x))
-  claim identical(@last_offer, some(x))
+// ## A tick
 
-  // A tap at a new spot lengthens the walk just when it's beyond the spot that the hut is going to.
-  spec is_repeat = old (@manners.offered is some(plan) and is_meant_for(x, plan.x))
-  claim if not is_repeat and @manners.offered is some(plan) {
-    @manners.lengthens_walk == @hut.is_on_way_to(plan.x)
-  }
-
-  claim if is_repeat { @manners.lengthens_walk == old @manners.lengthens_walk }
-  claim if old (@manners.encourages(x, @hut) and not @manners.calls_away(@hut)) {
-    not @manners.calls_away(@hut)
-  }
-
-  @last_offer = x
-  @manners.offer(x, @hut)
-  @colony.lure(x, @ground, edit @dice)
-  @notice_from_stove(:offering)
-}
-
-// Sends Baba Yaga out, unless she's out already or has nothing to fetch.
-pub fn World.send_witch(edit self) {
-  claim identical(@hut, old @hut) and identical(@manners, old @manners)
-  claim identical(@belongings, old @belongings)
-  claim if old @outings.trip is none and @outings.trip is some(trip) {
-    trip.stage == :launch and trip.ticks == 0
-  }
-
-  claim if old @outings.trip is none {
-    (@outings.trip is none) == every thing in @belongings.things { thing.place == :indoors }
-  } else {
-    identical(self, old self)
-  }
-
-  @outings.send(@hut, @belongings, edit @witch)
-}
-
-// While she's out, she has other things to talk about.
-fn World.notice_from_stove(edit self, occasion: Occasion) {
-  if @outings.trip is none { @witch.notice(occasion) }
-}
-
+// The `_spec` file of each subject spells out the rules that are claimed here.
 pub fn World.step(edit self, dials: Dials) {
   claim terminates
   claim Ground.step called
-
-  // No thread of earth outlasts the tick that made it.
   claim has_no_thread(@ground.earth.cells, @ground.tops)
 
-  // Once the hut has arrived, only a tap somewhere else can keep it from pecking.
-  claim if old (@hut.act is :peer | :rake | :tip and not @manners.calls_away(@hut)) {
-    @hut.is_a_tick_nearer_pecking(old @hut) and not @manners.calls_away(@hut)
-  }
-
-  // Once it has been called off, no tap can.
-  claim if old (@hut.act is :peer | :rake | :tip and @manners.was_called_off) {
-    @hut.is_a_tick_nearer_pecking(old @hut)
-  }
-
-  claim is_called_off_once(old @manners, old @hut, @manners, @hut)
-  claim keeps_offer_waiting(old @manners, old @hut, @manners)
-
-  // An offer is never dropped. The hut sets out for it, and knows that its spot was offered until
-  // it has pecked there, so that more taps count as encouragement.
-  claim if old @manners.offered is some(plan) and @manners.offered is none {
-    @manners.aim == :offering and identical(@hut.spot, within_reach(plan.x))
-  }
-
-  claim if old (@manners.aim == :offering and @hut.act != :rest) { @manners.aim == :offering }
-
-  // It sets out for the very place that had the star.
-  claim if old @manners.offered is not none and @manners.offered is none {
-    identical(some(@hut.spot), old @manners.offering(@hut))
-  }
-
+  claim keeps_offer_rules(old @manners, old @hut, @manners, @hut)
   claim keeps_trip_rules(old self, self)
   claim keeps_chimney_rules(old self, self, dials.rain)
 
@@ -188,17 +116,8 @@ pub fn World.step(edit self, dials: Dials) {
 }
 
 fn World.move_hut(edit self, dials: Dials) {
-  claim is_called_off_once(old @manners, old @hut, @manners, @hut)
-  claim keeps_offer_waiting(old @manners, old @hut, @manners)
-  claim if old @manners.offered is some(plan) and @manners.offered is none {
-    @manners.aim == :offering and identical(@hut.spot, within_reach(plan.x))
-  }
-
-  claim if old (@manners.aim == :offering and @hut.act != :rest) { @manners.aim == :offering }
-  claim if old (@hut.act is :peer | :rake | :tip
-      and (@manners.was_called_off or not @manners.calls_away(@hut))) {
-    @hut.is_a_tick_nearer_pecking(old @hut) and identical(@manners, old @manners)
-  }
+  claim keeps_offer_rules(old @manners, old @hut, @manners, @hut)
+  claim only_catches(old @colony, @colony)
 
   if @manners.is_ready(@hut, dials.hunger) { @choose_spot() }
   @hut.step(@ground, dials)
@@ -208,10 +127,49 @@ fn World.move_hut(edit self, dials: Dials) {
   if @hut.is_snapping() { @snap() }
 }
 
+fn World.choose_spot(edit self) {
+  claim @manners.offered is none and @hut.act is :turn | :walk
+  claim if old @manners.offered is some(plan) {
+    @manners.aim == :offering and identical(@hut.spot, within_reach(plan.x))
+  }
+
+  spec walks_on = old (@hut.act == :walk and @manners.lengthens_walk)
+  spec leaves_offer = old @manners.aim == :offering and not walks_on
+  claim @manners.was_called_off
+    == (old @hut.act != :rest and (old @manners.was_called_off or leaves_offer))
+
+  was_raiding = @manners.aim is :raid(_)
+  plan = @manners.choose(@hut, @colony, @belongings, @ground, edit @dice)
+  @hut.go_for(plan.x, plan.strokes)
+  if plan.aim is :raid(_) and not was_raiding {
+    @luck.begin_raid()
+    @notice_from_stove(:raid)
+  }
+}
+
+// The door shuts on any worm that's there, and with luck on some belongings too.
+fn World.snap(edit self) {
+  claim identical(@hut, old @hut) and identical(@manners, old @manners)
+  claim only_catches(old @colony, @colony)
+
+  if @colony.feed(@hut, edit @belongings) { @notice_from_stove(:worm) }
+  if @luck.try_scoop(@manners.aim, @hut, edit @belongings, edit @dice) {
+    @notice_from_stove(:scoop)
+  }
+}
+
+// While she's out, she has other things to talk about.
+fn World.notice_from_stove(edit self, occasion: Occasion) {
+  if @outings.trip is none { @witch.notice(occasion) }
+}
+
 fn World.move_passengers(edit self) {
   claim identical(@hut, old @hut) and identical(@manners, old @manners)
   claim every id, ticks in old @colony.belly.ticks_left {
     @colony.belly.ticks_left[id] == max(ticks - 1, 0)
+      and if @colony.worms[id].errand == :leap {
+        ticks == 1 or old @colony.worms[id].errand == :leap
+      }
   }
 
   indoors.step(@hut, edit @belongings, edit @ground, edit @dice)
@@ -242,32 +200,31 @@ fn World.move_witch(edit self) {
   @outings.step(@hut, edit @witch, edit @ground, edit @belongings, edit @dice)
 }
 
-fn World.choose_spot(edit self) {
-  claim @manners.offered is none and @hut.act is :turn | :walk
-  claim if old @manners.offered is some(plan) {
-    @manners.aim == :offering and identical(@hut.spot, within_reach(plan.x))
-  }
+// ## What the viewer does
 
-  spec walks_on = old (@hut.act == :walk and @manners.lengthens_walk)
-  spec leaves_offer = old @manners.aim == :offering and not walks_on
-  claim @manners.was_called_off
-    == (old @hut.act != :rest and (old @manners.was_called_off or leaves_offer))
+// Suggests that the hut dig at x.
+pub fn World.offer(edit self, x: F32) {
+  claim terminates
+  claim identical(@hut, old @hut) and takes_offer(x, old @manners, @hut, @manners)
 
-  was_raiding = @manners.aim is :raid(_)
-  plan = @manners.choose(@hut, @colony, @belongings, @ground, edit @dice)
-  @hut.go_for(plan.x, plan.strokes)
-  if plan.aim is :raid(_) and not was_raiding {
-    @luck.begin_raid()
-    @notice_from_stove(:raid)
-  }
+  @manners.offer(x, @hut)
+  @colony.lure(x, @ground, edit @dice)
+  @notice_from_stove(:offering)
 }
 
-// The door shuts on any worm that's there, and with luck on some belongings too.
-fn World.snap(edit self) {
+// Sends Baba Yaga out, unless she's out already or has nothing to fetch.
+pub fn World.send_witch(edit self) {
   claim identical(@hut, old @hut) and identical(@manners, old @manners)
-
-  if @colony.feed(@hut, edit @belongings) { @notice_from_stove(:worm) }
-  if @luck.try_scoop(@manners.aim, @hut, edit @belongings, edit @dice) {
-    @notice_from_stove(:scoop)
+  claim identical(@belongings, old @belongings)
+  claim if old @outings.trip is none and @outings.trip is some(trip) {
+    trip.stage == :launch and trip.ticks == 0
   }
+
+  claim if old @outings.trip is none {
+    (@outings.trip is none) == every thing in @belongings.things { thing.place == :indoors }
+  } else {
+    identical(self, old self)
+  }
+
+  @outings.send(@hut, @belongings, edit @witch)
 }

@@ -8,97 +8,18 @@ import ./sim/household { things_in }
 import ./sim/hut { Act }
 import ./sim/witch { is_about_smoke }
 
+import ./page_tests/hues { Hue, is_mostly }
+import ./page_tests/show {
+  Press, Show, Side, all_indoors, button, hint_in, is_pecking, keys_hint, open_show, out_label,
+  picture, send_label, tap_hint,
+}
+
 with test_tabs
-
-// The page, and a twin of its world that's stepped beside it, to say where things should be.
-type Show { tab: BrowserTab, world: World, viewpoint: Viewpoint, dials: Dials = Dials {} }
-
-fn open_show(is_phone: Bool = false, has_touch_screen: Bool = false) -> Show {
-  tab = open_blank_tab()
-  tab.add_gpu()
-  if is_phone or has_touch_screen { tab.add_touch_screen() }
-  if is_phone { tab.resize(404, 800) } else { tab.resize(1224, 720) }
-
-  tab.set_frame_rate(10)
-  tab.set_gpu_drawing(false)
-  tab.visit("/")
-  world = World(seed)
-  Show { tab, viewpoint: Viewpoint(world), world }
-}
-
-fn Show.step_twin(edit self) {
-  @world.step(@dials)
-  @viewpoint.follow(@world)
-}
-
-// Plays on, a frame at a time, and draws the first frame in which the world is ready.
-fn Show.play_until(edit self, is_ready: fn(World) -> Bool, minutes: Int = 2) {
-  for skipped in 0..minutes * 600 {
-    for _ in 0..6 { @step_twin() }
-    if not is_ready(@world) { continue }
-
-    wait(100ms * skipped)
-    @tab.set_gpu_drawing(true)
-    wait(100ms)
-    @tab.set_gpu_drawing(false)
-    return
-  }
-
-  panic("it didn't happen in {minutes} minutes")
-}
-
-type Hue = black | white | red | pink | yellow | green | blue | other
-
-fn hue_of(color: TestColor) -> Hue {
-  TestColor { r, g, b, .. } = color
-  if max(r, max(g, b)) < 70 { return :black }
-  if min(r, min(g, b)) > 185 { return :white }
-  if r > 200 and g > 140 and b < 130 { return :yellow }
-  if r > 200 and 90 < g < b { return :pink }
-  if r > 140 and g < 100 and b < 80 { return :red }
-  if g > r + 20 and g > b + 10 and b < 120 { return :green }
-  if b > r + 50 and b > 120 { :blue } else { :other }
-}
-
-// Where a place in the world is, in pixels from the canvas's top left corner.
-fn Show.pixel_of(self, at: Vec2) -> (F64, F64) {
-  box = @tab.bounding_box(css("canvas"))
-
-  // A phone shows 190 grains around the focus, and the wide window shows all 480.
-  grains = (240.0 * box.width / box.height).clamp(190.0, 480.0)
-  left = (F64(@viewpoint.focus) - grains / 2.0).clamp(0.0, 480.0 - grains)
-  scale = box.width / grains
-  ((F64(at.x) - left) * scale, box.height - F64(240 - at.y) * scale)
-}
-
-// The color that the canvas has at a place in the world.
-fn Show.color_at(self, at: Vec2) -> TestColor {
-  (x, y) = @pixel_of(at)
-  @tab.color_at(css("canvas"), x, y)
-}
-
-fn Show.hue_at(self, at: Vec2) -> Hue { hue_of(@color_at(at)) }
-
-fn Show.hue_aboard(self, x: F32, y: F32) -> Hue { @hue_at(@world.hut.to_world(vec2(x, y))) }
-
-// Looking is slow, so this takes only the last few places.
-fn Show.hues_at(self, places: [Vec2]) -> List<Hue> {
-  places[max(places.size - 7, 0)..].map(at => @hue_at(at))
-}
-
-fn is_mostly(hues: [Hue], hue: Hue) -> Bool { 2 * hues.count(seen => seen == hue) > hues.size }
-
-// Small things overlap, so this asks only that most have the hue.
-fn Show.shows_most(self, places: [Vec2], hue: Hue) -> Bool { is_mostly(@hues_at(places), hue) }
-
-fn Show.shows_her_skirt(self) -> Bool {
-  @shows_most(List.filled_by(5, k => @world.hut.to_world(vec2(F32(k) - 4, -10))), :blue)
-}
 
 test "the first screen has the sky, the forest, the ground and the hut" {
   set_time_limit(10m)
   var show = open_show()
-  show.play_until(_ => true)
+  show.draw_frame()
   expect show.hue_at(vec2(130, 60)) == :blue
   expect show.hue_at(vec2(372, 43)) == :yellow  // The sun
   expect show.hue_at(vec2(34, 80)) == :green    // A fir
@@ -110,10 +31,10 @@ test "the first screen has the sky, the forest, the ground and the hut" {
     :white,
   )
 
-  expect show.hue_aboard(-13, -20) == :white  // The stove
+  expect show.hue_at(show.aboard(-13, -20)) == :white  // The stove
   expect show.shows_her_skirt()
-  expect show.hue_aboard(0, -63) == :red        // The comb
-  expect show.hue_aboard(42, -14.8) == :yellow  // The door
+  expect show.shows_hut()
+  expect show.hue_at(show.aboard(42, -14.8)) == :yellow  // The door
   for foot in show.world.hut.feet { expect show.hue_at(foot.at + vec2(1.4, -1.6)) == :yellow }
 }
 
@@ -147,7 +68,7 @@ fn places_on_display(world: World, kind: Kind) -> List<Vec2> {
 test "embers glow indoors, in the air and on the ground" {
   set_time_limit(10m)
   var show = open_show()
-  show.play_until(_ => true)
+  show.draw_frame()
   indoors =
     places_of(show.world, :ember, place => place == :indoors).map(at => show.world.hut.to_world(at))
   expect show.shows_most(indoors, :yellow)
@@ -205,7 +126,7 @@ test "pink worms furnish a blue bedroom" {
   // A glint hides each thing on display for half a second in every three, so look three times.
   var embers = List<Hue>()
   for _ in 0..3 {
-    _ = show.skip_frames(6)
+    show.play_for(600ms)
     show.play_until(world => places_on_display(world, :ember).size >= 2, minutes: 5)
     embers += show.hues_at(places_on_display(show.world, :ember))
   }
@@ -253,101 +174,68 @@ test "a swallowed worm shows indoors, and then in the sky under a red toadstool"
   expect show.shows_most(List.filled_by(5, k => worm.head() + vec2(F32(k) - 2, -12)), :red)
 }
 
-fn Show.turn_dials(edit self, dials: Dials) {
-  @tab.type("Hunger", "{dials.hunger}")
-  @tab.type("Kick", "{dials.kick}")
-  @tab.type("Rain", "{dials.rain}")
-  @dials = dials
-}
-
-fn Show.expect_tally(self) {
-  counts = @world.belongings.tally()
-  expect @tab.texts(css("dt"))
-    == ["indoors", "airborne", "in the dirt", "with worms", "in the mortar"]
-  expect @tab.texts(css("dd"))
-    == [counts.indoors, counts.airborne, counts.buried, counts.with_worms, counts.in_mortar].map(
-      count => "{count}"
-    )
-}
-
 test "the dials reach the world, the tally follows it, and Baba Yaga complains" {
   set_time_limit(10m)
   var show = open_show()
   show.turn_dials(Dials { hunger: 100, kick: 10, rain: 90 })
-  show.play_until(_ => true)
-  expect show.tab.texts(css("dd")) == ["180", "0", "0", "0", "0"]
-  expect show.tab.count(css(".bubble")) == 0
+  show.draw_frame()
+  expect show.tally() == all_indoors
+  expect show.remarks().is_empty()
 
   show.play_until(world => world.hut.act == :peck)
-  expect show.tab.texts(css(".bubble")) == ["Not the beans!"]
-  show.expect_tally()
+  expect show.remarks() == ["Not the beans!"]
+  show.expect_twins_tally()
   drops = show.world.weather.drops.filter(drop => 50 < drop.y < 80 and 60 < drop.x < 130)
   expect show.shows_most(drops.map(drop => drop - vec2(0.2, 2)), :white)
 
   show.play_until(world => world.belongings.tally().with_worms > 0)
-  show.expect_tally()
+  show.expect_twins_tally()
 }
 
 test "a tap on the soil is marked with a star, and a sleepy hut comes to peck there" {
   set_time_limit(10m)
   var show = open_show()
   show.turn_dials(Dials { hunger: 0 })
-  show.tab.point_at(css("canvas"), 1000.0, 420.0)
-  show.tab.pointer_down()
-  show.tab.pointer_up()
-  show.world.offer(400)
+  show.click_soil(400)
 
-  show.play_until(_ => true)
-  expect show.hue_at(show.world.ground.surface_at(400) - vec2(0, 22)) == :yellow
+  show.draw_frame()
+  expect show.shows_star_at(400)
   expect show.tab.is_visible("Don't encourage it!")
 
-  show.play_until(world => world.hut.act == :peck and world.hut.ticks > 12)
-  expect (show.world.hut.beak().x - 400).abs() < 8
-  expect show.hue_aboard(0, -63) == :red
+  show.expect_next_peck_at(400)
 }
 
 test "on a phone, the picture follows the hut, and a tap offers the soil under the finger" {
   set_time_limit(10m)
-  var show = open_show(is_phone: true)
+  var show = open_show(screen: :wide_phone)
   show.turn_dials(Dials { hunger: 0 })
-  box = show.tab.bounding_box(css("canvas"))
-  expect box.width == 380.0 and not show.tab.overflows_horizontally(css("html"))
-  show.viewpoint.aspect = F32(box.width / box.height)
+  expect show.width == 380.0 and not show.tab.overflows_horizontally(css("html"))
 
   // A grain is two pixels. The hut naps 36 grains short of its last spot, or at first at 175, and
   // the middle of the picture is 14 ahead of it. For the last tap, that's against the left side.
   for (pixel, spot) in [
     (341, F32(264.5)), (20, F32(157.5)), (2, F32(85.5)), (36, F32(30.5)), (301, F32(150.5)),
   ] {
-    _ = show.skip_frames(60)
+    show.play_for(6s)
     expect show.world.hut.is_dozing()
-    show.tab.finger_down(css("canvas"), F64(pixel), box.height - 150.0)
-    show.tab.finger_up()
-
-    // The twin needs the very same number as the page, or their worlds would drift apart.
-    show.viewpoint.tap(F32(F64(pixel) / box.width), edit show.world)
+    show.tap(F64(pixel))
     expect show.world.manners.offering(show.world.hut) is some(x) and (x - spot).abs() < 0.5
 
-    show.play_until(_ => true)
-    expect show.hue_at(show.world.ground.surface_at(spot) - vec2(0, 22)) == :yellow
-
-    show.play_until(world => world.hut.act == :peck and world.hut.ticks > 12)
-    expect (show.world.hut.beak().x - spot).abs() < 8
-    expect show.hue_aboard(0, -63) == :red
-    show.expect_tally()
+    show.draw_frame()
+    expect show.shows_star_at(spot)
+    show.expect_next_peck_at(spot)
   }
 }
 
 test "on a phone, a still finger that drums to one side of the hut has it peck and spill" {
   set_time_limit(10m)
-  var show = open_show(is_phone: true), has_spilled = false
+  var show = open_show(screen: :wide_phone), has_spilled = false
   show.turn_dials(Dials { hunger: 0 })
-  wait(3s)
+  show.play_for(3s)
   for _ in 0..20 {
-    show.tab.finger_down(css("canvas"), 220.0, 480.0)
-    show.tab.finger_up()
-    wait(300ms)
-    if show.tab.texts(css("dd"))[0] != "180" { has_spilled = true }
+    show.tap(220.0)
+    show.play_for(300ms)
+    if show.has_spilled() { has_spilled = true }
   }
 
   expect has_spilled
@@ -355,77 +243,43 @@ test "on a phone, a still finger that drums to one side of the hut has it peck a
 
 test "on a phone, two still fingers that drum in turn have the hut peck under one or the other" {
   set_time_limit(10m)
-  var show = open_show(is_phone: true), pecks = List<F64>()
-  show.tab.resize(390, 844)
-  box = show.tab.bounding_box(css("canvas"))
-  show.viewpoint.aspect = F32(box.width / box.height)
-  _ = show.skip_frames(1)
+  var show = open_show(screen: :phone), pecks = List<F64>()
+  show.play_for(100ms)
 
   // Frames are 100 ms apart, so gaps of two and three make four taps a second.
-  pixels = [(box.width * 0.3).round(), (box.width * 0.7).round()]
+  pixels = [(show.width * 0.3).round(), (show.width * 0.7).round()]
   for tap in 0..240 {
-    finger = tap % 2
-    show.tab.finger_down(css("canvas"), pixels[finger], 480.0, finger: finger + 1)
-    show.tab.finger_up(finger: finger + 1)
-    show.viewpoint.tap(F32(pixels[finger] / box.width), edit show.world)
-    if show.skip_frames(2 + finger) > 0 {
-      camera = show.viewpoint.camera()
-      pecks.push(F64((show.world.hut.spot - camera.top_left.x) / camera.size.x) * box.width)
-    }
+    (finger, pecks_before) = (tap % 2, copy show.pecks)
+    show.tap(pixels[finger], finger: finger + 1)
+    show.play_for(100ms * (2 + finger))
+    if show.pecks > pecks_before { pecks.push(show.pixel_of(vec2(show.world.hut.spot, 0)).0) }
   }
 
   expect pecks.size >= 4
   expect pecks.all(peck => pixels.any(pixel => (peck - pixel).abs() < 1.0))
-  show.expect_tally()
+  show.expect_twins_tally()
 }
 
 // A phone on which the hut has had no hunger for five seconds.
 fn open_sleeping_phone() -> Show {
-  var show = open_show(is_phone: true)
-  show.tab.resize(390, 844)
-  box = show.tab.bounding_box(css("canvas"))
-  show.viewpoint.aspect = F32(box.width / box.height)
+  var show = open_show(screen: :phone)
   show.turn_dials(Dials { hunger: 0 })
-  _ = show.skip_frames(50)
+  show.play_for(5s)
   show
-}
-
-// The soil that's this many pixels across a phone's picture.
-fn Show.soil_at(self, pixel: F64) -> F32 {
-  camera = @viewpoint.camera()
-  camera.top_left.x + F32(pixel / @tab.bounding_box(css("canvas")).width) * camera.size.x
-}
-
-fn Show.tap_twin(edit self, pixel: F64) {
-  @viewpoint.tap(F32(pixel / @tab.bounding_box(css("canvas")).width), edit @world)
-}
-
-// The star has a gold middle, and a long red point below that.
-fn Show.shows_star_at(self, x: F32) -> Bool {
-  middle = @world.ground.surface_at(x) + vec2(0, (@world.time() * 5).sin() - 22)
-  @hue_at(middle) == :yellow and @hue_at(middle + vec2(0, 5)) == :red
-}
-
-fn Show.expect_peck_at(edit self, spot: F32) {
-  @play_until(
-    world => world.hut.act == :peck and world.hut.ticks > 12 and (world.hut.spot - spot).abs() < 0.5
-  )
-  expect @hue_aboard(0, -63) == :red
-  @expect_tally()
 }
 
 test "a pinch, a drag, an interrupted touch and a right click all leave the hut asleep" {
   set_time_limit(10m)
   var show = open_sleeping_phone()
-  (tab, picture) = (show.tab, css("canvas"))
+  tab = show.tab
   match each("pinch", "pinch with a still finger", "drag", "interruption", "right click") {
     "drag" => {
-      tab.finger_down(picture, 220.0, 480.0)
-      tab.finger_move(picture, 320.0, 480.0)
+      show.put_finger(220.0)
+      show.slide_finger(320.0)
       tab.finger_up()
     }
     "interruption" => {
-      tab.finger_down(picture, 320.0, 480.0)
+      show.put_finger(320.0)
       tab.cancel_touch()
     }
     "right click" => {
@@ -433,86 +287,81 @@ test "a pinch, a drag, an interrupted touch and a right click all leave the hut 
       tab.right_click(picture)
     }
     pinch => {
-      tab.finger_down(picture, 260.0, 480.0, finger: 1)
-      tab.finger_down(picture, 320.0, 480.0, finger: 2)
-      tab.finger_move(picture, 100.0, 480.0, finger: 1)
-      if pinch == "pinch" { tab.finger_move(picture, 360.0, 480.0, finger: 2) }
+      show.put_finger(260.0, finger: 1)
+      show.put_finger(320.0, finger: 2)
+      show.slide_finger(100.0, finger: 1)
+      if pinch == "pinch" { show.slide_finger(360.0, finger: 2) }
       tab.finger_up(finger: 1)
       tab.finger_up(finger: 2)
     }
   }
 
-  show.play_until(_ => true)
+  show.draw_frame()
   expect not show.shows_star_at(show.soil_at(320.0))
 
-  _ = show.skip_frames(150)
-  show.play_until(_ => true)
-  expect tab.texts(css("dd")) == ["180", "0", "0", "0", "0"]
-  expect show.world.hut.is_dozing() and show.hue_aboard(0, -63) == :red
+  show.play_for(15s)
+  show.draw_frame()
+  expect show.tally() == all_indoors
+  expect show.world.hut.is_dozing() and show.shows_hut()
 }
 
 test "a finger that slips five pixels offers the soil under it, as it lifts" {
   set_time_limit(10m)
   var show = open_sleeping_phone()
   spot = show.soil_at(325.0)
-  show.tab.finger_down(css("canvas"), 320.0, 480.0)
-  show.tab.finger_move(css("canvas"), 325.0, 480.0)
-  show.play_until(_ => true)
+  show.put_finger(320.0)
+  show.slide_finger(325.0)
+  show.draw_frame()
   expect not show.shows_star_at(show.soil_at(320.0)) and not show.shows_star_at(spot)
 
-  show.tab.finger_up()
-  show.tap_twin(325.0)
-  show.play_until(_ => true)
+  show.finish_tap(325.0)
+  show.draw_frame()
   expect show.shows_star_at(spot)
-  show.expect_peck_at(spot)
+  show.expect_next_peck_at(spot)
 }
 
 test "two fingers that are down together both count, each as it lifts" {
   set_time_limit(10m)
   var show = open_sleeping_phone()
   spots = [show.soil_at(40.0), show.soil_at(320.0)]
-  show.tab.finger_down(css("canvas"), 40.0, 480.0, finger: 1)
-  show.tab.finger_down(css("canvas"), 320.0, 480.0, finger: 2)
-  show.tab.finger_up(finger: 1)
-  show.tap_twin(40.0)
-  show.play_until(_ => true)
+  show.put_finger(40.0, finger: 1)
+  show.put_finger(320.0, finger: 2)
+  show.finish_tap(40.0, finger: 1)
+  show.draw_frame()
   expect show.shows_star_at(spots[0]) and not show.shows_star_at(spots[1])
 
-  show.tab.finger_up(finger: 2)
-  show.tap_twin(320.0)
-  show.play_until(_ => true)
+  show.finish_tap(320.0, finger: 2)
+  show.draw_frame()
   expect show.shows_star_at(spots[1]) and not show.shows_star_at(spots[0])
-  show.expect_peck_at(spots[1])
+  show.expect_next_peck_at(spots[1])
 }
 
 test "a mouse's main button counts as it's pressed, and not again as it's let go" {
   set_time_limit(10m)
   var show = open_show()
   show.turn_dials(Dials { hunger: 0 })
-  show.tab.point_at(css("canvas"), 1000.0, 420.0)
-  show.tab.pointer_down()
-  show.world.offer(400)
-  show.play_until(_ => true)
+  show.press_mouse(400)
+  show.draw_frame()
   expect show.shows_star_at(400)
 
   show.tab.pointer_up()
   show.play_until(world => world.hut.is_dozing())
-  expect not show.shows_star_at(400) and show.hue_aboard(0, -63) == :red
-  show.expect_tally()
+  expect not show.shows_star_at(400) and show.shows_hut()
+  show.expect_twins_tally()
 }
 
 test "a window that's both narrow and short gives up none of its picture to the button" {
   tab = open_tab("/")
   tab.resize(each(320, 440), 410)
-  expect tab.bounding_box(css("canvas")).height >= 220.0
+  expect tab.bounding_box(picture).height >= 220.0
   expect not tab.overflows_horizontally(css("html"))
 }
 
 test "a phone on its side shows the whole height of the world" {
   tab = open_tab("/")
   tab.resize(667, 331)
-  picture = tab.bounding_box(css("canvas"))
-  expect picture.width <= 2.0 * picture.height + 1.0
+  box = tab.bounding_box(picture)
+  expect box.width <= 2.0 * box.height + 1.0
 }
 
 fn is_inside(box: BoundingBox, outer: BoundingBox) -> Bool {
@@ -527,27 +376,29 @@ test "a split screen shows the whole hut, with her remark above its room and its
   width = each(412, 320, 479)
   var show = open_show()
   show.tab.resize(width, 320)
-  picture = show.tab.bounding_box(css("canvas"))
+  box = show.tab.bounding_box(picture)
 
   show.play_until(world => world.ticks >= 5 * 60)
-  words = show.tab.bounding_box(css(".bubble"))
-  expect show.tab.texts(css(".bubble")) == ["Not the beans!"] and is_inside(words, picture)
-  for corner in [vec2(-34, -39), vec2(36, -39), vec2(54, -19)] {
-    expect words.y + words.height < picture.y + show.pixel_of(show.world.hut.to_world(corner)).1
+  expect show.remarks() == ["Not the beans!"] and is_inside(show.bubble(), box)
+  for corner in [show.aboard(-34, -39), show.aboard(36, -39), show.aboard(54, -19)] {
+    expect show.bubble_height_over(corner) > 0.0
   }
 
   // These are the top of the open lid, the comb, the tail and the door.
   show.play_until(world => world.ticks >= 13 * 60)
   for tip in [vec2(-26, -78), vec2(0, -68), vec2(-65, -12), vec2(54, -8)] {
     (x, y) = show.pixel_of(show.world.hut.to_world(tip))
-    expect 0.0 < x < picture.width and 0.0 < y < picture.height
+    expect 0.0 < x < box.width and 0.0 < y < box.height
   }
 
-  expect show.hue_aboard(0, -63) == :red
-  window = BoundingBox { x: 0.0, y: 0.0, width: F64(width), height: 320.0 }
+  expect show.shows_hut()
   for part in show.tab.bounding_boxes(css("canvas, .dials label, .send, .tally div")) {
-    expect is_inside(part, window)
+    expect is_in_window(part, width, 320)
   }
+}
+
+fn is_in_window(box: BoundingBox, width: Int, height: Int) -> Bool {
+  is_inside(box, BoundingBox { x: 0.0, y: 0.0, width: F64(width), height: F64(height) })
 }
 
 fn windows() -> List<(Int, Int)> {
@@ -567,14 +418,12 @@ test "every window shows the whole height of the world, at a fair size, with all
   tab = open_tab("/")
   for (width, height) in windows() {
     tab.resize(width, height)
-    picture = tab.bounding_box(css("canvas"))
-    expect picture.width <= 2.0 * picture.height + 1.0
+    box = tab.bounding_box(picture)
+    expect box.width <= 2.0 * box.height + 1.0
     is_split_screen = width < 480 and height < 400
-    expect min(picture.width, picture.height) >= if is_split_screen { 180.0 } else { 220.0 }
-    for part in [css("canvas"), css("h1"), css(".dials"), css(".send"), css(".tally")] {
-      box = tab.bounding_box(part)
-      expect box.x >= 0.0 and box.x + box.width <= F64(width)
-      expect box.y >= 0.0 and box.y + box.height <= F64(height)
+    expect min(box.width, box.height) >= if is_split_screen { 180.0 } else { 220.0 }
+    for part in [picture, css("h1"), css(".dials"), button, css(".tally")] {
+      expect is_in_window(tab.bounding_box(part), width, height)
     }
 
     expect not tab.overflows_horizontally(css("html"))
@@ -584,10 +433,10 @@ test "every window shows the whole height of the world, at a fair size, with all
 test "an arrow key offers a spot too" {
   set_time_limit(10m)
   var show = open_show()
-  show.tab.press_in(css("canvas"), "left")
-  show.world.offer(show.world.hut.at.x - 90)
+  show.tab.focus(picture)
+  show.press_arrow(:left)
   show.play_until(world => world.hut.act == :peer)
-  expect show.world.hut.at.x < 130 and show.hue_aboard(0, -63) == :red
+  expect show.world.hut.at.x < 130 and show.shows_hut()
 }
 
 test "the down arrow taps the same spot again, so a keyboard can have the hut dig deep too" {
@@ -595,102 +444,85 @@ test "the down arrow taps the same spot again, so a keyboard can have the hut di
   var show = open_show()
   show.turn_dials(Dials { hunger: 0 })
   spot = show.world.hut.at.x - 90
-  for key in ["left", "down", "down", "down", "down"] {
-    show.tab.press_in(css("canvas"), key)
-    show.world.offer(spot)
-    _ = show.skip_frames(3)
+  show.tab.focus(picture)
+  show.press_arrow(:left)
+  show.play_for(300ms)
+  for _ in 0..4 {
+    show.press_down_arrow(spot)
+    show.play_for(300ms)
   }
 
   // The first press alone would earn just one peck.
   show.play_until(world => world.hut.act == :gulp)
-  show.play_until(world => world.hut.act == :peck and world.hut.ticks > 12)
-  expect (show.world.hut.beak().x - spot).abs() < 8 and show.world.ground.top_at(spot) > 175
-  show.expect_tally()
-  expect show.hue_aboard(0, -63) == :red
-}
-
-// Presses an arrow, which should offer this spot.
-fn Show.press_arrow(edit self, key: Str, spot: F32) {
-  @tab.press(key)
-  @viewpoint.offer(spot, edit @world)
-  @play_until(_ => true)
+  show.expect_next_peck_at(spot)
+  expect show.world.ground.top_at(spot) > 175
 }
 
 test "the down arrow offers my spot again, though the hut has since chosen one for itself" {
   set_time_limit(10m)
   var show = open_show()
   show.tab.press("tab")
-  show.press_arrow("left", 85)
-  _ = show.skip_frames(99)
+  show.press_arrow(:left)
+  show.play_for(10s)
   expect show.world.manners.aim != :offering and show.world.hut.spot < 30
 
-  show.press_arrow("down", 85)
+  show.press_down_arrow(85)
+  show.draw_frame()
   expect show.shows_star_at(85)
-  show.expect_peck_at(85)
+  show.expect_next_peck_at(85)
 }
 
 test "the down arrow still offers the spot that I clicked, after three minutes and a trip" {
   set_time_limit(10m)
   var show = open_show()
-  show.tab.point_at(css("canvas"), 1000.0, 420.0)
-  show.tab.pointer_down()
-  show.tab.pointer_up()
-  show.world.offer(400)
-  _ = show.skip_frames(600)
+  show.click_soil(400)
+  show.play_for(1m)
   show.send_witch()
   expect show.button_label() == out_label
-  _ = show.skip_frames(1199)
+  show.play_for(119.9s)
 
-  show.tab.focus(css("canvas"))
-  show.press_arrow("down", 400)
+  show.tab.focus(picture)
+  show.press_down_arrow(400)
+  show.draw_frame()
   expect show.shows_star_at(400)
-  show.expect_peck_at(400)
+  show.expect_next_peck_at(400)
 }
 
 test "an arrow beyond a side puts the star where the hut will dig, from the press to the peck" {
   set_time_limit(10m)
-  (key, lead, side) = each(("left", F32(-90), F32(22)), ("right", F32(90), F32(458)))
+  (arrow, side) = each((Side.left, F32(22)), (Side.right, F32(458)))
   var show = open_show()
   show.tab.press("tab")
-  if key == "left" {
-    show.press_arrow(key, 85)
-    _ = show.skip_frames(114)
+  if arrow == :left {
+    show.press_arrow(arrow)
+    show.play_for(11.5s)
   } else {
     while show.world.hut.act != :tip {
-      show.press_arrow(key, show.world.hut.at.x + lead)
-      _ = show.skip_frames(9)
+      show.press_arrow(arrow)
+      show.play_for(1s)
     }
   }
 
-  beyond = show.world.hut.at.x + lead
-  expect show.world.hut.act == :tip and not (0 <= beyond <= 480)
-  show.press_arrow(key, beyond)
+  expect show.world.hut.act == :tip and not (0 <= show.world.hut.at.x + arrow.lead <= 480)
+  show.press_arrow(arrow)
+  show.draw_frame()
   expect show.shows_star_at(side)
   for act in [Act.peck, :gulp, :rake, :tip] {
     show.play_until(world => world.hut.act == act)
     expect show.shows_star_at(side)
   }
 
-  show.expect_peck_at(side)
-}
-
-const tap_hint = "Tap the soil to offer it a promising spot."
-const keys_hint = "Left and right arrows offer a spot. The down arrow offers it again."
-
-fn hint_in(tab: BrowserTab) -> Text {
-  shown = [tap_hint, keys_hint].filter(hint => tab.is_visible(hint))
-  expect shown.size == 1
-  shown[0]
+  show.expect_next_peck_at(side)
 }
 
 test "the hint names the arrows while the picture has the keyboard's focus" {
   tab = open_tab("/")
-  picture = tab.bounding_box(css("canvas"))
+  box = tab.bounding_box(picture)
   expect hint_in(tab) == tap_hint
 
   tab.press("tab")
-  expect tab.is_focused(css("canvas")) and hint_in(tab) == keys_hint
-  expect tab.bounding_box(css("canvas")) == picture
+  expect tab.is_focused(picture) and hint_in(tab) == keys_hint
+  expect tab.bounding_box(picture) == box
 
   tab.press("tab")
   expect hint_in(tab) == tap_hint
@@ -703,13 +535,13 @@ test "after a click or a touch the hint is about tapping, until an arrow is pres
   tab = open_blank_tab()
   if is_touch { tab.add_touch_screen() }
   tab.visit("/")
-  picture = tab.bounding_box(css("canvas"))
+  box = tab.bounding_box(picture)
   if had_focus { tab.press("tab") }
 
-  if is_touch { tab.tap(css("canvas")) } else { tab.click(css("canvas")) }
-  expect tab.is_focused(css("canvas")) and hint_in(tab) == tap_hint
+  if is_touch { tab.tap(picture) } else { tab.click(picture) }
+  expect tab.is_focused(picture) and hint_in(tab) == tap_hint
   tab.press("down")
-  expect hint_in(tab) == keys_hint and tab.bounding_box(css("canvas")) == picture
+  expect hint_in(tab) == keys_hint and tab.bounding_box(picture) == box
 }
 
 test "in every window, the hint about the arrows moves nothing, and covers nothing" {
@@ -719,58 +551,33 @@ test "in every window, the hint about the arrows moves nothing, and covers nothi
   for (width, height) in windows() {
     tab.resize(width, height)
     boxes = tab.bounding_boxes(parts)
-    tab.press_in(css("canvas"), "down")
+    tab.press_in(picture, "down")
     expect tab.bounding_boxes(parts) == boxes
 
     hint = tab.bounding_box(css(".arrows"))
     expect boxes.all(box => not box.overlaps(hint))
-    expect hint.x >= 0.0 and hint.x + hint.width <= F64(width)
-    expect hint.y >= 0.0 and hint.y + hint.height <= F64(height)
+    expect is_in_window(hint, width, height)
     tab.press("tab")
     expect hint_in(tab) == tap_hint
   }
 }
 
-// Plays on without drawing, and returns how often the hut pecked.
-fn Show.skip_frames(edit self, frames: Int) -> Int {
-  var pecks = 0
-  for _ in 0..6 * frames {
-    @step_twin()
-    pecks += Int(@world.hut.is_snapping())
-  }
-
-  wait(100ms * frames)
-  pecks
-}
-
 test "the hut pecks and spills while taps or presses of an arrow keep coming" {
   set_time_limit(10m)
   is_by_key = each(false, true)
-  var show = open_show(), pecks = 0, has_spilled = false
-  show.play_until(_ => true)
+  var show = open_show(), has_spilled = false
+  show.draw_frame()
+  if is_by_key { show.tab.focus(picture) }
   for _ in 0..20 {
-    if is_by_key {
-      show.tab.press_in(css("canvas"), "right")
-    } else {
-      show.tab.point_at(css("canvas"), 487.5, 420.0)
-      show.tab.pointer_down()
-      show.tab.pointer_up()
-    }
-
-    show.world.offer(if is_by_key { show.world.hut.at.x + 90 } else { 195 })
-    pecks += show.skip_frames(5)
+    if is_by_key { show.press_arrow(:right) } else { show.click_soil(195) }
+    show.play_for(500ms)
 
     // This can't wait for the end, since a lucky peck may scoop everything back.
-    if show.tab.texts(css("dd"))[0] != "180" { has_spilled = true }
+    if show.has_spilled() { has_spilled = true }
   }
 
-  expect pecks >= 1 and has_spilled
-
-  spot: F32 = if is_by_key { 458 } else { 195 }
-  show.play_until(world => world.hut.act == :peck and world.hut.ticks > 12)
-  expect (show.world.hut.beak().x - spot).abs() < 8
-  show.expect_tally()
-  expect show.hue_aboard(0, -63) == :red
+  expect show.pecks >= 1 and has_spilled
+  show.expect_next_peck_at(if is_by_key { 458 } else { 195 })
 }
 
 test "the world carries on when a lost GPU comes back" {
@@ -779,9 +586,9 @@ test "the world carries on when a lost GPU comes back" {
   show.play_until(world => world.hut.act == :peck)
   show.tab.lose_gpu(missing_for: 1s)
   wait(2100ms)
-  show.play_until(_ => true)
+  show.draw_frame()
   expect show.hue_at(vec2(20, 186)) == :red
-  expect show.tab.texts(css("dd"))[0] != "180"
+  expect show.has_spilled()
 }
 
 test "a browser with no GPU is told what it lacks" {
@@ -792,83 +599,40 @@ test "a browser with no GPU is told what it lacks" {
 
 // ## Baba Yaga's trips
 
-const send_label = "Send Baba Yaga"
-const out_label = "She's out"
-
-fn Show.button_label(self) -> Text {
-  shown = [send_label, out_label].filter(label => @tab.is_visible(label))
-  expect shown.size == 1
-  shown[0]
-}
-
-fn Show.send_witch(edit self) {
-  @tab.click(css(".send"))
-  @world.send_witch()
-  _ = @skip_frames(1)
-}
-
 test "sent before the first peck, she stays by the stove and says that there's nothing to fetch" {
   set_time_limit(10m)
   var show = open_show()
-  _ = show.skip_frames(2)
+  show.play_for(200ms)
   show.send_witch()
-  _ = show.skip_frames(2)
-  expect show.tab.texts(css(".bubble")) == ["There's nothing to fetch. I've counted twice."]
+  show.play_for(200ms)
+  expect show.remarks() == ["There's nothing to fetch. I've counted twice."]
   expect show.button_label() == send_label
-  expect show.tab.texts(css("dd")) == ["180", "0", "0", "0", "0"]
-}
-
-// Has a sated hut peck once at 200, and waits until the spill has landed.
-fn Show.spill_once(edit self) {
-  @turn_dials(Dials { hunger: 0 })
-  @tab.point_at(css("canvas"), 500.0, 420.0)
-  @tab.pointer_down()
-  @tab.pointer_up()
-  @world.offer(200)
-  @play_until(world => world.hut.act == :rest and world.belongings.tally().airborne == 0)
+  expect show.tally() == all_indoors
 }
 
 test "the button sends her by touch, mouse or keyboard, and then does nothing but keep the focus" {
   set_time_limit(10m)
-  way = each("touch", "mouse", "enter", "space")
-  var show = open_show(has_touch_screen: way == "touch")
+  press: Press = each(:touch, :mouse, :enter, :space)
+  var show = open_show(screen: if press == :touch { :touch_desk } else { :desk })
   show.spill_once()
   indoors = show.world.belongings.tally().indoors
-  if way is "enter" | "space" { show.tab.focus(css(".send")) }
+  if press is :enter | :space { show.tab.focus(button) }
   for _ in 0..11 {
-    show.press_button(way)
-    expect show.button_label() == out_label and show.tab.is_focused(css(".send"))
+    show.send_witch(press: press)
+    expect show.button_label() == out_label and show.tab.is_focused(button)
   }
 
   var load = 0
   while show.world.outings.trip is not none {
     load = show.world.belongings.tally().in_mortar
-    show.expect_tally()
-    _ = show.skip_frames(1)
+    show.expect_twins_tally()
+    show.play_for(100ms)
   }
 
-  _ = show.skip_frames(5)
-  expect show.button_label() == send_label and show.tab.is_focused(css(".send"))
-  counts = show.tab.texts(css("dd"))
+  show.play_for(500ms)
+  expect show.button_label() == send_label and show.tab.is_focused(button)
+  counts = show.tally()
   expect load >= 1 and counts[0] == "{indoors + load}" and counts[4] == "0"
-}
-
-fn Show.press_button(edit self, way: Str) {
-  match way {
-    "touch" => {
-      @tab.finger_down(css(".send"), 20.0, 15.0)
-      @tab.finger_up()
-    }
-    "mouse" => {
-      @tab.point_at(css(".send"), 20.0, 15.0)
-      @tab.pointer_down()
-      @tab.pointer_up()
-    }
-    else => @tab.press(way)
-  }
-
-  @world.send_witch()
-  _ = @skip_frames(1)
 }
 
 test "in every window, the panel's parts are apart, and none moves when the button's words change" {
@@ -888,17 +652,18 @@ test "in every window, the panel's parts are apart, and none moves when the butt
     expect show.button_label() == out_label and boxes == layouts[number]
     for box in boxes {
       expect boxes.all(other => other == box or not other.overlaps(box))
-      expect box.x + box.width <= F64(width) and box.y + box.height <= F64(height)
+      expect is_in_window(box, width, height)
     }
 
     expect show.tab.bounding_boxes(css("input")).all(dial => dial.width >= 70.0)
   }
 }
 
+fn mortar_of(world: World) -> Vec2 { world.outings.trip?.mortar.at else panic("she isn't out") }
+
 // Points across the bottom of the mortar's bowl, where the first five things lie.
-fn Show.hues_in_bowl(self) -> List<Hue> {
-  at = @world.outings.trip?.mortar.at else panic("she isn't out")
-  @hues_at(List.filled_by(5, k => at + vec2(F32(k) * 1.25 - 2.5, 5)))
+fn hues_in_bowl(show: Show) -> List<Hue> {
+  show.hues_at(List.filled_by(5, k => mortar_of(show.world) + vec2(F32(k) * 1.25 - 2.5, 5)))
 }
 
 test "she leaves the stove, and is seen in her mortar, which is black inside until it's loaded" {
@@ -908,54 +673,45 @@ test "she leaves the stove, and is seen in her mortar, which is black inside unt
   show.turn_dials(Dials { hunger: 0 })
   show.send_witch()
   show.play_until(world => world.outings.trip is some(trip) and trip.ticks > 75)
-  expect is_mostly(show.hues_in_bowl(), :black)
+  expect is_mostly(hues_in_bowl(show), :black)
   expect not show.shows_her_skirt()
 
   show.play_until(world => world.belongings.tally().in_mortar >= 15)
-  expect not is_mostly(show.hues_in_bowl(), :black)
+  expect not is_mostly(hues_in_bowl(show), :black)
 
   show.play_until(world => world.outings.trip is none)
-  _ = show.skip_frames(20)
-  show.play_until(_ => true)
+  show.play_for(2s)
+  show.draw_frame()
   expect show.shows_her_skirt()
 }
 
 test "on a phone, the picture and the bubble go with her, until a tap or an arrow calls it back" {
   set_time_limit(10m)
   is_by_key = each(false, true)
-  var show = open_show(is_phone: true)
-  show.tab.resize(390, 844)
-  box = show.tab.bounding_box(css("canvas"))
-  show.viewpoint.aspect = F32(box.width / box.height)
-  _ = show.skip_frames(600)
+  var show = open_show(screen: :phone)
+  show.play_for(1m)
   show.send_witch()
 
   // The hues are looked for where the twin's picture, which follows her, has them.
   show.play_until(world => world.outings.trip?.stage == :dig)
-  at = show.world.outings.trip?.mortar.at else panic("she isn't out")
-  expect (show.viewpoint.focus - at.x).abs() < 20 and is_mostly(show.hues_in_bowl(), :black)
+  expect (show.viewpoint.focus - mortar_of(show.world).x).abs() < 20
+  expect is_mostly(hues_in_bowl(show), :black)
 
   show.play_until(world => world.witch.remark() == "Knock, knock!")
-  _ = show.skip_frames(10)
-  words = show.tab.bounding_box(css(".bubble"))
-  depth = show.world.outings.trip?.mortar.at.y else panic("she isn't out")
-  her_height = box.y + box.height - F64(240 - depth) * box.width / 190.0
-  expect depth > 160 and 20.0 < her_height - (words.y + words.height) < 80.0
+  show.play_for(1s)
+  mortar = mortar_of(show.world)
+  expect mortar.y > 160 and 20.0 < show.bubble_height_over(mortar) < 80.0
 
   if is_by_key {
-    show.tab.press_in(css("canvas"), "left")
-    show.viewpoint.offer(show.world.hut.at.x - 90, edit show.world)
+    show.tab.focus(picture)
+    show.press_arrow(:left)
   } else {
-    show.tab.finger_down(css("canvas"), 40.0, 500.0)
-    show.tab.finger_up()
-    show.viewpoint.tap(F32(40.0 / box.width), edit show.world)
+    show.tap(40.0)
   }
 
-  show.play_until(
-    world => world.manners.aim == :offering and world.hut.act == :peck and world.hut.ticks > 12
-  )
-  expect show.world.outings.trip is not none and show.hue_aboard(0, -63) == :red
-  show.expect_tally()
+  show.play_until(world => world.manners.aim == :offering and is_pecking(world))
+  expect show.world.outings.trip is not none and show.shows_hut()
+  show.expect_twins_tally()
 }
 
 // Where each worm that's near her, or each that's far from her, would have an exclamation mark.
@@ -974,7 +730,7 @@ fn alarm_marks(world: World, is_near: Bool) -> List<Vec2> {
 test "the worms that are near her are seen to be alarmed" {
   set_time_limit(10m)
   var show = open_show()
-  _ = show.skip_frames(300)
+  show.play_for(30s)
   show.send_witch()
   show.play_until(world => world.outings.trip?.stage == :dig and alarm_marks(world, true).size >= 3)
   expect show.shows_most(alarm_marks(show.world, true), :yellow)
@@ -992,7 +748,7 @@ test "when her load makes all 180, there's a banner, and night falls for firewor
   }
 
   expect show.tab.texts(css(".banner")) == ["Hurrah! All 180 came home!"]
-  expect show.tab.texts(css(".bubble")) == ["Every last bean! Dance, cat, dance!"]
+  expect show.remarks() == ["Every last bean! Dance, cat, dance!"]
   show.play_until(world => (world.witch.celebration() else 0) > 2)
   sky = List.filled_by(24, k => show.color_at(vec2(F32(k) * 20 + 10, 60)))
   expect sky.count(color => color.g < 90) >= 6 and sky.count(color => color.r > 200) >= 2
@@ -1004,9 +760,9 @@ test "when her load makes all 180, there's a banner, and night falls for firewor
 // ## The chimney's lid
 
 // Whether the green of the cap is where it would be, if the lid stood at this angle.
-fn Show.shows_lid_at(self, angle: F32) -> Bool {
+fn shows_lid_at(show: Show, angle: F32) -> Bool {
   cap = List.filled_by(7, k => vec2(F32(k) + 2.6, -3.2).rotate(direction(-angle)))
-  @shows_most(cap.map(at => @world.hut.to_world(vec2(-25.6, -65.5) + at)), :green)
+  show.shows_most(cap.map(at => show.world.hut.to_world(vec2(-25.6, -65.5) + at)), :green)
 }
 
 // The puffs that are neither in the chimney's mouth nor fading.
@@ -1021,17 +777,19 @@ test "the lid is seen open with the chimney smoking, shut in a downpour, and ope
   show.turn_dials(Dials { hunger: 0 })
   show.play_until(world => world.ticks >= 60 * 60)
   plume = fresh_puffs(show.world)
-  expect show.shows_lid_at(open) and not show.shows_lid_at(0) and show.shows_most(plume, :white)
+  expect shows_lid_at(show, open) and not shows_lid_at(show, 0) and show.shows_most(plume, :white)
 
   show.turn_dials(Dials { hunger: 0, rain: 70 })
-  _ = show.skip_frames(39)
-  show.play_until(_ => true)
-  expect show.shows_lid_at(0) and not show.shows_lid_at(open) and not show.shows_most(plume, :white)
+  show.play_for(3.9s)
+  show.draw_frame()
+  expect shows_lid_at(show, 0)
+    and not shows_lid_at(show, open)
+    and not show.shows_most(plume, :white)
 
   show.turn_dials(Dials { hunger: 0, rain: 50 })
-  _ = show.skip_frames(9)
-  show.play_until(_ => true)
-  expect show.shows_lid_at(open) and not show.shows_lid_at(0)
+  show.play_for(900ms)
+  show.draw_frame()
+  expect shows_lid_at(show, open) and not shows_lid_at(show, 0)
 }
 
 test "the lid goes with the chimney as the hut turns and tips, and is seen to open for a worm" {
@@ -1041,26 +799,24 @@ test "the lid goes with the chimney as the hut turns and tips, and is seen to op
   show.play_until(
     world => world.chimney.lid.is_shut() and world.hut.facing < 0 and world.hut.tilt > 0.9
   )
-  expect show.shows_lid_at(0)
+  expect shows_lid_at(show, 0)
 
   show.play_until(world => world.colony.belly.ticks_left.any(ticks => 0 < ticks < 30))
-  expect show.shows_lid_at(1.66) and not show.shows_lid_at(0)
+  expect shows_lid_at(show, 1.66) and not shows_lid_at(show, 0)
 }
 
 test "her speech bubble doesn't hide the open lid" {
   set_time_limit(10m)
   var show = open_show()
   show.turn_dials(Dials { hunger: 0 })
-  _ = show.skip_frames(250)
-  (words, box) = (show.tab.bounding_box(css(".bubble")), show.tab.bounding_box(css("canvas")))
-  top_of_lid = show.world.hut.to_world(vec2(-22, -77)).y
-  expect words.y + words.height < box.y + box.height - F64(240 - top_of_lid) * box.width / 480.0
+  show.play_for(25s)
+  expect show.bubble_height_over(show.aboard(-22, -77)) > 0.0
 }
 
 // How blue the dark logs are under the ceiling, between the flue and her kerchief.
-fn Show.haziness(self) -> Int {
-  logs = List.filled_by(5, k => @world.hut.to_world(vec2(F32(k) - 14, -33)))
-  logs.sum(at => Int(@color_at(at).b)) / logs.size
+fn haziness(show: Show) -> Int {
+  logs = List.filled_by(5, k => show.aboard(F32(k) - 14, -33))
+  logs.sum(at => Int(show.color_at(at).b)) / logs.size
 }
 
 test "the haze is seen to gather and to clear, and hides neither her, the cat nor the belongings" {
@@ -1069,15 +825,15 @@ test "the haze is seen to gather and to clear, and hides neither her, the cat no
   show.turn_dials(Dials { hunger: 0, rain: 100 })
   for seconds in [0, 10, 20, 60] {
     show.play_until(world => world.ticks >= 24 + seconds * 60)
-    readings.push(show.haziness())
+    readings.push(haziness(show))
   }
 
   [clear, half, thickest, later] = readings else never
   expect clear < 50 and clear + 30 < half < thickest - 15 and (later - thickest).abs() < 20
-  expect show.tab.texts(css("dd")) == ["180", "0", "0", "0", "0"]
+  expect show.tally() == all_indoors
 
   show.play_until(world => world.witch.remark() is not none and world.witch.cough() is none)
-  expect is_about_smoke(show.tab.texts(css(".bubble"))[0]) and show.shows_her_skirt()
+  expect is_about_smoke(show.remarks()[0]) and show.shows_her_skirt()
   kerchief = List.filled_by(5, k => vec2(-6, F32(k) - 28))
   cat = List.filled_by(5, k => vec2(F32(k) - 28, -28))
   for part in [kerchief, cat] {
@@ -1089,58 +845,49 @@ test "the haze is seen to gather and to clear, and hides neither her, the cat no
   expect show.hue_at(show.world.hut.to_world(show.world.belongings.things[0].body.at)) == :yellow
 
   show.turn_dials(Dials { hunger: 0, rain: 50 })
-  _ = show.skip_frames(50)
-  show.play_until(_ => true)
-  expect show.haziness() < 50
+  show.play_for(5s)
+  show.draw_frame()
+  expect haziness(show) < 50
 }
 
 // ## Whole visits, with answers that were read off the page
 
-fn Show.counts(self) -> List<Text> { @tab.texts(css("dd")) }
-
 test "left untouched, the page has the same tally as ever at one minute and at five" {
   set_time_limit(10m)
   var show = open_show()
-  _ = show.skip_frames(600)
-  expect show.counts() == ["117", "0", "38", "25", "0"]
-  _ = show.skip_frames(2400)
-  expect show.counts() == ["71", "0", "57", "52", "0"]
+  show.play_for(1m)
+  expect show.tally() == ["117", "0", "38", "25", "0"]
+  show.play_for(4m)
+  expect show.tally() == ["71", "0", "57", "52", "0"]
 }
 
 test "a click, every dial at 100 and a trip give the same tallies as ever" {
   set_time_limit(10m)
   var show = open_show()
-  _ = show.skip_frames(100)
-  show.tab.point_at(css("canvas"), 1000.0, 420.0)
-  show.tab.pointer_down()
-  show.tab.pointer_up()
-  show.world.offer(400)
-  _ = show.skip_frames(500)
+  show.play_for(10s)
+  show.click_soil(400)
+  show.play_for(50s)
   show.turn_dials(Dials { hunger: 100, kick: 100, rain: 100 })
-  _ = show.skip_frames(600)
-  expect show.counts() == ["75", "4", "88", "13", "0"]
+  show.play_for(1m)
+  expect show.tally() == ["75", "4", "88", "13", "0"]
 
   show.send_witch()
-  _ = show.skip_frames(599)
-  expect show.counts() == ["95", "2", "63", "20", "0"]
+  show.play_for(59.9s)
+  expect show.tally() == ["95", "2", "63", "20", "0"]
 }
 
 test "a click that joins the star is still the place that the down arrow offers" {
   set_time_limit(10m)
   var show = open_show()
   show.turn_dials(Dials { hunger: 0 })
-  for x in [F32(200), 208] {
-    show.tab.point_at(css("canvas"), F64(x) * 2.5, 420.0)
-    show.tab.pointer_down()
-    show.tab.pointer_up()
-    show.world.offer(x)
-  }
-
-  show.play_until(_ => true)
+  show.click_soil(200)
+  show.click_soil(208)
+  show.draw_frame()
   expect show.shows_star_at(200) and not show.shows_star_at(208)
 
-  _ = show.skip_frames(300)
-  show.press_arrow("down", 208)
+  show.play_for(30s)
+  show.press_down_arrow(208)
+  show.draw_frame()
   expect show.shows_star_at(208) and not show.shows_star_at(200)
 }
 
@@ -1151,22 +898,22 @@ test "arrows on a dial only turn it, and the up arrow on the picture does nothin
   for key in ["left", "down", "right"] { show.tab.press_in("Kick", key) }
   expect show.tab.value("Kick") == "54"
 
-  show.tab.press_in(css("canvas"), "up")
-  _ = show.skip_frames(200)
-  expect show.counts() == ["180", "0", "0", "0", "0"]
+  show.tab.press_in(picture, "up")
+  show.play_for(20s)
+  expect show.tally() == all_indoors
 }
 
 test "the world waits while its tab is hidden" {
   set_time_limit(10m)
-  tab = open_show().tab
-  wait(3s)
-  tab.hide()
+  var show = open_show()
+  show.play_for(3s)
+  show.tab.hide()
   wait(1m)
-  tab.show()
+  show.tab.show()
   wait(100ms)
-  expect tab.texts(css("dd")) == ["180", "0", "0", "0", "0"]
+  expect show.tally() == all_indoors
   wait(2s)
-  expect tab.texts(css("dd"))[0] != "180"
+  expect show.has_spilled()
 }
 
 test "only a window that's both narrow and short leaves the title to screen readers" {
@@ -1178,9 +925,9 @@ test "only a window that's both narrow and short leaves the title to screen read
 }
 
 // The prop is the only thing over the chimney that's the brown of timber.
-fn Show.shows_prop(self) -> Bool {
+fn shows_prop(show: Show) -> Bool {
   wood = List.filled_by(5, k => vec2(-15.6, -65).mix(vec2(-21.9, -73.8), 0.25 + F32(k) * 0.1))
-  colors = wood.map(at => @color_at(@world.hut.to_world(at)))
+  colors = wood.map(at => show.color_at(show.world.hut.to_world(at)))
   colors.count(color => color.r > color.g + 30 and color.g > color.b + 20) >= 3
 }
 
@@ -1189,9 +936,9 @@ test "a wooden prop holds the lid open, and is gone in a downpour" {
   var show = open_show()
   show.turn_dials(Dials { hunger: 0 })
   show.play_until(world => world.ticks >= 10 * 60)
-  expect show.shows_prop() and show.shows_lid_at(1.17)
+  expect shows_prop(show) and shows_lid_at(show, 1.17)
 
   show.turn_dials(Dials { hunger: 0, rain: 70 })
   show.play_until(world => world.ticks >= 12 * 60)
-  expect show.shows_lid_at(0) and not show.shows_prop()
+  expect shows_lid_at(show, 0) and not shows_prop(show)
 }

@@ -19,7 +19,8 @@ pub const picture = css("canvas")
 pub const button = css(".send")
 
 // The page, and a twin of its world that's stepped beside it, to say where things should be. Each
-// gesture is made on both. `width` is the picture's as the page opened, and `pecks` counts the twin's.
+// gesture is made on both. `width` is the picture's as the page opened, and `pecks` counts the
+// twin's.
 pub data Show {
   tab: BrowserTab,
   world: World,

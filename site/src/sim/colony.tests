@@ -2,8 +2,9 @@ import ../rules/grain { Grain }
 import ./indoors
 import ./outdoors
 import ./plots { flat_plot }
+import ./props { bury }
 
-pub fn dig_room(edit colony: Colony, room: Room, edit ground: Ground, edit dice: Dice) {
+pub fn hollow_out(edit colony: Colony, room: Room, edit ground: Ground, edit dice: Dice) {
   while next_rubble(room, ground) is some(cell) {
     colony.burrow.hollow_out(cell, edit ground, edit dice)
   }
@@ -28,8 +29,7 @@ fn Wormery.step(edit self, rain: Percent) {
 
 test "a worm tows a stray samovar behind it, and stands it in the parlor" {
   var wormery = Wormery(), ticks_towed = 0
-  expect wormery.belongings.send(0, :airborne, Body { at: vec2(170, 100) })
-  expect wormery.belongings.send(0, :buried, Body { at: wormery.ground.surface_at(170) })
+  bury(edit wormery.belongings, 0, wormery.ground.surface_at(170))
   for _ in 0..40 * 60 {
     wormery.step(0)
     samovar = wormery.belongings.things[0]
@@ -47,7 +47,7 @@ test "a worm tows a stray samovar behind it, and stands it in the parlor" {
 test "a worm gives up at once on a thing that has gone into the mortar" {
   var wormery = Wormery()
   body = Body { at: wormery.ground.surface_at(170) }
-  expect wormery.belongings.send(0, :airborne, body) and wormery.belongings.send(0, :buried, body)
+  bury(edit wormery.belongings, 0, body.at)
   while not wormery.colony.worms.any(worm => worm.errand is :fetch(_)) { wormery.step(0) }
 
   expect wormery.belongings.load_mortar(0, body)
@@ -58,8 +58,7 @@ test "a worm gives up at once on a thing that has gone into the mortar" {
 test "a deep thing that has no niche to go to is carried back up" {
   var wormery = Wormery()
   clock = 3  // It belongs in the ballroom, which hasn't been dug.
-  expect wormery.belongings.send(clock, :airborne, Body { at: vec2(260, 230) })
-  expect wormery.belongings.send(clock, :buried, Body { at: vec2(260, 230) })
+  bury(edit wormery.belongings, clock, vec2(260, 230))
   for _ in 0..40 * 60 { wormery.step(0) }
   expect wormery.belongings.things[clock].place == :buried
   expect wormery.belongings.things[clock].body.at.y < 165

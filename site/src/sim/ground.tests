@@ -1,16 +1,10 @@
 import ../rules/grain { Wetness }
-import ./plots { flat_plot, settle }
+import ./plots { block, dig_out, flat_plot, settle }
 import ./thread_watch { ThreadWatch }
-
-fn dig_out(edit ground: Ground, left: Int, top: Int, right: Int, bottom: Int) {
-  for y in top..bottom {
-    for x in left..right { ground.swallow(cell_of(x, y), Body { at: vec2(0, 0) }) }
-  }
-}
 
 test "wet earth holds a tunnel" {
   var ground = flat_plot(100)
-  dig_out(edit ground, 200, 170, 260, 174)
+  dig_out(edit ground, block(200, 170, 260, 174))
   settle(edit ground, 200)
   expect not ground.is_solid(230, 170) and not ground.is_solid(230, 173)
   expect ground.tops.all(top => top == 150)
@@ -18,7 +12,7 @@ test "wet earth holds a tunnel" {
 
 test "dry earth fills a tunnel, and the surface sinks" {
   var ground = flat_plot(0)
-  dig_out(edit ground, 200, 170, 260, 174)
+  dig_out(edit ground, block(200, 170, 260, 174))
   settle(edit ground, 200)
   expect ground.is_solid(230, 170) and ground.is_solid(230, 173)
   expect ground.tops[230] == 154
@@ -26,7 +20,7 @@ test "dry earth fills a tunnel, and the surface sinks" {
 
 test "a pit keeps its sheer walls only while it's wet" {
   var ground = flat_plot(100)
-  dig_out(edit ground, 200, 150, 260, 165)
+  dig_out(edit ground, block(200, 150, 260, 165))
   settle(edit ground, 100)
   expect ground.tops[200] - ground.tops[198] > 10
 
@@ -46,13 +40,13 @@ test "a flung grain comes down on the surface, even if it hits the side of the w
 
 test "a wet grain falls once the earth that it clung to is dug from above it" {
   var ground = flat_plot(100)
-  dig_out(edit ground, 200, 170, 230, 174)
-  dig_out(edit ground, 230, 171, 231, 174)
-  dig_out(edit ground, 231, 171, 260, 174)
+  dig_out(edit ground, block(200, 170, 230, 174))
+  dig_out(edit ground, block(230, 171, 231, 174))
+  dig_out(edit ground, block(231, 171, 260, 174))
   settle(edit ground, 10)
   expect ground.is_solid(230, 170)
 
-  dig_out(edit ground, 229, 169, 230, 170)
+  dig_out(edit ground, block(229, 169, 230, 170))
   settle(edit ground, 10)
   expect not ground.is_solid(230, 170)
 }
@@ -77,7 +71,7 @@ test "a stream of earth lands in a heap, however thick it is and wherever it's a
 ) {
   set_time_limit(5m)
   var ground = flat_plot(wetness), dice = Dice(1), watch = ThreadWatch()
-  dig_out(edit ground, 0, 150, 480, 151)
+  dig_out(edit ground, block(0, 150, 480, 151))
   for _ in 0..8 * 60 {
     for _ in 0..min(grains_per_tick, ground.earth.indoors.size) {
       ground.spill(0, Body { at: vec2(F32(from), 100), velocity: vec2(F32(speed), 0) })

@@ -1,9 +1,7 @@
 import shading { vec2 }
-import ../rules/belongings { Place }
-import ../rules/body { Body }
-import ../rules/floor_plan { niches }
 import ./dials { Dials }
 import ./hut { Act }
+import ./props { bury, display }
 import ./world { World }
 
 // Taps every `gap` ticks, and returns where the beak snapped shut after each bout of raking.
@@ -295,23 +293,11 @@ test "a tap earns three strokes, and each of the next five adds one" {
   expect manners.next_plan(world, world.belongings) == Plan { aim: :offering, x: 300, strokes }
 }
 
-fn fill_niches(room: Room, take all: Belongings) -> Belongings {
-  for number, niche in niches {
-    if niche.room != room { continue }
-    id = all.ids_where(thing => thing.place == :indoors and thing.kind == niche.kind)[0]
-    for place in [Place.airborne, :buried, :towed(0), :displayed(number)] {
-      expect all.send(id, place, Body { at: niche.place() })
-    }
-  }
-
-  all
-}
-
 test "a furnished room is raided if it's shallow, for five pecks at most" {
   (room, raids) = each((Room.parlor, 5), (Room.bathroom, 5), (Room.bedroom, 0), (Room.ballroom, 0))
   world = World(1)
-  all = fill_niches(room, world.belongings)
-  var manners = Manners()
+  var manners = Manners(), all = copy world.belongings
+  display(edit all, room)
   plans = List.filled_by(25, _ => manners.next_plan(world, all))
   expect plans.count(plan => plan.aim is :raid(_)) == raids
   expect plans.count(plan => plan.aim == :raid(room) and plan.x == room.x) == raids
@@ -321,8 +307,7 @@ test "with the cupboard bare, every other peck is where the most strays lie" {
   world = World(1)
   var manners = Manners(), all = copy world.belongings
   for id in 0..120 {
-    body = Body { at: vec2(if id < 50 { 100 } else { 400 }, 150) }
-    expect all.send(id, :airborne, body) and all.send(id, :buried, body)
+    bury(edit all, id, vec2(if id < 50 { 100 } else { 400 }, 150))
   }
 
   plans = List.filled_by(4, _ => manners.next_plan(world, all))

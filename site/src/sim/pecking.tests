@@ -1,13 +1,11 @@
 import shading { vec2 }
 import ../rules/belongings { Place }
-import ./dice { Dice }
-import ./indoors
 import ./plots { flat_plot }
+import ./props { all_indoors }
 
 test "a scoop takes just what's loose and in reach, even from a worm" {
   hut = Hut(240, flat_plot(100))
-  var dice = Dice(1)
-  var all = indoors.furnish(edit dice)
+  var all = all_indoors()
   way_out = [Place.airborne, :buried, :towed(0), :displayed(0)]
   for id, (stops, offset) in [
     (4, vec2(0, 5)),    // On display

@@ -2,6 +2,7 @@ import ../rules/grain { Wetness }
 import ./dials { Dials }
 import ./indoors
 import ./plots { flat_plot }
+import ./props { bury }
 
 // The ground after a hut that faces right has raked at x = 300.
 fn raked(kick: Percent, strokes: Int) -> Ground {
@@ -56,9 +57,7 @@ test "the claws kick up a thing in their furrow, but not one beside it or deep b
   ground = flat_plot(100)
   var hut = Hut(280, ground), dice = Dice(1)
   var all = indoors.furnish(edit dice)
-  for id, at in [vec2(296, 149), vec2(340, 149), vec2(296, 160)] {
-    expect all.send(id, :airborne, Body { at }) and all.send(id, :buried, Body { at })
-  }
+  for id, at in [vec2(296, 149), vec2(340, 149), vec2(296, 160)] { bury(edit all, id, at) }
 
   hut.go_for(300, 1)
   while hut.act != :tip {

@@ -4,8 +4,12 @@ import ../rules/floor_plan { Room }
 import ./dials { Dials }
 import ./dice { Dice }
 import ./household { things_in }
+import ./plots { block, dig_out }
+import ./props { bury }
 import ./trip_watch { TripWatch }
-import ./world { World, bury, dig_pit, move_witch_alone, furnish, step_witch_alone }
+import ./world {
+  World, edit_ground, edit_things, move_witch_alone, move_worms_into, step_witch_alone,
+}
 
 const sated = Dials { hunger: 0 }
 
@@ -53,7 +57,7 @@ type Row = Int where 150 <= it <= 239
 test "she digs for a stray at any depth, and leaves no hole" (column: Column, row: Row) {
   set_time_limit(5m)
   var world = World(1)
-  bury(edit world, 3, vec2(F32(column), F32(row)))
+  edit_things(edit world, (edit all) => bury(edit all, 3, vec2(F32(column), F32(row))))
   world.send_witch()
   while world.outings.trip is not none { step_witch_alone(edit world) }
   expect world.belongings.things[3].place == :indoors
@@ -76,7 +80,7 @@ fn haul_of_trip(edit world: World, is_alone: Bool = false) -> List<Int> {
 
 fn set_scene(edit world: World) {
   for (room, count) in [(Room.parlor, 9), (:bedroom, 16), (:ballroom, 21), (:bathroom, 16)] {
-    furnish(edit world, room, count)
+    move_worms_into(edit world, room, count)
     expect things_in(room, world.belongings) == count
   }
 }
@@ -99,15 +103,17 @@ test "she takes a room's heirloom, then its furniture, then strays, and nothing 
   set_time_limit(2m)
   (room, heirloom) = each((Room.parlor, 0), (:bathroom, 1), (:bedroom, 2), (:ballroom, 3))
   var world = World(1)
-  furnish(edit world, room, 12)
-  furnish(edit world, if room == :ballroom { :bedroom } else { :ballroom }, 5)
+  move_worms_into(edit world, room, 12)
+  move_worms_into(edit world, if room == :ballroom { :bedroom } else { :ballroom }, 5)
   furniture = world.belongings.ids_where(
     thing => thing.place is :displayed(_) and (thing.body.at - room.floor()).length() < 31
   )
 
   // She has to pass right by the first.
-  bury(edit world, 178, world.ground.surface_at(room.x))
-  bury(edit world, 179, world.ground.surface_at(20))
+  for (id, x) in [(178, room.x), (179, F32(20))] {
+    at = world.ground.surface_at(x)
+    edit_things(edit world, (edit all) => bury(edit all, id, at))
+  }
 
   haul = haul_of_trip(edit world, is_alone: true)
   expect haul[0] == heirloom and haul[..12].sorted() == furniture and haul[12..] == [178, 179]
@@ -118,7 +124,10 @@ test "when it's time to go home she leaves the rest, wherever she has got to" (s
   set_time_limit(10m)
   var world = World(seed), dice = Dice(seed), ticks = 0
   for id in 0..12 {
-    bury(edit world, id, vec2(F32(20 + id * 40), dice.between(190, 239)))
+    edit_things(
+      edit world,
+      (edit all) => bury(edit all, id, vec2(F32(20 + id * 40), dice.between(190, 239))),
+    )
   }
 
   var watch = TripWatch(world)
@@ -134,8 +143,8 @@ test "when it's time to go home she leaves the rest, wherever she has got to" (s
 
 test "she gets the furniture from the sides of a room whose middle is a deep pit" {
   var world = World(1)
-  furnish(edit world, :parlor, 5)
-  dig_pit(edit world, 290 - 16, 290 + 16, 225)
+  move_worms_into(edit world, :parlor, 5)
+  edit_ground(edit world, (edit ground) => dig_out(edit ground, block(290 - 16, 0, 290 + 17, 225)))
   world.send_witch()
   for _ in 0..5 * 60 { move_witch_alone(edit world) }
   expect world.belongings.tally().in_mortar == 5

@@ -1,12 +1,13 @@
 import shading { Vec2, vec2 }
-import ../rules/belongings { Place }
 import ../rules/body { Body }
-import ../rules/floor_plan { Room, niches }
+import ../rules/floor_plan { Room }
 import ../rules/grain { Grain, Soil, Wetness }
 import ./chimney { with_lid_propped }
-import ./colony { dig_room }
+import ./colony { hollow_out }
 import ./dials { Percent }
 import ./household { things_in }
+import ./plots { block, dig_out }
+import ./props { display }
 import ./thread_watch { ThreadWatch }
 import ./world_watch { WorldWatch, census }
 
@@ -34,34 +35,18 @@ pub fn move_witch_alone(edit world: World) { world.move_witch() }
 
 pub fn prop_lid_open(edit world: World) { world.chimney = with_lid_propped(world.chimney) }
 
-pub fn dig_pit(edit world: World, left: Int, right: Int, bottom: Int) {
-  for x in left..=right {
-    for y in 0..bottom {
-      world.ground.swallow(land.cell_of(x, y), Body { at: vec2(0, 0) })
-    }
-  }
-}
+// Only this file can reach inside a World, so it lends the others what they need to set a scene.
+pub fn edit_ground(edit world: World, change: fn(edit Ground)) { change(edit world.ground) }
 
-pub fn bury(edit world: World, id: Int, at: Vec2) {
-  for place in [Place.airborne, :buried] { expect world.belongings.send(id, place, Body { at }) }
-}
+pub fn edit_things(edit world: World, change: fn(edit Belongings)) { change(edit world.belongings) }
 
-// Digs a room out, and fills its first empty niches from the hut, until it has `count` on display.
-pub fn furnish(edit world: World, room: Room, count: Int) {
-  dig_room(edit world.colony, room, edit world.ground, edit world.dice)
+// Gives the worms a room with `count` on display. They have to hollow it out themselves, or they
+// would fill it in again.
+pub fn move_worms_into(edit world: World, room: Room, count: Int) {
+  hollow_out(edit world.colony, room, edit world.ground, edit world.dice)
   worm =
     world.colony.worms.find_where(other => other.errand is not :tow(_)) else panic("all are towing")
-  for number, niche in niches {
-    if niche.room != room or world.belongings.is_taken(:displayed(number)) { continue }
-    if things_in(room, world.belongings) == count { return }
-
-    id = world.belongings.ids_where(
-      thing => thing.place == :indoors and thing.kind == niche.kind
-    )[0]
-    for place in [Place.airborne, :towed(worm), :displayed(number)] {
-      expect world.belongings.send(id, place, Body { at: niche.place() })
-    }
-  }
+  display(edit world.belongings, room, count: count, worm: worm)
 }
 
 fn World.ids_indoors(self) -> List<Int> { @belongings.ids_where(thing => thing.place == :indoors) }
@@ -135,7 +120,7 @@ test "luck comes within four pecks, or within two at an offered spot" (seed: u32
 
 test "the hut pecks no deeper than the world goes, even down a shaft that reaches the bottom" {
   var world = World(2)
-  dig_pit(edit world, 389, 411, 240)
+  dig_out(edit world.ground, block(389, 0, 412, 240))
   world.offer(400)
   while world.hut.act != :gulp {
     step_hut_alone(edit world, Dials {})

@@ -5,6 +5,7 @@ import ./dials { Dials, Percent }
 import ./dice { Dice }
 import ./hut { chimney_top }
 import ./chimney { thickest_haze }
+import ./runs { run_for }
 import ./witch { is_about_smoke }
 import ./world { World, prop_lid_open }
 import ./world_watch { WorldWatch }
@@ -151,7 +152,7 @@ test "she starts no remark about the smoke after a downpour, whenever that ends"
 test "she neither coughs nor complains of the smoke while she's out" {
   set_time_limit(2m)
   var world = World(1), thickest = 0
-  _ = listen(edit world, Dials {}, 60 * second)
+  run_for(edit world, Dials {}, 60 * second)
   _ = play(edit world, 100, 40 * second)
   world.send_witch()
   while world.outings.trip is not none {
@@ -167,10 +168,8 @@ test "she neither coughs nor complains of the smoke while she's out" {
 // Plays until a tap has had the hut swallow a worm and spill some things.
 fn play_to_first_meal(edit watch: WorldWatch, edit world: World) {
   world.offer(238)
-  while world.colony.worms[0].errand != :swallowed {
-    watch.play(edit world, wet, 1)
-    expect world.ticks < 20 * second
-  }
+  watch.play_until(edit world, wet, now => now.colony.worms[0].errand == :swallowed)
+  expect world.ticks < 20 * second
 }
 
 test "in a downpour, a worm pushes the lid up and is out on time, and the lid falls shut again" {
@@ -209,7 +208,7 @@ test "in a downpour, the lid opens as she leaves and as she lands, and is shut i
 
 test "on an untouched page, the lid opens for two worms, and stays on its prop as they drift past" {
   var world = World(1)
-  while world.ticks < 13 * second { world.step(Dials {}) }
+  run_for(edit world, Dials {}, 13 * second)
   expect world.chimney.lid.lift == widest_lift
 
   var passing = List<Int>()
@@ -234,7 +233,7 @@ test "in a downpour, the lid falls without going back up once the worm is clear 
   set_time_limit(5m)
   dials = Dials { hunger: 100, rain: 100 }
   var world = World(1), has_drifted_past = false
-  while world.ticks < 162 * second + 54 { world.step(dials) }
+  run_for(edit world, dials, 162 * second + 54)
   expect world.chimney.lid.lift > propped_lift
 
   for _ in 0..second {

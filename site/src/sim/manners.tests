@@ -2,6 +2,7 @@ import shading { vec2 }
 import ./dials { Dials }
 import ./hut { Act }
 import ./props { bury, display }
+import ./runs { run_for, run_until, sated }
 import ./world { World }
 
 // Taps every `gap` ticks, and returns where the beak snapped shut after each bout of raking.
@@ -57,7 +58,7 @@ test "five taps dig deeper than one, and then a sated hut goes back to its nap" 
 
 test "taps add up even while the hut is finishing a peck elsewhere" {
   var world = World(1)
-  while world.hut.act != :tip { world.step(Dials {}) }
+  run_until(edit world, Dials {}, now => now.hut.act == :tip)
   expect pit_after(5, 400, world) > pit_after(1, 400, world) + 5
 }
 
@@ -65,12 +66,12 @@ test "a tap further away calls the hut off its raking, however much it was encou
   spot: F32 = each(345.0, 45.0, 206.0)
   var world = World(1)
   _ = drum(edit world, 1, each(60, 5), _ => 195)
-  while world.hut.act != :rake { world.step(Dials {}) }
+  run_until(edit world, Dials {}, now => now.hut.act == :rake)
 
   world.offer(spot)
   world.step(Dials {})
   expect world.hut.act is :turn | :walk
-  while not world.hut.is_snapping() { world.step(Dials {}) }
+  run_until(edit world, Dials {}, now => now.hut.is_snapping())
   expect (world.hut.beak().x - spot).abs() < 5
 }
 
@@ -100,8 +101,6 @@ test "taps at each side in turn never keep the slowest hut from pecking for 40 s
   seconds = [0] + pecks.map(((_, second)) => second) + [120]
   for i in 1..seconds.size { expect seconds[i] - seconds[i - 1] < 40 }
 }
-
-const sated = Dials { hunger: 0 }
 
 // Plays on until the hut is doing `act` for this spot, and returns the spots that it pecked
 // meanwhile.
@@ -144,7 +143,7 @@ test "the hut is called off once between pecks, and then the spot that was tappe
   last: F32 = each(400.0, 250.0)
   if last != 400 { expect_to_leave_at_once(edit world, last) }
   expect pecks_until(edit world, :rest, last) == [last]
-  for _ in 0..4 * 60 { world.step(sated) }
+  run_for(edit world, sated, 4 * 60)
   expect world.hut.is_dozing()
 }
 
@@ -174,7 +173,7 @@ test "more taps at the waiting spot add strokes" {
 test "leaving its own business for a tap doesn't count as being called off" {
   act: Act = each(:walk, :peer, :rake)
   var world = World(1)
-  while world.hut.act != act { world.step(Dials {}) }
+  run_until(edit world, Dials {}, now => now.hut.act == act)
   expect world.manners.aim == :worm
 
   expect_to_leave_at_once(edit world, 100)
@@ -243,7 +242,7 @@ test "no rhythm of taps near a spot keeps the hut from raking and pecking there"
 ) {
   set_time_limit(10m)
   var world = World(1)
-  for _ in 0..head_start { world.step(dials) }
+  run_for(edit world, dials, head_start)
 
   // The hut can't dig nearer than 22 grains to a side.
   goal = F32(spot.clamp(22, 458))

@@ -86,9 +86,9 @@ test "the hut gets nothing out of the mortar, however it rakes and pecks at her 
   set_time_limit(10m)
   var run = Run(each(1, 2, 3), 4)
   hungry = Dials { hunger: 100 }
-  while run.world.outings.trip is not none { run.play(hungry, 1) }
+  run.watch.play_until(edit run.world, hungry, now => now.outings.trip is none)
   run.world.send_witch()
-  while run.world.outings.trip?.stage != :dig { run.play(hungry, 1) }
+  run.watch.play_until(edit run.world, hungry, now => now.outings.trip?.stage == :dig)
 
   // The watch checks on every tick that nothing leaves the mortar.
   spot = run.world.outings.trip?.mortar.at.x else panic("she isn't out")
@@ -101,7 +101,7 @@ test "the hut gets nothing out of the mortar, however it rakes and pecks at her 
   expect run.watch.pecks > pecks and run.watch.witch.delivered >= delivered + 10
 }
 
-fn expect_no_broken_rule(seed: u32, dials: Dials) {
+fn watch_trip_after_trip(seed: u32, dials: Dials) {
   var run = Run(seed, 1), finger = Dice(seed)
   for _ in 0..90 {
     run.world.send_witch()
@@ -117,10 +117,10 @@ test "no rule breaks while she's sent again and again, whatever the dials and th
   dials: Dials,
 ) {
   set_time_limit(10m)
-  expect_no_broken_rule(seed, dials)
+  watch_trip_after_trip(seed, dials)
 }
 
 test "the lid doesn't shut on the tail of a worm that the raking hut keeps up with" {
   set_time_limit(2m)
-  expect_no_broken_rule(13, Dials { hunger: 0, kick: 1, rain: 97 })
+  watch_trip_after_trip(13, Dials { hunger: 0, kick: 1, rain: 97 })
 }

@@ -1,17 +1,15 @@
 import shading { vec2 }
 import ../rules/belongings { Tally }
 import ../rules/floor_plan { Room }
-import ./dials { Dials }
 import ./dice { Dice }
 import ./household { things_in }
 import ./plots { block, dig_out }
 import ./props { bury }
+import ./runs { run_until, sated }
 import ./trip_watch { TripWatch }
 import ./world {
-  World, edit_ground, edit_things, move_witch_alone, move_worms_into, step_witch_alone,
+  World, edit_ground, edit_things, step_witch_alone, move_worms_into, step_witch_and_earth,
 }
-
-const sated = Dials { hunger: 0 }
 
 // She's in the flue, or on the last swoop down to it.
 pub fn is_using_chimney(trip: Trip) -> Bool {
@@ -29,8 +27,8 @@ test "with everything indoors, she stays by the stove and says why" {
 fn after_one_spill() -> World {
   var world = World(1)
   world.offer(200)
-  while world.hut.act != :gulp { world.step(sated) }
-  while world.belongings.tally().airborne > 0 { world.step(sated) }
+  run_until(edit world, sated, now => now.hut.act == :gulp)
+  run_until(edit world, sated, now => now.belongings.tally().airborne == 0)
   world
 }
 
@@ -51,6 +49,20 @@ test "she fetches a spill, however often she's sent, and it all arrives indoors"
   expect load >= 1 and tally.in_mortar == 0 and tally.indoors == indoors + load
 }
 
+// Plays a trip through, and returns the things that she took, in order.
+fn haul_of_trip(edit world: World, has_company: Bool = true) -> List<Int> {
+  var haul = List<Int>()
+  world.send_witch()
+  while world.outings.trip is not none {
+    if has_company { world.step(sated) } else { step_witch_and_earth(edit world) }
+    haul += world.belongings
+      .ids_where(thing => thing.place == :in_mortar)
+      .filter(id => not haul.has(id))
+  }
+
+  haul
+}
+
 type Column = Int where 5 <= it <= 475
 type Row = Int where 150 <= it <= 239
 
@@ -58,24 +70,9 @@ test "she digs for a stray at any depth, and leaves no hole" (column: Column, ro
   set_time_limit(5m)
   var world = World(1)
   edit_things(edit world, (edit all) => bury(edit all, 3, vec2(F32(column), F32(row))))
-  world.send_witch()
-  while world.outings.trip is not none { step_witch_alone(edit world) }
+  _ = haul_of_trip(edit world, has_company: false)
   expect world.belongings.things[3].place == :indoors
   expect world.ground.surface_at(F32(column)).y < 170
-}
-
-// Plays a trip through, and returns the things that she took, in order.
-fn haul_of_trip(edit world: World, is_alone: Bool = false) -> List<Int> {
-  var haul = List<Int>()
-  world.send_witch()
-  while world.outings.trip is not none {
-    if is_alone { step_witch_alone(edit world) } else { world.step(sated) }
-    haul += world.belongings
-      .ids_where(thing => thing.place == :in_mortar)
-      .filter(id => not haul.has(id))
-  }
-
-  haul
 }
 
 fn set_scene(edit world: World) {
@@ -115,7 +112,7 @@ test "she takes a room's heirloom, then its furniture, then strays, and nothing 
     edit_things(edit world, (edit all) => bury(edit all, id, at))
   }
 
-  haul = haul_of_trip(edit world, is_alone: true)
+  haul = haul_of_trip(edit world, has_company: false)
   expect haul[0] == heirloom and haul[..12].sorted() == furniture and haul[12..] == [178, 179]
 }
 
@@ -133,7 +130,7 @@ test "when it's time to go home she leaves the rest, wherever she has got to" (s
   var watch = TripWatch(world)
   world.send_witch()
   while world.outings.trip is not none {
-    step_witch_alone(edit world)
+    step_witch_and_earth(edit world)
     watch.look_at(world)
     ticks += 1
   }
@@ -146,6 +143,6 @@ test "she gets the furniture from the sides of a room whose middle is a deep pit
   move_worms_into(edit world, :parlor, 5)
   edit_ground(edit world, (edit ground) => dig_out(edit ground, block(290 - 16, 0, 290 + 17, 225)))
   world.send_witch()
-  for _ in 0..5 * 60 { move_witch_alone(edit world) }
+  for _ in 0..5 * 60 { step_witch_alone(edit world) }
   expect world.belongings.tally().in_mortar == 5
 }

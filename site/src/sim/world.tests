@@ -8,30 +8,22 @@ import ./dials { Percent }
 import ./household { things_in }
 import ./plots { block, dig_out }
 import ./props { display }
+import ./runs { run_for, run_until, sated }
 import ./thread_watch { ThreadWatch }
 import ./world_watch { WorldWatch, census }
-
-fn World.run_until(edit self, dials: Dials, is_done: fn(World) -> Bool, minutes: Int = 5) {
-  for _ in 0..minutes * 60 * 60 {
-    @step(dials)
-    if is_done(self) { return }
-  }
-
-  panic("it didn't happen in {minutes} minutes")
-}
 
 // Where and when the hut pecks for a tap doesn't depend on the rest, which is far slower to move.
 pub fn step_hut_alone(edit world: World, dials: Dials) { world.move_hut(dials) }
 
 // With the worms and the hut at a standstill, nobody else can get to a thing first.
-pub fn step_witch_alone(edit world: World) {
+pub fn step_witch_and_earth(edit world: World) {
   outdoors.step(edit world.belongings, world.ground)
   world.move_earth(Dials {})
   world.move_witch()
 }
 
-// The earth stands still too.
-pub fn move_witch_alone(edit world: World) { world.move_witch() }
+// Here the earth stands still too, and nothing falls.
+pub fn step_witch_alone(edit world: World) { world.move_witch() }
 
 pub fn prop_lid_open(edit world: World) { world.chimney = with_lid_propped(world.chimney) }
 
@@ -55,21 +47,21 @@ test "nothing leaves the hut until it tips, and then every peck spills something
   set_time_limit(120s)
   var world = World(2)
   for _ in 0..6 {
-    world.run_until(Dials {}, now => now.hut.act == :rest)
+    run_until(edit world, Dials {}, now => now.hut.act == :rest)
     before = world.ids_indoors()
-    world.run_until(Dials {}, now => now.hut.act == :tip)
+    run_until(edit world, Dials {}, now => now.hut.act == :tip)
     expect world.ids_indoors() == before
 
-    world.run_until(Dials {}, now => now.hut.act == :peck)
+    run_until(edit world, Dials {}, now => now.hut.act == :peck)
     expect world.ids_indoors().size < before.size
   }
 }
 
 test "a peck takes earth indoors, and it's poured out before the next" {
   var world = World(2)
-  world.run_until(Dials {}, now => now.hut.act == :gulp)
+  run_until(edit world, Dials {}, now => now.hut.act == :gulp)
   expect world.ground.earth.indoors.size > 5
-  world.run_until(Dials {}, now => now.hut.act == :peck)
+  run_until(edit world, Dials {}, now => now.hut.act == :peck)
   expect world.ground.earth.indoors.is_empty()
 }
 
@@ -81,9 +73,9 @@ test "a lucky peck scoops things back inside" {
   for seed in 1..=6 {
     var world = World(u32(seed))
     for _ in 0..6 {
-      world.run_until(Dials {}, now => now.hut.act == :peck)
+      run_until(edit world, Dials {}, now => now.hut.act == :peck)
       before = world.ids_indoors()
-      world.run_until(Dials {}, now => now.hut.act == :rest)
+      run_until(edit world, Dials {}, now => now.hut.act == :rest)
       gains.push(world.ids_indoors().count(id => not before.has(id)))
     }
   }
@@ -130,25 +122,24 @@ test "the hut pecks no deeper than the world goes, even down a shaft that reache
 
 test "the hut begins by going for the worm that it has spotted" {
   var world = World(2)
-  world.run_until(Dials {}, now => now.hut.is_snapping())
+  run_until(edit world, Dials {}, now => now.hut.is_snapping())
   expect (world.hut.beak().x - 238).abs() < 5
 }
 
 test "a hut with no hunger sleeps, until it's offered a spot" {
   var world = World(2)
-  sated = Dials { hunger: 0 }
-  for _ in 0..20 * 60 { world.step(sated) }
+  run_for(edit world, sated, 20 * 60)
   expect world.hut.is_dozing() and world.ids_indoors().size == 180
 
   world.offer(70)
-  world.run_until(sated, now => now.hut.is_snapping())
+  run_until(edit world, sated, now => now.hut.is_snapping())
   expect (world.hut.beak().x - 70).abs() < 5
 }
 
 fn ticks_for_four_pecks(hunger: Int) -> Int {
   var world = World(2)
   for _ in 0..4 {
-    world.run_until(Dials { hunger }, now => now.hut.is_snapping())
+    run_until(edit world, Dials { hunger }, now => now.hut.is_snapping())
   }
 
   world.ticks
@@ -162,7 +153,7 @@ test "a hungrier hut pecks more often" {
 // How many grains are in the air as the hut finishes its first raking.
 fn first_fan(kick: Percent) -> Int {
   var world = World(2)
-  world.run_until(Dials { kick }, now => now.hut.act == :tip)
+  run_until(edit world, Dials { kick }, now => now.hut.act == :tip)
   world.ground.earth.airborne.size
 }
 
@@ -199,7 +190,7 @@ test "a tall cliff slumps as the world runs, though the rain keeps it wet" {
 // Plays a world through its first raid, and returns how many displayed things that won back.
 fn haul_of_first_raid(seed: u32) -> Int {
   var world = World(seed), has_broken_in = false
-  world.run_until(Dials {}, now => now.manners.aim is :raid(_), minutes: 10)
+  run_until(edit world, Dials {}, now => now.manners.aim is :raid(_), minutes: 10)
   :raid(room) = copy world.manners.aim else panic("there's no raid")
   loot = world.belongings.ids_where(thing => thing.place is :displayed(_))
 
@@ -224,13 +215,13 @@ test "the hut digs down to a furnished room, and takes things back" {
 
 test "a swallowed worm comes out of the chimney seven seconds later, and goes back to its life" {
   var world = World(2)
-  world.run_until(Dials {}, now => now.colony.worms[0].errand == :swallowed)
+  run_until(edit world, Dials {}, now => now.colony.worms[0].errand == :swallowed)
   swallowed_at = world.ticks
-  world.run_until(Dials {}, now => now.colony.worms[0].errand != :swallowed)
+  run_until(edit world, Dials {}, now => now.colony.worms[0].errand != :swallowed)
   expect (world.ticks - swallowed_at).ceil_div(60) == 7
   expect (world.colony.worms[0].head() - world.hut.to_world(vec2(-20, -72))).length() < 4
 
-  world.run_until(Dials {}, now => not now.colony.worms[0].is_floating())
+  run_until(edit world, Dials {}, now => not now.colony.worms[0].is_floating())
   expect world.colony.worms[0].head().y > 120
 }
 
@@ -242,11 +233,11 @@ test "a tapped spot really is promising, since a worm comes up there even with n
   for seed in 1..=10 {
     var world = World(u32(seed))
     world.offer(400)
-    for _ in 0..6 * 60 { world.step(dry) }
+    run_for(edit world, dry, 6 * 60)
     spot = world.ground.surface_at(400)
     expect world.colony.worms.any(worm => worm.errand == :bask and (worm.track - spot).length() < 8)
 
-    world.run_until(dry, now => now.hut.is_snapping())
+    run_until(edit world, dry, now => now.hut.is_snapping())
     meals += Int(world.colony.worms.any(worm => worm.errand == :swallowed))
   }
 
@@ -294,7 +285,7 @@ test "two minutes of taps all over, by the second or the tick, keep it pecking a
 }
 
 // The page's own world, with nobody tapping.
-fn expect_no_broken_rule(dials: Dials, minutes: Int) {
+fn watch_untapped_world(dials: Dials, minutes: Int) {
   var world = World(1)
   var watch = WorldWatch(world)
   watch.play(edit world, dials, minutes * 60 * 60)
@@ -305,17 +296,17 @@ fn expect_no_broken_rule(dials: Dials, minutes: Int) {
 
 test "no rule breaks in five minutes of full kick and no rain" {
   set_time_limit(10m)
-  expect_no_broken_rule(Dials { kick: 100, rain: 0 }, 5)
+  watch_untapped_world(Dials { kick: 100, rain: 0 }, 5)
 }
 
 test "no rule breaks in 45 minutes with the dials untouched" {
   set_time_limit(20m)
-  expect_no_broken_rule(Dials {}, 45)
+  watch_untapped_world(Dials {}, 45)
 }
 
 test "no rule breaks in 11 minutes with every dial at 100" {
   set_time_limit(10m)
-  expect_no_broken_rule(Dials { hunger: 100, kick: 100, rain: 100 }, 11)
+  watch_untapped_world(Dials { hunger: 100, kick: 100, rain: 100 }, 11)
 }
 
 // Half the time it's at one end or the other, as when a dial is thrown.
@@ -368,7 +359,7 @@ test "left alone, the worms furnish all four rooms" {
   set_time_limit(10m)
   var world = World(each(1, 2, 3))
   for room in Room.all {
-    world.run_until(Dials {}, now => things_in(room, now.belongings) >= 7)
+    run_until(edit world, Dials {}, now => things_in(room, now.belongings) >= 7)
   }
 
   expect world.ticks < 8 * 60 * 60

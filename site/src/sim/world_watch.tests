@@ -59,6 +59,20 @@ pub fn WorldWatch.play(edit self, edit world: World, dials: Dials, ticks: Int) {
   }
 }
 
+// This plays nothing if the world is there already.
+pub fn WorldWatch.play_until(
+  edit self,
+  edit world: World,
+  dials: Dials,
+  is_done: fn(World) -> Bool,
+) {
+  deadline = world.ticks + 5 * 60 * 60
+  while not is_done(world) {
+    expect world.ticks < deadline
+    @play(edit world, dials, 1)
+  }
+}
+
 // Something that's falling may get a few grains into the bottom before it's stopped.
 fn is_in_world(at: Vec2) -> Bool { 0 <= at.x < 480 and -200 < at.y < 248 }
 

@@ -1,37 +1,32 @@
 import shading { vec2 }
 import ./dials { Dials }
+import ./drummer { Drummer, Gap, Place, Rhythm, Tap }
 import ./hut { Act }
 import ./props { bury, display }
 import ./runs { run_for, run_until, sated }
 import ./world { World }
 
-// Taps every `gap` ticks, and returns where the beak snapped shut after each bout of raking.
-fn drum(edit world: World, seconds: Int, gap: Int, place: fn(World) -> F32) -> List<F32> {
-  var pecks = List<F32>(), has_raked = false
-  for tick in 0..seconds * 60 {
-    if tick % gap == 0 { world.offer(place(world)) }
-    world.step(Dials {})
-    if world.hut.act == :rake { has_raked = true }
-    if world.hut.is_snapping() and replace(edit has_raked, false) { pecks.push(world.hut.beak().x) }
-  }
-
-  pecks
+// One tap after another at these places, in turn.
+fn taps_at(places: [Place], gap: Gap) -> List<Tap> {
+  places.map(place => Tap { target: :at(place), after: gap })
 }
 
 test "a hut that's drummed at rakes, pecks and spills, even if the finger wanders" {
   (gap, wander) = each((20, F32(0)), (90, F32(0)), (20, F32(4)))
-  var world = World(1), finger = Dice(5)
-  pecks = drum(edit world, 30, gap, _ => 195 + finger.between(-wander, wander))
-  expect pecks.size >= 2 and pecks.all(x => (x - 195).abs() < 5 + wander)
-  expect world.ground.top_at(195) > 180
-  expect world.belongings.tally().indoors < 180
+  var drummer = Drummer { world: World(1), wander }
+  drummer.drum(taps_at([195], gap), 30 * 60)
+  expect drummer.pecks.size >= 2
+  expect drummer.pecks.all(peck => peck.was_raked and (peck.beak - 195).abs() < 5 + wander)
+  expect drummer.world.ground.top_at(195) > 180
+  expect drummer.world.belongings.tally().indoors < 180
 }
 
 test "an offer that keeps ahead of the hut, as an arrow key's does, has it dig at the side" {
-  (lead, side) = each((F32(90), F32(458)), (F32(-90), F32(22)))
-  var world = World(1)
-  pecks = drum(edit world, 40, 12, now => now.hut.at.x + lead)
-  expect pecks.size >= 3 and pecks.all(x => (x - side).abs() < 5)
+  (lead, side) = each((90, F32(458)), (-90, F32(22)))
+  var drummer = Drummer { world: World(1) }
+  drummer.drum([Tap { target: :beside_hut(lead / 3), after: 12 }], 40 * 60)
+  expect drummer.pecks.size >= 3
+  expect drummer.pecks.all(peck => peck.was_raked and (peck.beak - side).abs() < 5)
 }
 
 // Taps three times a second, and returns the lowest that the ground there gets before the hut dozes
@@ -64,10 +59,11 @@ test "taps add up even while the hut is finishing a peck elsewhere" {
 
 test "a tap further away calls the hut off its raking, however much it was encouraged" {
   spot: F32 = each(345.0, 45.0, 206.0)
-  var world = World(1)
-  _ = drum(edit world, 1, each(60, 5), _ => 195)
-  run_until(edit world, Dials {}, now => now.hut.act == :rake)
+  var drummer = Drummer { world: World(1) }
+  drummer.drum(taps_at([195], each(60, 5)), 60)
+  drummer.wait_for(:rake)
 
+  edit world = drummer.world
   world.offer(spot)
   world.step(Dials {})
   expect world.hut.act is :turn | :walk
@@ -75,30 +71,20 @@ test "a tap further away calls the hut off its raking, however much it was encou
   expect (world.hut.beak().x - spot).abs() < 5
 }
 
-// Taps the two spots in turn, and returns where the beak snapped shut, and in which second.
-fn drum_in_turn(spots: [F32; 2], seconds: Int, gap: Int, dials: Dials) -> List<(F32, Int)> {
-  var world = World(1), pecks = List<(F32, Int)>()
-  for tick in 0..seconds * 60 {
-    if tick % gap == 0 { world.offer(spots[tick / gap % 2]) }
-    world.step(dials)
-    if world.hut.is_snapping() { pecks.push((world.hut.beak().x, tick / 60)) }
-  }
-
-  pecks
-}
-
 test "two fingers that drum in turn get their pecks, whether they're quick or slow" {
   set_time_limit(2m)
   (gap, fewest) = each((15, 5), (120, 4))
-  pecks = drum_in_turn([200, 212], 60, gap, Dials {})
-  expect pecks.size >= fewest
-  expect pecks.all(((x, _)) => (x - 200).abs() < 5 or (x - 212).abs() < 5)
+  var drummer = Drummer { world: World(1) }
+  drummer.drum(taps_at([200, 212], gap), 60 * 60)
+  expect drummer.pecks.size >= fewest
+  expect drummer.pecks.all(peck => (peck.beak - 200).abs() < 5 or (peck.beak - 212).abs() < 5)
 }
 
 test "taps at each side in turn never keep the slowest hut from pecking for 40 seconds" {
   set_time_limit(2m)
-  pecks = drum_in_turn([30, 450], 120, 60, Dials { hunger: 0 })
-  seconds = [0] + pecks.map(((_, second)) => second) + [120]
+  var drummer = Drummer { world: World(1), dials: sated }
+  drummer.drum(taps_at([30, 450], 60), 120 * 60)
+  seconds = [0] + drummer.pecks.map(peck => (peck.tick - 1) / 60) + [120]
   for i in 1..seconds.size { expect seconds[i] - seconds[i - 1] < 40 }
 }
 
@@ -231,33 +217,35 @@ test "an arrow key walks the hut to the side without a stop, even once it's been
 type Spot = Int where -90 <= it <= 570
 type Ticks = Int where 1 <= it <= 300
 type Miss = Int where -10 <= it <= 10
-data Tap { after: Ticks, miss: Miss }
-type Rhythm = List<Tap> where 1 <= it.size <= 6
 
 test "no rhythm of taps near a spot keeps the hut from raking and pecking there" (
   spot: Spot,
   head_start: Ticks,
   rhythm: Rhythm,
+  misses: [Miss; 6],
   dials: Dials,
 ) {
   set_time_limit(10m)
-  var world = World(1)
-  run_for(edit world, dials, head_start)
+
+  // The rhythm gives only the gaps. A wait for a cue could be long enough for the hut to move on.
+  taps =
+    List.filled_by(rhythm.size, k => Tap { target: :at(spot + misses[k]), after: rhythm[k].after })
+  var drummer = Drummer { world: World(1), dials }
+  drummer.wait(head_start)
 
   // The hut can't dig nearer than 22 grains to a side.
   goal = F32(spot.clamp(22, 458))
-  world.offer(F32(spot))
+  drummer.tap(F32(spot))
 
   // It has this long to finish a peck and cross the whole clearing, and then ten seconds a peck.
   var ticks_left = 16 * 60, has_arrived = false, has_raked = false, pecks = 0
-  var taps = 0, ticks_since_tap = 0
   while pecks < 3 {
-    before = copy world.hut
-    world.step(dials)
+    before = copy drummer.world.hut
+    drummer.beat(taps)
     ticks_left -= 1
     expect ticks_left >= 0
 
-    hut = copy world.hut
+    hut = copy drummer.world.hut
     if has_arrived {
       expect hut.spot == goal
       if before.act is :peer | :rake { expect Int(hut.act) >= Int(before.act) }
@@ -268,13 +256,6 @@ test "no rhythm of taps near a spot keeps the hut from raking and pecking there"
       }
     } else if hut.act == :peer and hut.spot == goal {
       (ticks_left, has_arrived) = (10 * 60, true)
-    }
-
-    tap = rhythm[taps % rhythm.size]
-    ticks_since_tap += 1
-    if ticks_since_tap == tap.after {
-      world.offer(F32(spot + tap.miss))
-      (taps, ticks_since_tap) = (taps + 1, 0)
     }
   }
 }

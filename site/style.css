@@ -12,27 +12,57 @@
 
 html, body { margin: 0; background: var(--lacquer); }
 
+/* ## The page, which has the picture and the panel. The layouts at the end rearrange them. */
+
 main {
+  --margin: 12px;
+  --bottom-margin: 8px;
+  --panel-gap: 14px;
+
+  /* The height that is set aside for the panel: what one row takes in the usual font, and a bit more. */
+  --panel-allowance: 53px;
+
+  /* The world is twice as wide as it's high, so a picture that's any wider would cut off the sky. */
+  --spare-height: calc(100dvh - var(--margin) - var(--panel-gap) - var(--panel-allowance) - var(--bottom-margin));
+  --stage-max-width: calc(2 * var(--spare-height));
+  --stage-max-height: none;
+
+  /* This keeps the panel about as wide as the picture. */
+  --page-width: calc(var(--stage-max-width) + 2 * var(--margin));
+
   display: flex;
   flex-direction: column;
+  align-items: center;
   justify-content: center;
   box-sizing: border-box;
-  gap: 14px;
+  gap: var(--panel-gap);
   height: 100dvh;
   min-height: 20rem;
-  /* This keeps the panel about as wide as the picture. */
-  max-width: calc(200dvh - 150px);
+  max-width: var(--page-width);
   margin: 0 auto;
-  padding: 12px 12px 8px;
+  padding: var(--margin) var(--margin) var(--bottom-margin);
   color: var(--cream);
   background: var(--lacquer);
 }
 
-/* The stage is the room that the panel leaves. The world is twice as wide as it's high, so a
-   picture that's any wider would cut off the sky. */
-.stage { container-type: size; flex: 1; }
+/* Wherever the panel is under the picture, a long window shows the whole clearing, even if that
+   leaves some of the window bare. */
+@media (aspect-ratio >= 3/2) {
+  main { --stage-max-height: calc((100vw - 2 * var(--margin)) / 2); }
+}
 
-.lid {
+/* ## The picture */
+
+/* The stage is the room that the panel leaves, and the frame is as much of that as the world fits. */
+.stage {
+  container-type: size;
+  flex: 1;
+  width: 100%;
+  max-width: var(--stage-max-width);
+  max-height: var(--stage-max-height);
+}
+
+.frame {
   container-type: size;
   position: relative;
   height: 100cqh;
@@ -43,20 +73,15 @@ main {
   box-shadow: 0 0 0 2px var(--gold), 0 0 0 6px #a3122a, 0 0 0 7px #c98a24;
 }
 
-/* A wide window shows the whole clearing, even if that leaves some of it bare. */
-@media (min-aspect-ratio: 3/2) {
-  .stage { max-height: calc(50vw - 12px); }
-}
-
 /* Quick taps neither zoom nor select, but a pinch still zooms. */
-.lid, .lid * {
+.frame, .frame * {
   touch-action: manipulation;
   -webkit-user-select: none;
   user-select: none;
   -webkit-tap-highlight-color: transparent;
 }
 
-.lid:has(:focus-visible) { outline: 2px solid var(--cream); outline-offset: 8px; }
+.frame:has(:focus-visible) { outline: 2px solid var(--cream); outline-offset: 8px; }
 canvas { position: absolute; inset: 0; width: 100%; height: 100%; cursor: pointer; outline: none; }
 .apology { position: absolute; inset: 45% 0 auto; text-align: center; }
 
@@ -121,7 +146,9 @@ canvas { position: absolute; inset: 0; width: 100%; height: 100%; cursor: pointe
   pointer-events: none;
 }
 
-.panel { display: flex; align-items: center; justify-content: space-between; gap: 0.5rem min(3vw, 2.5rem); padding: 0 0.75rem; }
+/* ## The panel */
+
+.panel { display: flex; align-self: stretch; align-items: center; justify-content: space-between; gap: 0.5rem min(3vw, 2.5rem); padding: 0 0.75rem; }
 .panel h1 { margin: 0; color: var(--gold); font-size: 1.4rem; line-height: 1.2; white-space: nowrap; }
 .panel p { margin: 0; color: inherit; font-size: 0.85rem; font-style: italic; }
 
@@ -161,57 +188,78 @@ canvas { position: absolute; inset: 0; width: 100%; height: 100%; cursor: pointe
 .tally dt { color: inherit; font-size: 0.75rem; white-space: nowrap; }
 .tally dd { margin: 0; color: var(--gold); font-size: 1.2rem; font-variant-numeric: lining-nums tabular-nums; }
 
-/* A low window makes the picture narrow, but the panel still needs room for its one row. */
-@media (width >= 68rem) and (height > 30rem) {
-  main { max-width: max(200dvh - 150px, 68rem); }
-  .stage { align-self: center; width: 100%; max-width: calc(200dvh - 174px); }
+/* ## The layouts
+
+   Every window gets just one: the first of these that it fits. A rem is usually 16 pixels.
+
+   Side by side   30rem wide or more and up to 30rem high, or 30 to 48rem wide and at least 6:5
+   Stacked        up to 48rem wide
+   Two rows       under 68rem wide
+   One row        any other
+
+   test/window_sizes.py tries both sides of each of these sizes. */
+
+/* Side by side, as on a phone on its side. The panel takes none of the picture's height. */
+@media (width >= 30rem) and (height <= 30rem), (30rem <= width <= 48rem) and (aspect-ratio >= 6/5) {
+  main {
+    --panel-gap: 18px;
+    --bottom-margin: var(--margin);
+    --spare-height: calc(100dvh - 2 * var(--margin));
+    --stage-max-height: var(--spare-height);
+    flex-direction: row;
+    align-items: stretch;
+    min-height: 17rem;
+    max-width: none;
+  }
+
+  .panel { flex-direction: column; align-items: stretch; justify-content: space-evenly; width: 13rem; gap: 0.25rem; padding: 0; text-align: center; }
+  .dials { flex: none; flex-direction: column; align-items: stretch; gap: 0.25rem; }
+  .dials label { display: flex; flex-direction: row; align-items: center; justify-content: space-between; }
+  .dials input { width: 9rem; }
+  .send { min-height: 1.9rem; }
+  .tally { gap: 0; }
+  .tally dt { width: min-content; min-width: 2.3rem; line-height: 1; white-space: normal; }
 }
 
-/* Where one row would crush the dials, they get a row of their own. */
-@media (48rem < width < 68rem) and (height > 30rem) {
-  main { max-width: calc(200dvh - 250px); }
-  .panel { flex-wrap: wrap; }
-  .dials { order: 1; flex-basis: 100%; max-width: none; }
-}
-
-@media (max-width: 48rem) {
+/* Stacked, as on an upright phone or tablet. The title, the dials and the tally each have a row. */
+@media (width < 30rem), (width <= 48rem) and (height > 30rem) and (aspect-ratio < 6/5) {
   .panel { flex-direction: column; align-items: stretch; text-align: center; }
   .dials { max-width: none; }
   .tally { gap: 0.25rem; }
   .tally dt { white-space: normal; }
+
+  /* On a phone, the button gets a row too. */
+  @media (width < 30rem) and (height >= 30rem) {
+    .dials { flex-wrap: wrap; row-gap: 0.25rem; }
+    .send { flex-basis: 100%; }
+  }
+
+  /* If the picture can't spare the height, the button is squeezed in beside the dials. */
+  @media (height < 30rem) {
+    .panel { padding: 0; }
+    .dials { gap: 0.25rem; }
+    .send { width: 4.5rem; padding: 0; border-radius: 0.75rem; font-size: 0.85rem; line-height: 1.1; }
+    .send span { white-space: normal; }
+
+    /* In a split screen, the title is also left to screen readers. */
+    @media (height < 26rem) {
+      .panel { gap: 0; }
+      .panel h1 { position: absolute; top: 0; width: 1px; height: 1px; overflow: hidden; clip-path: inset(50%); }
+      .hint { padding-top: 2px; }
+      .hint .arrows { inset: auto 0 0; }
+      .tally dd { line-height: 1.1; }
+    }
+  }
 }
 
-/* On a phone the button gets a row of its own, unless the picture can't spare the height. */
-@media (width < 30rem) and (height >= 30rem) {
-  .dials { flex-wrap: wrap; row-gap: 0.25rem; }
-  .send { flex-basis: 100%; }
+/* Two rows. One would crush the dials, so they get their own, which adds about 50 pixels. */
+@media (48rem < width < 68rem) and (height > 30rem) {
+  main { --panel-allowance: 103px; }
+  .panel { flex-wrap: wrap; }
+  .dials { order: 1; flex-basis: 100%; max-width: none; }
 }
 
-@media (width < 30rem) and (height < 30rem) {
-  .panel { padding: 0; }
-  .dials { gap: 0.25rem; }
-  .send { width: 4.5rem; padding: 0; border-radius: 0.75rem; font-size: 0.85rem; line-height: 1.1; }
-  .send span { white-space: normal; }
-}
-
-/* In a split screen, the title is left to screen readers. */
-@media (width < 30rem) and (height < 26rem) {
-  .panel { gap: 0; }
-  .panel h1 { position: absolute; top: 0; width: 1px; height: 1px; overflow: hidden; clip-path: inset(50%); }
-  .hint { padding-top: 2px; }
-  .hint .arrows { inset: auto 0 0; }
-  .tally dd { line-height: 1.1; }
-}
-
-/* In a short window, such as a phone on its side, the panel goes beside the picture. */
-@media (min-width: 30rem) and (max-height: 30rem), (30rem <= width <= 48rem) and (min-aspect-ratio: 6/5) {
-  main { flex-direction: row; gap: 18px; min-height: 17rem; max-width: none; padding: 12px; }
-  .stage { max-width: calc(200dvh - 48px); max-height: calc(100dvh - 24px); }
-  .panel { flex-direction: column; align-items: stretch; justify-content: space-evenly; width: 13rem; gap: 0.25rem; padding: 0; text-align: center; }
-  .dials { flex: none; flex-direction: column; align-items: stretch; gap: 0.25rem; }
-  .send { min-height: 1.9rem; }
-  .dials label { display: flex; flex-direction: row; align-items: center; justify-content: space-between; }
-  .dials input { width: 9rem; }
-  .tally { gap: 0; }
-  .tally dt { width: min-content; min-width: 2.3rem; line-height: 1; white-space: normal; }
+/* One row. A low window makes the picture narrow, but the panel still needs its room. */
+@media (width >= 68rem) and (height > 30rem) {
+  main { max-width: max(var(--page-width), 68rem); }
 }

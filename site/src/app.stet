@@ -106,7 +106,7 @@ view Page() {
 
   <main class="dark" on.pointerdown={@has_keyboard_focus = false}>
     <div class="stage">
-      <div class="lid">
+      <div class="frame">
         <canvas
           role="img"
           aria-label="Baba Yaga's hut rakes the forest floor for worms, and spills her belongings as it pecks. The worms furnish their burrow with them. Tap the soil, or press the left or right arrow, to offer the hut a spot. The down arrow offers the same spot again."

@@ -49,8 +49,8 @@ pub fn Viewpoint.follow(edit self, world: World) {
 // should be in view. An arrow key or a change of window can also put the spot out of sight, or the
 // one at which the hut has to finish its round first.
 fn Viewpoint.is_worth_holding(self, world: World) -> Bool {
-  spot = world.manners.offering(world.hut) else return false
-  if world.hut.act == :tip and world.manners.offered is none { return false }
+  spot = world.manners.star(world.hut) else return false
+  if world.hut.act == :tip and world.manners.waiting is none { return false }
   @shows(spot) and (not world.manners.was_called_off or @shows(world.hut.spot))
 }
 

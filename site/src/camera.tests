@@ -36,7 +36,7 @@ test "in any window, a still finger has the hut peck under it, and keeps the hut
     viewpoint.follow(world)
     ticks_left -= 1
     expect ticks_left >= 0 and left < world.hut.at.x < right
-    if world.hut.is_snapping() and world.manners.aim == :offering {
+    if world.hut.is_snapping() and world.manners.aim == :offer {
       // A slower finger can let a round's raking go by, and then it's offering a new spot.
       if gap <= 2 * 60 { expect (world.hut.beak().x - spot).abs() < 5 }
       (ticks_left, pecks) = (10 * 60, pecks + 1)
@@ -112,7 +112,7 @@ test "in any window, two still fingers have the hut peck under one or the other"
 
     // It stands 36 grains back to peck, which may be outside if both fingers are near one edge.
     expect left - 40 < world.hut.at.x < right + 40
-    if world.hut.is_snapping() and world.manners.aim == :offering {
+    if world.hut.is_snapping() and world.manners.aim == :offer {
       spots = fingers.map(across => mix(left, right, F32(across) / 100).clamp(22, 458))
       expect spots.any(spot => (world.hut.spot - spot).abs() < 0.01)
       pecks += 1
@@ -142,9 +142,13 @@ fn Phone.step(edit self) {
   @viewpoint.follow(@world)
 }
 
+fn Phone.play_until(edit self, is_done: fn(World) -> Bool) {
+  while not is_done(@world) { @step() }
+}
+
 fn Phone.send_until_underground(edit self) {
   @world.send_witch()
-  while @world.outings.trip?.stage != :dig { @step() }
+  @play_until(world => world.outings.trip?.stage == :dig)
   for _ in 0..60 { @step() }
 }
 
@@ -181,11 +185,8 @@ test "a tap or an arrow gives the picture back to the hut, for the rest of that 
     none => phone.viewpoint.offer(phone.world.hut.at.x + 90, edit phone.world)
   }
 
-  spot = (phone.world.manners.offering(phone.world.hut) else panic("no offer")).clamp(22, 458)
-  while not (phone.world.hut.is_snapping() and phone.world.manners.aim == :offering) {
-    phone.step()
-  }
-
+  spot = phone.world.manners.star(phone.world.hut) else panic("there's no star")
+  phone.play_until(world => world.hut.is_snapping() and world.manners.aim == :offer)
   expect (phone.world.hut.beak().x - spot).abs() < 5 and phone.viewpoint.shows(spot)
 
   while phone.world.outings.trip is not none {
@@ -201,7 +202,7 @@ test "a tap from before she left holds the picture until the hut tips, and then 
   phone.viewpoint.tap(0.9, edit phone.world)
   phone.world.send_witch()
   focus = copy phone.viewpoint.focus
-  while not (phone.world.hut.act == :tip and phone.world.manners.offered is none) {
+  while not (phone.world.hut.act == :tip and phone.world.manners.waiting is none) {
     expect phone.viewpoint.focus == focus
     phone.step()
   }

@@ -51,7 +51,7 @@ pub fn Input.pass_on(edit self, edit world: World, edit viewpoint: Viewpoint) {
     match offer {
       :across(share) => viewpoint.tap(share, edit world)
       :beside_hut(distance) => viewpoint.offer(world.hut.at.x + F32(distance), edit world)
-      :same_spot => viewpoint.offer(world.manners.last_offer else world.hut.spot, edit world)
+      :same_spot => viewpoint.offer(world.manners.last_tap else world.hut.spot, edit world)
     }
   }
 }

@@ -132,7 +132,7 @@ test "the down arrow offers the last spot that I gave, or before any, the hut's 
     input.pass_on(edit world, edit viewpoint)
     twin.offer(spot)
     mine = spot
-    expect world.manners.offered == twin.manners.offered
+    expect world.manners.waiting == twin.manners.waiting
     expect world == twin
   }
 }

@@ -6,7 +6,7 @@ import ./palette { cobalt, crimson, gold, vermilion }
 import ./shape { Paint, flat }
 
 // The star that hovers over a spot that the hut has been offered.
-pub fn paint_marker(edit brush: Brush, spot: Vec2, time: F32) {
+pub fn paint_star(edit brush: Brush, spot: Vec2, time: F32) {
   for ripple in [fract(time), fract(time + 0.5)] {
     brush.arc(spot, vec2(3, 3) + ripple * 14, (1 - ripple) * 1.2, gold)
   }

@@ -124,7 +124,7 @@ fn paint_flourishes(edit brush: Brush, world: World) {
     flourishes.paint_luck(edit brush, world.hut.beak(), world.luck.seconds_since_scoop)
   }
 
-  if world.manners.offering(world.hut) is some(x) {
-    flourishes.paint_marker(edit brush, world.ground.surface_at(x), world.time())
+  if world.manners.star(world.hut) is some(x) {
+    flourishes.paint_star(edit brush, world.ground.surface_at(x), world.time())
   }
 }

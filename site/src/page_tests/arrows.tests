@@ -40,7 +40,7 @@ test "the down arrow offers my spot again, though the hut has since chosen one f
   show.tab.press("tab")
   show.press_arrow(:left)
   show.play_for(10s)
-  expect show.world.manners.aim != :offering and show.world.hut.spot < 30
+  expect show.world.manners.aim != :offer and show.world.hut.spot < 30
 
   show.press_down_arrow(85)
   show.draw_frame()

@@ -41,7 +41,7 @@ test "on a phone, the picture follows the hut, and a tap offers the soil under t
     show.play_for(6s)
     expect show.world.hut.is_dozing()
     show.tap(F64(pixel))
-    expect show.world.manners.offering(show.world.hut) is some(x) and (x - spot).abs() < 0.5
+    expect show.world.manners.star(show.world.hut) is some(x) and (x - spot).abs() < 0.5
 
     show.draw_frame()
     expect show.shows_star_at(spot)

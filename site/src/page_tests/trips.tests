@@ -109,7 +109,7 @@ test "on a phone, the picture and the bubble go with her, until a tap or an arro
     show.tap(40.0)
   }
 
-  show.play_until(world => world.manners.aim == :offering and is_pecking(world))
+  show.play_until(world => world.manners.aim == :offer and is_pecking(world))
   expect show.world.outings.trip is not none and show.shows_hut()
   show.expect_twins_tally()
 }

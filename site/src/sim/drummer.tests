@@ -85,7 +85,7 @@ pub fn Drummer.beat(edit self, rhythm: [Tap]) {
 
 pub fn Drummer.tap(edit self, x: F32) {
   @world.offer(x)
-  expect @world.manners.offering(@world.hut) is some(star)
+  expect @world.manners.star(@world.hut) is some(star)
     and 22 <= star <= 458
     and is_under_finger(star, x)
   (@taps, @last_tap, @ticks_since_tap) = (@taps + 1, x, 0)
@@ -93,12 +93,12 @@ pub fn Drummer.tap(edit self, x: F32) {
 
 pub fn Drummer.wait(edit self, ticks: Int) {
   for _ in 0..ticks {
-    star = @world.manners.offering(@world.hut)
+    star = @world.manners.star(@world.hut)
     if @is_hut_alone { step_hut_alone(edit @world, @dials) } else { @world.step(@dials) }
 
     // The star stays put, and goes only when the hut has pecked under it.
-    if star is some(x) and @world.manners.offering(@world.hut) != x {
-      expect @world.manners.offering(@world.hut) is none
+    if star is some(x) and @world.manners.star(@world.hut) != x {
+      expect @world.manners.star(@world.hut) is none
       expect @world.hut.act == :gulp and @world.hut.spot == x
     }
 
@@ -118,7 +118,7 @@ fn Drummer.note_peck(edit self) {
   @pecks.push(Peck {
     spot: @world.hut.spot,
     beak: @world.hut.beak().x,
-    was_offered: @world.manners.aim == :offering,
+    was_offered: @world.manners.aim == :offer,
     was_raked: replace(edit @has_raked, false),
     tick: @world.ticks,
     taps: @taps,

@@ -114,7 +114,7 @@ pub spec fn Hut.is_a_tick_nearer_pecking(self, before: Hut) -> Bool {
 }
 
 // The nearest spot to x at which the hut has room to dig.
-pub fn within_reach(x: F32) -> F32 { clamp(x, 22, land.width - 22) }
+pub fn nearest_spot(x: F32) -> F32 { clamp(x, 22, land.width - 22) }
 
 // Whether the hut is on its way to its spot, and x is beyond that, on the far side.
 pub fn Hut.is_on_way_to(self, x: F32) -> Bool {
@@ -125,7 +125,7 @@ pub fn Hut.is_on_way_to(self, x: F32) -> Bool {
 pub fn Hut.go_for(edit self, x: F32, strokes: Int) {
   proved require strokes <= most_strokes
 
-  (@spot, @strokes) = (within_reach(x), strokes)
+  (@spot, @strokes) = (nearest_spot(x), strokes)
 
   // Near a side of the world, there's only room to stand if it faces outward.
   is_near_side = (@spot - land.width / 2).abs() > land.width / 2 - 80

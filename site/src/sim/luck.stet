@@ -34,7 +34,7 @@ pub fn Luck.try_scoop(
 fn odds_per_peck(aim: Aim, depth: F32) -> F32 {
   match aim {
     :worm | :heap => 0.3
-    :offering | :strays => 0.6
+    :offer | :strays => 0.6
     :raid(room) => if depth > room.y - room_size.y + 5 { 1 } else { 0 }
   }
 }

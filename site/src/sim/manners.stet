@@ -7,8 +7,9 @@ import ./dice { Dice }
 import ./errands { clutter_level }
 import ./ground { Ground }
 import ./household { things_in }
-import ./hut { Hut, most_strokes, within_reach }
+import ./hut { Hut, most_strokes, nearest_spot }
 import ./land { whole }
+import ./offers_spec { may_call_away }
 import ./raking { deepest_bite }
 
 // Only these rooms are shallow enough for the hut to break into.
@@ -23,73 +24,66 @@ const bare_cupboard = 80
 // A tap no further than this from an offered spot is meant for that spot.
 const fingertip: F32 = 10
 
-pub type Aim = worm | offering | strays | raid(Room) | heap
+pub type Aim = worm | offer | strays | raid(Room) | heap
 pub data Plan { aim: Aim, x: F32, strokes: Int }
 
 // The row at which the claws stop biting. The hut only digs deep when it has good reason to.
 pub fn Aim.deepest_row(self) -> Int {
   match self {
     :worm | :strays | :heap => 166
-    :offering | :raid(_) => deepest_bite
+    :offer | :raid(_) => deepest_bite
   }
 }
 
-// `offered` is a round that taps have asked for, and that the hut hasn't begun. It `lengthens_walk`
-// if it was beyond the hut's spot when it was tapped. `was_called_off` is whether the hut has left
-// one offered spot for another since its last peck. `pecks` counts from when the last raid began or
-// ended.
+// A tap makes an offer, which is `waiting` until the hut sets out for it, and is then the hut's
+// `aim`. The star marks it all that time. It `lengthens_walk` if it was beyond the hut's spot when
+// it was tapped. `last_tap` is the exact place, even of a tap that joined an earlier offer.
+//
+// `was_called_off` is whether the hut has left one offered spot for another since its last peck.
+// `pecks` counts from when the last raid began or ended.
 pub type Manners {
   pub readonly aim: Aim = :heap,
-  pub readonly offered: Plan? = none,
-  pub readonly last_offer: F32? = none,
+  pub readonly waiting: Plan? = none,
   pub readonly lengthens_walk: Bool = false,
+  pub readonly last_tap: F32? = none,
   pub readonly was_called_off: Bool = false,
   pecks: Int = 0,
 }
-  claim if @offered is some(plan) { plan.aim == :offering and plan.strokes <= most_strokes }
+  claim if @waiting is some(plan) { plan.aim == :offer and plan.strokes <= most_strokes }
   // The two deep rooms are never raided.
   claim @aim != :raid(:bedroom) and @aim != :raid(:ballroom)
-
-// Whether a tap at x is meant for the offered spot that the hut is heading for, or working at.
-pub spec fn Manners.encourages(self, x: F32, hut: Hut) -> Bool {
-  @aim == :offering and hut.act != :rest and (x - hut.spot).abs() <= 10
-}
-
-pub spec fn Manners.calls_away(self, hut: Hut) -> Bool {
-  @offered is some(plan) and not @encourages(plan.x, hut)
-}
 
 pub fn Manners.new() -> Manners { Manners {} }
 
 // Tapping a spot again earns it another round, or one more stroke in a round that's still to come.
 // The spot stays where it was first offered, so that it doesn't drift away from a shaky finger.
 pub fn Manners.offer(edit self, x: F32, hut: Hut) {
-  @last_offer = x
-  if edit @offered is some(plan) and is_same_spot(x, plan.x) {
+  @last_tap = x
+  if edit @waiting is some(plan) and is_same_spot(x, plan.x) {
     plan.strokes = min(plan.strokes + 1, most_strokes)
   } else {
     spot = if @has_accepted(x, hut) { hut.spot } else { x }
-    @offered = Plan { aim: :offering, x: spot, strokes: 3 }
+    @waiting = Plan { aim: :offer, x: spot, strokes: 3 }
     @lengthens_walk = hut.is_on_way_to(spot)
   }
 }
 
 // Taps that are too near a side, or beyond it, all send the hut to one spot.
 fn is_same_spot(a: F32, b: F32) -> Bool {
-  (a - b).abs() <= fingertip or within_reach(a) == within_reach(b)
+  (a - b).abs() <= fingertip or nearest_spot(a) == nearest_spot(b)
 }
 
 // Whether the hut is heading for x, or working there, because it was offered.
 fn Manners.has_accepted(self, x: F32, hut: Hut) -> Bool {
-  @aim == :offering and hut.act != :rest and is_same_spot(x, hut.spot)
+  @aim == :offer and hut.act != :rest and is_same_spot(x, hut.spot)
 }
 
-// Where the hut will dig for the offer that it has yet to peck, which is where the star goes.
-pub fn Manners.offering(self, hut: Hut) -> F32? {
-  claim if @offered is some(plan) { identical(result, some(within_reach(plan.x))) }
+// The star is where the hut will dig for the offer that it has yet to peck.
+pub fn Manners.star(self, hut: Hut) -> F32? {
+  claim if @waiting is some(plan) { identical(result, some(nearest_spot(plan.x))) }
 
-  if @offered is some(plan) { return within_reach(plan.x) }
-  if @aim == :offering and hut.act is not :gulp | :rest { hut.spot } else { none }
+  if @waiting is some(plan) { return nearest_spot(plan.x) }
+  if @aim == :offer and hut.act is not :gulp | :rest { hut.spot } else { none }
 }
 
 // It drops anything but a peck for a new spot that it's offered. But it finishes its round before
@@ -97,10 +91,10 @@ pub fn Manners.offering(self, hut: Hut) -> F32? {
 // With no offer, it waits until it's hungry.
 pub fn Manners.is_ready(self, hut: Hut, hunger: Percent) -> Bool {
   claim if result {
-    hut.act == :rest or (@calls_away(hut) and hut.act is not :tip | :peck)
+    hut.act == :rest or (may_call_away(self, hut) and hut.act is not :tip | :peck)
   }
 
-  if @offered is some(plan) {
+  if @waiting is some(plan) {
     is_new = not @has_accepted(plan.x, hut)
     return match hut.act {
       :rest => true
@@ -124,11 +118,11 @@ pub fn Manners.choose(
   // It only comes to rest by pecking, which starts the count again.
   if hut.act == :rest {
     @was_called_off = false
-  } else if @aim == :offering and not (hut.act == :walk and @lengthens_walk) {
+  } else if @aim == :offer and not (hut.act == :walk and @lengthens_walk) {
     @was_called_off = true
   }
 
-  plan = @offered.take()
+  plan = @waiting.take()
     else @raid(belongings)
     else @tidy_up(belongings)
     else hunt(hut, colony)

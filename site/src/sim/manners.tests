@@ -117,7 +117,7 @@ test "the hut is called off once between pecks, and then the spot that was tappe
   for spot in [F32(100), F32(400)] {
     world.offer(spot)
     world.step(sated)
-    expect world.hut.act == :rake and world.manners.offering(world.hut) == spot
+    expect world.hut.act == :rake and world.manners.star(world.hut) == spot
     expect world.colony.worms.any(
       worm => worm.errand == :bask and worm.route.any(at => (at.x - spot).abs() < 8)
     )
@@ -270,7 +270,7 @@ test "a tap earns three strokes, and each of the next five adds one" {
   world = World(1)
   var manners = Manners()
   for _ in 0..taps { manners.offer(300, world.hut) }
-  expect manners.next_plan(world, world.belongings) == Plan { aim: :offering, x: 300, strokes }
+  expect manners.next_plan(world, world.belongings) == Plan { aim: :offer, x: 300, strokes }
 }
 
 test "a furnished room is raided if it's shallow, for five pecks at most" {

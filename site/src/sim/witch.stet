@@ -15,7 +15,7 @@ pub table Occasion | patience: Int {
   worm             | 7
   scoop            | 5
   raid             | 0
-  offering         | 3
+  tap              | 3
   nap              | 20
   smoke            | 9
   nothing_to_fetch | 0
@@ -49,7 +49,7 @@ fn remarks_on(occasion: Occasion) -> List<Text> {
       "They live better than I do! Dig!",
       "Thieves! After them!",
     ]
-    :offering => ["Don't encourage it!", "I saw that, dearie.", "Tap once more and you're soup."]
+    :tap => ["Don't encourage it!", "I saw that, dearie.", "Tap once more and you're soup."]
     :nap => ["Peace at last.", "Nobody say the word worm."]
     :smoke => [
       "Khe, khe! Who shut that lid?",

@@ -7,7 +7,7 @@ import ./dials { Dials }
 import ./dice { Dice }
 import ./ground { Ground }
 import ./ground_spec { has_no_thread }
-import ./hut { Hut, within_reach }
+import ./hut { Hut, nearest_spot }
 import ./indoors
 import ./jobs_spec { jobs_agree }
 import ./land
@@ -52,10 +52,10 @@ pub type World {
   claim every method except [step, move_witch] { leaves_mortar_alone(old @belongings, @belongings) }
   // No tap, peck or cave-in changes her trip.
   claim every method except [step, move_witch, send_witch] { identical(@outings, old @outings) }
-  // Nothing that the hut or Baba Yaga does makes an offer, or changes which was the last.
+  // Nothing that the hut or Baba Yaga does makes an offer, or changes where the last tap was.
   claim every method except [offer] {
-    identical(@manners.last_offer, old @manners.last_offer)
-      and if old @manners.offered is none { @manners.offered is none }
+    identical(@manners.last_tap, old @manners.last_tap)
+      and if old @manners.waiting is none { @manners.waiting is none }
   }
   // No tap or peck moves the lid, or lets smoke out.
   claim every method except [step] { identical(@chimney, old @chimney) }
@@ -128,13 +128,13 @@ fn World.move_hut(edit self, dials: Dials) {
 }
 
 fn World.choose_spot(edit self) {
-  claim @manners.offered is none and @hut.act is :turn | :walk
-  claim if old @manners.offered is some(plan) {
-    @manners.aim == :offering and identical(@hut.spot, within_reach(plan.x))
+  claim @manners.waiting is none and @hut.act is :turn | :walk
+  claim if old @manners.waiting is some(plan) {
+    @manners.aim == :offer and identical(@hut.spot, nearest_spot(plan.x))
   }
 
   spec walks_on = old (@hut.act == :walk and @manners.lengthens_walk)
-  spec leaves_offer = old @manners.aim == :offering and not walks_on
+  spec leaves_offer = old @manners.aim == :offer and not walks_on
   claim @manners.was_called_off
     == (old @hut.act != :rest and (old @manners.was_called_off or leaves_offer))
 
@@ -209,7 +209,7 @@ pub fn World.offer(edit self, x: F32) {
 
   @manners.offer(x, @hut)
   @colony.lure(x, @ground, edit @dice)
-  @notice_from_stove(:offering)
+  @notice_from_stove(:tap)
 }
 
 // Sends Baba Yaga out, unless she's out already or has nothing to fetch.

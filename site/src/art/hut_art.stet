@@ -1,6 +1,7 @@
 // The outside of the hut, which is part log cabin and part hen.
 import shading { Vec2, direction, fract, sin, smoothstep, vec2 }
 import ../rules/lid { Lid, angle_at, propped_lift }
+import ../sim/flue { chimney_top, flue_at, rim_radius }
 import ../sim/hut { Hut }
 import ../sim/chimney { Puff }
 import ./brush { Brush }
@@ -108,21 +109,24 @@ pub fn paint_shell(edit brush: Brush, hut: Hut, time: F32) {
     pitch: 4.4,
   })
 
+  paint_chimney(edit brush)
   paint_roof(edit brush, time)
   paint_door(edit brush, hut)
   brush.part(vec2(29, -28.5), 0, (edit part) => paint_eye(edit part, hut, time))
 }
 
-fn paint_roof(edit brush: Brush, time: F32) {
-  brush.box(vec2(-20, -55), vec2(4.2, 9), Paint {
+fn paint_chimney(edit brush: Brush) {
+  brush.box(flue_at(-55), vec2(4.2, 9), Paint {
     fill: cream,
     ink: cobalt,
     pattern: :trellis,
     pitch: 4.2,
   })
 
-  brush.box(vec2(-20, -64), vec2(5.6, 1.5), Paint { fill: vermilion })
+  brush.box(chimney_top + vec2(0, 1), vec2(rim_radius, 1.5), Paint { fill: vermilion })
+}
 
+fn paint_roof(edit brush: Brush, time: F32) {
   // The carving along the ridge is the hen's comb.
   for lobe in 0..5 {
     root = vec2(1 + F32(lobe) * 5, -56 + F32(lobe) * 2.4)
@@ -155,15 +159,20 @@ fn paint_roof(edit brush: Brush, time: F32) {
 
 // The lid is hinged at the back, so that its weight still shuts it when the hut tips.
 pub fn paint_lid(edit brush: Brush, lid: Lid) {
-  hinge = vec2(-25.6, -65.5)
+  hinge = chimney_top - vec2(rim_radius, 0.5)
   if not lid.is_downpour {
     top = hinge + direction(-angle_at(min(lid.lift, propped_lift))) * 9.5
-    brush.limb(vec2(-15.6, -65), top, 0.7, 0.6, Paint { ..log, line: 0.2 })
+    brush.limb(hinge + vec2(10, 0.5), top, 0.7, 0.6, Paint { ..log, line: 0.2 })
   }
 
   brush.part(hinge, -angle_at(lid.lift), (edit cap) => {
-    cap.disc(vec2(5.6, -6.2), 1.4, Paint { fill: vermilion })
-    cap.dome(vec2(5.6, -1), vec2(5.8, 4.4), Paint { fill: emerald, pattern: :scales, pitch: 2.6 })
+    cap.disc(vec2(rim_radius, -6.2), 1.4, Paint { fill: vermilion })
+    cap.dome(vec2(rim_radius, -1), vec2(5.8, 4.4), Paint {
+      fill: emerald,
+      pattern: :scales,
+      pitch: 2.6,
+    })
+
     cap.limb(vec2(0, -0.9), vec2(11.6, -0.9), 1, 1, Paint { fill: crimson, line: 0.3 })
   })
 

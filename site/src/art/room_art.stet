@@ -1,5 +1,6 @@
 // The inside of the hut, in the hut's own coordinates.
 import shading { Vec2, direction, sin, vec2 }
+import ../sim/flue { flue_at }
 import ../sim/hut { Hut }
 import ../sim/chimney { Haze, thickest_haze }
 import ./brush { Brush }
@@ -40,7 +41,7 @@ fn paint_herbs(edit brush: Brush, hook: Vec2, down: Vec2, color: palette.Color) 
 
 fn paint_stove(edit brush: Brush, time: F32) {
   plaster = Paint { fill: cream, ink: cobalt, gloss: 0.6 }
-  brush.box(vec2(-20, -31), vec2(4.6, 8), Paint { ..plaster, pattern: :trellis, pitch: 4.2 })
+  brush.box(flue_at(-31), vec2(4.6, 8), Paint { ..plaster, pattern: :trellis, pitch: 4.2 })
   brush.box(vec2(-21, -12), vec2(10.5, 12), plaster)
   brush.box(vec2(-21, -4), vec2(10.5, 4), Paint { ..plaster, pattern: :trellis, pitch: 4 })
   brush.box(vec2(-21, -24), vec2(11.3, 1.3), Paint { fill: cobalt })

@@ -10,6 +10,9 @@ pub const propped_lift = 24
 pub const widest_lift = 48
 const lift_per_push = 3
 
+// Whoever is coming has to start pushing this long beforehand, to find a shut lid wide open.
+pub const ticks_to_open = widest_lift / lift_per_push
+
 pub type Lid { pub readonly is_downpour: Bool = false, pub readonly lift: Int = propped_lift }
   claim 0 <= @lift <= widest_lift < 60
 

@@ -3,7 +3,8 @@
 import shading { Vec2, vec2 }
 import ../rules/lid { Lid }
 import ./colony { Colony }
-import ./hut { Hut, chimney_top }
+import ./flue { chimney_top }
+import ./hut { Hut }
 import ./land { tick, ticks_per_second }
 import ./trip { Trip }
 

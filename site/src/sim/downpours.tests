@@ -3,7 +3,7 @@ import ../rules/belongings { Tally }
 import ../rules/lid { Lid, propped_lift, widest_lift }
 import ./dials { Dials, Percent }
 import ./dice { Dice }
-import ./hut { chimney_top }
+import ./flue { chimney_top }
 import ./chimney { thickest_haze }
 import ./runs { run_for }
 import ./witch { is_about_smoke }

@@ -2,7 +2,9 @@
 // under a toadstool.
 import shading { Vec2, sin, vec2 }
 import ../rules/belly { ticks_to_escape }
-import ./hut { Hut, chimney_top }
+import ../rules/lid { ticks_to_open }
+import ./flue { chimney_top, flue_at, rim_radius }
+import ./hut { Hut }
 import ./worm { Worm }
 
 const way_out: [Vec2; _] = [
@@ -12,15 +14,25 @@ const way_out: [Vec2; _] = [
   vec2(4, -5),
   vec2(-7, -4),
   vec2(-17, -7),
-  vec2(-20, -19),
-  vec2(-20, -32),
-  vec2(-20, -50),
+  flue_at(-19),
+  flue_at(-32),
+  flue_at(-50),
   chimney_top,
   chimney_top - vec2(0, 8),
 ]
 
-// A worm pushes the lid from just before its hat gets there, until it leaps.
-pub fn pushes_lid(ticks_left: Int) -> Bool { 0 < ticks_left <= 68 }
+// The head passes the top of the chimney as the last leg begins, and the hat a little sooner.
+const ticks_per_leg = ticks_to_escape / (way_out.size - 1)
+const hat_lead_ticks = 10
+
+// A joint this far from the middle of the chimney's mouth has cleared the rim, with room for its
+// girth.
+const clear_of_rim = rim_radius + 0.9
+
+// A worm pushes the lid until it leaps, and begins in time to have it wide open for its hat.
+pub fn pushes_lid(ticks_left: Int) -> Bool {
+  0 < ticks_left <= ticks_per_leg + hat_lead_ticks + ticks_to_open
+}
 
 pub fn enter(edit worm: Worm, hut: Hut) {
   (worm.errand, worm.route) = (:swallowed, [])
@@ -53,5 +65,7 @@ pub fn float(edit worm: Worm, hut: Hut) {
   worm.drift_down()
   if worm.errand != :leap { return }
   mouth = hut.to_world(chimney_top)
-  if not worm.joints.any(joint => (joint - mouth).length() < 6.5) { worm.errand = :parachute }
+  if not worm.joints.any(joint => (joint - mouth).length() < clear_of_rim) {
+    worm.errand = :parachute
+  }
 }

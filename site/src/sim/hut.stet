@@ -10,7 +10,6 @@ pub type Act = rest | turn | walk | peer | rake | tip | peck | gulp
 
 // The hut's own coordinates start in the middle of its floor, with x running toward the door.
 pub const beak_tip = vec2(54, -8)
-pub const chimney_top = vec2(-20, -65)
 
 const standing_height: F32 = 36
 const pecking_tilt: F32 = 1.0

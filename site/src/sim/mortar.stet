@@ -2,8 +2,9 @@
 import shading { Vec2, clamp, mix, vec2 }
 import ../rules/belongings { Belongings }
 import ../rules/body { Body }
+import ./flue { chimney_top, flue_at }
 import ./ground { Ground }
-import ./hut { Hut, chimney_top }
+import ./hut { Hut }
 import ./land { tick }
 
 // She and the mortar fit in a circle of this radius, around the middle of its rim.
@@ -16,7 +17,7 @@ const ticks_per_stroke = 22
 
 // Her way out, in the hut's coordinates: from her place by the stove, into it, and up the flue.
 pub const hearth = vec2(0, -13)
-const stove_mouth = vec2(-20, -15)
+const stove_mouth = flue_at(-15)
 const chimney_mouth = chimney_top - vec2(0, 4)
 
 // `facing` swings between 1 for right and -1 for left. `size` is under 1 while she's squeezed into

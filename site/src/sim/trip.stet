@@ -2,6 +2,7 @@
 import shading { Vec2, vec2 }
 import ../rules/belongings { Belongings, gives_worms_nothing }
 import ../rules/floor_plan { Room }
+import ../rules/lid { ticks_to_open }
 import ./dice { Dice }
 import ./ground { Ground }
 import ./hut { Hut }
@@ -27,6 +28,12 @@ const longest_climb = 300
 const longest_sweep = 270
 const longest_flight = 270
 const ticks_between_takings = 9
+
+// How long she's in the lid's way: at the end of her launch, at the end of her flight home, and at
+// the start of her landing.
+const ticks_leaving_rim = 4
+const ticks_nearing_rim = 20
+const ticks_sinking_past_rim = 10
 
 const alarming_distance: F32 = 70
 const digging_speed: F32 = 52
@@ -59,9 +66,9 @@ pub fn Trip.is_in_hut(self) -> Bool { @stage is :launch | :landing }
 // The lid flies up ahead of her, so that it's wide open by the time that she gets there.
 pub fn Trip.pushes_lid(self) -> Bool {
   match @stage {
-    :launch => @ends - @ticks <= 20
-    :homeward => @ends - @ticks <= 36
-    :landing => @ticks - @began < 10
+    :launch => @ends - @ticks <= ticks_leaving_rim + ticks_to_open
+    :homeward => @ends - @ticks <= ticks_nearing_rim + ticks_to_open
+    :landing => @ticks - @began < ticks_sinking_past_rim
     else => false
   }
 }

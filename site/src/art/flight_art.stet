@@ -11,6 +11,7 @@ import ./palette {
   walnut,
 }
 import ./shape { Paint, flat }
+import ./smoke_art { paint_curl }
 import ./things
 import ./witch_art { linen, paint_hand, paint_head }
 
@@ -50,22 +51,8 @@ fn paint_wake(edit brush: Brush, mortar: Mortar, time: F32) {
   for puff in 0..6 {
     age = fract(time * 1.6 + F32(puff) / 6)
     at = mortar.at + vec2(0, 5) + behind * (8 + age * 40 * haste)
-    radius = 1.5 + age * 3.5
-    brush.part(
-      at + behind.perpendicular() * (sin(F32(puff) * 2.1) * age * 5),
-      age * -7,
-      (edit curl) => {
-        curl.disc(vec2(0, 0), radius, Paint {
-          fill: cream,
-          ink: 0xb07ac8,
-          line: 0.25,
-          pattern: :curl,
-          pitch: radius / 2,
-          gloss: 0.3,
-          opacity: haste * (1 - age),
-        })
-      },
-    )
+    aside = behind.perpendicular() * (sin(F32(puff) * 2.1) * age * 5)
+    paint_curl(edit brush, at + aside, 1.5 + age * 3.5, age * -7, haste * (1 - age))
   }
 
   for spark in 0..14 {

@@ -3,7 +3,6 @@ import shading { Vec2, direction, fract, sin, smoothstep, vec2 }
 import ../rules/lid { Lid, angle_at, propped_lift }
 import ../sim/flue { chimney_top, flue_at, rim_radius }
 import ../sim/hut { Hut }
-import ../sim/chimney { Puff }
 import ./brush { Brush }
 import ./palette {
   amber, cobalt, cream, crimson, emerald, gold, lacquer, timber, turquoise, vermilion, walnut,
@@ -67,23 +66,6 @@ fn paint_foot(edit brush: Brush) {
 }
 
 // ## What goes behind the room
-
-pub fn paint_smoke(edit brush: Brush, puffs: [Puff]) {
-  for puff in puffs {
-    radius = 1.5 + puff.age * 5
-    wisp = Paint {
-      fill: cream,
-      ink: 0xb07ac8,
-      line: 0.25,
-      pattern: :curl,
-      pitch: radius / 2,
-      gloss: 0.3,
-      opacity: smoothstep(1, 0.2, puff.age),
-    }
-
-    brush.part(puff.at, puff.age * -6, (edit part) => part.disc(vec2(0, 0), radius, wisp))
-  }
-}
 
 pub fn paint_tail(edit brush: Brush, hut: Hut, time: F32) {
   fan = 0.24 + hut.gape * 0.1 + sin(time * 2) * 0.015

@@ -2,7 +2,6 @@
 import shading { Vec2, direction, sin, vec2 }
 import ../sim/flue { flue_at }
 import ../sim/hut { Hut }
-import ../sim/chimney { Haze, thickest_haze }
 import ./brush { Brush }
 import ./palette { amber, cobalt, cream, emerald, gold, lacquer, old_gold, vermilion }
 import ./shape { Paint, flat }
@@ -55,29 +54,4 @@ fn paint_stove(edit brush: Brush, time: F32) {
 
   // This is the rail that Baba Yaga hangs on to.
   brush.limb(vec2(-9.6, -23), vec2(-9.6, -14), 0.7, 0.7, Paint { fill: gold, line: 0 })
-}
-
-// Two rows of curls turn slowly under the ceiling. The lower is fainter, and sinks as the haze
-// thickens.
-pub fn paint_haze(edit brush: Brush, haze: Haze, time: F32) {
-  if haze == 0 { return }
-
-  thickness = F32(haze) / thickest_haze
-  for curl in 0..15 {
-    (row, phase) = (F32(curl % 2), F32(curl) * 2.4)
-    radius = 4.6 + thickness * 1.2 + sin(time * 0.8 + phase) * 0.5
-    at = vec2(F32(curl) * 4.1 - 28, row * (2 + thickness * 5) - 33.5)
-      + direction(time * 0.6 + phase) * 0.9
-    wisp = Paint {
-      fill: 0xa08cc0,
-      ink: 0xffffff,
-      line: 0.25,
-      pattern: :curl,
-      pitch: radius / 2,
-      gloss: 0.3,
-      opacity: thickness * (0.22 - row * 0.08),
-    }
-
-    brush.part(at, time * (row - 0.5) + phase, (edit part) => part.disc(vec2(0, 0), radius, wisp))
-  }
 }

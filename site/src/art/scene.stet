@@ -15,6 +15,7 @@ import ./flourishes
 import ./rain
 import ./room_art
 import ./sky
+import ./smoke_art
 import ./soil
 import ./things
 import ./witch_art
@@ -99,7 +100,7 @@ fn cast(world: World) -> Brush {
 }
 
 fn paint_hut(edit brush: Brush, world: World) {
-  hut_art.paint_smoke(edit brush, world.chimney.puffs)
+  smoke_art.paint_puffs(edit brush, world.chimney.puffs)
   hut_art.paint_legs(edit brush, world.hut)
   hut_art.aboard(edit brush, world.hut, (edit inside) => {
     hut_art.paint_tail(edit inside, world.hut, world.time())
@@ -112,7 +113,7 @@ fn paint_hut(edit brush: Brush, world: World) {
     }
 
     worm_art.paint_worms(edit inside, world, worm => worm.errand == :swallowed)
-    room_art.paint_haze(edit inside, world.chimney.haze, world.time())
+    smoke_art.paint_haze(edit inside, world.chimney.haze, world.time())
     hut_art.paint_shell(edit inside, world.hut, world.time())
     hut_art.paint_lid(edit inside, world.chimney.lid)
   })

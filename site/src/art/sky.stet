@@ -6,7 +6,7 @@ import ./palette { light_of }
 
 pub const sun = vec2(372, 50)
 
-// `gloom` goes from 0 in fine weather to 1 in a downpour.
+// `gloom` goes from 0 with no rain to 1 with Rain at 100. It makes no jump as a downpour begins.
 pub fn color_at(at: Vec2, pixel: F32, time: F32, gloom: F32) -> Rgb {
   var color = heavens(at, pixel, time, gloom)
   color = color.mix(light_of(0x58bfa0), coverage(treeline(at.x, 116, 7) - at.y, pixel * 2) * 0.8)
